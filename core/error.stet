@@ -1,0 +1,10 @@
+// Why a call was refused. A call that fails has changed nothing.
+pub table Error | message: Str {
+  bad_geometry  | "a volume has to be whole regions of whole blocks, and fewer than 2^32 blocks"
+  no_space      | "the volume doesn't have enough free blocks"
+  missing       | "there is no such file or folder"
+}
+
+Error is Shown {
+  fn text(self) -> Text { @message }
+}

@@ -1,0 +1,66 @@
+// Decides where a file's blocks go as it grows and shrinks.
+
+part of store
+
+// The volume must have `needed - held` free blocks.
+fn Store.grow(edit self, file: File, held: Int, needed: Int) {
+  region_blocks = @space.region_blocks
+  for index in held / region_blocks..needed.ceil_div(region_blocks) {
+    first = index * region_blocks
+    if first >= held { @files.at(file).chunks.push(:small([])) }
+    goal = min(needed - first, region_blocks)
+    @add_small_blocks(file, index, goal - max(held - first, 0))
+  }
+}
+
+fn Store.add_small_blocks(edit self, file: File, index: Int, count: Int) {
+  var left = count
+  while left > 0 {
+    run = @space.take_small(left)
+    @push_run(file, index, run)
+    left -= run.size
+  }
+}
+
+// Adds a run to the end of a small chunk, as part of the last one if it carries on from there.
+fn Store.push_run(edit self, file: File, index: Int, run: Run) {
+  edit runs = @files.at(file).runs_of(index)
+  is_same_region = run.start % @space.region_blocks != 0
+  if edit runs.last() is some(last) and last.end() == run.start and is_same_region {
+    last.size += run.size
+  } else {
+    runs.push(run)
+  }
+}
+
+// Frees all but the first `needed` blocks.
+fn Store.shrink(edit self, file: File, needed: Int) {
+  edit contents = @files.at(file)
+  kept_chunks = needed.ceil_div(@space.region_blocks)
+  for chunk in contents.chunks.split_off(kept_chunks) {
+    match chunk {
+      :small(runs) => for run in runs { @space.release_small(run) }
+    }
+  }
+
+  var left = needed % @space.region_blocks
+  if left == 0 { return }
+  edit runs = contents.runs_of(kept_chunks - 1)
+  for edit run in runs {
+    kept = min(run.size, left)
+    if kept < run.size {
+      @space.release_small(Run { start: run.start + kept, size: run.size - kept })
+    }
+
+    run.size = kept
+    left -= kept
+  }
+
+  runs.retain(run => run.size > 0)
+}
+
+fn Contents.runs_of(self, index: Int) -> edit List<Run> {
+  match edit @chunks[index] {
+    :small(runs) => runs
+  }
+}

@@ -1,0 +1,165 @@
+import random
+
+// Blocks and regions are tiny, so that short tests cross many of their edges.
+const block_size = 3
+const region_blocks = 4
+const region_size = block_size * region_blocks
+const region_count = 8
+
+fn tiny_store(regions: Size = region_count) -> Store {
+  Store.new(regions * region_size, block_size, region_size)
+}
+
+fn Store.contents(self, file: File) -> List<u8> {
+  var bytes = List.filled(@size(file), u8(0xff))
+  expect @read(file, 0, edit bytes) == bytes.size
+  bytes
+}
+
+test "a volume that isn't whole regions of whole blocks is refused" {
+  (size, block, region) =
+    each((0, 1, 4), (8, 0, 4), (8, 1, 0), (8, 3, 4), (9, 1, 4), (1 << 32, 1, 4))
+  expect Store.new(size, block, region) fails :bad_geometry
+}
+
+test "a file never shows bytes that were cut off, or that another file left" {
+  var store = tiny_store()
+  other = store.create()
+  store.write(other, 0, "top secret")
+  store.remove(other)
+  file = store.create()
+  store.write(file, 0, "abc")
+  store.resize(file, 1)
+  store.write(file, 4, "z")
+  store.resize(file, 7)
+  expect store.contents(file) == ['a', 0, 0, 0, 'z', 0, 0]
+}
+
+test "a removed file isn't mistaken for a later one" {
+  var store = tiny_store()
+  file = store.create()
+  store.remove(file)
+  _ = store.create()
+  expect store.size(file) fails :missing
+  expect store.write(file, 0, "a") fails :missing
+  expect store.remove(file) fails :missing
+}
+
+test "the largest offset is refused for lack of space" {
+  var store = tiny_store()
+  file = store.create()
+  expect store.write(file, 1 << 56, "a") fails :no_space
+  expect store.resize(file, 1 << 56) fails :no_space
+}
+
+// The model keeps each file as a list of bytes.
+
+const file_count = 12
+type Pick = Int where 0 <= it < file_count
+type Length = Int where 0 <= it <= 3 * region_size
+
+type Step =
+  | write(Pick, Length, Length)
+  | append(Pick, Length)
+  | resize(Pick, Length)
+  | read(Pick, Length, Length)
+  | replace(Pick)
+
+data Model { file: File, bytes: List<u8> = [] }
+
+type Trial { store: Store, models: List<Model>, rng: random.Rng }
+
+fn Trial.new(seed: u32) -> Trial {
+  var store = tiny_store()
+  models = List.filled_by(file_count, _ => Model { file: store.create() })
+  Trial { store, models, rng: random.new(seed) }
+}
+
+fn blocks_for(bytes: Int) -> Int { (bytes + block_size - 1) / block_size }
+
+fn Trial.free_blocks(self) -> Int {
+  region_count * region_blocks - @models.sum(model => blocks_for(model.bytes.size))
+}
+
+fn Trial.refusal(self, pick: Pick, size: Int) -> Error? {
+  extra = blocks_for(size) - blocks_for(@models[pick].bytes.size)
+  if extra > @free_blocks() { Error.no_space } else { none }
+}
+
+// Makes a call, and expects the given refusal. Returns true if the call went through.
+fn Trial.attempt(edit self, refusal: Error?, call: fn(edit Store) fails Error) -> Bool {
+  before = copy @store
+  call(edit @store) catch e {
+    expect refusal == e
+    expect @store.image == before.image and @store.files.values == before.files.values
+    return false
+  }
+
+  expect refusal is none
+  true
+}
+
+fn Trial.write(edit self, pick: Pick, offset: Size, length: Length) {
+  Model { file, bytes: old_bytes } = @models[pick]
+  bytes = @rng.bytes(length)
+  size = if length == 0 { old_bytes.size } else { max(old_bytes.size, offset + length) }
+  if not @attempt(@refusal(pick, size), (edit store) => store.write(file, offset, bytes)) { return }
+  @models[pick].bytes.grow_to(size, 0)
+  for i, byte in bytes { @models[pick].bytes[offset + i] = byte }
+}
+
+fn Trial.apply(edit self, step: Step) {
+  match step {
+    :write(pick, offset, length) => @write(pick, offset, length)
+    :append(pick, length) => @write(pick, @models[pick].bytes.size, length)
+    :resize(pick, size) => {
+      file = @models[pick].file
+      if @attempt(@refusal(pick, size), (edit store) => store.resize(file, size)) {
+        @models[pick].bytes.truncate(size)
+        @models[pick].bytes.grow_to(size, 0)
+      }
+    }
+    :read(pick, offset, length) => {
+      Model { file, bytes } = @models[pick]
+      var buffer = List.filled(length, u8(0))
+      count = @store.read(file, offset, edit buffer)
+      expect buffer[..count] == bytes[min(offset, bytes.size)..].first_items(length)
+    }
+    :replace(pick) => {
+      file = @models[pick].file
+      if @attempt(none, (edit store) => store.remove(file)) {
+        @models[pick] = Model { file: @store.create() }
+      }
+    }
+  }
+}
+
+fn Trial.run(edit self, step: Step) {
+  @apply(step)
+  for model in @models { expect @store.contents(model.file) == model.bytes }
+  expect @store.space.free_blocks() == @free_blocks()
+}
+
+// Generated lists of steps are short, so these wear the volume as well. Most files stay small.
+fn Trial.random_step(edit self) -> Step {
+  pick = @rng.below(file_count)
+  length = @rng.below(if pick < 2 { 3 * region_size } else { 2 * block_size })
+  offset = @rng.below(region_size)
+  match @rng.below(10) {
+    0 => :write(pick, offset, length)
+    1..=4 => :append(pick, length)
+    5 | 6 => :resize(pick, length)
+    7 => :read(pick, offset, length)
+    else => :replace(pick)
+  }
+}
+
+test "the rules hold after each step on a new volume" (steps: List<Step>) {
+  var trial = Trial.new(0)
+  for step in steps { trial.run(step) }
+}
+
+test "the rules hold after each step as a volume wears" (seed: u32) {
+  var trial = Trial.new(seed)
+  for _ in 0..200 { trial.run(trial.random_step()) }
+}

@@ -9,8 +9,39 @@ fn Store.grow(edit self, file: File, held: Int, needed: Int) {
     first = index * region_blocks
     if first >= held { @files.at(file).chunks.push(:small([])) }
     goal = min(needed - first, region_blocks)
+    if goal == region_blocks and @promote(file, index) { continue }
     @add_small_blocks(file, index, goal - max(held - first, 0))
   }
+}
+
+// Gives a small chunk a region of its own, or returns false if there's none to be had.
+fn Store.promote(edit self, file: File, index: Int) -> Bool {
+  region = @region_with_chunk(@files.at(file).runs_of(index)) else return false
+  @files.at(file).chunks[index] = :large(region)
+  true
+}
+
+// Returns a large region that starts with the bytes of `runs`, which are released.
+fn Store.region_with_chunk(edit self, runs: [Run]) -> Int? {
+  if runs is [only] and @space.grow_to_large(only) is some(region) { return region }
+  region = try @space.take_large()
+  @move_runs(runs, @space.blocks_of(region).start)
+  region
+}
+
+// Copies runs to consecutive blocks, and releases them.
+fn Store.move_runs(edit self, runs: [Run], to: Int) {
+  var next = to
+  for run in runs {
+    @copy_blocks(run.start, next, run.size)
+    @space.release_small(run)
+    next += run.size
+  }
+}
+
+fn Store.copy_blocks(edit self, from: Int, to: Int, count: Int) {
+  block_size = @geometry.block_size
+  @image.copy_items(from * block_size, to * block_size, count * block_size)
 }
 
 fn Store.add_small_blocks(edit self, file: File, index: Int, count: Int) {
@@ -39,13 +70,19 @@ fn Store.shrink(edit self, file: File, needed: Int) {
   kept_chunks = needed.ceil_div(@space.region_blocks)
   for chunk in contents.chunks.split_off(kept_chunks) {
     match chunk {
+      :large(region) => @space.release_large(region)
       :small(runs) => for run in runs { @space.release_small(run) }
     }
   }
 
   var left = needed % @space.region_blocks
   if left == 0 { return }
-  edit runs = contents.runs_of(kept_chunks - 1)
+  last = kept_chunks - 1
+  if contents.chunks[last] is :large(region) {
+    contents.chunks[last] = :small([@space.make_small(region)])
+  }
+
+  edit runs = contents.runs_of(last)
   for edit run in runs {
     kept = min(run.size, left)
     if kept < run.size {
@@ -62,5 +99,6 @@ fn Store.shrink(edit self, file: File, needed: Int) {
 fn Contents.runs_of(self, index: Int) -> edit List<Run> {
   match edit @chunks[index] {
     :small(runs) => runs
+    :large(_) => panic("the caller knows that this chunk is small")
   }
 }

@@ -61,6 +61,25 @@ pub fn Space.release_large(edit self, region: Int) {
   @whole.push(region)
 }
 
+// If `run` starts a region and is all that's live there, this hands out the rest of the region, so
+// that it's large.
+pub fn Space.grow_to_large(edit self, run: Run) -> Int? {
+  region = @region_of(run.start)
+  if run.start != @blocks_of(region).start or @regions[region].live_blocks != run.size {
+    return none
+  }
+
+  if run.size < @region_blocks { _ = @remove_hole(run.end()) }
+  @set_region(region, Region { live_blocks: @region_blocks })
+  region
+}
+
+// Turns a large region into one small allocation, so that part of it can be released.
+pub fn Space.make_small(edit self, region: Int) -> Run {
+  @set_region(region, Region { live_blocks: @region_blocks, is_broken: true })
+  @blocks_of(region)
+}
+
 // Hands out `size` blocks from the smallest hole that has that many. If none has, it hands out all
 // of the largest hole, and the caller asks again for the rest.
 pub fn Space.take_small(edit self, size: Size) -> Run {

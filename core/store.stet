@@ -1,13 +1,14 @@
 // Holds the volume's bytes, and the contents of files that have no names.
 
-part placement
+part mapping, placement
 
 import idmap { Id, IdMap }
 import ./error { Error }
 import ./space { Run, Space, max_blocks }
 
-// A file is cut into chunks of a region's size, of which only the last can be short.
-type Chunk = small(List<Run>)
+// A file is cut into chunks of a region's size, of which only the last can be short. A large
+// chunk has a region to itself, and a small one has runs in broken regions.
+type Chunk = large(Int) | small(List<Run>)
 
 // A file has exactly the blocks that its size needs. The rest of its last block is arbitrary.
 pub type Contents { size: Size = 0, chunks: List<Chunk> = [] }
@@ -17,7 +18,12 @@ pub type File = Id<Contents>
 // These are in bytes.
 type Geometry { block_size: Size, region_size: Size } where block_size > 0 and region_size > 0
 
-pub type Store { geometry: Geometry, image: List<u8>, space: Space, files: IdMap<Contents> }
+pub type Store {
+  geometry: Geometry,
+  pub readonly image: List<u8>,
+  space: Space,
+  files: IdMap<Contents>,
+}
 
 pub fn Store.new(size: Size, block_size: Size, region_size: Size) -> Store {
   if block_size == 0 or region_size == 0 { fail Error.bad_geometry }
@@ -91,19 +97,25 @@ fn Store.fill_with_zeros(edit self, file: File, from: Int, to: Int) {
 // Visits each contiguous part of the bytes `from..to`, in order, with its offset in the file, its
 // address in the volume and its size.
 fn Contents.each_span(self, geometry: Geometry, from: Int, to: Int, visit: fn(Int, Int, Int)) {
+  Geometry { block_size, region_size } = geometry
   var at = from
   while at < to {
-    var skip = at % geometry.region_size
-    match @chunks[at / geometry.region_size] {
+    var skip = at % region_size
+    match @chunks[at / region_size] {
+      :large(region) => {
+        size = min(region_size - skip, to - at)
+        visit(at, region * region_size + skip, size)
+        at += size
+      }
       :small(runs) => for run in runs {
-        run_size = run.size * geometry.block_size
+        run_size = run.size * block_size
         if skip >= run_size {
           skip -= run_size
           continue
         }
 
         size = min(run_size - skip, to - at)
-        visit(at, run.start * geometry.block_size + skip, size)
+        visit(at, run.start * block_size + skip, size)
         at += size
         if at == to { return }
         skip = 0

@@ -52,6 +52,35 @@ test "the largest offset is refused for lack of space" {
   expect store.resize(file, 1 << 56) fails :no_space
 }
 
+test "a file is mapped as large pieces and a small remainder" {
+  var store = tiny_store()
+  file = store.create()
+  store.resize(file, 2 * region_size + 4)
+  expect store.mapping(file) == [
+    Piece { offset: 0, address: 0, size: 12, is_large: true },
+    Piece { offset: 12, address: 12, size: 12, is_large: true },
+    Piece { offset: 24, address: 24, size: 4, is_large: false },
+  ]
+}
+
+test "a file that grows among clutter is promoted to a whole region" {
+  var store = tiny_store()
+  store.write(store.create(), 0, "log")
+  file = store.create()
+  store.write(file, 0, "abcdefgh")
+  expect store.mapping(file) == [Piece { offset: 0, address: 3, size: 8, is_large: false }]
+  store.write(file, 8, "ijkl")
+  expect store.mapping(file) == [Piece { offset: 0, address: 12, size: 12, is_large: true }]
+  expect store.contents(file) == "abcdefghijkl".bytes
+}
+
+test "a file that grows alone in a region is promoted where it is" {
+  var store = tiny_store(regions: 1)
+  file = store.create()
+  for size in 1..=region_size { store.resize(file, size) }
+  expect store.mapping(file) == [Piece { offset: 0, address: 0, size: 12, is_large: true }]
+}
+
 // The model keeps each file as a list of bytes.
 
 const file_count = 12
@@ -134,10 +163,45 @@ fn Trial.apply(edit self, step: Step) {
   }
 }
 
+// Checks the mappings against the model, and returns each region's live blocks as they show them.
+fn Trial.survey(self) -> List<Int> {
+  var is_live = List.filled(region_count * region_blocks, false)
+  for model in @models {
+    var mapped = List<u8>()
+    for piece in @store.mapping(model.file) {
+      expect piece.offset == mapped.size and piece.size > 0 and piece.address % block_size == 0
+      if piece.is_large {
+        expect piece.size == region_size
+        expect piece.address % region_size == 0 and piece.offset % region_size == 0
+      }
+
+      mapped.extend(@store.image[piece.address..][..piece.size])
+      for edit flag in is_live[piece.address / block_size..][..blocks_for(piece.size)] {
+        expect not flag
+        flag = true
+      }
+    }
+
+    expect mapped == model.bytes
+  }
+
+  is_live.chunks(region_blocks).map(flags => flags.count(flag => flag))
+}
+
+fn has_room(live_blocks: Int) -> Bool { 0 < live_blocks < region_blocks }
+
 fn Trial.run(edit self, step: Step) {
+  before = @survey()
   @apply(step)
+  after = @survey()
   for model in @models { expect @store.contents(model.file) == model.bytes }
   expect @store.space.free_blocks() == @free_blocks()
+  expect @store.space.whole_regions() == after.count(live => live == 0)
+
+  // If this step broke a region, then it had filled all of the others.
+  for region, live in after {
+    if before[region] == 0 and has_room(live) { expect after.count(has_room) == 1 }
+  }
 }
 
 // Generated lists of steps are short, so these wear the volume as well. Most files stay small.

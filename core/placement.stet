@@ -24,7 +24,7 @@ fn Store.promote(edit self, file: File, index: Int) -> Bool {
 // Returns a large region that starts with the bytes of `runs`, which are released.
 fn Store.region_with_chunk(edit self, runs: [Run]) -> Int? {
   if runs is [only] and @space.grow_to_large(only) is some(region) { return region }
-  region = try @space.take_large()
+  region = @space.take_large() else return @cleared_region_with_chunk(runs)
   @move_runs(runs, @space.blocks_of(region).start)
   region
 }
@@ -61,6 +61,7 @@ fn Store.push_run(edit self, file: File, index: Int, run: Run) {
     last.size += run.size
   } else {
     runs.push(run)
+    @owners[run.start] = Owner { file, chunk: u32(index) }
   }
 }
 
@@ -79,10 +80,11 @@ fn Store.shrink(edit self, file: File, needed: Int) {
   if left == 0 { return }
   last = kept_chunks - 1
   if contents.chunks[last] is :large(region) {
-    contents.chunks[last] = :small([@space.make_small(region)])
+    contents.chunks[last] = :small([])
+    @push_run(file, last, @space.make_small(region))
   }
 
-  edit runs = contents.runs_of(last)
+  edit runs = @files.at(file).runs_of(last)
   for edit run in runs {
     kept = min(run.size, left)
     if kept < run.size {

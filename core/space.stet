@@ -14,6 +14,8 @@ pub fn Run.end(self) -> Int { @start + @size }
 
 type Region { live_blocks: Int = 0, is_broken: Bool = false }
 
+fn Region.is_movable(self) -> Bool { @is_broken }
+
 pub type Space {
   pub readonly region_blocks: Int,
   pub readonly hole_blocks: Int,
@@ -23,6 +25,8 @@ pub type Space {
   holes: Buckets,
   // A hole's size is at its first and last blocks, so that a neighbor can find it. The rest are 0.
   hole_edges: List<u32>,
+  // The regions that could be cleared, filed under their live blocks.
+  movable: Buckets,
 } where region_blocks > 0
 
 pub fn Space.new(region_count: Size, region_blocks: Size) -> Space {
@@ -36,6 +40,7 @@ pub fn Space.new(region_count: Size, region_blocks: Size) -> Space {
     whole: List.filled_by(region_count, i => region_count - 1 - i),
     holes: Buckets.new(block_count, region_blocks),
     hole_edges: List.filled(block_count, u32(0)),
+    movable: Buckets.new(region_count, region_blocks),
   }
 }
 
@@ -110,6 +115,32 @@ pub fn Space.release_small(edit self, run: Run) {
   }
 }
 
+pub fn Space.has_movable_region(self) -> Bool { @movable.highest() is not none }
+
+// Hands out the movable region with the fewest live blocks as a large one, with the stretches of it
+// that are still live. The caller moves those to holes, and doesn't release them. Returns none
+// unless the other regions' holes can hold them.
+pub fn Space.take_cheapest(edit self) -> (Int, List<Run>)? {
+  // Whichever region it is, its own holes and its live blocks add up to one region.
+  if @hole_blocks < @region_blocks { return none }
+  region = try @movable.lowest_from(0)
+  bounds = @blocks_of(region)
+  var live = List<Run>(), block = bounds.start
+  while block < bounds.end() {
+    if @hole_edges[block] > 0 {
+      block += @remove_hole(block)
+    } else {
+      rest = @hole_edges[block..bounds.end()]
+      size = rest.find_where(edge => edge > 0) else rest.size
+      live.push(Run { start: block, size })
+      block += size
+    }
+  }
+
+  @set_region(region, Region { live_blocks: @region_blocks })
+  (region, live)
+}
+
 fn Space.break_whole_region(edit self, size: Size) -> Run {
   region = @whole.pop() else panic("the caller has checked that there are free blocks")
   start = @blocks_of(region).start
@@ -148,4 +179,8 @@ fn Space.count_live(edit self, region: Int, change: Int) {
   @set_region(region, Region { ..before, live_blocks: before.live_blocks + change })
 }
 
-fn Space.set_region(edit self, region: Int, state: Region) { @regions[region] = state }
+fn Space.set_region(edit self, region: Int, state: Region) {
+  before = replace(edit @regions[region], state)
+  if before.is_movable() { @movable.remove(region, before.live_blocks) }
+  if state.is_movable() { @movable.add(region, state.live_blocks) }
+}

@@ -1,6 +1,6 @@
 // Holds the volume's bytes, and the contents of files that have no names.
 
-part mapping, placement
+part clearing, mapping, placement
 
 import idmap { Id, IdMap }
 import ./error { Error }
@@ -15,6 +15,8 @@ pub type Contents { size: Size = 0, chunks: List<Chunk> = [] }
 
 pub type File = Id<Contents>
 
+type Owner { file: File, chunk: u32 }
+
 // These are in bytes.
 type Geometry { block_size: Size, region_size: Size } where block_size > 0 and region_size > 0
 
@@ -23,6 +25,8 @@ pub type Store {
   pub readonly image: List<u8>,
   space: Space,
   files: IdMap<Contents>,
+  // The chunk that each small run belongs to, at the run's first block. The rest are out of date.
+  owners: List<Owner>,
 }
 
 pub fn Store.new(size: Size, block_size: Size, region_size: Size) -> Store {
@@ -35,6 +39,7 @@ pub fn Store.new(size: Size, block_size: Size, region_size: Size) -> Store {
     image: List.filled(size, u8(0)),
     space: Space.new(size / region_size, region_size / block_size),
     files: IdMap.new(),
+    owners: List.filled(size / block_size, Owner { file: Id.from_number(0), chunk: 0 }),
   }
 }
 

@@ -81,6 +81,33 @@ test "a file that grows alone in a region is promoted where it is" {
   expect store.mapping(file) == [Piece { offset: 0, address: 0, size: 12, is_large: true }]
 }
 
+// Fills the volume with files of one block, and then leaves each region this many of them.
+fn cluttered_store(live: [Int]) -> Store {
+  var store = tiny_store(regions: live.size)
+  files = List.filled_by(live.size * region_blocks, _ => store.create())
+  for file in files { store.write(file, 0, "log") }
+  for block, file in files {
+    if block % region_blocks >= live[block / region_blocks] { store.remove(file) }
+  }
+
+  store
+}
+
+test "a large file gets the region that's cheapest to clear" {
+  var store = cluttered_store([3, 1, 2])
+  file = store.create()
+  store.write(file, 0, "abcdefghijkl")
+  expect store.mapping(file) == [Piece { offset: 0, address: 12, size: 12, is_large: true }]
+}
+
+test "a file is promoted even by the write that takes the last free block" {
+  var store = cluttered_store([3, 3, 3, 3])
+  file = store.create()
+  for byte in "abcdefghijkl".bytes { store.write(file, store.size(file), [byte]) }
+  expect store.mapping(file) is [only] and only.is_large
+  expect store.contents(file) == "abcdefghijkl".bytes and store.space.free_blocks() == 0
+}
+
 // The model keeps each file as a list of bytes.
 
 const file_count = 12
@@ -93,6 +120,7 @@ type Step =
   | resize(Pick, Length)
   | read(Pick, Length, Length)
   | replace(Pick)
+  | clear
 
 data Model { file: File, bytes: List<u8> = [] }
 
@@ -137,6 +165,18 @@ fn Trial.write(edit self, pick: Pick, offset: Size, length: Length) {
   for i, byte in bytes { @models[pick].bytes[offset + i] = byte }
 }
 
+fn Trial.clear(edit self) {
+  before = @survey()
+  holes = before.sum(seen => if seen.has_room() { region_blocks - seen.live } else { 0 })
+  cheapest = before.filter(seen => seen.is_movable()).map(seen => seen.live).min()
+  cleared = @store.clear_region()
+  expect (cleared is not none) == (holes >= region_blocks and cheapest is not none)
+  address = cleared else return
+  region = address / region_size
+  expect before[region].is_movable() and before[region].live == cheapest
+  expect @survey()[region].live == 0
+}
+
 fn Trial.apply(edit self, step: Step) {
   match step {
     :write(pick, offset, length) => @write(pick, offset, length)
@@ -154,6 +194,7 @@ fn Trial.apply(edit self, step: Step) {
       count = @store.read(file, offset, edit buffer)
       expect buffer[..count] == bytes[min(offset, bytes.size)..].first_items(length)
     }
+    :clear => @clear()
     :replace(pick) => {
       file = @models[pick].file
       if @attempt(none, (edit store) => store.remove(file)) {
@@ -163,9 +204,17 @@ fn Trial.apply(edit self, step: Step) {
   }
 }
 
-// Checks the mappings against the model, and returns each region's live blocks as they show them.
-fn Trial.survey(self) -> List<Int> {
+// A region, as the mappings show it.
+data Seen { live: Int = 0, is_one_piece: Bool = false }
+
+fn Seen.has_room(self) -> Bool { 0 < @live < region_blocks }
+
+fn Seen.is_movable(self) -> Bool { @live > 0 and not @is_one_piece }
+
+// Checks the mappings against the model, and returns what they show of each region.
+fn Trial.survey(self) -> List<Seen> {
   var is_live = List.filled(region_count * region_blocks, false)
+  var regions = List.filled(region_count, Seen {})
   for model in @models {
     var mapped = List<u8>()
     for piece in @store.mapping(model.file) {
@@ -174,6 +223,10 @@ fn Trial.survey(self) -> List<Int> {
         expect piece.size == region_size
         expect piece.address % region_size == 0 and piece.offset % region_size == 0
       }
+
+      edit seen = regions[piece.address / region_size]
+      seen.live += blocks_for(piece.size)
+      seen.is_one_piece = blocks_for(piece.size) == region_blocks
 
       mapped.extend(@store.image[piece.address..][..piece.size])
       for edit flag in is_live[piece.address / block_size..][..blocks_for(piece.size)] {
@@ -185,22 +238,53 @@ fn Trial.survey(self) -> List<Int> {
     expect mapped == model.bytes
   }
 
-  is_live.chunks(region_blocks).map(flags => flags.count(flag => flag))
+  regions
 }
 
-fn has_room(live_blocks: Int) -> Bool { 0 < live_blocks < region_blocks }
+// If the step filled the chunk that the file used to end in, then nothing was cheaper to empty than
+// the region that it got. The chunk's own blocks had to move anyway, so they don't count.
+fn Trial.check_promotion(self, earlier: Trial, pick: Pick) {
+  Model { file, bytes } = earlier.models[pick]
+  if @models[pick].file != file { return }
+  offset = blocks_for(bytes.size) / region_blocks * region_size
+  promoted = @store.mapping(file).first_where(piece => piece.offset == offset) else return
+  if blocks_for(promoted.size) < region_blocks { return }
+
+  var regions = earlier.survey()
+  for piece in earlier.store.mapping(file) {
+    if piece.offset >= offset {
+      regions[piece.address / region_size].live -= blocks_for(piece.size)
+    }
+  }
+
+  cost = regions[promoted.address / region_size].live
+  expect regions.all(seen => if seen.live == 0 or seen.is_movable() {
+    cost <= seen.live
+  } else {
+    true
+  })
+}
 
 fn Trial.run(edit self, step: Step) {
+  earlier = copy self
   before = @survey()
   @apply(step)
   after = @survey()
-  for model in @models { expect @store.contents(model.file) == model.bytes }
   expect @store.space.free_blocks() == @free_blocks()
-  expect @store.space.whole_regions() == after.count(live => live == 0)
+  expect @store.space.whole_regions() == after.count(seen => seen.live == 0)
 
   // If this step broke a region, then it had filled all of the others.
-  for region, live in after {
-    if before[region] == 0 and has_room(live) { expect after.count(has_room) == 1 }
+  for region, seen in after {
+    if before[region].live == 0 and seen.has_room() {
+      expect after.count(other => other.has_room()) == 1
+    }
+  }
+
+  for pick, model in @models {
+    expect @store.contents(model.file) == model.bytes
+    @check_promotion(earlier, pick)
+    large_pieces = @store.mapping(model.file).count(piece => piece.is_large)
+    expect large_pieces == model.bytes.size / region_size
   }
 }
 
@@ -209,11 +293,12 @@ fn Trial.random_step(edit self) -> Step {
   pick = @rng.below(file_count)
   length = @rng.below(if pick < 2 { 3 * region_size } else { 2 * block_size })
   offset = @rng.below(region_size)
-  match @rng.below(10) {
+  match @rng.below(11) {
     0 => :write(pick, offset, length)
     1..=4 => :append(pick, length)
     5 | 6 => :resize(pick, length)
     7 => :read(pick, offset, length)
+    8 => :clear
     else => :replace(pick)
   }
 }

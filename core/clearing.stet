@@ -54,5 +54,11 @@ fn Store.evict_run(edit self, start: Int) -> Int {
   }
 
   for run in later_runs { @push_run(file, chunk, run) }
+
+  // A chunk that missed its promotion may just have come together in another region.
+  if @files.at(file).runs_of(chunk) is [only] and only.size == @space.region_blocks {
+    _ = @promote(file, chunk)
+  }
+
   size
 }

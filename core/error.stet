@@ -3,6 +3,8 @@ pub table Error | message: Str {
   bad_geometry  | "a volume has to be whole regions of whole blocks, and fewer than 2^32 blocks"
   no_space      | "the volume doesn't have enough free blocks"
   missing       | "there is no such file or folder"
+  pinned        | "the file is pinned, so it can't be resized or removed"
+  not_pinned    | "the file isn't pinned"
 }
 
 Error is Shown {

@@ -1,4 +1,4 @@
-// Reports where a file's bytes are.
+// Reports where a file's bytes are, and keeps them there while they're in use.
 
 part of store
 
@@ -39,4 +39,33 @@ pub fn Store.mapping(self, file: File) -> List<Piece> {
   }
 
   pieces
+}
+
+// Returns the file's mapping, which stays true until each pin has been undone.
+pub fn Store.pin(edit self, file: File) -> List<Piece> {
+  if not @is_pinned(file) {
+    @promote_full_chunks(file)
+    @count_region_pins(file, 1)
+  }
+
+  @files.at(file).pins += 1
+  @mapping(file)
+}
+
+pub fn Store.unpin(edit self, file: File) {
+  if not @is_pinned(file) { fail Error.not_pinned }
+  @files.at(file).pins -= 1
+  if not @is_pinned(file) { @count_region_pins(file, -1) }
+}
+
+pub fn Store.is_pinned(self, file: File) -> Bool {
+  (@files.get(file) else fail Error.missing).pins > 0
+}
+
+// Large chunks never move, so only small ones need their regions pinned.
+fn Store.count_region_pins(edit self, file: File, change: Int) {
+  for chunk in @files.at(file).chunks {
+    :small(runs) = chunk else continue
+    for run in runs { @space.count_pins(@space.region_of(run.start), change) }
+  }
 }

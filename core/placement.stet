@@ -14,6 +14,14 @@ fn Store.grow(edit self, file: File, held: Int, needed: Int) {
   }
 }
 
+// Tries again to promote the chunks that filled up while every broken region was pinned.
+fn Store.promote_full_chunks(edit self, file: File) {
+  blocks = @files.at(file).size.ceil_div(@geometry.block_size)
+  for index in 0..blocks / @space.region_blocks {
+    if @files.at(file).chunks[index] is :small(_) and not @promote(file, index) { return }
+  }
+}
+
 // Gives a small chunk a region of its own, or returns false if there's none to be had.
 fn Store.promote(edit self, file: File, index: Int) -> Bool {
   region = @region_with_chunk(@files.at(file).runs_of(index)) else return false

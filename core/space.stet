@@ -12,9 +12,9 @@ pub data Run { start: Int, size: Int }
 
 pub fn Run.end(self) -> Int { @start + @size }
 
-type Region { live_blocks: Int = 0, is_broken: Bool = false }
+type Region { live_blocks: Int = 0, is_broken: Bool = false, pins: Size = 0 }
 
-fn Region.is_movable(self) -> Bool { @is_broken }
+fn Region.is_movable(self) -> Bool { @is_broken and @pins == 0 }
 
 pub type Space {
   pub readonly region_blocks: Int,
@@ -113,6 +113,12 @@ pub fn Space.release_small(edit self, run: Run) {
     @add_hole(start, end - start)
     @count_live(region, -run.size)
   }
+}
+
+// A region isn't cleared while it has pins.
+pub fn Space.count_pins(edit self, region: Int, change: Int) {
+  before = @regions[region]
+  @set_region(region, Region { ..before, pins: before.pins + change })
 }
 
 pub fn Space.has_movable_region(self) -> Bool { @movable.highest() is not none }

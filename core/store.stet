@@ -11,7 +11,7 @@ import ./space { Run, Space, max_blocks }
 type Chunk = large(Int) | small(List<Run>)
 
 // A file has exactly the blocks that its size needs. The rest of its last block is arbitrary.
-pub type Contents { size: Size = 0, chunks: List<Chunk> = [] }
+pub type Contents { size: Size = 0, chunks: List<Chunk> = [], pins: Size = 0 }
 
 pub type File = Id<Contents>
 
@@ -46,6 +46,7 @@ pub fn Store.new(size: Size, block_size: Size, region_size: Size) -> Store {
 pub fn Store.create(edit self) -> File { @files.add(Contents {}) }
 
 pub fn Store.remove(edit self, file: File) {
+  if @is_pinned(file) { fail Error.pinned }
   @resize(file, 0)
   _ = @files.remove(file)
 }
@@ -80,12 +81,14 @@ pub fn Store.write(edit self, file: File, offset: Size, bytes: [u8]) {
 
 pub fn Store.resize(edit self, file: File, size: Size) {
   old_size = @size(file)
+  if size == old_size { return }
   @set_size(file, size)
   @fill_with_zeros(file, old_size, size)
 }
 
 // Gives a file the blocks for a new size, and leaves any new bytes for the caller to set.
 fn Store.set_size(edit self, file: File, size: Int) {
+  if @is_pinned(file) { fail Error.pinned }
   held = @files.at(file).size.ceil_div(@geometry.block_size)
   needed = size.ceil_div(@geometry.block_size)
   if needed - held > @space.free_blocks() { fail Error.no_space }

@@ -82,13 +82,15 @@ test "a file that grows alone in a region is promoted where it is" {
 }
 
 // Fills the volume with files of one block, and then leaves each region this many of them.
-fn cluttered_store(live: [Int]) -> Store {
+fn cluttered_store(live: [Int], pinned_regions: [Int] = []) -> Store {
   var store = tiny_store(regions: live.size)
   files = List.filled_by(live.size * region_blocks, _ => store.create())
   for file in files { store.write(file, 0, "log") }
   for block, file in files {
     if block % region_blocks >= live[block / region_blocks] { store.remove(file) }
   }
+
+  for region in pinned_regions { _ = store.pin(files[region * region_blocks]) }
 
   store
 }
@@ -108,6 +110,42 @@ test "a file is promoted even by the write that takes the last free block" {
   expect store.contents(file) == "abcdefghijkl".bytes and store.space.free_blocks() == 0
 }
 
+test "clearing passes over a cheaper region that's pinned" {
+  var store = cluttered_store([3, 1, 2], pinned_regions: [1])
+  expect store.clear_region() == 2 * region_size
+}
+
+test "a file that's written while every region is pinned is promoted when it's next pinned" {
+  var store = cluttered_store([2, 2], pinned_regions: [0, 1])
+  neighbor = store.owners[0].file
+  file = store.create()
+  store.write(file, 0, "abcdefghijkl")
+  expect store.mapping(file).map(piece => piece.is_large) == [false, false]
+  store.unpin(neighbor)
+  expect store.pin(file) == [Piece { offset: 0, address: 0, size: 12, is_large: true }]
+  expect store.contents(file) == "abcdefghijkl".bytes
+}
+
+test "a chunk that clearing brings together in a region is reported as large" {
+  var store = tiny_store(regions: 2)
+  files = List.filled_by(4, _ => store.create())
+  for file in files { store.resize(file, 2 * block_size) }
+  for i in [3, 0] { store.remove(files[i]) }
+  for i in [1, 2] { _ = store.pin(files[i]) }
+  file = store.create()
+  store.write(file, 0, "abcdefghijkl")
+  expect store.mapping(file).map(piece => piece.address) == [0, 18]
+
+  for i in [1, 2] {
+    store.unpin(files[i])
+    store.remove(files[i])
+  }
+
+  expect store.clear_region() == region_size
+  expect store.mapping(file) == [Piece { offset: 0, address: 0, size: 12, is_large: true }]
+  expect store.contents(file) == "abcdefghijkl".bytes
+}
+
 // The model keeps each file as a list of bytes.
 
 const file_count = 12
@@ -121,8 +159,10 @@ type Step =
   | read(Pick, Length, Length)
   | replace(Pick)
   | clear
+  | pin(Pick)
+  | unpin(Pick)
 
-data Model { file: File, bytes: List<u8> = [] }
+data Model { file: File, bytes: List<u8> = [], pins: Int = 0, pinned_at: List<Piece> = [] }
 
 type Trial { store: Store, models: List<Model>, rng: random.Rng }
 
@@ -139,6 +179,7 @@ fn Trial.free_blocks(self) -> Int {
 }
 
 fn Trial.refusal(self, pick: Pick, size: Int) -> Error? {
+  if @models[pick].pins > 0 and size != @models[pick].bytes.size { return Error.pinned }
   extra = blocks_for(size) - blocks_for(@models[pick].bytes.size)
   if extra > @free_blocks() { Error.no_space } else { none }
 }
@@ -157,7 +198,7 @@ fn Trial.attempt(edit self, refusal: Error?, call: fn(edit Store) fails Error) -
 }
 
 fn Trial.write(edit self, pick: Pick, offset: Size, length: Length) {
-  Model { file, bytes: old_bytes } = @models[pick]
+  Model { file, bytes: old_bytes, .. } = @models[pick]
   bytes = @rng.bytes(length)
   size = if length == 0 { old_bytes.size } else { max(old_bytes.size, offset + length) }
   if not @attempt(@refusal(pick, size), (edit store) => store.write(file, offset, bytes)) { return }
@@ -189,15 +230,27 @@ fn Trial.apply(edit self, step: Step) {
       }
     }
     :read(pick, offset, length) => {
-      Model { file, bytes } = @models[pick]
+      Model { file, bytes, .. } = @models[pick]
       var buffer = List.filled(length, u8(0))
       count = @store.read(file, offset, edit buffer)
       expect buffer[..count] == bytes[min(offset, bytes.size)..].first_items(length)
     }
     :clear => @clear()
+    :pin(pick) => {
+      edit model = @models[pick]
+      pieces = @store.pin(model.file)
+      if model.pins == 0 { model.pinned_at = pieces }
+      model.pins += 1
+    }
+    :unpin(pick) => {
+      Model { file, pins, .. } = @models[pick]
+      refusal = if pins == 0 { some(Error.not_pinned) } else { none }
+      if @attempt(refusal, (edit store) => store.unpin(file)) { @models[pick].pins -= 1 }
+    }
     :replace(pick) => {
       file = @models[pick].file
-      if @attempt(none, (edit store) => store.remove(file)) {
+      refusal = if @models[pick].pins > 0 { some(Error.pinned) } else { none }
+      if @attempt(refusal, (edit store) => store.remove(file)) {
         @models[pick] = Model { file: @store.create() }
       }
     }
@@ -205,11 +258,11 @@ fn Trial.apply(edit self, step: Step) {
 }
 
 // A region, as the mappings show it.
-data Seen { live: Int = 0, is_one_piece: Bool = false }
+data Seen { live: Int = 0, is_one_piece: Bool = false, is_pinned: Bool = false }
 
 fn Seen.has_room(self) -> Bool { 0 < @live < region_blocks }
 
-fn Seen.is_movable(self) -> Bool { @live > 0 and not @is_one_piece }
+fn Seen.is_movable(self) -> Bool { @live > 0 and not @is_one_piece and not @is_pinned }
 
 // Checks the mappings against the model, and returns what they show of each region.
 fn Trial.survey(self) -> List<Seen> {
@@ -219,14 +272,15 @@ fn Trial.survey(self) -> List<Seen> {
     var mapped = List<u8>()
     for piece in @store.mapping(model.file) {
       expect piece.offset == mapped.size and piece.size > 0 and piece.address % block_size == 0
+      expect piece.is_large == (piece.size == region_size)
       if piece.is_large {
-        expect piece.size == region_size
         expect piece.address % region_size == 0 and piece.offset % region_size == 0
       }
 
       edit seen = regions[piece.address / region_size]
       seen.live += blocks_for(piece.size)
       seen.is_one_piece = blocks_for(piece.size) == region_blocks
+      if model.pins > 0 { seen.is_pinned = true }
 
       mapped.extend(@store.image[piece.address..][..piece.size])
       for edit flag in is_live[piece.address / block_size..][..blocks_for(piece.size)] {
@@ -244,8 +298,8 @@ fn Trial.survey(self) -> List<Seen> {
 // If the step filled the chunk that the file used to end in, then nothing was cheaper to empty than
 // the region that it got. The chunk's own blocks had to move anyway, so they don't count.
 fn Trial.check_promotion(self, earlier: Trial, pick: Pick) {
-  Model { file, bytes } = earlier.models[pick]
-  if @models[pick].file != file { return }
+  Model { file, bytes, .. } = earlier.models[pick]
+  if @models[pick].file != file or @models[pick].bytes.size <= bytes.size { return }
   offset = blocks_for(bytes.size) / region_blocks * region_size
   promoted = @store.mapping(file).first_where(piece => piece.offset == offset) else return
   if blocks_for(promoted.size) < region_blocks { return }
@@ -263,6 +317,13 @@ fn Trial.check_promotion(self, earlier: Trial, pick: Pick) {
   } else {
     true
   })
+}
+
+// Counts the full regions' worth of a file's blocks that aren't in one piece.
+fn Trial.scattered_chunks(self, pick: Pick) -> Int {
+  Model { file, bytes, .. } = @models[pick]
+  blocks_for(bytes.size) / region_blocks
+    - @store.mapping(file).count(piece => blocks_for(piece.size) == region_blocks)
 }
 
 fn Trial.run(edit self, step: Step) {
@@ -283,8 +344,10 @@ fn Trial.run(edit self, step: Step) {
   for pick, model in @models {
     expect @store.contents(model.file) == model.bytes
     @check_promotion(earlier, pick)
-    large_pieces = @store.mapping(model.file).count(piece => piece.is_large)
-    expect large_pieces == model.bytes.size / region_size
+    if model.pins > 0 { expect @store.mapping(model.file) == model.pinned_at }
+    if @scattered_chunks(pick) > earlier.scattered_chunks(pick) {
+      expect after.all(seen => seen.live > 0 and not seen.is_movable())
+    }
   }
 }
 
@@ -293,12 +356,14 @@ fn Trial.random_step(edit self) -> Step {
   pick = @rng.below(file_count)
   length = @rng.below(if pick < 2 { 3 * region_size } else { 2 * block_size })
   offset = @rng.below(region_size)
-  match @rng.below(11) {
+  match @rng.below(17) {
     0 => :write(pick, offset, length)
     1..=4 => :append(pick, length)
     5 | 6 => :resize(pick, length)
     7 => :read(pick, offset, length)
     8 => :clear
+    9 | 10 => :pin(pick)
+    11..=14 => :unpin(pick)
     else => :replace(pick)
   }
 }

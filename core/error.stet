@@ -5,6 +5,11 @@ pub table Error | message: Str {
   missing       | "there is no such file or folder"
   pinned        | "the file is pinned, so it can't be resized or removed"
   not_pinned    | "the file isn't pinned"
+  bad_path      | "a path can't have . or .. in it, and the root can't be made, moved or removed"
+  exists        | "something already has that path"
+  is_folder     | "that's a folder"
+  not_folder    | "that isn't a folder"
+  not_empty     | "the folder isn't empty"
 }
 
 Error is Shown {

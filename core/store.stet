@@ -65,6 +65,17 @@ pub fn Store.read(self, file: File, offset: Size, edit buffer: [u8]) -> Size {
   count
 }
 
+pub fn Store.read_all(self, file: File) -> List<u8> {
+  contents = @files.get(file) else fail Error.missing
+  var bytes = List<u8>()
+  bytes.reserve_exact(contents.size)
+  contents.each_span(@geometry, 0, contents.size, (_, address, size) => {
+    bytes.extend(@image[address..][..size])
+  })
+
+  bytes
+}
+
 pub fn Store.write(edit self, file: File, offset: Size, bytes: [u8]) {
   old_size = @size(file)
   if bytes.is_empty() { return }

@@ -60,6 +60,26 @@ pub fn Volume.remove(edit self, path: Str) fails Error {
   @folders[parent].remove(edit @store, name)
 }
 
+// Moves a file or a folder, without moving its blocks. A file replaces another that has the new
+// path, unless that one is pinned.
+pub fn Volume.rename(edit self, path: Str, new_path: Str) fails Error {
+  (parent, name) = @locate(path)
+  id = @folders[parent].find(name) else fail Error.missing
+  (new_parent, new_name) = @locate(new_path)
+  if new_parent == parent and new_name == name { return }
+  if names_in(new_path).starts_with(names_in(path)) { fail Error.inside_itself }
+
+  if @folders[new_parent].find(new_name) is some(replaced) {
+    if @folders.has(id) or @folders.has(replaced) { fail Error.exists }
+    @store.remove(replaced)
+    @folders[new_parent].repoint(new_name, id)
+  } else {
+    @folders[new_parent].add(edit @store, new_name, id)
+  }
+
+  @folders[parent].remove(edit @store, name)
+}
+
 pub fn Volume.size(self, file: File) -> Size fails Error { @store.size(file.id) }
 
 // Fills as much of `buffer` as the file has from `offset` on, and returns how much that was.

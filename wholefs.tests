@@ -72,3 +72,120 @@ test "a folder's names survive growth, packing and clearing" {
   expect volume.list("") == List.filled_by(10, i => names[10 * i])
   for name in volume.list("") { expect volume.read_all(volume.open(name)) == name.bytes }
 }
+
+test "a new table replaces the old one once that's unpinned" {
+  var volume = tiny_volume()
+  current = volume.create("bids")
+  next = volume.create("bids.new")
+  volume.append(next, "0123456789abcdef")
+  _ = volume.pin(current)
+  pieces = volume.pin(next)
+  expect volume.rename("bids.new", "bids") fails :pinned
+  expect volume.list("") == ["bids", "bids.new"]
+  volume.unpin(current)
+  volume.rename("bids.new", "bids")
+  expect volume.list("") == ["bids"] and volume.open("bids") == next
+  expect volume.mapping(next) == pieces
+  expect volume.size(current) fails :missing
+}
+
+test "a rename that would lose a folder is refused" {
+  var volume = tiny_volume()
+  for path in ["d", "d/e"] { volume.make_folder(path) }
+  _ = volume.create("f")
+  expect volume.rename("d", "/d/e/d") fails :inside_itself
+  expect volume.rename("f", "d") fails :exists
+  expect volume.rename("d", "f") fails :exists
+}
+
+test "a rename that has no room for the new name keeps the old one" {
+  var volume = tiny_volume(size: 16)
+  volume.resize(volume.create("abc"), 12)
+  expect volume.rename("abc", "d") fails :no_space
+  expect volume.list("") == ["abc"]
+}
+
+// The model is a list of whole paths. A file holds its label, and a folder has none.
+
+const paths = ["/a", "/b", "/a/a", "/a/b", "/b/a", "/a/a/b"]
+type Pick = Int where 0 <= it < 6
+type Step = create(Pick) | make_folder(Pick) | remove(Pick) | rename(Pick, Pick)
+
+data Item { path: Text, label: Text? }
+type Tree { items: List<Item> = [] }
+
+fn Tree.has(self, path: Str) -> Bool { @items.any(item => item.path == path) }
+
+fn Tree.is_folder(self, path: Str) -> Bool {
+  path == "" or @items.any(item => item.path == path and item.label is none)
+}
+
+fn parent_of(path: Str) -> Str { path.cut_last('/').0 }
+
+// Each of these returns false if the call should be refused.
+
+fn Tree.add(edit self, path: Str, take label: Text?) -> Bool {
+  if @has(path) or not @is_folder(parent_of(path)) { return false }
+  @items.push(Item { path, label })
+  true
+}
+
+fn Tree.remove(edit self, path: Str) -> Bool {
+  if not @has(path) or @items.any(item => parent_of(item.path) == path) { return false }
+  @items.retain(item => item.path != path)
+  true
+}
+
+fn Tree.rename(edit self, path: Str, new_path: Str) -> Bool {
+  if not @has(path) or not @is_folder(parent_of(new_path)) { return false }
+  if path == new_path { return true }
+  if new_path.starts_with("{path}/") { return false }
+  if @has(new_path) and (@is_folder(path) or @is_folder(new_path)) { return false }
+  @items.retain(item => item.path != new_path)
+  for edit item in @items {
+    if "{item.path}/".starts_with("{path}/") { item.path = "{new_path}{item.path[path.size..]}" }
+  }
+
+  true
+}
+
+fn walk(volume: Volume, folder: Str, edit found: List<Item>) {
+  for name in volume.list(folder) {
+    path = "{folder}/{name}"
+    file = volume.open(path) catch :is_folder {
+      found.push(Item { path, label: none })
+      walk(volume, path, edit found)
+      continue
+    }
+
+    found.push(Item { path, label: volume.read_all(file).into_text() })
+  }
+}
+
+fn went_through(call: fn() fails Error) -> Bool {
+  call() catch _ { return false }
+  true
+}
+
+test "paths behave like a plain list of them" (steps: List<Step>) {
+  var volume = tiny_volume(size: 4096), tree = Tree {}
+  for i, step in steps {
+    match step {
+      :create(a) => expect tree.add(paths[a], "{i}")
+        == went_through(() => volume.append(volume.create(paths[a]), "{i}"))
+      :make_folder(a) =>
+        expect tree.add(paths[a], none) == went_through(() => volume.make_folder(paths[a]))
+      :remove(a) => expect tree.remove(paths[a]) == went_through(() => volume.remove(paths[a]))
+      :rename(a, b) => expect tree.rename(paths[a], paths[b])
+        == went_through(() => volume.rename(paths[a], paths[b]))
+    }
+
+    var found = List<Item>()
+    walk(volume, "", edit found)
+    expect found.sorted_by(item => item.path[..]) == tree.items.sorted_by(item => item.path[..])
+  }
+
+  // Nothing is left behind once every path has gone.
+  for item in reverse tree.items.sorted_by(item => item.path.size) { volume.remove(item.path) }
+  volume.resize(volume.create("abc"), 4096 - 4)
+}

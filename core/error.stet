@@ -10,6 +10,7 @@ pub table Error | message: Str {
   is_folder     | "that's a folder"
   not_folder    | "that isn't a folder"
   not_empty     | "the folder isn't empty"
+  inside_itself | "a folder can't be moved inside itself"
 }
 
 Error is Shown {

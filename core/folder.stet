@@ -30,6 +30,9 @@ pub fn Folder.add(edit self, edit store: Store, name: Str, file: File) {
   @entries[name] = Entry { file, offset }
 }
 
+// Makes a name that's in the folder refer to another file.
+pub fn Folder.repoint(edit self, name: Str, file: File) { @entries[name].file = file }
+
 // This never needs a free block.
 pub fn Folder.remove(edit self, edit store: Store, name: Str) {
   entry = @entries.swap_remove(name) else fail Error.missing

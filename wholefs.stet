@@ -12,6 +12,7 @@ import ./core/store { Store }
 
 pub type Error = error.Error
 pub type Piece = store.Piece
+pub type Usage = store.Usage
 
 // Refers to a file until it's removed. Use it only with the volume that it came from.
 pub type File { id: store.File }
@@ -28,6 +29,8 @@ pub fn Volume.new(size: Size, block_size: Size = 4096, region_size: Size = 2 << 
   root = empty.create()
   Volume { store: empty, root, folders: Map.of_pairs([(root, Folder.new(root))]) }
 }
+
+pub fn Volume.usage(self) -> Usage { @store.usage() }
 
 // Makes an empty file, in a folder that exists.
 pub fn Volume.create(edit self, path: Str) -> File fails Error { File { id: @add(path) } }
@@ -105,8 +108,8 @@ pub fn Volume.resize(edit self, file: File, size: Size) fails Error { @store.res
 // volume may move it.
 pub fn Volume.mapping(self, file: File) -> List<Piece> fails Error { @store.mapping(file.id) }
 
-// Returns a mapping that stays true until each `pin` has had its `unpin`. Until then the file can
-// be overwritten, but not resized or removed.
+// Moves a file into as few pieces as it can, and returns a mapping that stays true until each `pin`
+// has had its `unpin`. Until then the file can be overwritten, but not resized or removed.
 pub fn Volume.pin(edit self, file: File) -> List<Piece> fails Error { @store.pin(file.id) }
 
 pub fn Volume.unpin(edit self, file: File) fails Error { @store.unpin(file.id) }

@@ -23,6 +23,7 @@ fn Store.cleared_region_with_chunk(edit self, runs: [Run]) -> Int? {
 
   region = @space.take_large() else @take_cleared_region() else panic("a region's worth is free")
   @image[region * @geometry.region_size..][..saved.size].copy_from(saved)
+  @moved_bytes += saved.size
   region
 }
 
@@ -34,6 +35,7 @@ fn Store.take_cleared_region(edit self) -> Int? {
     while block < stretch.end() { block += @evict_run(block) }
   }
 
+  @cleared_regions += 1
   region
 }
 

@@ -45,6 +45,7 @@ pub fn Store.mapping(self, file: File) -> List<Piece> {
 pub fn Store.pin(edit self, file: File) -> List<Piece> {
   if not @is_pinned(file) {
     @promote_full_chunks(file)
+    @gather_remainder(file)
     @count_region_pins(file, 1)
   }
 

@@ -22,6 +22,26 @@ fn Store.promote_full_chunks(edit self, file: File) {
   }
 }
 
+// Moves a short last chunk into one run, if there's a hole for it or a region can be cleared. Left
+// scattered, the remainders of a few pinned files can pin every broken region.
+fn Store.gather_remainder(edit self, file: File) {
+  blocks = @files.at(file).size.ceil_div(@geometry.block_size)
+  index = blocks / @space.region_blocks
+  size = blocks % @space.region_blocks
+  if size == 0 or @files.at(file).runs_of(index).size == 1 { return }
+  run = @take_one_run(size) else return
+  @move_runs(@files.at(file).runs_of(index).take(), run.start)
+  @push_run(file, index, run)
+}
+
+// This is a small allocation, so it clears a broken region and leaves the whole ones alone.
+fn Store.take_one_run(edit self, size: Size) -> Run? {
+  if size <= @space.largest_hole() { return @space.take_small(size) }
+  cleared = @space.make_small(try @take_cleared_region())
+  @space.release_small(Run { start: cleared.start + size, size: cleared.size - size })
+  Run { start: cleared.start, size }
+}
+
 // Gives a small chunk a region of its own, or returns false if there's none to be had.
 fn Store.promote(edit self, file: File, index: Int) -> Bool {
   region = @region_with_chunk(@files.at(file).runs_of(index)) else return false
@@ -50,6 +70,7 @@ fn Store.move_runs(edit self, runs: [Run], to: Int) {
 fn Store.copy_blocks(edit self, from: Int, to: Int, count: Int) {
   block_size = @geometry.block_size
   @image.copy_items(from * block_size, to * block_size, count * block_size)
+  @moved_bytes += count * block_size
 }
 
 fn Store.add_small_blocks(edit self, file: File, index: Int, count: Int) {

@@ -95,6 +95,12 @@ pub fn Space.take_small(edit self, size: Size) -> Run {
   @take_from_hole(start, size)
 }
 
+// Returns 0 if there are no holes.
+pub fn Space.largest_hole(self) -> Int {
+  start = @holes.highest() else return 0
+  @hole_edges[start]
+}
+
 // Frees some or all of a small allocation. A region that's left empty is whole again.
 pub fn Space.release_small(edit self, run: Run) {
   region = @region_of(run.start)

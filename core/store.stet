@@ -27,7 +27,12 @@ pub type Store {
   files: IdMap<Contents>,
   // The chunk that each small run belongs to, at the run's first block. The rest are out of date.
   owners: List<Owner>,
+  cleared_regions: Int = 0,
+  moved_bytes: Int = 0,
 }
+
+// `cleared_regions` and `moved_bytes` count the work that has been done since the volume was made.
+pub data Usage { free_bytes: Int, whole_regions: Int, cleared_regions: Int, moved_bytes: Int }
 
 pub fn Store.new(size: Size, block_size: Size, region_size: Size) -> Store {
   if block_size == 0 or region_size == 0 { fail Error.bad_geometry }
@@ -40,6 +45,15 @@ pub fn Store.new(size: Size, block_size: Size, region_size: Size) -> Store {
     space: Space.new(size / region_size, region_size / block_size),
     files: IdMap.new(),
     owners: List.filled(size / block_size, Owner { file: Id.from_number(0), chunk: 0 }),
+  }
+}
+
+pub fn Store.usage(self) -> Usage {
+  Usage {
+    free_bytes: @space.free_blocks() * @geometry.block_size,
+    whole_regions: @space.whole_regions(),
+    cleared_regions: @cleared_regions,
+    moved_bytes: @moved_bytes,
   }
 }
 

@@ -100,6 +100,8 @@ test "a large file gets the region that's cheapest to clear" {
   file = store.create()
   store.write(file, 0, "abcdefghijkl")
   expect store.mapping(file) == [Piece { offset: 0, address: 12, size: 12, is_large: true }]
+  expect store.usage()
+    == Usage { free_bytes: 6, whole_regions: 0, cleared_regions: 1, moved_bytes: 3 }
 }
 
 test "a file is promoted even by the write that takes the last free block" {
@@ -124,6 +126,15 @@ test "a file that's written while every region is pinned is promoted when it's n
   store.unpin(neighbor)
   expect store.pin(file) == [Piece { offset: 0, address: 0, size: 12, is_large: true }]
   expect store.contents(file) == "abcdefghijkl".bytes
+}
+
+test "pinning gathers a scattered remainder, without breaking a whole region" {
+  var store = cluttered_store([3, 2, 0, 3, 3, 3, 3])
+  file = store.create()
+  store.write(file, 0, "abcdefgh")
+  expect store.mapping(file).size == 2
+  expect store.pin(file) is [only] and only.address % region_size == 0
+  expect store.contents(file) == "abcdefgh".bytes and store.usage().whole_regions == 1
 }
 
 test "a chunk that clearing brings together in a region is reported as large" {
@@ -206,12 +217,27 @@ fn Trial.write(edit self, pick: Pick, offset: Size, length: Length) {
   for i, byte in bytes { @models[pick].bytes[offset + i] = byte }
 }
 
+fn can_clear(regions: [Seen]) -> Bool {
+  holes = regions.sum(seen => if seen.has_room() { region_blocks - seen.live } else { 0 })
+  holes >= region_blocks and regions.any(seen => seen.is_movable())
+}
+
+fn Trial.pin(edit self, pick: Pick) {
+  pieces = @store.pin(@models[pick].file)
+  if @models[pick].pins == 0 {
+    fewest = @models[pick].bytes.size.ceil_div(region_size)
+    expect pieces.size == fewest or not can_clear(@survey())
+    @models[pick].pinned_at = pieces
+  }
+
+  @models[pick].pins += 1
+}
+
 fn Trial.clear(edit self) {
   before = @survey()
-  holes = before.sum(seen => if seen.has_room() { region_blocks - seen.live } else { 0 })
   cheapest = before.filter(seen => seen.is_movable()).map(seen => seen.live).min()
   cleared = @store.clear_region()
-  expect (cleared is not none) == (holes >= region_blocks and cheapest is not none)
+  expect (cleared is not none) == can_clear(before)
   address = cleared else return
   region = address / region_size
   expect before[region].is_movable() and before[region].live == cheapest
@@ -236,12 +262,7 @@ fn Trial.apply(edit self, step: Step) {
       expect buffer[..count] == bytes[min(offset, bytes.size)..].first_items(length)
     }
     :clear => @clear()
-    :pin(pick) => {
-      edit model = @models[pick]
-      pieces = @store.pin(model.file)
-      if model.pins == 0 { model.pinned_at = pieces }
-      model.pins += 1
-    }
+    :pin(pick) => @pin(pick)
     :unpin(pick) => {
       Model { file, pins, .. } = @models[pick]
       refusal = if pins == 0 { some(Error.not_pinned) } else { none }

@@ -17,5 +17,6 @@ test "after months of churn, a table is large pieces and about one more" {
 
   // A remainder stays scattered if it's pinned while the holes add up to less than a region.
   expect 10 * small_pieces <= 11 * tables
+  expect server.log_mappings().sum(pieces => pieces.size) <= 8 * log_count
   expect server.volume.usage().cleared_regions > 0
 }

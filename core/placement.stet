@@ -74,12 +74,44 @@ fn Store.copy_blocks(edit self, from: Int, to: Int, count: Int) {
 }
 
 fn Store.add_small_blocks(edit self, file: File, index: Int, count: Int) {
-  var left = count
+  var left = count, spare = 0
+  if @files.at(file).runs_of(index).last() is some(last) {
+    if @space.take_after(last, left) is some(run) {
+      @push_run(file, index, run)
+      left -= run.size
+    }
+
+    // A big file that's growing will probably be promoted soon, so merging its runs would be wasted
+    // work. It gets the most room to grow into instead.
+    if left == 0 or (index == 0 and @merge_last_runs(file, left)) { return }
+    if index > 0 { spare = @space.region_blocks }
+  }
+
   while left > 0 {
-    run = @space.take_small(left)
+    run = @space.take_small(left, spare)
     @push_run(file, index, run)
     left -= run.size
   }
+}
+
+// Adds `count` blocks to a small file by moving its last runs to a hole that has room for both, or
+// returns false. Logs that grow side by side would otherwise have a run for each block. A run moves
+// only if that doubles its size, so this moves no block more than log2(region_blocks) times.
+fn Store.merge_last_runs(edit self, file: File, count: Int) -> Bool {
+  edit runs = @files.at(file).runs_of(0)
+  room = @space.largest_hole()
+  var first = runs.size, size = count
+  while first > 0 and runs[first - 1].size <= size and size + runs[first - 1].size <= room {
+    first -= 1
+    size += runs[first].size
+  }
+
+  if first == runs.size { return false }
+  merged = runs.split_off(first)
+  run = @space.take_small(size)
+  @move_runs(merged, run.start)
+  @push_run(file, 0, run)
+  true
 }
 
 // Adds a run to the end of a small chunk, as part of the last one if it carries on from there.

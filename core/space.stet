@@ -85,14 +85,24 @@ pub fn Space.make_small(edit self, region: Int) -> Run {
   @blocks_of(region)
 }
 
-// Hands out `size` blocks from the smallest hole that has that many. If none has, it hands out all
-// of the largest hole, and the caller asks again for the rest.
-pub fn Space.take_small(edit self, size: Size) -> Run {
+// Hands out `size` blocks from the smallest hole that has room for `spare` more. If none has, it
+// hands out as many as it can from the largest hole, and the caller asks again for the rest.
+pub fn Space.take_small(edit self, size: Size, spare: Size = 0) -> Run {
   require size > 0
 
   if @hole_blocks == 0 { return @break_whole_region(size) }
-  start = @holes.lowest_from(size) else @holes.highest() else panic("hole_blocks counts the holes")
+  start = @holes.lowest_from(size + spare)
+    else @holes.highest()
+    else panic("hole_blocks counts the holes")
   @take_from_hole(start, size)
+}
+
+// Hands out up to `size` of the blocks that follow `run` in its region, if they're free.
+pub fn Space.take_after(edit self, run: Run, size: Size) -> Run? {
+  require size > 0
+
+  if run.end() % @region_blocks == 0 or @hole_edges[run.end()] == 0 { return none }
+  @take_from_hole(run.end(), size)
 }
 
 // Returns 0 if there are no holes.

@@ -30,6 +30,8 @@ pub fn Volume.new(size: Size, block_size: Size = 4096, region_size: Size = 2 << 
   Volume { store: empty, root, folders: Map.of_pairs([(root, Folder.new(root))]) }
 }
 
+pub fn Volume.region_size(self) -> Size { @store.region_size() }
+
 pub fn Volume.usage(self) -> Usage { @store.usage() }
 
 // Makes an empty file, in a folder that exists.
@@ -106,11 +108,19 @@ pub fn Volume.resize(edit self, file: File, size: Size) fails Error { @store.res
 
 // Returns pieces that cover the file, in order. Unless the file is pinned, any later change to the
 // volume may move it.
-pub fn Volume.mapping(self, file: File) -> List<Piece> fails Error { @store.mapping(file.id) }
+pub fn Volume.mapping(self, file: File) -> List<Piece> fails Error {
+  claim if succeeds { store.large_pieces_are_aligned(result, @region_size()) }
+
+  @store.mapping(file.id)
+}
 
 // Moves a file into as few pieces as it can, and returns a mapping that stays true until each `pin`
 // has had its `unpin`. Until then the file can be overwritten, but not resized or removed.
-pub fn Volume.pin(edit self, file: File) -> List<Piece> fails Error { @store.pin(file.id) }
+pub fn Volume.pin(edit self, file: File) -> List<Piece> fails Error {
+  claim if succeeds { store.large_pieces_are_aligned(result, @region_size()) }
+
+  @store.pin(file.id)
+}
 
 pub fn Volume.unpin(edit self, file: File) fails Error { @store.unpin(file.id) }
 

@@ -59,7 +59,8 @@ fn Store.evict_run(edit self, start: Int) -> Int {
 
   // A chunk that missed its promotion may just have come together in another region.
   if @files.at(file).runs_of(chunk) is [only] and only.size == @space.region_blocks {
-    _ = @promote(file, chunk)
+    region = @space.grow_to_large(only) else panic("the run fills its region")
+    @files.at(file).chunks[chunk] = :large(region)
   }
 
   size

@@ -6,17 +6,20 @@ part of store
 // piece fills a region, and its offset and address are both multiples of its size.
 pub data Piece { offset: Int, address: Int, size: Int, is_large: Bool }
 
-// Returns pieces that cover the file, in order. None crosses the edge of a region.
-pub fn Store.mapping(self, file: File) -> List<Piece> {
-  claim if succeeds {
-    every piece in result {
-      if piece.is_large {
-        piece.size == @geometry.region_size
-          and piece.address % piece.size == 0
-          and piece.offset % piece.size == 0
-      }
+pub spec fn large_pieces_are_aligned(pieces: [Piece], region_size: Int) -> Bool {
+  region_size > 0 and every piece in pieces {
+    if piece.is_large {
+      piece.size == region_size
+        and piece.address % region_size == 0
+        and piece.offset % region_size == 0
     }
   }
+}
+
+// Returns pieces that cover the file, in order. None crosses the edge of a region.
+pub fn Store.mapping(self, file: File) -> List<Piece> {
+  claim fails == not @files.has(file)
+  claim if succeeds { large_pieces_are_aligned(result, @region_size()) }
 
   contents = @files.get(file) else fail Error.missing
   Geometry { block_size, region_size } = @geometry
@@ -43,6 +46,8 @@ pub fn Store.mapping(self, file: File) -> List<Piece> {
 
 // Returns the file's mapping, which stays true until each pin has been undone.
 pub fn Store.pin(edit self, file: File) -> List<Piece> {
+  claim if succeeds { large_pieces_are_aligned(result, @region_size()) }
+
   if not @is_pinned(file) {
     @promote_full_chunks(file)
     @gather_remainder(file)

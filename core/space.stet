@@ -89,6 +89,7 @@ pub fn Space.make_small(edit self, region: Int) -> Run {
 // hands out as many as it can from the largest hole, and the caller asks again for the rest.
 pub fn Space.take_small(edit self, size: Size, spare: Size = 0) -> Run {
   require size > 0
+  claim if old @hole_blocks > 0 { @whole == old @whole }
 
   if @hole_blocks == 0 { return @break_whole_region(size) }
   start = @holes.lowest_from(size + spare)

@@ -48,6 +48,8 @@ pub fn Store.new(size: Size, block_size: Size, region_size: Size) -> Store {
   }
 }
 
+pub fn Store.region_size(self) -> Size { @geometry.region_size }
+
 pub fn Store.usage(self) -> Usage {
   Usage {
     free_bytes: @space.free_blocks() * @geometry.block_size,

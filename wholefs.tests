@@ -189,3 +189,11 @@ test "paths behave like a plain list of them" (steps: List<Step>) {
   for item in reverse tree.items.sorted_by(item => item.path.size) { volume.remove(item.path) }
   volume.resize(volume.create("abc"), 4096 - 4)
 }
+
+test "a volume works when a region is a single block" {
+  var volume = Volume.new(16, block_size: 4, region_size: 4)
+  file = volume.create("f")
+  for byte in "0123456789".bytes { volume.append(file, [byte]) }
+  expect volume.pin(file).map(piece => piece.is_large) == [true, true, false]
+  expect volume.read_all(file) == "0123456789".bytes and volume.clear_region() is none
+}

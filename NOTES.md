@@ -18,7 +18,22 @@
 4. Every piece reported as large is exactly aligned and contiguous, and a mapping shows where the
    file's bytes really are.
 5. A pinned file never moves.
-6. No space is lost: a write is refused only if it needs more blocks than are free, and a call that's
+6. No space is lost: a write lacks room only if it needs more blocks than are free. A call that's
    refused changes nothing.
 7. However worn the volume is, each full region's worth of a file is one large piece, unless pins
-   left no region to clear.
+   left no region to clear. Such a part is tried again when its file is next pinned.
+
+## Other rules
+- The region and block sizes are the caller's choice, and needn't be powers of two. A volume has
+  fewer than 2^32 blocks.
+- Files have no gaps: zeros take up blocks too. A write of no bytes never extends a file.
+- A piece is large only if the file fills it to its last byte. Large pieces are never joined, and no
+  piece crosses a region's edge.
+- Cutting a file short inside a large piece leaves the rest there, in what's now a broken region.
+- Pinning gathers a file's remainder into one piece, and clears a broken region for it if no hole is
+  big enough. If no region can be cleared, the remainder stays scattered.
+- A file can have several pins. A pinned file can be overwritten and renamed, but not replaced.
+- A folder's names take up blocks, so making or renaming something can be refused on a full volume.
+  Removing never is. A removed name's bytes are reused once over half of the folder's are dead.
+- Paths start at the root, extra slashes are ignored, and `.` and `..` are refused. A rename
+  replaces only a file, and only with a file.

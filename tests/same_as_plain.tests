@@ -1,0 +1,198 @@
+// Makes the same calls on a volume and on the plain version. Every result and error has to be the
+// same, and so does every byte of the two volumes.
+
+import random
+import wholefs { Error, File, Piece, Volume }
+import ./plain/store as plain_store
+import ./plain/volume as plain
+
+data Geometry { block_size: Size, region_blocks: Size, regions: Size }
+
+const geometries = [
+  Geometry { block_size: 3, region_blocks: 4, regions: 12 },
+  Geometry { block_size: 1, region_blocks: 70, regions: 5 },
+  Geometry { block_size: 5, region_blocks: 1, regions: 40 },
+  Geometry { block_size: 16, region_blocks: 8, regions: 16 },
+  Geometry { block_size: 64, region_blocks: 3, regions: 6 },
+]
+
+// A handle is kept after its file has gone, so that stale ones are tried too.
+data Handle { fast: File, plain: plain.File }
+
+type Trial {
+  fast: Volume,
+  plain: plain.Volume,
+  geometry: Geometry,
+  rng: random.Rng,
+  handles: List<Handle> = [],
+}
+
+fn Geometry.region_size(self) -> Size { @block_size * @region_blocks }
+
+fn Geometry.size(self) -> Size { @regions * @region_size() }
+
+fn Trial.new(geometry: Geometry, seed: u32) -> Trial {
+  Trial {
+    fast: Volume.new(geometry.size(), geometry.block_size, geometry.region_size()),
+    plain: plain.Volume.new(geometry.size(), geometry.block_size, geometry.region_size()),
+    geometry,
+    rng: random.new(seed),
+  }
+}
+
+fn error_of(call: fn() fails Error) -> Error? {
+  call() catch e { return e }
+  none
+}
+
+// The two versions have their own types, so results are compared as text.
+fn text_of<T: Shown>(call: fn() -> T fails Error) -> Text {
+  "{call()}" catch e { e.name }
+}
+
+fn Trial.create(edit self, path: Str) {
+  fast = @fast.create(path) catch e {
+    expect error_of(() => { _ = @plain.create(path) }) == e
+    return
+  }
+
+  @handles.push(Handle { fast, plain: @plain.create(path) })
+}
+
+fn Trial.open(self, path: Str) {
+  fast = @fast.open(path) catch e {
+    expect error_of(() => { _ = @plain.open(path) }) == e
+    return
+  }
+
+  file = @plain.open(path)
+  expect @handles.find_where(h => h.fast == fast) == @handles.find_where(h => h.plain == file)
+}
+
+fn Trial.make_folder(edit self, path: Str) {
+  expect error_of(() => @fast.make_folder(path)) == error_of(() => @plain.make_folder(path))
+}
+
+fn Trial.remove(edit self, path: Str) {
+  expect error_of(() => @fast.remove(path)) == error_of(() => @plain.remove(path))
+}
+
+fn Trial.rename(edit self, from: Str, to: Str) {
+  expect error_of(() => @fast.rename(from, to)) == error_of(() => @plain.rename(from, to))
+}
+
+fn Trial.list(self, path: Str) {
+  expect text_of(() => @fast.list(path)) == text_of(() => @plain.list(path))
+}
+
+fn Trial.append(edit self, file: Handle, size: Size) {
+  bytes = @rng.bytes(size)
+  expect error_of(() => @fast.append(file.fast, bytes))
+    == error_of(() => @plain.append(file.plain, bytes))
+}
+
+fn Trial.use_file(edit self, file: Handle) {
+  offset = @any_size()
+  size = @any_size()
+  match @rng.below(16) {
+    0..=5 => @append(file, size)
+    6 | 7 => {
+      bytes = @rng.bytes(size)
+      expect error_of(() => @fast.write(file.fast, offset, bytes))
+        == error_of(() => @plain.write(file.plain, offset, bytes))
+    }
+    8 | 9 => expect error_of(() => @fast.resize(file.fast, size))
+      == error_of(() => @plain.resize(file.plain, size))
+    10 | 11 => {
+      var buffer = List.filled(size, u8(7)), expected = List.filled(size, u8(7))
+      expect text_of(() => @fast.read(file.fast, offset, edit buffer))
+        == text_of(() => @plain.read(file.plain, offset, edit expected))
+      expect buffer == expected
+    }
+    12 => expect text_of(() => @fast.pin(file.fast)) == text_of(() => @plain.pin(file.plain))
+    else =>
+      expect error_of(() => @fast.unpin(file.fast)) == error_of(() => @plain.unpin(file.plain))
+  }
+
+  @compare_file(file)
+}
+
+fn Trial.compare_file(self, file: Handle) {
+  expect text_of(() => @fast.size(file.fast)) == text_of(() => @plain.size(file.plain))
+  expect text_of(() => @fast.mapping(file.fast)) == text_of(() => @plain.mapping(file.plain))
+  expect (some(@fast.read_all(file.fast)) catch :missing { none })
+    == (some(@plain.read_all(file.plain)) catch :missing { none })
+}
+
+fn Trial.compare_volumes(self) {
+  expect "{@fast.usage()}" == "{@plain.usage()}"
+  size = @geometry.size()
+  expect @fast.view(Piece { offset: 0, address: 0, size, is_large: false })
+    == @plain.view(plain_store.Piece { offset: 0, address: 0, size, is_large: false })
+}
+
+fn Trial.any_size(edit self) -> Size {
+  match @rng.below(8) {
+    0 => @rng.below(3 * @geometry.region_size())
+    1 => @rng.below(2 * @geometry.region_blocks + 1) * @geometry.block_size
+    else => @rng.below(2 * @geometry.block_size + 1)
+  }
+}
+
+const odd_names = ["", ".", "..", "...", ".a", "ab", "né", "12345678", "a name of several words"]
+
+fn Trial.any_name(edit self) -> Text {
+  if @rng.below(6) > 0 { "{Char(u8('a' + @rng.below(5)))}" } else { odd_names[@rng.below(9)] }
+}
+
+fn Trial.any_path(edit self) -> Text {
+  var path = @any_name()
+  while @rng.below(3) == 0 { path = "{@any_name()}/{path}" }
+  path
+}
+
+fn Trial.step(edit self) {
+  path = @any_path()
+  match @rng.below(32) {
+    0..=3 => @create(path)
+    4 => @make_folder(path)
+    5..=7 => @remove(path)
+    8 | 9 => @rename(path, @any_path())
+    10 => @open(path)
+    11 => @list(path)
+    12 => expect @fast.clear_region() == @plain.clear_region()
+    else => if @rng.choice(@handles.last_items(10)) is some(file) { @use_file(file) }
+  }
+
+  @compare_volumes()
+}
+
+test "any calls give the plain version's answers" (seed: u32) {
+  set_time_limit(120s)
+  for geometry in geometries {
+    var trial = Trial.new(geometry, seed)
+    for _ in 0..300 { trial.step() }
+    for file in trial.handles { trial.compare_file(file) }
+  }
+}
+
+test "a folder of many names gives the plain version's answers" (seed: u32) {
+  set_time_limit(120s)
+  var trial = Trial.new(Geometry { block_size: 8, region_blocks: 16, regions: 48 }, seed)
+  for round in 0..900 {
+    // The folder fills, mostly empties, and fills again.
+    path = "file {trial.rng.below(200)}"
+    if trial.rng.below(10) < if round / 300 == 1 { 1 } else { 8 } {
+      trial.create(path)
+      if trial.handles.last() is some(file) { trial.append(file, trial.rng.below(40)) }
+    } else {
+      trial.remove(path)
+    }
+
+    trial.open("file {trial.rng.below(200)}")
+    if round % 8 == 0 { trial.rename("file {trial.rng.below(200)}", path) }
+  }
+
+  trial.list("")
+  trial.compare_volumes()
+}

@@ -7,6 +7,7 @@
 pub module
 
 import ./core/error
+import ./core/files
 import ./core/folder { Folder }
 import ./core/store { Store }
 
@@ -15,11 +16,11 @@ pub type Piece = store.Piece
 pub type Usage = store.Usage
 
 // Refers to a file until it's removed. Use it only with the volume that it came from.
-pub type File { id: store.File }
+pub type File { id: files.File }
 
 File is Equal
 
-pub type Volume { store: Store, root: store.File, folders: Map<store.File, Folder> }
+pub type Volume { store: Store, root: files.File, folders: Map<files.File, Folder> }
 
 // Returns an empty volume. Its size has to be a multiple of the region size, and that has to be a
 // multiple of the block size.
@@ -109,7 +110,7 @@ pub fn Volume.resize(edit self, file: File, size: Size) fails Error { @store.res
 // Returns pieces that cover the file, in order. Unless the file is pinned, any later change to the
 // volume may move it.
 pub fn Volume.mapping(self, file: File) -> List<Piece> fails Error {
-  claim if succeeds { store.large_pieces_are_aligned(result, @region_size()) }
+  tested claim if succeeds { store.large_pieces_are_aligned(result, @region_size()) }
 
   @store.mapping(file.id)
 }
@@ -117,7 +118,7 @@ pub fn Volume.mapping(self, file: File) -> List<Piece> fails Error {
 // Moves a file into as few pieces as it can, and returns a mapping that stays true until each `pin`
 // has had its `unpin`. Until then the file can be overwritten, but not resized or removed.
 pub fn Volume.pin(edit self, file: File) -> List<Piece> fails Error {
-  claim if succeeds { store.large_pieces_are_aligned(result, @region_size()) }
+  tested claim if succeeds { store.large_pieces_are_aligned(result, @region_size()) }
 
   @store.pin(file.id)
 }
@@ -132,7 +133,7 @@ pub fn Volume.view(self, piece: Piece) -> [u8] { @store.image[piece.address..][.
 // movable, or if the broken regions' free blocks add up to less than a region.
 pub fn Volume.clear_region(edit self) -> Int? { @store.clear_region() }
 
-fn Volume.add(edit self, path: Str) -> store.File {
+fn Volume.add(edit self, path: Str) -> files.File {
   (parent, name) = @locate(path)
   if @folders[parent].find(name) is not none { fail Error.exists }
   id = @store.create()
@@ -145,7 +146,7 @@ fn Volume.add(edit self, path: Str) -> store.File {
 }
 
 // Returns the folder that a path is in, and the path's last name.
-fn Volume.locate(self, path: Str) -> (store.File, Str) {
+fn Volume.locate(self, path: Str) -> (files.File, Str) {
   from path
 
   var names = names_in(path)
@@ -155,13 +156,13 @@ fn Volume.locate(self, path: Str) -> (store.File, Str) {
   (parent, name)
 }
 
-fn Volume.resolve(self, names: [Str]) -> store.File {
+fn Volume.resolve(self, names: [Str]) -> files.File {
   var id = @root
   for name in names { id = @folder(id).find(name) else fail Error.missing }
   id
 }
 
-fn Volume.folder(self, id: store.File) -> read Folder {
+fn Volume.folder(self, id: files.File) -> read Folder {
   @folders.get(id) else fail Error.not_folder
 }
 

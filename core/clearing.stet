@@ -12,13 +12,13 @@ pub fn Store.clear_region(edit self) -> Int? {
 
 // Does the job of `region_with_chunk` when no region is whole. The chunk waits in memory meanwhile,
 // since on a nearly full volume clearing needs the blocks that it had.
-fn Store.cleared_region_with_chunk(edit self, runs: [Run]) -> Int? {
+fn Store.cleared_region_with_chunk(edit self, runs: [Extent]) -> Int? {
   if not @space.has_movable_region() { return none }
   block_size = @geometry.block_size
   var saved = List<u8>()
   for run in runs {
     saved.extend(@image[run.start * block_size..run.end() * block_size])
-    @space.release_small(run)
+    @space.release_small(run_of(run))
   }
 
   region = @space.take_large() else @take_cleared_region() else panic("a region's worth is free")
@@ -42,7 +42,9 @@ fn Store.take_cleared_region(edit self) -> Int? {
 // Moves the run that starts at this block to holes, and returns its size.
 fn Store.evict_run(edit self, start: Int) -> Int {
   Owner { file, chunk } = @owners[start]
-  edit runs = @files.at(file).runs_of(chunk)
+  was_short = @files.is_short(file)
+  @files.lengthen(file, @geometry.block_size)
+  edit runs = @files.layout(file).runs_of(chunk)
   at = runs.find_where(run => run.start == start) else panic("a run's owner has that run")
   later_runs = runs.split_off(at + 1)
   size = runs.remove(at).size
@@ -55,13 +57,15 @@ fn Store.evict_run(edit self, start: Int) -> Int {
     moved += run.size
   }
 
-  for run in later_runs { @push_run(file, chunk, run) }
+  for run in later_runs { @push_run(file, chunk, run_of(run)) }
 
   // A chunk that missed its promotion may just have come together in another region.
-  if @files.at(file).runs_of(chunk) is [only] and only.size == @space.region_blocks {
-    region = @space.grow_to_large(only) else panic("the run fills its region")
-    @files.at(file).chunks[chunk] = :large(region)
+  if @files.layout(file).runs_of(chunk) is [only] and only.size == @space.region_blocks {
+    region = @space.grow_to_large(run_of(only)) else panic("the run fills its region")
+    @files.layout(file).full[chunk] = :large(u32(region))
   }
 
+  // A long file may be the one that this region is being cleared for, so it keeps its layout.
+  if was_short { @files.shorten(file) }
   size
 }

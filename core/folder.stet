@@ -4,7 +4,8 @@
 // memory says what each name refers to.
 
 import ./error { Error }
-import ./store { File, Store }
+import ./files { File }
+import ./store { Store }
 
 type Entry { file: File, offset: Size }
 

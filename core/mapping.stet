@@ -18,26 +18,33 @@ pub spec fn large_pieces_are_aligned(pieces: [Piece], region_size: Int) -> Bool 
 
 // Returns pieces that cover the file, in order. None crosses the edge of a region.
 pub fn Store.mapping(self, file: File) -> List<Piece> {
-  claim fails == not @files.has(file)
-  claim if succeeds { large_pieces_are_aligned(result, @region_size()) }
+  tested claim fails == (@files.find(file) is :vacant)
+  tested claim if succeeds { large_pieces_are_aligned(result, @region_size()) }
 
-  contents = @files.get(file) else fail Error.missing
-  Geometry { block_size, region_size } = @geometry
   var pieces = List<Piece>()
-  for index, chunk in contents.chunks {
+  Geometry { block_size, region_size } = @geometry
+  layout = match @files.find(file) {
+    :vacant => fail Error.missing
+    :short(Short { size: 0, .. }) => return []
+    :short(Short { start, size }) =>
+      return [Piece { offset: 0, address: start * block_size, size, is_large: false }]
+    :long(at) => @files.layouts[at]
+  }
+
+  for index in 0..=layout.full.size {
     var offset = index * region_size
-    match chunk {
+    if layout.full.get(index) is some(:large(region)) {
       // The file may end inside the region's last block, and then it doesn't fill the region.
-      :large(region) => {
-        size = min(region_size, contents.size - offset)
-        address = region * region_size
-        pieces.push(Piece { offset, address, size, is_large: size == region_size })
-      }
-      :small(runs) => for run in runs {
-        size = min(run.size * block_size, contents.size - offset)
-        pieces.push(Piece { offset, address: run.start * block_size, size, is_large: false })
-        offset += size
-      }
+      size = min(region_size, layout.size - offset)
+      address = region * region_size
+      pieces.push(Piece { offset, address, size, is_large: size == region_size })
+      continue
+    }
+
+    for run in layout.runs_of(index) {
+      size = min(run.size * block_size, layout.size - offset)
+      pieces.push(Piece { offset, address: run.start * block_size, size, is_large: false })
+      offset += size
     }
   }
 
@@ -46,32 +53,40 @@ pub fn Store.mapping(self, file: File) -> List<Piece> {
 
 // Returns the file's mapping, which stays true until each pin has been undone.
 pub fn Store.pin(edit self, file: File) -> List<Piece> {
-  claim if succeeds { large_pieces_are_aligned(result, @region_size()) }
+  tested claim if succeeds { large_pieces_are_aligned(result, @region_size()) }
 
   if not @is_pinned(file) {
-    @promote_full_chunks(file)
-    @gather_remainder(file)
-    @count_region_pins(file, 1)
+    @files.lengthen(file.number, @geometry.block_size)
+    @promote_full_chunks(file.number)
+    @gather_remainder(file.number)
+    @count_region_pins(file.number, 1)
   }
 
-  @files.at(file).pins += 1
+  @files.layout(file.number).pins += 1
   @mapping(file)
 }
 
 pub fn Store.unpin(edit self, file: File) {
   if not @is_pinned(file) { fail Error.not_pinned }
-  @files.at(file).pins -= 1
-  if not @is_pinned(file) { @count_region_pins(file, -1) }
+  @files.layout(file.number).pins -= 1
+  if @is_pinned(file) { return }
+  @count_region_pins(file.number, -1)
+  @files.shorten(file.number)
 }
 
-pub fn Store.is_pinned(self, file: File) -> Bool {
-  (@files.get(file) else fail Error.missing).pins > 0
+pub inline fn Store.is_pinned(self, file: File) -> Bool {
+  match @files.find(file) {
+    :vacant => fail Error.missing
+    :short(_) => false
+    :long(at) => @files.layouts[at].pins > 0
+  }
 }
 
 // Large chunks never move, so only small ones need their regions pinned.
-fn Store.count_region_pins(edit self, file: File, change: Int) {
-  for chunk in @files.at(file).chunks {
-    :small(runs) = chunk else continue
-    for run in runs { @space.count_pins(@space.region_of(run.start), change) }
+fn Store.count_region_pins(edit self, file: u32, change: Int) {
+  layout = @files.layout(file)
+  for index in 0..=layout.full.size {
+    if layout.full.get(index) is some(:large(_)) { continue }
+    for run in layout.runs_of(index) { @space.count_pins(@space.region_of(run.start), change) }
   }
 }

@@ -98,6 +98,14 @@ pub fn Space.take_small(edit self, size: Size, spare: Size = 0) -> Run {
   @take_from_hole(start, size)
 }
 
+// Does what `take_small` would, unless that would take fewer than `size` blocks from a hole.
+pub fn Space.take_unsplit(edit self, size: Size) -> Run? {
+  require 0 < size <= @region_blocks
+
+  if @hole_blocks == 0 { return @break_whole_region(size) }
+  @take_from_hole(try @holes.lowest_from(size), size)
+}
+
 // Hands out up to `size` of the blocks that follow `run` in its region, if they're free.
 pub fn Space.take_after(edit self, run: Run, size: Size) -> Run? {
   require size > 0

@@ -2,20 +2,11 @@
 
 part clearing, mapping, placement
 
-import idmap { Id, IdMap }
 import ./error { Error }
+import ./files { Extent, File, Files, Layout, Short }
 import ./space { Run, Space, max_blocks }
 
-// A file is cut into chunks of a region's size, of which only the last can be short. A large
-// chunk has a region to itself, and a small one has runs in broken regions.
-type Chunk = large(Int) | small(List<Run>)
-
-// A file has exactly the blocks that its size needs. The rest of its last block is arbitrary.
-pub type Contents { size: Size = 0, chunks: List<Chunk> = [], pins: Size = 0 }
-
-pub type File = Id<Contents>
-
-type Owner { file: File, chunk: u32 }
+type Owner { file: u32, chunk: u32 }
 
 // These are in bytes.
 type Geometry { block_size: Size, region_size: Size } where block_size > 0 and region_size > 0
@@ -24,7 +15,7 @@ pub type Store {
   geometry: Geometry,
   pub readonly image: List<u8>,
   space: Space,
-  files: IdMap<Contents>,
+  files: Files,
   // The chunk that each small run belongs to, at the run's first block. The rest are out of date.
   owners: List<Owner>,
   cleared_regions: Int = 0,
@@ -43,8 +34,8 @@ pub fn Store.new(size: Size, block_size: Size, region_size: Size) -> Store {
     geometry: Geometry { block_size, region_size },
     image: List.filled(size, u8(0)),
     space: Space.new(size / region_size, region_size / block_size),
-    files: IdMap.new(),
-    owners: List.filled(size / block_size, Owner { file: Id.from_number(0), chunk: 0 }),
+    files: Files.new(),
+    owners: List.filled(size / block_size, Owner { file: 0, chunk: 0 }),
   }
 }
 
@@ -59,22 +50,22 @@ pub fn Store.usage(self) -> Usage {
   }
 }
 
-pub fn Store.create(edit self) -> File { @files.add(Contents {}) }
+pub fn Store.create(edit self) -> File { @files.add() }
 
 pub fn Store.remove(edit self, file: File) {
   if @is_pinned(file) { fail Error.pinned }
-  @resize(file, 0)
-  _ = @files.remove(file)
+  @set_size(file, 0)
+  @files.remove(file.number)
 }
 
-pub fn Store.size(self, file: File) -> Size { (@files.get(file) else fail Error.missing).size }
+pub fn Store.size(self, file: File) -> Size { @files.size(file) }
 
 // Fills as much of `buffer` as the file has from `offset` on, and returns how much that was.
 pub fn Store.read(self, file: File, offset: Size, edit buffer: [u8]) -> Size {
-  contents = @files.get(file) else fail Error.missing
-  if offset >= contents.size { return 0 }
-  count = min(buffer.size, contents.size - offset)
-  contents.each_span(@geometry, offset, offset + count, (at, address, size) => {
+  file_size = @size(file)
+  if offset >= file_size { return 0 }
+  count = min(buffer.size, file_size - offset)
+  each_span(@files, @geometry, file, offset, offset + count, (at, address, size) => {
     buffer[at - offset..][..size].copy_from(@image[address..][..size])
   })
 
@@ -82,10 +73,10 @@ pub fn Store.read(self, file: File, offset: Size, edit buffer: [u8]) -> Size {
 }
 
 pub fn Store.read_all(self, file: File) -> List<u8> {
-  contents = @files.get(file) else fail Error.missing
+  file_size = @size(file)
   var bytes = List<u8>()
-  bytes.reserve_exact(contents.size)
-  contents.each_span(@geometry, 0, contents.size, (_, address, size) => {
+  bytes.reserve_exact(file_size)
+  each_span(@files, @geometry, file, 0, file_size, (_, address, size) => {
     bytes.extend(@image[address..][..size])
   })
 
@@ -101,7 +92,7 @@ pub fn Store.write(edit self, file: File, offset: Size, bytes: [u8]) {
     @fill_with_zeros(file, old_size, offset)
   }
 
-  @files.at(file).each_span(@geometry, offset, end, (at, address, size) => {
+  each_span(@files, @geometry, file, offset, end, (at, address, size) => {
     @image[address..][..size].copy_from(bytes[at - offset..][..size])
   })
 }
@@ -116,45 +107,77 @@ pub fn Store.resize(edit self, file: File, size: Size) {
 // Gives a file the blocks for a new size, and leaves any new bytes for the caller to set.
 fn Store.set_size(edit self, file: File, size: Int) {
   if @is_pinned(file) { fail Error.pinned }
-  held = @files.at(file).size.ceil_div(@geometry.block_size)
-  needed = size.ceil_div(@geometry.block_size)
+  held = @blocks_for(@size(file))
+  needed = @blocks_for(size)
   if needed - held > @space.free_blocks() { fail Error.no_space }
-  if needed > held { @grow(file, held, needed) }
-  if needed < held { @shrink(file, needed) }
-  @files.at(file).size = size
-}
 
-fn Store.fill_with_zeros(edit self, file: File, from: Int, to: Int) {
-  @files.at(file)
-    .each_span(@geometry, from, to, (_, address, size) => { @image[address..][..size].fill(0) })
-}
-
-// Visits each contiguous part of the bytes `from..to`, in order, with its offset in the file, its
-// address in the volume and its size.
-fn Contents.each_span(self, geometry: Geometry, from: Int, to: Int, visit: fn(Int, Int, Int)) {
-  Geometry { block_size, region_size } = geometry
-  var at = from
-  while at < to {
-    var skip = at % region_size
-    match @chunks[at / region_size] {
-      :large(region) => {
-        size = min(region_size - skip, to - at)
-        visit(at, region * region_size + skip, size)
-        at += size
-      }
-      :small(runs) => for run in runs {
-        run_size = run.size * block_size
-        if skip >= run_size {
-          skip -= run_size
-          continue
-        }
-
-        size = min(run_size - skip, to - at)
-        visit(at, run.start * block_size + skip, size)
-        at += size
-        if at == to { return }
-        skip = 0
-      }
+  number = file.number
+  if @files.find(file) is :short(short) and u32.of(size) is some(short_size) {
+    if @resize_run(number, short.start, held, needed) is some(start) {
+      @files.set_short(number, Short { start, size: short_size })
+      return
     }
   }
+
+  @files.lengthen(number, @geometry.block_size)
+  if needed > held { @grow(number, held, needed) }
+  if needed < held { @shrink(number, needed) }
+  @files.layout(number).size = size
+  @files.shorten(number)
+}
+
+fn Store.blocks_for(self, size: Int) -> Int { size.ceil_div(@geometry.block_size) }
+
+fn Store.fill_with_zeros(edit self, file: File, from: Int, to: Int) {
+  each_span(@files, @geometry, file, from, to, (_, address, size) => {
+    @image[address..][..size].fill(0)
+  })
+}
+
+// Visits each contiguous part of a file's bytes `from..to`, in order, with its offset in the file,
+// its address in the volume and its size.
+inline fn each_span(
+  all: Files,
+  geometry: Geometry,
+  file: File,
+  from: Int,
+  to: Int,
+  visit: fn(Int, Int, Int),
+) {
+  if from >= to { return }
+  Geometry { block_size, region_size } = geometry
+  layout = match all.find(file) {
+    :vacant => panic("the caller has found the file")
+    :short(short) => return visit(from, short.start * block_size + from, to - from)
+    :long(at) => all.layouts[at]
+  }
+
+  var at = from
+  while at < to {
+    index = at / region_size
+    var skip = at % region_size
+    if layout.full.get(index) is some(:large(region)) {
+      size = min(region_size - skip, to - at)
+      visit(at, region * region_size + skip, size)
+      at += size
+      continue
+    }
+
+    runs = layout.runs_of(index)
+    found = find_run(runs, skip, block_size)
+    skip -= runs[found].first * block_size
+    for run in runs[found..] {
+      size = min(run.size * block_size - skip, to - at)
+      visit(at, run.start * block_size + skip, size)
+      at += size
+      if at == to { return }
+      skip = 0
+    }
+  }
+}
+
+// Returns the position of the run that holds a chunk's byte. Most writes are to the last one.
+fn find_run(runs: [Extent], offset: Int, block_size: Int) -> Int {
+  if runs[runs.size - 1].first * block_size <= offset { return runs.size - 1 }
+  runs.partition_point(run => run.first * block_size <= offset) - 1
 }

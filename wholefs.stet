@@ -8,7 +8,7 @@ pub module
 
 import ./core/error
 import ./core/files
-import ./core/folder { Folder }
+import ./core/folder { Folder, Target }
 import ./core/store { Store }
 
 pub type Error = error.Error
@@ -20,15 +20,18 @@ pub type File { id: files.File }
 
 File is Equal
 
-pub type Volume { store: Store, root: files.File, folders: Map<files.File, Folder> }
+// A folder's number is its position in `folders`.
+pub type Volume { store: Store, folders: List<Folder>, vacant_folders: List<u32> = [] }
+
+const root: u32 = 0
 
 // Returns an empty volume. Its size has to be a multiple of the region size, and that has to be a
 // multiple of the block size.
 pub fn Volume.new(size: Size, block_size: Size = 4096, region_size: Size = 2 << 20) -> Volume
     fails Error {
   var empty = Store.new(size, block_size, region_size)
-  root = empty.create()
-  Volume { store: empty, root, folders: Map.of_pairs([(root, Folder.new(root))]) }
+  folders: List<Folder> = [Folder.new(empty.create())]
+  Volume { store: empty, folders }
 }
 
 pub fn Volume.region_size(self) -> Size { @store.region_size() }
@@ -36,54 +39,66 @@ pub fn Volume.region_size(self) -> Size { @store.region_size() }
 pub fn Volume.usage(self) -> Usage { @store.usage() }
 
 // Makes an empty file, in a folder that exists.
-pub fn Volume.create(edit self, path: Str) -> File fails Error { File { id: @add(path) } }
+pub fn Volume.create(edit self, path: Str) -> File fails Error {
+  File { id: @add(path, file => Target { number: file.number, is_folder: false }) }
+}
 
 // Makes an empty folder, in one that exists.
 pub fn Volume.make_folder(edit self, path: Str) fails Error {
-  id = @add(path)
-  @folders[id] = Folder.new(id)
+  number = @vacant_folders.last() else u32(@folders.size)
+  made = Folder.new(@add(path, _ => Target { number, is_folder: true }))
+  if @vacant_folders.pop() is none { @folders.push(made) } else { @folders[number] = made }
 }
 
 // Finds a file. There's nothing to close.
 pub fn Volume.open(self, path: Str) -> File fails Error {
-  id = @resolve(names_in(path))
-  if @folders.has(id) { fail Error.is_folder }
-  File { id }
+  target = @resolve(path)
+  if target.is_folder { fail Error.is_folder }
+  File { id: @store.file_at(target.number) }
 }
 
 // Returns the names in a folder, oldest first.
 pub fn Volume.list(self, path: Str) -> List<Text> fails Error {
-  @folder(@resolve(names_in(path))).names(@store)
+  target = @resolve(path)
+  if not target.is_folder { fail Error.not_folder }
+  @folders[target.number].names(@store)
 }
 
 // Removes a file that isn't pinned, or an empty folder.
 pub fn Volume.remove(edit self, path: Str) fails Error {
   (parent, name) = @locate(path)
-  id = @folders[parent].find(name) else fail Error.missing
-  if @folders.get(id) is some(inner) and not inner.is_empty() { fail Error.not_empty }
-  @store.remove(id)
-  @folders.swap_remove(id)
-  @folders[parent].remove(edit @store, name)
+  entry = @folders[parent].find(@store, name) else fail Error.missing
+  number = entry.target.number
+  if entry.target.is_folder {
+    if not @folders[number].is_empty() { fail Error.not_empty }
+    @store.remove(@folders[number].file)
+    @vacant_folders.push(number)
+  } else {
+    @store.remove(@store.file_at(number))
+  }
+
+  @folders[parent].remove(edit @store, name, entry)
 }
 
 // Moves a file or a folder, without moving its blocks. A file replaces another that has the new
 // path, unless that one is pinned.
 pub fn Volume.rename(edit self, path: Str, new_path: Str) fails Error {
   (parent, name) = @locate(path)
-  id = @folders[parent].find(name) else fail Error.missing
+  moved = (@folders[parent].find(@store, name) else fail Error.missing).target
   (new_parent, new_name) = @locate(new_path)
   if new_parent == parent and new_name == name { return }
-  if names_in(new_path).starts_with(names_in(path)) { fail Error.inside_itself }
+  if moved.is_folder and names_in(new_path).starts_with(names_in(path)) { fail Error.inside_itself }
 
-  if @folders[new_parent].find(new_name) is some(replaced) {
-    if @folders.has(id) or @folders.has(replaced) { fail Error.exists }
-    @store.remove(replaced)
-    @folders[new_parent].repoint(new_name, id)
+  if @folders[new_parent].find(@store, new_name) is some(replaced) {
+    if moved.is_folder or replaced.target.is_folder { fail Error.exists }
+    @store.remove(@store.file_at(replaced.target.number))
+    @folders[new_parent].repoint(new_name, replaced, moved.number)
   } else {
-    @folders[new_parent].add(edit @store, new_name, id)
+    @folders[new_parent].add(edit @store, new_name, moved)
   }
 
-  @folders[parent].remove(edit @store, name)
+  entry = @folders[parent].find(@store, name) else panic("the old name is still there")
+  @folders[parent].remove(edit @store, name, entry)
 }
 
 pub fn Volume.size(self, file: File) -> Size fails Error { @store.size(file.id) }
@@ -133,11 +148,12 @@ pub fn Volume.view(self, piece: Piece) -> [u8] { @store.image[piece.address..][.
 // movable, or if the broken regions' free blocks add up to less than a region.
 pub fn Volume.clear_region(edit self) -> Int? { @store.clear_region() }
 
-fn Volume.add(edit self, path: Str) -> files.File {
+// Makes a file, and gives the path to what `target_of` makes of it.
+inline fn Volume.add(edit self, path: Str, target_of: fn(files.File) -> Target) -> files.File {
   (parent, name) = @locate(path)
-  if @folders[parent].find(name) is not none { fail Error.exists }
+  if @folders[parent].find(@store, name) is not none { fail Error.exists }
   id = @store.create()
-  @folders[parent].add(edit @store, name, id) catch e {
+  @folders[parent].add(edit @store, name, target_of(id)) catch e {
     @store.remove(id)
     fail e
   }
@@ -146,28 +162,45 @@ fn Volume.add(edit self, path: Str) -> files.File {
 }
 
 // Returns the folder that a path is in, and the path's last name.
-fn Volume.locate(self, path: Str) -> (files.File, Str) {
+inline fn Volume.locate(self, path: Str) -> (u32, Str) {
   from path
 
-  var names = names_in(path)
-  name = names.pop() else fail Error.bad_path
-  parent = @resolve(names)
-  if not @folders.has(parent) { fail Error.not_folder }
+  (parent, name) = @walk(path)
+  if name.is_empty() { fail Error.bad_path }
   (parent, name)
 }
 
-fn Volume.resolve(self, names: [Str]) -> files.File {
-  var id = @root
-  for name in names { id = @folder(id).find(name) else fail Error.missing }
-  id
+inline fn Volume.resolve(self, path: Str) -> Target {
+  (parent, name) = @walk(path)
+  if name.is_empty() { return Target { number: root, is_folder: true } }
+  (@folders[parent].find(@store, name) else fail Error.missing).target
 }
 
-fn Volume.folder(self, id: files.File) -> read Folder {
-  @folders.get(id) else fail Error.not_folder
+// Does the job of `locate`, but returns an empty name for the root.
+fn Volume.walk(self, path: Str) -> (u32, Str) {
+  from path
+
+  var parent = root, name = path[..0]
+  for next in path.split('/') {
+    if next.is_empty() { continue }
+    if not name.is_empty() {
+      entry = @folders[parent].find(@store, name) else fail why_not_found(path, :missing)
+      if not entry.target.is_folder { fail why_not_found(path, :not_folder) }
+      parent = entry.target.number
+    }
+
+    name = next
+  }
+
+  if is_dots(name) { fail Error.bad_path }
+  (parent, name)
 }
 
-fn names_in(path: Str) -> List<Str> {
-  names = path.split('/').filter(name => not name.is_empty())
-  if names.any(name => name == "." or name == "..") { fail Error.bad_path }
-  names
+// Nothing is named . or .., so a path has to be searched for them only if it wasn't found.
+fn why_not_found(path: Str, otherwise: Error) -> Error {
+  if path.split('/').any(is_dots) { :bad_path } else { otherwise }
 }
+
+fn is_dots(name: Str) -> Bool { name == "." or name == ".." }
+
+fn names_in(path: Str) -> List<Str> { path.split('/').filter(name => not name.is_empty()) }

@@ -3,53 +3,153 @@
 // Each name is followed by a slash, and a removed one is overwritten with slashes. An index in
 // memory says what each name refers to.
 
-import ./error { Error }
 import ./files { File }
+import ./names { Names, Slot, tag_of }
 import ./store { Store }
 
-type Entry { file: File, offset: Size }
+// What a name refers to. Files and folders are numbered separately.
+pub data Target { number: u32, is_folder: Bool }
 
-pub type Folder { file: File, entries: Map<Text, Entry> = Map(), dead_bytes: Size = 0 }
+// A name that was found. It's out of date once the folder has gained or lost a name.
+pub type Entry { pub readonly target: Target, offset: Size, slot: Int? }
+
+pub type Folder {
+  pub readonly file: File,
+  index: Names = Names.new(),
+  // The names that the index refused, and those too far into the file for it.
+  spilled: Map<Text, Entry> = Map(),
+  dead_bytes: Size = 0,
+}
 
 pub fn Folder.new(file: File) -> Folder { Folder { file } }
 
-pub fn Folder.is_empty(self) -> Bool { @entries.is_empty() }
+pub fn Folder.is_empty(self) -> Bool { @index.count == 0 and @spilled.is_empty() }
 
-pub fn Folder.find(self, name: Str) -> File? { @entries.get(name)?.file }
+pub inline fn Folder.find(self, store: Store, name: Str) -> Entry? {
+  at = @index.find(tag_of(name), offset => @has_name_at(store, offset, name))
+    else return @find_spilled(name)
+  Slot { offset, number, is_folder, .. } = @index.slots[at]
+  Entry { target: Target { number, is_folder }, offset, slot: at }
+}
+
+inline fn Folder.has_name_at(self, store: Store, offset: Size, name: Str) -> Bool {
+  here = store.bytes_from(@file, offset)
+  if here.size <= name.size { return @has_split_name_at(store, offset, name) }
+  here[name.size] == '/' and here[..name.size] == name.bytes
+}
+
+// A name may carry on in another run.
+fn Folder.has_split_name_at(self, store: Store, offset: Size, name: Str) -> Bool {
+  var found = List.filled(name.size + 1, u8(0))
+  _ = store.read(@file, offset, edit found) catch _ { panic("a folder has a file") }
+  found == "{name}/".bytes
+}
+
+inline fn Folder.find_spilled(self, name: Str) -> Entry? {
+  if @spilled.is_empty() { none } else { @spilled.get(name) }
+}
 
 // Returns the names, oldest first.
 pub fn Folder.names(self, store: Store) -> List<Text> {
-  text = store.read_all(@file).into_text() else panic("a folder holds only names and slashes")
-  text.split('/').filter(name => not name.is_empty()).map(name => copy name)
+  @text(store).split('/').filter(name => not name.is_empty()).map(name => copy name)
 }
 
-pub fn Folder.add(edit self, edit store: Store, name: Str, file: File) {
-  require not @entries.has(name)
+fn Folder.text(self, store: Store) -> Text {
+  store.read_all(@file).into_text() else panic("a folder holds only names and slashes")
+}
 
+// The name mustn't be in the folder already.
+pub fn Folder.add(edit self, edit store: Store, name: Str, target: Target) {
   offset = store.size(@file)
-  store.write(@file, offset, "{name}/")
-  @entries[name] = Entry { file, offset }
+  store.edit_bytes(@file, offset, name.size + 1, (at, edit part) => {
+    size = min(part.size, name.size - at)
+    part[..size].copy_from(name.bytes[at..][..size])
+    if size < part.size { part[size] = '/' }
+  })
+
+  if @index.is_crowded() { @resize_index(store) }
+  Target { number, is_folder } = target
+  if u32.of(offset) is some(near) {
+    if @index.add(Slot { tag: tag_of(name), offset: near, number, is_folder }) { return }
+  }
+
+  @spilled[name] = Entry { target, offset, slot: none }
 }
 
-// Makes a name that's in the folder refer to another file.
-pub fn Folder.repoint(edit self, name: Str, file: File) { @entries[name].file = file }
+fn Folder.resize_index(edit self, store: Store) {
+  refused = @index.resize()
+  if refused.is_empty() { return }
+  text = @text(store)
+  for Slot { offset, number, is_folder, .. } in refused {
+    name = text[offset..].cut('/').0
+    @spilled[name] = Entry { target: Target { number, is_folder }, offset, slot: none }
+  }
+}
+
+// Makes a file's name refer to another file.
+pub fn Folder.repoint(edit self, name: Str, entry: Entry, number: u32) {
+  match entry.slot {
+    some(at) => @index.repoint(at, number)
+    none => @spilled[name].target.number = number
+  }
+}
 
 // This never needs a free block.
-pub fn Folder.remove(edit self, edit store: Store, name: Str) {
-  entry = @entries.swap_remove(name) else fail Error.missing
-  store.write(@file, entry.offset, "/".repeat(name.size))
+pub fn Folder.remove(edit self, edit store: Store, name: Str, entry: Entry) {
+  if entry.slot is some(at) { @index.remove(at) } else { @spilled.swap_remove(name) }
+  store.edit_bytes(@file, entry.offset, name.size, (_, edit part) => part.fill('/'))
   @dead_bytes += name.size + 1
   if 2 * @dead_bytes > store.size(@file) { @pack(edit store) }
 }
 
+// Closes the gaps between the names, without looking any of them up.
 fn Folder.pack(edit self, edit store: Store) {
-  var packed = ""
-  for name in @names(store) {
-    @entries[name].offset = packed.size
-    packed.add("{name}/")
+  var text = store.read_all(@file)
+  kept = KeptBytes.of(text)
+  @index.move_offsets(offset => u32(kept.count_before(offset)))
+  for _, edit entry in @spilled { entry.offset = kept.count_before(entry.offset) }
+  size = kept.move_to_front(edit text)
+  store.write(@file, 0, text[..size])
+  store.resize(@file, size)
+  @dead_bytes = 0
+  if @index.is_sparse() { @resize_index(store) }
+}
+
+// Which of a folder's bytes are a name or the slash after one. It has a group for each 64 bytes.
+type KeptBytes { groups: List<Group> }
+
+data Group { kept_earlier: Int, is_kept: u64 }
+
+fn KeptBytes.of(text: [u8]) -> KeptBytes {
+  var groups = List<Group>(), kept_earlier = 0, carry: u64 = 0
+  for bytes in text.chunks(64) {
+    var in_name: u64 = 0
+    for i, byte in bytes { in_name |= u64(byte != '/') << i }
+    is_kept = in_name | (in_name <<% 1) | carry
+    groups.push(Group { kept_earlier, is_kept })
+    kept_earlier += is_kept.count_ones()
+    carry = in_name >> 63
   }
 
-  store.write(@file, 0, packed)
-  store.resize(@file, packed.size)
-  @dead_bytes = 0
+  KeptBytes { groups }
+}
+
+fn KeptBytes.count_before(self, offset: Size) -> Int {
+  Group { kept_earlier, is_kept } = @groups[offset / 64]
+  kept_earlier + (is_kept & ((u64(1) << (offset % 64)) - 1)).count_ones()
+}
+
+// Returns how many bytes were kept.
+fn KeptBytes.move_to_front(self, edit text: [u8]) -> Int {
+  var size = 0
+  for i, group in @groups {
+    var left = group.is_kept
+    while left != 0 {
+      text[size] = text[64 * i + left.trailing_zeros()]
+      size += 1
+      left &= left - 1
+    }
+  }
+
+  size
 }

@@ -58,6 +58,8 @@ pub fn Store.remove(edit self, file: File) {
   @files.remove(file.number)
 }
 
+pub fn Store.file_at(self, number: u32) -> File { @files.file_at(number) }
+
 pub fn Store.size(self, file: File) -> Size { @files.size(file) }
 
 // Fills as much of `buffer` as the file has from `offset` on, and returns how much that was.
@@ -83,17 +85,48 @@ pub fn Store.read_all(self, file: File) -> List<u8> {
   bytes
 }
 
-pub fn Store.write(edit self, file: File, offset: Size, bytes: [u8]) {
-  old_size = @size(file)
-  if bytes.is_empty() { return }
-  end = offset + bytes.size
-  if end > old_size {
-    @set_size(file, end)
-    @fill_with_zeros(file, old_size, offset)
+// Returns the file's bytes from `offset` to the end of their run, without copying them. The file
+// has to have a byte there.
+pub inline fn Store.bytes_from(self, file: File, offset: Size) -> [u8] {
+  Geometry { block_size, region_size } = @geometry
+  layout = match @files.find(file) {
+    :vacant => panic("the caller has found the file")
+    :short(short) => return @image[short.start * block_size..][offset..short.size]
+    :long(at) => @files.layouts[at]
   }
 
+  index = offset / region_size
+  skip = offset % region_size
+  if layout.full.get(index) is some(:large(region)) {
+    return @image[region * region_size..][skip..region_size].first_items(layout.size - offset)
+  }
+
+  runs = layout.runs_of(index)
+  run = runs[find_run(runs, skip, block_size)]
+  in_run = @image[run.start * block_size..][skip - run.first * block_size..run.size * block_size]
+  in_run.first_items(layout.size - offset)
+}
+
+pub fn Store.write(edit self, file: File, offset: Size, bytes: [u8]) {
+  @edit_bytes(file, offset, bytes.size, (at, edit part) => part.copy_from(bytes[at..][..part.size]))
+}
+
+// Writes `count` bytes by passing each contiguous part of them to `fill`, with its position among
+// them. If they're past the file's end, the gap is filled with zeros.
+pub inline fn Store.edit_bytes(
+  edit self,
+  file: File,
+  offset: Size,
+  count: Size,
+  fill: fn(Int, edit [u8]),
+) {
+  old_size = @size(file)
+  if count == 0 { return }
+  end = offset + count
+  if end > old_size { @set_size(file, end) }
+  if offset > old_size { @fill_with_zeros(file, old_size, offset) }
   each_span(@files, @geometry, file, offset, end, (at, address, size) => {
-    @image[address..][..size].copy_from(bytes[at - offset..][..size])
+    fill(at - offset, edit @image[address..][..size])
   })
 }
 

@@ -3,6 +3,7 @@
 
 import random
 import wholefs { Error, File, Piece, Volume }
+import /core/names { tag_of }
 import ./plain/store as plain_store
 import ./plain/volume as plain
 
@@ -194,5 +195,29 @@ test "a folder of many names gives the plain version's answers" (seed: u32) {
   }
 
   trial.list("")
+  trial.compare_volumes()
+}
+
+test "names that were chosen to collide give the plain version's answers" {
+  set_time_limit(120s)
+  var trial = Trial.new(Geometry { block_size: 8, region_blocks: 64, regions: 32 }, 0)
+  colliding = List.filled_by(24_000, n => "c{n}").filter(name => tag_of(name) % 256 == 0)
+  expect colliding.size > 64
+
+  // With the others there, the index has room for them all, and refuses some when it shrinks.
+  others = List.filled_by(each(0, 500), n => "{n}")
+  for name in others + colliding { trial.create(name) }
+  for name in others { trial.remove(name) }
+  for name in colliding { trial.create(name) }
+  for name in colliding[1..] {
+    trial.rename(name, colliding[0])
+    trial.create(name)
+  }
+
+  for i in 1..colliding.size by 2 { trial.rename(colliding[i - 1], colliding[i]) }
+  for name in colliding { trial.open(name) }
+  trial.list("")
+  trial.compare_volumes()
+  for name in colliding { trial.remove(name) }
   trial.compare_volumes()
 }

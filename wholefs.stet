@@ -104,7 +104,7 @@ pub fn Volume.rename(edit self, path: Str, new_path: Str) fails Error {
 pub fn Volume.size(self, file: File) -> Size fails Error { @store.size(file.id) }
 
 // Fills as much of `buffer` as the file has from `offset` on, and returns how much that was.
-pub fn Volume.read(self, file: File, offset: Size, edit buffer: [u8]) -> Size fails Error {
+pub inline fn Volume.read(self, file: File, offset: Size, edit buffer: [u8]) -> Size fails Error {
   @store.read(file.id, offset, edit buffer)
 }
 
@@ -116,7 +116,7 @@ pub fn Volume.write(edit self, file: File, offset: Size, bytes: [u8]) fails Erro
 }
 
 pub fn Volume.append(edit self, file: File, bytes: [u8]) fails Error {
-  @write(file, @size(file), bytes)
+  @store.append(file.id, bytes)
 }
 
 // Cuts a file short, or extends it with zeros.

@@ -24,10 +24,14 @@ pub fn Extent.end(self) -> Int { Int(@start) + @size }
 // unless it missed its promotion.
 pub type Chunk = large(u32) | small(List<Extent>)
 
+// Bytes at the end of a file's last block, which an append can use without asking.
+pub data Room { address: Int = 0, size: Int = 0 }
+
 // A file has exactly the blocks that its size needs. The rest of its last block is arbitrary.
 pub data Layout {
   size: Size = 0,
   pins: Size = 0,
+  room: Room = Room {},
   full: List<Chunk> = [],
   // The blocks that follow the full chunks, and are too few to make another.
   tail: List<Extent> = [],
@@ -100,9 +104,14 @@ pub fn Files.layout(self, number: u32) -> edit Layout {
   @layouts[at]
 }
 
-// Gives a file a layout, if it hasn't got one.
+// Readies a file to be resized, moved or pinned. It gets a layout if it hasn't got one, and it
+// loses its room, which would be out of date.
 pub fn Files.lengthen(edit self, number: u32, block_size: Int) {
-  :short(short) = @slots[number].body else return
+  :short(short) = @slots[number].body else {
+    @layout(number).room = Room {}
+    return
+  }
+
   at = @vacant_layouts.pop() else {
     @layouts.push(Layout {})
     u32(@layouts.size - 1)

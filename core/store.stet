@@ -3,7 +3,7 @@
 part clearing, mapping, placement
 
 import ./error { Error }
-import ./files { Extent, File, Files, Layout, Short }
+import ./files { Extent, File, Files, Room, Short }
 import ./space { Run, Space, max_blocks }
 
 type Owner { file: u32, chunk: u32 }
@@ -63,7 +63,26 @@ pub fn Store.file_at(self, number: u32) -> File { @files.file_at(number) }
 pub fn Store.size(self, file: File) -> Size { @files.size(file) }
 
 // Fills as much of `buffer` as the file has from `offset` on, and returns how much that was.
-pub fn Store.read(self, file: File, offset: Size, edit buffer: [u8]) -> Size {
+//
+// A lookup in a large chunk is inlined, and kept to few instructions. Its time is a cache miss, and
+// the processor overlaps as many of those as it can see ahead.
+pub inline fn Store.read(self, file: File, offset: Size, edit buffer: [u8]) -> Size {
+  region_size = @geometry.region_size
+  if @files.find(file) is :long(at) {
+    layout = @files.layouts[at]
+    skip = offset % region_size
+    if offset + buffer.size <= layout.size and skip + buffer.size <= region_size {
+      if layout.full.get(offset / region_size) is some(:large(region)) {
+        buffer.copy_from(@image[region * region_size + skip..][..buffer.size])
+        return buffer.size
+      }
+    }
+  }
+
+  @read_spans(file, offset, edit buffer)
+}
+
+fn Store.read_spans(self, file: File, offset: Size, edit buffer: [u8]) -> Size {
   file_size = @size(file)
   if offset >= file_size { return 0 }
   count = min(buffer.size, file_size - offset)
@@ -109,6 +128,35 @@ pub inline fn Store.bytes_from(self, file: File, offset: Size) -> [u8] {
 
 pub fn Store.write(edit self, file: File, offset: Size, bytes: [u8]) {
   @edit_bytes(file, offset, bytes.size, (at, edit part) => part.copy_from(bytes[at..][..part.size]))
+}
+
+// Most appends to a log fit in its last block, and go straight to where the last one ended.
+pub inline fn Store.append(edit self, file: File, bytes: [u8]) {
+  if @files.find(file) is :long(at) {
+    edit layout = @files.layouts[at]
+    Room { address, size } = layout.room
+    if bytes.size <= size {
+      layout.room = Room { address: address + bytes.size, size: size - bytes.size }
+      layout.size += bytes.size
+      @image[address..][..bytes.size].copy_from(bytes)
+      return
+    }
+  }
+
+  @append_beyond_room(file, bytes)
+}
+
+fn Store.append_beyond_room(edit self, file: File, bytes: [u8]) {
+  @write(file, @size(file), bytes)
+  :long(at) = @files.find(file) else return
+  edit layout = @files.layouts[at]
+  last = layout.tail.last() else return
+  if layout.pins > 0 { return }
+  block_size = @geometry.block_size
+  size = layout.full.size * @geometry.region_size
+    + (Int(last.first) + last.size) * block_size
+    - layout.size
+  layout.room = Room { address: last.end() * block_size - size, size }
 }
 
 // Writes `count` bytes by passing each contiguous part of them to `fill`, with its position among

@@ -32,11 +32,20 @@ pub fn Store.new(size: Size, block_size: Size, region_size: Size) -> Store {
 
   Store {
     geometry: Geometry { block_size, region_size },
-    image: List.filled(size, u8(0)),
+    image: blank_image(size),
     space: Space.new(size / region_size, region_size / block_size),
     files: Files.new(),
     owners: List.filled(size / block_size, Owner { file: 0, chunk: 0 }),
   }
+}
+
+// Returns zeros that take up memory only as they're used, and that are in huge pages. In small
+// ones, most reads would miss the TLB. The runtime gives a list of zeros huge pages only in a
+// program that has a parallel loop, so here is one. It has one pass, and starts no thread.
+fn blank_image(size: Size) -> List<u8> {
+  var image = List.filled(size, u8(0))
+  image.first_items(1).parallel_chunks(1, (_, edit first) => first.fill(0))
+  image
 }
 
 pub fn Store.region_size(self) -> Size { @geometry.region_size }

@@ -13,25 +13,20 @@ data Link { previous: u32, next: u32 }
 
 pub type Buckets { heads: List<u32>, links: List<Link>, used_keys: BitSet }
 
-pub fn Buckets.new(item_count: Size, max_key: Size) -> Buckets {
-  require item_count <= max_items
-
-  Buckets {
-    heads: List.filled(max_key + 1, end),
-    links: List.filled(item_count, Link { previous: 0, next: 0 }),
-    used_keys: BitSet.new(),
-  }
+pub fn Buckets.new(max_key: Size) -> Buckets {
+  Buckets { heads: List.filled(max_key + 1, end), links: [], used_keys: BitSet.new() }
 }
 
 // The item mustn't be filed already.
-pub fn Buckets.add(edit self, item: Int, key: Size) {
+pub inline fn Buckets.add(edit self, item: Int, key: Size) {
+  if item >= @links.size { @links.grow_to(item + 1, Link { previous: end, next: end }) }
   next = replace(edit @heads[key], u32(item))
   @links[item] = Link { previous: end, next }
   if next == end { @used_keys.add(key) } else { @links[next].previous = u32(item) }
 }
 
 // The key has to be the one that the item was filed under.
-pub fn Buckets.remove(edit self, item: Int, key: Size) {
+pub inline fn Buckets.remove(edit self, item: Int, key: Size) {
   Link { previous, next } = @links[item]
   if next != end { @links[next].previous = previous }
   if previous != end {

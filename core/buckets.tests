@@ -7,7 +7,7 @@ type KeyChoice = Int where 0 <= it < 5
 data Filed { item: Int, key: Size }
 
 test "it finds what a search of a plain list finds" (steps: List<(Item, KeyChoice)>) {
-  var buckets = Buckets.new(8, 130), newest_first = List<Filed>()
+  var buckets = Buckets.new(130), newest_first = List<Filed>()
   for (item, choice) in steps {
     if newest_first.find_where(filed => filed.item == item) is some(at) {
       buckets.remove(item, newest_first.remove(at).key)

@@ -41,9 +41,10 @@ fn Store.take_cleared_region(edit self) -> Int? {
 
 // Moves the run that starts at this block to holes, and returns its size.
 fn Store.evict_run(edit self, start: Int) -> Int {
-  Owner { file, chunk } = @owners[start]
+  file = @space.owner_of(start)
   was_short = @files.is_short(file)
   @files.lengthen(file, @geometry.block_size)
+  chunk = @chunk_with_run(file, start)
   edit runs = @files.layout(file).runs_of(chunk)
   at = runs.find_where(run => run.start == start) else panic("a run's owner has that run")
   later_runs = runs.split_off(at + 1)
@@ -68,4 +69,15 @@ fn Store.evict_run(edit self, start: Int) -> Int {
   // A long file may be the one that this region is being cleared for, so it keeps its layout.
   if was_short { @files.shorten(file) }
   size
+}
+
+// Returns the index of the file's chunk that has a run at this block.
+fn Store.chunk_with_run(self, file: u32, start: Int) -> Int {
+  full = @files.layout(file).full
+  missed = @missed_chunks[start]
+  if full.get(missed) is some(:small(runs)) and runs.any(run => run.start == start) {
+    return missed
+  }
+
+  full.size
 }

@@ -12,7 +12,7 @@ inline fn Store.resize_run(edit self, file: u32, start: u32, held: Int, needed: 
   if needed <= held { return start }
   if held > 0 or needed >= @space.region_blocks { return none }
   run = try @space.take_unsplit(needed)
-  @owners[run.start] = Owner { file, chunk: 0 }
+  @space.set_owner(run.start, file)
   u32(run.start)
 }
 
@@ -26,6 +26,7 @@ fn Store.grow(edit self, file: u32, held: Int, needed: Int) {
       edit layout = @files.layout(file)
       layout.full.push(:small(layout.tail.take()))
       if @promote(file, index) { continue }
+      for run in @files.layout(file).runs_of(index) { @missed_chunks[run.start] = u32(index) }
     }
 
     @add_small_blocks(file, index, goal - max(held - first, 0))
@@ -142,7 +143,8 @@ fn Store.push_run(edit self, file: u32, index: Int, run: Run) {
   }
 
   runs.push(Extent { first, start: u32(run.start), size: u32(run.size) })
-  @owners[run.start] = Owner { file, chunk: u32(index) }
+  @space.set_owner(run.start, file)
+  if index < @files.layout(file).full.size { @missed_chunks[run.start] = u32(index) }
 }
 
 // Frees all but the first `needed` blocks.

@@ -12,6 +12,8 @@ pub data Run { start: Int, size: Int }
 
 pub fn Run.end(self) -> Int { @start + @size }
 
+data Hole { start: u32, size: u32 }
+
 type Region { live_blocks: Int = 0, is_broken: Bool = false, pins: Size = 0 }
 
 fn Region.is_movable(self) -> Bool { @is_broken and @pins == 0 }
@@ -21,10 +23,16 @@ pub type Space {
   pub readonly hole_blocks: Int,
   regions: List<Region>,
   whole: List<Int>,
-  // Each hole's first block, filed under the hole's size.
-  holes: Buckets,
-  // A hole's size is at its first and last blocks, so that a neighbor can find it. The rest are 0.
-  hole_edges: List<u32>,
+  // Holes are numbered, so that what's known of them is in a few short lists that stay in the
+  // cache.
+  holes: List<Hole> = [],
+  vacant_holes: List<u32> = [],
+  holes_by_size: Buckets,
+  // A bit for each block, which is set if the block is a hole's first or last.
+  hole_edges: List<u64>,
+  // A hole's number is at its first and last blocks, and a small allocation's owner is at its
+  // first. The rest are out of date.
+  labels: List<u32>,
   // The regions that could be cleared, filed under their live blocks.
   movable: Buckets,
 } where region_blocks > 0
@@ -38,9 +46,10 @@ pub fn Space.new(region_count: Size, region_blocks: Size) -> Space {
     hole_blocks: 0,
     regions: List.filled(region_count, Region {}),
     whole: List.filled_by(region_count, i => region_count - 1 - i),
-    holes: Buckets.new(block_count, region_blocks),
-    hole_edges: List.filled(block_count, u32(0)),
-    movable: Buckets.new(region_count, region_blocks),
+    holes_by_size: Buckets.new(region_blocks),
+    hole_edges: List.filled(block_count.ceil_div(64), u64(0)),
+    labels: List.filled(block_count, u32(0)),
+    movable: Buckets.new(region_blocks),
   }
 }
 
@@ -53,6 +62,11 @@ pub fn Space.region_of(self, block: Int) -> Int { block / @region_blocks }
 pub fn Space.blocks_of(self, region: Int) -> Run {
   Run { start: region * @region_blocks, size: @region_blocks }
 }
+
+// Notes who has the small allocation that starts at this block, until it's released.
+pub fn Space.set_owner(edit self, start: Int, owner: u32) { @labels[start] = owner }
+
+pub fn Space.owner_of(self, start: Int) -> u32 { @labels[start] }
 
 // Hands out a whole region, if there is one.
 pub fn Space.take_large(edit self) -> Int? {
@@ -74,7 +88,7 @@ pub fn Space.grow_to_large(edit self, run: Run) -> Int? {
     return none
   }
 
-  if run.size < @region_blocks { _ = @remove_hole(run.end()) }
+  if run.size < @region_blocks { _ = @remove_hole(@labels[run.end()]) }
   @set_region(region, Region { live_blocks: @region_blocks })
   region
 }
@@ -92,10 +106,10 @@ pub fn Space.take_small(edit self, size: Size, spare: Size = 0) -> Run {
   claim if old @hole_blocks > 0 { @whole == old @whole }
 
   if @hole_blocks == 0 { return @break_whole_region(size) }
-  start = @holes.lowest_from(size + spare)
-    else @holes.highest()
+  hole = @holes_by_size.lowest_from(size + spare)
+    else @holes_by_size.highest()
     else panic("hole_blocks counts the holes")
-  @take_from_hole(start, size)
+  @take_from_hole(hole, size)
 }
 
 // Does what `take_small` would, unless that would take fewer than `size` blocks from a hole.
@@ -103,33 +117,30 @@ pub fn Space.take_unsplit(edit self, size: Size) -> Run? {
   require 0 < size <= @region_blocks
 
   if @hole_blocks == 0 { return @break_whole_region(size) }
-  @take_from_hole(try @holes.lowest_from(size), size)
+  @take_from_hole(try @holes_by_size.lowest_from(size), size)
 }
 
 // Hands out up to `size` of the blocks that follow `run` in its region, if they're free.
 pub fn Space.take_after(edit self, run: Run, size: Size) -> Run? {
   require size > 0
 
-  if run.end() % @region_blocks == 0 or @hole_edges[run.end()] == 0 { return none }
-  @take_from_hole(run.end(), size)
+  if run.end() % @region_blocks == 0 or not @is_hole_edge(run.end()) { return none }
+  @take_from_hole(@labels[run.end()], size)
 }
 
 // Returns 0 if there are no holes.
-pub fn Space.largest_hole(self) -> Int {
-  start = @holes.highest() else return 0
-  @hole_edges[start]
-}
+pub fn Space.largest_hole(self) -> Int { @holes[@holes_by_size.highest() else return 0].size }
 
 // Frees some or all of a small allocation. A region that's left empty is whole again.
 pub fn Space.release_small(edit self, run: Run) {
   region = @region_of(run.start)
   bounds = @blocks_of(region)
   var start = run.start, end = run.end()
-  if start > bounds.start and @hole_edges[start - 1] > 0 {
-    start -= @remove_hole(start - @hole_edges[start - 1])
+  if start > bounds.start and @is_hole_edge(start - 1) {
+    start -= @remove_hole(@labels[start - 1]).size
   }
 
-  if end < bounds.end() and @hole_edges[end] > 0 { end += @remove_hole(end) }
+  if end < bounds.end() and @is_hole_edge(end) { end += @remove_hole(@labels[end]).size }
 
   if end - start == @region_blocks {
     @set_region(region, Region {})
@@ -158,14 +169,10 @@ pub fn Space.take_cheapest(edit self) -> (Int, List<Run>)? {
   bounds = @blocks_of(region)
   var live = List<Run>(), block = bounds.start
   while block < bounds.end() {
-    if @hole_edges[block] > 0 {
-      block += @remove_hole(block)
-    } else {
-      rest = @hole_edges[block..bounds.end()]
-      size = rest.find_where(edge => edge > 0) else rest.size
-      live.push(Run { start: block, size })
-      block += size
-    }
+    start = block
+    while block < bounds.end() and not @is_hole_edge(block) { block += 1 }
+    if block > start { live.push(Run { start, size: block - start }) }
+    if block < bounds.end() { block += @remove_hole(@labels[block]).size }
   }
 
   @set_region(region, Region { live_blocks: @region_blocks })
@@ -177,33 +184,43 @@ fn Space.break_whole_region(edit self, size: Size) -> Run {
   start = @blocks_of(region).start
   @set_region(region, Region { is_broken: true })
   @add_hole(start, @region_blocks)
-  @take_from_hole(start, size)
+  @take_from_hole(@labels[start], size)
 }
 
-// Takes up to `size` blocks from the front of the hole at `start`.
-fn Space.take_from_hole(edit self, start: Int, size: Size) -> Run {
-  hole_size = @remove_hole(start)
-  run = Run { start, size: min(size, hole_size) }
-  if run.size < hole_size { @add_hole(run.end(), hole_size - run.size) }
-  @count_live(@region_of(start), run.size)
+// Takes up to `size` blocks from the front of a hole.
+fn Space.take_from_hole(edit self, number: Int, size: Size) -> Run {
+  hole = @remove_hole(number)
+  run = Run { start: hole.start, size: min(size, hole.size) }
+  if run.size < hole.size { @add_hole(run.end(), hole.size - run.size) }
+  @count_live(@region_of(run.start), run.size)
   run
 }
 
-fn Space.add_hole(edit self, start: Int, size: Int) {
-  @hole_edges[start] = u32(size)
-  @hole_edges[start + size - 1] = u32(size)
-  @holes.add(start, size)
+inline fn Space.add_hole(edit self, start: Int, size: Int) {
+  hole = Hole { start: u32(start), size: u32(size) }
+  number = @vacant_holes.pop() else u32(@holes.size)
+  if number == @holes.size { @holes.push(hole) } else { @holes[number] = hole }
+  for edge in [start, start + size - 1] {
+    @hole_edges[edge >> 6] |= bit_for(edge)
+    @labels[edge] = number
+  }
+
+  @holes_by_size.add(number, size)
   @hole_blocks += size
 }
 
-// Returns the size that the hole had.
-fn Space.remove_hole(edit self, start: Int) -> Int {
-  size = Int(replace(edit @hole_edges[start], 0))
-  @hole_edges[start + size - 1] = 0
-  @holes.remove(start, size)
-  @hole_blocks -= size
-  size
+inline fn Space.remove_hole(edit self, number: Int) -> Run {
+  hole = Run { start: @holes[number].start, size: @holes[number].size }
+  for edge in [hole.start, hole.end() - 1] { @hole_edges[edge >> 6] &= ~bit_for(edge) }
+  @holes_by_size.remove(number, hole.size)
+  @vacant_holes.push(u32(number))
+  @hole_blocks -= hole.size
+  hole
 }
+
+fn Space.is_hole_edge(self, block: Int) -> Bool { (@hole_edges[block >> 6] & bit_for(block)) != 0 }
+
+fn bit_for(block: Int) -> u64 { u64(1) << (block & 63) }
 
 fn Space.count_live(edit self, region: Int, change: Int) {
   before = @regions[region]

@@ -6,8 +6,6 @@ import ./error { Error }
 import ./files { Extent, File, Files, Room, Short }
 import ./space { Run, Space, max_blocks }
 
-type Owner { file: u32, chunk: u32 }
-
 // These are in bytes.
 type Geometry { block_size: Size, region_size: Size } where block_size > 0 and region_size > 0
 
@@ -16,8 +14,9 @@ pub type Store {
   pub readonly image: List<u8>,
   space: Space,
   files: Files,
-  // The chunk that each small run belongs to, at the run's first block. The rest are out of date.
-  owners: List<Owner>,
+  // If a run is in a chunk that missed its promotion, that chunk's index is at its first block. The
+  // rest are out of date. Few volumes ever write to this list, so it seldom takes up memory.
+  missed_chunks: List<u32>,
   cleared_regions: Int = 0,
   moved_bytes: Int = 0,
 }
@@ -35,7 +34,7 @@ pub fn Store.new(size: Size, block_size: Size, region_size: Size) -> Store {
     image: blank_image(size),
     space: Space.new(size / region_size, region_size / block_size),
     files: Files.new(),
-    owners: List.filled(size / block_size, Owner { file: 0, chunk: 0 }),
+    missed_chunks: List.filled(size / block_size, u32(0)),
   }
 }
 

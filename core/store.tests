@@ -145,7 +145,7 @@ test "clearing passes over a cheaper region that's pinned" {
 
 test "a file that's written while every region is pinned is promoted when it's next pinned" {
   var store = cluttered_store([2, 2], pinned_regions: [0, 1])
-  neighbor = store.files.file_at(store.owners[0].file)
+  neighbor = store.file_at(store.space.owner_of(0))
   file = store.create()
   store.write(file, 0, "abcdefghijkl")
   expect store.mapping(file).map(piece => piece.is_large) == [false, false]

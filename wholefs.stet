@@ -21,7 +21,15 @@ pub type File { id: files.File }
 File is Equal
 
 // A folder's number is its position in `folders`.
-pub type Volume { store: Store, folders: List<Folder>, vacant_folders: List<u32> = [] }
+pub type Volume {
+  store: Store,
+  folders: List<Folder>,
+  vacant_folders: List<u32> = [],
+  newest: NewName? = none,
+}
+
+// Where the last name that was made went, so that its slot can be told where its bytes go.
+type NewName { file: files.File, folder: u32, slot: Int }
 
 const root: u32 = 0
 
@@ -94,7 +102,7 @@ pub fn Volume.rename(edit self, path: Str, new_path: Str) fails Error {
     @store.remove(@store.file_at(replaced.target.number))
     @folders[new_parent].repoint(new_name, replaced, moved.number)
   } else {
-    @folders[new_parent].add(edit @store, new_name, moved)
+    _ = @folders[new_parent].add(edit @store, new_name, moved)
   }
 
   entry = @folders[parent].find(@store, name) else panic("the old name is still there")
@@ -113,10 +121,13 @@ pub fn Volume.read_all(self, file: File) -> List<u8> fails Error { @store.read_a
 // Writes all of the bytes or none. If `offset` is past the end, the gap is filled with zeros.
 pub fn Volume.write(edit self, file: File, offset: Size, bytes: [u8]) fails Error {
   @store.write(file.id, offset, bytes)
+  @hint_if_newest(file)
 }
 
 pub fn Volume.append(edit self, file: File, bytes: [u8]) fails Error {
+  if @store.append_in_room(file.id, bytes) { return }
   @store.append(file.id, bytes)
+  @hint_if_newest(file)
 }
 
 // Cuts a file short, or extends it with zeros.
@@ -153,12 +164,20 @@ inline fn Volume.add(edit self, path: Str, target_of: fn(files.File) -> Target) 
   (parent, name) = @locate(path)
   if @folders[parent].find(@store, name) is not none { fail Error.exists }
   id = @store.create()
-  @folders[parent].add(edit @store, name, target_of(id)) catch e {
+  slot = @folders[parent].add(edit @store, name, target_of(id)) catch e {
     @store.remove(id)
     fail e
   }
 
+  @newest = slot.map(at => NewName { file: id, folder: parent, slot: at })
   id
+}
+
+// Most small files are written once, straight after they're made.
+fn Volume.hint_if_newest(edit self, file: File) {
+  if @newest is some(name) and name.file == file.id {
+    @folders[name.folder].set_hint(@store, name.slot, file.id)
+  }
 }
 
 // Returns the folder that a path is in, and the path's last name.
@@ -173,7 +192,7 @@ inline fn Volume.locate(self, path: Str) -> (u32, Str) {
 inline fn Volume.resolve(self, path: Str) -> Target {
   (parent, name) = @walk(path)
   if name.is_empty() { return Target { number: root, is_folder: true } }
-  (@folders[parent].find(@store, name) else fail Error.missing).target
+  (@folders[parent].find(@store, name, will_read: true) else fail Error.missing).target
 }
 
 // Does the job of `locate`, but returns an empty name for the root.

@@ -25,9 +25,13 @@ pub fn Folder.new(file: File) -> Folder { Folder { file } }
 
 pub fn Folder.is_empty(self) -> Bool { @index.count == 0 and @spilled.is_empty() }
 
-pub inline fn Folder.find(self, store: Store, name: Str) -> Entry? {
-  at = @index.find(tag_of(name), offset => @has_name_at(store, offset, name))
-    else return @find_spilled(name)
+// If the caller will probably read the file, its bytes are fetched while its name is being checked.
+pub inline fn Folder.find(self, store: Store, name: Str, will_read: Bool = false) -> Entry? {
+  at = @index.find(tag_of(name), slot => {
+    if will_read { store.prefetch(slot.hint) }
+    @has_name_at(store, slot.offset, name)
+  }) else return @find_spilled(name)
+
   Slot { offset, number, is_folder, .. } = @index.slots[at]
   Entry { target: Target { number, is_folder }, offset, slot: at }
 }
@@ -58,8 +62,8 @@ fn Folder.text(self, store: Store) -> Text {
   store.read_all(@file).into_text() else panic("a folder holds only names and slashes")
 }
 
-// The name mustn't be in the folder already.
-pub fn Folder.add(edit self, edit store: Store, name: Str, target: Target) {
+// The name mustn't be in the folder already. Returns its slot, if it got one.
+pub fn Folder.add(edit self, edit store: Store, name: Str, target: Target) -> Int? {
   offset = store.size(@file)
   store.edit_bytes(@file, offset, name.size + 1, (at, edit part) => {
     size = min(part.size, name.size - at)
@@ -70,10 +74,18 @@ pub fn Folder.add(edit self, edit store: Store, name: Str, target: Target) {
   if @index.is_crowded() { @resize_index(store) }
   Target { number, is_folder } = target
   if u32.of(offset) is some(near) {
-    if @index.add(Slot { tag: tag_of(name), offset: near, number, is_folder }) { return }
+    if @index.add(Slot { tag: tag_of(name), offset: near, number, is_folder }) is some(at) {
+      return at
+    }
   }
 
   @spilled[name] = Entry { target, offset, slot: none }
+  none
+}
+
+// Notes where a file's bytes are, if its name is still in that slot.
+pub fn Folder.set_hint(edit self, store: Store, slot: Int, file: File) {
+  if @index.slots.get(slot)?.number == file.number { @index.set_hint(slot, store.hint_for(file)) }
 }
 
 fn Folder.resize_index(edit self, store: Store) {

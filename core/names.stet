@@ -4,11 +4,19 @@
 // The hash has no secret seed, so someone could choose names that collide. The table refuses a name
 // that would be far from its first slot, and the folder keeps those in a Map.
 
+import ./store { Hint }
+
 const max_probes = 48
 const min_slots = 4
 
 // `tag` is the name's hash, and is 0 if the slot is empty.
-pub data Slot { tag: u32 = 0, offset: u32 = 0, number: u32 = 0, is_folder: Bool = false }
+pub data Slot {
+  tag: u32 = 0,
+  offset: u32 = 0,
+  number: u32 = 0,
+  is_folder: Bool = false,
+  hint: Hint = Hint {},
+}
 
 pub type Names { pub readonly slots: List<Slot> = [], pub readonly count: Size = 0 }
 
@@ -30,30 +38,31 @@ fn scramble(word: u64) -> u64 {
   (word *% odd) ^ word.mul_high(odd)
 }
 
-// Returns the position of the slot that has this tag, and an offset that passes the test.
-pub inline fn Names.find(self, tag: u32, is_name_at: fn(Size) -> Bool) -> Int? {
+// Returns the position of the slot that has this tag and passes the test.
+pub inline fn Names.find(self, tag: u32, is_match: fn(Slot) -> Bool) -> Int? {
   if @count == 0 { return none }
   for probe in 0..max_probes {
     at = @wrap(tag + probe)
     slot = @slots[at]
-    if slot.tag == tag and is_name_at(slot.offset) { return at }
+    if slot.tag == tag and is_match(slot) { return at }
     if slot.tag == 0 { break }
   }
 
   none
 }
 
-// Returns false if there's no empty slot near enough. The table mustn't be crowded.
-pub fn Names.add(edit self, slot: Slot) -> Bool {
+// Returns the slot's position, or none if no empty one is near enough. The table mustn't be
+// crowded.
+pub fn Names.add(edit self, slot: Slot) -> Int? {
   for probe in 0..max_probes {
     at = @wrap(slot.tag + probe)
     if @slots[at].tag != 0 { continue }
     @slots[at] = slot
     @count += 1
-    return true
+    return at
   }
 
-  false
+  none
 }
 
 // Empties a slot, and moves later ones back so that no search stops short of them.
@@ -77,6 +86,8 @@ pub fn Names.remove(edit self, position: Int) {
 
 pub fn Names.repoint(edit self, position: Int, number: u32) { @slots[position].number = number }
 
+pub fn Names.set_hint(edit self, position: Int, hint: Hint) { @slots[position].hint = hint }
+
 pub inline fn Names.move_offsets(edit self, new_offset: fn(Size) -> u32) {
   for edit slot in @slots { slot.offset = new_offset(slot.offset) }
 }
@@ -91,7 +102,7 @@ pub fn Names.resize(edit self) -> List<Slot> {
   while size < 2 * @count { size *= 2 }
   before = replace(edit @slots, List.filled(size, Slot {}))
   @count = 0
-  before.filter(slot => slot.tag != 0 and not @add(slot))
+  before.filter(slot => slot.tag != 0 and @add(slot) is none)
 }
 
 // The number of slots is a power of two.

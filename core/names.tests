@@ -2,7 +2,9 @@
 const tags: [u32; 6] = [1, 7, 7, 15, 16, 0xffff_ffff]
 type Name = Int where 0 <= it < 24
 
-fn Names.position_of(self, name: Name) -> Int? { @find(tags[name % 6], offset => offset == name) }
+fn Names.position_of(self, name: Name) -> Int? {
+  @find(tags[name % 6], slot => slot.offset == name)
+}
 
 test "it finds the names that a plain list has" (steps: List<Name>) {
   var index = Names.new(), present = List.filled(24, false)
@@ -12,7 +14,7 @@ test "it finds the names that a plain list has" (steps: List<Name>) {
       if index.is_sparse() { expect index.resize().is_empty() }
     } else {
       if index.is_crowded() { expect index.resize().is_empty() }
-      expect index.add(Slot { tag: tags[name % 6], offset: u32(name) })
+      expect index.add(Slot { tag: tags[name % 6], offset: u32(name) }) is not none
     }
 
     present[name] = not present[name]
@@ -25,9 +27,9 @@ test "it refuses a name that it would take too long to find" {
   var index = Names.new()
   for offset in 0..=max_probes {
     if index.is_crowded() { expect index.resize().is_empty() }
-    expect index.add(Slot { tag: 1, offset: u32(offset) }) == (offset < max_probes)
+    expect (index.add(Slot { tag: 1, offset: u32(offset) }) is none) == (offset == max_probes)
   }
 
   index.remove(1)
-  expect index.find(1, offset => offset == max_probes - 1) == max_probes - 1
+  expect index.find(1, slot => slot.offset == max_probes - 1) == max_probes - 1
 }

@@ -6,6 +6,12 @@ import ./error { Error }
 import ./files { Extent, File, Files, Room, Short }
 import ./space { Run, Space, max_blocks }
 
+// Where a file's first bytes once were. It's only for prefetching, so it may be out of date.
+pub data Hint { start: u32 = 0, lines: u8 = 0 }
+
+const cache_line = 64
+const max_hinted_lines = 32
+
 // These are in bytes.
 type Geometry { block_size: Size, region_size: Size } where block_size > 0 and region_size > 0
 
@@ -101,6 +107,16 @@ fn Store.read_spans(self, file: File, offset: Size, edit buffer: [u8]) -> Size {
   count
 }
 
+pub fn Store.hint_for(self, file: File) -> Hint {
+  :short(Short { start, size }) = @files.find(file) else return Hint {}
+  Hint { start, lines: u8(min(Int(size).ceil_div(cache_line), max_hinted_lines)) }
+}
+
+pub inline fn Store.prefetch(self, hint: Hint) {
+  address = hint.start * @geometry.block_size
+  for line in 0..Int(hint.lines) { @image.prefetch(address + line * cache_line) }
+}
+
 pub fn Store.read_all(self, file: File) -> List<u8> {
   file_size = @size(file)
   var bytes = List<u8>()
@@ -139,7 +155,8 @@ pub fn Store.write(edit self, file: File, offset: Size, bytes: [u8]) {
 }
 
 // Most appends to a log fit in its last block, and go straight to where the last one ended.
-pub inline fn Store.append(edit self, file: File, bytes: [u8]) {
+// Returns false, and does nothing, if this one can't.
+pub inline fn Store.append_in_room(edit self, file: File, bytes: [u8]) -> Bool {
   if @files.find(file) is :long(at) {
     edit layout = @files.layouts[at]
     Room { address, size } = layout.room
@@ -147,14 +164,14 @@ pub inline fn Store.append(edit self, file: File, bytes: [u8]) {
       layout.room = Room { address: address + bytes.size, size: size - bytes.size }
       layout.size += bytes.size
       @image[address..][..bytes.size].copy_from(bytes)
-      return
+      return true
     }
   }
 
-  @append_beyond_room(file, bytes)
+  false
 }
 
-fn Store.append_beyond_room(edit self, file: File, bytes: [u8]) {
+pub fn Store.append(edit self, file: File, bytes: [u8]) {
   @write(file, @size(file), bytes)
   :long(at) = @files.find(file) else return
   edit layout = @files.layouts[at]

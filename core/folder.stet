@@ -28,7 +28,7 @@ pub fn Folder.is_empty(self) -> Bool { @index.count == 0 and @spilled.is_empty()
 // If the caller will probably read the file, its bytes are fetched while its name is being checked.
 pub inline fn Folder.find(self, store: Store, name: Str, will_read: Bool = false) -> Entry? {
   at = @index.find(tag_of(name), slot => {
-    if will_read { store.prefetch(slot.hint) }
+    if will_read { store.prefetch_file(slot.hint) }
     @has_name_at(store, slot.offset, name)
   }) else return @find_spilled(name)
 

@@ -4,8 +4,6 @@
 // The hash has no secret seed, so someone could choose names that collide. The table refuses a name
 // that would be far from its first slot, and the folder keeps those in a Map.
 
-import ./store { Hint }
-
 const max_probes = 48
 const min_slots = 4
 
@@ -15,7 +13,7 @@ pub data Slot {
   offset: u32 = 0,
   number: u32 = 0,
   is_folder: Bool = false,
-  hint: Hint = Hint {},
+  hint: u32 = 0,
 }
 
 pub type Names { pub readonly slots: List<Slot> = [], pub readonly count: Size = 0 }
@@ -86,7 +84,7 @@ pub fn Names.remove(edit self, position: Int) {
 
 pub fn Names.repoint(edit self, position: Int, number: u32) { @slots[position].number = number }
 
-pub fn Names.set_hint(edit self, position: Int, hint: Hint) { @slots[position].hint = hint }
+pub fn Names.set_hint(edit self, position: Int, hint: u32) { @slots[position].hint = hint }
 
 pub inline fn Names.move_offsets(edit self, new_offset: fn(Size) -> u32) {
   for edit slot in @slots { slot.offset = new_offset(slot.offset) }

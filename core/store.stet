@@ -6,11 +6,7 @@ import ./error { Error }
 import ./files { Extent, File, Files, Room, Short }
 import ./space { Run, Space, max_blocks }
 
-// Where a file's first bytes once were. It's only for prefetching, so it may be out of date.
-pub data Hint { start: u32 = 0, lines: u8 = 0 }
-
 const cache_line = 64
-const max_hinted_lines = 32
 
 // These are in bytes.
 type Geometry { block_size: Size, region_size: Size } where block_size > 0 and region_size > 0
@@ -84,9 +80,10 @@ pub inline fn Store.read(self, file: File, offset: Size, edit buffer: [u8]) -> S
   region_size = @geometry.region_size
   if @files.find(file) is :long(at) {
     layout = @files.layouts[at]
-    skip = offset % region_size
+    index = offset / region_size
+    skip = offset - index * region_size
     if offset + buffer.size <= layout.size and skip + buffer.size <= region_size {
-      if layout.full.get(offset / region_size) is some(:large(region)) {
+      if layout.full.get(index) is some(:large(region)) {
         buffer.copy_from(@image[region * region_size + skip..][..buffer.size])
         return buffer.size
       }
@@ -107,14 +104,21 @@ fn Store.read_spans(self, file: File, offset: Size, edit buffer: [u8]) -> Size {
   count
 }
 
-pub fn Store.hint_for(self, file: File) -> Hint {
-  :short(Short { start, size }) = @files.find(file) else return Hint {}
-  Hint { start, lines: u8(min(Int(size).ceil_div(cache_line), max_hinted_lines)) }
+// Returns a hint of where a file starts. A wrong or stale one only wastes a prefetch.
+pub fn Store.hint_for(self, file: File) -> u32 {
+  match @files.find(file) {
+    :vacant => 0
+    :short(short) => short.start
+    :long(at) => @files.layouts[at].tail.first()?.start else 0
+  }
 }
 
-pub inline fn Store.prefetch(self, hint: Hint) {
-  address = hint.start * @geometry.block_size
-  for line in 0..Int(hint.lines) { @image.prefetch(address + line * cache_line) }
+pub inline fn Store.prefetch_file(self, hint: u32) {
+  @prefetch(hint * @geometry.block_size, lines: 8)
+}
+
+inline fn Store.prefetch(self, address: Int, lines: Int) {
+  for line in 0..lines { @image.prefetch(address + line * cache_line) }
 }
 
 pub fn Store.read_all(self, file: File) -> List<u8> {
@@ -163,6 +167,7 @@ pub inline fn Store.append_in_room(edit self, file: File, bytes: [u8]) -> Bool {
     if bytes.size <= size {
       layout.room = Room { address: address + bytes.size, size: size - bytes.size }
       layout.size += bytes.size
+      @prefetch(address + bytes.size + cache_line, lines: 6)  // For the next append.
       @image[address..][..bytes.size].copy_from(bytes)
       return true
     }

@@ -8,7 +8,8 @@ pub module
 
 import ./core/error
 import ./core/files
-import ./core/folder { Folder, Target }
+import ./core/folder { Folder }
+import ./core/names { Target }
 import ./core/store { Store }
 
 pub type Error = error.Error

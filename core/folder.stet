@@ -4,11 +4,8 @@
 // memory says what each name refers to.
 
 import ./files { File }
-import ./names { Names, Slot, tag_of }
+import ./names { Names, Slot, Target, tag_of }
 import ./store { Store }
-
-// What a name refers to. Files and folders are numbered separately.
-pub data Target { number: u32, is_folder: Bool }
 
 // A name that was found. It's out of date once the folder has gained or lost a name.
 pub type Entry { pub readonly target: Target, offset: Size, slot: Int? }
@@ -32,8 +29,7 @@ pub inline fn Folder.find(self, store: Store, name: Str, will_read: Bool = false
     @has_name_at(store, slot.offset, name)
   }) else return @find_spilled(name)
 
-  Slot { offset, number, is_folder, .. } = @index.slots[at]
-  Entry { target: Target { number, is_folder }, offset, slot: at }
+  Entry { target: @index.slots[at].target(), offset: @index.slots[at].offset, slot: at }
 }
 
 inline fn Folder.has_name_at(self, store: Store, offset: Size, name: Str) -> Bool {
@@ -72,11 +68,8 @@ pub fn Folder.add(edit self, edit store: Store, name: Str, target: Target) -> In
   })
 
   if @index.is_crowded() { @resize_index(store) }
-  Target { number, is_folder } = target
-  if u32.of(offset) is some(near) {
-    if @index.add(Slot { tag: tag_of(name), offset: near, number, is_folder }) is some(at) {
-      return at
-    }
+  if u32.of(offset) is some(near) and @index.add(Slot.new(tag_of(name), near, target)) is some(at) {
+    return at
   }
 
   @spilled[name] = Entry { target, offset, slot: none }
@@ -85,16 +78,16 @@ pub fn Folder.add(edit self, edit store: Store, name: Str, target: Target) -> In
 
 // Notes where a file's bytes are, if its name is still in that slot.
 pub fn Folder.set_hint(edit self, store: Store, slot: Int, file: File) {
-  if @index.slots.get(slot)?.number == file.number { @index.set_hint(slot, store.hint_for(file)) }
+  @index.set_hint(slot, file.number, store.hint_for(file))
 }
 
 fn Folder.resize_index(edit self, store: Store) {
   refused = @index.resize()
   if refused.is_empty() { return }
   text = @text(store)
-  for Slot { offset, number, is_folder, .. } in refused {
-    name = text[offset..].cut('/').0
-    @spilled[name] = Entry { target: Target { number, is_folder }, offset, slot: none }
+  for slot in refused {
+    name = text[slot.offset..].cut('/').0
+    @spilled[name] = Entry { target: slot.target(), offset: slot.offset, slot: none }
   }
 }
 

@@ -7,28 +7,45 @@
 const max_probes = 48
 const min_slots = 4
 
-// `tag` is the name's hash, and is 0 if the slot is empty.
-pub data Slot {
-  tag: u32 = 0,
-  offset: u32 = 0,
-  number: u32 = 0,
-  is_folder: Bool = false,
-  hint: u32 = 0,
+// What a name refers to. Files and folders are numbered separately.
+pub data Target { number: u32, is_folder: Bool }
+
+// A name's hash.
+pub type Tag = u32 where it < 1 << 31
+
+// The tag shares its word with `is_folder`, so that a slot is 16 bytes.
+pub type Slot { kind_and_tag: u32, number: u32, pub readonly offset: u32, pub readonly hint: u32 }
+
+pub fn Slot.new(tag: Tag, offset: u32, target: Target) -> Slot {
+  Slot { kind_and_tag: (tag << 1) | u32(target.is_folder), number: target.number, offset, hint: 0 }
 }
 
-pub type Names { pub readonly slots: List<Slot> = [], pub readonly count: Size = 0 }
+fn Slot.tag(self) -> Tag { @kind_and_tag >> 1 }
+
+pub fn Slot.target(self) -> Target {
+  Target { number: @number, is_folder: (@kind_and_tag & 1) == 1 }
+}
+
+const blank = Slot { kind_and_tag: 0, number: 0, offset: 0, hint: 0 }
+
+pub type Names {
+  // A byte of each slot's tag, or 0 if it's empty. These tend to stay in the cache, so a search for
+  // a new name seldom waits for memory.
+  marks: List<u8> = [],
+  pub readonly slots: List<Slot> = [],
+  pub readonly count: Size = 0,
+}
 
 pub fn Names.new() -> Names { Names {} }
 
-// This is never 0.
-pub inline fn tag_of(name: [u8]) -> u32 {
+pub inline fn tag_of(name: [u8]) -> Tag {
   var hash = u64(name.size), rest = name
   while rest.size > 8 {
     hash = scramble(hash ^ rest.load_le64(0))
     rest = rest[8..]
   }
 
-  max(u32.wrap(scramble(hash ^ rest.load_le64_padded())), 1)
+  u32(scramble(scramble(hash ^ rest.load_le64_padded())) >> 33)
 }
 
 fn scramble(word: u64) -> u64 {
@@ -36,14 +53,17 @@ fn scramble(word: u64) -> u64 {
   (word *% odd) ^ word.mul_high(odd)
 }
 
+fn mark_of(tag: Tag) -> u8 { u8.wrap(tag) | 1 }
+
 // Returns the position of the slot that has this tag and passes the test.
-pub inline fn Names.find(self, tag: u32, is_match: fn(Slot) -> Bool) -> Int? {
+pub inline fn Names.find(self, tag: Tag, is_match: fn(Slot) -> Bool) -> Int? {
   if @count == 0 { return none }
-  for probe in 0..max_probes {
-    at = @wrap(tag + probe)
-    slot = @slots[at]
-    if slot.tag == tag and is_match(slot) { return at }
-    if slot.tag == 0 { break }
+  var at = @first_position(tag)
+  @slots.prefetch(at)
+  for _ in 0..max_probes {
+    if @marks[at] == mark_of(tag) and @slots[at].tag() == tag and is_match(@slots[at]) { return at }
+    if @marks[at] == 0 { break }
+    at = @after(at)
   }
 
   none
@@ -52,12 +72,16 @@ pub inline fn Names.find(self, tag: u32, is_match: fn(Slot) -> Bool) -> Int? {
 // Returns the slot's position, or none if no empty one is near enough. The table mustn't be
 // crowded.
 pub fn Names.add(edit self, slot: Slot) -> Int? {
-  for probe in 0..max_probes {
-    at = @wrap(slot.tag + probe)
-    if @slots[at].tag != 0 { continue }
-    @slots[at] = slot
-    @count += 1
-    return at
+  var at = @first_position(slot.tag())
+  for _ in 0..max_probes {
+    if @marks[at] == 0 {
+      @marks[at] = mark_of(slot.tag())
+      @slots[at] = slot
+      @count += 1
+      return at
+    }
+
+    at = @after(at)
   }
 
   none
@@ -65,43 +89,57 @@ pub fn Names.add(edit self, slot: Slot) -> Int? {
 
 // Empties a slot, and moves later ones back so that no search stops short of them.
 pub fn Names.remove(edit self, position: Int) {
-  var gap = position, distance = 1
-  while distance < max_probes {
-    at = @wrap(gap + distance)
-    slot = @slots[at]
-    if slot.tag == 0 { break }
-    if @wrap(at - slot.tag) >= distance {
-      @slots[gap] = slot
-      (gap, distance) = (at, 0)
+  var gap = position, at = @after(position)
+  while @marks[at] != 0 and @distance(gap, at) < max_probes {
+    if @distance(@first_position(@slots[at].tag()), at) >= @distance(gap, at) {
+      @marks[gap] = @marks[at]
+      @slots[gap] = @slots[at]
+      gap = at
     }
 
-    distance += 1
+    at = @after(at)
   }
 
-  @slots[gap] = Slot {}
+  @marks[gap] = 0
+  @slots[gap] = blank
   @count -= 1
 }
 
 pub fn Names.repoint(edit self, position: Int, number: u32) { @slots[position].number = number }
 
-pub fn Names.set_hint(edit self, position: Int, hint: u32) { @slots[position].hint = hint }
+// Does nothing if the file is no longer in that slot.
+pub fn Names.set_hint(edit self, position: Int, number: u32, hint: u32) {
+  if edit @slots.get(position) is some(slot) and slot.number == number { slot.hint = hint }
+}
 
 pub inline fn Names.move_offsets(edit self, new_offset: fn(Size) -> u32) {
   for edit slot in @slots { slot.offset = new_offset(slot.offset) }
 }
 
-pub fn Names.is_crowded(self) -> Bool { 4 * @count >= 3 * @slots.size }
+pub fn Names.is_crowded(self) -> Bool { 2 * (@count + 1) > @slots.size }
 
 pub fn Names.is_sparse(self) -> Bool { 8 * @count < @slots.size and @slots.size > min_slots }
 
-// Makes the table between a quarter and a half full, and returns the slots that it refused.
+// Makes the table a third full, and returns the slots that it refused.
 pub fn Names.resize(edit self) -> List<Slot> {
-  var size = min_slots
-  while size < 2 * @count { size *= 2 }
-  before = replace(edit @slots, List.filled(size, Slot {}))
+  size = max(3 * @count, min_slots)
+  marks = replace(edit @marks, List.filled(size, u8(0)))
+  slots = replace(edit @slots, List.filled(size, blank))
   @count = 0
-  before.filter(slot => slot.tag != 0 and @add(slot) is none)
+  var refused = List<Slot>()
+  for at, slot in slots {
+    if marks[at] != 0 and @add(slot) is none { refused.push(slot) }
+  }
+
+  refused
 }
 
-// The number of slots is a power of two.
-fn Names.wrap(self, position: Int) -> Int { position & (@slots.size - 1) }
+fn Names.first_position(self, tag: Tag) -> Int { Int((u64(tag) << 33).mul_high(u64(@marks.size))) }
+
+fn Names.after(self, position: Int) -> Int {
+  if position + 1 == @marks.size { 0 } else { position + 1 }
+}
+
+fn Names.distance(self, from: Int, to: Int) -> Int {
+  if to < from { to - from + @marks.size } else { to - from }
+}

@@ -1,5 +1,6 @@
 // These tags crowd the end of the table, so that searches wrap round, and some are equal.
-const tags: [u32; 6] = [1, 7, 7, 15, 16, 0xffff_ffff]
+const tags: [Tag; 6] = [0, 1, 0x4000_0000, 0x7000_0000, 0x7000_0000, 0x7fff_ffff]
+const target = Target { number: 0, is_folder: false }
 type Name = Int where 0 <= it < 24
 
 fn Names.position_of(self, name: Name) -> Int? {
@@ -14,7 +15,7 @@ test "it finds the names that a plain list has" (steps: List<Name>) {
       if index.is_sparse() { expect index.resize().is_empty() }
     } else {
       if index.is_crowded() { expect index.resize().is_empty() }
-      expect index.add(Slot { tag: tags[name % 6], offset: u32(name) }) is not none
+      expect index.add(Slot.new(tags[name % 6], u32(name), target)) is not none
     }
 
     present[name] = not present[name]
@@ -27,9 +28,9 @@ test "it refuses a name that it would take too long to find" {
   var index = Names.new()
   for offset in 0..=max_probes {
     if index.is_crowded() { expect index.resize().is_empty() }
-    expect (index.add(Slot { tag: 1, offset: u32(offset) }) is none) == (offset == max_probes)
+    expect (index.add(Slot.new(1, u32(offset), target)) is none) == (offset == max_probes)
   }
 
-  index.remove(1)
-  expect index.find(1, slot => slot.offset == max_probes - 1) == max_probes - 1
+  index.remove(0)
+  expect index.find(1, slot => slot.offset == max_probes - 1) == max_probes - 2
 }

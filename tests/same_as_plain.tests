@@ -200,14 +200,19 @@ test "a folder of many names gives the plain version's answers" (seed: u32) {
 
 test "names that were chosen to collide give the plain version's answers" {
   set_time_limit(120s)
-  var trial = Trial.new(Geometry { block_size: 8, region_blocks: 64, regions: 32 }, 0)
-  colliding = List.filled_by(24_000, n => "c{n}").filter(name => tag_of(name) % 256 == 0)
+  var trial = Trial.new(Geometry { block_size: 8, region_blocks: 64, regions: 64 }, 0)
+  colliding = List.filled_by(4000, n => "c{n}").filter(name => tag_of(name) >> 26 == 0)
   expect colliding.size > 64
 
-  // With the others there, the index has room for them all, and refuses some when it shrinks.
-  others = List.filled_by(each(0, 500), n => "{n}")
+  // With the others there, the index has room for more of them, and refuses some when it shrinks.
+  others = List.filled_by(each(0, 2000), n => "{n}")
   for name in others + colliding { trial.create(name) }
   for name in others { trial.remove(name) }
+  for _ in 0..200 {
+    trial.create("makes the folder pack")
+    trial.remove("makes the folder pack")
+  }
+
   for name in colliding { trial.create(name) }
   for name in colliding[1..] {
     trial.rename(name, colliding[0])

@@ -21,6 +21,8 @@ fn Region.is_movable(self) -> Bool { @is_broken and @pins == 0 }
 pub type Space {
   pub readonly region_blocks: Int,
   pub readonly hole_blocks: Int,
+  // Regions are first handed out in order, so the ones from here on have never held anything.
+  pub readonly regions_ever_used: Int = 0,
   regions: List<Region>,
   whole: List<Int>,
   // Holes are numbered, so that what's known of them is in a few short lists that stay in the
@@ -70,7 +72,7 @@ pub fn Space.owner_of(self, start: Int) -> u32 { @labels[start] }
 
 // Hands out a whole region, if there is one.
 pub fn Space.take_large(edit self) -> Int? {
-  region = try @whole.pop()
+  region = try @pop_whole()
   @regions[region].live_blocks = @region_blocks
   region
 }
@@ -179,8 +181,14 @@ pub fn Space.take_cheapest(edit self) -> (Int, List<Run>)? {
   (region, live)
 }
 
+fn Space.pop_whole(edit self) -> Int? {
+  region = try @whole.pop()
+  @regions_ever_used = max(@regions_ever_used, region + 1)
+  region
+}
+
 fn Space.break_whole_region(edit self, size: Size) -> Run {
-  region = @whole.pop() else panic("the caller has checked that there are free blocks")
+  region = @pop_whole() else panic("the caller has checked that there are free blocks")
   start = @blocks_of(region).start
   @set_region(region, Region { is_broken: true })
   @add_hole(start, @region_blocks)

@@ -1,12 +1,10 @@
 // Holds the volume's bytes, and the contents of files that have no names.
 
-part clearing, mapping, placement
+part clearing, mapping, memory, placement
 
 import ./error { Error }
 import ./files { Extent, File, Files, Room, Short }
 import ./space { Run, Space, max_blocks }
-
-const cache_line = 64
 
 // These are in bytes.
 type Geometry { block_size: Size, region_size: Size } where block_size > 0 and region_size > 0
@@ -19,6 +17,8 @@ pub type Store {
   // If a run is in a chunk that missed its promotion, that chunk's index is at its first block. The
   // rest are out of date. Few volumes ever write to this list, so it seldom takes up memory.
   missed_chunks: List<u32>,
+  // The image has been given memory up to here.
+  touched_bytes: Int = 0,
   cleared_regions: Int = 0,
   moved_bytes: Int = 0,
 }
@@ -33,20 +33,11 @@ pub fn Store.new(size: Size, block_size: Size, region_size: Size) -> Store {
 
   Store {
     geometry: Geometry { block_size, region_size },
-    image: blank_image(size),
+    image: List.filled(size, u8(0)),
     space: Space.new(size / region_size, region_size / block_size),
     files: Files.new(),
     missed_chunks: List.filled(size / block_size, u32(0)),
   }
-}
-
-// Returns zeros that take up memory only as they're used, and that are in huge pages. In small
-// ones, most reads would miss the TLB. The runtime gives a list of zeros huge pages only in a
-// program that has a parallel loop, so here is one. It has one pass, and starts no thread.
-fn blank_image(size: Size) -> List<u8> {
-  var image = List.filled(size, u8(0))
-  image.first_items(1).parallel_chunks(1, (_, edit first) => first.fill(0))
-  image
 }
 
 pub fn Store.region_size(self) -> Size { @geometry.region_size }
@@ -102,23 +93,6 @@ fn Store.read_spans(self, file: File, offset: Size, edit buffer: [u8]) -> Size {
   })
 
   count
-}
-
-// Returns a hint of where a file starts. A wrong or stale one only wastes a prefetch.
-pub fn Store.hint_for(self, file: File) -> u32 {
-  match @files.find(file) {
-    :vacant => 0
-    :short(short) => short.start
-    :long(at) => @files.layouts[at].tail.first()?.start else 0
-  }
-}
-
-pub inline fn Store.prefetch_file(self, hint: u32) {
-  @prefetch(hint * @geometry.block_size, lines: 8)
-}
-
-inline fn Store.prefetch(self, address: Int, lines: Int) {
-  for line in 0..lines { @image.prefetch(address + line * cache_line) }
 }
 
 pub fn Store.read_all(self, file: File) -> List<u8> {
@@ -222,6 +196,7 @@ fn Store.set_size(edit self, file: File, size: Int) {
   needed = @blocks_for(size)
   if needed - held > @space.free_blocks() { fail Error.no_space }
 
+  @touch_ahead()
   number = file.number
   if @files.find(file) is :short(short) and u32.of(size) is some(short_size) {
     if @resize_run(number, short.start, held, needed) is some(start) {

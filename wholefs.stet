@@ -137,7 +137,7 @@ pub fn Volume.resize(edit self, file: File, size: Size) fails Error { @store.res
 // Returns pieces that cover the file, in order. Unless the file is pinned, any later change to the
 // volume may move it.
 pub fn Volume.mapping(self, file: File) -> List<Piece> fails Error {
-  tested claim if succeeds { store.large_pieces_are_aligned(result, @region_size()) }
+  claim if succeeds { store.large_pieces_are_aligned(result, @region_size()) }
 
   @store.mapping(file.id)
 }
@@ -145,7 +145,7 @@ pub fn Volume.mapping(self, file: File) -> List<Piece> fails Error {
 // Moves a file into as few pieces as it can, and returns a mapping that stays true until each `pin`
 // has had its `unpin`. Until then the file can be overwritten, but not resized or removed.
 pub fn Volume.pin(edit self, file: File) -> List<Piece> fails Error {
-  tested claim if succeeds { store.large_pieces_are_aligned(result, @region_size()) }
+  claim if succeeds { store.large_pieces_are_aligned(result, @region_size()) }
 
   @store.pin(file.id)
 }

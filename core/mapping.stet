@@ -18,8 +18,8 @@ pub spec fn large_pieces_are_aligned(pieces: [Piece], region_size: Int) -> Bool 
 
 // Returns pieces that cover the file, in order. None crosses the edge of a region.
 pub fn Store.mapping(self, file: File) -> List<Piece> {
-  tested claim fails == (@files.find(file) is :vacant)
-  tested claim if succeeds { large_pieces_are_aligned(result, @region_size()) }
+  claim fails == (@files.find(file) is :vacant)
+  claim if succeeds { large_pieces_are_aligned(result, @region_size()) }
 
   var pieces = List<Piece>()
   Geometry { block_size, region_size } = @geometry
@@ -53,7 +53,7 @@ pub fn Store.mapping(self, file: File) -> List<Piece> {
 
 // Returns the file's mapping, which stays true until each pin has been undone.
 pub fn Store.pin(edit self, file: File) -> List<Piece> {
-  tested claim if succeeds { large_pieces_are_aligned(result, @region_size()) }
+  claim if succeeds { large_pieces_are_aligned(result, @region_size()) }
 
   if not @is_pinned(file) {
     @files.lengthen(file.number, @geometry.block_size)

@@ -117,6 +117,7 @@ pub fn Space.take_small(edit self, size: Size, spare: Size = 0) -> Run {
 // Does what `take_small` would, unless that would take fewer than `size` blocks from a hole.
 pub fn Space.take_unsplit(edit self, size: Size) -> Run? {
   require 0 < size <= @region_blocks
+  claim if old @hole_blocks > 0 { @whole == old @whole }
 
   if @hole_blocks == 0 { return @break_whole_region(size) }
   @take_from_hole(try @holes_by_size.lowest_from(size), size)

@@ -183,6 +183,22 @@ test "a chunk that clearing brings together in a region is reported as large" {
   expect store.contents(file) == "abcdefghijkl".bytes
 }
 
+// The file fills its second chunk partly before it misses its promotion, and partly after.
+test "clearing moves the runs of any chunk that missed its promotion" {
+  regions = [0, 1, 2, 3, 4, 5]
+  var store = cluttered_store([1; 6], pinned_regions: regions)
+  text = "the quick brown fox jumps over"
+  file = store.create()
+  for part in text.bytes.chunks(each(1, 16, 30)) { store.append(file, part) }
+  expect store.mapping(file).all(piece => not piece.is_large)
+
+  region = each(regions)
+  store.unpin(store.file_at(store.space.owner_of(region * region_blocks)))
+  expect store.clear_region() == region * region_size
+  expect store.mapping(file).all(piece => piece.address / region_size != region)
+  expect store.contents(file) == text.bytes
+}
+
 // The model keeps each file as a list of bytes.
 
 const file_count = 12

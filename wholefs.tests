@@ -73,6 +73,26 @@ test "a folder's names survive growth, packing and clearing" {
   for name in volume.list("") { expect volume.read_all(volume.open(name)) == name.bytes }
 }
 
+// In blocks of one byte, each name carries on in another run. In the larger ones, none does.
+test "names whose hashes are equal are kept apart" {
+  (first, second) = each(("bid-18556", "bid-33224"), ("bid-tkvkdnl", "bid"), ("bid", "bid-tkvkdnl"))
+  expect names.tag_of(first) == names.tag_of(second)
+  block_size = each(1, 64)
+  var volume = Volume.new(64 * block_size, block_size, region_size: 2 * block_size)
+  volume.append(volume.create(first), "1")
+  expect volume.open(second) fails :missing
+  expect volume.remove(second) fails :missing
+
+  volume.append(volume.create(second), "2")
+  expect volume.read_all(volume.open(first)) == "1".bytes
+  expect volume.read_all(volume.open(second)) == "2".bytes
+
+  volume.remove(second)
+  expect volume.list("") == [first] and volume.read_all(volume.open(first)) == "1".bytes
+  volume.rename(first, second)
+  expect volume.list("") == [second] and volume.read_all(volume.open(second)) == "1".bytes
+}
+
 test "a new table replaces the old one once that's unpinned" {
   var volume = tiny_volume()
   current = volume.create("bids")

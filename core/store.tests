@@ -45,6 +45,15 @@ test "a removed file isn't mistaken for a later one" {
   expect store.remove(file) fails :missing
 }
 
+test "an append of no bytes doesn't open the short path to a pinned file" {
+  var store = tiny_store()
+  file = store.create()
+  store.append(file, "a")
+  _ = store.pin(file)
+  store.append(file, "")
+  expect not store.append_in_room(file, "b")
+}
+
 test "the largest offset is refused for lack of space" {
   var store = tiny_store()
   file = store.create()
@@ -201,9 +210,27 @@ test "clearing moves the runs of any chunk that missed its promotion" {
 
 // The model keeps each file as a list of bytes.
 
+data Shape { block_size: Size, region_blocks: Size, regions: Size }
+
+const shapes = [
+  Shape { block_size, region_blocks, regions: region_count },
+  Shape { block_size: 1, region_blocks: 70, regions: 4 },
+  Shape { block_size: 5, region_blocks: 1, regions: 24 },
+  Shape { block_size: 16, region_blocks: 3, regions: 7 },
+  Shape { block_size: 2, region_blocks: 8, regions: 6 },
+]
+
+fn Shape.region_size(self) -> Size { @block_size * @region_blocks }
+
+fn Shape.blocks_for(self, bytes: Int) -> Int { (bytes + @block_size - 1) / @block_size }
+
 const file_count = 12
 type Pick = Int where 0 <= it < file_count
-type Length = Int where 0 <= it <= 3 * region_size
+
+// This stands for a size of up to three regions, whatever their shape.
+type Length = u8
+
+fn Shape.size_of(self, length: Length) -> Size { Int(length) % (3 * @region_size() + 1) }
 
 type Step =
   | write(Pick, Length, Length)
@@ -217,23 +244,21 @@ type Step =
 
 data Model { file: File, bytes: List<u8> = [], pins: Int = 0, pinned_at: List<Piece> = [] }
 
-type Trial { store: Store, models: List<Model>, rng: random.Rng }
+type Trial { shape: Shape, store: Store, models: List<Model>, rng: random.Rng }
 
-fn Trial.new(seed: u32) -> Trial {
-  var store = tiny_store()
+fn Trial.new(shape: Shape, seed: u32) -> Trial {
+  var store = Store.new(shape.regions * shape.region_size(), shape.block_size, shape.region_size())
   models = List.filled_by(file_count, _ => Model { file: store.create() })
-  Trial { store, models, rng: random.new(seed) }
+  Trial { shape, store, models, rng: random.new(seed) }
 }
 
-fn blocks_for(bytes: Int) -> Int { (bytes + block_size - 1) / block_size }
-
 fn Trial.free_blocks(self) -> Int {
-  region_count * region_blocks - @models.sum(model => blocks_for(model.bytes.size))
+  @shape.regions * @shape.region_blocks - @models.sum(model => @shape.blocks_for(model.bytes.size))
 }
 
 fn Trial.refusal(self, pick: Pick, size: Int) -> Error? {
   if @models[pick].pins > 0 and size != @models[pick].bytes.size { return Error.pinned }
-  extra = blocks_for(size) - blocks_for(@models[pick].bytes.size)
+  extra = @shape.blocks_for(size) - @shape.blocks_for(@models[pick].bytes.size)
   if extra > @free_blocks() { Error.no_space } else { none }
 }
 
@@ -250,7 +275,7 @@ fn Trial.attempt(edit self, refusal: Error?, call: fn(edit Store) fails Error) -
   true
 }
 
-fn Trial.write(edit self, pick: Pick, offset: Size, length: Length) {
+fn Trial.write(edit self, pick: Pick, offset: Size, length: Size) {
   Model { file, bytes: old_bytes, .. } = @models[pick]
   bytes = @rng.bytes(length)
   size = if length == 0 { old_bytes.size } else { max(old_bytes.size, offset + length) }
@@ -259,16 +284,28 @@ fn Trial.write(edit self, pick: Pick, offset: Size, length: Length) {
   for i, byte in bytes { @models[pick].bytes[offset + i] = byte }
 }
 
-fn can_clear(regions: [Seen]) -> Bool {
-  holes = regions.sum(seen => if seen.has_room() { region_blocks - seen.live } else { 0 })
-  holes >= region_blocks and regions.any(seen => seen.is_movable())
+// Tries the short path first, as a volume does.
+fn Trial.append(edit self, pick: Pick, length: Size) {
+  file = @models[pick].file
+  bytes = @rng.bytes(length)
+  went_through = @attempt(@refusal(pick, @models[pick].bytes.size + length), (edit store) => {
+    if not store.append_in_room(file, bytes) { store.append(file, bytes) }
+  })
+
+  if went_through { @models[pick].bytes.extend(bytes) }
+}
+
+fn Trial.can_clear(self) -> Bool {
+  regions = @survey()
+  holes = regions.sum(seen => if seen.has_room() { seen.blocks - seen.live } else { 0 })
+  holes >= @shape.region_blocks and regions.any(seen => seen.is_movable())
 }
 
 fn Trial.pin(edit self, pick: Pick) {
   pieces = @store.pin(@models[pick].file)
   if @models[pick].pins == 0 {
-    fewest = @models[pick].bytes.size.ceil_div(region_size)
-    expect pieces.size == fewest or not can_clear(@survey())
+    fewest = @models[pick].bytes.size.ceil_div(@shape.region_size())
+    expect pieces.size == fewest or not @can_clear()
     @models[pick].pinned_at = pieces
   }
 
@@ -278,30 +315,33 @@ fn Trial.pin(edit self, pick: Pick) {
 fn Trial.clear(edit self) {
   before = @survey()
   cheapest = before.filter(seen => seen.is_movable()).map(seen => seen.live).min()
+  could_clear = @can_clear()
   cleared = @store.clear_region()
-  expect (cleared is not none) == can_clear(before)
+  expect (cleared is not none) == could_clear
   address = cleared else return
-  region = address / region_size
+  region = address / @shape.region_size()
   expect before[region].is_movable() and before[region].live == cheapest
   expect @survey()[region].live == 0
 }
 
 fn Trial.apply(edit self, step: Step) {
   match step {
-    :write(pick, offset, length) => @write(pick, offset, length)
-    :append(pick, length) => @write(pick, @models[pick].bytes.size, length)
-    :resize(pick, size) => {
+    :write(pick, offset, length) => @write(pick, @shape.size_of(offset), @shape.size_of(length))
+    :append(pick, length) => @append(pick, @shape.size_of(length))
+    :resize(pick, length) => {
+      size = @shape.size_of(length)
       file = @models[pick].file
       if @attempt(@refusal(pick, size), (edit store) => store.resize(file, size)) {
         @models[pick].bytes.truncate(size)
         @models[pick].bytes.grow_to(size, 0)
       }
     }
-    :read(pick, offset, length) => {
+    :read(pick, start, length) => {
+      offset = @shape.size_of(start)
       Model { file, bytes, .. } = @models[pick]
-      var buffer = List.filled(length, u8(0))
+      var buffer = List.filled(@shape.size_of(length), u8(0))
       count = @store.read(file, offset, edit buffer)
-      expect buffer[..count] == bytes[min(offset, bytes.size)..].first_items(length)
+      expect buffer[..count] == bytes[min(offset, bytes.size)..].first_items(buffer.size)
     }
     :clear => @clear()
     :pin(pick) => @pin(pick)
@@ -321,32 +361,37 @@ fn Trial.apply(edit self, step: Step) {
 }
 
 // A region, as the mappings show it.
-data Seen { live: Int = 0, is_one_piece: Bool = false, is_pinned: Bool = false }
+data Seen { blocks: Int, live: Int = 0, is_one_piece: Bool = false, is_pinned: Bool = false }
 
-fn Seen.has_room(self) -> Bool { 0 < @live < region_blocks }
+fn Seen.has_room(self) -> Bool { 0 < @live < @blocks }
 
 fn Seen.is_movable(self) -> Bool { @live > 0 and not @is_one_piece and not @is_pinned }
 
 // Checks the mappings against the model, and returns what they show of each region.
 fn Trial.survey(self) -> List<Seen> {
-  var is_live = List.filled(region_count * region_blocks, false)
-  var regions = List.filled(region_count, Seen {})
+  var is_live = List.filled(@shape.regions * @shape.region_blocks, false)
+  var regions = List.filled(@shape.regions, Seen { blocks: @shape.region_blocks })
   for model in @models {
     var mapped = List<u8>()
     for piece in @store.mapping(model.file) {
-      expect piece.offset == mapped.size and piece.size > 0 and piece.address % block_size == 0
-      expect piece.is_large == (piece.size == region_size)
+      expect piece.offset == mapped.size
+        and piece.size > 0
+        and piece.address % @shape.block_size == 0
+      expect piece.is_large == (piece.size == @shape.region_size())
       if piece.is_large {
-        expect piece.address % region_size == 0 and piece.offset % region_size == 0
+        expect piece.address % @shape.region_size() == 0
+          and piece.offset % @shape.region_size() == 0
       }
 
-      edit seen = regions[piece.address / region_size]
-      seen.live += blocks_for(piece.size)
-      seen.is_one_piece = blocks_for(piece.size) == region_blocks
+      edit seen = regions[piece.address / @shape.region_size()]
+      seen.live += @shape.blocks_for(piece.size)
+      seen.is_one_piece = @shape.blocks_for(piece.size) == @shape.region_blocks
       if model.pins > 0 { seen.is_pinned = true }
 
       mapped.extend(@store.image[piece.address..][..piece.size])
-      for edit flag in is_live[piece.address / block_size..][..blocks_for(piece.size)] {
+      for edit flag in is_live[piece.address / @shape.block_size..][..@shape.blocks_for(
+        piece.size
+      )] {
         expect not flag
         flag = true
       }
@@ -363,18 +408,18 @@ fn Trial.survey(self) -> List<Seen> {
 fn Trial.check_promotion(self, earlier: Trial, pick: Pick) {
   Model { file, bytes, .. } = earlier.models[pick]
   if @models[pick].file != file or @models[pick].bytes.size <= bytes.size { return }
-  offset = blocks_for(bytes.size) / region_blocks * region_size
+  offset = @shape.blocks_for(bytes.size) / @shape.region_blocks * @shape.region_size()
   promoted = @store.mapping(file).first_where(piece => piece.offset == offset) else return
-  if blocks_for(promoted.size) < region_blocks { return }
+  if @shape.blocks_for(promoted.size) < @shape.region_blocks { return }
 
   var regions = earlier.survey()
   for piece in earlier.store.mapping(file) {
     if piece.offset >= offset {
-      regions[piece.address / region_size].live -= blocks_for(piece.size)
+      regions[piece.address / @shape.region_size()].live -= @shape.blocks_for(piece.size)
     }
   }
 
-  cost = regions[promoted.address / region_size].live
+  cost = regions[promoted.address / @shape.region_size()].live
   expect regions.all(seen => if seen.live == 0 or seen.is_movable() {
     cost <= seen.live
   } else {
@@ -385,8 +430,8 @@ fn Trial.check_promotion(self, earlier: Trial, pick: Pick) {
 // Counts the full regions' worth of a file's blocks that aren't in one piece.
 fn Trial.scattered_chunks(self, pick: Pick) -> Int {
   Model { file, bytes, .. } = @models[pick]
-  blocks_for(bytes.size) / region_blocks
-    - @store.mapping(file).count(piece => blocks_for(piece.size) == region_blocks)
+  @shape.blocks_for(bytes.size) / @shape.region_blocks
+    - @store.mapping(file).count(piece => @shape.blocks_for(piece.size) == @shape.region_blocks)
 }
 
 fn Trial.run(edit self, step: Step) {
@@ -417,8 +462,9 @@ fn Trial.run(edit self, step: Step) {
 // Generated lists of steps are short, so these wear the volume as well. Most files stay small.
 fn Trial.random_step(edit self) -> Step {
   pick = @rng.below(file_count)
-  length = @rng.below(if pick < 2 { 3 * region_size } else { 2 * block_size })
-  offset = @rng.below(region_size)
+  small = max(2 * @shape.block_size, @shape.region_size() / 2)
+  length = u8(@rng.below(if pick < 2 { 3 * @shape.region_size() } else { small }))
+  offset = u8(@rng.below(@shape.region_size()))
   match @rng.below(17) {
     0 => :write(pick, offset, length)
     1..=4 => :append(pick, length)
@@ -431,12 +477,25 @@ fn Trial.random_step(edit self) -> Step {
   }
 }
 
+test "the rules hold when any step comes between appends that fit in a block" (step: Step) {
+  var trial = Trial.new(shapes[3], 0)
+  for pick in 0..file_count { trial.run(:append(pick, 1)) }
+
+  // This leaves the first file with a layout, and so with a short path.
+  for length in [u8(32), 32, 1] { trial.run(:append(0, length)) }
+  expect trial.store.append_in_room(trial.models[0].file, [])
+  for next in [step, :append(0, 1), :clear, :append(0, 1)] { trial.run(next) }
+}
+
 test "the rules hold after each step on a new volume" (steps: List<Step>) {
-  var trial = Trial.new(0)
+  var trial = Trial.new(each(shapes), 0)
   for step in steps { trial.run(step) }
 }
 
 test "the rules hold after each step as a volume wears" (seed: u32) {
-  var trial = Trial.new(seed)
-  for _ in 0..200 { trial.run(trial.random_step()) }
+  set_time_limit(120s)
+  for shape in shapes {
+    var trial = Trial.new(shape, seed)
+    for _ in 0..200 { trial.run(trial.random_step()) }
+  }
 }

@@ -256,7 +256,7 @@ fn Trial.free_blocks(self) -> Int {
   @shape.regions * @shape.region_blocks - @models.sum(model => @shape.blocks_for(model.bytes.size))
 }
 
-fn Trial.refusal(self, pick: Pick, size: Int) -> Error? {
+fn Trial.refusal(self, pick: Int, size: Int) -> Error? {
   if @models[pick].pins > 0 and size != @models[pick].bytes.size { return Error.pinned }
   extra = @shape.blocks_for(size) - @shape.blocks_for(@models[pick].bytes.size)
   if extra > @free_blocks() { Error.no_space } else { none }
@@ -275,7 +275,7 @@ fn Trial.attempt(edit self, refusal: Error?, call: fn(edit Store) fails Error) -
   true
 }
 
-fn Trial.write(edit self, pick: Pick, offset: Size, length: Size) {
+fn Trial.write(edit self, pick: Int, offset: Size, length: Size) {
   Model { file, bytes: old_bytes, .. } = @models[pick]
   bytes = @rng.bytes(length)
   size = if length == 0 { old_bytes.size } else { max(old_bytes.size, offset + length) }
@@ -285,7 +285,7 @@ fn Trial.write(edit self, pick: Pick, offset: Size, length: Size) {
 }
 
 // Tries the short path first, as a volume does.
-fn Trial.append(edit self, pick: Pick, length: Size) {
+fn Trial.append(edit self, pick: Int, length: Size) {
   file = @models[pick].file
   bytes = @rng.bytes(length)
   went_through = @attempt(@refusal(pick, @models[pick].bytes.size + length), (edit store) => {
@@ -295,13 +295,21 @@ fn Trial.append(edit self, pick: Pick, length: Size) {
   if went_through { @models[pick].bytes.extend(bytes) }
 }
 
+fn Trial.resize(edit self, pick: Int, size: Size) {
+  file = @models[pick].file
+  if @attempt(@refusal(pick, size), (edit store) => store.resize(file, size)) {
+    @models[pick].bytes.truncate(size)
+    @models[pick].bytes.grow_to(size, 0)
+  }
+}
+
 fn Trial.can_clear(self) -> Bool {
   regions = @survey()
   holes = regions.sum(seen => if seen.has_room() { seen.blocks - seen.live } else { 0 })
   holes >= @shape.region_blocks and regions.any(seen => seen.is_movable())
 }
 
-fn Trial.pin(edit self, pick: Pick) {
+fn Trial.pin(edit self, pick: Int) {
   pieces = @store.pin(@models[pick].file)
   if @models[pick].pins == 0 {
     fewest = @models[pick].bytes.size.ceil_div(@shape.region_size())
@@ -312,15 +320,20 @@ fn Trial.pin(edit self, pick: Pick) {
   @models[pick].pins += 1
 }
 
+fn Trial.unpin(edit self, pick: Int) {
+  Model { file, pins, .. } = @models[pick]
+  refusal = if pins == 0 { some(Error.not_pinned) } else { none }
+  if @attempt(refusal, (edit store) => store.unpin(file)) { @models[pick].pins -= 1 }
+}
+
 fn Trial.clear(edit self) {
   before = @survey()
-  cheapest = before.filter(seen => seen.is_movable()).map(seen => seen.live).min()
   could_clear = @can_clear()
   cleared = @store.clear_region()
   expect (cleared is not none) == could_clear
   address = cleared else return
   region = address / @shape.region_size()
-  expect before[region].is_movable() and before[region].live == cheapest
+  expect before[region].is_cheapest_of(before)
   expect @survey()[region].live == 0
 }
 
@@ -328,14 +341,7 @@ fn Trial.apply(edit self, step: Step) {
   match step {
     :write(pick, offset, length) => @write(pick, @shape.size_of(offset), @shape.size_of(length))
     :append(pick, length) => @append(pick, @shape.size_of(length))
-    :resize(pick, length) => {
-      size = @shape.size_of(length)
-      file = @models[pick].file
-      if @attempt(@refusal(pick, size), (edit store) => store.resize(file, size)) {
-        @models[pick].bytes.truncate(size)
-        @models[pick].bytes.grow_to(size, 0)
-      }
-    }
+    :resize(pick, length) => @resize(pick, @shape.size_of(length))
     :read(pick, start, length) => {
       offset = @shape.size_of(start)
       Model { file, bytes, .. } = @models[pick]
@@ -345,11 +351,7 @@ fn Trial.apply(edit self, step: Step) {
     }
     :clear => @clear()
     :pin(pick) => @pin(pick)
-    :unpin(pick) => {
-      Model { file, pins, .. } = @models[pick]
-      refusal = if pins == 0 { some(Error.not_pinned) } else { none }
-      if @attempt(refusal, (edit store) => store.unpin(file)) { @models[pick].pins -= 1 }
-    }
+    :unpin(pick) => @unpin(pick)
     :replace(pick) => {
       file = @models[pick].file
       refusal = if @models[pick].pins > 0 { some(Error.pinned) } else { none }
@@ -366,6 +368,10 @@ data Seen { blocks: Int, live: Int = 0, is_one_piece: Bool = false, is_pinned: B
 fn Seen.has_room(self) -> Bool { 0 < @live < @blocks }
 
 fn Seen.is_movable(self) -> Bool { @live > 0 and not @is_one_piece and not @is_pinned }
+
+fn Seen.is_cheapest_of(self, regions: [Seen]) -> Bool {
+  @is_movable() and regions.all(other => @live <= other.live or not other.is_movable())
+}
 
 // Checks the mappings against the model, and returns what they show of each region.
 fn Trial.survey(self) -> List<Seen> {
@@ -403,32 +409,72 @@ fn Trial.survey(self) -> List<Seen> {
   regions
 }
 
-// If the step filled the chunk that the file used to end in, then nothing was cheaper to empty than
-// the region that it got. The chunk's own blocks had to move anyway, so they don't count.
-fn Trial.check_promotion(self, earlier: Trial, pick: Pick) {
-  Model { file, bytes, .. } = earlier.models[pick]
-  if @models[pick].file != file or @models[pick].bytes.size <= bytes.size { return }
-  offset = @shape.blocks_for(bytes.size) / @shape.region_blocks * @shape.region_size()
+fn Trial.mappings(self) -> List<List<Piece>> { @models.map(model => @store.mapping(model.file)) }
+
+// If the chunk at `offset` has been promoted, then nothing was cheaper to empty than the region
+// that it got. The chunk's own blocks had to move anyway, so they don't count.
+fn Trial.check_promotion(self, earlier: Trial, pick: Int, offset: Int) {
+  file = @models[pick].file
   promoted = @store.mapping(file).first_where(piece => piece.offset == offset) else return
   if @shape.blocks_for(promoted.size) < @shape.region_blocks { return }
 
   var regions = earlier.survey()
   for piece in earlier.store.mapping(file) {
-    if piece.offset >= offset {
+    if offset <= piece.offset < offset + @shape.region_size() {
       regions[piece.address / @shape.region_size()].live -= @shape.blocks_for(piece.size)
     }
   }
 
   cost = regions[promoted.address / @shape.region_size()].live
-  expect regions.all(seen => if seen.live == 0 or seen.is_movable() {
-    cost <= seen.live
-  } else {
-    true
-  })
+  expect regions.all(seen => cost <= seen.live or (seen.live > 0 and not seen.is_movable()))
+}
+
+// One call may clear several regions, and each choice depends on the last. So these two do the
+// call's work again, a region at a time, and expect every file to end up where it did.
+
+fn Trial.check_growth(self, earlier: Trial, pick: Int) {
+  Model { file, bytes, .. } = earlier.models[pick]
+  size = @models[pick].bytes.size
+  if @models[pick].file != file or size <= bytes.size { return }
+
+  var replay = copy earlier
+  first = @shape.blocks_for(bytes.size) / @shape.region_blocks * @shape.region_size()
+  for offset in first..size by @shape.region_size() {
+    before = copy replay
+    replay.resize(pick, min(offset + @shape.region_size(), size))
+    replay.check_promotion(before, pick, offset)
+  }
+
+  if first >= size { replay.resize(pick, size) }
+  expect replay.mappings() == @mappings()
+}
+
+fn Trial.check_pinning(self, earlier: Trial, pick: Int) {
+  if @models[pick].pins == 0 or earlier.models[pick].pins > 0 { return }
+  file = @models[pick].file
+  var replay = copy earlier
+  replay.store.files.lengthen(file.number, @shape.block_size)
+  for index in 0..replay.store.files.layout(file.number).full.size {
+    if replay.store.files.layout(file.number).full[index] is :large(_) { continue }
+    before = copy replay
+    if not replay.store.promote(file.number, index) { break }
+    replay.check_promotion(before, pick, index * @shape.region_size())
+  }
+
+  regions = replay.survey()
+  cleared_earlier = replay.store.cleared_regions
+  replay.store.gather_remainder(file.number)
+  expect replay.mappings() == @mappings()
+
+  // A remainder is small, so it's never given a whole region.
+  remainder = @store.mapping(file).last() else return
+  chosen = regions[remainder.address / @shape.region_size()]
+  expect chosen.live > 0
+  if replay.store.cleared_regions > cleared_earlier { expect chosen.is_cheapest_of(regions) }
 }
 
 // Counts the full regions' worth of a file's blocks that aren't in one piece.
-fn Trial.scattered_chunks(self, pick: Pick) -> Int {
+fn Trial.scattered_chunks(self, pick: Int) -> Int {
   Model { file, bytes, .. } = @models[pick]
   @shape.blocks_for(bytes.size) / @shape.region_blocks
     - @store.mapping(file).count(piece => @shape.blocks_for(piece.size) == @shape.region_blocks)
@@ -451,7 +497,8 @@ fn Trial.run(edit self, step: Step) {
 
   for pick, model in @models {
     expect @store.contents(model.file) == model.bytes
-    @check_promotion(earlier, pick)
+    @check_growth(earlier, pick)
+    @check_pinning(earlier, pick)
     if model.pins > 0 { expect @store.mapping(model.file) == model.pinned_at }
     if @scattered_chunks(pick) > earlier.scattered_chunks(pick) {
       expect after.all(seen => seen.live > 0 and not seen.is_movable())
@@ -485,6 +532,38 @@ test "the rules hold when any step comes between appends that fit in a block" (s
   for length in [u8(32), 32, 1] { trial.run(:append(0, length)) }
   expect trial.store.append_in_room(trial.models[0].file, [])
   for next in [step, :append(0, 1), :clear, :append(0, 1)] { trial.run(next) }
+}
+
+// Fills the volume with clutter that isn't pinned, and removes some from each region.
+fn Trial.cluttered(shape: Shape, seed: u32) -> Trial {
+  var trial = Trial.new(shape, seed)
+  while trial.free_blocks() > 0 {
+    trial.models.push(Model { file: trial.store.create() })
+    blocks = 1 + trial.rng.below(min(trial.free_blocks(), shape.region_blocks.ceil_div(4)))
+    trial.append(trial.models.size - 1, blocks * shape.block_size)
+  }
+
+  for pick in file_count..trial.models.size {
+    if trial.rng.below(5) < 3 { trial.resize(pick, 0) }
+  }
+
+  trial
+}
+
+test "each region that a long write or a pin clears is the cheapest" (seed: u32) {
+  set_time_limit(120s)
+  for shape in shapes {
+    var trial = Trial.cluttered(shape, seed)
+    trial.run(:append(0, u8(trial.rng.below(3 * shape.region_size()))))
+    trial.run(:pin(0))
+
+    // While the clutter is pinned, a file misses its promotions, and leaves them to its own pin.
+    trial = Trial.cluttered(shape, seed)
+    for pick in file_count..trial.models.size { trial.pin(pick) }
+    trial.run(:append(0, u8(trial.rng.below(3 * shape.region_size()))))
+    for pick in file_count..trial.models.size { trial.unpin(pick) }
+    trial.run(:pin(0))
+  }
 }
 
 test "the rules hold after each step on a new volume" (steps: List<Step>) {

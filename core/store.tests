@@ -1,4 +1,6 @@
 import random
+import ./folder { Folder }
+import ./names { Target }
 
 // Blocks and regions are tiny, so that short tests cross many of their edges.
 const block_size = 3
@@ -227,6 +229,13 @@ fn Shape.blocks_for(self, bytes: Int) -> Int { (bytes + @block_size - 1) / @bloc
 const file_count = 12
 type Pick = Int where 0 <= it < file_count
 
+const folder_count = 2
+type FolderPick = Int where 0 <= it < folder_count
+
+// The last two have equal hashes.
+const name_choices = ["a", "ab", "né", "a longer name", "bid-18556", "bid-33224"]
+type NamePick = Int where 0 <= it < 6
+
 // This stands for a size of up to three regions, whatever their shape.
 type Length = u8
 
@@ -241,15 +250,24 @@ type Step =
   | clear
   | pin(Pick)
   | unpin(Pick)
+  | add_or_remove_name(FolderPick, NamePick)
 
 data Model { file: File, bytes: List<u8> = [], pins: Int = 0, pinned_at: List<Piece> = [] }
 
-type Trial { shape: Shape, store: Store, models: List<Model>, rng: random.Rng }
+// The models of the folders' files follow those that a Pick can choose.
+type Trial {
+  shape: Shape,
+  store: Store,
+  models: List<Model>,
+  folders: List<Folder>,
+  rng: random.Rng,
+}
 
 fn Trial.new(shape: Shape, seed: u32) -> Trial {
   var store = Store.new(shape.regions * shape.region_size(), shape.block_size, shape.region_size())
-  models = List.filled_by(file_count, _ => Model { file: store.create() })
-  Trial { shape, store, models, rng: random.new(seed) }
+  models = List.filled_by(file_count + folder_count, _ => Model { file: store.create() })
+  folders = models[file_count..].map(model => Folder.new(model.file))
+  Trial { shape, store, models, folders, rng: random.new(seed) }
 }
 
 fn Trial.free_blocks(self) -> Int {
@@ -303,6 +321,46 @@ fn Trial.resize(edit self, pick: Int, size: Size) {
   }
 }
 
+fn names_in(bytes: [u8]) -> List<Text> {
+  bytes.utf8_lossy().split('/').filter(name => not name.is_empty()).map(name => copy name)
+}
+
+fn Trial.add_or_remove_name(edit self, which: FolderPick, choice: NamePick) {
+  pick = file_count + which
+  name = name_choices[choice]
+  var folder = copy @folders[which]
+  if folder.find(@store, name) is some(entry) {
+    folder.remove(edit @store, name, entry)
+    @models[pick].bytes = without_name(@models[pick].bytes, name)
+  } else {
+    target = Target { number: u32(choice), is_folder: false }
+    refusal = @refusal(pick, @models[pick].bytes.size + name.size + 1)
+    if @attempt(refusal, (edit store) => { _ = folder.add(edit store, name, target) }) {
+      @models[pick].bytes.extend("{name}/")
+    }
+  }
+
+  @folders[which] = folder
+}
+
+// A removed name turns to slashes, until over half of the folder's bytes are dead.
+fn without_name(bytes: [u8], name: Str) -> List<u8> {
+  text = "/{bytes.utf8_lossy()}".replace("/{name}/", "/".repeat(name.size + 2))[1..]
+  packed = names_in(text).map(kept => "{kept}/").join("")
+  if 2 * packed.size < text.size { packed.bytes } else { text.bytes }
+}
+
+fn Trial.check_folders(self) {
+  for which, folder in @folders {
+    listed = names_in(@models[file_count + which].bytes)
+    expect folder.names(@store) == listed
+    for choice, name in name_choices {
+      found = folder.find(@store, name).map(entry => Int(entry.target.number))
+      expect found == if listed.has(name) { some(choice) } else { none }
+    }
+  }
+}
+
 fn Trial.can_clear(self) -> Bool {
   regions = @survey()
   holes = regions.sum(seen => if seen.has_room() { seen.blocks - seen.live } else { 0 })
@@ -349,6 +407,7 @@ fn Trial.apply(edit self, step: Step) {
       count = @store.read(file, offset, edit buffer)
       expect buffer[..count] == bytes[min(offset, bytes.size)..].first_items(buffer.size)
     }
+    :add_or_remove_name(which, choice) => @add_or_remove_name(which, choice)
     :clear => @clear()
     :pin(pick) => @pin(pick)
     :unpin(pick) => @unpin(pick)
@@ -485,6 +544,7 @@ fn Trial.run(edit self, step: Step) {
   before = @survey()
   @apply(step)
   after = @survey()
+  @check_folders()
   expect @store.space.free_blocks() == @free_blocks()
   expect @store.space.whole_regions() == after.count(seen => seen.live == 0)
 
@@ -512,7 +572,7 @@ fn Trial.random_step(edit self) -> Step {
   small = max(2 * @shape.block_size, @shape.region_size() / 2)
   length = u8(@rng.below(if pick < 2 { 3 * @shape.region_size() } else { small }))
   offset = u8(@rng.below(@shape.region_size()))
-  match @rng.below(17) {
+  match @rng.below(20) {
     0 => :write(pick, offset, length)
     1..=4 => :append(pick, length)
     5 | 6 => :resize(pick, length)
@@ -520,6 +580,7 @@ fn Trial.random_step(edit self) -> Step {
     8 => :clear
     9 | 10 => :pin(pick)
     11..=14 => :unpin(pick)
+    15..=17 => :add_or_remove_name(@rng.below(folder_count), @rng.below(name_choices.size))
     else => :replace(pick)
   }
 }
@@ -534,6 +595,8 @@ test "the rules hold when any step comes between appends that fit in a block" (s
   for next in [step, :append(0, 1), :clear, :append(0, 1)] { trial.run(next) }
 }
 
+const first_clutter = file_count + folder_count
+
 // Fills the volume with clutter that isn't pinned, and removes some from each region.
 fn Trial.cluttered(shape: Shape, seed: u32) -> Trial {
   var trial = Trial.new(shape, seed)
@@ -543,7 +606,7 @@ fn Trial.cluttered(shape: Shape, seed: u32) -> Trial {
     trial.append(trial.models.size - 1, blocks * shape.block_size)
   }
 
-  for pick in file_count..trial.models.size {
+  for pick in first_clutter..trial.models.size {
     if trial.rng.below(5) < 3 { trial.resize(pick, 0) }
   }
 
@@ -559,9 +622,9 @@ test "each region that a long write or a pin clears is the cheapest" (seed: u32)
 
     // While the clutter is pinned, a file misses its promotions, and leaves them to its own pin.
     trial = Trial.cluttered(shape, seed)
-    for pick in file_count..trial.models.size { trial.pin(pick) }
+    for pick in first_clutter..trial.models.size { trial.pin(pick) }
     trial.run(:append(0, u8(trial.rng.below(3 * shape.region_size()))))
-    for pick in file_count..trial.models.size { trial.unpin(pick) }
+    for pick in first_clutter..trial.models.size { trial.unpin(pick) }
     trial.run(:pin(0))
   }
 }

@@ -71,7 +71,8 @@ pub fn Buckets.new(max_key: Size) -> Buckets {
 }
 
 pub inline fn Buckets.add(edit self, item: Int, key: Size) {
-  proved require item < max_items and @key_of(item) == -1
+  require item < max_items
+  proved require @key_of(item) == -1
   claim every other: Int {
     @key_of(other) == if other == item { key } else { (old self).key_of(other) }
   }

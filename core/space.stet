@@ -3,6 +3,8 @@
 // A region is whole (all of it is free), large (all of it was handed out as one) or broken (it
 // holds small allocations). A hole is a stretch of free blocks in a broken region.
 
+part proofs/space
+
 import ./buckets { Buckets, max_items }
 
 pub const max_blocks = max_items
@@ -37,10 +39,145 @@ pub type Space {
   labels: List<u32>,
   // The regions that could be cleared, filed under their live blocks.
   movable: Buckets,
+  // The number of the hole that each block is in, or -1.
+  hole_at: ProofOnly<List<Int>>,
 } where region_blocks > 0
+  claim every pub method { @is_valid() and @region_count() == (old self).region_count() }
+  // No call breaks a whole region while a broken one has room.
+  claim every pub method {
+    every region: Int {
+      if (old self).is_whole(region) and @is_broken(region) { not (old self).has_room() }
+    }
+  }
+  claim every pub method except [count_pins] {
+    if not (old self).has_pins() { not @has_pins() }
+  }
+
+pub type Use = free | small | large
+
+pub spec fn region_at(block: Int, region_blocks: Int) -> Int {
+  if block < 0 or region_blocks <= 0 { -1 } else { block / region_blocks }
+}
+
+pub spec fn is_in_one_region(start: Int, size: Int, region_blocks: Int) -> Bool {
+  start >= 0
+    and size > 0
+    and region_blocks > 0
+    and start + size <= (region_at(start, region_blocks) + 1) * region_blocks
+}
+
+pub spec fn Space.region_count(self) -> Int { @regions.size }
+
+// Says what a block has been handed out as. One that's outside the volume never has.
+pub spec fn Space.use_of(self, block: Int) -> Use {
+  opaque
+
+  region = region_at(block, @region_blocks)
+  if @is_broken(region) {
+    return if @is_in_hole(block) { :free } else { :small }
+  }
+
+  if @regions.get(region) is some(state) and state.live_blocks > 0 { :large } else { :free }
+}
+
+pub spec fn Space.is_whole(self, region: Int) -> Bool {
+  @regions.get(region) is some(state) and not state.is_broken and state.live_blocks == 0
+}
+
+pub spec fn Space.is_broken(self, region: Int) -> Bool {
+  @regions.get(region) is some(state) and state.is_broken
+}
+
+pub spec fn Space.is_movable(self, region: Int) -> Bool {
+  @regions.get(region) is some(state) and state.is_broken and state.pins == 0
+}
+
+pub spec fn Space.has_pins(self) -> Bool {
+  any state in @regions { state.pins > 0 }
+}
+
+// Is this a free block in a broken region?
+pub spec fn Space.is_room(self, block: Int) -> Bool {
+  @is_broken(region_at(block, @region_blocks)) and @use_of(block) == :free
+}
+
+pub spec fn Space.has_room(self) -> Bool {
+  any block: Int { @is_room(block) }
+}
+
+pub spec fn Space.live_blocks(self, region: Int) -> Int {
+  opaque
+
+  range_list(region * @region_blocks, (region + 1) * @region_blocks)
+    .count(block => @use_of(block) != :free)
+}
+
+pub spec fn Space.is_cheapest_to_clear(self, region: Int) -> Bool {
+  @is_movable(region) and every other: Int {
+    if @is_movable(other) { @live_blocks(region) <= @live_blocks(other) }
+  }
+}
+
+pub spec fn is_covered(runs: [Run], block: Int) -> Bool {
+  any run in runs { run.start <= block < run.start + run.size }
+}
+
+// Are all of these blocks put to this use?
+pub spec fn Space.is_all(self, use: Use, start: Int, size: Int) -> Bool {
+  every block in start..start + size { @use_of(block) == use }
+}
+
+// Is it like `before`, but with these blocks put to this use?
+pub spec fn Space.differs_by(self, before: Space, use: Use, start: Int, size: Int) -> Bool {
+  every block: Int {
+    @use_of(block) == if start <= block < start + size { use } else { before.use_of(block) }
+  }
+}
+
+// Is it like `before`, but with these free blocks handed out as a small allocation?
+pub spec fn Space.took(self, before: Space, run: Run) -> Bool {
+  is_in_one_region(run.start, run.size, @region_blocks)
+    and before.is_all(:free, run.start, run.size)
+    and @differs_by(before, :small, run.start, run.size)
+    and (every block: Int {
+      if before.is_room(block) { @is_room(block) or @use_of(block) == :small }
+    })
+    and if before.has_room() {
+      @hole_blocks == before.hole_blocks - run.size and @keeps_whole_regions(before)
+    }
+}
+
+pub spec fn Space.keeps_whole_regions(self, before: Space) -> Bool {
+  every region: Int {
+    if before.is_whole(region) { @is_whole(region) }
+  }
+}
+
+// Does it differ from `before` in nothing but its notes of owners and pins?
+pub spec fn Space.is_like(self, before: Space) -> Bool {
+  @hole_blocks == before.hole_blocks
+    and (every block: Int { @use_of(block) == before.use_of(block) })
+    and every region: Int {
+      @is_whole(region) == before.is_whole(region)
+        and @is_broken(region) == before.is_broken(region)
+    }
+}
 
 pub fn Space.new(region_count: Size, region_blocks: Size) -> Space {
   require region_blocks > 0
+  proved require region_count * region_blocks <= max_blocks
+  claim result.is_valid()
+    and result.region_count() == region_count
+    and result.region_blocks == region_blocks
+  claim every block: Int { result.use_of(block) == :free }
+
+  spec hole_at = range_list(0, region_count * region_blocks).map(_ => -1)
+  proof counts_none_or_all(hole_at, 0, hole_at.size)
+  prove every region in 0..region_count {
+    in_holes(hole_at, region * region_blocks, (region + 1) * region_blocks) == 0
+  } by {
+    counts_none_or_all(hole_at, region * region_blocks, (region + 1) * region_blocks)
+  }
 
   block_count = region_count * region_blocks
   Space {
@@ -52,6 +189,7 @@ pub fn Space.new(region_count: Size, region_blocks: Size) -> Space {
     hole_edges: List.filled(block_count.ceil_div(64), u64(0)),
     labels: List.filled(block_count, u32(0)),
     movable: Buckets.new(region_blocks),
+    hole_at: proof_only(hole_at),
   }
 }
 
@@ -66,18 +204,38 @@ pub fn Space.blocks_of(self, region: Int) -> Run {
 }
 
 // Notes who has the small allocation that starts at this block, until it's released.
-pub fn Space.set_owner(edit self, start: Int, owner: u32) { @labels[start] = owner }
+pub fn Space.set_owner(edit self, start: Int, owner: u32) {
+  proved require @is_valid() and @use_of(start) != :free
+  claim @is_like(old self)
+
+  proof counts_the_room(self)
+  proof holes_are_in_broken_regions(self)
+  @labels[start] = owner
+}
 
 pub fn Space.owner_of(self, start: Int) -> u32 { @labels[start] }
 
 // Hands out a whole region, if there is one.
 pub fn Space.take_large(edit self) -> Int? {
+  proved require @is_valid()
+  claim if result is some(region) {
+    (old self).is_whole(region)
+      and (old self).is_all(:free, region * @region_blocks, @region_blocks)
+      and @differs_by(old self, :large, region * @region_blocks, @region_blocks)
+  } else {
+    identical(self, old self) and every region: Int { not @is_whole(region) }
+  }
+
   region = try @pop_whole()
   @regions[region].live_blocks = @region_blocks
   region
 }
 
 pub fn Space.release_large(edit self, region: Int) {
+  proved require @is_valid() and @use_of(region * @region_blocks) == :large
+  claim @differs_by(old self, :free, region * @region_blocks, @region_blocks)
+  claim @is_whole(region) and @keeps_whole_regions(old self)
+
   @regions[region].live_blocks = 0
   @whole.push(region)
 }
@@ -85,19 +243,44 @@ pub fn Space.release_large(edit self, region: Int) {
 // If `run` starts a region and is all that's live there, this hands out the rest of the region, so
 // that it's large.
 pub fn Space.grow_to_large(edit self, run: Run) -> Int? {
+  proved require @is_valid() and is_in_one_region(run.start, run.size, @region_blocks)
+  proved require @is_all(:small, run.start, run.size)
+  claim if result is some(region) {
+    region >= 0
+      and run.start == region * @region_blocks
+      and (old self).is_all(:free, run.start + run.size, @region_blocks - run.size)
+      and @differs_by(old self, :large, run.start, @region_blocks)
+      and @keeps_whole_regions(old self)
+      and @hole_blocks == old @hole_blocks - (@region_blocks - run.size)
+  } else {
+    identical(self, old self)
+  }
+
   region = @region_of(run.start)
+  prove @use_of(run.start) == :small
+  proof looks_at_region(self, region)
   if run.start != @blocks_of(region).start or @regions[region].live_blocks != run.size {
     return none
   }
 
+  proof is_one_hole(self, region, run.start + run.size)
   if run.size < @region_blocks { _ = @remove_hole(@labels[run.end()]) }
   @set_region(region, Region { live_blocks: @region_blocks })
+  proof changes_one_region(old self, self, region)
+  proof looks_at_region(self, region)
   region
 }
 
 // Turns a large region into one small allocation, so that part of it can be released.
 pub fn Space.make_small(edit self, region: Int) -> Run {
+  proved require @is_valid() and @use_of(region * @region_blocks) == :large
+  claim result.start == region * @region_blocks and result.size == @region_blocks
+  claim @differs_by(old self, :small, result.start, result.size) and @keeps_whole_regions(old self)
+
+  proof looks_at_region(self, region)
   @set_region(region, Region { live_blocks: @region_blocks, is_broken: true })
+  proof changes_one_region(old self, self, region)
+  proof looks_at_region(self, region)
   @blocks_of(region)
 }
 
@@ -105,8 +288,12 @@ pub fn Space.make_small(edit self, region: Int) -> Run {
 // hands out as many as it can from the largest hole, and the caller asks again for the rest.
 pub fn Space.take_small(edit self, size: Size, spare: Size = 0) -> Run {
   require size > 0
+  proved require @is_valid()
   claim if old @hole_blocks > 0 { @whole == old @whole }
+  claim @took(old self, result) and result.size <= size
+  claim if spare == 0 and size <= (old self).largest_hole() { result.size == size }
 
+  proof counts_the_room(self)
   if @hole_blocks == 0 { return @break_whole_region(size) }
   hole = @holes_by_size.lowest_from(size + spare)
     else @holes_by_size.highest()
@@ -117,8 +304,15 @@ pub fn Space.take_small(edit self, size: Size, spare: Size = 0) -> Run {
 // Does what `take_small` would, unless that would take fewer than `size` blocks from a hole.
 pub fn Space.take_unsplit(edit self, size: Size) -> Run? {
   require 0 < size <= @region_blocks
+  proved require @is_valid()
   claim if old @hole_blocks > 0 { @whole == old @whole }
+  claim if result is some(run) {
+    @took(old self, run) and run.size == size
+  } else {
+    identical(self, old self)
+  }
 
+  proof counts_the_room(self)
   if @hole_blocks == 0 { return @break_whole_region(size) }
   @take_from_hole(try @holes_by_size.lowest_from(size), size)
 }
@@ -126,25 +320,61 @@ pub fn Space.take_unsplit(edit self, size: Size) -> Run? {
 // Hands out up to `size` of the blocks that follow `run` in its region, if they're free.
 pub fn Space.take_after(edit self, run: Run, size: Size) -> Run? {
   require size > 0
+  proved require @is_valid()
+  claim if result is some(next) {
+    @took(old self, next) and next.size <= size and (old self).has_room()
+  } else {
+    identical(self, old self)
+  }
 
   if run.end() % @region_blocks == 0 or not @is_hole_edge(run.end()) { return none }
   @take_from_hole(@labels[run.end()], size)
 }
 
 // Returns 0 if there are no holes.
-pub fn Space.largest_hole(self) -> Int { @holes[@holes_by_size.highest() else return 0].size }
+pub fn Space.largest_hole(self) -> Int {
+  proved require @is_valid()
+  claim 0 <= result <= @region_blocks
+  claim if result > 0 { @has_room() }
+
+  proof counts_the_room(self)
+  @holes[@holes_by_size.highest() else return 0].size
+}
 
 // Frees some or all of a small allocation. A region that's left empty is whole again.
 pub fn Space.release_small(edit self, run: Run) {
+  proved require @is_valid() and is_in_one_region(run.start, run.size, @region_blocks)
+  proved require @is_all(:small, run.start, run.size)
+  claim @differs_by(old self, :free, run.start, run.size) and @keeps_whole_regions(old self)
+
   region = @region_of(run.start)
+  prove @use_of(run.start) == :small
+  proof looks_at_region(self, region)
   bounds = @blocks_of(region)
   var start = run.start, end = run.end()
+  proof finds_hole_beside(self, region, run.start - 1, run.start)
+  proof finds_hole_beside(self, region, run.start + run.size, run.start + run.size - 1)
   if start > bounds.start and @is_hole_edge(start - 1) {
     start -= @remove_hole(@labels[start - 1]).size
   }
 
   if end < bounds.end() and @is_hole_edge(end) { end += @remove_hole(@labels[end]).size }
 
+  prove bounds.start <= start <= run.start
+    and run.start + run.size <= end <= bounds.start + bounds.size
+  prove every block in 0..@hole_at.size {
+    @hole_at[block] == if start <= block < end { -1 } else { (old @hole_at)[block] }
+      or (run.start <= block < run.start + run.size and @hole_at[block] < 0)
+  }
+
+  prove every block in start..end {
+    run.start <= block < run.start + run.size or (old @hole_at)[block] >= 0
+  }
+
+  prove start == bounds.start or @hole_at[start - 1] < 0
+  prove end == bounds.start + bounds.size or @hole_at[end] < 0
+  prove @holes_in(region) == (old self).holes_in(region) - (end - start - run.size)
+  proof counts_all_but_a_stretch(@hole_at, bounds.start, bounds.start + bounds.size, start, end)
   if end - start == @region_blocks {
     @set_region(region, Region {})
     @whole.push(region)
@@ -152,33 +382,110 @@ pub fn Space.release_small(edit self, run: Run) {
     @add_hole(start, end - start)
     @count_live(region, -run.size)
   }
+
+  proof changes_one_region(old self, self, region)
+  proof looks_at_region(self, region)
 }
 
 // A region isn't cleared while it has pins.
 pub fn Space.count_pins(edit self, region: Int, change: Int) {
+  proved require @is_valid()
+  claim @is_like(old self)
+
   before = @regions[region]
   @set_region(region, Region { ..before, pins: before.pins + change })
 }
 
-pub fn Space.has_movable_region(self) -> Bool { @movable.highest() is not none }
+pub fn Space.has_movable_region(self) -> Bool {
+  proved require @is_valid()
+  claim if not result {
+    every region: Int { not @is_movable(region) }
+  }
+
+  @movable.lowest_from(0) is not none
+}
 
 // Hands out the movable region with the fewest live blocks as a large one, with the stretches of it
 // that are still live. The caller moves those to holes, and doesn't release them. Returns none
 // unless the other regions' holes can hold them.
 pub fn Space.take_cheapest(edit self) -> (Int, List<Run>)? {
+  proved require @is_valid()
+  claim if result is some((region, _)) { (old self).is_cheapest_to_clear(region) }
+  claim if result is some((region, live)) {
+    @differs_by(old self, :large, region * @region_blocks, @region_blocks)
+      and @keeps_whole_regions(old self)
+      and (every run in live {
+        region * @region_blocks <= run.start
+          and run.start + run.size <= (region + 1) * @region_blocks
+      })
+      and every block in region * @region_blocks..(region + 1) * @region_blocks {
+        (old self).use_of(block) == :free
+          or ((old self).use_of(block) == :small and is_covered(live, block))
+      }
+  } else {
+    identical(self, old self)
+      and (@hole_blocks < @region_blocks or every region: Int { not @is_movable(region) })
+  }
+
   // Whichever region it is, its own holes and its live blocks add up to one region.
   if @hole_blocks < @region_blocks { return none }
   region = try @movable.lowest_from(0)
   bounds = @blocks_of(region)
+  proof looks_at_region(self, region)
+  prove @is_cheapest_to_clear(region) by {
+    counts_the_live_blocks(self, region)
+    prove every other: Int {
+      if @is_movable(other) { @live_blocks(region) <= @live_blocks(other) }
+    } by {
+      counts_the_live_blocks(self, other)
+      prove @movable.key_of(other) == @regions[other].live_blocks
+    }
+  }
+
+  spec end = bounds.start + bounds.size
   var live = List<Run>(), block = bounds.start
   while block < bounds.end() {
+    invariant bounds.start <= block <= end
+      and @has_valid_holes()
+      and @hole_at.size == old @hole_at.size
+    invariant every b in 0..@hole_at.size {
+      if bounds.start <= b < block { @hole_at[b] < 0 } else { @hole_at[b] == (old @hole_at)[b] }
+    }
+
+    invariant every other in 0..@regions.size {
+      other == region or @holes_in(other) == (old self).holes_in(other)
+    }
+
+    invariant every run in live { bounds.start <= run.start and run.start + run.size <= end }
+    invariant every b in bounds.start..block { (old @hole_at)[b] >= 0 or is_covered(live, b) }
+
     start = block
-    while block < bounds.end() and not @is_hole_edge(block) { block += 1 }
+    while block < bounds.end() and not @is_hole_edge(block) {
+      invariant start <= block <= end and every b in start..block { @hole_at[b] < 0 }
+
+      proof finds_next_hole(self, region, block)
+      block += 1
+    }
+
+    proof finds_next_hole(self, region, block)
+    spec earlier = live
     if block > start { live.push(Run { start, size: block - start }) }
+    prove every b in start..block {
+      live[live.size - 1].start <= b < live[live.size - 1].start + live[live.size - 1].size
+        and is_covered(live, b)
+    }
+
+    prove every b in bounds.start..start {
+      if is_covered(earlier, b) { is_covered(live, b) }
+    }
+
     if block < bounds.end() { block += @remove_hole(@labels[block]).size }
   }
 
   @set_region(region, Region { live_blocks: @region_blocks })
+  proof counts_none_or_all(@hole_at, bounds.start, end)
+  proof changes_one_region(old self, self, region)
+  proof looks_at_region(self, region)
   (region, live)
 }
 
@@ -189,15 +496,30 @@ fn Space.pop_whole(edit self) -> Int? {
 }
 
 fn Space.break_whole_region(edit self, size: Size) -> Run {
+  proved require @is_valid() and size > 0 and not @has_room()
+  claim @is_valid() and @took(old self, result) and result.size == min(size, @region_blocks)
+  claim if not (old self).has_pins() { not @has_pins() }
+  claim @regions.size == old @regions.size
+
   region = @pop_whole() else panic("the caller has checked that there are free blocks")
-  start = @blocks_of(region).start
-  @set_region(region, Region { is_broken: true })
-  @add_hole(start, @region_blocks)
-  @take_from_hole(@labels[start], size)
+  proof looks_at_region(old self, region)
+  run = Run { start: @blocks_of(region).start, size: min(size, @region_blocks) }
+  @set_region(region, Region { live_blocks: run.size, is_broken: true })
+  if run.size < @region_blocks { @add_hole(run.end(), @region_blocks - run.size) }
+  proof changes_one_region(old self, self, region)
+  proof looks_at_region(self, region)
+  run
 }
 
 // Takes up to `size` blocks from the front of a hole.
 fn Space.take_from_hole(edit self, number: Int, size: Size) -> Run {
+  spec hole_size = (old @holes_by_size).key_of(number)
+
+  proved require @is_valid() and size > 0 and hole_size >= 0
+  claim @is_valid() and @took(old self, result) and result.size == min(size, hole_size)
+  claim if not (old self).has_pins() { not @has_pins() }
+  claim @regions.size == old @regions.size and @whole == old @whole
+
   hole = @remove_hole(number)
   run = Run { start: hole.start, size: min(size, hole.size) }
   if run.size < hole.size { @add_hole(run.end(), hole.size - run.size) }
@@ -206,37 +528,141 @@ fn Space.take_from_hole(edit self, number: Int, size: Size) -> Run {
 }
 
 inline fn Space.add_hole(edit self, start: Int, size: Int) {
+  proved require @has_valid_holes() and is_in_one_region(start, size, @region_blocks)
+  proved require start + size <= @hole_at.size
+  proved require every block in start..start + size { @hole_at[block] < 0 }
+  claim @has_valid_holes()
+    and @hole_at.size == old @hole_at.size
+    and @hole_blocks == old @hole_blocks + size
+  claim @labels.get(start) is some(number)
+    and @holes.get(number) is some(hole)
+    and hole.start == start
+    and @holes_by_size.key_of(number) == size
+    and every block in 0..@hole_at.size {
+      @hole_at[block]
+        == if start <= block < start + size { Int(number) } else { (old @hole_at)[block] }
+    }
+
+  claim every region in 0..@regions.size {
+    @holes_in(region)
+      == (old self).holes_in(region)
+        + if region == region_at(start, @region_blocks) { size } else { 0 }
+  }
+
   hole = Hole { start: u32(start), size: u32(size) }
   number = @vacant_holes.pop() else u32(@holes.size)
+  prove @holes_by_size.key_of(number) == -1
+  prove every other in @hole_at { other != number }
   if number == @holes.size { @holes.push(hole) } else { @holes[number] = hole }
   for edge in [start, start + size - 1] {
-    @hole_edges[edge >> 6] |= bit_for(edge)
+    set_bit(edit @hole_edges, edge)
     @labels[edge] = number
   }
 
   @holes_by_size.add(number, size)
   @hole_blocks += size
+  spec before = @hole_at
+  @hole_at = proof_only(filled(@hole_at, start, start + size, number))
+  proof counts_a_hole(before, @hole_at, start, start + size, 0, @hole_at.size)
+  prove every region in 0..@regions.size {
+    @holes_in(region)
+      == (old self).holes_in(region)
+        + if region == region_at(start, @region_blocks) { size } else { 0 }
+  } by {
+    counts_a_hole_in_its_region(before, @hole_at, start, size, @region_blocks, region)
+  }
+
+  prove @is_recorded(number)
+  prove every other: Int {
+    if @holes_by_size.key_of(other) >= 0 { @is_recorded(other) }
+  } by {
+    if other != number {
+      prove (old self).is_recorded(other)
+      prove before[@holes[other].start] == other
+      prove before[@holes[other].start + @holes[other].size - 1] == other
+    }
+  }
 }
 
 inline fn Space.remove_hole(edit self, number: Int) -> Run {
+  proved require @has_valid_holes() and @holes_by_size.key_of(number) >= 0
+  claim @has_valid_holes()
+    and @hole_at.size == old @hole_at.size
+    and @hole_blocks == old @hole_blocks - result.size
+  claim (old @holes).get(number) is some(hole)
+    and result.start == hole.start
+    and result.size == hole.size
+  claim result.size == (old @holes_by_size).key_of(number)
+  claim is_in_one_region(result.start, result.size, @region_blocks)
+    and result.start + result.size <= @hole_at.size
+  claim every block in 0..@hole_at.size {
+    if result.start <= block < result.start + result.size {
+      (old @hole_at)[block] == number and @hole_at[block] == -1
+    } else {
+      (old @hole_at)[block] != number and @hole_at[block] == (old @hole_at)[block]
+    }
+  }
+
+  claim every region in 0..@regions.size {
+    @holes_in(region)
+      == (old self).holes_in(region)
+        - if region == region_at(result.start, @region_blocks) { result.size } else { 0 }
+  }
+
+  prove @is_recorded(number)
   hole = Run { start: @holes[number].start, size: @holes[number].size }
-  for edge in [hole.start, hole.end() - 1] { @hole_edges[edge >> 6] &= ~bit_for(edge) }
+  for edge in [hole.start, hole.end() - 1] { clear_bit(edit @hole_edges, edge) }
   @holes_by_size.remove(number, hole.size)
   @vacant_holes.push(u32(number))
   @hole_blocks -= hole.size
+  spec before = @hole_at
+  @hole_at = proof_only(filled(@hole_at, hole.start, hole.start + hole.size, -1))
+  proof counts_a_hole(@hole_at, before, hole.start, hole.start + hole.size, 0, @hole_at.size)
+  prove every region in 0..@regions.size {
+    @holes_in(region)
+      == (old self).holes_in(region)
+        - if region == region_at(hole.start, @region_blocks) { hole.size } else { 0 }
+  } by {
+    counts_a_hole_in_its_region(@hole_at, before, hole.start, hole.size, @region_blocks, region)
+  }
+
   hole
 }
 
-fn Space.is_hole_edge(self, block: Int) -> Bool { (@hole_edges[block >> 6] & bit_for(block)) != 0 }
+fn Space.is_hole_edge(self, block: Int) -> Bool {
+  claim result == has_bit(@hole_edges, block)
+
+  (@hole_edges[block >> 6] & bit_for(block)) != 0
+}
+
+inline fn set_bit(edit words: [u64], block: Int) {
+  claim every other: Int {
+    has_bit(words, other) == (other == block or has_bit(old words, other))
+  }
+
+  words[block >> 6] |= bit_for(block)
+}
+
+inline fn clear_bit(edit words: [u64], block: Int) {
+  claim every other: Int {
+    has_bit(words, other) == (other != block and has_bit(old words, other))
+  }
+
+  words[block >> 6] &= ~bit_for(block)
+}
 
 fn bit_for(block: Int) -> u64 { u64(1) << (block & 63) }
 
-fn Space.count_live(edit self, region: Int, change: Int) {
+inline fn Space.count_live(edit self, region: Int, change: Int) {
   before = @regions[region]
   @set_region(region, Region { ..before, live_blocks: before.live_blocks + change })
 }
 
 fn Space.set_region(edit self, region: Int, state: Region) {
+  proved require @has_valid_movable() and @regions.size <= max_blocks
+  claim @has_valid_movable()
+  claim 0 <= region < old @regions.size and @regions == (old @regions).with_item_at(region, state)
+
   before = replace(edit @regions[region], state)
   if before.is_movable() { @movable.remove(region, before.live_blocks) }
   if state.is_movable() { @movable.add(region, state.live_blocks) }

@@ -55,10 +55,104 @@ pub type Files {
   vacant_layouts: List<u32> = [],
 }
 
-pub fn Files.new() -> Files { Files {} }
+// No two files share a layout, and what's listed as vacant is.
+pub spec fn Files.is_valid(self) -> Bool {
+  opaque
+
+  (every number, slot in @slots {
+    if slot.body is :long(at) {
+      at < @layouts.size and every other in 0..number { @slots[other].body != slot.body }
+    }
+  })
+    and (every number in @vacant_slots {
+      @slots.get(number) is some(slot) and slot.body is :vacant
+    })
+    and (every at in @vacant_layouts {
+      @layouts.get(at) == Layout {} and every slot in @slots { slot.body != :long(at) }
+    })
+    and has_no_repeats(@vacant_slots)
+    and has_no_repeats(@vacant_layouts)
+}
+
+spec fn has_no_repeats(numbers: [u32]) -> Bool {
+  every j, later in numbers {
+    every i in 0..j { numbers[i] != later }
+  }
+}
+
+pub spec fn Files.body_of(self, number: Int) -> Body { @slots.get(number)?.body else :vacant }
+
+// Returns -1 if no file has this number.
+pub spec fn Files.generation_of(self, number: Int) -> Int {
+  if @slots.get(number) is some(slot) and slot.body is not :vacant { slot.generation } else { -1 }
+}
+
+// Returns the layout that a file has, or would have if it were long.
+pub spec fn Files.layout_of(self, number: Int, block_size: Int) -> Layout {
+  opaque
+
+  match @body_of(number) {
+    :vacant => Layout {}
+    :short(short) => short.layout(block_size)
+    :long(at) => @layouts.get(at) else Layout {}
+  }
+}
+
+pub spec fn Short.layout(self, block_size: Int) -> Layout {
+  if @size == 0 or block_size <= 0 { return Layout {} }
+  Layout {
+    size: @size,
+    tail: [Extent { first: 0, start: @start, size: u32(Int(@size).ceil_div(block_size)) }],
+  }
+}
+
+pub spec fn Files.differs_in(self, before: Files, number: Int, block_size: Int) -> Bool {
+  @is_valid() and every other: Int {
+    other == number
+      or (@layout_of(other, block_size) == before.layout_of(other, block_size)
+        and @body_of(other) == before.body_of(other)
+        and @generation_of(other) == before.generation_of(other))
+  }
+}
+
+// Is it like `before`, but for what this file's layout holds?
+pub spec fn Files.is_edit_of(self, before: Files, number: Int) -> Bool {
+  before.body_of(number) is :long(at)
+    and @slots == before.slots
+    and @vacant_slots == before.vacant_slots
+    and @vacant_layouts == before.vacant_layouts
+    and @layouts.size == before.layouts.size
+    and every other in 0..@layouts.size { other == at or @layouts[other] == before.layouts[other] }
+}
+
+pub proof fn edits_one_layout(before: Files, after: Files, number: Int, block_size: Int) {
+  require before.is_valid() and after.is_edit_of(before, number)
+  claim after.differs_in(before, number, block_size)
+}
+
+pub proof fn finds_layout(files: Files, number: Int, block_size: Int) {
+  require files.is_valid()
+  claim match files.body_of(number) {
+    :vacant => files.layout_of(number, block_size) == Layout {}
+    :short(short) => files.layout_of(number, block_size) == short.layout(block_size)
+    :long(at) =>
+      at < files.layouts.size and files.layout_of(number, block_size) == files.layouts[at]
+  }
+}
+
+pub fn Files.new() -> Files {
+  claim result.is_valid() and every number: Int { result.body_of(number) is :vacant }
+
+  Files {}
+}
 
 // Adds an empty file.
 pub fn Files.add(edit self) -> File {
+  proved require @is_valid()
+  claim every block_size: Int { @differs_in(old self, result.number, block_size) }
+  claim (old self).body_of(result.number) is :vacant and @body_of(result.number) == :short(Short {})
+  claim @generation_of(result.number) == result.generation
+
   number = @vacant_slots.pop() else {
     @slots.push(Slot { generation: 0, body: :vacant })
     u32(@slots.size - 1)
@@ -70,6 +164,10 @@ pub fn Files.add(edit self) -> File {
 
 // The file has to be short. A slot that has run out of generations is never used again.
 pub fn Files.remove(edit self, number: u32) {
+  proved require @is_valid() and @body_of(number) is not :vacant
+  claim every block_size: Int { @differs_in(old self, number, block_size) }
+  claim @body_of(number) is :vacant
+
   edit slot = @slots[number]
   slot.body = :vacant
   if slot.generation == u32.max_value() { return }
@@ -97,7 +195,14 @@ pub inline fn Files.size(self, file: File) -> Size {
 
 pub fn Files.is_short(self, number: u32) -> Bool { @slots[number].body is :short(_) }
 
-pub fn Files.set_short(edit self, number: u32, short: Short) { @slots[number].body = :short(short) }
+pub fn Files.set_short(edit self, number: u32, short: Short) {
+  proved require @is_valid() and @body_of(number) is not :vacant
+  claim every block_size: Int { @differs_in(old self, number, block_size) }
+  claim @body_of(number) == :short(short)
+    and @generation_of(number) == (old self).generation_of(number)
+
+  @slots[number].body = :short(short)
+}
 
 pub fn Files.layout(self, number: u32) -> edit Layout {
   :long(at) = @slots[number].body else panic("the caller has lengthened the file")
@@ -107,6 +212,12 @@ pub fn Files.layout(self, number: u32) -> edit Layout {
 // Readies a file to be resized, moved or pinned. It gets a layout if it hasn't got one, and it
 // loses its room, which would be out of date.
 pub fn Files.lengthen(edit self, number: u32, block_size: Int) {
+  proved require @is_valid() and block_size > 0
+  claim @differs_in(old self, number, block_size) and @body_of(number) is :long(_)
+  claim @generation_of(number) == (old self).generation_of(number)
+  claim @layout_of(number, block_size)
+    == Layout { ..(old self).layout_of(number, block_size), room: Room {} }
+
   :short(short) = @slots[number].body else {
     @layout(number).room = Room {}
     return
@@ -129,11 +240,23 @@ pub fn Files.lengthen(edit self, number: u32, block_size: Int) {
 
 // Drops a file's layout, if the file can do without it.
 pub fn Files.shorten(edit self, number: u32) {
+  proved require @is_valid()
+  claim every block_size: Int { @differs_in(old self, number, block_size) }
+  claim @generation_of(number) == (old self).generation_of(number)
+  claim identical(self, old self)
+    or ((old self).body_of(number) is :long(at)
+      and (old @layouts).get(at) is some(was)
+      and was.full.is_empty()
+      and was.tail.size <= 1
+      and @body_of(number) is :short(short)
+      and short.size == was.size
+      and every run in was.tail { short.start == run.start })
+
   :long(at) = @slots[number].body else return
   layout = @layouts[at]
   if layout.pins > 0 or not layout.full.is_empty() or layout.tail.size > 1 { return }
   size = u32.of(layout.size) else return
-  @set_short(number, Short { start: layout.tail.first()?.start else 0, size })
+  @slots[number].body = :short(Short { start: layout.tail.first()?.start else 0, size })
   @layouts[at] = Layout {}
   @vacant_layouts.push(at)
 }

@@ -23,8 +23,7 @@ fn Store.grow(edit self, file: u32, held: Int, needed: Int) {
     first = index * region_blocks
     goal = min(needed - first, region_blocks)
     if goal == region_blocks {
-      edit layout = @files.layout(file)
-      layout.full.push(:small(layout.tail.take()))
+      @close_tail(file)
       if @promote(file, index) { continue }
       for run in @files.layout(file).runs_of(index) { @missed_chunks[run.start] = u32(index) }
     }
@@ -45,8 +44,9 @@ fn Store.promote_full_chunks(edit self, file: u32) {
 fn Store.gather_remainder(edit self, file: u32) {
   if @files.layout(file).tail.size <= 1 { return }
   run = @take_one_run(@files.layout(file).tail.sum(run => Int(run.size))) else return
-  @move_runs(@files.layout(file).tail.take(), run.start)
-  @push_run(file, @files.layout(file).full.size, run)
+  index = @files.layout(file).full.size
+  @move_runs(file, index, 0, run.start)
+  @push_run(file, index, run)
 }
 
 // This is a small allocation, so it clears a broken region and leaves the whole ones alone.
@@ -59,23 +59,32 @@ fn Store.take_one_run(edit self, size: Size) -> Run? {
 
 // Gives a small chunk a region of its own, or returns false if there's none to be had.
 fn Store.promote(edit self, file: u32, index: Int) -> Bool {
-  region = @region_with_chunk(@files.layout(file).runs_of(index)) else return false
-  @files.layout(file).full[index] = :large(u32(region))
+  region = @region_with_chunk(file, index) else return false
+  @put_region(file, index, region)
   true
 }
 
-// Returns a large region that starts with the bytes of `runs`, which are released.
-fn Store.region_with_chunk(edit self, runs: [Extent]) -> Int? {
-  if runs is [only] and @space.grow_to_large(run_of(only)) is some(region) { return region }
-  region = @space.take_large() else return @cleared_region_with_chunk(runs)
-  @move_runs(runs, @space.blocks_of(region).start)
+// Returns a large region that starts with the bytes of a small chunk, which loses its blocks.
+fn Store.region_with_chunk(edit self, file: u32, index: Int) -> Int? {
+  if @grow_in_place(file, index) is some(region) { return region }
+  region = @space.take_large() else return @cleared_region_with_chunk(file, index)
+  @move_runs(file, index, 0, @space.blocks_of(region).start)
   region
 }
 
-// Copies runs to consecutive blocks, and releases them.
-fn Store.move_runs(edit self, runs: [Extent], to: Int) {
+// Does that without copying, if the chunk starts a region and is alone there.
+fn Store.grow_in_place(edit self, file: u32, index: Int) -> Int? {
+  [only] = @files.layout(file).runs_of(index) else return none
+  region = try @space.grow_to_large(run_of(only))
+  _ = @take_runs(file, index, 0)
+  region
+}
+
+// Takes a chunk's runs from the one at `at` on, copies them to consecutive blocks, and releases
+// them.
+fn Store.move_runs(edit self, file: u32, index: Int, at: Int, to: Int) {
   var next = to
-  for run in runs {
+  for run in @take_runs(file, index, at) {
     @copy_blocks(run.start, next, run.size)
     @space.release_small(run_of(run))
     next += run.size
@@ -113,7 +122,7 @@ fn Store.add_small_blocks(edit self, file: u32, index: Int, count: Int) {
 // returns false. Logs that grow side by side would otherwise have a run for each block. A run moves
 // only if that doubles its size, so this moves no block more than log2(region_blocks) times.
 fn Store.merge_last_runs(edit self, file: u32, count: Int) -> Bool {
-  edit runs = @files.layout(file).runs_of(0)
+  runs = @files.layout(file).runs_of(0)
   room = @space.largest_hole()
   var first = runs.size, size = count
   while first > 0 and runs[first - 1].size <= size and size + runs[first - 1].size <= room {
@@ -122,64 +131,40 @@ fn Store.merge_last_runs(edit self, file: u32, count: Int) -> Bool {
   }
 
   if first == runs.size { return false }
-  merged = runs.split_off(first)
   run = @space.take_small(size)
-  @move_runs(merged, run.start)
+  @move_runs(file, 0, first, run.start)
   @push_run(file, 0, run)
   true
-}
-
-// Adds a run to the end of a small chunk, as part of the last one if it carries on from there.
-fn Store.push_run(edit self, file: u32, index: Int, run: Run) {
-  edit runs = @files.layout(file).runs_of(index)
-  var first: u32 = 0
-  if edit runs.last() is some(last) {
-    if last.end() == run.start and run.start % @space.region_blocks != 0 {
-      last.size += u32(run.size)
-      return
-    }
-
-    first = last.first + last.size
-  }
-
-  runs.push(Extent { first, start: u32(run.start), size: u32(run.size) })
-  @space.set_owner(run.start, file)
-  if index < @files.layout(file).full.size { @missed_chunks[run.start] = u32(index) }
 }
 
 // Frees all but the first `needed` blocks.
 fn Store.shrink(edit self, file: u32, needed: Int) {
   index = needed / @space.region_blocks
   kept = needed % @space.region_blocks
-  edit layout = @files.layout(file)
-  if index < layout.full.size {
-    for chunk in layout.full.split_off(needed.ceil_div(@space.region_blocks)) {
-      match chunk {
-        :large(region) => @space.release_large(region)
-        :small(runs) => for run in runs { @space.release_small(run_of(run)) }
-      }
-    }
-
-    for run in layout.tail.take() { @space.release_small(run_of(run)) }
-
-    if kept == 0 { return }
-    match take layout.full.remove(index) {
-      :large(region) => @push_run(file, index, @space.make_small(region))
-      :small(runs) => layout.tail = runs
-    }
+  for later in needed.ceil_div(@space.region_blocks)..@files.layout(file).full.size + 1 {
+    @free_chunk(file, later)
   }
 
-  edit tail = @files.layout(file).tail
-  for edit run in tail {
-    size = (kept - run.first).clamp(0, run.size)
-    if size < run.size {
-      @space.release_small(Run { start: run.start + size, size: run.size - size })
-    }
-
-    run.size = u32(size)
-  }
-
-  tail.retain(run => run.size > 0)
+  region = @take_region(file, index)
+  @reopen_as_tail(file, index)
+  if region is some(broken) { @push_run(file, index, @space.make_small(broken)) }
+  if kept > 0 { @trim_chunk(file, index, kept) }
 }
 
-fn run_of(extent: Extent) -> Run { Run { start: extent.start, size: extent.size } }
+fn Store.free_chunk(edit self, file: u32, index: Int) {
+  match @take_region(file, index) {
+    some(region) => @space.release_large(region)
+    none => @trim_chunk(file, index, 0)
+  }
+}
+
+// Frees all but the first `kept` blocks of a small chunk.
+fn Store.trim_chunk(edit self, file: u32, index: Int, kept: Int) {
+  at = @files.layout(file).runs_of(index).find_where(run => Int(run.first) + run.size > kept)
+    else return
+  for run in @take_runs(file, index, at) {
+    size = max(kept - run.first, 0)
+    @space.release_small(Run { start: run.start + size, size: run.size - size })
+    if size > 0 { @push_run(file, index, Run { start: run.start, size }) }
+  }
+}

@@ -1,6 +1,6 @@
 // Holds the volume's bytes, and the contents of files that have no names.
 
-part clearing, mapping, memory, placement
+part chunks, clearing, mapping, memory, placement
 
 import ./error { Error }
 import ./files { Extent, File, Files, Room, Short }

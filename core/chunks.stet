@@ -2,54 +2,147 @@
 
 part of store
 
-// Adds a run to the end of a small chunk, as part of the last one if it carries on from there.
+// Adds a run to the end of a small chunk.
 fn Store.push_run(edit self, file: u32, index: Int, run: Run) {
-  edit runs = @files.layout(file).runs_of(index)
+  proved require @has_sound_parts() and @is_ready(file)
+  proved require is_in_one_region(run.start, run.size, @space.region_blocks)
+  proved require @ledger.is_unheld(run.start, run.size) and @space.use_of(run.start) != :free
+  claim @follows(old self) and @space.is_like(old @space)
+  claim @ledger.added(old @ledger, file, index, run.start, run.size, false)
+
+  proof looks_at_chunk(self, file, index)
+  if add_run(edit @files.layout(file).runs_of(index), run, @space.region_blocks) {
+    @space.set_owner(run.start, file)
+    if index < @files.layout(file).full.size { @missed_chunks[run.start] = u32(index) }
+  }
+
+  @ledger = proof_only(@ledger.with_run(file, index, run.start, run.size, false))
+  proof {
+    runs = runs_of_chunk(chunk_in(@stored_layout(file), index))
+    blocks = @ledger.held(file, index).blocks
+    prove every i in 0..blocks.size { blocks[i] == @ledger.block(file, index, i) }
+    lists_one_more(
+      (old self).runs_in(file, index),
+      (old @ledger).held(file, index).blocks,
+      runs,
+      blocks,
+      run.start,
+      run.size,
+      @space.region_blocks,
+    )
+    edits_one_chunk(old self, self, file, index)
+  }
+}
+
+// Returns false if the run carries on from the last one, and so has become part of it.
+inline fn add_run(edit runs: List<Extent>, run: Run, region_blocks: Int) -> Bool {
   var first: u32 = 0
   if edit runs.last() is some(last) {
-    if last.end() == run.start and run.start % @space.region_blocks != 0 {
+    if last.end() == run.start and run.start % region_blocks != 0 {
       last.size += u32(run.size)
-      return
+      return false
     }
 
     first = last.first + last.size
   }
 
   runs.push(Extent { first, start: u32(run.start), size: u32(run.size) })
-  @space.set_owner(run.start, file)
-  if index < @files.layout(file).full.size { @missed_chunks[run.start] = u32(index) }
+  true
 }
 
 // Takes a small chunk's runs, from the one at `at` on.
 fn Store.take_runs(edit self, file: u32, index: Int, at: Int) -> List<Extent> {
-  @files.layout(file).runs_of(index).split_off(at)
+  spec runs = (old self).runs_in(file, index)
+
+  proved require @has_sound_parts() and @is_ready(file)
+  claim @follows(old self) and not (old self).is_large(file, index)
+  claim 0 <= at <= runs.size and result == runs[at..]
+  claim @ledger.dropped(old @ledger, file, index, blocks_before(runs, at))
+
+  proof looks_at_chunk(self, file, index)
+  taken = @files.layout(file).runs_of(index).split_off(at)
+  proof looks_at_run(old self, file, index, at)
+  @ledger = proof_only(@ledger.cut_to(file, index, blocks_before(runs, at)))
+  proof {
+    blocks = @ledger.held(file, index).blocks
+    prove every i in 0..blocks.size { blocks[i] == @ledger.block(file, index, i) }
+    lists_fewer(runs, (old @ledger).held(file, index).blocks, at, blocks, @space.region_blocks)
+    edits_one_chunk(old self, self, file, index)
+  }
+
+  taken
 }
 
 // Gives a region to a full chunk that has no blocks.
 fn Store.put_region(edit self, file: u32, index: Int, region: Int) {
+  spec start = region * (old @space).region_blocks
+
+  proved require @has_sound_parts() and @is_ready(file) and @ledger.count(file, index) == 0
+  proved require @ledger.is_unheld(start, @space.region_blocks)
+  claim @follows(old self)
+  claim @ledger.added(old @ledger, file, index, start, @space.region_blocks, true)
+
+  proof looks_at_chunk(self, file, index)
   @files.layout(file).full[index] = :large(u32(region))
+  @ledger = proof_only(@ledger.with_run(file, index, start, @space.region_blocks, true))
+  prove every i, block in @ledger.held(file, index).blocks {
+    block == @ledger.block(file, index, i)
+  }
+
+  proof edits_one_chunk(old self, self, file, index)
 }
 
 // Takes a chunk's region if it has one, and leaves it with no blocks.
 fn Store.take_region(edit self, file: u32, index: Int) -> Int? {
-  edit full = @files.layout(file).full
-  some(:large(region)) = full.get(index) else return none
-  full[index] = :small([])
+  proved require @has_sound_parts() and @is_ready(file)
+  claim if result is some(region) {
+    @follows(old self)
+      and (old self).is_large(file, index)
+      and chunk_in((old self).layout_of(file), index) is :large(held)
+      and held == region
+      and @ledger.dropped(old @ledger, file, index, 0)
+  } else {
+    identical(self, old self) and not @is_large(file, index)
+  }
+
+  proof looks_at_chunk(self, file, index)
+  some(:large(region)) = @files.layout(file).full.get(index) else return none
+  @files.layout(file).full[index] = :small([])
+  @ledger = proof_only(@ledger.cut_to(file, index, 0))
+  proof edits_one_chunk(old self, self, file, index)
   region
 }
 
 // Makes the tail a full chunk, and starts another.
 fn Store.close_tail(edit self, file: u32) {
+  proved require @has_sound_parts() and @is_ready(file)
+  claim @recounts(old self, file, (old self).full_chunks(file) + 1)
+
+  proof looks_at_chunk(self, file, 0)
   edit layout = @files.layout(file)
   layout.full.push(:small(layout.tail.take()))
+  proof keeps_the_chunks(old self, self, file)
 }
 
 // Makes a small chunk the tail. The ones after it have no blocks.
 fn Store.reopen_as_tail(edit self, file: u32, index: Int) {
+  proved require @has_sound_parts() and @is_ready(file)
+  proved require every later: Int { later <= index or @ledger.count(file, later) == 0 }
+  claim @recounts(old self, file, index)
+
+  proof looks_at_chunk(self, file, index)
   edit layout = @files.layout(file)
   if index == layout.full.size { return }
   layout.tail = layout.runs_of(index).take()
   layout.full.truncate(index)
+  prove every other: Int {
+    chunk_in(@stored_layout(file), other) == chunk_in((old self).stored_layout(file), other)
+  } by {
+    looks_at_chunk(old self, file, other)
+    looks_at_run(old self, file, other, 0)
+  }
+
+  proof keeps_the_chunks(old self, self, file)
 }
 
 fn run_of(extent: Extent) -> Run { Run { start: extent.start, size: extent.size } }

@@ -1,10 +1,11 @@
 // Holds the volume's bytes, and the contents of files that have no names.
 
-part chunks, clearing, mapping, memory, placement
+part chunks, clearing, mapping, memory, placement, proofs/store
 
 import ./error { Error }
-import ./files { Extent, File, Files, Room, Short }
-import ./space { Run, Space, max_blocks }
+import ./files { Chunk, Extent, File, Files, Layout, Room, Short }
+import ./ledger { Held, Ledger, Place }
+import ./space { Run, Space, is_in_one_region, max_blocks, region_at }
 
 // These are in bytes.
 type Geometry { block_size: Size, region_size: Size } where block_size > 0 and region_size > 0
@@ -21,6 +22,7 @@ pub type Store {
   touched_bytes: Int = 0,
   cleared_regions: Int = 0,
   moved_bytes: Int = 0,
+  ledger: ProofOnly<Ledger> = proof_only(Ledger.empty()),
 }
 
 // `cleared_regions` and `moved_bytes` count the work that has been done since the volume was made.

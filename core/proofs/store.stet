@@ -1,0 +1,327 @@
+// How the files' layouts, the ledger and the allocator fit together.
+
+part of store
+
+spec fn Store.layout_of(self, file: Int) -> Layout { @files.layout_of(file, @geometry.block_size) }
+
+spec fn Store.size_of(self, file: Int) -> Int { @layout_of(file).size }
+
+spec fn Store.full_chunks(self, file: Int) -> Int { @layout_of(file).full.size }
+
+// The chunks after the tail have no blocks.
+spec fn chunk_in(layout: Layout, index: Int) -> Chunk {
+  if 0 <= index < layout.full.size { return layout.full[index] }
+  if index == layout.full.size { :small(layout.tail) } else { :small([]) }
+}
+
+spec fn runs_of_chunk(chunk: Chunk) -> [Extent] {
+  if chunk is :small(runs) { runs } else { [] }
+}
+
+spec fn Store.runs_in(self, file: Int, index: Int) -> [Extent] {
+  runs_of_chunk(chunk_in(@layout_of(file), index))
+}
+
+spec fn Store.is_large(self, file: Int, index: Int) -> Bool { @ledger.held(file, index).is_large }
+
+// Can the file's blocks be changed? `lengthen` makes it so.
+spec fn Store.is_ready(self, file: Int) -> Bool {
+  @files.body_of(file) is :long(_) and @layout_of(file).room.size == 0
+}
+
+spec fn blocks_before(runs: [Extent], at: Int) -> Int {
+  if 0 < at <= runs.size { runs[at - 1].first + runs[at - 1].size } else { 0 }
+}
+
+// Are these runs, in order, just these blocks?
+spec fn lists(runs: [Extent], blocks: [Int], region_blocks: Int) -> Bool {
+  opaque
+
+  blocks.size == blocks_before(runs, runs.size)
+    and (every at, run in runs {
+      run.first == blocks_before(runs, at)
+        and is_in_one_region(run.start, run.size, region_blocks)
+        and run.first + run.size <= blocks.size
+        and every i in run.first..run.first + run.size { blocks[i] == run.start + i - run.first }
+    })
+    and every at, run in runs {
+      every earlier in 0..at { runs[earlier].first + runs[earlier].size <= run.first }
+    }
+}
+
+spec fn describes(chunk: Chunk, held: Held, region_blocks: Int) -> Bool {
+  match chunk {
+    :small(runs) => not held.is_large and lists(runs, held.blocks, region_blocks)
+    :large(region) => held.is_large
+      and held.blocks.size == region_blocks
+      and every i, block in held.blocks { block == region * region_blocks + i }
+  }
+}
+
+// A file's room is the rest of its last block.
+spec fn has_true_room(layout: Layout, block_size: Int) -> Bool {
+  layout.room.size == 0
+    or (0 < layout.room.size < block_size
+      and layout.size + layout.room.size == layout.size.ceil_div(block_size) * block_size
+      and layout.tail.last() is some(last)
+      and layout.room.address + layout.room.size == (last.start + last.size) * block_size)
+}
+
+spec fn records_agree(files: Files, ledger: Ledger, block_size: Int, region_blocks: Int) -> Bool {
+  opaque
+
+  files.is_valid()
+    and ledger.is_valid()
+    and (every file: Int { has_true_room(files.layout_of(file, block_size), block_size) })
+    and every file: Int {
+      every index: Int {
+        describes(
+          chunk_in(files.layout_of(file, block_size), index),
+          ledger.held(file, index),
+          region_blocks,
+        )
+      }
+    }
+}
+
+// This holds even while blocks are on their way from the allocator to a file, or back.
+spec fn Store.has_sound_parts(self) -> Bool {
+  @geometry.region_size == @space.region_blocks * @geometry.block_size
+    and @image.size == @space.region_count() * @geometry.region_size
+    and @space.is_valid()
+    and @files.is_valid()
+    and @ledger.is_valid()
+    and records_agree(@files, @ledger, @geometry.block_size, @space.region_blocks)
+}
+
+// The allocator has handed out just the blocks that the files hold.
+spec fn Store.is_balanced(self) -> Bool {
+  every block: Int { @space.use_of(block) == @ledger.use_of(block) }
+}
+
+// What stays true as blocks are moved about.
+spec fn Store.follows(self, before: Store) -> Bool {
+  @has_sound_parts() and (before.space.has_pins() or not @space.has_pins()) and every file: Int {
+    @files.generation_of(file) == before.files.generation_of(file)
+      and @size_of(file) == before.size_of(file)
+      and @full_chunks(file) == before.full_chunks(file)
+      and (@is_ready(file) or not before.is_ready(file))
+  }
+}
+
+// The same, but one file now has this many full chunks.
+spec fn Store.recounts(self, before: Store, file: Int, full_chunks: Int) -> Bool {
+  @has_sound_parts()
+    and (before.space.has_pins() or not @space.has_pins())
+    and @is_ready(file)
+    and every other: Int {
+      @files.generation_of(other) == before.files.generation_of(other)
+        and @size_of(other) == before.size_of(other)
+        and @full_chunks(other)
+          == if other == file { full_chunks } else { before.full_chunks(other) }
+    }
+}
+
+proof fn looks_at_chunk(store: Store, file: Int, index: Int) {
+  require store.has_sound_parts()
+  claim describes(
+    chunk_in(store.layout_of(file), index),
+    store.ledger.held(file, index),
+    store.space.region_blocks,
+  )
+  claim has_true_room(store.layout_of(file), store.geometry.block_size)
+  claim store.is_large(file, index)
+    or store.ledger.count(file, index)
+      == blocks_before(store.runs_in(file, index), store.runs_in(file, index).size)
+  claim match store.files.body_of(file) {
+    :vacant => store.layout_of(file) == Layout {}
+    :short(short) => store.layout_of(file) == short.layout(store.geometry.block_size)
+    :long(at) => store.files.layouts.get(at) == store.layout_of(file)
+  }
+
+  files.finds_layout(store.files, file, store.geometry.block_size)
+}
+
+proof fn edits_one_file(before: Store, after: Store, file: Int) {
+  spec block_size = before.geometry.block_size
+  spec region_blocks = before.space.region_blocks
+
+  require before.has_sound_parts() and after.geometry == before.geometry
+  require after.files.differs_in(before.files, file, block_size) and after.ledger.is_valid()
+  require every other: Int {
+    every index: Int {
+      other == file or after.ledger.held(other, index) == before.ledger.held(other, index)
+    }
+  }
+
+  require has_true_room(after.layout_of(file), block_size)
+  require every index: Int {
+    describes(chunk_in(after.layout_of(file), index), after.ledger.held(file, index), region_blocks)
+  }
+
+  claim records_agree(after.files, after.ledger, block_size, region_blocks)
+}
+
+// What a file's layout holds, if it has one.
+spec fn Store.stored_layout(self, file: Int) -> Layout {
+  if @files.body_of(file) is :long(at) { @files.layouts.get(at) else Layout {} } else { Layout {} }
+}
+
+proof fn edits_one_chunk(before: Store, after: Store, file: Int, index: Int) {
+  spec was = before.stored_layout(file)
+  spec now = after.stored_layout(file)
+
+  require before.has_sound_parts() and before.is_ready(file)
+  require after.geometry == before.geometry and after.image.size == before.image.size
+  require after.space.is_valid() and after.space.region_blocks == before.space.region_blocks
+  require after.space.region_count() == before.space.region_count()
+  require before.space.has_pins() or not after.space.has_pins()
+  require after.files.is_edit_of(before.files, file)
+  require after.ledger.is_valid() and after.ledger.differs_in(before.ledger, file, index)
+  require now.size == was.size and now.room == was.room and now.full.size == was.full.size
+  require index == now.full.size or now.tail == was.tail
+  require every other in 0..now.full.size { other == index or now.full[other] == was.full[other] }
+  require describes(
+    chunk_in(now, index),
+    after.ledger.held(file, index),
+    before.space.region_blocks,
+  )
+
+  claim after.follows(before) and after.layout_of(file) == now
+
+  files.edits_one_layout(before.files, after.files, file, before.geometry.block_size)
+  files.finds_layout(before.files, file, before.geometry.block_size)
+  files.finds_layout(after.files, file, before.geometry.block_size)
+  prove every other: Int {
+    describes(chunk_in(now, other), after.ledger.held(file, other), before.space.region_blocks)
+  } by {
+    looks_at_chunk(before, file, other)
+  }
+
+  edits_one_file(before, after, file)
+}
+
+// A layout may change in any way that leaves each chunk as it was.
+proof fn keeps_the_chunks(before: Store, after: Store, file: Int) {
+  spec now = after.stored_layout(file)
+
+  require before.has_sound_parts() and after.files.is_edit_of(before.files, file)
+  require after.geometry == before.geometry and identical(after.ledger, before.ledger)
+  require every index: Int {
+    chunk_in(now, index) == chunk_in(before.stored_layout(file), index)
+  }
+
+  require has_true_room(now, before.geometry.block_size)
+
+  claim after.files.differs_in(before.files, file, before.geometry.block_size)
+  claim after.layout_of(file) == now and before.layout_of(file) == before.stored_layout(file)
+  claim records_agree(
+    after.files, after.ledger, before.geometry.block_size, before.space.region_blocks,
+  )
+
+  files.edits_one_layout(before.files, after.files, file, before.geometry.block_size)
+  files.finds_layout(before.files, file, before.geometry.block_size)
+  files.finds_layout(after.files, file, before.geometry.block_size)
+  prove every index: Int {
+    describes(chunk_in(now, index), after.ledger.held(file, index), before.space.region_blocks)
+  } by {
+    looks_at_chunk(before, file, index)
+  }
+
+  edits_one_file(before, after, file)
+}
+
+// `longer` is `runs` with a run on the end, which may have been joined to the last one.
+proof fn lists_one_more(
+  runs: [Extent],
+  blocks: [Int],
+  longer: [Extent],
+  more: [Int],
+  start: Int,
+  size: Int,
+  region_blocks: Int,
+) {
+  require lists(runs, blocks, region_blocks) and is_in_one_region(start, size, region_blocks)
+  require more.size == blocks.size + size
+  require every i in 0..more.size {
+    more[i] == if i < blocks.size { blocks[i] } else { start + i - blocks.size }
+  }
+
+  require runs.size <= longer.size
+    and every at in 0..longer.size - 1 { at < runs.size and longer[at] == runs[at] }
+  require longer.last() is some(last)
+    and if longer.size > runs.size {
+      last.first == blocks.size and last.start == start and last.size == size
+    } else {
+      runs.last() is some(was)
+        and was.start + was.size == start
+        and start % region_blocks != 0
+        and last.first == was.first
+        and last.start == was.start
+        and last.size == was.size + size
+    }
+
+  claim lists(longer, more, region_blocks)
+
+  if longer.size == runs.size {
+    was = runs[runs.size - 1]
+    prove is_in_one_region(was.start, was.size, region_blocks)
+    space.bounds_of_region(region_at(was.start, region_blocks), region_blocks)
+    prove start != (region_at(was.start, region_blocks) + 1) * region_blocks
+    prove is_in_one_region(was.start, was.size + size, region_blocks)
+  }
+}
+
+proof fn lists_fewer(runs: [Extent], blocks: [Int], at: Int, fewer: [Int], region_blocks: Int) {
+  require lists(runs, blocks, region_blocks) and 0 <= at <= runs.size
+  require fewer.size == blocks_before(runs, at)
+  require every i in 0..fewer.size { blocks.get(i) == fewer[i] }
+  claim lists(runs[..at], fewer, region_blocks)
+}
+
+// What's known of one of a small chunk's runs.
+proof fn looks_at_run(store: Store, file: Int, index: Int, at: Int) {
+  spec runs = store.runs_in(file, index)
+
+  require store.has_sound_parts() and 0 <= at <= runs.size
+
+  claim 0 <= blocks_before(runs, at) <= store.ledger.count(file, index)
+  claim if at == runs.size and not store.is_large(file, index) {
+    blocks_before(runs, at) == store.ledger.count(file, index)
+  }
+
+  claim if runs.get(at) is some(run) {
+    not store.is_large(file, index)
+      and run.first == blocks_before(runs, at)
+      and run.first + run.size <= store.ledger.count(file, index)
+      and is_in_one_region(run.start, run.size, store.space.region_blocks)
+      and (every i in run.first..run.first + run.size {
+        store.ledger.block(file, index, i) == run.start + i - run.first
+      })
+      and (every block in run.start..run.start + run.size {
+        store.ledger.place_of(block)
+          == Place { file, chunk: index, position: run.first + block - run.start }
+      })
+      and every block: Int {
+        if store.ledger.is_in(block, file, index, run.first)
+            and not store.ledger.is_in(block, file, index, run.first + run.size) {
+          run.start <= block < run.start + run.size
+        }
+      }
+  }
+
+  looks_at_chunk(store, file, index)
+  ledger.finds_places(store.ledger, file, index)
+  if runs.get(at) is some(run) {
+    prove every i in run.first..run.first + run.size {
+      store.ledger.block(file, index, i) == run.start + i - run.first
+    }
+
+    prove every block in run.start..run.start + run.size {
+      store.ledger.place_of(block)
+        == Place { file, chunk: index, position: run.first + block - run.start }
+    } by {
+      prove store.ledger.block(file, index, run.first + block - run.start) == block
+    }
+  }
+}

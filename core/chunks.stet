@@ -2,6 +2,46 @@
 
 part of store
 
+// Readies a file to be resized, moved or pinned.
+inline fn Store.lengthen(edit self, file: u32) {
+  proved require @has_sound_parts()
+  claim @follows(old self) and @is_ready(file)
+
+  @files.lengthen(file, @geometry.block_size)
+  prove every index: Int {
+    describes(chunk_in(@layout_of(file), index), @ledger.held(file, index), @space.region_blocks)
+  } by {
+    looks_at_chunk(old self, file, index)
+  }
+
+  proof edits_one_file(old self, self, file)
+}
+
+inline fn Store.shorten(edit self, file: u32) {
+  proved require @has_sound_parts()
+  proved require @full_chunks(file) > 0 or @ledger.count(file, 0) == @needed_blocks(file)
+  claim @keeps_outlines(old self)
+  claim every other: Int {
+    other == file or @is_ready(other) == (old self).is_ready(other)
+  }
+
+  @files.shorten(file)
+  proof {
+    looks_at_chunk(old self, file, 0)
+    looks_at_run(old self, file, 0, 0)
+    files.finds_layout(@files, file, @geometry.block_size)
+    prove @files.differs_in(old @files, file, @geometry.block_size)
+    prove @layout_of(file).tail == (old self).layout_of(file).tail
+    prove every index: Int {
+      describes(chunk_in(@layout_of(file), index), @ledger.held(file, index), @space.region_blocks)
+    } by {
+      looks_at_chunk(old self, file, index)
+    }
+
+    edits_one_file(old self, self, file)
+  }
+}
+
 // Adds a run to the end of a small chunk.
 fn Store.push_run(edit self, file: u32, index: Int, run: Run) {
   proved require @has_sound_parts() and @is_ready(file)

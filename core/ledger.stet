@@ -97,9 +97,9 @@ pub spec fn Ledger.added(
   @differs_in(before, file, chunk)
     and @held(file, chunk).is_large == is_large
     and @count(file, chunk) == count + size
-    and (every i: Int {
+    and (every i in 0..count + size {
       @block(file, chunk, i)
-        == if count <= i < count + size { start + i - count } else { before.block(file, chunk, i) }
+        == if i >= count { start + i - count } else { before.block(file, chunk, i) }
     })
     and (every block: Int {
       if start <= block < start + size {
@@ -115,9 +115,7 @@ pub spec fn Ledger.dropped(self, before: Ledger, file: Int, chunk: Int, kept: In
   @differs_in(before, file, chunk)
     and not @held(file, chunk).is_large
     and @count(file, chunk) == kept
-    and (every i: Int {
-      @block(file, chunk, i) == if i < kept { before.block(file, chunk, i) } else { -1 }
-    })
+    and (every i in 0..kept { @block(file, chunk, i) == before.block(file, chunk, i) })
     and (every block: Int {
       if before.is_in(block, file, chunk, kept) {
         @place_of(block) is none

@@ -56,7 +56,7 @@ pub fn Store.pin(edit self, file: File) -> List<Piece> {
   claim if succeeds { large_pieces_are_aligned(result, @region_size()) }
 
   if not @is_pinned(file) {
-    @files.lengthen(file.number, @geometry.block_size)
+    @lengthen(file.number)
     @promote_full_chunks(file.number)
     @gather_remainder(file.number)
     @count_region_pins(file.number, 1)
@@ -71,7 +71,7 @@ pub fn Store.unpin(edit self, file: File) {
   @files.layout(file.number).pins -= 1
   if @is_pinned(file) { return }
   @count_region_pins(file.number, -1)
-  @files.shorten(file.number)
+  @shorten(file.number)
 }
 
 pub inline fn Store.is_pinned(self, file: File) -> Bool {

@@ -74,7 +74,28 @@ fn Store.region_with_chunk(edit self, file: u32, index: Int) -> Int? {
 
 // Does that without copying, if the chunk starts a region and is alone there.
 fn Store.grow_in_place(edit self, file: u32, index: Int) -> Int? {
+  proved require @has_sound_parts() and @is_ready(file) and @has_small_blocks(file, index)
+  claim if result is some(region) {
+    start = region * @space.region_blocks
+    count = (old @ledger).count(file, index)
+    @follows(old self)
+      and region >= 0
+      and count <= @space.region_blocks
+      and @ledger.dropped(old @ledger, file, index, 0)
+      and @space.differs_by(old @space, :large, start, @space.region_blocks)
+      and (old @space).is_all(:free, start + count, @space.region_blocks - count)
+      and (every i in 0..count { (old @ledger).block(file, index, i) == start + i })
+      and every block: Int {
+        (old @ledger).is_in(block, file, index, 0) == (start <= block < start + count)
+      }
+  } else {
+    identical(self, old self)
+  }
+
+  proof looks_at_chunk(self, file, index)
   [only] = @files.layout(file).runs_of(index) else return none
+  proof looks_at_run(self, file, index, 0)
+  proof ledger.finds_places(@ledger, file, index)
   region = try @space.grow_to_large(run_of(only))
   _ = @take_runs(file, index, 0)
   region
@@ -92,9 +113,16 @@ fn Store.move_runs(edit self, file: u32, index: Int, at: Int, to: Int) {
 }
 
 fn Store.copy_blocks(edit self, from: Int, to: Int, count: Int) {
+  claim every block: Int {
+    @block(block)
+      == (old self).block(if to <= block < to + count { from + block - to } else { block })
+  }
+
   block_size = @geometry.block_size
   @image.copy_items(from * block_size, to * block_size, count * block_size)
   @moved_bytes += count * block_size
+  proof copies_blocks(old @image, @image, block_size, from, to, count)
+  proof keeps_blocks_outside(old @image, @image, block_size, to, to + count)
 }
 
 fn Store.add_small_blocks(edit self, file: u32, index: Int, count: Int) {

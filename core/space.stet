@@ -105,11 +105,24 @@ pub spec fn Space.has_room(self) -> Bool {
   any block: Int { @is_room(block) }
 }
 
+pub spec fn Space.has_hole_of(self, size: Int) -> Bool {
+  any number: Int { @holes_by_size.key_of(number) >= size }
+}
+
+pub spec fn Space.is_all_large(self) -> Bool {
+  every region: Int { not @is_whole(region) and not @is_broken(region) }
+}
+
 pub spec fn Space.live_blocks(self, region: Int) -> Int {
   opaque
 
   range_list(region * @region_blocks, (region + 1) * @region_blocks)
     .count(block => @use_of(block) != :free)
+}
+
+// The other regions' holes have to hold what's moved out.
+pub spec fn Space.can_clear(self) -> Bool {
+  @hole_blocks >= @region_blocks and any region: Int { @is_movable(region) }
 }
 
 pub spec fn Space.is_cheapest_to_clear(self, region: Int) -> Bool {
@@ -138,6 +151,7 @@ pub spec fn Space.differs_by(self, before: Space, use: Use, start: Int, size: In
 pub spec fn Space.took(self, before: Space, run: Run) -> Bool {
   is_in_one_region(run.start, run.size, @region_blocks)
     and before.is_all(:free, run.start, run.size)
+    and not before.is_all_large()
     and @differs_by(before, :small, run.start, run.size)
     and (every block: Int {
       if before.is_room(block) { @is_room(block) or @use_of(block) == :small }
@@ -291,7 +305,7 @@ pub fn Space.take_small(edit self, size: Size, spare: Size = 0) -> Run {
   proved require @is_valid()
   claim if old @hole_blocks > 0 { @whole == old @whole }
   claim @took(old self, result) and result.size <= size
-  claim if spare == 0 and size <= (old self).largest_hole() { result.size == size }
+  claim if spare == 0 and (old self).has_hole_of(size) { result.size == size }
 
   proof counts_the_room(self)
   if @hole_blocks == 0 { return @break_whole_region(size) }
@@ -335,7 +349,7 @@ pub fn Space.take_after(edit self, run: Run, size: Size) -> Run? {
 pub fn Space.largest_hole(self) -> Int {
   proved require @is_valid()
   claim 0 <= result <= @region_blocks
-  claim if result > 0 { @has_room() }
+  claim every size in 1..=result { @has_room() and @has_hole_of(size) }
 
   proof counts_the_room(self)
   @holes[@holes_by_size.highest() else return 0].size
@@ -410,7 +424,10 @@ pub fn Space.has_movable_region(self) -> Bool {
 // unless the other regions' holes can hold them.
 pub fn Space.take_cheapest(edit self) -> (Int, List<Run>)? {
   proved require @is_valid()
-  claim if result is some((region, _)) { (old self).is_cheapest_to_clear(region) }
+  claim if result is some((region, _)) {
+    (old self).can_clear() and (old self).is_cheapest_to_clear(region)
+  }
+
   claim if result is some((region, live)) {
     @differs_by(old self, :large, region * @region_blocks, @region_blocks)
       and @keeps_whole_regions(old self)
@@ -423,8 +440,7 @@ pub fn Space.take_cheapest(edit self) -> (Int, List<Run>)? {
           or ((old self).use_of(block) == :small and is_covered(live, block))
       }
   } else {
-    identical(self, old self)
-      and (@hole_blocks < @region_blocks or every region: Int { not @is_movable(region) })
+    identical(self, old self) and not @can_clear()
   }
 
   // Whichever region it is, its own holes and its live blocks add up to one region.

@@ -1,11 +1,11 @@
 // Holds the volume's bytes, and the contents of files that have no names.
 
-part chunks, clearing, mapping, memory, placement, proofs/store
+part chunks, clearing, mapping, memory, placement, proofs/image, proofs/store
 
 import ./error { Error }
 import ./files { Chunk, Extent, File, Files, Layout, Room, Short }
 import ./ledger { Held, Ledger, Place }
-import ./space { Run, Space, is_in_one_region, max_blocks, region_at }
+import ./space { Run, Space, Use, is_in_one_region, max_blocks, region_at }
 
 // These are in bytes.
 type Geometry { block_size: Size, region_size: Size } where block_size > 0 and region_size > 0
@@ -207,11 +207,11 @@ fn Store.set_size(edit self, file: File, size: Int) {
     }
   }
 
-  @files.lengthen(number, @geometry.block_size)
+  @lengthen(number)
   if needed > held { @grow(number, held, needed) }
   if needed < held { @shrink(number, needed) }
   @files.layout(number).size = size
-  @files.shorten(number)
+  @shorten(number)
 }
 
 fn Store.blocks_for(self, size: Int) -> Int { size.ceil_div(@geometry.block_size) }

@@ -99,13 +99,114 @@ spec fn Store.is_balanced(self) -> Bool {
   every block: Int { @space.use_of(block) == @ledger.use_of(block) }
 }
 
+// The same, but these blocks have been handed out too, and are on their way to a file.
+spec fn Store.has_spare(self, use: Use, start: Int, size: Int) -> Bool {
+  start >= 0 and every block: Int {
+    if start <= block < start + size {
+      @space.use_of(block) == use and @ledger.place_of(block) is none
+    } else {
+      @space.use_of(block) == @ledger.use_of(block)
+    }
+  }
+}
+
+// The same, but this region has been handed out as a large one, and small runs have yet to leave
+// it.
+spec fn Store.is_clearing(self, region: Int) -> Bool {
+  every block: Int {
+    if region_at(block, @space.region_blocks) == region {
+      @space.use_of(block) == :large and @ledger.use_of(block) != :large
+    } else {
+      @space.use_of(block) == @ledger.use_of(block)
+    }
+  }
+}
+
+// Has the chunk lost its blocks, and is what they held at the start of this spare region?
+spec fn Store.has_chunk_in(self, region: Int, before: Store, file: Int, index: Int) -> Bool {
+  start = region * @space.region_blocks
+  @follows(before)
+    and @keeps_chunks_but(before, file, index)
+    and @ledger.count(file, index) == 0
+    and @has_spare(:large, start, @space.region_blocks)
+    and every i in 0..before.ledger.count(file, index) {
+      @block(start + i) == before.data(file, index, i)
+    }
+}
+
+// Has the allocator taken back the chunk's blocks at `from..to`, and changed no others?
+spec fn Store.has_freed(self, before: Store, file: Int, index: Int, from: Int, to: Int) -> Bool {
+  @space.keeps_whole_regions(before.space) and every block: Int {
+    @space.use_of(block)
+      == if before.ledger.is_in(block, file, index, from)
+          and not before.ledger.is_in(block, file, index, to) {
+            :free
+          } else {
+            before.space.use_of(block)
+          }
+  }
+}
+
+// Has no file been given a block of this region?
+spec fn Store.only_empties(self, before: Store, region: Int) -> Bool {
+  every block: Int {
+    if region_at(block, @space.region_blocks) == region and before.ledger.place_of(block) is none {
+      @ledger.place_of(block) is none
+    }
+  }
+}
+
+// Has a small chunk gained a copy of these blocks, in ones that were free?
+spec fn Store.has_copied(
+  self,
+  before: Store,
+  file: Int,
+  index: Int,
+  start: Int,
+  size: Int,
+) -> Bool {
+  count = before.ledger.count(file, index)
+  @follows(before)
+    and @ledger.differs_in(before.ledger, file, index)
+    and not @is_large(file, index)
+    and @ledger.count(file, index) == count + size
+    and (every i in 0..count {
+      @ledger.block(file, index, i) == before.ledger.block(file, index, i)
+    })
+    and (every i in count..count + size {
+      @data(file, index, i) == before.block(start + i - count)
+    })
+    and every block: Int {
+      if before.space.use_of(block) == :free {
+        @space.use_of(block) == @ledger.use_of(block)
+      } else {
+        @space.use_of(block) == before.space.use_of(block)
+          and @ledger.use_of(block) == before.ledger.use_of(block)
+          and @block(block) == before.block(block)
+      }
+    }
+}
+
+spec fn Store.has_small_blocks(self, file: Int, index: Int) -> Bool {
+  every block: Int {
+    if @ledger.is_in(block, file, index, 0) { @space.use_of(block) == :small }
+  }
+}
+
+spec fn Store.needed_blocks(self, file: Int) -> Int {
+  @size_of(file).ceil_div(@geometry.block_size)
+}
+
 // What stays true as blocks are moved about.
 spec fn Store.follows(self, before: Store) -> Bool {
+  @keeps_outlines(before) and every file: Int { @is_ready(file) or not before.is_ready(file) }
+}
+
+spec fn Store.keeps_outlines(self, before: Store) -> Bool {
   @has_sound_parts() and (before.space.has_pins() or not @space.has_pins()) and every file: Int {
     @files.generation_of(file) == before.files.generation_of(file)
       and @size_of(file) == before.size_of(file)
       and @full_chunks(file) == before.full_chunks(file)
-      and (@is_ready(file) or not before.is_ready(file))
   }
 }
 

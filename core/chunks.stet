@@ -119,6 +119,7 @@ fn Store.put_region(edit self, file: u32, index: Int, region: Int) {
 
   proved require @has_sound_parts() and @is_ready(file) and @ledger.count(file, index) == 0
   proved require @ledger.is_unheld(start, @space.region_blocks)
+    and could_be_region(region, @space.region_blocks)
   claim @follows(old self)
   claim @ledger.added(old @ledger, file, index, start, @space.region_blocks, true)
 
@@ -136,10 +137,17 @@ fn Store.put_region(edit self, file: u32, index: Int, region: Int) {
 fn Store.take_region(edit self, file: u32, index: Int) -> Int? {
   proved require @has_sound_parts() and @is_ready(file)
   claim if result is some(region) {
+    start = region * @space.region_blocks
     @follows(old self)
       and (old self).is_large(file, index)
-      and chunk_in((old self).layout_of(file), index) is :large(held)
-      and held == region
+      and could_be_region(region, @space.region_blocks)
+      and (old @ledger).use_of(start) == :large
+      and (old @ledger).count(file, index) == @space.region_blocks
+      and (every i in 0..@space.region_blocks { (old @ledger).block(file, index, i) == start + i })
+      and (every block: Int {
+        (old @ledger).is_in(block, file, index, 0)
+          == (start <= block < start + @space.region_blocks)
+      })
       and @ledger.dropped(old @ledger, file, index, 0)
   } else {
     identical(self, old self) and not @is_large(file, index)
@@ -147,6 +155,15 @@ fn Store.take_region(edit self, file: u32, index: Int) -> Int? {
 
   proof looks_at_chunk(self, file, index)
   some(:large(region)) = @files.layout(file).full.get(index) else return none
+  proof ledger.finds_places(@ledger, file, index)
+  spec start = region * @space.region_blocks
+  prove @ledger.block(file, index, 0) == start and @ledger.use_of(start) == :large
+  prove every block in start..start + @space.region_blocks {
+    @ledger.is_in(block, file, index, 0)
+  } by {
+    prove @ledger.block(file, index, block - start) == block
+  }
+
   @files.layout(file).full[index] = :small([])
   @ledger = proof_only(@ledger.cut_to(file, index, 0))
   proof edits_one_chunk(old self, self, file, index)

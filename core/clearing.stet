@@ -87,6 +87,7 @@ fn Store.take_cleared_region(edit self) -> Int? {
   proved require @has_sound_parts() and @is_balanced()
   claim if result is some(region) {
     (old @space).is_cheapest_to_clear(region)
+      and could_be_region(region, @space.region_blocks)
       and @follows(old self)
       and @keeps_chunks(old self)
       and @has_spare(:large, region * @space.region_blocks, @space.region_blocks)

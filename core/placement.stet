@@ -18,23 +18,73 @@ inline fn Store.resize_run(edit self, file: u32, start: u32, held: Int, needed: 
 
 // The volume must have `needed - held` free blocks.
 fn Store.grow(edit self, file: u32, held: Int, needed: Int) {
-  region_blocks = @space.region_blocks
-  for index in held / region_blocks..needed.ceil_div(region_blocks) {
-    first = index * region_blocks
-    goal = min(needed - first, region_blocks)
-    if goal == region_blocks {
-      @close_tail(file)
-      if @promote(file, index) { continue }
-      for run in @files.layout(file).runs_of(index) { @missed_chunks[run.start] = u32(index) }
-    }
+  spec was_full = (old self).full_chunks(file)
 
-    @add_small_blocks(file, index, goal - max(held - first, 0))
+  proved require @has_sound_parts() and @is_balanced() and @is_ready(file)
+  proved require @has_blocks(file, held) and held < needed
+  claim @is_resizing(old self, file) and @has_blocks(file, needed) and @promotes(old self, file)
+  claim if @full_chunks(file) == was_full { @space.crowds(old @space) }
+
+  region_blocks = @space.region_blocks
+  prove held / region_blocks == was_full
+  for index in held / region_blocks..needed.ceil_div(region_blocks) {
+    invariant @is_resizing(old self, file) and @promotes(old self, file)
+    invariant @has_blocks(file, min(max(held, index * region_blocks), needed))
+    invariant @full_chunks(file) == if index * region_blocks <= needed { index } else { index - 1 }
+    invariant @full_chunks(file) >= was_full
+    invariant every c: Int { @ledger.count(file, c) >= (old @ledger).count(file, c) }
+    invariant if index == was_full { identical(@space, old @space) }
+    invariant if index > was_full and @full_chunks(file) == was_full { @space.crowds(old @space) }
+
+    first = index * region_blocks
+    prove first < needed
+    goal = min(needed - first, region_blocks)
+    @grow_tail(file, index, max(held - first, 0), goal)
   }
+}
+
+// Takes the tail from `held` blocks to `goal`, which may make it a full chunk.
+inline fn Store.grow_tail(edit self, file: u32, index: Int, held: Int, goal: Int) {
+  proved require @has_sound_parts() and @is_balanced() and @is_ready(file)
+  proved require index == @full_chunks(file) and held == @ledger.count(file, index)
+  proved require held < goal <= @space.region_blocks
+  claim @is_resizing(old self, file) and @keeps_chunks_but(old self, file, index)
+  claim @ledger.count(file, index) == goal and @ledger.count(file, index + 1) == 0
+  claim if goal == @space.region_blocks {
+    @full_chunks(file) == index + 1 and (@is_large(file, index) or (old @space).has_pins())
+  } else {
+    @full_chunks(file) == index and @space.crowds(old @space)
+  }
+
+  proof has_no_later_chunks(self, file)
+  if goal == @space.region_blocks {
+    @close_tail(file)
+    if @promote(file, index) { return }
+    for run in @files.layout(file).runs_of(index) { @missed_chunks[run.start] = u32(index) }
+  }
+
+  @add_small_blocks(file, index, goal - held)
 }
 
 // Tries again to promote the chunks that filled up while every broken region was pinned.
 fn Store.promote_full_chunks(edit self, file: u32) {
+  proved require @has_sound_parts() and @is_balanced() and @is_ready(file)
+  proved require @has_blocks(file, @needed_blocks(file))
+  claim @follows(old self) and @is_balanced() and @keeps_chunks(old self)
+  claim (old @space).has_pins() or every index in 0..@full_chunks(file) { @is_large(file, index) }
+
+  proof looks_at_chunk(self, file, 0)
   for index in 0..@files.layout(file).full.size {
+    invariant @follows(old self) and @is_balanced() and @keeps_chunks(old self)
+    invariant every earlier in 0..index { @is_large(file, earlier) }
+
+    proof {
+      looks_at_chunk(self, file, index)
+      ledger.finds_places(@ledger, file, index)
+      prove @is_large(file, index) or @space.use_of(@ledger.block(file, index, 0)) == :small
+      space.small_blocks_are_in_broken_regions(@space, @ledger.block(file, index, 0))
+    }
+
     if @files.layout(file).full[index] is :small(_) and not @promote(file, index) { return }
   }
 }
@@ -42,23 +92,81 @@ fn Store.promote_full_chunks(edit self, file: u32) {
 // Moves a file's tail into one run, if there's a hole for it or a region can be cleared. Left
 // scattered, the remainders of a few pinned files can pin every broken region.
 fn Store.gather_remainder(edit self, file: u32) {
-  if @files.layout(file).tail.size <= 1 { return }
-  run = @take_one_run(@files.layout(file).tail.sum(run => Int(run.size))) else return
+  proved require @has_sound_parts() and @is_balanced() and @is_ready(file)
+  proved require @has_blocks(file, @needed_blocks(file))
+  claim @follows(old self) and @is_balanced() and @keeps_chunks(old self)
+
+  proof looks_at_chunk(self, file, @full_chunks(file))
   index = @files.layout(file).full.size
-  @move_runs(file, index, 0, run.start)
+  if @files.layout(file).tail.size <= 1 { return }
+  proof looks_at_run(self, file, index, 0)
+  proof adds_up_runs(
+    @runs_in(file, index),
+    @ledger.held(file, index).blocks,
+    @space.region_blocks,
+    @runs_in(file, index).size,
+  )
+  run = @take_one_run(@files.layout(file).tail.sum(run => Int(run.size))) else return
+  proof has_no_later_chunks(self, file)
+  @move_tail(file, index, 0, run)
+}
+
+// Replaces a small chunk's runs from the one at `at` on with a spare run, which may be longer.
+fn Store.move_tail(edit self, file: u32, index: Int, at: Int, run: Run) {
+  spec kept = blocks_before((old self).runs_in(file, index), at)
+  spec moved = (old @ledger).count(file, index) - kept
+
+  proved require @has_sound_parts() and @is_ready(file) and not @is_large(file, index)
+  proved require @has_spare(:small, run.start, run.size) and moved <= run.size
+  proved require is_in_one_region(run.start, run.size, @space.region_blocks)
+  claim @extends(old self, file, index, run.size - moved) and not @is_large(file, index)
+  claim @space.keeps_whole_regions(old @space)
+
+  @move_runs(file, index, at, run.start)
+  proof looks_at_run(old self, file, index, at)
+  proof spares_held_blocks(old self, self)
+  prove every block in run.start..run.start + run.size {
+    (old @ledger).place_of(block) is none and @ledger.place_of(block) is none
+  }
+
   @push_run(file, index, run)
+  prove @keeps_data(old self, file, index, kept)
+  prove every i in kept..kept + moved { @ledger.block(file, index, i) == run.start + i - kept }
 }
 
 // This is a small allocation, so it clears a broken region and leaves the whole ones alone.
 fn Store.take_one_run(edit self, size: Size) -> Run? {
+  proved require @has_sound_parts() and @is_balanced() and 0 < size < @space.region_blocks
+  claim if result is some(run) {
+    @follows(old self)
+      and @keeps_chunks(old self)
+      and run.size == size
+      and is_in_one_region(run.start, size, @space.region_blocks)
+      and @has_spare(:small, run.start, size)
+  } else {
+    identical(self, old self)
+  }
+
   if size <= @space.largest_hole() { return @space.take_small(size) }
-  cleared = @space.make_small(try @take_cleared_region())
+  region = try @take_cleared_region()
+  proof space.bounds_of_region(region, @space.region_blocks)
+  cleared = @space.make_small(region)
   @space.release_small(Run { start: cleared.start + size, size: cleared.size - size })
   Run { start: cleared.start, size }
 }
 
 // Gives a small chunk a region of its own, or returns false if there's none to be had.
 fn Store.promote(edit self, file: u32, index: Int) -> Bool {
+  spec count = (old @ledger).count(file, index)
+
+  proved require @has_sound_parts() and @is_balanced() and @is_ready(file)
+  proved require not @is_large(file, index) and count <= @space.region_blocks
+  claim if result {
+    @extends(old self, file, index, @space.region_blocks - count) and @is_large(file, index)
+  } else {
+    identical(self, old self) and @space.has_no_region_to_give()
+  }
+
   region = @region_with_chunk(file, index) else return false
   @put_region(file, index, region)
   true
@@ -66,9 +174,18 @@ fn Store.promote(edit self, file: u32, index: Int) -> Bool {
 
 // Returns a large region that starts with the bytes of a small chunk, which loses its blocks.
 fn Store.region_with_chunk(edit self, file: u32, index: Int) -> Int? {
+  proved require @has_sound_parts() and @is_balanced() and @is_ready(file)
+  proved require not @is_large(file, index) and @ledger.count(file, index) <= @space.region_blocks
+  claim if result is some(region) {
+    @has_chunk_in(region, old self, file, index)
+  } else {
+    identical(self, old self) and @space.has_no_region_to_give()
+  }
+
   if @grow_in_place(file, index) is some(region) { return region }
   region = @space.take_large() else return @cleared_region_with_chunk(file, index)
   @move_runs(file, index, 0, @space.blocks_of(region).start)
+  proof spares_held_blocks(old self, self)
   region
 }
 
@@ -79,7 +196,7 @@ fn Store.grow_in_place(edit self, file: u32, index: Int) -> Int? {
     start = region * @space.region_blocks
     count = (old @ledger).count(file, index)
     @follows(old self)
-      and region >= 0
+      and could_be_region(region, @space.region_blocks)
       and count <= @space.region_blocks
       and @ledger.dropped(old @ledger, file, index, 0)
       and @space.differs_by(old @space, :large, start, @space.region_blocks)
@@ -104,12 +221,37 @@ fn Store.grow_in_place(edit self, file: u32, index: Int) -> Int? {
 // Takes a chunk's runs from the one at `at` on, copies them to consecutive blocks, and releases
 // them.
 fn Store.move_runs(edit self, file: u32, index: Int, at: Int, to: Int) {
+  spec all = (old self).runs_in(file, index)
+  spec kept = blocks_before(all, at)
+  spec count = (old @ledger).count(file, index)
+
+  proved require @has_sound_parts() and @is_ready(file) and @has_small_blocks(file, index)
+  proved require @ledger.is_unheld(to, count - kept)
+  claim 0 <= at <= all.size
+    and @follows(old self)
+    and @ledger.dropped(old @ledger, file, index, kept)
+  claim @has_freed(old self, file, index, kept, count)
+    and @has_moved(old self, file, index, kept, count, to)
+  claim every block: Int { not (old @ledger).is_in(block, file, index, count) }
+
   var next = to
-  for run in @take_runs(file, index, at) {
+  runs = @take_runs(file, index, at)
+  proof ledger.finds_places(old @ledger, file, index)
+  proof looks_at_run(old self, file, index, at)
+  for moved, run in runs {
+    spec done = blocks_before(all, at + moved)
+
+    invariant @follows(old self) and next == to + done - kept and done >= kept
+    invariant @has_freed(old self, file, index, kept, done)
+      and @has_moved(old self, file, index, kept, done, to)
+
+    proof looks_at_run(old self, file, index, at + moved)
     @copy_blocks(run.start, next, run.size)
     @space.release_small(run_of(run))
     next += run.size
   }
+
+  proof looks_at_run(old self, file, index, all.size)
 }
 
 fn Store.copy_blocks(edit self, from: Int, to: Int, count: Int) {
@@ -126,6 +268,10 @@ fn Store.copy_blocks(edit self, from: Int, to: Int, count: Int) {
 }
 
 fn Store.add_small_blocks(edit self, file: u32, index: Int, count: Int) {
+  proved require @has_sound_parts() and @is_balanced() and @is_ready(file) and count > 0
+  claim @extends(old self, file, index, count) and @space.crowds(old @space)
+  claim not (old @space).is_all_large()
+
   var left = count, spare = 0
   if @files.layout(file).runs_of(index).last() is some(last) {
     if @space.take_after(run_of(last), left) is some(run) {
@@ -140,6 +286,12 @@ fn Store.add_small_blocks(edit self, file: u32, index: Int, count: Int) {
   }
 
   while left > 0 {
+    invariant left >= 0
+      and @extends(old self, file, index, count - left)
+      and @space.crowds(old @space)
+    invariant @space.only_fills(old @space)
+    invariant (left == count and identical(@space, old @space)) or not (old @space).is_all_large()
+
     run = @space.take_small(left, spare)
     @push_run(file, index, run)
     left -= run.size
@@ -150,49 +302,147 @@ fn Store.add_small_blocks(edit self, file: u32, index: Int, count: Int) {
 // returns false. Logs that grow side by side would otherwise have a run for each block. A run moves
 // only if that doubles its size, so this moves no block more than log2(region_blocks) times.
 fn Store.merge_last_runs(edit self, file: u32, count: Int) -> Bool {
+  proved require @has_sound_parts() and @is_balanced() and @is_ready(file) and count > 0
+  claim if result {
+    @extends(old self, file, 0, count)
+      and @space.keeps_whole_regions(old @space)
+      and not (old @space).is_all_large()
+  } else {
+    identical(self, old self)
+  }
+
+  proof looks_at_chunk(self, file, 0)
   runs = @files.layout(file).runs_of(0)
   room = @space.largest_hole()
   var first = runs.size, size = count
   while first > 0 and runs[first - 1].size <= size and size + runs[first - 1].size <= room {
+    invariant 0 <= first <= runs.size and (first == runs.size or size <= room) and size > 0
+    invariant size == count + @ledger.count(file, 0) - blocks_before(runs, first)
+
     first -= 1
+    proof looks_at_run(self, file, 0, first)
     size += runs[first].size
   }
 
   if first == runs.size { return false }
-  run = @space.take_small(size)
-  @move_runs(file, 0, first, run.start)
-  @push_run(file, 0, run)
+  @move_tail(file, 0, first, @space.take_small(size))
   true
 }
 
 // Frees all but the first `needed` blocks.
 fn Store.shrink(edit self, file: u32, needed: Int) {
+  spec held = (old self).needed_blocks(file)
+
+  proved require @has_sound_parts() and @is_balanced() and @is_ready(file)
+  proved require @has_blocks(file, held) and 0 <= needed < held
+  claim @is_resizing(old self, file) and @has_blocks(file, needed)
+  claim @full_chunks(file) <= (old self).full_chunks(file)
+    and @space.keeps_whole_regions(old @space)
+
   index = needed / @space.region_blocks
   kept = needed % @space.region_blocks
-  for later in needed.ceil_div(@space.region_blocks)..@files.layout(file).full.size + 1 {
-    @free_chunk(file, later)
+  prove index <= @full_chunks(file) and kept < @ledger.count(file, index)
+  @free_chunks(file, if kept == 0 { index } else { index + 1 })
+  @make_tail(file, index)
+  if kept > 0 { @trim_chunk(file, index, kept) }
+}
+
+// Frees the file's chunks from this one on.
+fn Store.free_chunks(edit self, file: u32, first: Int) {
+  proved require @has_sound_parts() and @is_balanced() and @is_ready(file)
+  claim @follows(old self) and @is_balanced() and @space.keeps_whole_regions(old @space)
+  claim every f: Int {
+    every c: Int {
+      if f == file and c >= first {
+        @ledger.count(f, c) == 0
+      } else {
+        @ledger.held(f, c) == (old @ledger).held(f, c)
+      }
+    }
+  }
+
+  proof has_no_later_chunks(self, file)
+  proof looks_at_chunk(self, file, 0)
+  for index in first..@files.layout(file).full.size + 1 {
+    invariant @follows(old self) and @is_balanced() and @space.keeps_whole_regions(old @space)
+    invariant every f: Int {
+      every c: Int {
+        if f == file and first <= c < index {
+          @ledger.count(f, c) == 0
+        } else {
+          @ledger.held(f, c) == (old @ledger).held(f, c)
+        }
+      }
+    }
+
+    match @take_region(file, index) {
+      some(region) => @space.release_large(region)
+      none => @trim_chunk(file, index, 0)
+    }
+  }
+}
+
+// Makes a chunk the tail, and breaks its region if it has one. The ones after it have no blocks.
+fn Store.make_tail(edit self, file: u32, index: Int) {
+  proved require @has_sound_parts() and @is_balanced() and @is_ready(file)
+  proved require every later: Int { later <= index or @ledger.count(file, later) == 0 }
+  claim @recounts(old self, file, index)
+    and @is_balanced()
+    and @space.keeps_whole_regions(old @space)
+  claim @ledger.differs_in(old @ledger, file, index)
+    and @ledger.count(file, index) == (old @ledger).count(file, index)
+  claim every i in 0..@ledger.count(file, index) {
+    @ledger.block(file, index, i) == (old @ledger).block(file, index, i)
   }
 
   region = @take_region(file, index)
   @reopen_as_tail(file, index)
-  if region is some(broken) { @push_run(file, index, @space.make_small(broken)) }
-  if kept > 0 { @trim_chunk(file, index, kept) }
-}
-
-fn Store.free_chunk(edit self, file: u32, index: Int) {
-  match @take_region(file, index) {
-    some(region) => @space.release_large(region)
-    none => @trim_chunk(file, index, 0)
+  if region is some(broken) {
+    proof space.bounds_of_region(broken, @space.region_blocks)
+    @push_run(file, index, @space.make_small(broken))
   }
 }
 
 // Frees all but the first `kept` blocks of a small chunk.
 fn Store.trim_chunk(edit self, file: u32, index: Int, kept: Int) {
+  spec all = (old self).runs_in(file, index)
+
+  proved require @has_sound_parts() and @is_balanced() and @is_ready(file)
+  proved require 0 <= kept <= @ledger.count(file, index)
+  claim @trims(old self, file, index, kept)
+
+  proof looks_at_chunk(self, file, index)
+  proof ledger.finds_places(@ledger, file, index)
   at = @files.layout(file).runs_of(index).find_where(run => Int(run.first) + run.size > kept)
     else return
-  for run in @take_runs(file, index, at) {
+  runs = @take_runs(file, index, at)
+  for freed, run in runs {
+    spec done = blocks_before(all, at + freed)
+    spec count = min(done, kept)
+
+    invariant @follows(old self) and @has_freed(old self, file, index, kept, done)
+    invariant (freed == 0 and done <= kept) or (freed > 0 and done > kept)
+    invariant @ledger.differs_in(old @ledger, file, index) and not @is_large(file, index)
+    invariant @ledger.count(file, index) == count
+    invariant every i in 0..count {
+      @ledger.block(file, index, i) == (old @ledger).block(file, index, i)
+    }
+
+    invariant every block: Int {
+      @ledger.use_of(block)
+        == if (old @ledger).is_in(block, file, index, count) {
+          :free
+        } else {
+          (old @ledger).use_of(block)
+        }
+    }
+
+    proof looks_at_run(old self, file, index, at + freed)
+    proof space.bounds_of_region(region_at(run.start, @space.region_blocks), @space.region_blocks)
     size = max(kept - run.first, 0)
     @space.release_small(Run { start: run.start + size, size: run.size - size })
     if size > 0 { @push_run(file, index, Run { start: run.start, size }) }
   }
+
+  proof looks_at_run(old self, file, index, all.size)
 }

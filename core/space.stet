@@ -66,6 +66,10 @@ pub spec fn is_in_one_region(start: Int, size: Int, region_blocks: Int) -> Bool 
     and start + size <= (region_at(start, region_blocks) + 1) * region_blocks
 }
 
+pub spec fn could_be_region(region: Int, region_blocks: Int) -> Bool {
+  region >= 0 and (region + 1) * region_blocks <= max_blocks
+}
+
 pub spec fn Space.region_count(self) -> Int { @regions.size }
 
 // Says what a block has been handed out as. One that's outside the volume never has.
@@ -153,17 +157,32 @@ pub spec fn Space.took(self, before: Space, run: Run) -> Bool {
     and before.is_all(:free, run.start, run.size)
     and not before.is_all_large()
     and @differs_by(before, :small, run.start, run.size)
-    and (every block: Int {
-      if before.is_room(block) { @is_room(block) or @use_of(block) == :small }
-    })
+    and @only_fills(before)
     and if before.has_room() {
       @hole_blocks == before.hole_blocks - run.size and @keeps_whole_regions(before)
     }
 }
 
+pub spec fn Space.only_fills(self, before: Space) -> Bool {
+  every block: Int {
+    if before.is_room(block) { @is_room(block) or @use_of(block) == :small }
+  }
+}
+
+pub spec fn Space.has_no_region_to_give(self) -> Bool {
+  every region: Int { not @is_whole(region) and not @is_movable(region) }
+}
+
 pub spec fn Space.keeps_whole_regions(self, before: Space) -> Bool {
   every region: Int {
     if before.is_whole(region) { @is_whole(region) }
+  }
+}
+
+// Is each region that was whole still so, unless all the room in the broken ones has been used?
+pub spec fn Space.crowds(self, before: Space) -> Bool {
+  @keeps_whole_regions(before) or every block: Int {
+    if before.is_room(block) { @use_of(block) == :small }
   }
 }
 
@@ -234,6 +253,7 @@ pub fn Space.take_large(edit self) -> Int? {
   proved require @is_valid()
   claim if result is some(region) {
     (old self).is_whole(region)
+      and could_be_region(region, @region_blocks)
       and (old self).is_all(:free, region * @region_blocks, @region_blocks)
       and @differs_by(old self, :large, region * @region_blocks, @region_blocks)
   } else {
@@ -260,7 +280,7 @@ pub fn Space.grow_to_large(edit self, run: Run) -> Int? {
   proved require @is_valid() and is_in_one_region(run.start, run.size, @region_blocks)
   proved require @is_all(:small, run.start, run.size)
   claim if result is some(region) {
-    region >= 0
+    could_be_region(region, @region_blocks)
       and run.start == region * @region_blocks
       and (old self).is_all(:free, run.start + run.size, @region_blocks - run.size)
       and @differs_by(old self, :large, run.start, @region_blocks)
@@ -431,6 +451,7 @@ pub fn Space.take_cheapest(edit self) -> (Int, List<Run>)? {
   claim if result is some((region, live)) {
     @differs_by(old self, :large, region * @region_blocks, @region_blocks)
       and @keeps_whole_regions(old self)
+      and could_be_region(region, @region_blocks)
       and (every run in live {
         region * @region_blocks <= run.start
           and run.start + run.size <= (region + 1) * @region_blocks

@@ -40,6 +40,26 @@ spec fn Store.keeps_chunks_but(self, before: Store, file: Int, index: Int) -> Bo
   }
 }
 
+// Is what the chunk's blocks at `from..until` held now at `to`, with no other block changed?
+spec fn Store.has_moved(
+  self,
+  before: Store,
+  file: Int,
+  index: Int,
+  from: Int,
+  until: Int,
+  to: Int,
+) -> Bool {
+  every block: Int {
+    @block(block)
+      == if to <= block < to + until - from {
+        before.data(file, index, from + block - to)
+      } else {
+        before.block(block)
+      }
+  }
+}
+
 proof fn copies_block(source: [u8], target: [u8], block_size: Int, from: Int, to: Int) {
   require block_size > 0 and from >= 0 and to >= 0
   require (from + 1) * block_size <= source.size and (to + 1) * block_size <= target.size

@@ -28,6 +28,7 @@ pub type Volume {
   vacant_folders: List<u32> = [],
   newest: NewName? = none,
 }
+  claim @store.is_valid()
 
 // Where the last name that was made went, so that its slot can be told where its bytes go.
 type NewName { file: files.File, folder: u32, slot: Int }

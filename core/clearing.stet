@@ -5,8 +5,8 @@ part of store
 // Returns the address of the region that was cleared. Returns none if no region is movable, or if
 // the holes add up to less than a region.
 pub fn Store.clear_region(edit self) -> Int? {
-  proved require @has_sound_parts() and @is_balanced()
-  claim @follows(old self) and @is_balanced() and @keeps_chunks(old self)
+  proved require @is_valid()
+  claim @is_valid() and @follows(old self) and @keeps_chunks(old self)
 
   region = try @take_cleared_region()
   @space.release_large(region)
@@ -142,6 +142,7 @@ fn Store.evict_run(edit self, start: Int) -> Int {
   at = @files.layout(file).runs_of(index).find_where(run => run.start == start)
     else panic("a run's owner has that run")
   size = @replace_run(file, index, at)
+  prove 0 <= start <= max_blocks and @ledger.is_unheld(start, size)
   @promote_if_together(file, index, proof_only(start))
 
   // A long file may be the one that this region is being cleared for, so it keeps its layout.
@@ -184,7 +185,10 @@ fn Store.replace_run(edit self, file: u32, index: Int, at: Int) -> Int {
     and 0 <= at < all.size
     and @is_clearing(region)
   claim @follows(old self) and @keeps_chunks(old self) and @is_clearing(region)
-  claim result > 0 and @ledger.is_unheld(all[at].start, result) and @only_empties(old self, region)
+  claim result == all[at].size
+    and result > 0
+    and @ledger.is_unheld(all[at].start, result)
+    and @only_empties(old self, region)
 
   proof looks_at_run(self, file, index, at)
   proof space.bounds_of_region(region, @space.region_blocks)

@@ -60,6 +60,9 @@ fn Folder.text(self, store: Store) -> Text {
 
 // The name mustn't be in the folder already. Returns its slot, if it got one.
 pub fn Folder.add(edit self, edit store: Store, name: Str, target: Target) -> Int? {
+  proved require store.is_valid()
+  claim store.is_valid()
+
   offset = store.size(@file)
   store.edit_bytes(@file, offset, name.size + 1, (at, edit part) => {
     size = min(part.size, name.size - at)
@@ -101,6 +104,9 @@ pub fn Folder.repoint(edit self, name: Str, entry: Entry, number: u32) {
 
 // This never needs a free block.
 pub fn Folder.remove(edit self, edit store: Store, name: Str, entry: Entry) {
+  proved require store.is_valid()
+  claim store.is_valid()
+
   if entry.slot is some(at) { @index.remove(at) } else { @spilled.swap_remove(name) }
   store.edit_bytes(@file, entry.offset, name.size, (_, edit part) => part.fill('/'))
   @dead_bytes += name.size + 1
@@ -109,6 +115,9 @@ pub fn Folder.remove(edit self, edit store: Store, name: Str, entry: Entry) {
 
 // Closes the gaps between the names, without looking any of them up.
 fn Folder.pack(edit self, edit store: Store) {
+  proved require store.is_valid()
+  claim store.is_valid()
+
   var text = store.read_all(@file)
   kept = KeptBytes.of(text)
   @index.move_offsets(offset => u32(kept.count_before(offset)))

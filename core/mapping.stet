@@ -53,6 +53,8 @@ pub fn Store.mapping(self, file: File) -> List<Piece> {
 
 // Returns the file's mapping, which stays true until each pin has been undone.
 pub fn Store.pin(edit self, file: File) -> List<Piece> {
+  proved require @is_valid()
+  claim @is_valid() and @keeps_chunks(old self)
   claim if succeeds { large_pieces_are_aligned(result, @region_size()) }
 
   if not @is_pinned(file) {
@@ -62,16 +64,28 @@ pub fn Store.pin(edit self, file: File) -> List<Piece> {
     @count_region_pins(file.number, 1)
   }
 
-  @files.layout(file.number).pins += 1
+  @count_pins(file.number, 1)
   @mapping(file)
 }
 
 pub fn Store.unpin(edit self, file: File) {
+  proved require @is_valid()
+  claim @is_valid() and @keeps_chunks(old self)
+
   if not @is_pinned(file) { fail Error.not_pinned }
-  @files.layout(file.number).pins -= 1
+  @count_pins(file.number, -1)
   if @is_pinned(file) { return }
   @count_region_pins(file.number, -1)
   @shorten(file.number)
+}
+
+fn Store.count_pins(edit self, file: u32, change: Int) {
+  proved require @has_sound_parts()
+  claim @follows(old self)
+
+  proof looks_at_chunk(self, file, 0)
+  @files.layout(file).pins += change
+  proof keeps_the_chunks(old self, self, file)
 }
 
 pub inline fn Store.is_pinned(self, file: File) -> Bool {
@@ -84,9 +98,24 @@ pub inline fn Store.is_pinned(self, file: File) -> Bool {
 
 // Large chunks never move, so only small ones need their regions pinned.
 fn Store.count_region_pins(edit self, file: u32, change: Int) {
+  proved require @space.is_valid()
+  claim @space.is_valid()
+    and @space.is_like(old @space)
+    and @space.region_count() == (old @space).region_count()
+
   layout = @files.layout(file)
-  for index in 0..=layout.full.size {
+  for index in 0..layout.full.size + 1 {
+    invariant @space.is_valid()
+      and @space.is_like(old @space)
+      and @space.region_count() == (old @space).region_count()
+
     if layout.full.get(index) is some(:large(_)) { continue }
-    for run in layout.runs_of(index) { @space.count_pins(@space.region_of(run.start), change) }
+    for run in layout.runs_of(index) {
+      invariant @space.is_valid()
+        and @space.is_like(old @space)
+        and @space.region_count() == (old @space).region_count()
+
+      @space.count_pins(@space.region_of(run.start), change)
+    }
   }
 }

@@ -13,10 +13,19 @@ const most_bytes_ahead = 64 << 20
 // The runtime puts a list of zeros in huge pages only if the program has a parallel loop. So
 // without this one, most reads would also miss the TLB.
 inline fn Store.touch_ahead(edit self) {
+  proved require @has_sound_parts() and @is_balanced()
+  claim @keeps_chunks(old self)
+
   from = @space.regions_ever_used * @geometry.region_size
   if from <= @touched_bytes { return }
   @touched_bytes = min(from + min(from / 8, most_bytes_ahead), @image.size)
   touch_zeros(edit @image[from..@touched_bytes])
+  proof {
+    space.unused_regions_are_free(@space)
+    first = @space.regions_ever_used * @space.region_blocks
+    keeps_blocks_outside(old @image, @image, @geometry.block_size, first, first + @image.size)
+    spares_held_blocks(old self, self)
+  }
 }
 
 fn touch_zeros(edit zeros: [u8]) {

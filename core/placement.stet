@@ -2,18 +2,69 @@
 
 part of store
 
-// Does for a short file what `grow` or `shrink` would, in the common cases that leave it short, and
-// returns its first block. Otherwise it changes nothing, and returns none.
-inline fn Store.resize_run(edit self, file: u32, start: u32, held: Int, needed: Int) -> u32? {
-  if needed < held {
-    @space.release_small(Run { start: start + needed, size: held - needed })
+// Does what `resize_long` would, in the common cases that leave a file short. Otherwise it changes
+// nothing, and returns false.
+inline fn Store.resize_short(
+  edit self,
+  file: u32,
+  old_start: u32,
+  size: u32,
+  held: Int,
+  needed: Int,
+) -> Bool {
+  proved require @is_valid() and @files.body_of(file) is :short(short) and short.start == old_start
+  proved require held == @needed_blocks(file) and needed == Int(size).ceil_div(@geometry.block_size)
+  claim if result { @has_resized(old self, file, size) } else { identical(self, old self) }
+
+  proof {
+    looks_at_chunk(self, file, 0)
+    looks_at_run(self, file, 0, 0)
+    ledger.finds_places(@ledger, file, 0)
+    prove held == @ledger.count(file, 0) and held < @space.region_blocks
+    if held > 0 {
+      space.bounds_of_region(region_at(old_start, @space.region_blocks), @space.region_blocks)
+    }
   }
 
-  if needed <= held { return start }
-  if held > 0 or needed >= @space.region_blocks { return none }
-  run = try @space.take_unsplit(needed)
-  @space.set_owner(run.start, file)
-  u32(run.start)
+  var start = old_start
+  if needed <= held {
+    if needed < held {
+      @space.release_small(Run { start: start + needed, size: held - needed })
+    }
+
+    @ledger = proof_only(@ledger.cut_to(file, 0, needed))
+  } else {
+    if held > 0 or needed >= @space.region_blocks { return false }
+    run = @space.take_unsplit(needed) else return false
+    @space.set_owner(run.start, file)
+    start = u32(run.start)
+    @ledger = proof_only(@ledger.with_run(file, 0, start, needed, false))
+  }
+
+  prove @is_balanced() and @space.crowds(old @space)
+  @files.set_short(file, Short { start, size })
+  proof describes_short(old self, self, file, Short { start, size })
+  true
+}
+
+inline fn Store.resize_long(edit self, file: u32, size: Size, held: Int, needed: Int) {
+  proved require @is_valid()
+  proved require held == @needed_blocks(file) and needed == size.ceil_div(@geometry.block_size)
+  claim @has_resized(old self, file, size)
+
+  @lengthen(file)
+  spec ready = self
+  if needed > held { @grow(file, held, needed) } else if needed < held { @shrink(file, needed) }
+  prove @is_resizing(ready, file)
+  prove identical(ready.ledger, old @ledger) and ready.image == old @image
+  prove @has_blocks(file, needed) and @promotes(old self, file)
+  prove @full_chunks(file) > (old self).full_chunks(file) or @space.crowds(old @space)
+  spec placed = self
+  @files.layout(file).size = size
+  proof keeps_the_chunks(placed, self, file)
+  @shorten(file)
+  prove @resizes(old self, file) and @has_blocks(file, @needed_blocks(file))
+  proof stays_valid(old self, self, file)
 }
 
 // The volume must have `needed - held` free blocks.

@@ -25,13 +25,24 @@ pub type Store {
   ledger: ProofOnly<Ledger> = proof_only(Ledger.empty()),
 }
 
+// Each file has just the blocks that its size needs, no block is in two files, and the allocator's
+// records agree with the files'.
+pub spec fn Store.is_valid(self) -> Bool {
+  @has_sound_parts()
+    and @is_balanced()
+    and every file: Int { @has_blocks(file, @needed_blocks(file)) }
+}
+
 // `cleared_regions` and `moved_bytes` count the work that has been done since the volume was made.
 pub data Usage { free_bytes: Int, whole_regions: Int, cleared_regions: Int, moved_bytes: Int }
 
 pub fn Store.new(size: Size, block_size: Size, region_size: Size) -> Store {
+  claim if succeeds { result.is_valid() }
+
   if block_size == 0 or region_size == 0 { fail Error.bad_geometry }
   if region_size % block_size != 0 or size % region_size != 0 { fail Error.bad_geometry }
   if size == 0 or size / block_size > max_blocks { fail Error.bad_geometry }
+  prove (size / region_size) * (region_size / block_size) * block_size == size
 
   Store {
     geometry: Geometry { block_size, region_size },
@@ -53,12 +64,24 @@ pub fn Store.usage(self) -> Usage {
   }
 }
 
-pub fn Store.create(edit self) -> File { @files.add() }
+pub fn Store.create(edit self) -> File {
+  proved require @is_valid()
+  claim @is_valid() and @keeps_other_files(old self, result.number)
+
+  file = @files.add()
+  proof stays_empty(old self, self, file.number)
+  file
+}
 
 pub fn Store.remove(edit self, file: File) {
+  proved require @is_valid()
+  claim @is_valid() and @keeps_other_files(old self, file.number)
+
   if @is_pinned(file) { fail Error.pinned }
   @set_size(file, 0)
+  spec emptied = self
   @files.remove(file.number)
+  proof stays_empty(emptied, self, file.number)
 }
 
 pub fn Store.file_at(self, number: u32) -> File { @files.file_at(number) }
@@ -131,12 +154,18 @@ pub inline fn Store.bytes_from(self, file: File, offset: Size) -> [u8] {
 }
 
 pub fn Store.write(edit self, file: File, offset: Size, bytes: [u8]) {
+  proved require @is_valid()
+  claim @is_valid()
+
   @edit_bytes(file, offset, bytes.size, (at, edit part) => part.copy_from(bytes[at..][..part.size]))
 }
 
 // Most appends to a log fit in its last block, and go straight to where the last one ended.
 // Returns false, and does nothing, if this one can't.
 pub inline fn Store.append_in_room(edit self, file: File, bytes: [u8]) -> Bool {
+  proved require @is_valid()
+  claim @is_valid()
+
   if @files.find(file) is :long(at) {
     edit layout = @files.layouts[at]
     Room { address, size } = layout.room
@@ -145,6 +174,7 @@ pub inline fn Store.append_in_room(edit self, file: File, bytes: [u8]) -> Bool {
       layout.size += bytes.size
       @prefetch(address + bytes.size + cache_line, lines: 6)  // For the next append.
       @image[address..][..bytes.size].copy_from(bytes)
+      proof uses_room(old self, self, file.number, bytes.size)
       return true
     }
   }
@@ -153,7 +183,11 @@ pub inline fn Store.append_in_room(edit self, file: File, bytes: [u8]) -> Bool {
 }
 
 pub fn Store.append(edit self, file: File, bytes: [u8]) {
+  proved require @is_valid()
+  claim @is_valid()
+
   @write(file, @size(file), bytes)
+  spec written = self
   :long(at) = @files.find(file) else return
   edit layout = @files.layouts[at]
   last = layout.tail.last() else return
@@ -163,6 +197,7 @@ pub fn Store.append(edit self, file: File, bytes: [u8]) {
     + (Int(last.first) + last.size) * block_size
     - layout.size
   layout.room = Room { address: last.end() * block_size - size, size }
+  proof finds_room(written, self, file.number)
 }
 
 // Writes `count` bytes by passing each contiguous part of them to `fill`, with its position among
@@ -174,6 +209,9 @@ pub inline fn Store.edit_bytes(
   count: Size,
   fill: fn(Int, edit [u8]),
 ) {
+  proved require @is_valid()
+  claim @is_valid()
+
   old_size = @size(file)
   if count == 0 { return }
   end = offset + count
@@ -185,6 +223,9 @@ pub inline fn Store.edit_bytes(
 }
 
 pub fn Store.resize(edit self, file: File, size: Size) {
+  proved require @is_valid()
+  claim @is_valid()
+
   old_size = @size(file)
   if size == old_size { return }
   @set_size(file, size)
@@ -193,25 +234,21 @@ pub fn Store.resize(edit self, file: File, size: Size) {
 
 // Gives a file the blocks for a new size, and leaves any new bytes for the caller to set.
 fn Store.set_size(edit self, file: File, size: Int) {
+  proved require @is_valid() and size >= 0
+  claim if fails { identical(self, old self) } else { @has_resized(old self, file.number, size) }
+
   if @is_pinned(file) { fail Error.pinned }
   held = @blocks_for(@size(file))
   needed = @blocks_for(size)
   if needed - held > @space.free_blocks() { fail Error.no_space }
 
+  proof looks_at_chunk(self, file.number, 0)
   @touch_ahead()
-  number = file.number
   if @files.find(file) is :short(short) and u32.of(size) is some(short_size) {
-    if @resize_run(number, short.start, held, needed) is some(start) {
-      @files.set_short(number, Short { start, size: short_size })
-      return
-    }
+    if @resize_short(file.number, short.start, short_size, held, needed) { return }
   }
 
-  @lengthen(number)
-  if needed > held { @grow(number, held, needed) }
-  if needed < held { @shrink(number, needed) }
-  @files.layout(number).size = size
-  @shorten(number)
+  @resize_long(file.number, size, held, needed)
 }
 
 fn Store.blocks_for(self, size: Int) -> Int { size.ceil_div(@geometry.block_size) }

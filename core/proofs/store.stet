@@ -273,6 +273,9 @@ spec fn Store.resizes(self, before: Store, file: Int) -> Bool {
     and @is_balanced()
     and @keeps_other_files(before, file)
     and @files.generation_of(file) == before.files.generation_of(file)
+    and (every index in 0..min(@full_chunks(file), before.full_chunks(file)) {
+      @is_large(file, index) or not before.is_large(file, index)
+    })
     and every index: Int {
       @keeps_data(
         before,
@@ -286,6 +289,14 @@ spec fn Store.resizes(self, before: Store, file: Int) -> Bool {
 // The same, and the file's size is still to be set.
 spec fn Store.is_resizing(self, before: Store, file: Int) -> Bool {
   @resizes(before, file) and @is_ready(file) and @size_of(file) == before.size_of(file)
+}
+
+spec fn Store.has_resized(self, before: Store, file: Int, size: Int) -> Bool {
+  @is_valid()
+    and @size_of(file) == size
+    and @resizes(before, file)
+    and @promotes(before, file)
+    and (@full_chunks(file) > before.full_chunks(file) or @space.crowds(before.space))
 }
 
 // Unless there were pins, each chunk that the file has filled is large.
@@ -521,4 +532,131 @@ proof fn looks_at_run(store: Store, file: Int, index: Int, at: Int) {
       prove store.ledger.block(file, index, run.first + block - run.start) == block
     }
   }
+}
+
+proof fn stays_valid(before: Store, after: Store, file: Int) {
+  require before.is_valid() and after.has_sound_parts() and after.is_balanced()
+  require after.geometry == before.geometry
+    and after.space.region_blocks == before.space.region_blocks
+  require after.keeps_other_files(before, file)
+    and after.has_blocks(file, after.needed_blocks(file))
+  claim after.is_valid()
+}
+
+// Do they differ only in their file tables, their ledgers, their allocators and what their images
+// hold?
+spec fn Store.has_shape_of(self, before: Store) -> Bool {
+  @geometry == before.geometry
+    and @image.size == before.image.size
+    and @space.region_blocks == before.space.region_blocks
+    and @space.region_count() == before.space.region_count()
+    and @space.is_valid()
+}
+
+// A file with no bytes may come or go.
+proof fn stays_empty(before: Store, after: Store, file: Int) {
+  require before.is_valid() and after.has_shape_of(before)
+  require identical(after.space, before.space)
+    and identical(after.ledger, before.ledger)
+    and after.image == before.image
+  require after.files.differs_in(before.files, file, before.geometry.block_size)
+  require before.files.body_of(file) is :vacant or before.size_of(file) == 0
+  require after.files.body_of(file) is :vacant or after.files.body_of(file) == :short(Short {})
+  require 0 <= file <= u32.max_value()
+  claim after.is_valid() and after.keeps_other_files(before, file)
+  claim after.size_of(file) == 0 and before.size_of(file) == 0
+
+  looks_at_chunk(before, file, 0)
+  files.finds_layout(after.files, file, before.geometry.block_size)
+  prove before.has_blocks(file, 0) and before.full_chunks(file) == 0
+  has_no_later_chunks(before, file)
+  edits_one_file(before, after, file)
+  stays_valid(before, after, file)
+}
+
+proof fn describes_short(before: Store, after: Store, file: u32, short: Short) {
+  spec count = Int(short.size).ceil_div(before.geometry.block_size)
+
+  require before.is_valid() and before.full_chunks(file) == 0 and after.has_shape_of(before)
+  require after.is_balanced() and (before.space.has_pins() or not after.space.has_pins())
+  require after.image == before.image
+  require after.files.differs_in(before.files, file, before.geometry.block_size)
+  require after.files.body_of(file) == :short(short)
+  require after.ledger.is_valid() and after.ledger.differs_in(before.ledger, file, 0)
+  require not after.is_large(file, 0)
+    and after.ledger.count(file, 0) == count
+    and count < before.space.region_blocks
+  require every i in 0..count { after.ledger.block(file, 0, i) == short.start + i }
+  require count == 0 or is_in_one_region(short.start, count, before.space.region_blocks)
+
+  claim after.is_valid() and after.keeps_other_files(before, file)
+  claim after.size_of(file) == short.size and after.full_chunks(file) == 0
+
+  files.finds_layout(after.files, file, before.geometry.block_size)
+  has_no_later_chunks(before, file)
+  prove every i, block in after.ledger.held(file, 0).blocks {
+    block == after.ledger.block(file, 0, i)
+  }
+
+  prove lists(
+    after.layout_of(file).tail,
+    after.ledger.held(file, 0).blocks,
+    before.space.region_blocks,
+  )
+  edits_one_file(before, after, file)
+  stays_valid(before, after, file)
+}
+
+// A long file's room is set to the rest of its last block.
+proof fn finds_room(before: Store, after: Store, file: u32) {
+  spec was = before.stored_layout(file)
+  spec now = after.stored_layout(file)
+  spec block_size = before.geometry.block_size
+
+  require before.is_valid()
+    and after.has_shape_of(before)
+    and after.files.is_edit_of(before.files, file)
+  require identical(after.space, before.space)
+    and identical(after.ledger, before.ledger)
+    and after.image == before.image
+  require now.size == was.size and now.full == was.full and now.tail == was.tail
+  require was.tail.last() is some(last)
+    and now.room.size
+      == was.full.size * before.geometry.region_size
+        + (last.first + last.size) * block_size
+        - was.size
+    and now.room.address + now.room.size == (last.start + last.size) * block_size
+
+  claim after.is_valid() and after.keeps_outlines(before)
+
+  looks_at_chunk(before, file, was.full.size)
+  prove before.has_blocks(file, before.needed_blocks(file))
+  prove now.size + now.room.size == before.needed_blocks(file) * block_size
+  keeps_the_chunks(before, after, file)
+}
+
+// A long file grows into its room.
+proof fn uses_room(before: Store, after: Store, file: u32, size: Int) {
+  spec was = before.stored_layout(file)
+  spec now = after.stored_layout(file)
+
+  require before.is_valid()
+    and after.has_shape_of(before)
+    and after.files.is_edit_of(before.files, file)
+  require identical(after.space, before.space) and identical(after.ledger, before.ledger)
+  require 0 <= size <= was.room.size
+    and now.size == was.size + size
+    and now.full == was.full
+    and now.tail == was.tail
+  require now.room.size == was.room.size - size and now.room.address == was.room.address + size
+
+  claim after.is_valid() and after.size_of(file) == before.size_of(file) + size
+  claim after.full_chunks(file) == before.full_chunks(file)
+  claim after.files.differs_in(before.files, file, before.geometry.block_size)
+
+  looks_at_chunk(before, file, 0)
+  prove now.size.ceil_div(before.geometry.block_size)
+    == was.size.ceil_div(before.geometry.block_size)
+  keeps_the_chunks(before, after, file)
+  prove before.has_blocks(file, before.needed_blocks(file))
 }

@@ -44,6 +44,13 @@ pub fn Volume.new(size: Size, block_size: Size = 4096, region_size: Size = 2 << 
   Volume { store: empty, folders }
 }
 
+// Is the file still there?
+pub spec fn Volume.has(self, file: File) -> Bool { @store.has(file.id) }
+
+// Returns the file's bytes. Other claims are stated in terms of this, and `read_all` ties it to
+// them.
+pub spec fn Volume.contents(self, file: File) -> [u8] { @store.contents(file.id.number) }
+
 pub fn Volume.region_size(self) -> Size { @store.region_size() }
 
 pub fn Volume.usage(self) -> Usage { @store.usage() }
@@ -115,10 +122,20 @@ pub fn Volume.size(self, file: File) -> Size fails Error { @store.size(file.id) 
 
 // Fills as much of `buffer` as the file has from `offset` on, and returns how much that was.
 pub inline fn Volume.read(self, file: File, offset: Size, edit buffer: [u8]) -> Size fails Error {
+  claim if @has(file) {
+    succeeds and @store.has_read(file.id.number, offset, buffer, result)
+  } else {
+    fails
+  }
+
   @store.read(file.id, offset, edit buffer)
 }
 
-pub fn Volume.read_all(self, file: File) -> List<u8> fails Error { @store.read_all(file.id) }
+pub fn Volume.read_all(self, file: File) -> List<u8> fails Error {
+  claim if @has(file) { succeeds and result == @contents(file) } else { fails }
+
+  @store.read_all(file.id)
+}
 
 // Writes all of the bytes or none. If `offset` is past the end, the gap is filled with zeros.
 pub fn Volume.write(edit self, file: File, offset: Size, bytes: [u8]) fails Error {

@@ -24,6 +24,8 @@ pub fn Folder.is_empty(self) -> Bool { @index.count == 0 and @spilled.is_empty()
 
 // If the caller will probably read the file, its bytes are fetched while its name is being checked.
 pub inline fn Folder.find(self, store: Store, name: Str, will_read: Bool = false) -> Entry? {
+  proved require store.is_valid()
+
   at = @index.find(tag_of(name), slot => {
     if will_read { store.prefetch_file(slot.hint) }
     @has_name_at(store, slot.offset, name)
@@ -33,6 +35,8 @@ pub inline fn Folder.find(self, store: Store, name: Str, will_read: Bool = false
 }
 
 inline fn Folder.has_name_at(self, store: Store, offset: Size, name: Str) -> Bool {
+  proved require store.is_valid()
+
   here = store.bytes_from(@file, offset)
   if here.size <= name.size { return @has_split_name_at(store, offset, name) }
   here[name.size] == '/' and here[..name.size] == name.bytes
@@ -40,6 +44,8 @@ inline fn Folder.has_name_at(self, store: Store, offset: Size, name: Str) -> Boo
 
 // A name may carry on in another run.
 fn Folder.has_split_name_at(self, store: Store, offset: Size, name: Str) -> Bool {
+  proved require store.is_valid()
+
   var found = List.filled(name.size + 1, u8(0))
   _ = store.read(@file, offset, edit found) catch _ { panic("a folder has a file") }
   found == "{name}/".bytes
@@ -51,10 +57,14 @@ inline fn Folder.find_spilled(self, name: Str) -> Entry? {
 
 // Returns the names, oldest first.
 pub fn Folder.names(self, store: Store) -> List<Text> {
+  proved require store.is_valid()
+
   @text(store).split('/').filter(name => not name.is_empty()).map(name => copy name)
 }
 
 fn Folder.text(self, store: Store) -> Text {
+  proved require store.is_valid()
+
   store.read_all(@file).into_text() else panic("a folder holds only names and slashes")
 }
 
@@ -85,6 +95,8 @@ pub fn Folder.set_hint(edit self, store: Store, slot: Int, file: File) {
 }
 
 fn Folder.resize_index(edit self, store: Store) {
+  proved require store.is_valid()
+
   refused = @index.resize()
   if refused.is_empty() { return }
   text = @text(store)

@@ -1,6 +1,6 @@
 // Lists each chunk's blocks one by one, for proofs. None of this is built into a program.
 
-import ./space { Use }
+import ./space { Use, max_blocks }
 
 pub spec data Place { file: Int, chunk: Int, position: Int }
 
@@ -30,7 +30,9 @@ pub spec fn Ledger.held(self, file: Int, chunk: Int) -> Held {
 pub spec fn Ledger.place_of(self, block: Int) -> Place? {
   opaque
 
-  if 0 <= block < @places.size { @places[block] } else { none }
+  claim result is none or 0 <= block < max_blocks
+
+  if 0 <= block < min(@places.size, max_blocks) { @places[block] } else { none }
 }
 
 pub spec fn Ledger.count(self, file: Int, chunk: Int) -> Int { @held(file, chunk).blocks.size }
@@ -135,7 +137,11 @@ pub spec fn Ledger.with_run(
 ) -> Ledger {
   opaque
 
-  require @is_valid() and start >= 0 and size >= 0 and @is_unheld(start, size)
+  require @is_valid()
+    and start >= 0
+    and size >= 0
+    and start + size <= max_blocks
+    and @is_unheld(start, size)
   require @count(file, chunk) == 0 or is_large == @held(file, chunk).is_large
   claim result.is_valid() and result.added(self, file, chunk, start, size, is_large)
 

@@ -63,6 +63,7 @@ pub spec fn is_in_one_region(start: Int, size: Int, region_blocks: Int) -> Bool 
   start >= 0
     and size > 0
     and region_blocks > 0
+    and could_be_region(region_at(start, region_blocks), region_blocks)
     and start + size <= (region_at(start, region_blocks) + 1) * region_blocks
 }
 

@@ -1,6 +1,6 @@
 // Holds the volume's bytes, and the contents of files that have no names.
 
-part chunks, clearing, mapping, memory, placement, proofs/image, proofs/store
+part chunks, clearing, mapping, memory, placement, proofs/contents, proofs/image, proofs/store
 
 import ./error { Error }
 import ./files { Chunk, Extent, File, Files, Layout, Room, Short }
@@ -31,6 +31,20 @@ pub spec fn Store.is_valid(self) -> Bool {
   @has_sound_parts()
     and @is_balanced()
     and every file: Int { @has_blocks(file, @needed_blocks(file)) }
+}
+
+pub spec fn Store.has(self, file: File) -> Bool {
+  @files.generation_of(file.number) == file.generation
+}
+
+// Returns the bytes of the file that has this number. `read_all` is proved to return just these.
+pub spec fn Store.contents(self, file: Int) -> [u8] {
+  opaque
+
+  claim result.size == @size_of(file)
+  claim every offset, byte in result { byte == @byte_at(file, offset) }
+
+  range_list(0, @size_of(file)).map(offset => @byte_at(file, offset))
 }
 
 // `cleared_regions` and `moved_bytes` count the work that has been done since the volume was made.
@@ -86,13 +100,22 @@ pub fn Store.remove(edit self, file: File) {
 
 pub fn Store.file_at(self, number: u32) -> File { @files.file_at(number) }
 
-pub fn Store.size(self, file: File) -> Size { @files.size(file) }
+pub fn Store.size(self, file: File) -> Size {
+  proved require @is_valid()
+  claim if @has(file) { succeeds and result == @size_of(file.number) } else { fails }
+
+  proof looks_at_chunk(self, file.number, 0)
+  @files.size(file)
+}
 
 // Fills as much of `buffer` as the file has from `offset` on, and returns how much that was.
 //
 // A lookup in a large chunk is inlined, and kept to few instructions. Its time is a cache miss, and
 // the processor overlaps as many of those as it can see ahead.
 pub inline fn Store.read(self, file: File, offset: Size, edit buffer: [u8]) -> Size {
+  proved require @is_valid()
+  claim if @has(file) { succeeds and @has_read(file.number, offset, buffer, result) } else { fails }
+
   region_size = @geometry.region_size
   if @files.find(file) is :long(at) {
     layout = @files.layouts[at]
@@ -100,7 +123,10 @@ pub inline fn Store.read(self, file: File, offset: Size, edit buffer: [u8]) -> S
     skip = offset - index * region_size
     if offset + buffer.size <= layout.size and skip + buffer.size <= region_size {
       if layout.full.get(index) is some(:large(region)) {
+        proof looks_at_chunk(self, file.number, index)
+        proof finds_large_span(self, file.number, index, region)
         buffer.copy_from(@image[region * region_size + skip..][..buffer.size])
+        prove every i, byte in buffer { byte == @byte_at(file.number, offset + i) }
         return buffer.size
       }
     }
@@ -110,23 +136,43 @@ pub inline fn Store.read(self, file: File, offset: Size, edit buffer: [u8]) -> S
 }
 
 fn Store.read_spans(self, file: File, offset: Size, edit buffer: [u8]) -> Size {
-  file_size = @size(file)
-  if offset >= file_size { return 0 }
-  count = min(buffer.size, file_size - offset)
-  each_span(@files, @geometry, file, offset, offset + count, (at, address, size) => {
-    buffer[at - offset..][..size].copy_from(@image[address..][..size])
-  })
+  proved require @is_valid()
+  claim if @has(file) { succeeds and @has_read(file.number, offset, buffer, result) } else { fails }
+
+  count = min(buffer.size, max(@size(file) - offset, 0))
+  var done = 0
+  while done < count {
+    invariant 0 <= done <= count
+      and every i in 0..done { buffer[i] == @byte_at(file.number, offset + i) }
+
+    Span { address, size } = @span_at(file, offset + done, count - done)
+    buffer[done..][..size].copy_from(@image[address..][..size])
+    done += size
+  }
 
   count
 }
 
+// Does the buffer start with as much of the file from `offset` on as it has room for?
+pub spec fn Store.has_read(self, file: Int, offset: Int, buffer: [u8], count: Int) -> Bool {
+  count == min(buffer.size, max(@contents(file).size - offset, 0))
+    and every i in 0..count { @contents(file).get(offset + i) == buffer[i] }
+}
+
 pub fn Store.read_all(self, file: File) -> List<u8> {
+  proved require @is_valid()
+  claim if @has(file) { succeeds and result == @contents(file.number) } else { fails }
+
   file_size = @size(file)
   var bytes = List<u8>()
   bytes.reserve_exact(file_size)
-  each_span(@files, @geometry, file, 0, file_size, (_, address, size) => {
+  while bytes.size < file_size {
+    invariant bytes.is_prefix_of(@contents(file.number))
+
+    Span { address, size } = @span_at(file, bytes.size, file_size)
+    proof reads_span(self, file.number, bytes.size, address, size)
     bytes.extend(@image[address..][..size])
-  })
+  }
 
   bytes
 }
@@ -134,23 +180,10 @@ pub fn Store.read_all(self, file: File) -> List<u8> {
 // Returns the file's bytes from `offset` to the end of their run, without copying them. The file
 // has to have a byte there.
 pub inline fn Store.bytes_from(self, file: File, offset: Size) -> [u8] {
-  Geometry { block_size, region_size } = @geometry
-  layout = match @files.find(file) {
-    :vacant => panic("the caller has found the file")
-    :short(short) => return @image[short.start * block_size..][offset..short.size]
-    :long(at) => @files.layouts[at]
-  }
+  proved require @is_valid()
 
-  index = offset / region_size
-  skip = offset % region_size
-  if layout.full.get(index) is some(:large(region)) {
-    return @image[region * region_size..][skip..region_size].first_items(layout.size - offset)
-  }
-
-  runs = layout.runs_of(index)
-  run = runs[find_run(runs, skip, block_size)]
-  in_run = @image[run.start * block_size..][skip - run.first * block_size..run.size * block_size]
-  in_run.first_items(layout.size - offset)
+  Span { address, size } = @span_at(file, offset, @image.size)
+  @image[address..][..size]
 }
 
 pub fn Store.write(edit self, file: File, offset: Size, bytes: [u8]) {
@@ -217,9 +250,12 @@ pub inline fn Store.edit_bytes(
   end = offset + count
   if end > old_size { @set_size(file, end) }
   if offset > old_size { @fill_with_zeros(file, old_size, offset) }
-  each_span(@files, @geometry, file, offset, end, (at, address, size) => {
-    fill(at - offset, edit @image[address..][..size])
-  })
+  var done = 0
+  while done < count {
+    Span { address, size } = @span_at(file, offset + done, count - done)
+    fill(done, edit @image[address..][..size])
+    done += size
+  }
 }
 
 pub fn Store.resize(edit self, file: File, size: Size) {
@@ -254,55 +290,66 @@ fn Store.set_size(edit self, file: File, size: Int) {
 fn Store.blocks_for(self, size: Int) -> Int { size.ceil_div(@geometry.block_size) }
 
 fn Store.fill_with_zeros(edit self, file: File, from: Int, to: Int) {
-  each_span(@files, @geometry, file, from, to, (_, address, size) => {
-    @image[address..][..size].fill(0)
-  })
-}
-
-// Visits each contiguous part of a file's bytes `from..to`, in order, with its offset in the file,
-// its address in the volume and its size.
-inline fn each_span(
-  all: Files,
-  geometry: Geometry,
-  file: File,
-  from: Int,
-  to: Int,
-  visit: fn(Int, Int, Int),
-) {
-  if from >= to { return }
-  Geometry { block_size, region_size } = geometry
-  layout = match all.find(file) {
-    :vacant => panic("the caller has found the file")
-    :short(short) => return visit(from, short.start * block_size + from, to - from)
-    :long(at) => all.layouts[at]
-  }
+  proved require @is_valid()
 
   var at = from
   while at < to {
-    index = at / region_size
-    var skip = at % region_size
-    if layout.full.get(index) is some(:large(region)) {
-      size = min(region_size - skip, to - at)
-      visit(at, region * region_size + skip, size)
-      at += size
-      continue
-    }
-
-    runs = layout.runs_of(index)
-    found = find_run(runs, skip, block_size)
-    skip -= runs[found].first * block_size
-    for run in runs[found..] {
-      size = min(run.size * block_size - skip, to - at)
-      visit(at, run.start * block_size + skip, size)
-      at += size
-      if at == to { return }
-      skip = 0
-    }
+    Span { address, size } = @span_at(file, at, to - at)
+    @image[address..][..size].fill(0)
+    at += size
   }
+}
+
+// Bytes that are together in the image.
+data Span { address: Int, size: Int }
+
+// Returns where the file's bytes are from `offset` to the end of their run, up to `limit` of them.
+// The file has to have a byte there.
+inline fn Store.span_at(self, file: File, offset: Size, limit: Int) -> Span {
+  proved require @is_valid()
+  claim if offset < @size_of(file.number) and limit > 0 {
+    result.size <= limit and @is_span(file.number, offset, result.address, result.size)
+  }
+
+  Geometry { block_size, region_size } = @geometry
+  layout = match @files.find(file) {
+    :vacant => panic("the caller has found the file")
+    :short(short) => {
+      proof finds_short_span(self, file.number, short)
+      return Span {
+        address: short.start * block_size + offset,
+        size: min(short.size - offset, limit),
+      }
+    }
+    :long(at) => @files.layouts[at]
+  }
+
+  index = offset / region_size
+  skip = offset % region_size
+  most = min(layout.size - offset, limit)
+  proof looks_at_chunk(self, file.number, index)
+  if layout.full.get(index) is some(:large(region)) {
+    proof finds_large_span(self, file.number, index, region)
+    return Span { address: region * region_size + skip, size: min(region_size - skip, most) }
+  }
+
+  runs = layout.runs_of(index)
+  at = find_run(runs, skip, block_size)
+  run = runs[at]
+  proof finds_run_of_byte(self, file.number, offset, at)
+  in_run = skip - run.first * block_size
+  Span { address: run.start * block_size + in_run, size: min(run.size * block_size - in_run, most) }
 }
 
 // Returns the position of the run that holds a chunk's byte. Most writes are to the last one.
 fn find_run(runs: [Extent], offset: Int, block_size: Int) -> Int {
+  claim if runs.get(result) is some(run) {
+    run.first * block_size <= offset
+      and if runs.get(result + 1) is some(next) { offset < next.first * block_size }
+  }
+
   if runs[runs.size - 1].first * block_size <= offset { return runs.size - 1 }
-  runs.partition_point(run => run.first * block_size <= offset) - 1
+  later = runs.partition_point(run => run.first * block_size <= offset)
+  prove later == runs.size or offset < runs[later].first * block_size
+  later - 1
 }

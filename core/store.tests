@@ -12,7 +12,7 @@ fn tiny_store(regions: Size = region_count) -> Store {
   Store.new(regions * region_size, block_size, region_size)
 }
 
-fn Store.contents(self, file: File) -> List<u8> {
+fn Store.read_back(self, file: File) -> List<u8> {
   var bytes = List.filled(@size(file), u8(0xff))
   expect @read(file, 0, edit bytes) == bytes.size
   bytes
@@ -34,7 +34,7 @@ test "a file never shows bytes that were cut off, or that another file left" {
   store.resize(file, 1)
   store.write(file, 4, "z")
   store.resize(file, 7)
-  expect store.contents(file) == ['a', 0, 0, 0, 'z', 0, 0]
+  expect store.read_back(file) == ['a', 0, 0, 0, 'z', 0, 0]
 }
 
 test "a removed file isn't mistaken for a later one" {
@@ -82,7 +82,7 @@ test "a file that grows among clutter is promoted to a whole region" {
   expect store.mapping(file) == [Piece { offset: 0, address: 3, size: 8, is_large: false }]
   store.write(file, 8, "ijkl")
   expect store.mapping(file) == [Piece { offset: 0, address: 12, size: 12, is_large: true }]
-  expect store.contents(file) == "abcdefghijkl".bytes
+  expect store.read_back(file) == "abcdefghijkl".bytes
 }
 
 test "a file that grows alone in a region is promoted where it is" {
@@ -101,7 +101,7 @@ test "logs that grow side by side stay in a few pieces, at a bounded cost" {
 
   for log in logs {
     expect store.mapping(log).size <= 7
-    expect store.contents(log) == List.filled_by(127, at => u8(at))
+    expect store.read_back(log) == List.filled_by(127, at => u8(at))
   }
 
   expect store.usage().moved_bytes <= 7 * 4 * 127
@@ -146,7 +146,7 @@ test "a file is promoted even by the write that takes the last free block" {
   file = store.create()
   for byte in "abcdefghijkl".bytes { store.write(file, store.size(file), [byte]) }
   expect store.mapping(file) is [only] and only.is_large
-  expect store.contents(file) == "abcdefghijkl".bytes and store.space.free_blocks() == 0
+  expect store.read_back(file) == "abcdefghijkl".bytes and store.space.free_blocks() == 0
 }
 
 test "clearing passes over a cheaper region that's pinned" {
@@ -162,7 +162,7 @@ test "a file that's written while every region is pinned is promoted when it's n
   expect store.mapping(file).map(piece => piece.is_large) == [false, false]
   store.unpin(neighbor)
   expect store.pin(file) == [Piece { offset: 0, address: 0, size: 12, is_large: true }]
-  expect store.contents(file) == "abcdefghijkl".bytes
+  expect store.read_back(file) == "abcdefghijkl".bytes
 }
 
 test "pinning gathers a scattered remainder, without breaking a whole region" {
@@ -171,7 +171,7 @@ test "pinning gathers a scattered remainder, without breaking a whole region" {
   store.write(file, 0, "abcdefgh")
   expect store.mapping(file).size == 2
   expect store.pin(file) is [only] and only.address % region_size == 0
-  expect store.contents(file) == "abcdefgh".bytes and store.usage().whole_regions == 1
+  expect store.read_back(file) == "abcdefgh".bytes and store.usage().whole_regions == 1
 }
 
 test "a chunk that clearing brings together in a region is reported as large" {
@@ -191,7 +191,7 @@ test "a chunk that clearing brings together in a region is reported as large" {
 
   expect store.clear_region() == region_size
   expect store.mapping(file) == [Piece { offset: 0, address: 0, size: 12, is_large: true }]
-  expect store.contents(file) == "abcdefghijkl".bytes
+  expect store.read_back(file) == "abcdefghijkl".bytes
 }
 
 // The file fills its second chunk partly before it misses its promotion, and partly after.
@@ -207,7 +207,7 @@ test "clearing moves the runs of any chunk that missed its promotion" {
   store.unpin(store.file_at(store.space.owner_of(region * region_blocks)))
   expect store.clear_region() == region * region_size
   expect store.mapping(file).all(piece => piece.address / region_size != region)
-  expect store.contents(file) == text.bytes
+  expect store.read_back(file) == text.bytes
 }
 
 // The model keeps each file as a list of bytes.
@@ -556,7 +556,7 @@ fn Trial.run(edit self, step: Step) {
   }
 
   for pick, model in @models {
-    expect @store.contents(model.file) == model.bytes
+    expect @store.read_back(model.file) == model.bytes
     @check_growth(earlier, pick)
     @check_pinning(earlier, pick)
     if model.pins > 0 { expect @store.mapping(model.file) == model.pinned_at }

@@ -445,3 +445,9 @@ pub proof fn small_blocks_are_in_broken_regions(space: Space, block: Int) {
   require space.is_valid()
   claim if space.use_of(block) == :small { not space.is_all_large() }
 }
+
+pub proof fn used_blocks_are_in_the_volume(space: Space, block: Int) {
+  require space.is_valid()
+  claim space.region_count() * space.region_blocks <= max_blocks
+  claim if space.use_of(block) != :free { 0 <= block < space.region_count() * space.region_blocks }
+}

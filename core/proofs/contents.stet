@@ -1,0 +1,256 @@
+// From a file's blocks to its bytes.
+
+part of store
+
+spec fn address_in(ledger: Ledger, geometry: Geometry, file: Int, offset: Int) -> Int {
+  opaque
+
+  skip = offset % geometry.region_size
+  block = ledger.block(file, offset / geometry.region_size, skip / geometry.block_size)
+  block * geometry.block_size + skip % geometry.block_size
+}
+
+spec fn Store.address_of(self, file: Int, offset: Int) -> Int {
+  address_in(@ledger, @geometry, file, offset)
+}
+
+spec fn Store.byte_at(self, file: Int, offset: Int) -> u8 {
+  @image.get(@address_of(file, offset)) else 0
+}
+
+// Are the file's `size` bytes from `offset` on together in the image, from `address` on?
+spec fn Store.is_span(self, file: Int, offset: Int, address: Int, size: Int) -> Bool {
+  0 <= offset
+    and 0 < size <= @size_of(file) - offset
+    and 0 <= address <= @image.size - size
+    and every at in offset..offset + size { @address_of(file, at) == address + at - offset }
+}
+
+// Where an offset is in its file's chunks.
+spec data Position { index: Int, block: Int, byte: Int }
+
+spec fn position_of(geometry: Geometry, offset: Int) -> Position {
+  opaque
+
+  skip = offset % geometry.region_size
+  Position {
+    index: offset / geometry.region_size,
+    block: skip / geometry.block_size,
+    byte: skip % geometry.block_size,
+  }
+}
+
+proof fn splits_offset(geometry: Geometry, region_blocks: Int, offset: Int) {
+  spec at = position_of(geometry, offset)
+
+  require geometry.region_size == region_blocks * geometry.block_size and offset >= 0
+
+  claim 0 <= at.index <= offset
+    and 0 <= at.block < region_blocks
+    and 0 <= at.byte < geometry.block_size
+  claim offset == at.index * geometry.region_size + at.block * geometry.block_size + at.byte
+  claim at.index == offset / geometry.region_size
+}
+
+proof fn finds_address(ledger: Ledger, geometry: Geometry, file: Int, offset: Int) {
+  spec at = position_of(geometry, offset)
+
+  claim address_in(ledger, geometry, file, offset)
+    == ledger.block(file, at.index, at.block) * geometry.block_size + at.byte
+}
+
+// A file holds each block that its size reaches into.
+proof fn holds_block(store: Store, file: u32, index: Int, block: Int) {
+  spec region_blocks = store.space.region_blocks
+
+  require store.is_valid() and index >= 0 and 0 <= block < region_blocks
+
+  claim (block < store.ledger.count(file, index))
+      == (index * store.geometry.region_size + block * store.geometry.block_size
+        < store.size_of(file))
+    or index > store.full_chunks(file)
+  claim if index > store.full_chunks(file) {
+    index * store.geometry.region_size >= store.size_of(file)
+  }
+
+  prove store.has_blocks(file, store.needed_blocks(file))
+  number = index * region_blocks + block
+  prove number * store.geometry.block_size
+    == index * store.geometry.region_size + block * store.geometry.block_size
+  prove (number < store.needed_blocks(file))
+    == (number * store.geometry.block_size < store.size_of(file))
+  if index > store.full_chunks(file) {
+    prove index * region_blocks >= store.needed_blocks(file)
+    prove index * region_blocks * store.geometry.block_size >= store.size_of(file)
+  }
+}
+
+proof fn held_block_is_in_image(store: Store, file: u32, index: Size, position: Int) {
+  spec block = store.ledger.block(file, index, position)
+
+  require store.has_sound_parts()
+    and store.is_balanced()
+    and 0 <= position < store.ledger.count(file, index)
+
+  claim 0 <= block < max_blocks and (block + 1) * store.geometry.block_size <= store.image.size
+  claim store.ledger.place_of(block) == Place { file, chunk: index, position }
+
+  ledger.finds_places(store.ledger, file, index)
+  space.used_blocks_are_in_the_volume(store.space, block)
+  prove store.space.use_of(block) != :free
+}
+
+// Each of a file's bytes is in one of its blocks.
+proof fn finds_byte(store: Store, file: u32, offset: Int) {
+  spec at = position_of(store.geometry, offset)
+  spec block = store.ledger.block(file, at.index, at.block)
+  spec address = store.address_of(file, offset)
+
+  require store.is_valid() and 0 <= offset < store.size_of(file)
+
+  claim 0 <= at.index <= offset
+    and 0 <= at.block < store.ledger.count(file, at.index)
+    and 0 <= at.byte < store.geometry.block_size
+  claim offset
+    == at.index * store.geometry.region_size + at.block * store.geometry.block_size + at.byte
+  claim 0 <= address < store.image.size and address == block * store.geometry.block_size + at.byte
+  claim store.ledger.place_of(block) == Place { file, chunk: at.index, position: at.block }
+  claim store.data(file, at.index, at.block).get(at.byte) == store.byte_at(file, offset)
+
+  splits_offset(store.geometry, store.space.region_blocks, offset)
+  finds_address(store.ledger, store.geometry, file, offset)
+  holds_block(store, file, at.index, at.block)
+  held_block_is_in_image(store, file, at.index, at.block)
+}
+
+// Consecutive blocks of a chunk are a span, as far as the file goes.
+proof fn finds_span(store: Store, file: u32, index: Size, first: Int, start: Int, count: Int) {
+  spec block_size = store.geometry.block_size
+  spec offset = index * store.geometry.region_size + first * block_size
+
+  require store.is_valid()
+    and first >= 0
+    and count > 0
+    and first + count <= store.ledger.count(file, index)
+  require every i in first..first + count {
+    store.ledger.block(file, index, i) == start + i - first
+  }
+
+  claim store.is_span(
+    file,
+    offset,
+    start * block_size,
+    min(count * block_size, store.size_of(file) - offset),
+  )
+  claim offset + (count - 1) * block_size < store.size_of(file)
+  claim (first + count) * block_size <= store.geometry.region_size
+
+  has_no_later_chunks(store, file)
+  prove store.has_blocks(file, store.needed_blocks(file))
+  prove first + count <= store.space.region_blocks
+  holds_block(store, file, index, first + count - 1)
+  held_block_is_in_image(store, file, index, first)
+  held_block_is_in_image(store, file, index, first + count - 1)
+  prove every at in offset..offset + count * block_size {
+    store.address_of(file, at) == start * block_size + at - offset
+  } by {
+    splits_offset(store.geometry, store.space.region_blocks, at)
+    finds_address(store.ledger, store.geometry, file, at)
+    position = position_of(store.geometry, at)
+    prove position.index == index
+    prove first <= position.block < first + count
+    prove store.ledger.block(file, index, position.block) == start + position.block - first
+  }
+}
+
+proof fn finds_run_span(store: Store, file: u32, index: Size, at: Int) {
+  spec runs = store.runs_in(file, index)
+  spec block_size = store.geometry.block_size
+
+  require store.is_valid() and 0 <= at < runs.size
+
+  claim runs.get(at) is some(run) and {
+    offset = index * store.geometry.region_size + run.first * block_size
+    store.is_span(
+      file,
+      offset,
+      run.start * block_size,
+      min(run.size * block_size, store.size_of(file) - offset),
+    )
+      and run.first == blocks_before(runs, at)
+      and (run.first + run.size) * block_size <= store.geometry.region_size
+  }
+
+  looks_at_run(store, file, index, at)
+  finds_span(store, file, index, runs[at].first, runs[at].start, runs[at].size)
+}
+
+proof fn finds_large_span(store: Store, file: u32, index: Size, region: u32) {
+  spec region_size = store.geometry.region_size
+
+  require store.is_valid()
+    and store.layout_of(file).full.get(index) is some(:large(held))
+    and held == region
+
+  claim store.is_span(
+    file,
+    index * region_size,
+    region * region_size,
+    min(region_size, store.size_of(file) - index * region_size),
+  )
+  claim store.is_large(file, index)
+
+  looks_at_chunk(store, file, index)
+  finds_span(store, file, index, 0, region * store.space.region_blocks, store.space.region_blocks)
+  prove region * store.space.region_blocks * store.geometry.block_size == region * region_size
+}
+
+proof fn finds_short_span(store: Store, file: u32, short: Short) {
+  require store.is_valid() and store.files.body_of(file) == :short(short)
+  claim store.size_of(file) == short.size and store.full_chunks(file) == 0
+  claim short.size == 0
+    or store.is_span(file, 0, short.start * store.geometry.block_size, short.size)
+  claim short.size < store.geometry.region_size
+
+  looks_at_chunk(store, file, 0)
+  prove store.has_blocks(file, store.needed_blocks(file))
+  if short.size > 0 { finds_run_span(store, file, 0, 0) }
+}
+
+// A span's part of the image is that part of the file's contents.
+proof fn reads_span(store: Store, file: Int, offset: Int, address: Int, size: Int) {
+  require store.is_span(file, offset, address, size)
+  claim store.image[address..address + size] == store.contents(file)[offset..offset + size]
+
+  prove every i in 0..size { store.image[address + i] == store.contents(file)[offset + i] }
+}
+
+// The last run that starts at or before a byte is the one that holds it.
+proof fn finds_run_of_byte(store: Store, file: u32, offset: Size, at: Int) {
+  spec block_size = store.geometry.block_size
+  spec index = offset / store.geometry.region_size
+  spec skip = offset % store.geometry.region_size
+  spec runs = store.runs_in(file, index)
+
+  require store.is_valid() and runs.get(at) is some(run) and run.first * block_size <= skip
+  require if runs.get(at + 1) is some(next) { skip < next.first * block_size }
+
+  claim if offset < store.size_of(file) and runs.get(at) is some(run) {
+    in_run = skip - run.first * block_size
+    store.is_span(
+      file,
+      offset,
+      run.start * block_size + in_run,
+      min(run.size * block_size - in_run, store.size_of(file) - offset),
+    )
+  }
+
+  if offset < store.size_of(file) {
+    splits_offset(store.geometry, store.space.region_blocks, offset)
+    finds_byte(store, file, offset)
+    finds_run_span(store, file, index, at)
+    looks_at_run(store, file, index, at)
+    looks_at_run(store, file, index, at + 1)
+    prove skip < (runs[at].first + runs[at].size) * block_size
+  }
+}

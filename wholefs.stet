@@ -29,6 +29,18 @@ pub type Volume {
   newest: NewName? = none,
 }
   claim @store.is_valid()
+  // Whatever a call clears or promotes, it changes no file that it wasn't asked to. The calls that
+  // are left out here have claims of their own.
+  claim every pub method except [write, append, resize] {
+    every file: File {
+      if (old self).has_file(file) and @has(file) { @contents(file) == (old self).contents(file) }
+    }
+  }
+  claim every pub method except [remove, rename] {
+    every file: File {
+      if (old self).has_file(file) { @has(file) }
+    }
+  }
 
 // Where the last name that was made went, so that its slot can be told where its bytes go.
 type NewName { file: files.File, folder: u32, slot: Int }
@@ -50,6 +62,16 @@ pub spec fn Volume.has(self, file: File) -> Bool { @store.has(file.id) }
 // Returns the file's bytes. Other claims are stated in terms of this, and `read_all` ties it to
 // them.
 pub spec fn Volume.contents(self, file: File) -> [u8] { @store.contents(file.id.number) }
+
+// The same, but not counting the files that hold folders' names, which no caller is given.
+spec fn Volume.has_file(self, file: File) -> Bool {
+  @has(file) and every folder in @folders { folder.file != file.id }
+}
+
+// Does every other file hold what it did?
+pub spec fn Volume.keeps_others(self, before: Volume, file: File) -> Bool {
+  @store.keeps_contents_but(before.store, file.id.number)
+}
 
 pub fn Volume.region_size(self) -> Size { @store.region_size() }
 
@@ -139,18 +161,38 @@ pub fn Volume.read_all(self, file: File) -> List<u8> fails Error {
 
 // Writes all of the bytes or none. If `offset` is past the end, the gap is filled with zeros.
 pub fn Volume.write(edit self, file: File, offset: Size, bytes: [u8]) fails Error {
+  claim if fails {
+    identical(self, old self)
+  } else {
+    @keeps_others(old self, file) and @store.has_written(old @store, file.id, offset, bytes)
+  }
+
   @store.write(file.id, offset, bytes)
   @hint_if_newest(file)
 }
 
 pub fn Volume.append(edit self, file: File, bytes: [u8]) fails Error {
+  claim if fails {
+    identical(self, old self)
+  } else {
+    @keeps_others(old self, file) and @contents(file) == (old self).contents(file) + bytes
+  }
+
   if @store.append_in_room(file.id, bytes) { return }
   @store.append(file.id, bytes)
   @hint_if_newest(file)
 }
 
 // Cuts a file short, or extends it with zeros.
-pub fn Volume.resize(edit self, file: File, size: Size) fails Error { @store.resize(file.id, size) }
+pub fn Volume.resize(edit self, file: File, size: Size) fails Error {
+  claim if fails {
+    identical(self, old self)
+  } else {
+    @keeps_others(old self, file) and @store.has_resized_to(old @store, file.id, size)
+  }
+
+  @store.resize(file.id, size)
+}
 
 // Returns pieces that cover the file, in order. Unless the file is pinned, any later change to the
 // volume may move it.
@@ -176,7 +218,11 @@ pub fn Volume.view(self, piece: Piece) -> [u8] { @store.image[piece.address..][.
 // Clears the movable region with the fewest live blocks, and returns its address. Writes do this
 // when they need to, so call it only to get the work done early. Returns none if no region is
 // movable, or if the broken regions' free blocks add up to less than a region.
-pub fn Volume.clear_region(edit self) -> Int? { @store.clear_region() }
+pub fn Volume.clear_region(edit self) -> Int? {
+  claim @store.has_cleared(old @store, result) and @store.keeps_contents(old @store)
+
+  @store.clear_region()
+}
 
 // Makes a file, and gives the path to what `target_of` makes of it.
 inline fn Volume.add(edit self, path: Str, target_of: fn(files.File) -> Target) -> files.File {

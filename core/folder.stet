@@ -71,7 +71,7 @@ fn Folder.text(self, store: Store) -> Text {
 // The name mustn't be in the folder already. Returns its slot, if it got one.
 pub fn Folder.add(edit self, edit store: Store, name: Str, target: Target) -> Int? {
   proved require store.is_valid()
-  claim store.is_valid()
+  claim store.is_valid() and store.keeps_files_but(old store, @file)
 
   offset = store.size(@file)
   store.edit_bytes(@file, offset, name.size + 1, (at, edit part) => {
@@ -117,7 +117,7 @@ pub fn Folder.repoint(edit self, name: Str, entry: Entry, number: u32) {
 // This never needs a free block.
 pub fn Folder.remove(edit self, edit store: Store, name: Str, entry: Entry) {
   proved require store.is_valid()
-  claim store.is_valid()
+  claim store.is_valid() and store.keeps_files_but(old store, @file)
 
   if entry.slot is some(at) { @index.remove(at) } else { @spilled.swap_remove(name) }
   store.edit_bytes(@file, entry.offset, name.size, (_, edit part) => part.fill('/'))
@@ -128,7 +128,7 @@ pub fn Folder.remove(edit self, edit store: Store, name: Str, entry: Entry) {
 // Closes the gaps between the names, without looking any of them up.
 fn Folder.pack(edit self, edit store: Store) {
   proved require store.is_valid()
-  claim store.is_valid()
+  claim store.is_valid() and store.keeps_files_but(old store, @file)
 
   var text = store.read_all(@file)
   kept = KeptBytes.of(text)

@@ -54,7 +54,7 @@ pub fn Store.mapping(self, file: File) -> List<Piece> {
 // Returns the file's mapping, which stays true until each pin has been undone.
 pub fn Store.pin(edit self, file: File) -> List<Piece> {
   proved require @is_valid()
-  claim @is_valid() and @keeps_chunks(old self)
+  claim @is_valid() and @keeps_contents(old self)
   claim if succeeds { large_pieces_are_aligned(result, @region_size()) }
 
   if not @is_pinned(file) {
@@ -65,18 +65,22 @@ pub fn Store.pin(edit self, file: File) -> List<Piece> {
   }
 
   @count_pins(file.number, 1)
+  proof keeps_other_contents(old self, self, -1)
   @mapping(file)
 }
 
 pub fn Store.unpin(edit self, file: File) {
   proved require @is_valid()
-  claim @is_valid() and @keeps_chunks(old self)
+  claim @is_valid() and @keeps_contents(old self)
 
   if not @is_pinned(file) { fail Error.not_pinned }
   @count_pins(file.number, -1)
-  if @is_pinned(file) { return }
-  @count_region_pins(file.number, -1)
-  @shorten(file.number)
+  if not @is_pinned(file) {
+    @count_region_pins(file.number, -1)
+    @shorten(file.number)
+  }
+
+  proof keeps_other_contents(old self, self, -1)
 }
 
 fn Store.count_pins(edit self, file: u32, change: Int) {

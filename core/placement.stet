@@ -2,6 +2,21 @@
 
 part of store
 
+// Takes a file from `held` blocks to `needed`, and gives it its new size.
+inline fn Store.place_blocks(edit self, file: File, size: Int, held: Int, needed: Int) {
+  proved require @is_valid() and size >= 0
+  proved require held == @needed_blocks(file.number)
+    and needed == size.ceil_div(@geometry.block_size)
+  claim @has_resized(old self, file.number, size)
+
+  @touch_ahead()
+  if @files.find(file) is :short(short) and u32.of(size) is some(short_size) {
+    if @resize_short(file.number, short.start, short_size, held, needed) { return }
+  }
+
+  @resize_long(file.number, size, held, needed)
+}
+
 // Does what `resize_long` would, in the common cases that leave a file short. Otherwise it changes
 // nothing, and returns false.
 inline fn Store.resize_short(

@@ -47,6 +47,48 @@ pub spec fn Store.contents(self, file: Int) -> [u8] {
   range_list(0, @size_of(file)).map(offset => @byte_at(file, offset))
 }
 
+// Does each file, apart from this one, hold what it did?
+pub spec fn Store.keeps_contents_but(self, before: Store, file: Int) -> Bool {
+  every other: u32 {
+    other == file
+      or (@files.generation_of(other) == before.files.generation_of(other)
+        and @contents(other) == before.contents(other))
+  }
+}
+
+pub spec fn Store.keeps_contents(self, before: Store) -> Bool { @keeps_contents_but(before, -1) }
+
+// Is each file that there was, apart from this one, still there with the bytes that it had?
+pub spec fn Store.keeps_files_but(self, before: Store, file: File) -> Bool {
+  every other: File {
+    if other != file and before.has(other) {
+      @has(other) and @contents(other.number) == before.contents(other.number)
+    }
+  }
+}
+
+// Is this the only file whose bytes may have changed?
+pub spec fn Store.edits(self, before: Store, file: File) -> Bool {
+  @is_valid() and @keeps_contents_but(before, file.number) and @has(file) and before.has(file)
+}
+
+// Does the file have this size, and the bytes that it had, with zeros after them?
+pub spec fn Store.has_resized_to(self, before: Store, file: File, size: Int) -> Bool {
+  @contents(file.number).size == size and every at, byte in @contents(file.number) {
+    byte == (before.contents(file.number).get(at) else 0)
+  }
+}
+
+// Does the file have these bytes at `offset`, and elsewhere what it had, or else zeros?
+pub spec fn Store.has_written(self, before: Store, file: File, offset: Int, bytes: [u8]) -> Bool {
+  was = before.contents(file.number)
+  @contents(file.number).size
+      == (if bytes.size == 0 { was.size } else { max(was.size, offset + bytes.size) })
+    and every at, byte in @contents(file.number) {
+      byte == (bytes.get(at - offset) else (was.get(at) else 0))
+    }
+}
+
 // `cleared_regions` and `moved_bytes` count the work that has been done since the volume was made.
 pub data Usage { free_bytes: Int, whole_regions: Int, cleared_regions: Int, moved_bytes: Int }
 
@@ -80,22 +122,34 @@ pub fn Store.usage(self) -> Usage {
 
 pub fn Store.create(edit self) -> File {
   proved require @is_valid()
-  claim @is_valid() and @keeps_other_files(old self, result.number)
+  claim @is_valid() and @keeps_contents_but(old self, result.number)
+  claim @has(result)
+    and @contents(result.number) == []
+    and (old @files).generation_of(result.number) == -1
 
   file = @files.add()
   proof stays_empty(old self, self, file.number)
+  proof keeps_other_contents(old self, self, file.number)
   file
 }
 
 pub fn Store.remove(edit self, file: File) {
   proved require @is_valid()
-  claim @is_valid() and @keeps_other_files(old self, file.number)
+  claim if fails {
+    identical(self, old self)
+  } else {
+    @is_valid()
+      and @keeps_contents_but(old self, file.number)
+      and @files.generation_of(file.number) == -1
+      and (old self).has(file)
+  }
 
   if @is_pinned(file) { fail Error.pinned }
   @set_size(file, 0)
   spec emptied = self
   @files.remove(file.number)
   proof stays_empty(emptied, self, file.number)
+  proof keeps_other_contents(emptied, self, file.number)
 }
 
 pub fn Store.file_at(self, number: u32) -> File { @files.file_at(number) }
@@ -188,26 +242,73 @@ pub inline fn Store.bytes_from(self, file: File, offset: Size) -> [u8] {
 
 pub fn Store.write(edit self, file: File, offset: Size, bytes: [u8]) {
   proved require @is_valid()
-  claim @is_valid()
+  claim if fails {
+    identical(self, old self)
+  } else {
+    @edits(old self, file) and @has_written(old self, file, offset, bytes)
+  }
 
-  @edit_bytes(file, offset, bytes.size, (at, edit part) => part.copy_from(bytes[at..][..part.size]))
+  @reach(file, offset, bytes.size)
+  spec reached = self
+  var done = 0
+  while done < bytes.size {
+    invariant 0 <= done <= bytes.size and @keeps_contents_but(reached, file.number)
+    invariant every at, byte in @contents(file.number) {
+      byte
+        == if offset <= at < offset + done {
+          bytes[at - offset]
+        } else {
+          reached.contents(file.number)[at]
+        }
+    }
+
+    spec before = self
+    Span { address, size } = @span_at(file, offset + done, bytes.size - done)
+    @image[address..][..size].copy_from(bytes[done..][..size])
+    proof writes_span(before, self, file.number, offset + done, address, size)
+    done += size
+  }
 }
 
 // Most appends to a log fit in its last block, and go straight to where the last one ended.
 // Returns false, and does nothing, if this one can't.
 pub inline fn Store.append_in_room(edit self, file: File, bytes: [u8]) -> Bool {
   proved require @is_valid()
-  claim @is_valid()
+  claim if result {
+    @edits(old self, file) and @contents(file.number) == (old self).contents(file.number) + bytes
+  } else {
+    identical(self, old self)
+  }
 
   if @files.find(file) is :long(at) {
+    proof looks_at_chunk(self, file.number, 0)
     edit layout = @files.layouts[at]
     Room { address, size } = layout.room
     if bytes.size <= size {
       layout.room = Room { address: address + bytes.size, size: size - bytes.size }
       layout.size += bytes.size
+      spec grown = self
       @prefetch(address + bytes.size + cache_line, lines: 6)  // For the next append.
       @image[address..][..bytes.size].copy_from(bytes)
-      proof uses_room(old self, self, file.number, bytes.size)
+      proof {
+        uses_room(old self, grown, file.number, bytes.size)
+        keeps_other_contents(old self, grown, file.number)
+        keeps_bytes(old self, grown, file.number)
+        if bytes.size > 0 {
+          finds_room_span(old self, grown, file.number, bytes.size)
+          writes_span(
+            grown,
+            self,
+            file.number,
+            (old self).size_of(file.number),
+            address,
+            bytes.size,
+          )
+        } else {
+          prove @image == grown.image
+        }
+      }
+
       return true
     }
   }
@@ -217,10 +318,21 @@ pub inline fn Store.append_in_room(edit self, file: File, bytes: [u8]) -> Bool {
 
 pub fn Store.append(edit self, file: File, bytes: [u8]) {
   proved require @is_valid()
-  claim @is_valid()
+  claim if fails {
+    identical(self, old self)
+  } else {
+    @edits(old self, file) and @contents(file.number) == (old self).contents(file.number) + bytes
+  }
 
   @write(file, @size(file), bytes)
-  spec written = self
+  prove @contents(file.number) == (old self).contents(file.number) + bytes
+  @note_room(file)
+}
+
+inline fn Store.note_room(edit self, file: File) {
+  proved require @is_valid()
+  claim @is_valid() and @keeps_contents(old self) and @keeps_outlines(old self)
+
   :long(at) = @files.find(file) else return
   edit layout = @files.layouts[at]
   last = layout.tail.last() else return
@@ -230,7 +342,8 @@ pub fn Store.append(edit self, file: File, bytes: [u8]) {
     + (Int(last.first) + last.size) * block_size
     - layout.size
   layout.room = Room { address: last.end() * block_size - size, size }
-  proof finds_room(written, self, file.number)
+  proof finds_room(old self, self, file.number)
+  proof keeps_other_contents(old self, self, -1)
 }
 
 // Writes `count` bytes by passing each contiguous part of them to `fill`, with its position among
@@ -243,24 +356,51 @@ pub inline fn Store.edit_bytes(
   fill: fn(Int, edit [u8]),
 ) {
   proved require @is_valid()
-  claim @is_valid()
+  claim if fails { identical(self, old self) } else { @edits(old self, file) }
 
-  old_size = @size(file)
-  if count == 0 { return }
-  end = offset + count
-  if end > old_size { @set_size(file, end) }
-  if offset > old_size { @fill_with_zeros(file, old_size, offset) }
+  @reach(file, offset, count)
   var done = 0
   while done < count {
+    invariant 0 <= done <= count and @keeps_contents_but(old self, file.number)
+
+    spec before = self
     Span { address, size } = @span_at(file, offset + done, count - done)
     fill(done, edit @image[address..][..size])
+    proof writes_span(before, self, file.number, offset + done, address, size)
     done += size
   }
 }
 
+// Extends a file for a write of `count` bytes at `offset`, and fills any gap before them with
+// zeros.
+inline fn Store.reach(edit self, file: File, offset: Size, count: Size) {
+  spec was = (old self).contents(file.number)
+
+  proved require @is_valid()
+  claim if fails {
+    identical(self, old self)
+  } else {
+    @edits(old self, file)
+      and @size_of(file.number)
+        == (if count == 0 { was.size } else { max(was.size, offset + count) })
+      and every at, byte in @contents(file.number) {
+        offset <= at < offset + count or byte == (was.get(at) else 0)
+      }
+  }
+
+  old_size = @size(file)
+  if count == 0 { return }
+  if offset + count > old_size { @set_size(file, offset + count) }
+  if offset > old_size { @fill_with_zeros(file, old_size, offset) }
+}
+
 pub fn Store.resize(edit self, file: File, size: Size) {
   proved require @is_valid()
-  claim @is_valid()
+  claim if fails {
+    identical(self, old self)
+  } else {
+    @edits(old self, file) and @has_resized_to(old self, file, size)
+  }
 
   old_size = @size(file)
   if size == old_size { return }
@@ -271,31 +411,46 @@ pub fn Store.resize(edit self, file: File, size: Size) {
 // Gives a file the blocks for a new size, and leaves any new bytes for the caller to set.
 fn Store.set_size(edit self, file: File, size: Int) {
   proved require @is_valid() and size >= 0
-  claim if fails { identical(self, old self) } else { @has_resized(old self, file.number, size) }
+  claim if fails {
+    identical(self, old self)
+  } else {
+    @edits(old self, file)
+      and @size_of(file.number) == size
+      and every at in 0..min(size, (old self).size_of(file.number)) {
+        @contents(file.number)[at] == (old self).contents(file.number)[at]
+      }
+  }
 
   if @is_pinned(file) { fail Error.pinned }
   held = @blocks_for(@size(file))
   needed = @blocks_for(size)
   if needed - held > @space.free_blocks() { fail Error.no_space }
 
-  proof looks_at_chunk(self, file.number, 0)
-  @touch_ahead()
-  if @files.find(file) is :short(short) and u32.of(size) is some(short_size) {
-    if @resize_short(file.number, short.start, short_size, held, needed) { return }
-  }
-
-  @resize_long(file.number, size, held, needed)
+  @place_blocks(file, size, held, needed)
+  proof keeps_other_contents(old self, self, file.number)
+  proof keeps_bytes(old self, self, file.number)
 }
 
 fn Store.blocks_for(self, size: Int) -> Int { size.ceil_div(@geometry.block_size) }
 
 fn Store.fill_with_zeros(edit self, file: File, from: Int, to: Int) {
-  proved require @is_valid()
+  proved require @is_valid() and from >= 0 and to <= @size_of(file.number)
+  claim @keeps_contents_but(old self, file.number)
+  claim every i, byte in @contents(file.number) {
+    byte == if from <= i < to { 0 } else { (old self).contents(file.number)[i] }
+  }
 
   var at = from
   while at < to {
+    invariant from <= at <= max(from, to) and @keeps_contents_but(old self, file.number)
+    invariant every i, byte in @contents(file.number) {
+      byte == if from <= i < at { 0 } else { (old self).contents(file.number)[i] }
+    }
+
+    spec before = self
     Span { address, size } = @span_at(file, at, to - at)
     @image[address..][..size].fill(0)
+    proof writes_span(before, self, file.number, at, address, size)
     at += size
   }
 }

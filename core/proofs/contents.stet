@@ -254,3 +254,138 @@ proof fn finds_run_of_byte(store: Store, file: u32, offset: Size, at: Int) {
     prove skip < (runs[at].first + runs[at].size) * block_size
   }
 }
+
+// A file whose blocks hold what they did has the bytes that it had.
+proof fn keeps_bytes(before: Store, after: Store, file: u32) {
+  spec size = min(before.size_of(file), after.size_of(file))
+
+  require before.is_valid() and after.is_valid() and after.geometry == before.geometry
+  require every index: Int {
+    after.keeps_data(
+      before,
+      file,
+      index,
+      min(after.ledger.count(file, index), before.ledger.count(file, index)),
+    )
+  }
+
+  claim every offset in 0..size {
+    after.contents(file)[offset] == before.contents(file)[offset]
+  }
+
+  prove every offset in 0..size { after.byte_at(file, offset) == before.byte_at(file, offset) } by {
+    finds_byte(before, file, offset)
+    finds_byte(after, file, offset)
+    at = position_of(before.geometry, offset)
+    prove after.data(file, at.index, at.block) == before.data(file, at.index, at.block)
+  }
+}
+
+proof fn keeps_other_contents(before: Store, after: Store, file: Int) {
+  require before.is_valid() and after.is_valid() and after.geometry == before.geometry
+  require every other: u32 {
+    other == file
+      or (after.size_of(other) == before.size_of(other)
+        and every index: Int { after.keeps_chunk(before, other, index) })
+  }
+
+  claim every other: u32 {
+    other == file or after.contents(other) == before.contents(other)
+  }
+
+  prove every other: u32 {
+    other == file or after.contents(other) == before.contents(other)
+  } by {
+    if other != file { keeps_bytes(before, after, other) }
+  }
+}
+
+// No two bytes of any files have the same address.
+proof fn has_own_address(store: Store, file: u32, offset: Int, other: u32, other_offset: Int) {
+  require store.is_valid()
+    and 0 <= offset < store.size_of(file)
+    and 0 <= other_offset < store.size_of(other)
+  claim if store.address_of(file, offset) == store.address_of(other, other_offset) {
+    file == other and offset == other_offset
+  }
+
+  finds_byte(store, file, offset)
+  finds_byte(store, other, other_offset)
+  at = position_of(store.geometry, offset)
+  other_at = position_of(store.geometry, other_offset)
+  prove if store.address_of(file, offset) == store.address_of(other, other_offset) {
+    store.ledger.block(file, at.index, at.block)
+      == store.ledger.block(other, other_at.index, other_at.block)
+  }
+}
+
+// Writing to a span's part of the image changes those bytes of that file, and no others.
+proof fn writes_span(before: Store, after: Store, file: u32, offset: Int, address: Int, size: Int) {
+  require before.is_valid() and before.is_span(file, offset, address, size)
+  require after.geometry == before.geometry
+    and identical(after.files, before.files)
+    and identical(after.ledger, before.ledger)
+  require after.image.size == before.image.size
+  require every i in 0..after.image.size {
+    address <= i < address + size or after.image[i] == before.image[i]
+  }
+
+  claim every other: u32 {
+    other == file or after.contents(other) == before.contents(other)
+  }
+
+  claim every at, byte in after.contents(file) {
+    byte
+      == if offset <= at < offset + size {
+        after.image[address + at - offset]
+      } else {
+        before.contents(file)[at]
+      }
+  }
+
+  prove every other: u32 {
+    every at in 0..before.size_of(other) {
+      (other == file and offset <= at < offset + size)
+        or after.byte_at(other, at) == before.byte_at(other, at)
+    }
+  } by {
+    finds_byte(before, other, at)
+    found = before.address_of(other, at)
+    if address <= found < address + size {
+      has_own_address(before, file, offset + found - address, other, at)
+    }
+  }
+
+  prove every other: u32 {
+    other == file or after.contents(other) == before.contents(other)
+  } by {
+    if other != file {
+      prove every at in 0..before.size_of(other) {
+        after.contents(other)[at] == before.contents(other)[at]
+      }
+    }
+  }
+}
+
+// The bytes that a file took from its room are where the room was.
+proof fn finds_room_span(before: Store, after: Store, file: u32, size: Int) {
+  spec was = before.layout_of(file)
+
+  require before.is_valid()
+    and after.is_valid()
+    and after.has_shape_of(before)
+    and 0 < size <= was.room.size
+  require after.size_of(file) == was.size + size and after.layout_of(file).tail == was.tail
+  require after.full_chunks(file) == was.full.size
+
+  claim after.is_span(file, was.size, was.room.address, size)
+
+  looks_at_chunk(before, file, was.full.size)
+  prove before.has_blocks(file, before.needed_blocks(file))
+  finds_run_span(after, file, was.full.size, was.tail.size - 1)
+  last = was.tail[was.tail.size - 1]
+  block_size = before.geometry.block_size
+  prove was.size + was.room.size
+    == was.full.size * before.geometry.region_size + (last.first + last.size) * block_size
+  prove last.size * block_size >= block_size
+}

@@ -652,6 +652,7 @@ proof fn uses_room(before: Store, after: Store, file: u32, size: Int) {
 
   claim after.is_valid() and after.size_of(file) == before.size_of(file) + size
   claim after.full_chunks(file) == before.full_chunks(file)
+    and after.layout_of(file).tail == before.layout_of(file).tail
   claim after.files.differs_in(before.files, file, before.geometry.block_size)
 
   looks_at_chunk(before, file, 0)

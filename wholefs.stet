@@ -167,6 +167,8 @@ pub fn Volume.write(edit self, file: File, offset: Size, bytes: [u8]) fails Erro
     @keeps_others(old self, file) and @store.has_written(old @store, file.id, offset, bytes)
   }
 
+  claim @store.keeps_promoted(old @store, file.id.number)
+
   @store.write(file.id, offset, bytes)
   @hint_if_newest(file)
 }
@@ -177,6 +179,8 @@ pub fn Volume.append(edit self, file: File, bytes: [u8]) fails Error {
   } else {
     @keeps_others(old self, file) and @contents(file) == (old self).contents(file) + bytes
   }
+
+  claim @store.keeps_promoted(old @store, file.id.number)
 
   if @store.append_in_room(file.id, bytes) { return }
   @store.append(file.id, bytes)
@@ -191,13 +195,17 @@ pub fn Volume.resize(edit self, file: File, size: Size) fails Error {
     @keeps_others(old self, file) and @store.has_resized_to(old @store, file.id, size)
   }
 
+  claim @store.keeps_promoted(old @store, file.id.number)
+
   @store.resize(file.id, size)
 }
 
 // Returns pieces that cover the file, in order. Unless the file is pinned, any later change to the
 // volume may move it.
 pub fn Volume.mapping(self, file: File) -> List<Piece> fails Error {
+  claim succeeds == @has(file)
   claim if succeeds { store.large_pieces_are_aligned(result, @region_size()) }
+  claim if succeeds { @store.is_mapping_of(file.id.number, result) }
 
   @store.mapping(file.id)
 }
@@ -205,7 +213,12 @@ pub fn Volume.mapping(self, file: File) -> List<Piece> fails Error {
 // Moves a file into as few pieces as it can, and returns a mapping that stays true until each `pin`
 // has had its `unpin`. Until then the file can be overwritten, but not resized or removed.
 pub fn Volume.pin(edit self, file: File) -> List<Piece> fails Error {
+  claim succeeds == (old self).has(file)
   claim if succeeds { store.large_pieces_are_aligned(result, @region_size()) }
+  claim if succeeds { @store.is_mapping_of(file.id.number, result) }
+  claim if succeeds and (old @store).would_promote(file.id.number) {
+    @store.is_promoted(file.id.number)
+  }
 
   @store.pin(file.id)
 }
@@ -213,7 +226,11 @@ pub fn Volume.pin(edit self, file: File) -> List<Piece> fails Error {
 pub fn Volume.unpin(edit self, file: File) fails Error { @store.unpin(file.id) }
 
 // Returns what the volume now holds where the piece is, without copying it.
-pub fn Volume.view(self, piece: Piece) -> [u8] { @store.image[piece.address..][..piece.size] }
+pub fn Volume.view(self, piece: Piece) -> [u8] {
+  claim result == @store.bytes_at(piece)
+
+  @store.image[piece.address..][..piece.size]
+}
 
 // Clears the movable region with the fewest live blocks, and returns its address. Writes do this
 // when they need to, so call it only to get the work done early. Returns none if no region is

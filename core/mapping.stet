@@ -16,47 +16,117 @@ pub spec fn large_pieces_are_aligned(pieces: [Piece], region_size: Int) -> Bool 
   }
 }
 
+spec fn end_of(pieces: [Piece], count: Int) -> Int {
+  if pieces.get(count - 1) is some(piece) { piece.offset + piece.size } else { 0 }
+}
+
+// Returns what the image holds where the piece is.
+pub spec fn Store.bytes_at(self, piece: Piece) -> [u8] {
+  if 0 <= piece.address <= piece.address + piece.size <= @image.size {
+    @image[piece.address..piece.address + piece.size]
+  } else {
+    []
+  }
+}
+
+// Does each piece start where the last one ended, and hold that part of the file? If the file is
+// promoted, is each piece large unless less than a region's worth of the file is left?
+spec fn Store.maps_start_of(self, file: Int, pieces: [Piece]) -> Bool {
+  every at, piece in pieces {
+    piece.offset == end_of(pieces, at) and @is_piece_of(file, piece)
+  }
+}
+
+spec fn Store.is_piece_of(self, file: Int, piece: Piece) -> Bool {
+  0 <= piece.offset < piece.offset + piece.size <= @contents(file).size
+    and @bytes_at(piece) == @contents(file)[piece.offset..piece.offset + piece.size]
+    and if @is_promoted(file) {
+      piece.is_large == (piece.offset + @geometry.region_size <= @contents(file).size)
+    }
+}
+
+// The same, and do they cover all of it?
+pub spec fn Store.is_mapping_of(self, file: Int, pieces: [Piece]) -> Bool {
+  @maps_start_of(file, pieces) and end_of(pieces, pieces.size) == @contents(file).size
+}
+
 // Returns pieces that cover the file, in order. None crosses the edge of a region.
 pub fn Store.mapping(self, file: File) -> List<Piece> {
+  proved require @is_valid()
   claim fails == (@files.find(file) is :vacant)
-  claim if succeeds { large_pieces_are_aligned(result, @region_size()) }
+  claim if succeeds {
+    large_pieces_are_aligned(result, @region_size()) and @is_mapping_of(file.number, result)
+  }
 
   var pieces = List<Piece>()
   Geometry { block_size, region_size } = @geometry
+  proof looks_at_chunk(self, file.number, 0)
   layout = match @files.find(file) {
     :vacant => fail Error.missing
     :short(Short { size: 0, .. }) => return []
-    :short(Short { start, size }) =>
+    :short(Short { start, size }) => {
+      proof finds_short_span(self, file.number, Short { start, size })
+      proof reads_span(self, file.number, 0, start * block_size, size)
       return [Piece { offset: 0, address: start * block_size, size, is_large: false }]
+    }
     :long(at) => @files.layouts[at]
   }
 
-  for index in 0..=layout.full.size {
+  for index in 0..layout.full.size + 1 {
+    invariant large_pieces_are_aligned(pieces, region_size) and @maps_start_of(file.number, pieces)
+    invariant end_of(pieces, pieces.size) == min(index * region_size, layout.size)
+
     var offset = index * region_size
+    proof measures_chunk(self, file.number, index)
     if layout.full.get(index) is some(:large(region)) {
       // The file may end inside the region's last block, and then it doesn't fill the region.
       size = min(region_size, layout.size - offset)
       address = region * region_size
+      proof finds_large_span(self, file.number, index, region)
+      proof reads_span(self, file.number, offset, address, size)
       pieces.push(Piece { offset, address, size, is_large: size == region_size })
       continue
     }
 
-    for run in layout.runs_of(index) {
+    proof looks_at_chunk(self, file.number, index)
+    runs = layout.runs_of(index)
+    proof if runs.size > 0 { finds_run_span(self, file.number, index, 0) }
+    for at, run in runs {
+      invariant large_pieces_are_aligned(pieces, region_size)
+        and @maps_start_of(file.number, pieces)
+      invariant runs.size == 0 or offset == end_of(pieces, pieces.size)
+      invariant end_of(pieces, pieces.size)
+        == min(index * region_size + blocks_before(runs, at) * block_size, layout.size)
+
+      proof finds_run_span(self, file.number, index, at)
       size = min(run.size * block_size, layout.size - offset)
+      proof reads_span(self, file.number, offset, run.start * block_size, size)
       pieces.push(Piece { offset, address: run.start * block_size, size, is_large: false })
       offset += size
     }
   }
 
+  proof measures_chunk(self, file.number, layout.full.size)
   pieces
+}
+
+// Is a pin sure to leave the file promoted? Pinned regions may leave it nowhere to go.
+pub spec fn Store.would_promote(self, file: Int) -> Bool {
+  @is_promoted(file) or (@layout_of(file).pins == 0 and not @space.has_pins())
 }
 
 // Returns the file's mapping, which stays true until each pin has been undone.
 pub fn Store.pin(edit self, file: File) -> List<Piece> {
   proved require @is_valid()
   claim @is_valid() and @keeps_contents(old self)
-  claim if succeeds { large_pieces_are_aligned(result, @region_size()) }
+  claim succeeds == (old self).has(file)
+  claim if succeeds {
+    large_pieces_are_aligned(result, @region_size()) and @is_mapping_of(file.number, result)
+  }
 
+  claim if succeeds and (old self).would_promote(file.number) { @is_promoted(file.number) }
+
+  proof looks_at_chunk(self, file.number, 0)
   if not @is_pinned(file) {
     @lengthen(file.number)
     @promote_full_chunks(file.number)

@@ -117,7 +117,9 @@ inline fn Store.grow_tail(edit self, file: u32, index: Int, held: Int, goal: Int
   claim @is_resizing(old self, file) and @keeps_chunks_but(old self, file, index)
   claim @ledger.count(file, index) == goal and @ledger.count(file, index + 1) == 0
   claim if goal == @space.region_blocks {
-    @full_chunks(file) == index + 1 and (@is_large(file, index) or (old @space).has_pins())
+    @full_chunks(file) == index + 1
+      and (@is_large(file, index)
+        or ((old @space).has_pins() and (old @space).has_no_region_to_give()))
   } else {
     @full_chunks(file) == index and @space.crowds(old @space)
   }

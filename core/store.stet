@@ -72,6 +72,21 @@ pub spec fn Store.edits(self, before: Store, file: File) -> Bool {
   @is_valid() and @keeps_contents_but(before, file.number) and @has(file) and before.has(file)
 }
 
+// Does each of the file's full chunks have a region to itself?
+pub spec fn Store.is_promoted(self, file: Int) -> Bool {
+  every index in 0..@full_chunks(file) { @is_large(file, index) }
+}
+
+// Is a file that was promoted still so? It may miss out only if regions were pinned, and either it
+// has filled several chunks or no region was whole or movable.
+pub spec fn Store.keeps_promoted(self, before: Store, file: Int) -> Bool {
+  @is_promoted(file)
+    or not before.is_promoted(file)
+    or (before.space.has_pins()
+      and (@full_chunks(file) > before.full_chunks(file) + 1
+        or before.space.has_no_region_to_give()))
+}
+
 // Does the file have this size, and the bytes that it had, with zeros after them?
 pub spec fn Store.has_resized_to(self, before: Store, file: File, size: Int) -> Bool {
   @contents(file.number).size == size and every at, byte in @contents(file.number) {
@@ -245,7 +260,9 @@ pub fn Store.write(edit self, file: File, offset: Size, bytes: [u8]) {
   claim if fails {
     identical(self, old self)
   } else {
-    @edits(old self, file) and @has_written(old self, file, offset, bytes)
+    @edits(old self, file)
+      and @keeps_promoted(old self, file.number)
+      and @has_written(old self, file, offset, bytes)
   }
 
   @reach(file, offset, bytes.size)
@@ -275,7 +292,9 @@ pub fn Store.write(edit self, file: File, offset: Size, bytes: [u8]) {
 pub inline fn Store.append_in_room(edit self, file: File, bytes: [u8]) -> Bool {
   proved require @is_valid()
   claim if result {
-    @edits(old self, file) and @contents(file.number) == (old self).contents(file.number) + bytes
+    @edits(old self, file)
+      and @keeps_promoted(old self, file.number)
+      and @contents(file.number) == (old self).contents(file.number) + bytes
   } else {
     identical(self, old self)
   }
@@ -321,7 +340,9 @@ pub fn Store.append(edit self, file: File, bytes: [u8]) {
   claim if fails {
     identical(self, old self)
   } else {
-    @edits(old self, file) and @contents(file.number) == (old self).contents(file.number) + bytes
+    @edits(old self, file)
+      and @keeps_promoted(old self, file.number)
+      and @contents(file.number) == (old self).contents(file.number) + bytes
   }
 
   @write(file, @size(file), bytes)
@@ -381,6 +402,7 @@ inline fn Store.reach(edit self, file: File, offset: Size, count: Size) {
     identical(self, old self)
   } else {
     @edits(old self, file)
+      and @keeps_promoted(old self, file.number)
       and @size_of(file.number)
         == (if count == 0 { was.size } else { max(was.size, offset + count) })
       and every at, byte in @contents(file.number) {
@@ -399,7 +421,9 @@ pub fn Store.resize(edit self, file: File, size: Size) {
   claim if fails {
     identical(self, old self)
   } else {
-    @edits(old self, file) and @has_resized_to(old self, file, size)
+    @edits(old self, file)
+      and @keeps_promoted(old self, file.number)
+      and @has_resized_to(old self, file, size)
   }
 
   old_size = @size(file)
@@ -415,6 +439,7 @@ fn Store.set_size(edit self, file: File, size: Int) {
     identical(self, old self)
   } else {
     @edits(old self, file)
+      and @keeps_promoted(old self, file.number)
       and @size_of(file.number) == size
       and every at in 0..min(size, (old self).size_of(file.number)) {
         @contents(file.number)[at] == (old self).contents(file.number)[at]

@@ -389,3 +389,21 @@ proof fn finds_room_span(before: Store, after: Store, file: u32, size: Int) {
     == was.full.size * before.geometry.region_size + (last.first + last.size) * block_size
   prove last.size * block_size >= block_size
 }
+
+// A full chunk's blocks make a region's worth of bytes, and the file ends in the tail's.
+proof fn measures_chunk(store: Store, file: u32, index: Int) {
+  spec start = index * store.geometry.region_size
+  spec end = start + store.ledger.count(file, index) * store.geometry.block_size
+
+  require store.is_valid() and 0 <= index <= store.full_chunks(file)
+
+  claim if index < store.full_chunks(file) {
+    end == start + store.geometry.region_size
+  } else {
+    store.size_of(file) <= end < start + store.geometry.region_size
+  }
+
+  prove store.has_blocks(file, store.needed_blocks(file))
+  prove index < store.full_chunks(file)
+    or end == store.needed_blocks(file) * store.geometry.block_size
+}

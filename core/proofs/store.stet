@@ -299,10 +299,14 @@ spec fn Store.has_resized(self, before: Store, file: Int, size: Int) -> Bool {
     and (@full_chunks(file) > before.full_chunks(file) or @space.crowds(before.space))
 }
 
-// Unless there were pins, each chunk that the file has filled is large.
+// Each chunk that the file has filled is large unless there were pins, and the first is unless
+// those left no region to give.
 spec fn Store.promotes(self, before: Store, file: Int) -> Bool {
-  before.space.has_pins()
-    or every index in before.full_chunks(file)..@full_chunks(file) { @is_large(file, index) }
+  every index in before.full_chunks(file)..@full_chunks(file) {
+    @is_large(file, index)
+      or (before.space.has_pins()
+        and (index > before.full_chunks(file) or before.space.has_no_region_to_give()))
+  }
 }
 
 proof fn has_no_later_chunks(store: Store, file: Int) {

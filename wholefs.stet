@@ -10,6 +10,7 @@ import ./core/error
 import ./core/files
 import ./core/folder { Folder }
 import ./core/names { Target }
+import ./core/space { Space }
 import ./core/store { Store }
 
 pub type Error = error.Error
@@ -40,6 +41,10 @@ pub type Volume {
     every file: File {
       if (old self).has_file(file) { @has(file) }
     }
+  }
+  // No call breaks a whole region while a broken one has room.
+  claim every pub method {
+    before Space.break_whole_region(space, _) { not space.has_room() }
   }
 
 // Where the last name that was made went, so that its slot can be told where its bytes go.
@@ -79,11 +84,15 @@ pub fn Volume.usage(self) -> Usage { @store.usage() }
 
 // Makes an empty file, in a folder that exists.
 pub fn Volume.create(edit self, path: Str) -> File fails Error {
+  claim if succeeds { @store.crowds(old @store) }
+
   File { id: @add(path, file => Target { number: file.number, is_folder: false }) }
 }
 
 // Makes an empty folder, in one that exists.
 pub fn Volume.make_folder(edit self, path: Str) fails Error {
+  claim if succeeds { @store.crowds(old @store) }
+
   number = @vacant_folders.last() else u32(@folders.size)
   made = Folder.new(@add(path, _ => Target { number, is_folder: true }))
   if @vacant_folders.pop() is none { @folders.push(made) } else { @folders[number] = made }
@@ -167,7 +176,7 @@ pub fn Volume.write(edit self, file: File, offset: Size, bytes: [u8]) fails Erro
     @keeps_others(old self, file) and @store.has_written(old @store, file.id, offset, bytes)
   }
 
-  claim @store.keeps_promoted(old @store, file.id.number)
+  claim @store.crowds(old @store) and @store.keeps_promoted(old @store, file.id.number)
 
   @store.write(file.id, offset, bytes)
   @hint_if_newest(file)
@@ -180,7 +189,7 @@ pub fn Volume.append(edit self, file: File, bytes: [u8]) fails Error {
     @keeps_others(old self, file) and @contents(file) == (old self).contents(file) + bytes
   }
 
-  claim @store.keeps_promoted(old @store, file.id.number)
+  claim @store.crowds(old @store) and @store.keeps_promoted(old @store, file.id.number)
 
   if @store.append_in_room(file.id, bytes) { return }
   @store.append(file.id, bytes)
@@ -195,7 +204,7 @@ pub fn Volume.resize(edit self, file: File, size: Size) fails Error {
     @keeps_others(old self, file) and @store.has_resized_to(old @store, file.id, size)
   }
 
-  claim @store.keeps_promoted(old @store, file.id.number)
+  claim @store.crowds(old @store) and @store.keeps_promoted(old @store, file.id.number)
 
   @store.resize(file.id, size)
 }
@@ -214,6 +223,7 @@ pub fn Volume.mapping(self, file: File) -> List<Piece> fails Error {
 // has had its `unpin`. Until then the file can be overwritten, but not resized or removed.
 pub fn Volume.pin(edit self, file: File) -> List<Piece> fails Error {
   claim succeeds == (old self).has(file)
+  claim if (old @store).is_promoted(file.id.number) { @store.keeps_whole_regions(old @store) }
   claim if succeeds { store.large_pieces_are_aligned(result, @region_size()) }
   claim if succeeds { @store.is_mapping_of(file.id.number, result) }
   claim if succeeds and (old @store).would_promote(file.id.number) {
@@ -237,6 +247,7 @@ pub fn Volume.view(self, piece: Piece) -> [u8] {
 // movable, or if the broken regions' free blocks add up to less than a region.
 pub fn Volume.clear_region(edit self) -> Int? {
   claim @store.has_cleared(old @store, result) and @store.keeps_contents(old @store)
+  claim @store.keeps_whole_regions(old @store)
 
   @store.clear_region()
 }

@@ -17,7 +17,7 @@ pub spec fn Store.has_cleared(self, before: Store, address: Int?) -> Bool {
 pub fn Store.clear_region(edit self) -> Int? {
   proved require @is_valid()
   claim @is_valid() and @keeps_contents(old self)
-  claim @has_cleared(old self, result)
+  claim @has_cleared(old self, result) and @keeps_whole_regions(old self)
 
   region = try @take_cleared_region()
   @space.release_large(region)
@@ -103,6 +103,7 @@ fn Store.take_cleared_region(edit self) -> Int? {
       and could_be_region(region, @space.region_blocks)
       and @follows(old self)
       and @keeps_chunks(old self)
+      and @space.keeps_whole_regions(old @space)
       and @has_spare(:large, region * @space.region_blocks, @space.region_blocks)
   } else {
     identical(self, old self) and not @space.can_clear()
@@ -116,20 +117,32 @@ fn Store.take_cleared_region(edit self) -> Int? {
   for at, stretch in stretches {
     invariant @follows(old self) and @keeps_chunks(old self) and @is_clearing(region)
     invariant @only_empties(old self, region)
+    invariant @space.keeps_whole_regions(old @space)
+    invariant stretches[at..].sum(run => run.size) <= @space.hole_blocks
     invariant every earlier in 0..at {
       @ledger.is_unheld(stretches[earlier].start, stretches[earlier].size)
     }
 
     spec before = self
+    prove stretches[at..].sum(run => run.size) >= stretch.size
     var block = stretch.start
     while block < stretch.end() {
       invariant @follows(old self) and @keeps_chunks(old self) and @is_clearing(region)
       invariant @only_empties(before, region)
+      invariant @space.keeps_whole_regions(old @space) and block <= stretch.start + stretch.size
+      invariant stretches[at..].sum(run => run.size) - (block - stretch.start) <= @space.hole_blocks
       invariant stretch.start <= block
         and @ledger.is_unheld(stretch.start, min(block - stretch.start, stretch.size))
 
       prove region_at(block, @space.region_blocks) == region
-      block += @evict_run(block)
+      size = @evict_run(block)
+      prove block + size <= stretch.start + stretch.size by {
+        prove stretch.start + stretch.size == first + @space.region_blocks
+          or (old @ledger).place_of(stretch.start + stretch.size) is none
+        prove region_at(block + size - 1, @space.region_blocks) == region
+      }
+
+      block += size
     }
   }
 
@@ -145,6 +158,11 @@ fn Store.evict_run(edit self, start: Int) -> Int {
   proved require @has_sound_parts() and @is_clearing(region)
   claim @follows(old self) and @keeps_chunks(old self) and @is_clearing(region)
   claim result > 0 and @ledger.is_unheld(start, result) and @only_empties(old self, region)
+  claim every block in start..start + result {
+    (old @ledger).place_of(block) is not none and region_at(block, @space.region_blocks) == region
+  }
+
+  claim @space.uses_holes(old @space, result)
 
   file = @space.owner_of(start)
   was_short = @files.is_short(file)
@@ -154,6 +172,8 @@ fn Store.evict_run(edit self, start: Int) -> Int {
   proof looks_at_chunk(self, file, index)
   at = @files.layout(file).runs_of(index).find_where(run => run.start == start)
     else panic("a run's owner has that run")
+  proof looks_at_run(self, file, index, at)
+  proof space.bounds_of_region(region, @space.region_blocks)
   size = @replace_run(file, index, at)
   prove 0 <= start <= max_blocks and @ledger.is_unheld(start, size)
   @promote_if_together(file, index, proof_only(start))
@@ -170,6 +190,7 @@ fn Store.promote_if_together(edit self, file: u32, index: Int, vacated: ProofOnl
   proved require @has_sound_parts() and @is_ready(file) and @is_clearing(cleared)
   proved require @ledger.place_of(vacated) is none
   claim @follows(old self) and @keeps_chunks(old self) and @is_clearing(cleared)
+  claim @space.uses_holes(old @space, 0)
   claim every block: Int {
     (@ledger.place_of(block) is none) == ((old @ledger).place_of(block) is none)
   }
@@ -202,6 +223,7 @@ fn Store.replace_run(edit self, file: u32, index: Int, at: Int) -> Int {
     and result > 0
     and @ledger.is_unheld(all[at].start, result)
     and @only_empties(old self, region)
+  claim @space.uses_holes(old @space, result)
 
   proof looks_at_run(self, file, index, at)
   proof space.bounds_of_region(region, @space.region_blocks)
@@ -249,12 +271,15 @@ fn Store.push_copy(edit self, file: u32, index: Int, source: Run) {
   }
 
   claim @has_copied(old self, file, index, source.start, source.size)
+  claim @space.uses_holes(old @space, source.size)
 
   var moved = 0
   while moved < source.size {
     invariant 0 <= moved <= source.size and @has_copied(old self, file, index, source.start, moved)
+    invariant @space.uses_holes(old @space, moved)
 
     spec before = self
+    proof space.counts_the_room(@space)
     run = @space.take_small(source.size - moved)
     @copy_blocks(source.start + moved, run.start, run.size)
     proof spares_held_blocks(before, self)

@@ -72,6 +72,7 @@ fn Folder.text(self, store: Store) -> Text {
 pub fn Folder.add(edit self, edit store: Store, name: Str, target: Target) -> Int? {
   proved require store.is_valid()
   claim store.is_valid() and store.keeps_files_but(old store, @file)
+  claim if succeeds { store.crowds(old store) }
 
   offset = store.size(@file)
   store.edit_bytes(@file, offset, name.size + 1, (at, edit part) => {

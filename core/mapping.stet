@@ -120,6 +120,7 @@ pub fn Store.pin(edit self, file: File) -> List<Piece> {
   proved require @is_valid()
   claim @is_valid() and @keeps_contents(old self)
   claim succeeds == (old self).has(file)
+  claim if (old self).is_promoted(file.number) { @keeps_whole_regions(old self) }
   claim if succeeds {
     large_pieces_are_aligned(result, @region_size()) and @is_mapping_of(file.number, result)
   }

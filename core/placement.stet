@@ -139,12 +139,14 @@ fn Store.promote_full_chunks(edit self, file: u32) {
   proved require @has_sound_parts() and @is_balanced() and @is_ready(file)
   proved require @has_blocks(file, @needed_blocks(file))
   claim @follows(old self) and @is_balanced() and @keeps_chunks(old self)
+  claim if (old self).is_promoted(file) { identical(self, old self) }
   claim (old @space).has_pins() or every index in 0..@full_chunks(file) { @is_large(file, index) }
 
   proof looks_at_chunk(self, file, 0)
   for index in 0..@files.layout(file).full.size {
     invariant @follows(old self) and @is_balanced() and @keeps_chunks(old self)
     invariant every earlier in 0..index { @is_large(file, earlier) }
+    invariant if (old self).is_promoted(file) { identical(self, old self) }
 
     proof {
       looks_at_chunk(self, file, index)
@@ -163,6 +165,7 @@ fn Store.gather_remainder(edit self, file: u32) {
   proved require @has_sound_parts() and @is_balanced() and @is_ready(file)
   proved require @has_blocks(file, @needed_blocks(file))
   claim @follows(old self) and @is_balanced() and @keeps_chunks(old self)
+  claim @space.keeps_whole_regions(old @space)
 
   proof looks_at_chunk(self, file, @full_chunks(file))
   index = @files.layout(file).full.size
@@ -208,6 +211,7 @@ fn Store.take_one_run(edit self, size: Size) -> Run? {
   claim if result is some(run) {
     @follows(old self)
       and @keeps_chunks(old self)
+      and @space.keeps_whole_regions(old @space)
       and run.size == size
       and is_in_one_region(run.start, size, @space.region_blocks)
       and @has_spare(:small, run.start, size)
@@ -268,6 +272,7 @@ fn Store.grow_in_place(edit self, file: u32, index: Int) -> Int? {
       and count <= @space.region_blocks
       and @ledger.dropped(old @ledger, file, index, 0)
       and @space.differs_by(old @space, :large, start, @space.region_blocks)
+      and @space.uses_holes(old @space, @space.region_blocks - count)
       and (old @space).is_all(:free, start + count, @space.region_blocks - count)
       and (every i in 0..count { (old @ledger).block(file, index, i) == start + i })
       and every block: Int {

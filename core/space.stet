@@ -180,6 +180,13 @@ pub spec fn Space.keeps_whole_regions(self, before: Space) -> Bool {
   }
 }
 
+// If the holes had this many blocks, did they alone give them?
+pub spec fn Space.uses_holes(self, before: Space, count: Int) -> Bool {
+  if count <= before.hole_blocks {
+    @hole_blocks == before.hole_blocks - count and @keeps_whole_regions(before)
+  }
+}
+
 // Is each region that was whole still so, unless all the room in the broken ones has been used?
 pub spec fn Space.crowds(self, before: Space) -> Bool {
   @keeps_whole_regions(before) or every block: Int {
@@ -453,6 +460,12 @@ pub fn Space.take_cheapest(edit self) -> (Int, List<Run>)? {
     @differs_by(old self, :large, region * @region_blocks, @region_blocks)
       and @keeps_whole_regions(old self)
       and could_be_region(region, @region_blocks)
+      and live.sum(run => run.size) <= @hole_blocks
+      and (every run in live {
+        run.size > 0
+          and (run.start + run.size == (region + 1) * @region_blocks
+            or (old self).use_of(run.start + run.size) == :free)
+      })
       and (every run in live {
         region * @region_blocks <= run.start
           and run.start + run.size <= (region + 1) * @region_blocks
@@ -495,6 +508,11 @@ pub fn Space.take_cheapest(edit self) -> (Int, List<Run>)? {
     }
 
     invariant every run in live { bounds.start <= run.start and run.start + run.size <= end }
+    invariant every run in live {
+      run.size > 0 and (run.start + run.size == end or (old self).is_in_hole(run.start + run.size))
+    }
+
+    invariant @hole_blocks - live.sum(run => run.size) == old @hole_blocks - (block - bounds.start)
     invariant every b in bounds.start..block { (old @hole_at)[b] >= 0 or is_covered(live, b) }
 
     start = block

@@ -72,6 +72,16 @@ pub spec fn Store.edits(self, before: Store, file: File) -> Bool {
   @is_valid() and @keeps_contents_but(before, file.number) and @has(file) and before.has(file)
 }
 
+pub spec fn Store.keeps_whole_regions(self, before: Store) -> Bool {
+  @space.keeps_whole_regions(before.space)
+}
+
+// Unless a file has filled a chunk, is each region that was whole still so, or else has every block
+// that was free in a broken region been used?
+pub spec fn Store.crowds(self, before: Store) -> Bool {
+  @space.crowds(before.space) or any file: u32 { @full_chunks(file) > before.full_chunks(file) }
+}
+
 // Does each of the file's full chunks have a region to itself?
 pub spec fn Store.is_promoted(self, file: Int) -> Bool {
   every index in 0..@full_chunks(file) { @is_large(file, index) }
@@ -137,6 +147,7 @@ pub fn Store.usage(self) -> Usage {
 
 pub fn Store.create(edit self) -> File {
   proved require @is_valid()
+  claim every other: u32 { @full_chunks(other) == (old self).full_chunks(other) }
   claim @is_valid() and @keeps_contents_but(old self, result.number)
   claim @has(result)
     and @contents(result.number) == []
@@ -261,6 +272,7 @@ pub fn Store.write(edit self, file: File, offset: Size, bytes: [u8]) {
     identical(self, old self)
   } else {
     @edits(old self, file)
+      and @crowds(old self)
       and @keeps_promoted(old self, file.number)
       and @has_written(old self, file, offset, bytes)
   }
@@ -293,6 +305,7 @@ pub inline fn Store.append_in_room(edit self, file: File, bytes: [u8]) -> Bool {
   proved require @is_valid()
   claim if result {
     @edits(old self, file)
+      and @crowds(old self)
       and @keeps_promoted(old self, file.number)
       and @contents(file.number) == (old self).contents(file.number) + bytes
   } else {
@@ -341,6 +354,7 @@ pub fn Store.append(edit self, file: File, bytes: [u8]) {
     identical(self, old self)
   } else {
     @edits(old self, file)
+      and @crowds(old self)
       and @keeps_promoted(old self, file.number)
       and @contents(file.number) == (old self).contents(file.number) + bytes
   }
@@ -377,7 +391,7 @@ pub inline fn Store.edit_bytes(
   fill: fn(Int, edit [u8]),
 ) {
   proved require @is_valid()
-  claim if fails { identical(self, old self) } else { @edits(old self, file) }
+  claim if fails { identical(self, old self) } else { @edits(old self, file) and @crowds(old self) }
 
   @reach(file, offset, count)
   var done = 0
@@ -402,6 +416,7 @@ inline fn Store.reach(edit self, file: File, offset: Size, count: Size) {
     identical(self, old self)
   } else {
     @edits(old self, file)
+      and @crowds(old self)
       and @keeps_promoted(old self, file.number)
       and @size_of(file.number)
         == (if count == 0 { was.size } else { max(was.size, offset + count) })
@@ -422,6 +437,7 @@ pub fn Store.resize(edit self, file: File, size: Size) {
     identical(self, old self)
   } else {
     @edits(old self, file)
+      and @crowds(old self)
       and @keeps_promoted(old self, file.number)
       and @has_resized_to(old self, file, size)
   }
@@ -439,6 +455,7 @@ fn Store.set_size(edit self, file: File, size: Int) {
     identical(self, old self)
   } else {
     @edits(old self, file)
+      and @crowds(old self)
       and @keeps_promoted(old self, file.number)
       and @size_of(file.number) == size
       and every at in 0..min(size, (old self).size_of(file.number)) {

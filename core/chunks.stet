@@ -8,13 +8,6 @@ inline fn Store.lengthen(edit self, file: u32) {
   claim @follows(old self) and @is_ready(file)
 
   @files.lengthen(file, @geometry.block_size)
-  prove every index: Int {
-    describes(chunk_in(@layout_of(file), index), @ledger.held(file, index), @space.region_blocks)
-  } by {
-    looks_at_chunk(old self, file, index)
-  }
-
-  proof edits_one_file(old self, self, file)
 }
 
 inline fn Store.shorten(edit self, file: u32) {
@@ -28,17 +21,7 @@ inline fn Store.shorten(edit self, file: u32) {
   @files.shorten(file)
   proof {
     looks_at_chunk(old self, file, 0)
-    looks_at_run(old self, file, 0, 0)
     files.finds_layout(@files, file, @geometry.block_size)
-    prove @files.differs_in(old @files, file, @geometry.block_size)
-    prove @layout_of(file).tail == (old self).layout_of(file).tail
-    prove every index: Int {
-      describes(chunk_in(@layout_of(file), index), @ledger.held(file, index), @space.region_blocks)
-    } by {
-      looks_at_chunk(old self, file, index)
-    }
-
-    edits_one_file(old self, self, file)
   }
 }
 
@@ -123,12 +106,8 @@ fn Store.put_region(edit self, file: u32, index: Int, region: Int) {
   claim @follows(old self)
   claim @ledger.added(old @ledger, file, index, start, @space.region_blocks, true)
 
-  proof looks_at_chunk(self, file, index)
   @files.layout(file).full[index] = :large(u32(region))
   @ledger = proof_only(@ledger.with_run(file, index, start, @space.region_blocks, true))
-  prove every i, block in @ledger.held(file, index).blocks {
-    block == @ledger.block(file, index, i)
-  }
 
   proof edits_one_chunk(old self, self, file, index)
 }
@@ -155,9 +134,7 @@ fn Store.take_region(edit self, file: u32, index: Int) -> Int? {
 
   proof looks_at_chunk(self, file, index)
   some(:large(region)) = @files.layout(file).full.get(index) else return none
-  proof ledger.finds_places(@ledger, file, index)
   spec start = region * @space.region_blocks
-  prove @ledger.block(file, index, 0) == start and @ledger.use_of(start) == :large
   prove every block in start..start + @space.region_blocks {
     @ledger.is_in(block, file, index, 0)
   } by {
@@ -175,7 +152,6 @@ fn Store.close_tail(edit self, file: u32) {
   proved require @has_sound_parts() and @is_ready(file)
   claim @recounts(old self, file, (old self).full_chunks(file) + 1)
 
-  proof looks_at_chunk(self, file, 0)
   edit layout = @files.layout(file)
   layout.full.push(:small(layout.tail.take()))
   proof keeps_the_chunks(old self, self, file)
@@ -196,7 +172,6 @@ fn Store.reopen_as_tail(edit self, file: u32, index: Int) {
     chunk_in(@stored_layout(file), other) == chunk_in((old self).stored_layout(file), other)
   } by {
     looks_at_chunk(old self, file, other)
-    looks_at_run(old self, file, other, 0)
   }
 
   proof keeps_the_chunks(old self, self, file)

@@ -44,13 +44,11 @@ fn Store.cleared_region_with_chunk(edit self, file: u32, index: Int) -> Int? {
   prove @follows(old self)
     and @keeps_chunks_but(old self, file, index)
     and @ledger.count(file, index) == 0
-  prove @has_spare(:large, start, @space.region_blocks)
   spec cleared = self
   @image[region * @geometry.region_size..][..saved.size].copy_from(saved)
   @moved_bytes += saved.size
   proof {
     count = (old @ledger).count(file, index)
-    prove region * @geometry.region_size == start * @geometry.block_size
     copies_blocks(saved, @image, @geometry.block_size, 0, start, count)
     keeps_blocks_outside(cleared.image, @image, @geometry.block_size, start, start + count)
     spares_held_blocks(cleared, self)
@@ -200,8 +198,6 @@ fn Store.promote_if_together(edit self, file: u32, index: Int, vacated: ProofOnl
     proof {
       looks_at_run(self, file, index, 0)
       ledger.finds_places(@ledger, file, index)
-      space.bounds_of_region(region_at(only.start, only.size), only.size)
-      prove region_at(only.start, only.size) != cleared
     }
 
     region = @grow_in_place(file, index) else panic("the run fills its region")

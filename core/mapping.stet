@@ -132,6 +132,9 @@ pub fn Store.pin(edit self, file: File) -> List<Piece> {
     @lengthen(file.number)
     @promote_full_chunks(file.number)
     @gather_remainder(file.number)
+
+    // Gathering and clearing never turn a large chunk into a small one.
+    prove if (old self).would_promote(file.number) { @is_promoted(file.number) }
     @count_region_pins(file.number, 1)
   }
 
@@ -150,8 +153,6 @@ pub fn Store.unpin(edit self, file: File) {
     @count_region_pins(file.number, -1)
     @shorten(file.number)
   }
-
-  proof keeps_other_contents(old self, self, -1)
 }
 
 fn Store.count_pins(edit self, file: u32, change: Int) {
@@ -160,7 +161,6 @@ fn Store.count_pins(edit self, file: u32, change: Int) {
 
   proof looks_at_chunk(self, file, 0)
   @files.layout(file).pins += change
-  proof keeps_the_chunks(old self, self, file)
 }
 
 pub inline fn Store.is_pinned(self, file: File) -> Bool {
@@ -180,17 +180,7 @@ fn Store.count_region_pins(edit self, file: u32, change: Int) {
 
   layout = @files.layout(file)
   for index in 0..layout.full.size + 1 {
-    invariant @space.is_valid()
-      and @space.is_like(old @space)
-      and @space.region_count() == (old @space).region_count()
-
     if layout.full.get(index) is some(:large(_)) { continue }
-    for run in layout.runs_of(index) {
-      invariant @space.is_valid()
-        and @space.is_like(old @space)
-        and @space.region_count() == (old @space).region_count()
-
-      @space.count_pins(@space.region_of(run.start), change)
-    }
+    for run in layout.runs_of(index) { @space.count_pins(@space.region_of(run.start), change) }
   }
 }

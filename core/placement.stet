@@ -194,7 +194,6 @@ fn Store.move_tail(edit self, file: u32, index: Int, at: Int, run: Run) {
   claim @space.keeps_whole_regions(old @space)
 
   @move_runs(file, index, at, run.start)
-  proof looks_at_run(old self, file, index, at)
   proof spares_held_blocks(old self, self)
   prove every block in run.start..run.start + run.size {
     (old @ledger).place_of(block) is none and @ledger.place_of(block) is none
@@ -310,7 +309,6 @@ fn Store.move_runs(edit self, file: u32, index: Int, at: Int, to: Int) {
   var next = to
   runs = @take_runs(file, index, at)
   proof ledger.finds_places(old @ledger, file, index)
-  proof looks_at_run(old self, file, index, at)
   for moved, run in runs {
     spec done = blocks_before(all, at + moved)
 
@@ -336,8 +334,6 @@ fn Store.copy_blocks(edit self, from: Int, to: Int, count: Int) {
   block_size = @geometry.block_size
   @image.copy_items(from * block_size, to * block_size, count * block_size)
   @moved_bytes += count * block_size
-  proof copies_blocks(old @image, @image, block_size, from, to, count)
-  proof keeps_blocks_outside(old @image, @image, block_size, to, to + count)
 }
 
 fn Store.add_small_blocks(edit self, file: u32, index: Int, count: Int) {
@@ -470,10 +466,7 @@ fn Store.make_tail(edit self, file: u32, index: Int) {
 
   region = @take_region(file, index)
   @reopen_as_tail(file, index)
-  if region is some(broken) {
-    proof space.bounds_of_region(broken, @space.region_blocks)
-    @push_run(file, index, @space.make_small(broken))
-  }
+  if region is some(broken) { @push_run(file, index, @space.make_small(broken)) }
 }
 
 // Frees all but the first `kept` blocks of a small chunk.

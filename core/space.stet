@@ -249,7 +249,6 @@ pub fn Space.set_owner(edit self, start: Int, owner: u32) {
   proved require @is_valid() and @use_of(start) != :free
   claim @is_like(old self)
 
-  proof counts_the_room(self)
   proof holes_are_in_broken_regions(self)
   @labels[start] = owner
 }
@@ -390,7 +389,6 @@ pub fn Space.release_small(edit self, run: Run) {
   claim @differs_by(old self, :free, run.start, run.size) and @keeps_whole_regions(old self)
 
   region = @region_of(run.start)
-  prove @use_of(run.start) == :small
   proof looks_at_region(self, region)
   bounds = @blocks_of(region)
   var start = run.start, end = run.end()
@@ -413,7 +411,6 @@ pub fn Space.release_small(edit self, run: Run) {
     run.start <= block < run.start + run.size or (old @hole_at)[block] >= 0
   }
 
-  prove start == bounds.start or @hole_at[start - 1] < 0
   prove end == bounds.start + bounds.size or @hole_at[end] < 0
   prove @holes_in(region) == (old self).holes_in(region) - (end - start - run.size)
   proof counts_all_but_a_stretch(@hole_at, bounds.start, bounds.start + bounds.size, start, end)
@@ -483,33 +480,22 @@ pub fn Space.take_cheapest(edit self) -> (Int, List<Run>)? {
   region = try @movable.lowest_from(0)
   bounds = @blocks_of(region)
   proof looks_at_region(self, region)
+
+  // Each movable region is filed under its count, and that count is right.
   prove @is_cheapest_to_clear(region) by {
     counts_the_live_blocks(self, region)
     prove every other: Int {
       if @is_movable(other) { @live_blocks(region) <= @live_blocks(other) }
     } by {
       counts_the_live_blocks(self, other)
-      prove @movable.key_of(other) == @regions[other].live_blocks
     }
   }
 
   spec end = bounds.start + bounds.size
   var live = List<Run>(), block = bounds.start
   while block < bounds.end() {
-    invariant bounds.start <= block <= end
-      and @has_valid_holes()
-      and @hole_at.size == old @hole_at.size
     invariant every b in 0..@hole_at.size {
       if bounds.start <= b < block { @hole_at[b] < 0 } else { @hole_at[b] == (old @hole_at)[b] }
-    }
-
-    invariant every other in 0..@regions.size {
-      other == region or @holes_in(other) == (old self).holes_in(other)
-    }
-
-    invariant every run in live { bounds.start <= run.start and run.start + run.size <= end }
-    invariant every run in live {
-      run.size > 0 and (run.start + run.size == end or (old self).is_in_hole(run.start + run.size))
     }
 
     invariant @hole_blocks - live.sum(run => run.size) == old @hole_blocks - (block - bounds.start)
@@ -517,23 +503,12 @@ pub fn Space.take_cheapest(edit self) -> (Int, List<Run>)? {
 
     start = block
     while block < bounds.end() and not @is_hole_edge(block) {
-      invariant start <= block <= end and every b in start..block { @hole_at[b] < 0 }
-
       proof finds_next_hole(self, region, block)
       block += 1
     }
 
     proof finds_next_hole(self, region, block)
-    spec earlier = live
     if block > start { live.push(Run { start, size: block - start }) }
-    prove every b in start..block {
-      live[live.size - 1].start <= b < live[live.size - 1].start + live[live.size - 1].size
-        and is_covered(live, b)
-    }
-
-    prove every b in bounds.start..start {
-      if is_covered(earlier, b) { is_covered(live, b) }
-    }
 
     if block < bounds.end() { block += @remove_hole(@labels[block]).size }
   }
@@ -607,8 +582,6 @@ inline fn Space.add_hole(edit self, start: Int, size: Int) {
 
   hole = Hole { start: u32(start), size: u32(size) }
   number = @vacant_holes.pop() else u32(@holes.size)
-  prove @holes_by_size.key_of(number) == -1
-  prove every other in @hole_at { other != number }
   if number == @holes.size { @holes.push(hole) } else { @holes[number] = hole }
   for edge in [start, start + size - 1] {
     set_bit(edit @hole_edges, edge)
@@ -628,7 +601,6 @@ inline fn Space.add_hole(edit self, start: Int, size: Int) {
     counts_a_hole_in_its_region(before, @hole_at, start, size, @region_blocks, region)
   }
 
-  prove @is_recorded(number)
   prove every other: Int {
     if @holes_by_size.key_of(other) >= 0 { @is_recorded(other) }
   } by {
@@ -665,7 +637,6 @@ inline fn Space.remove_hole(edit self, number: Int) -> Run {
         - if region == region_at(result.start, @region_blocks) { result.size } else { 0 }
   }
 
-  prove @is_recorded(number)
   hole = Run { start: @holes[number].start, size: @holes[number].size }
   for edge in [hole.start, hole.end() - 1] { clear_bit(edit @hole_edges, edge) }
   @holes_by_size.remove(number, hole.size)

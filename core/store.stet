@@ -155,7 +155,6 @@ pub fn Store.create(edit self) -> File {
 
   file = @files.add()
   proof stays_empty(old self, self, file.number)
-  proof keeps_other_contents(old self, self, file.number)
   file
 }
 
@@ -184,7 +183,6 @@ pub fn Store.size(self, file: File) -> Size {
   proved require @is_valid()
   claim if @has(file) { succeeds and result == @size_of(file.number) } else { fails }
 
-  proof looks_at_chunk(self, file.number, 0)
   @files.size(file)
 }
 
@@ -206,7 +204,6 @@ pub inline fn Store.read(self, file: File, offset: Size, edit buffer: [u8]) -> S
         proof looks_at_chunk(self, file.number, index)
         proof finds_large_span(self, file.number, index, region)
         buffer.copy_from(@image[region * region_size + skip..][..buffer.size])
-        prove every i, byte in buffer { byte == @byte_at(file.number, offset + i) }
         return buffer.size
       }
     }
@@ -222,9 +219,6 @@ fn Store.read_spans(self, file: File, offset: Size, edit buffer: [u8]) -> Size {
   count = min(buffer.size, max(@size(file) - offset, 0))
   var done = 0
   while done < count {
-    invariant 0 <= done <= count
-      and every i in 0..done { buffer[i] == @byte_at(file.number, offset + i) }
-
     Span { address, size } = @span_at(file, offset + done, count - done)
     buffer[done..][..size].copy_from(@image[address..][..size])
     done += size
@@ -247,10 +241,7 @@ pub fn Store.read_all(self, file: File) -> List<u8> {
   var bytes = List<u8>()
   bytes.reserve_exact(file_size)
   while bytes.size < file_size {
-    invariant bytes.is_prefix_of(@contents(file.number))
-
     Span { address, size } = @span_at(file, bytes.size, file_size)
-    proof reads_span(self, file.number, bytes.size, address, size)
     bytes.extend(@image[address..][..size])
   }
 
@@ -281,7 +272,6 @@ pub fn Store.write(edit self, file: File, offset: Size, bytes: [u8]) {
   spec reached = self
   var done = 0
   while done < bytes.size {
-    invariant 0 <= done <= bytes.size and @keeps_contents_but(reached, file.number)
     invariant every at, byte in @contents(file.number) {
       byte
         == if offset <= at < offset + done {
@@ -313,7 +303,6 @@ pub inline fn Store.append_in_room(edit self, file: File, bytes: [u8]) -> Bool {
   }
 
   if @files.find(file) is :long(at) {
-    proof looks_at_chunk(self, file.number, 0)
     edit layout = @files.layouts[at]
     Room { address, size } = layout.room
     if bytes.size <= size {
@@ -336,8 +325,6 @@ pub inline fn Store.append_in_room(edit self, file: File, bytes: [u8]) -> Bool {
             address,
             bytes.size,
           )
-        } else {
-          prove @image == grown.image
         }
       }
 
@@ -360,7 +347,6 @@ pub fn Store.append(edit self, file: File, bytes: [u8]) {
   }
 
   @write(file, @size(file), bytes)
-  prove @contents(file.number) == (old self).contents(file.number) + bytes
   @note_room(file)
 }
 
@@ -378,7 +364,6 @@ inline fn Store.note_room(edit self, file: File) {
     - layout.size
   layout.room = Room { address: last.end() * block_size - size, size }
   proof finds_room(old self, self, file.number)
-  proof keeps_other_contents(old self, self, -1)
 }
 
 // Writes `count` bytes by passing each contiguous part of them to `fill`, with its position among
@@ -485,9 +470,6 @@ fn Store.fill_with_zeros(edit self, file: File, from: Int, to: Int) {
   var at = from
   while at < to {
     invariant from <= at <= max(from, to) and @keeps_contents_but(old self, file.number)
-    invariant every i, byte in @contents(file.number) {
-      byte == if from <= i < at { 0 } else { (old self).contents(file.number)[i] }
-    }
 
     spec before = self
     Span { address, size } = @span_at(file, at, to - at)

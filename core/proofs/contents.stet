@@ -73,16 +73,9 @@ proof fn holds_block(store: Store, file: u32, index: Int, block: Int) {
     index * store.geometry.region_size >= store.size_of(file)
   }
 
-  prove store.has_blocks(file, store.needed_blocks(file))
   number = index * region_blocks + block
-  prove number * store.geometry.block_size
-    == index * store.geometry.region_size + block * store.geometry.block_size
   prove (number < store.needed_blocks(file))
     == (number * store.geometry.block_size < store.size_of(file))
-  if index > store.full_chunks(file) {
-    prove index * region_blocks >= store.needed_blocks(file)
-    prove index * region_blocks * store.geometry.block_size >= store.size_of(file)
-  }
 }
 
 proof fn held_block_is_in_image(store: Store, file: u32, index: Size, position: Int) {
@@ -97,7 +90,6 @@ proof fn held_block_is_in_image(store: Store, file: u32, index: Size, position: 
 
   ledger.finds_places(store.ledger, file, index)
   space.used_blocks_are_in_the_volume(store.space, block)
-  prove store.space.use_of(block) != :free
 }
 
 // Each of a file's bytes is in one of its blocks.
@@ -117,8 +109,6 @@ proof fn finds_byte(store: Store, file: u32, offset: Int) {
   claim store.ledger.place_of(block) == Place { file, chunk: at.index, position: at.block }
   claim store.data(file, at.index, at.block).get(at.byte) == store.byte_at(file, offset)
 
-  splits_offset(store.geometry, store.space.region_blocks, offset)
-  finds_address(store.ledger, store.geometry, file, offset)
   holds_block(store, file, at.index, at.block)
   held_block_is_in_image(store, file, at.index, at.block)
 }
@@ -146,8 +136,6 @@ proof fn finds_span(store: Store, file: u32, index: Size, first: Int, start: Int
   claim (first + count) * block_size <= store.geometry.region_size
 
   has_no_later_chunks(store, file)
-  prove store.has_blocks(file, store.needed_blocks(file))
-  prove first + count <= store.space.region_blocks
   holds_block(store, file, index, first + count - 1)
   held_block_is_in_image(store, file, index, first)
   held_block_is_in_image(store, file, index, first + count - 1)
@@ -157,9 +145,7 @@ proof fn finds_span(store: Store, file: u32, index: Size, first: Int, start: Int
     splits_offset(store.geometry, store.space.region_blocks, at)
     finds_address(store.ledger, store.geometry, file, at)
     position = position_of(store.geometry, at)
-    prove position.index == index
     prove first <= position.block < first + count
-    prove store.ledger.block(file, index, position.block) == start + position.block - first
   }
 }
 
@@ -202,7 +188,6 @@ proof fn finds_large_span(store: Store, file: u32, index: Size, region: u32) {
 
   looks_at_chunk(store, file, index)
   finds_span(store, file, index, 0, region * store.space.region_blocks, store.space.region_blocks)
-  prove region * store.space.region_blocks * store.geometry.block_size == region * region_size
 }
 
 proof fn finds_short_span(store: Store, file: u32, short: Short) {
@@ -213,7 +198,6 @@ proof fn finds_short_span(store: Store, file: u32, short: Short) {
   claim short.size < store.geometry.region_size
 
   looks_at_chunk(store, file, 0)
-  prove store.has_blocks(file, store.needed_blocks(file))
   if short.size > 0 { finds_run_span(store, file, 0, 0) }
 }
 
@@ -221,8 +205,6 @@ proof fn finds_short_span(store: Store, file: u32, short: Short) {
 proof fn reads_span(store: Store, file: Int, offset: Int, address: Int, size: Int) {
   require store.is_span(file, offset, address, size)
   claim store.image[address..address + size] == store.contents(file)[offset..offset + size]
-
-  prove every i in 0..size { store.image[address + i] == store.contents(file)[offset + i] }
 }
 
 // The last run that starts at or before a byte is the one that holds it.
@@ -246,12 +228,10 @@ proof fn finds_run_of_byte(store: Store, file: u32, offset: Size, at: Int) {
   }
 
   if offset < store.size_of(file) {
-    splits_offset(store.geometry, store.space.region_blocks, offset)
     finds_byte(store, file, offset)
     finds_run_span(store, file, index, at)
     looks_at_run(store, file, index, at)
     looks_at_run(store, file, index, at + 1)
-    prove skip < (runs[at].first + runs[at].size) * block_size
   }
 }
 
@@ -311,12 +291,6 @@ proof fn has_own_address(store: Store, file: u32, offset: Int, other: u32, other
 
   finds_byte(store, file, offset)
   finds_byte(store, other, other_offset)
-  at = position_of(store.geometry, offset)
-  other_at = position_of(store.geometry, other_offset)
-  prove if store.address_of(file, offset) == store.address_of(other, other_offset) {
-    store.ledger.block(file, at.index, at.block)
-      == store.ledger.block(other, other_at.index, other_at.block)
-  }
 }
 
 // Writing to a span's part of the image changes those bytes of that file, and no others.
@@ -349,20 +323,9 @@ proof fn writes_span(before: Store, after: Store, file: u32, offset: Int, addres
         or after.byte_at(other, at) == before.byte_at(other, at)
     }
   } by {
-    finds_byte(before, other, at)
     found = before.address_of(other, at)
     if address <= found < address + size {
       has_own_address(before, file, offset + found - address, other, at)
-    }
-  }
-
-  prove every other: u32 {
-    other == file or after.contents(other) == before.contents(other)
-  } by {
-    if other != file {
-      prove every at in 0..before.size_of(other) {
-        after.contents(other)[at] == before.contents(other)[at]
-      }
     }
   }
 }
@@ -402,8 +365,4 @@ proof fn measures_chunk(store: Store, file: u32, index: Int) {
   } else {
     store.size_of(file) <= end < start + store.geometry.region_size
   }
-
-  prove store.has_blocks(file, store.needed_blocks(file))
-  prove index < store.full_chunks(file)
-    or end == store.needed_blocks(file) * store.geometry.block_size
 }

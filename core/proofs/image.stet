@@ -60,13 +60,6 @@ spec fn Store.has_moved(
   }
 }
 
-proof fn copies_block(source: [u8], target: [u8], block_size: Int, from: Int, to: Int) {
-  require block_size > 0 and from >= 0 and to >= 0
-  require (from + 1) * block_size <= source.size and (to + 1) * block_size <= target.size
-  require every i in 0..block_size { target[to * block_size + i] == source[from * block_size + i] }
-  claim block_in(target, block_size, to) == block_in(source, block_size, from)
-}
-
 proof fn copies_blocks(
   source: [u8],
   target: [u8],
@@ -84,18 +77,6 @@ proof fn copies_blocks(
   claim every block in to..to + count {
     block_in(target, block_size, block) == block_in(source, block_size, from + block - to)
   }
-
-  prove every block in to..to + count {
-    block_in(target, block_size, block) == block_in(source, block_size, from + block - to)
-  } by {
-    skip = (block - to) * block_size
-    prove 0 <= skip and skip + block_size <= count * block_size
-    prove every i in 0..block_size {
-      target[to * block_size + (skip + i)] == source[from * block_size + (skip + i)]
-    }
-
-    copies_block(source, target, block_size, from + block - to, block)
-  }
 }
 
 proof fn keeps_blocks_outside(before: [u8], after: [u8], block_size: Int, start: Int, end: Int) {
@@ -107,16 +88,6 @@ proof fn keeps_blocks_outside(before: [u8], after: [u8], block_size: Int, start:
   claim every block: Int {
     start <= block < end
       or block_in(after, block_size, block) == block_in(before, block_size, block)
-  }
-
-  prove every block: Int {
-    start <= block < end
-      or block_in(after, block_size, block) == block_in(before, block_size, block)
-  } by {
-    if block >= 0 and (block + 1) * block_size <= after.size {
-      prove (block + 1) * block_size <= start * block_size or block * block_size >= end * block_size
-      copies_block(before, after, block_size, block, block)
-    }
   }
 }
 
@@ -133,15 +104,5 @@ proof fn spares_held_blocks(before: Store, after: Store) {
         after.block(before.ledger.block(f, c, i)) == before.data(f, c, i)
       }
     }
-  }
-
-  prove every f: Int {
-    every c: Int {
-      every i in 0..before.ledger.count(f, c) {
-        after.block(before.ledger.block(f, c, i)) == before.data(f, c, i)
-      }
-    }
-  } by {
-    ledger.finds_places(before.ledger, f, c)
   }
 }

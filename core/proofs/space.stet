@@ -139,7 +139,6 @@ proof fn counts_none_or_all(hole_at: [Int], from: Int, to: Int) {
     == every block in from..to { (hole_at.get(block) else -1) >= 0 }
   decreases to - from
 
-  unfold in_holes(hole_at, from, to)
   if from < to { counts_none_or_all(hole_at, from, to - 1) }
 }
 
@@ -149,8 +148,6 @@ proof fn counts_add_up(hole_at: [Int], from: Int, middle: Int, to: Int) {
     == in_holes(hole_at, from, middle) + in_holes(hole_at, middle, to)
   decreases to - from
 
-  unfold in_holes(hole_at, from, to)
-  unfold in_holes(hole_at, middle, to)
   if middle < to { counts_add_up(hole_at, from, middle, to - 1) }
 }
 
@@ -169,8 +166,6 @@ proof fn counts_a_hole(fewer: [Int], more: [Int], start: Int, end: Int, from: In
     == in_holes(fewer, from, to) + max(min(end, to) - max(start, from), 0)
   decreases to - from
 
-  unfold in_holes(more, from, to)
-  unfold in_holes(fewer, from, to)
   if from < to { counts_a_hole(fewer, more, start, end, from, to - 1) }
 }
 
@@ -235,8 +230,6 @@ proof fn counts_the_live_blocks(space: Space, region: Int) {
   require space.is_valid() and space.is_broken(region)
   claim space.regions[region].live_blocks == space.live_blocks(region)
 
-  prove space.has_true_count(region)
-
   counts_live_blocks_up_to(space, region, (region + 1) * space.region_blocks)
 }
 
@@ -251,11 +244,7 @@ proof fn counts_live_blocks_up_to(space: Space, region: Int, to: Int) {
 
   decreases to - from
 
-  unfold in_holes(space.hole_at, from, to)
-  if from < to {
-    counts_live_blocks_up_to(space, region, to - 1)
-    prove region_at(to - 1, space.region_blocks) == region
-  }
+  if from < to { counts_live_blocks_up_to(space, region, to - 1) }
 }
 
 pub proof fn bounds_of_region(region: Int, width: Int) {
@@ -287,7 +276,6 @@ proof fn looks_at_region(space: Space, region: Int) {
     }
   }
 
-  bounds_of_region(region, space.region_blocks)
   holes_are_in_broken_regions(space)
 }
 
@@ -323,13 +311,6 @@ proof fn changes_one_region(before: Space, after: Space, region: Int) {
   claim every block: Int {
     start <= block < end or after.use_of(block) == before.use_of(block)
   }
-
-  bounds_of_region(region, before.region_blocks)
-  prove every other in 0..after.regions.size { after.has_true_count(other) } by {
-    prove before.has_true_count(other)
-  }
-
-  prove after.has_joined_holes()
 }
 
 // If a region's live blocks all come before `from`, the rest of it is one hole.
@@ -355,7 +336,6 @@ proof fn is_one_hole(space: Space, region: Int, from: Int) {
   if from < end {
     prove every block in from..end { space.hole_at[block] >= 0 }
     prove every block in from..end { space.hole_at[block] == space.hole_at[from] }
-    prove space.hole_at[end - 1] == space.hole_at[from]
     prove space.is_recorded(space.hole_at[from])
   }
 }
@@ -381,7 +361,6 @@ proof fn finds_hole_beside(space: Space, region: Int, block: Int, live: Int) {
       and (hole.start + hole.size == end or not space.is_in_hole(hole.start + hole.size))
   }
 
-  looks_at_region(space, region)
   if start <= block < end and space.is_in_hole(block) {
     number = space.hole_at[block]
     prove space.is_recorded(number)
@@ -399,12 +378,6 @@ proof fn counts_all_but_a_stretch(hole_at: [Int], from: Int, to: Int, start: Int
   } else {
     in_holes(hole_at, from, to) + end - start < to - from
   }
-
-  counts_add_up(hole_at, from, start, to)
-  counts_add_up(hole_at, start, end, to)
-  counts_none_or_all(hole_at, from, start)
-  counts_none_or_all(hole_at, start, end)
-  counts_none_or_all(hole_at, end, to)
 }
 
 // In a search along a region, the first edge is the start of a hole.
@@ -425,11 +398,9 @@ proof fn finds_next_hole(space: Space, region: Int, block: Int) {
       and region_at(block, space.region_blocks) == region
   }
 
-  bounds_of_region(region, space.region_blocks)
   if block < end and space.is_in_hole(block) {
     number = space.hole_at[block]
     prove space.is_recorded(number)
-    prove region_at(space.holes[number].start, space.region_blocks) == region
   }
 }
 

@@ -318,13 +318,6 @@ proof fn has_no_later_chunks(store: Store, file: Int) {
   claim every index: Int {
     0 <= index < store.full_chunks(file) or not store.is_large(file, index)
   }
-
-  prove every index: Int {
-    (0 <= index <= store.full_chunks(file) or store.ledger.count(file, index) == 0)
-      and (0 <= index < store.full_chunks(file) or not store.is_large(file, index))
-  } by {
-    looks_at_chunk(store, file, index)
-  }
 }
 
 proof fn adds_up_runs(runs: [Extent], blocks: [Int], region_blocks: Int, count: Int) {
@@ -350,8 +343,6 @@ proof fn looks_at_chunk(store: Store, file: Int, index: Int) {
     :short(short) => store.layout_of(file) == short.layout(store.geometry.block_size)
     :long(at) => store.files.layouts.get(at) == store.layout_of(file)
   }
-
-  files.finds_layout(store.files, file, store.geometry.block_size)
 }
 
 proof fn edits_one_file(before: Store, after: Store, file: Int) {
@@ -403,14 +394,9 @@ proof fn edits_one_chunk(before: Store, after: Store, file: Int, index: Int) {
 
   files.edits_one_layout(before.files, after.files, file, before.geometry.block_size)
   files.finds_layout(before.files, file, before.geometry.block_size)
-  files.finds_layout(after.files, file, before.geometry.block_size)
   prove every other: Int {
     describes(chunk_in(now, other), after.ledger.held(file, other), before.space.region_blocks)
-  } by {
-    looks_at_chunk(before, file, other)
   }
-
-  edits_one_file(before, after, file)
 }
 
 // A layout may change in any way that leaves each chunk as it was.
@@ -430,17 +416,6 @@ proof fn keeps_the_chunks(before: Store, after: Store, file: Int) {
   claim records_agree(
     after.files, after.ledger, before.geometry.block_size, before.space.region_blocks,
   )
-
-  files.edits_one_layout(before.files, after.files, file, before.geometry.block_size)
-  files.finds_layout(before.files, file, before.geometry.block_size)
-  files.finds_layout(after.files, file, before.geometry.block_size)
-  prove every index: Int {
-    describes(chunk_in(now, index), after.ledger.held(file, index), before.space.region_blocks)
-  } by {
-    looks_at_chunk(before, file, index)
-  }
-
-  edits_one_file(before, after, file)
 }
 
 // `longer` is `runs` with a run on the end, which may have been joined to the last one.
@@ -474,14 +449,6 @@ proof fn lists_one_more(
     }
 
   claim lists(longer, more, region_blocks)
-
-  if longer.size == runs.size {
-    was = runs[runs.size - 1]
-    prove is_in_one_region(was.start, was.size, region_blocks)
-    space.bounds_of_region(region_at(was.start, region_blocks), region_blocks)
-    prove start != (region_at(was.start, region_blocks) + 1) * region_blocks
-    prove is_in_one_region(was.start, was.size + size, region_blocks)
-  }
 }
 
 proof fn lists_fewer(runs: [Extent], blocks: [Int], at: Int, fewer: [Int], region_blocks: Int) {
@@ -523,12 +490,7 @@ proof fn looks_at_run(store: Store, file: Int, index: Int, at: Int) {
   }
 
   looks_at_chunk(store, file, index)
-  ledger.finds_places(store.ledger, file, index)
   if runs.get(at) is some(run) {
-    prove every i in run.first..run.first + run.size {
-      store.ledger.block(file, index, i) == run.start + i - run.first
-    }
-
     prove every block in run.start..run.start + run.size {
       store.ledger.place_of(block)
         == Place { file, chunk: index, position: run.first + block - run.start }
@@ -570,10 +532,8 @@ proof fn stays_empty(before: Store, after: Store, file: Int) {
   claim after.is_valid() and after.keeps_other_files(before, file)
   claim after.size_of(file) == 0 and before.size_of(file) == 0
 
-  looks_at_chunk(before, file, 0)
-  files.finds_layout(after.files, file, before.geometry.block_size)
   prove before.has_blocks(file, 0) and before.full_chunks(file) == 0
-  has_no_later_chunks(before, file)
+
   edits_one_file(before, after, file)
   stays_valid(before, after, file)
 }
@@ -596,17 +556,8 @@ proof fn describes_short(before: Store, after: Store, file: u32, short: Short) {
   claim after.is_valid() and after.keeps_other_files(before, file)
   claim after.size_of(file) == short.size and after.full_chunks(file) == 0
 
-  files.finds_layout(after.files, file, before.geometry.block_size)
   has_no_later_chunks(before, file)
-  prove every i, block in after.ledger.held(file, 0).blocks {
-    block == after.ledger.block(file, 0, i)
-  }
 
-  prove lists(
-    after.layout_of(file).tail,
-    after.ledger.held(file, 0).blocks,
-    before.space.region_blocks,
-  )
   edits_one_file(before, after, file)
   stays_valid(before, after, file)
 }
@@ -663,5 +614,4 @@ proof fn uses_room(before: Store, after: Store, file: u32, size: Int) {
   prove now.size.ceil_div(before.geometry.block_size)
     == was.size.ceil_div(before.geometry.block_size)
   keeps_the_chunks(before, after, file)
-  prove before.has_blocks(file, before.needed_blocks(file))
 }

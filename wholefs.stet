@@ -42,7 +42,8 @@ pub type Volume {
       if (old self).has_file(file) { @has(file) }
     }
   }
-  // No call breaks a whole region while a broken one has room.
+  // No call breaks a whole region for a small allocation while a broken one has room. Space's own
+  // claims rule out any other way for the allocator to do that.
   claim every pub method {
     before Space.break_whole_region(space, _) { not space.has_room() }
   }
@@ -64,14 +65,14 @@ pub fn Volume.new(size: Size, block_size: Size = 4096, region_size: Size = 2 << 
 // Is the file still there?
 pub spec fn Volume.has(self, file: File) -> Bool { @store.has(file.id) }
 
-// Returns the file's bytes. Other claims are stated in terms of this, and `read_all` ties it to
-// them.
-pub spec fn Volume.contents(self, file: File) -> [u8] { @store.contents(file.id.number) }
-
 // The same, but not counting the files that hold folders' names, which no caller is given.
 spec fn Volume.has_file(self, file: File) -> Bool {
   @has(file) and every folder in @folders { folder.file != file.id }
 }
+
+// Returns the file's bytes. Other claims are stated in terms of this, and `read_all` ties it to
+// them.
+pub spec fn Volume.contents(self, file: File) -> [u8] { @store.contents(file.id.number) }
 
 // Does every other file hold what it did?
 pub spec fn Volume.keeps_others(self, before: Volume, file: File) -> Bool {

@@ -2,16 +2,6 @@
 
 part of store
 
-// Is this the address of the movable region that had the fewest live blocks, and is now whole? It's
-// none only if no region could be cleared.
-pub spec fn Store.has_cleared(self, before: Store, address: Int?) -> Bool {
-  found = address else return not before.space.can_clear()
-  region = found / @geometry.region_size
-  found == region * @geometry.region_size
-    and before.space.is_cheapest_to_clear(region)
-    and @space.is_whole(region)
-}
-
 // Returns the address of the region that was cleared. Returns none if no region is movable, or if
 // the holes add up to less than a region.
 pub fn Store.clear_region(edit self) -> Int? {

@@ -6,50 +6,6 @@ part of store
 // piece fills a region, and its offset and address are both multiples of its size.
 pub data Piece { offset: Int, address: Int, size: Int, is_large: Bool }
 
-pub spec fn large_pieces_are_aligned(pieces: [Piece], region_size: Int) -> Bool {
-  region_size > 0 and every piece in pieces {
-    if piece.is_large {
-      piece.size == region_size
-        and piece.address % region_size == 0
-        and piece.offset % region_size == 0
-    }
-  }
-}
-
-spec fn end_of(pieces: [Piece], count: Int) -> Int {
-  if pieces.get(count - 1) is some(piece) { piece.offset + piece.size } else { 0 }
-}
-
-// Returns what the image holds where the piece is.
-pub spec fn Store.bytes_at(self, piece: Piece) -> [u8] {
-  if 0 <= piece.address <= piece.address + piece.size <= @image.size {
-    @image[piece.address..piece.address + piece.size]
-  } else {
-    []
-  }
-}
-
-// Does each piece start where the last one ended, and hold that part of the file? If the file is
-// promoted, is each piece large unless less than a region's worth of the file is left?
-spec fn Store.maps_start_of(self, file: Int, pieces: [Piece]) -> Bool {
-  every at, piece in pieces {
-    piece.offset == end_of(pieces, at) and @is_piece_of(file, piece)
-  }
-}
-
-spec fn Store.is_piece_of(self, file: Int, piece: Piece) -> Bool {
-  0 <= piece.offset < piece.offset + piece.size <= @contents(file).size
-    and @bytes_at(piece) == @contents(file)[piece.offset..piece.offset + piece.size]
-    and if @is_promoted(file) {
-      piece.is_large == (piece.offset + @geometry.region_size <= @contents(file).size)
-    }
-}
-
-// The same, and do they cover all of it?
-pub spec fn Store.is_mapping_of(self, file: Int, pieces: [Piece]) -> Bool {
-  @maps_start_of(file, pieces) and end_of(pieces, pieces.size) == @contents(file).size
-}
-
 // Returns pieces that cover the file, in order. None crosses the edge of a region.
 pub fn Store.mapping(self, file: File) -> List<Piece> {
   proved require @is_valid()
@@ -108,11 +64,6 @@ pub fn Store.mapping(self, file: File) -> List<Piece> {
 
   proof measures_chunk(self, file.number, layout.full.size)
   pieces
-}
-
-// Is a pin sure to leave the file promoted? Pinned regions may leave it nowhere to go.
-pub spec fn Store.would_promote(self, file: Int) -> Bool {
-  @is_promoted(file) or (@layout_of(file).pins == 0 and not @space.has_pins())
 }
 
 // Returns the file's mapping, which stays true until each pin has been undone.

@@ -1,6 +1,14 @@
 // Holds the volume's bytes, and the contents of files that have no names.
 
-part chunks, clearing, mapping, memory, placement, proofs/contents, proofs/image, proofs/store
+part chunks
+part clearing
+part mapping
+part memory
+part placement
+part proofs/contents
+part proofs/image
+part proofs/store
+part terms/store
 
 import ./error { Error }
 import ./files { Chunk, Extent, File, Files, Layout, Room, Short }
@@ -23,95 +31,6 @@ pub type Store {
   cleared_regions: Int = 0,
   moved_bytes: Int = 0,
   ledger: ProofOnly<Ledger> = proof_only(Ledger.empty()),
-}
-
-// Each file has just the blocks that its size needs, no block is in two files, and the allocator's
-// records agree with the files'.
-pub spec fn Store.is_valid(self) -> Bool {
-  @has_sound_parts()
-    and @is_balanced()
-    and every file: Int { @has_blocks(file, @needed_blocks(file)) }
-}
-
-pub spec fn Store.has(self, file: File) -> Bool {
-  @files.generation_of(file.number) == file.generation
-}
-
-// Returns the bytes of the file that has this number. `read_all` is proved to return just these.
-pub spec fn Store.contents(self, file: Int) -> [u8] {
-  opaque
-
-  claim result.size == @size_of(file)
-  claim every offset, byte in result { byte == @byte_at(file, offset) }
-
-  range_list(0, @size_of(file)).map(offset => @byte_at(file, offset))
-}
-
-// Does each file, apart from this one, hold what it did?
-pub spec fn Store.keeps_contents_but(self, before: Store, file: Int) -> Bool {
-  every other: u32 {
-    other == file
-      or (@files.generation_of(other) == before.files.generation_of(other)
-        and @contents(other) == before.contents(other))
-  }
-}
-
-pub spec fn Store.keeps_contents(self, before: Store) -> Bool { @keeps_contents_but(before, -1) }
-
-// Is each file that there was, apart from this one, still there with the bytes that it had?
-pub spec fn Store.keeps_files_but(self, before: Store, file: File) -> Bool {
-  every other: File {
-    if other != file and before.has(other) {
-      @has(other) and @contents(other.number) == before.contents(other.number)
-    }
-  }
-}
-
-// Is this the only file whose bytes may have changed?
-pub spec fn Store.edits(self, before: Store, file: File) -> Bool {
-  @is_valid() and @keeps_contents_but(before, file.number) and @has(file) and before.has(file)
-}
-
-pub spec fn Store.keeps_whole_regions(self, before: Store) -> Bool {
-  @space.keeps_whole_regions(before.space)
-}
-
-// Unless a file has filled a chunk, is each region that was whole still so, or else has every block
-// that was free in a broken region been used?
-pub spec fn Store.crowds(self, before: Store) -> Bool {
-  @space.crowds(before.space) or any file: u32 { @full_chunks(file) > before.full_chunks(file) }
-}
-
-// Does each of the file's full chunks have a region to itself?
-pub spec fn Store.is_promoted(self, file: Int) -> Bool {
-  every index in 0..@full_chunks(file) { @is_large(file, index) }
-}
-
-// Is a file that was promoted still so? It may miss out only if regions were pinned, and either it
-// has filled several chunks or no region was whole or movable.
-pub spec fn Store.keeps_promoted(self, before: Store, file: Int) -> Bool {
-  @is_promoted(file)
-    or not before.is_promoted(file)
-    or (before.space.has_pins()
-      and (@full_chunks(file) > before.full_chunks(file) + 1
-        or before.space.has_no_region_to_give()))
-}
-
-// Does the file have this size, and the bytes that it had, with zeros after them?
-pub spec fn Store.has_resized_to(self, before: Store, file: File, size: Int) -> Bool {
-  @contents(file.number).size == size and every at, byte in @contents(file.number) {
-    byte == (before.contents(file.number).get(at) else 0)
-  }
-}
-
-// Does the file have these bytes at `offset`, and elsewhere what it had, or else zeros?
-pub spec fn Store.has_written(self, before: Store, file: File, offset: Int, bytes: [u8]) -> Bool {
-  was = before.contents(file.number)
-  @contents(file.number).size
-      == (if bytes.size == 0 { was.size } else { max(was.size, offset + bytes.size) })
-    and every at, byte in @contents(file.number) {
-      byte == (bytes.get(at - offset) else (was.get(at) else 0))
-    }
 }
 
 // `cleared_regions` and `moved_bytes` count the work that has been done since the volume was made.
@@ -225,12 +144,6 @@ fn Store.read_spans(self, file: File, offset: Size, edit buffer: [u8]) -> Size {
   }
 
   count
-}
-
-// Does the buffer start with as much of the file from `offset` on as it has room for?
-pub spec fn Store.has_read(self, file: Int, offset: Int, buffer: [u8], count: Int) -> Bool {
-  count == min(buffer.size, max(@contents(file).size - offset, 0))
-    and every i in 0..count { @contents(file).get(offset + i) == buffer[i] }
 }
 
 pub fn Store.read_all(self, file: File) -> List<u8> {

@@ -1,0 +1,157 @@
+// The terms that the store's claims, and so the volume's, are stated in.
+
+part of store
+
+// Each file has just the blocks that its size needs, no block is in two files, and the allocator's
+// records agree with the files'.
+pub spec fn Store.is_valid(self) -> Bool {
+  @has_sound_parts()
+    and @is_balanced()
+    and every file: Int { @has_blocks(file, @needed_blocks(file)) }
+}
+
+pub spec fn Store.has(self, file: File) -> Bool {
+  @files.generation_of(file.number) == file.generation
+}
+
+// Returns the bytes of the file that has this number. `read_all` is proved to return just these.
+pub spec fn Store.contents(self, file: Int) -> [u8] {
+  opaque
+
+  claim result.size == @size_of(file)
+  claim every offset, byte in result { byte == @byte_at(file, offset) }
+
+  range_list(0, @size_of(file)).map(offset => @byte_at(file, offset))
+}
+
+// Does each file, apart from this one, hold what it did?
+pub spec fn Store.keeps_contents_but(self, before: Store, file: Int) -> Bool {
+  every other: u32 {
+    other == file
+      or (@files.generation_of(other) == before.files.generation_of(other)
+        and @contents(other) == before.contents(other))
+  }
+}
+
+pub spec fn Store.keeps_contents(self, before: Store) -> Bool { @keeps_contents_but(before, -1) }
+
+// Is each file that there was, apart from this one, still there with the bytes that it had?
+pub spec fn Store.keeps_files_but(self, before: Store, file: File) -> Bool {
+  every other: File {
+    if other != file and before.has(other) {
+      @has(other) and @contents(other.number) == before.contents(other.number)
+    }
+  }
+}
+
+// Is this the only file whose bytes may have changed?
+pub spec fn Store.edits(self, before: Store, file: File) -> Bool {
+  @is_valid() and @keeps_contents_but(before, file.number) and @has(file) and before.has(file)
+}
+
+pub spec fn Store.keeps_whole_regions(self, before: Store) -> Bool {
+  @space.keeps_whole_regions(before.space)
+}
+
+// Unless a file has filled a chunk, is each region that was whole still so, or else has every block
+// that was free in a broken region been used?
+pub spec fn Store.crowds(self, before: Store) -> Bool {
+  @space.crowds(before.space) or any file: u32 { @full_chunks(file) > before.full_chunks(file) }
+}
+
+// Does each of the file's full chunks have a region to itself?
+pub spec fn Store.is_promoted(self, file: Int) -> Bool {
+  every index in 0..@full_chunks(file) { @is_large(file, index) }
+}
+
+// Is a file that was promoted still so? It may miss out only if regions were pinned, and either it
+// has filled several chunks or no region was whole or movable.
+pub spec fn Store.keeps_promoted(self, before: Store, file: Int) -> Bool {
+  @is_promoted(file)
+    or not before.is_promoted(file)
+    or (before.space.has_pins()
+      and (@full_chunks(file) > before.full_chunks(file) + 1
+        or before.space.has_no_region_to_give()))
+}
+
+// Does the file have this size, and the bytes that it had, with zeros after them?
+pub spec fn Store.has_resized_to(self, before: Store, file: File, size: Int) -> Bool {
+  @contents(file.number).size == size and every at, byte in @contents(file.number) {
+    byte == (before.contents(file.number).get(at) else 0)
+  }
+}
+
+// Does the file have these bytes at `offset`, and elsewhere what it had, or else zeros?
+pub spec fn Store.has_written(self, before: Store, file: File, offset: Int, bytes: [u8]) -> Bool {
+  was = before.contents(file.number)
+  @contents(file.number).size
+      == (if bytes.size == 0 { was.size } else { max(was.size, offset + bytes.size) })
+    and every at, byte in @contents(file.number) {
+      byte == (bytes.get(at - offset) else (was.get(at) else 0))
+    }
+}
+
+// Does the buffer start with as much of the file from `offset` on as it has room for?
+pub spec fn Store.has_read(self, file: Int, offset: Int, buffer: [u8], count: Int) -> Bool {
+  count == min(buffer.size, max(@contents(file).size - offset, 0))
+    and every i in 0..count { @contents(file).get(offset + i) == buffer[i] }
+}
+
+// Is this the address of the movable region that had the fewest live blocks, and is now whole? It's
+// none only if no region could be cleared.
+pub spec fn Store.has_cleared(self, before: Store, address: Int?) -> Bool {
+  found = address else return not before.space.can_clear()
+  region = found / @geometry.region_size
+  found == region * @geometry.region_size
+    and before.space.is_cheapest_to_clear(region)
+    and @space.is_whole(region)
+}
+
+pub spec fn large_pieces_are_aligned(pieces: [Piece], region_size: Int) -> Bool {
+  region_size > 0 and every piece in pieces {
+    if piece.is_large {
+      piece.size == region_size
+        and piece.address % region_size == 0
+        and piece.offset % region_size == 0
+    }
+  }
+}
+
+spec fn end_of(pieces: [Piece], count: Int) -> Int {
+  if pieces.get(count - 1) is some(piece) { piece.offset + piece.size } else { 0 }
+}
+
+// Returns what the image holds where the piece is.
+pub spec fn Store.bytes_at(self, piece: Piece) -> [u8] {
+  if 0 <= piece.address <= piece.address + piece.size <= @image.size {
+    @image[piece.address..piece.address + piece.size]
+  } else {
+    []
+  }
+}
+
+// Does each piece start where the last one ended, and hold that part of the file? If the file is
+// promoted, is each piece large unless less than a region's worth of the file is left?
+spec fn Store.maps_start_of(self, file: Int, pieces: [Piece]) -> Bool {
+  every at, piece in pieces {
+    piece.offset == end_of(pieces, at) and @is_piece_of(file, piece)
+  }
+}
+
+spec fn Store.is_piece_of(self, file: Int, piece: Piece) -> Bool {
+  0 <= piece.offset < piece.offset + piece.size <= @contents(file).size
+    and @bytes_at(piece) == @contents(file)[piece.offset..piece.offset + piece.size]
+    and if @is_promoted(file) {
+      piece.is_large == (piece.offset + @geometry.region_size <= @contents(file).size)
+    }
+}
+
+// The same, and do they cover all of it?
+pub spec fn Store.is_mapping_of(self, file: Int, pieces: [Piece]) -> Bool {
+  @maps_start_of(file, pieces) and end_of(pieces, pieces.size) == @contents(file).size
+}
+
+// Is a pin sure to leave the file promoted? Pinned regions may leave it nowhere to go.
+pub spec fn Store.would_promote(self, file: Int) -> Bool {
+  @is_promoted(file) or (@layout_of(file).pins == 0 and not @space.has_pins())
+}

@@ -127,6 +127,11 @@ pub spec fn Ledger.dropped(self, before: Ledger, file: Int, chunk: Int, kept: In
     })
 }
 
+// Numbers in a proof have no limit, but those in a map's key do.
+pub spec fn could_be_chunk(file: Int, chunk: Int) -> Bool {
+  0 <= file <= u32.max_value() and Int.min_value() <= chunk <= Int.max_value()
+}
+
 pub spec fn Ledger.with_run(
   self,
   file: Int,
@@ -137,6 +142,7 @@ pub spec fn Ledger.with_run(
 ) -> Ledger {
   opaque
 
+  require could_be_chunk(file, chunk)
   require @is_valid()
     and start >= 0
     and size >= 0
@@ -161,6 +167,7 @@ pub spec fn Ledger.with_run(
 pub spec fn Ledger.cut_to(self, file: Int, chunk: Int, kept: Int) -> Ledger {
   opaque
 
+  require could_be_chunk(file, chunk)
   require @is_valid() and 0 <= kept <= @count(file, chunk)
   require kept == 0 or not @held(file, chunk).is_large
   claim result.is_valid() and result.dropped(self, file, chunk, kept)

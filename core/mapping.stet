@@ -80,18 +80,25 @@ pub fn Store.pin(edit self, file: File) -> List<Piece> {
 
   proof looks_at_chunk(self, file.number, 0)
   if not @is_pinned(file) {
-    @lengthen(file.number)
-    @promote_full_chunks(file.number)
-    @gather_remainder(file.number)
-
-    // Gathering and clearing never turn a large chunk into a small one.
-    prove if (old self).would_promote(file.number) { @is_promoted(file.number) }
+    @settle(file.number)
     @count_region_pins(file.number, 1)
   }
 
   @count_pins(file.number, 1)
-  proof keeps_other_contents(old self, self, -1)
   @mapping(file)
+}
+
+// Moves a file into as few pieces as it can.
+fn Store.settle(edit self, file: u32) {
+  proved require @is_valid()
+  claim @is_valid() and @keeps_contents(old self)
+  claim if (old self).is_promoted(file) { @keeps_whole_regions(old self) }
+  claim if (old self).is_promoted(file) or not (old @space).has_pins() { @is_promoted(file) }
+
+  @lengthen(file)
+  @promote_full_chunks(file)
+  @gather_remainder(file)
+  proof keeps_other_contents(old self, self, -1)
 }
 
 pub fn Store.unpin(edit self, file: File) {
@@ -107,8 +114,8 @@ pub fn Store.unpin(edit self, file: File) {
 }
 
 fn Store.count_pins(edit self, file: u32, change: Int) {
-  proved require @has_sound_parts()
-  claim @follows(old self)
+  proved require @is_valid()
+  claim @is_valid() and @follows(old self) and @keeps_contents(old self)
 
   proof looks_at_chunk(self, file, 0)
   @files.layout(file).pins += change

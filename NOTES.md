@@ -29,6 +29,8 @@
 - Files have no gaps: zeros take up blocks too. A write of no bytes never extends a file.
 - A piece is large only if the file fills it to its last byte. Large pieces are never joined, and no
   piece crosses a region's edge.
+- When a region is cleared for a part of a file that's being promoted, that part's own blocks don't
+  count as live, since they have to move anyway.
 - Cutting a file short inside a large piece leaves the rest there, in what's now a broken region.
 - Pinning gathers a file's remainder into one piece, and clears a broken region for it if no hole is
   big enough. If no region can be cleared, the remainder stays scattered.

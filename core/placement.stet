@@ -71,7 +71,6 @@ inline fn Store.resize_long(edit self, file: u32, size: Size, held: Int, needed:
   spec ready = self
   if needed > held { @grow(file, held, needed) } else if needed < held { @shrink(file, needed) }
   prove @is_resizing(ready, file)
-  prove identical(ready.ledger, old @ledger) and ready.image == old @image
   prove @has_blocks(file, needed) and @promotes(old self, file)
   prove @full_chunks(file) > (old self).full_chunks(file) or @space.crowds(old @space)
   spec placed = self
@@ -92,18 +91,17 @@ fn Store.grow(edit self, file: u32, held: Int, needed: Int) {
   claim if @full_chunks(file) == was_full { @space.crowds(old @space) }
 
   region_blocks = @space.region_blocks
-  prove held / region_blocks == was_full
   for index in held / region_blocks..needed.ceil_div(region_blocks) {
     invariant @is_resizing(old self, file) and @promotes(old self, file)
+
+    // Each pass starts with the file's tail at this index.
     invariant @has_blocks(file, min(max(held, index * region_blocks), needed))
     invariant @full_chunks(file) == if index * region_blocks <= needed { index } else { index - 1 }
     invariant @full_chunks(file) >= was_full
     invariant every c: Int { @ledger.count(file, c) >= (old @ledger).count(file, c) }
     invariant if index == was_full { identical(@space, old @space) }
-    invariant if index > was_full and @full_chunks(file) == was_full { @space.crowds(old @space) }
 
     first = index * region_blocks
-    prove first < needed
     goal = min(needed - first, region_blocks)
     @grow_tail(file, index, max(held - first, 0), goal)
   }
@@ -195,9 +193,6 @@ fn Store.move_tail(edit self, file: u32, index: Int, at: Int, run: Run) {
 
   @move_runs(file, index, at, run.start)
   proof spares_held_blocks(old self, self)
-  prove every block in run.start..run.start + run.size {
-    (old @ledger).place_of(block) is none and @ledger.place_of(block) is none
-  }
 
   @push_run(file, index, run)
   prove @keeps_data(old self, file, index, kept)

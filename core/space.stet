@@ -262,7 +262,6 @@ pub fn Space.release_small(edit self, run: Run) {
     run.start <= block < run.start + run.size or (old @hole_at)[block] >= 0
   }
 
-  prove end == bounds.start + bounds.size or @hole_at[end] < 0
   prove @holes_in(region) == (old self).holes_in(region) - (end - start - run.size)
   proof counts_all_but_a_stretch(@hole_at, bounds.start, bounds.start + bounds.size, start, end)
   if end - start == @region_blocks {

@@ -227,7 +227,6 @@ pub inline fn Store.append_in_room(edit self, file: File, bytes: [u8]) -> Bool {
       proof {
         uses_room(old self, grown, file.number, bytes.size)
         keeps_other_contents(old self, grown, file.number)
-        keeps_bytes(old self, grown, file.number)
         if bytes.size > 0 {
           finds_room_span(old self, grown, file.number, bytes.size)
           writes_span(

@@ -256,8 +256,6 @@ proof fn keeps_bytes(before: Store, after: Store, file: u32) {
   prove every offset in 0..size { after.byte_at(file, offset) == before.byte_at(file, offset) } by {
     finds_byte(before, file, offset)
     finds_byte(after, file, offset)
-    at = position_of(before.geometry, offset)
-    prove after.data(file, at.index, at.block) == before.data(file, at.index, at.block)
   }
 }
 

@@ -174,6 +174,17 @@ test "pinning gathers a scattered remainder, without breaking a whole region" {
   expect store.read_back(file) == "abcdefgh".bytes and store.usage().whole_regions == 1
 }
 
+// In the first, the file takes three of the four holes. In the second, it takes the only hole and
+// goes on in a region that was whole.
+test "pinning gathers a remainder that has used up the holes" {
+  var store = cluttered_store(each([3, 3, 3, 3, 0], [3, 0, 0, 4, 4]))
+  file = store.create()
+  store.write(file, 0, "abcdefgh")
+  expect store.mapping(file).size > 1 and store.usage().whole_regions == 1
+  expect store.pin(file).size == 1
+  expect store.read_back(file) == "abcdefgh".bytes and store.usage().whole_regions == 1
+}
+
 test "a chunk that clearing brings together in a region is reported as large" {
   var store = tiny_store(regions: 2)
   files = List.filled_by(4, _ => store.create())

@@ -372,17 +372,22 @@ fn Trial.check_folders(self) {
   }
 }
 
-fn Trial.can_clear(self) -> Bool {
+// Blocks that are `leaving` for the cleared region make room for what's moved out of it.
+fn Trial.can_clear(self, leaving: Int = 0) -> Bool {
   regions = @survey()
   holes = regions.sum(seen => if seen.has_room() { seen.blocks - seen.live } else { 0 })
-  holes >= @shape.region_blocks and regions.any(seen => seen.is_movable())
+  holes + leaving >= @shape.region_blocks and regions.any(seen => seen.is_movable())
 }
 
 fn Trial.pin(edit self, pick: Int) {
   pieces = @store.pin(@models[pick].file)
   if @models[pick].pins == 0 {
+    // A piece too many is excused only if no region could be emptied for what's scattered.
     fewest = @models[pick].bytes.size.ceil_div(@shape.region_size())
-    expect pieces.size == fewest or not @can_clear()
+    scattered = pieces
+      .map(piece => @shape.blocks_for(piece.size))
+      .filter(blocks => blocks < @shape.region_blocks)
+    expect pieces.size == fewest or not @can_clear(leaving: scattered.sum())
     @models[pick].pinned_at = pieces
   }
 
@@ -636,6 +641,22 @@ test "each region that a long write or a pin clears is the cheapest" (seed: u32)
     for pick in first_clutter..trial.models.size { trial.pin(pick) }
     trial.run(:append(0, u8(trial.rng.below(3 * shape.region_size()))))
     for pick in first_clutter..trial.models.size { trial.unpin(pick) }
+    trial.run(:pin(0))
+  }
+}
+
+test "a pin gives the fewest pieces, however few holes the file has left" (seed: u32) {
+  set_time_limit(120s)
+  for shape in shapes {
+    // Another file takes most of the room, and the clutter may pin some of what's left.
+    var trial = Trial.cluttered(shape, seed)
+    left = min(trial.free_blocks(), trial.rng.below(3 * shape.region_blocks))
+    trial.resize(1, (trial.free_blocks() - left) * shape.block_size)
+    for _ in 0..trial.rng.below(3) { trial.pin(trial.rng.below(trial.models.size)) }
+    trial.run(:append(0, u8(trial.rng.below(left * shape.block_size + 1))))
+
+    // This leaves whole regions, which the remainder mustn't be given.
+    if trial.rng.below(2) == 0 { trial.resize(1, 0) }
     trial.run(:pin(0))
   }
 }

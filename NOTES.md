@@ -33,7 +33,8 @@
   count as live, since they have to move anyway.
 - Cutting a file short inside a large piece leaves the rest there, in what's now a broken region.
 - Pinning gathers a file's remainder into one piece, and clears a broken region for it if no hole is
-  big enough. If no region can be cleared, the remainder stays scattered.
+  big enough. If the holes are too few for that, the remainder's own blocks count as holes. It stays
+  scattered only if they still add up to less than a region, or if no region is movable.
 - A file can have several pins. A pinned file can be overwritten and renamed, but not replaced.
 - A folder's names take up blocks, so making or renaming something can be refused on a full volume.
   Removing never is. A removed name's bytes are reused once over half of the folder's are dead.

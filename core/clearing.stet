@@ -16,20 +16,30 @@ pub fn Store.clear_region(edit self) -> Int? {
   region * @geometry.region_size
 }
 
-// Does the job of `region_with_chunk` when no region is whole. The chunk waits in memory meanwhile,
-// since on a nearly full volume clearing needs the blocks that it had.
+// Does the job of `region_with_chunk`, but leaves the whole regions alone. The chunk waits in
+// memory meanwhile, since clearing may need the blocks that it had. Those and the holes have to add
+// up to a region.
 fn Store.cleared_region_with_chunk(edit self, file: u32, index: Int) -> Int? {
   proved require @has_sound_parts() and @is_balanced() and @is_ready(file)
   proved require @ledger.count(file, index) <= @space.region_blocks
   claim if result is some(region) {
-    @has_chunk_in(region, old self, file, index)
+    @has_chunk_in(region, old self, file, index) and @space.keeps_whole_regions(old @space)
   } else {
     identical(self, old self) and every region: Int { not @space.is_movable(region) }
   }
 
   if not @space.has_movable_region() { return none }
+  whole = @space.whole_regions()
   saved = @lift_chunk(file, index)
-  region = @space.take_large() else @take_cleared_region() else panic("a region's worth is free")
+
+  // A region that the chunk had to itself is already empty, and is the next to be handed out.
+  emptied = if @space.whole_regions() > whole {
+    @space.take_large()
+  } else {
+    @take_cleared_region()
+  }
+
+  region = emptied else panic("a region's worth is free")
   spec start = region * @space.region_blocks
   prove @follows(old self)
     and @keeps_chunks_but(old self, file, index)
@@ -53,7 +63,7 @@ fn Store.lift_chunk(edit self, file: u32, index: Int) -> List<u8> {
 
   proved require @has_sound_parts() and @is_balanced() and @is_ready(file)
   claim @follows(old self) and @is_balanced() and @ledger.dropped(old @ledger, file, index, 0)
-  claim result.size == count * @geometry.block_size
+  claim result.size == count * @geometry.block_size and @space.stacks_on(old @space)
   claim every i in 0..count {
     block_in(result, @geometry.block_size, i) == (old self).data(file, index, i)
   }
@@ -66,7 +76,7 @@ fn Store.lift_chunk(edit self, file: u32, index: Int) -> List<u8> {
     spec done = blocks_before(runs, at)
 
     invariant @follows(old self) and @has_freed(old self, file, index, 0, done)
-    invariant done >= 0 and saved.size == done * block_size
+    invariant done >= 0 and saved.size == done * block_size and @space.stacks_on(old @space)
     invariant every i in 0..done {
       block_in(saved, block_size, i) == (old self).data(file, index, i)
     }

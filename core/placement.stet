@@ -175,9 +175,18 @@ fn Store.gather_remainder(edit self, file: u32) {
     @space.region_blocks,
     @runs_in(file, index).size,
   )
-  run = @take_one_run(@files.layout(file).tail.sum(run => Int(run.size))) else return
+  size = @files.layout(file).tail.sum(run => Int(run.size))
   proof has_no_later_chunks(self, file)
-  @move_tail(file, index, 0, run)
+  if @take_one_run(size) is some(run) {
+    @move_tail(file, index, 0, run)
+  } else if @space.hole_blocks + size >= @space.region_blocks {
+    // The holes are too few to clear a region only because the tail is in them.
+    region = @cleared_region_with_chunk(file, index) else return
+    run = @keep_start_of(region, size)
+    @push_run(file, index, run)
+    prove every i in 0..size { @ledger.block(file, index, i) == run.start + i }
+    prove @keeps_data(old self, file, index, size)
+  }
 }
 
 // Replaces a small chunk's runs from the one at `at` on with a spare run, which may be longer.
@@ -215,6 +224,19 @@ fn Store.take_one_run(edit self, size: Size) -> Run? {
 
   if size <= @space.largest_hole() { return @space.take_small(size) }
   region = try @take_cleared_region()
+  @keep_start_of(region, size)
+}
+
+// Turns a region that has just been cleared into a small allocation and a hole.
+fn Store.keep_start_of(edit self, region: Int, size: Size) -> Run {
+  proved require @has_sound_parts() and 0 < size < @space.region_blocks
+  proved require could_be_region(region, @space.region_blocks)
+    and @has_spare(:large, region * @space.region_blocks, @space.region_blocks)
+  claim @follows(old self) and @space.keeps_whole_regions(old @space)
+  claim result.start == region * @space.region_blocks and result.size == size
+  claim is_in_one_region(result.start, size, @space.region_blocks)
+    and @has_spare(:small, result.start, size)
+
   proof space.bounds_of_region(region, @space.region_blocks)
   cleared = @space.make_small(region)
   @space.release_small(Run { start: cleared.start + size, size: cleared.size - size })

@@ -106,9 +106,17 @@ pub fn Space.set_owner(edit self, start: Int, owner: u32) {
 
 pub fn Space.owner_of(self, start: Int) -> u32 { @labels[start] }
 
-// Hands out a whole region, if there is one.
+// Hands out the region that became whole last, if there is one.
 pub fn Space.take_large(edit self) -> Int? {
   proved require @is_valid()
+  claim every earlier: Space {
+    if earlier.is_valid()
+        and (old self).stacks_on(earlier)
+        and old @whole.size > earlier.whole.size {
+      @keeps_whole_regions(earlier)
+    }
+  }
+
   claim if result is some(region) {
     (old self).is_whole(region)
       and could_be_region(region, @region_blocks)
@@ -238,6 +246,7 @@ pub fn Space.release_small(edit self, run: Run) {
   proved require @is_valid() and is_in_one_region(run.start, run.size, @region_blocks)
   proved require @is_all(:small, run.start, run.size)
   claim @differs_by(old self, :free, run.start, run.size) and @keeps_whole_regions(old self)
+  claim @stacks_on(old self)
 
   region = @region_of(run.start)
   proof looks_at_region(self, region)

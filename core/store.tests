@@ -536,16 +536,29 @@ fn Trial.check_pinning(self, earlier: Trial, pick: Int) {
     replay.check_promotion(before, pick, index * @shape.region_size())
   }
 
-  regions = replay.survey()
+  var regions = replay.survey()
+  had_holes_enough = replay.can_clear()
+  scattered = replay.store.mapping(file).filter(
+    piece => piece.offset >= replay.store.files.layout(file.number).full.size * @shape.region_size()
+  )
   cleared_earlier = replay.store.cleared_regions
   replay.store.gather_remainder(file.number)
   expect replay.mappings() == @mappings()
 
   // A remainder is small, so it's never given a whole region.
   remainder = @store.mapping(file).last() else return
-  chosen = regions[remainder.address / @shape.region_size()]
-  expect chosen.live > 0
-  if replay.store.cleared_regions > cleared_earlier { expect chosen.is_cheapest_of(regions) }
+  chosen = remainder.address / @shape.region_size()
+  expect regions[chosen].live > 0
+  if replay.store.cleared_regions == cleared_earlier { return }
+
+  // If the remainder had to leave first to make room, its own blocks don't count.
+  if not had_holes_enough {
+    for piece in scattered {
+      regions[piece.address / @shape.region_size()].live -= @shape.blocks_for(piece.size)
+    }
+  }
+
+  expect regions[chosen].is_cheapest_of(regions)
 }
 
 // Counts the full regions' worth of a file's blocks that aren't in one piece.

@@ -1,11 +1,12 @@
 #!/bin/sh
-# Runs the 60 days that the package is tuned for, and expects the answers that it gave before tuning.
+# Runs the 60 days that the package is tuned for, and expects the answers that tests/plain gives.
+# To get those after a rule has changed, run the load with /tests/plain/volume in place of wholefs.
 # The load is built first, since it takes minutes without optimization.
 set -eu
 
 stet build bench/bidding/main.stet -o tmp/bidding-test
-expected="1300301 small files made, 1212193 removed, 12147 MiB moved, 171 regions cleared"
-expected="$expected, digest 6802064524256351971"
+expected="1300301 small files made, 1212193 removed, 12138 MiB moved, 172 regions cleared"
+expected="$expected, digest 13650604568474818835"
 actual=$(tmp/bidding-test)
 if [ "$actual" != "$expected" ]; then
   echo "expected: $expected"

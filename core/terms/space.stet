@@ -127,6 +127,11 @@ pub spec fn Space.keeps_whole_regions(self, before: Space) -> Bool {
   }
 }
 
+// Will the regions that have become whole since `before` be handed out first?
+pub spec fn Space.stacks_on(self, before: Space) -> Bool {
+  @whole.size >= before.whole.size and every at, region in before.whole { @whole[at] == region }
+}
+
 // If the holes had this many blocks, did they alone give them?
 pub spec fn Space.uses_holes(self, before: Space, count: Int) -> Bool {
   if count <= before.hole_blocks {

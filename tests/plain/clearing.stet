@@ -10,18 +10,25 @@ pub fn Store.clear_region(edit self) -> Int? {
   region * @geometry.region_size
 }
 
-// Does the job of `region_with_chunk` when no region is whole. The chunk waits in memory meanwhile,
-// since on a nearly full volume clearing needs the blocks that it had.
+// Does the job of `region_with_chunk`, but leaves the whole regions alone. The chunk waits in
+// memory meanwhile, since clearing may need the blocks that it had.
 fn Store.cleared_region_with_chunk(edit self, runs: [Run]) -> Int? {
   if not @space.has_movable_region() { return none }
   block_size = @geometry.block_size
+  whole = @space.whole_regions()
   var saved = List<u8>()
   for run in runs {
     saved.extend(@image[run.start * block_size..run.end() * block_size])
     @space.release_small(run)
   }
 
-  region = @space.take_large() else @take_cleared_region() else panic("a region's worth is free")
+  emptied = if @space.whole_regions() > whole {
+    @space.take_large()
+  } else {
+    @take_cleared_region()
+  }
+
+  region = emptied else panic("a region's worth is free")
   @image[region * @geometry.region_size..][..saved.size].copy_from(saved)
   @moved_bytes += saved.size
   region

@@ -29,15 +29,24 @@ fn Store.gather_remainder(edit self, file: File) {
   index = blocks / @space.region_blocks
   size = blocks % @space.region_blocks
   if size == 0 or @files.at(file).runs_of(index).size == 1 { return }
-  run = @take_one_run(size) else return
-  @move_runs(@files.at(file).runs_of(index).take(), run.start)
-  @push_run(file, index, run)
+  if @take_one_run(size) is some(run) {
+    @move_runs(@files.at(file).runs_of(index).take(), run.start)
+    @push_run(file, index, run)
+  } else if @space.hole_blocks + size >= @space.region_blocks and @space.has_movable_region() {
+    region = @cleared_region_with_chunk(@files.at(file).runs_of(index).take())
+      else panic("a region is movable")
+    @push_run(file, index, @keep_start_of(region, size))
+  }
 }
 
 // This is a small allocation, so it clears a broken region and leaves the whole ones alone.
 fn Store.take_one_run(edit self, size: Size) -> Run? {
   if size <= @space.largest_hole() { return @space.take_small(size) }
-  cleared = @space.make_small(try @take_cleared_region())
+  @keep_start_of(try @take_cleared_region(), size)
+}
+
+fn Store.keep_start_of(edit self, region: Int, size: Size) -> Run {
+  cleared = @space.make_small(region)
   @space.release_small(Run { start: cleared.start + size, size: cleared.size - size })
   Run { start: cleared.start, size }
 }

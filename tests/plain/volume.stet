@@ -1,5 +1,5 @@
-// The package as it was before it was tuned, without its claims. Only tests use this folder, to
-// check that tuning changed no answer. To change a rule, change it here first.
+// The package without its tuning or its claims. Only tests use this folder, to check that tuning
+// changes no answer. To change a rule, change it here first.
 
 import /core/error
 import ./folder { Folder }

@@ -221,6 +221,27 @@ test "clearing moves the runs of any chunk that missed its promotion" {
   expect store.read_back(file) == text.bytes
 }
 
+// A test is stopped if it takes too long, and this one would if its work grew with the square of
+// the runs.
+test "clearing a region that has many runs of one file doesn't take long" {
+  blocks = 1 << 18
+  var store = Store.new(2 * blocks, block_size: 1, region_size: blocks)
+  files = List.filled_by(blocks + 1, _ => store.create())
+  for file in files { store.resize(file, 1) }
+  store.resize(files[blocks], blocks - 1)
+  store.resize(store.create(), 1)
+  for at in reverse 0..blocks / 2 { store.remove(files[2 * at]) }
+  table = store.create()
+  store.resize(table, blocks / 2)
+  expect store.mapping(table).size == blocks / 2
+
+  // Only the table is left in the first region, and the second is pinned.
+  for at in 1..blocks by 2 { store.remove(files[at]) }
+  store.resize(files[blocks], 1)
+  _ = store.pin(files[blocks])
+  expect store.clear_region() == 0
+}
+
 // The model keeps each file as a list of bytes.
 
 data Shape { block_size: Size, region_blocks: Size, regions: Size }

@@ -1,0 +1,79 @@
+// Uses regions of 2^18 blocks, as a page of 1 GiB has. A test is stopped after a fixed number of
+// steps. These are far below it, and would be far over it if any call's work grew with the square
+// of a file's runs or of a folder's names. So don't give them a time limit in its place.
+
+import random
+import wholefs { Volume }
+import /core/files { File }
+import /core/store { Store }
+
+const blocks = 1 << 18
+
+type Order = rising | falling | shuffled
+
+fn Order.arrange(self, count: Size) -> List<Int> {
+  var numbers = List.filled_by(count, n => n), rng = random.new(1)
+  match self {
+    :rising => {}
+    :falling => numbers.reverse()
+    :shuffled => rng.shuffle(edit numbers)
+  }
+
+  numbers
+}
+
+// Returns two regions. The first holds only a table, which has these bytes in every other block, in
+// the given order. The second is pinned, and nearly empty.
+fn scattered_table(bytes: [u8], order: Order) -> (Store, File) {
+  var store = Store.new(2 * blocks, block_size: 1, region_size: blocks)
+  clutter = List.filled_by(blocks, _ => store.create())
+  for file in clutter { store.resize(file, 1) }
+  neighbor = store.create()
+  store.resize(neighbor, blocks)
+
+  // Of equal holes, the newest is used first.
+  for at in reverse order.arrange(blocks / 2) { store.remove(clutter[2 * at]) }
+  table = store.create()
+  store.append(table, bytes)
+  expect store.mapping(table).size == bytes.size
+
+  for at in 1..blocks by 2 { store.remove(clutter[at]) }
+  store.resize(neighbor, 1)
+  _ = store.pin(neighbor)
+  (store, table)
+}
+
+type Call = clear | pin | grow | grow_another | overwrite | look_up | cut
+
+test "no call takes long on a file of many runs, whatever their order" {
+  var rng = random.new(2)
+  bytes = rng.bytes(blocks / 2)
+  (scattered, table) = scattered_table(bytes, each(Order.all))
+  for call in Call.all {
+    var store = copy scattered, kept = bytes.size
+    match call {
+      :clear => expect store.clear_region() == 0
+      :pin => expect store.pin(table).size == 1
+      :grow => for _ in bytes { store.append(table, "x") }
+      :grow_another => store.resize(store.create(), blocks)
+      :overwrite => for at, byte in bytes { store.write(table, at, [byte]) }
+      :look_up => for at, byte in bytes { expect store.bytes_from(table, at)[0] == byte }
+      :cut => while kept > bytes.size / 2 {
+        kept -= 1
+        store.resize(table, kept)
+      }
+    }
+
+    expect store.read_all(table).starts_with(bytes[..kept])
+  }
+}
+
+test "no call takes long in a folder of many names, whatever their order" {
+  var volume = Volume.new(16 * 4 * blocks, block_size: 16, region_size: 16 * blocks)
+  order = each(Order.all).arrange(blocks)
+  for n in 0..blocks { volume.append(volume.create("{n}"), "x") }
+  for n in order { volume.rename("{n}", "old {n}") }
+  expect volume.list("").size == blocks
+  for n in order { volume.remove("old {n}") }
+  expect volume.list("").is_empty()
+}

@@ -109,39 +109,18 @@ fn Store.take_cleared_region(edit self) -> Int? {
 
   claim if result is not none { (old @space).can_clear() }
 
-  (region, stretches) = try @space.take_cheapest()
+  (region, live) = try @space.take_cheapest()
   proof space.bounds_of_region(region, @space.region_blocks)
-  spec first = region * @space.region_blocks
-  for at, stretch in stretches {
-    invariant @follows(old self) and @keeps_chunks(old self) and @is_clearing(region)
-    invariant @only_empties(old self, region)
+  first = @space.blocks_of(region).start
+  var is_live = live
+  for at in 0..@space.region_blocks {
+    invariant @follows(old self) and @keeps_chunks(old self) and @has_left(region, is_live)
     invariant @space.keeps_whole_regions(old @space)
-    invariant stretches[at..].sum(run => run.size) <= @space.hole_blocks
-    invariant every earlier in 0..at {
-      @ledger.is_unheld(stretches[earlier].start, stretches[earlier].size)
-    }
+    invariant every earlier in 0..at { not is_live[earlier] }
 
-    spec before = self
-    prove stretches[at..].sum(run => run.size) >= stretch.size
-    var block = stretch.start
-    while block < stretch.end() {
-      invariant @follows(old self) and @keeps_chunks(old self) and @is_clearing(region)
-      invariant @only_empties(before, region)
-      invariant @space.keeps_whole_regions(old @space) and block <= stretch.start + stretch.size
-      invariant stretches[at..].sum(run => run.size) - (block - stretch.start) <= @space.hole_blocks
-      invariant stretch.start <= block
-        and @ledger.is_unheld(stretch.start, min(block - stretch.start, stretch.size))
-
-      prove region_at(block, @space.region_blocks) == region
-      size = @evict_run(block)
-      prove block + size <= stretch.start + stretch.size by {
-        prove stretch.start + stretch.size == first + @space.region_blocks
-          or (old @ledger).place_of(stretch.start + stretch.size) is none
-        prove region_at(block + size - 1, @space.region_blocks) == region
-      }
-
-      block += size
-    }
+    if not is_live[at] { continue }
+    @evict_chunk(region, first + at, edit is_live)
+    if is_live[at] { panic("a run's owner has that run") }
   }
 
   prove @ledger.is_unheld(first, @space.region_blocks)
@@ -149,44 +128,33 @@ fn Store.take_cleared_region(edit self) -> Int? {
   region
 }
 
-// Moves the run that starts at this block to holes, and returns its size.
-fn Store.evict_run(edit self, start: Int) -> Int {
-  spec region = region_at(start, (old @space).region_blocks)
-
-  proved require @has_sound_parts() and @is_clearing(region)
-  claim @follows(old self) and @keeps_chunks(old self) and @is_clearing(region)
-  claim result > 0 and @ledger.is_unheld(start, result) and @only_empties(old self, region)
-  claim every block in start..start + result {
-    (old @ledger).place_of(block) is not none and region_at(block, @space.region_blocks) == region
-  }
-
-  claim @space.uses_holes(old @space, result)
+// Finds the chunk that has a run at this block, and moves all of its runs out of the region. Moving
+// them one at a time would mean going through the chunk's runs again for each.
+fn Store.evict_chunk(edit self, region: Int, start: Int, edit is_live: [Bool]) {
+  proved require @has_sound_parts() and @has_left(region, is_live)
+  claim @follows(old self) and @keeps_chunks(old self) and @has_left(region, is_live)
+  claim @space.keeps_whole_regions(old @space)
+  claim every at, flag in is_live { (old is_live)[at] or not flag }
 
   file = @space.owner_of(start)
   was_short = @files.is_short(file)
   proof looks_at_chunk(self, file, 0)
   @lengthen(file)
   index = @chunk_with_run(file, start)
-  proof looks_at_chunk(self, file, index)
-  at = @files.layout(file).runs_of(index).find_where(run => run.start == start)
-    else panic("a run's owner has that run")
-  proof looks_at_run(self, file, index, at)
-  proof space.bounds_of_region(region, @space.region_blocks)
-  size = @replace_run(file, index, at)
-  prove 0 <= start <= max_blocks and @ledger.is_unheld(start, size)
-  @promote_if_together(file, index, proof_only(start))
+  @replace_runs(file, index, region, edit is_live)
+  @promote_if_together(file, index, proof_only(region))
 
   // A long file may be the one that this region is being cleared for, so it keeps its layout.
   if was_short { @shorten(file) }
-  size
 }
 
 // A chunk that missed its promotion may just have come together in another region.
-fn Store.promote_if_together(edit self, file: u32, index: Int, vacated: ProofOnly<Int>) {
-  spec cleared = region_at(vacated, (old @space).region_blocks)
-
+fn Store.promote_if_together(edit self, file: u32, index: Int, cleared: ProofOnly<Int>) {
   proved require @has_sound_parts() and @is_ready(file) and @is_clearing(cleared)
-  proved require @ledger.place_of(vacated) is none
+  proved require every block: Int {
+    if @ledger.is_in(block, file, index, 0) { region_at(block, @space.region_blocks) != cleared }
+  }
+
   claim @follows(old self) and @keeps_chunks(old self) and @is_clearing(cleared)
   claim @space.uses_holes(old @space, 0)
   claim every block: Int {
@@ -205,53 +173,68 @@ fn Store.promote_if_together(edit self, file: u32, index: Int, vacated: ProofOnl
   }
 }
 
-// Replaces the chunk's run at `at` with a copy, and returns its size.
-fn Store.replace_run(edit self, file: u32, index: Int, at: Int) -> Int {
-  spec all = (old self).runs_in(file, index)
-  spec region = region_at(all.get(at)?.start else 0, (old @space).region_blocks)
-
-  proved require @has_sound_parts()
-    and @is_ready(file)
-    and 0 <= at < all.size
-    and @is_clearing(region)
-  claim @follows(old self) and @keeps_chunks(old self) and @is_clearing(region)
-  claim result == all[at].size
-    and result > 0
-    and @ledger.is_unheld(all[at].start, result)
-    and @only_empties(old self, region)
-  claim @space.uses_holes(old @space, result)
-
-  proof looks_at_run(self, file, index, at)
-  proof space.bounds_of_region(region, @space.region_blocks)
-  proof ledger.finds_places(@ledger, file, index)
-  runs = @take_runs(file, index, at)
-  @push_copy(file, index, run_of(runs[0]))
-  spec copied = self
-  spec next = all[at].first + all[at].size
-  proof spares_held_blocks(old self, self)
-  for later in 1..runs.size {
-    spec count = blocks_before(all, at + later)
-
-    invariant @follows(old self) and @space.is_like(copied.space)
-    invariant @ledger.differs_in(old @ledger, file, index) and not @is_large(file, index)
-    invariant @ledger.count(file, index) == count and count >= next
-    invariant @keeps_data(old self, file, index, count)
-    invariant every block: Int {
-      @ledger.use_of(block)
-        == if (old @ledger).is_in(block, file, index, next)
-            and not (old @ledger).is_in(block, file, index, count) {
-              :small
-            } else {
-              copied.ledger.use_of(block)
-            }
-    }
-
-    proof looks_at_run(old self, file, index, at + later)
-    @push_run(file, index, run_of(runs[later]))
+// Replaces each of the chunk's runs in the region with a copy.
+fn Store.replace_runs(edit self, file: u32, index: Int, region: Int, edit is_live: [Bool]) {
+  proved require @has_sound_parts() and @is_ready(file) and @has_left(region, is_live)
+  claim @follows(old self) and @keeps_chunks(old self) and @has_left(region, is_live)
+  claim @space.keeps_whole_regions(old @space)
+  claim every at, flag in is_live { (old is_live)[at] or not flag }
+  claim every block: Int {
+    if @ledger.is_in(block, file, index, 0) { region_at(block, @space.region_blocks) != region }
   }
 
-  proof looks_at_run(old self, file, index, all.size)
-  runs[0].size
+  proof space.bounds_of_region(region, @space.region_blocks)
+  proof ledger.finds_places(@ledger, file, index)
+  first = @space.blocks_of(region).start
+  runs = @take_runs(file, index, 0)
+  for at, run in runs {
+    spec done = blocks_before(runs, at)
+
+    invariant @has_replaced(old self, file, index, region, done)
+    invariant @space.keeps_whole_regions(old @space) and count_of(is_live) <= @space.hole_blocks
+    invariant every i, flag in is_live {
+      flag
+        == ((old is_live)[i]
+          and (old @ledger).is_in(first + i, file, index, 0)
+            == (old @ledger).is_in(first + i, file, index, done))
+    }
+
+    proof looks_at_run(old self, file, index, at)
+    proof space.bounds_of_region(region_at(run.start, @space.region_blocks), @space.region_blocks)
+    spec before = self
+    prove every i in done..done + run.size {
+      (old self).data(file, index, i) == @block(run.start + i - done)
+    }
+
+    if @space.region_of(run.start) == region {
+      unmark(edit is_live, run.start - first, run.size)
+      @push_copy(file, index, run_of(run))
+      proof spares_held_blocks(before, self)
+      prove @keeps_data(before, file, index, done)
+      prove @keeps_data(old self, file, index, done + run.size)
+    } else {
+      @push_run(file, index, run_of(run))
+      prove every i in done..done + run.size {
+        @ledger.block(file, index, i) == run.start + i - done
+      }
+
+      prove @keeps_data(before, file, index, done)
+      prove @keeps_data(old self, file, index, done + run.size)
+    }
+  }
+
+  proof ledger.finds_places(@ledger, file, index)
+
+  proof looks_at_run(old self, file, index, runs.size)
+  proof spares_held_blocks(old self, self)
+  prove every block: Int {
+    if @ledger.is_in(block, file, index, 0) { region_at(block, @space.region_blocks) != region }
+  } by {
+    if (old @ledger).place_of(block) is some(place) {
+      ledger.finds_places(old @ledger, place.file, place.chunk)
+      ledger.finds_places(@ledger, place.file, place.chunk)
+    }
+  }
 }
 
 // Copies a run to holes, and adds those to the end of a small chunk.

@@ -496,8 +496,8 @@ fn Store.trim_chunk(edit self, file: u32, index: Int, kept: Int) {
 
   proof looks_at_chunk(self, file, index)
   proof ledger.finds_places(@ledger, file, index)
-  at = @files.layout(file).runs_of(index).find_where(run => Int(run.first) + run.size > kept)
-    else return
+  at = @files.layout(file).runs_of(index).partition_point(run => Int(run.first) + run.size <= kept)
+  if at == @files.layout(file).runs_of(index).size { return }
   runs = @take_runs(file, index, at)
   for freed, run in runs {
     spec done = blocks_before(all, at + freed)

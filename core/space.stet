@@ -303,32 +303,23 @@ pub fn Space.has_movable_region(self) -> Bool {
   @movable.lowest_from(0) is not none
 }
 
-// Hands out the movable region with the fewest live blocks as a large one, with the stretches of it
-// that are still live. The caller moves those to holes, and doesn't release them. Returns none
+// Hands out the movable region with the fewest live blocks as a large one, and says which of its
+// blocks are still live. The caller moves those to holes, and doesn't release them. Returns none
 // unless the other regions' holes can hold them.
-pub fn Space.take_cheapest(edit self) -> (Int, List<Run>)? {
+pub fn Space.take_cheapest(edit self) -> (Int, List<Bool>)? {
   proved require @is_valid()
   claim if result is some((region, _)) {
     (old self).can_clear() and (old self).is_cheapest_to_clear(region)
   }
 
-  claim if result is some((region, live)) {
+  claim if result is some((region, is_live)) {
     @differs_by(old self, :large, region * @region_blocks, @region_blocks)
       and @keeps_whole_regions(old self)
       and could_be_region(region, @region_blocks)
-      and live.sum(run => run.size) <= @hole_blocks
-      and (every run in live {
-        run.size > 0
-          and (run.start + run.size == (region + 1) * @region_blocks
-            or (old self).use_of(run.start + run.size) == :free)
-      })
-      and (every run in live {
-        region * @region_blocks <= run.start
-          and run.start + run.size <= (region + 1) * @region_blocks
-      })
-      and every block in region * @region_blocks..(region + 1) * @region_blocks {
-        (old self).use_of(block) == :free
-          or ((old self).use_of(block) == :small and is_covered(live, block))
+      and is_live.size == @region_blocks
+      and count_of(is_live) <= @hole_blocks
+      and every at, flag in is_live {
+        (old self).use_of(region * @region_blocks + at) == if flag { :small } else { :free }
       }
   } else {
     identical(self, old self) and not @can_clear()
@@ -351,32 +342,46 @@ pub fn Space.take_cheapest(edit self) -> (Int, List<Run>)? {
   }
 
   spec end = bounds.start + bounds.size
-  var live = List<Run>(), block = bounds.start
+  var is_live = List.filled(@region_blocks, true), block = bounds.start
   while block < bounds.end() {
     invariant every b in 0..@hole_at.size {
       if bounds.start <= b < block { @hole_at[b] < 0 } else { @hole_at[b] == (old @hole_at)[b] }
     }
 
-    invariant @hole_blocks - live.sum(run => run.size) == old @hole_blocks - (block - bounds.start)
-    invariant every b in bounds.start..block { (old @hole_at)[b] >= 0 or is_covered(live, b) }
-
-    start = block
-    while block < bounds.end() and not @is_hole_edge(block) {
-      proof finds_next_hole(self, region, block)
-      block += 1
+    invariant is_live.size == @region_blocks
+      and @hole_blocks - count_of(is_live) == old @hole_blocks - @region_blocks
+    invariant every at, flag in is_live {
+      flag == (bounds.start + at >= block or (old @hole_at)[bounds.start + at] < 0)
     }
 
     proof finds_next_hole(self, region, block)
-    if block > start { live.push(Run { start, size: block - start }) }
-
-    if block < bounds.end() { block += @remove_hole(@labels[block]).size }
+    if @is_hole_edge(block) {
+      hole = @remove_hole(@labels[block])
+      unmark(edit is_live, block - bounds.start, hole.size)
+      block += hole.size
+    } else {
+      block += 1
+    }
   }
 
   @set_region(region, Region { live_blocks: @region_blocks })
   proof counts_none_or_all(@hole_at, bounds.start, end)
   proof changes_one_region(old self, self, region)
   proof looks_at_region(self, region)
-  (region, live)
+  (region, is_live)
+}
+
+// Marks some of a region's live blocks as no longer live.
+pub fn unmark(edit is_live: [Bool], from: Int, count: Int) {
+  proved require from >= 0 and count >= 0 and from + count <= is_live.size
+  proved require every at in from..from + count { is_live[at] }
+  claim every at, flag in is_live {
+    flag == ((old is_live)[at] and not from <= at < from + count)
+  }
+
+  claim count_of(is_live) == count_of(old is_live) - count
+
+  is_live[from..from + count].fill(false)
 }
 
 fn Space.pop_whole(edit self) -> Int? {

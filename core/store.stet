@@ -13,7 +13,9 @@ part terms/store
 import ./error { Error }
 import ./files { Chunk, Extent, File, Files, Layout, Room, Short }
 import ./ledger { Held, Ledger, Place }
-import ./space { Run, Space, Use, could_be_region, is_in_one_region, max_blocks, region_at }
+import ./space {
+  Run, Space, Use, could_be_region, count_of, is_in_one_region, max_blocks, region_at, unmark,
+}
 
 // These are in bytes.
 type Geometry { block_size: Size, region_size: Size } where block_size > 0 and region_size > 0

@@ -149,13 +149,43 @@ spec fn Store.has_freed(self, before: Store, file: Int, index: Int, from: Int, t
   }
 }
 
-// Has no file been given a block of this region?
-spec fn Store.only_empties(self, before: Store, region: Int) -> Bool {
-  every block: Int {
-    if region_at(block, @space.region_blocks) == region and before.ledger.place_of(block) is none {
-      @ledger.place_of(block) is none
+// Is the region being cleared, with just these blocks left in it, and holes enough for them?
+spec fn Store.has_left(self, region: Int, is_live: [Bool]) -> Bool {
+  @is_clearing(region)
+    and could_be_region(region, @space.region_blocks)
+    and is_live.size == @space.region_blocks
+    and count_of(is_live) <= @space.hole_blocks
+    and every at, flag in is_live {
+      flag == (@ledger.place_of(region * @space.region_blocks + at) is not none)
     }
-  }
+}
+
+// Has a small chunk got its first `done` blocks back, with copies for those in the region?
+spec fn Store.has_replaced(
+  self,
+  before: Store,
+  file: Int,
+  index: Int,
+  region: Int,
+  done: Int,
+) -> Bool {
+  @follows(before)
+    and @ledger.differs_in(before.ledger, file, index)
+    and not @is_large(file, index)
+    and @ledger.count(file, index) == done
+    and @keeps_data(before, file, index, done)
+    and every block: Int {
+      if before.space.use_of(block) == :free {
+        @space.use_of(block) == @ledger.use_of(block)
+      } else {
+        has_gone = before.ledger.is_in(block, file, index, 0)
+          and (before.ledger.is_in(block, file, index, done)
+            or region_at(block, @space.region_blocks) == region)
+        @space.use_of(block) == before.space.use_of(block)
+          and @ledger.use_of(block) == (if has_gone { :free } else { before.ledger.use_of(block) })
+          and @block(block) == before.block(block)
+      }
+    }
 }
 
 // Has a small chunk gained a copy of these blocks, in ones that were free?

@@ -83,9 +83,7 @@ pub spec fn Space.is_cheapest_to_clear(self, region: Int) -> Bool {
   }
 }
 
-pub spec fn is_covered(runs: [Run], block: Int) -> Bool {
-  any run in runs { run.start <= block < run.start + run.size }
-}
+pub spec fn count_of(flags: [Bool]) -> Int { flags.count(flag => flag) }
 
 // Are all of these blocks put to this use?
 pub spec fn Space.is_all(self, use: Use, start: Int, size: Int) -> Bool {

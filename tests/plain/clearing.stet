@@ -37,38 +37,40 @@ fn Store.cleared_region_with_chunk(edit self, runs: [Run]) -> Int? {
 // Empties the cheapest region, and returns it as a large one.
 fn Store.take_cleared_region(edit self) -> Int? {
   (region, stretches) = try @space.take_cheapest()
+  var moved = Set<Int>()
   for stretch in stretches {
-    var block = stretch.start
-    while block < stretch.end() { block += @evict_run(block) }
+    for block in stretch.start..stretch.end() {
+      if not moved.has(block) { @evict_chunk(block, edit moved) }
+    }
   }
 
   @cleared_regions += 1
   region
 }
 
-// Moves the run that starts at this block to holes, and returns its size.
-fn Store.evict_run(edit self, start: Int) -> Int {
+// Finds the chunk that has a run at this block, and moves all of its runs in that region to holes.
+fn Store.evict_chunk(edit self, start: Int, edit moved: Set<Int>) {
   Owner { file, chunk } = @owners[start]
-  edit runs = @files.at(file).runs_of(chunk)
-  at = runs.find_where(run => run.start == start) else panic("a run's owner has that run")
-  later_runs = runs.split_off(at + 1)
-  size = runs.remove(at).size
+  for run in @files.at(file).runs_of(chunk).take() {
+    if @space.region_of(run.start) != @space.region_of(start) {
+      @push_run(file, chunk, run)
+      continue
+    }
 
-  var moved = 0
-  while moved < size {
-    run = @space.take_small(size - moved)
-    @copy_blocks(start + moved, run.start, run.size)
-    @push_run(file, chunk, run)
-    moved += run.size
+    var next = run.start
+    while next < run.end() {
+      part = @space.take_small(run.end() - next)
+      @copy_blocks(next, part.start, part.size)
+      @push_run(file, chunk, part)
+      next += part.size
+    }
+
+    for block in run.start..run.end() { moved.add(block) }
   }
-
-  for run in later_runs { @push_run(file, chunk, run) }
 
   // A chunk that missed its promotion may just have come together in another region.
   if @files.at(file).runs_of(chunk) is [only] and only.size == @space.region_blocks {
     region = @space.grow_to_large(only) else panic("the run fills its region")
     @files.at(file).chunks[chunk] = :large(region)
   }
-
-  size
 }

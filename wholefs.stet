@@ -171,6 +171,7 @@ pub fn Volume.read_all(self, file: File) -> List<u8> fails Error {
 
 // Writes all of the bytes or none. If `offset` is past the end, the gap is filled with zeros.
 pub fn Volume.write(edit self, file: File, offset: Size, bytes: [u8]) fails Error {
+  claim succeeds == (old @store).can_write(file.id, offset, bytes.size)
   claim if fails {
     identical(self, old self)
   } else {
@@ -184,6 +185,7 @@ pub fn Volume.write(edit self, file: File, offset: Size, bytes: [u8]) fails Erro
 }
 
 pub fn Volume.append(edit self, file: File, bytes: [u8]) fails Error {
+  claim if (old @store).can_write(file.id, (old self).contents(file).size, bytes.size) { succeeds }
   claim if fails {
     identical(self, old self)
   } else {
@@ -199,6 +201,7 @@ pub fn Volume.append(edit self, file: File, bytes: [u8]) fails Error {
 
 // Cuts a file short, or extends it with zeros.
 pub fn Volume.resize(edit self, file: File, size: Size) fails Error {
+  claim succeeds == (old @store).can_have_size(file.id, size)
   claim if fails {
     identical(self, old self)
   } else {

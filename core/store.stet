@@ -174,6 +174,7 @@ pub inline fn Store.bytes_from(self, file: File, offset: Size) -> [u8] {
 
 pub fn Store.write(edit self, file: File, offset: Size, bytes: [u8]) {
   proved require @is_valid()
+  claim succeeds == (old self).can_write(file, offset, bytes.size)
   claim if fails {
     identical(self, old self)
   } else {
@@ -251,6 +252,7 @@ pub inline fn Store.append_in_room(edit self, file: File, bytes: [u8]) -> Bool {
 
 pub fn Store.append(edit self, file: File, bytes: [u8]) {
   proved require @is_valid()
+  claim succeeds == (old self).can_write(file, (old self).size_of(file.number), bytes.size)
   claim if fails {
     identical(self, old self)
   } else {
@@ -311,6 +313,7 @@ inline fn Store.reach(edit self, file: File, offset: Size, count: Size) {
   spec was = (old self).contents(file.number)
 
   proved require @is_valid()
+  claim succeeds == (old self).can_write(file, offset, count)
   claim if fails {
     identical(self, old self)
   } else {
@@ -332,6 +335,7 @@ inline fn Store.reach(edit self, file: File, offset: Size, count: Size) {
 
 pub fn Store.resize(edit self, file: File, size: Size) {
   proved require @is_valid()
+  claim succeeds == (old self).can_have_size(file, size)
   claim if fails {
     identical(self, old self)
   } else {
@@ -350,6 +354,8 @@ pub fn Store.resize(edit self, file: File, size: Size) {
 // Gives a file the blocks for a new size, and leaves any new bytes for the caller to set.
 fn Store.set_size(edit self, file: File, size: Int) {
   proved require @is_valid() and size >= 0
+  claim succeeds
+    == ((old self).can_have_size(file, size) and (old self).layout_of(file.number).pins == 0)
   claim if fails {
     identical(self, old self)
   } else {
@@ -362,6 +368,8 @@ fn Store.set_size(edit self, file: File, size: Int) {
       }
   }
 
+  proof looks_at_chunk(self, file.number, 0)
+  proof space.counts_the_room(@space)
   if @is_pinned(file) { fail Error.pinned }
   held = @blocks_for(@size(file))
   needed = @blocks_for(size)

@@ -32,6 +32,9 @@ pub spec fn Space.use_of(self, block: Int) -> Use {
   if @regions.get(region) is some(state) and state.live_blocks > 0 { :large } else { :free }
 }
 
+// Counts the blocks in holes and in whole regions.
+pub spec fn Space.free_count(self) -> Int { @hole_blocks + @whole.size * @region_blocks }
+
 pub spec fn Space.is_whole(self, region: Int) -> Bool {
   @regions.get(region) is some(state) and not state.is_broken and state.live_blocks == 0
 }

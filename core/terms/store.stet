@@ -74,6 +74,20 @@ pub spec fn Store.keeps_promoted(self, before: Store, file: Int) -> Bool {
         or before.space.has_no_region_to_give()))
 }
 
+// Is the file there, and does it either have this size, or have no pins and room to reach it?
+pub spec fn Store.can_have_size(self, file: File, size: Int) -> Bool {
+  more_blocks = size.ceil_div(@geometry.block_size) - @needed_blocks(file.number)
+  @has(file)
+    and (size == @size_of(file.number)
+      or (@layout_of(file.number).pins == 0 and more_blocks <= @space.free_count()))
+}
+
+// The same, for the size that writing `count` bytes at `offset` would give it.
+pub spec fn Store.can_write(self, file: File, offset: Int, count: Int) -> Bool {
+  size = @size_of(file.number)
+  @can_have_size(file, if count == 0 { size } else { max(size, offset + count) })
+}
+
 // Does the file have this size, and the bytes that it had, with zeros after them?
 pub spec fn Store.has_resized_to(self, before: Store, file: File, size: Int) -> Bool {
   @contents(file.number).size == size and every at, byte in @contents(file.number) {

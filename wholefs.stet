@@ -42,6 +42,8 @@ pub type Volume {
       if (old self).has_file(file) { @has(file) }
     }
   }
+  // Large pieces are always aligned to the region size that the caller chose.
+  claim every pub method { @region_size() == (old self).region_size() }
   // No call breaks a whole region for a small allocation while a broken one has room. Space's own
   // claims rule out any other way for the allocator to do that.
   claim every pub method {
@@ -57,6 +59,8 @@ const root: u32 = 0
 // multiple of the block size.
 pub fn Volume.new(size: Size, block_size: Size = 4096, region_size: Size = 2 << 20) -> Volume
     fails Error {
+  claim if succeeds { result.region_size() == region_size }
+
   var empty = Store.new(size, block_size, region_size)
   folders: List<Folder> = [Folder.new(empty.create())]
   Volume { store: empty, folders }
@@ -86,6 +90,8 @@ pub fn Volume.usage(self) -> Usage { @store.usage() }
 // Makes an empty file, in a folder that exists.
 pub fn Volume.create(edit self, path: Str) -> File fails Error {
   claim if succeeds { @store.crowds(old @store) }
+  claim if succeeds { @has(result) and not (old self).has(result) }
+  claim if succeeds and @has_file(result) { @contents(result) == [] }
 
   File { id: @add(path, file => Target { number: file.number, is_folder: false }) }
 }
@@ -150,7 +156,11 @@ pub fn Volume.rename(edit self, path: Str, new_path: Str) fails Error {
   @folders[parent].remove(edit @store, name, entry)
 }
 
-pub fn Volume.size(self, file: File) -> Size fails Error { @store.size(file.id) }
+pub fn Volume.size(self, file: File) -> Size fails Error {
+  claim if @has(file) { succeeds and result == @contents(file).size } else { fails }
+
+  @store.size(file.id)
+}
 
 // Fills as much of `buffer` as the file has from `offset` on, and returns how much that was.
 pub inline fn Volume.read(self, file: File, offset: Size, edit buffer: [u8]) -> Size fails Error {

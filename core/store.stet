@@ -39,7 +39,7 @@ pub type Store {
 pub data Usage { free_bytes: Int, whole_regions: Int, cleared_regions: Int, moved_bytes: Int }
 
 pub fn Store.new(size: Size, block_size: Size, region_size: Size) -> Store {
-  claim if succeeds { result.is_valid() }
+  claim if succeeds { result.is_valid() and result.region_size() == region_size }
 
   if block_size == 0 or region_size == 0 { fail Error.bad_geometry }
   if region_size % block_size != 0 or size % region_size != 0 { fail Error.bad_geometry }

@@ -30,11 +30,14 @@ pub type Volume {
   newest: NewName? = none,
 }
   claim @store.is_valid()
-  // Whatever a call clears or promotes, it changes no file that it wasn't asked to. The calls that
-  // are left out here have claims of their own.
+  // Whatever a call clears or promotes, it changes no file that it wasn't asked to, and breaks up
+  // none of its large pieces. The calls that are left out here have claims of their own.
   claim every pub method except [write, append, resize] {
     every file: File {
-      if (old self).has_file(file) and @has(file) { @contents(file) == (old self).contents(file) }
+      if (old self).has_file(file) and @has(file) {
+        @contents(file) == (old self).contents(file)
+          and @store.stays_promoted(old @store, file.id.number)
+      }
     }
   }
   claim every pub method except [remove, rename] {
@@ -78,7 +81,7 @@ spec fn Volume.has_file(self, file: File) -> Bool {
 // them.
 pub spec fn Volume.contents(self, file: File) -> [u8] { @store.contents(file.id.number) }
 
-// Does every other file hold what it did?
+// Does every other file hold what it did, and is it still promoted if it was?
 pub spec fn Volume.keeps_others(self, before: Volume, file: File) -> Bool {
   @store.keeps_contents_but(before.store, file.id.number)
 }
@@ -150,6 +153,12 @@ pub fn Volume.rename(edit self, path: Str, new_path: Str) fails Error {
     @folders[new_parent].repoint(new_name, replaced, moved.number)
   } else {
     _ = @folders[new_parent].add(edit @store, new_name, moved)
+  }
+
+  prove every file: File {
+    if (old self).has_file(file) and @has(file) {
+      @store.stays_promoted(old @store, file.id.number)
+    }
   }
 
   entry = @folders[parent].find(@store, name) else panic("the old name is still there")

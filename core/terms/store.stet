@@ -24,22 +24,25 @@ pub spec fn Store.contents(self, file: Int) -> [u8] {
   range_list(0, @size_of(file)).map(offset => @byte_at(file, offset))
 }
 
-// Does each file, apart from this one, hold what it did?
+// Does each file, apart from this one, hold what it did, and is it still promoted if it was?
 pub spec fn Store.keeps_contents_but(self, before: Store, file: Int) -> Bool {
   every other: u32 {
     other == file
       or (@files.generation_of(other) == before.files.generation_of(other)
-        and @contents(other) == before.contents(other))
+        and @contents(other) == before.contents(other)
+        and @stays_promoted(before, other))
   }
 }
 
 pub spec fn Store.keeps_contents(self, before: Store) -> Bool { @keeps_contents_but(before, -1) }
 
-// Is each file that there was, apart from this one, still there with the bytes that it had?
+// Is each file that there was, apart from this one, still there and kept like that?
 pub spec fn Store.keeps_files_but(self, before: Store, file: File) -> Bool {
   every other: File {
     if other != file and before.has(other) {
-      @has(other) and @contents(other.number) == before.contents(other.number)
+      @has(other)
+        and @contents(other.number) == before.contents(other.number)
+        and @stays_promoted(before, other.number)
     }
   }
 }
@@ -64,11 +67,14 @@ pub spec fn Store.is_promoted(self, file: Int) -> Bool {
   every index in 0..@full_chunks(file) { @is_large(file, index) }
 }
 
-// Is a file that was promoted still so? It may miss out only if regions were pinned, and either it
-// has filled several chunks or no region was whole or movable.
+pub spec fn Store.stays_promoted(self, before: Store, file: Int) -> Bool {
+  @is_promoted(file) or not before.is_promoted(file)
+}
+
+// The same, for a file that may have grown. It may miss out only if regions were pinned, and either
+// it has filled several chunks or no region was whole or movable.
 pub spec fn Store.keeps_promoted(self, before: Store, file: Int) -> Bool {
-  @is_promoted(file)
-    or not before.is_promoted(file)
+  @stays_promoted(before, file)
     or (before.space.has_pins()
       and (@full_chunks(file) > before.full_chunks(file) + 1
         or before.space.has_no_region_to_give()))

@@ -59,6 +59,19 @@ test "a full volume refuses a new name, and can still lose one" {
   expect volume.list("") == []
 }
 
+test "a refused name and a removed folder leave no file behind" {
+  var volume = tiny_volume(size: 16)
+  for _ in 0..3 {
+    expect volume.create("a name that doesn't fit") fails :no_space
+    expect volume.make_folder("a name that doesn't fit") fails :no_space
+    volume.make_folder("d")
+    volume.remove("d")
+  }
+
+  // Only the root's file comes before it.
+  expect volume.create("f").id.number == 1 and volume.folders.size == 2
+}
+
 test "a folder's names survive growth, packing and clearing" {
   var volume = tiny_volume(size: 4096)
   names = List.filled_by(100, i => "né {i}")

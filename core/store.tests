@@ -695,6 +695,25 @@ test "a pin gives the fewest pieces, however few holes the file has left" (seed:
   }
 }
 
+test "a file that's pinned while it's scattered stays where it is" (seed: u32) {
+  set_time_limit(120s)
+  for shape in shapes {
+    // While the clutter is pinned, the file misses its promotions.
+    var trial = Trial.cluttered(shape, seed)
+    for pick in first_clutter..trial.models.size { trial.pin(pick) }
+    trial.run(:append(0, u8(trial.rng.below(3 * shape.region_size()))))
+    trial.run(:pin(0))
+
+    for pick in first_clutter..trial.models.size {
+      trial.unpin(pick)
+      if trial.rng.below(4) > 0 { trial.resize(pick, 0) }
+    }
+
+    for _ in 0..shape.regions { trial.run(:clear) }
+    trial.run(:append(1, u8(shape.region_size())))
+  }
+}
+
 test "the rules hold after each step on a new volume" (steps: List<Step>) {
   var trial = Trial.new(each(shapes), 0)
   for step in steps { trial.run(step) }

@@ -1,6 +1,18 @@
 # Notes
 
 ## Open questions
+- **Should a pin do more to gather a remainder when there are few holes?** If the holes and the
+  remainder add up to less than a region, it stays scattered, and each piece pins a region. On a
+  lightly churned volume that's about one table in forty, with up to 138 extra pieces. At worst, a
+  1 MiB file pinned on a full 256 MiB volume pins nearly every region, and after most of the clutter
+  has gone, a 64 MiB table still gets 4,744 pieces. A pin could break a whole region if there is
+  one, or clear just part of a region, but each bends one of SPEC.md's rules.
+- **Should a volume refuse another volume's `File`?** It doesn't, so a caller who mixes them up
+  reads or writes some other file, or even a folder's names. Refusing would need an id for each
+  volume, from the caller or from a source of randomness.
+- **Do a part's own blocks count as live when a region is cleared for it?** We leave them out when
+  it's being promoted, or is a remainder whose blocks are needed as holes, since they have to move
+  anyway. Counting them would follow SPEC.md's words more closely, and move more bytes.
 - **Does the volume have to outlive the program?** SPEC.md speaks of a simulated volume, so it's
   held in memory. There's no format to mount, and nothing to recover after a crash.
 - **When does a broken region "have room"?** We take the strictest reading: when it has one free
@@ -25,12 +37,10 @@
 
 ## Other rules
 - The region and block sizes are the caller's choice, and needn't be powers of two. A volume has
-  fewer than 2^32 blocks.
+  fewer than 2^32 blocks. One that's too big for the machine to reserve ends the program.
 - Files have no gaps: zeros take up blocks too. A write of no bytes never extends a file.
 - A piece is large only if the file fills it to its last byte. Large pieces are never joined, and no
   piece crosses a region's edge.
-- When a region is cleared for a part of a file that's being promoted, that part's own blocks don't
-  count as live, since they have to move anyway.
 - Cutting a file short inside a large piece leaves the rest there, in what's now a broken region.
 - Pinning gathers a file's remainder into one piece, and clears a broken region for it if no hole is
   big enough. If the holes are too few for that, the remainder's own blocks count as holes. It stays

@@ -242,8 +242,9 @@ pub fn Volume.mapping(self, file: File) -> List<Piece> fails Error {
   @store.mapping(file.id)
 }
 
-// Moves a file into as few pieces as it can, and returns a mapping that stays true until each `pin`
-// has had its `unpin`. Until then the file can be overwritten, but not resized or removed.
+// Moves a file into large pieces and one remainder, unless no region can be cleared for them.
+// Returns a mapping that stays true until each `pin` has had its `unpin`. Until then the file can
+// be overwritten, but not resized or removed.
 pub fn Volume.pin(edit self, file: File) -> List<Piece> fails Error {
   claim succeeds == (old self).has(file)
   claim if (old @store).is_promoted(file.id.number) { @store.keeps_whole_regions(old @store) }
@@ -258,7 +259,8 @@ pub fn Volume.pin(edit self, file: File) -> List<Piece> fails Error {
 
 pub fn Volume.unpin(edit self, file: File) fails Error { @store.unpin(file.id) }
 
-// Returns what the volume now holds where the piece is, without copying it.
+// Returns what the volume now holds where the piece is, without copying it. The piece has to be
+// inside the volume.
 pub fn Volume.view(self, piece: Piece) -> [u8] {
   claim result == @store.bytes_at(piece)
 

@@ -224,7 +224,6 @@ fn Store.replace_runs(edit self, file: u32, index: Int, region: Int, edit is_liv
   }
 
   proof ledger.finds_places(@ledger, file, index)
-
   proof looks_at_run(old self, file, index, runs.size)
   proof spares_held_blocks(old self, self)
   prove every block: Int {

@@ -88,7 +88,7 @@ pub fn Store.pin(edit self, file: File) -> List<Piece> {
   @mapping(file)
 }
 
-// Moves a file into as few pieces as it can.
+// Moves a file into large pieces and one remainder, as far as there are regions for them.
 fn Store.settle(edit self, file: u32) {
   proved require @is_valid()
   claim @is_valid() and @keeps_contents(old self)

@@ -163,11 +163,6 @@ fn Store.promote_if_together(edit self, file: u32, index: Int, cleared: ProofOnl
 
   proof looks_at_chunk(self, file, index)
   if @files.layout(file).runs_of(index) is [only] and only.size == @space.region_blocks {
-    proof {
-      looks_at_run(self, file, index, 0)
-      ledger.finds_places(@ledger, file, index)
-    }
-
     region = @grow_in_place(file, index) else panic("the run fills its region")
     @put_region(file, index, region)
   }

@@ -237,7 +237,6 @@ fn Store.keep_start_of(edit self, region: Int, size: Size) -> Run {
   claim is_in_one_region(result.start, size, @space.region_blocks)
     and @has_spare(:small, result.start, size)
 
-  proof space.bounds_of_region(region, @space.region_blocks)
   cleared = @space.make_small(region)
   @space.release_small(Run { start: cleared.start + size, size: cleared.size - size })
   Run { start: cleared.start, size }

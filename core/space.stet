@@ -348,6 +348,7 @@ pub fn Space.take_cheapest(edit self) -> (Int, List<Bool>)? {
       if bounds.start <= b < block { @hole_at[b] < 0 } else { @hole_at[b] == (old @hole_at)[b] }
     }
 
+    // Each hole that's taken out leaves as many fewer blocks to move, so the rest still fit.
     invariant is_live.size == @region_blocks
       and @hole_blocks - count_of(is_live) == old @hole_blocks - @region_blocks
     invariant every at, flag in is_live {

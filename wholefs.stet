@@ -254,6 +254,10 @@ pub fn Volume.pin(edit self, file: File) -> List<Piece> fails Error {
     @store.is_promoted(file.id.number)
   }
 
+  claim if succeeds and (old @store).would_gather(file.id.number) {
+    result.size == @store.fewest_pieces(file.id.number)
+  }
+
   @store.pin(file.id)
 }
 

@@ -403,12 +403,9 @@ fn Trial.can_clear(self, leaving: Int = 0) -> Bool {
 fn Trial.pin(edit self, pick: Int) {
   pieces = @store.pin(@models[pick].file)
   if @models[pick].pins == 0 {
-    // A piece too many is excused only if no region could be emptied for what's scattered.
+    // A piece too many is excused only if other files have pinned every broken region.
     fewest = @models[pick].bytes.size.ceil_div(@shape.region_size())
-    scattered = pieces
-      .map(piece => @shape.blocks_for(piece.size))
-      .filter(blocks => blocks < @shape.region_blocks)
-    expect pieces.size == fewest or not @can_clear(leaving: scattered.sum())
+    expect pieces.size == fewest or not @survey().any(seen => seen.is_movable())
     @models[pick].pinned_at = pieces
   }
 
@@ -557,29 +554,71 @@ fn Trial.check_pinning(self, earlier: Trial, pick: Int) {
     replay.check_promotion(before, pick, index * @shape.region_size())
   }
 
-  var regions = replay.survey()
-  had_holes_enough = replay.can_clear()
-  scattered = replay.store.mapping(file).filter(
-    piece => piece.offset >= replay.store.files.layout(file.number).full.size * @shape.region_size()
-  )
-  cleared_earlier = replay.store.cleared_regions
+  promoted = copy replay
   replay.store.gather_remainder(file.number)
   expect replay.mappings() == @mappings()
+  replay.check_gathering(promoted, pick)
+}
+
+// Returns the pieces that come after a file's full chunks.
+fn Trial.remainder(self, pick: Int) -> List<Piece> {
+  Model { file, bytes, .. } = @models[pick]
+  offset = @shape.blocks_for(bytes.size) / @shape.region_blocks * @shape.region_size()
+  @store.mapping(file).filter(piece => piece.offset >= offset)
+}
+
+// Returns the address of each block of each file, in order.
+fn Trial.addresses(self) -> List<Int> {
+  @mappings()
+    .join([])
+    .flat_map(
+      piece => List.filled_by(
+        @shape.blocks_for(piece.size),
+        block => piece.address + block * @shape.block_size,
+      )
+    )
+}
+
+fn Trial.check_gathering(self, earlier: Trial, pick: Int) {
+  var regions = earlier.survey()
+  scattered = earlier.remainder(pick)
+  size = scattered.sum(piece => @shape.blocks_for(piece.size))
+  has_hole = size <= earlier.store.space.largest_hole()
+  if scattered.size <= 1 or not (has_hole or regions.any(seen => seen.is_movable())) {
+    expect @mappings() == earlier.mappings() and @store.usage() == earlier.store.usage()
+    return
+  }
 
   // A remainder is small, so it's never given a whole region.
-  remainder = @store.mapping(file).last() else return
-  chosen = remainder.address / @shape.region_size()
+  [gathered] = @remainder(pick) else panic("the remainder is still scattered")
+  chosen = gathered.address / @shape.region_size()
   expect regions[chosen].live > 0
-  if replay.store.cleared_regions == cleared_earlier { return }
+  if has_hole { return }
 
   // If the remainder had to leave first to make room, its own blocks don't count.
-  if not had_holes_enough {
+  if not earlier.can_clear() {
     for piece in scattered {
       regions[piece.address / @shape.region_size()].live -= @shape.blocks_for(piece.size)
     }
   }
 
-  expect regions[chosen].is_cheapest_of(regions)
+  expect regions[chosen].live == 0 or regions[chosen].is_cheapest_of(regions)
+  if not earlier.can_clear(leaving: size) { @check_partial_clearing(earlier, pick, size) }
+}
+
+// The remainder's `size` blocks push out no more than that many others, and empty no region.
+fn Trial.check_partial_clearing(self, earlier: Trial, pick: Int, size: Int) {
+  end = @models[..pick + 1].sum(model => @shape.blocks_for(model.bytes.size))
+  was = earlier.addresses()
+  var pushed_out = 0
+  for at, address in @addresses() {
+    if address != was[at] and not end - size <= at < end { pushed_out += 1 }
+  }
+
+  expect pushed_out <= size
+  usage = earlier.store.usage()
+  expect @store.usage()
+    == Usage { ..usage, moved_bytes: usage.moved_bytes + (pushed_out + size) * @shape.block_size }
 }
 
 // Counts the full regions' worth of a file's blocks that aren't in one piece.

@@ -175,3 +175,15 @@ pub spec fn Store.is_mapping_of(self, file: Int, pieces: [Piece]) -> Bool {
 pub spec fn Store.would_promote(self, file: Int) -> Bool {
   @is_promoted(file) or (@layout_of(file).pins == 0 and not @space.has_pins())
 }
+
+// Is a pin sure to give the file as few pieces as its size allows? It has to be the file's first,
+// and either no region is pinned, or only the remainder needs one and some region is movable.
+pub spec fn Store.would_gather(self, file: Int) -> Bool {
+  @layout_of(file).pins == 0
+    and (not @space.has_pins()
+      or (@is_promoted(file) and any region: Int { @space.is_movable(region) }))
+}
+
+pub spec fn Store.fewest_pieces(self, file: Int) -> Int {
+  @contents(file).size.ceil_div(@geometry.region_size)
+}

@@ -1,12 +1,6 @@
 # Notes
 
 ## Open questions
-- **Should a pin do more to gather a remainder when there are few holes?** If the holes and the
-  remainder add up to less than a region, it stays scattered, and each piece pins a region. On a
-  lightly churned volume that's about one table in forty, with up to 138 extra pieces. At worst, a
-  1 MiB file pinned on a full 256 MiB volume pins nearly every region, and after most of the clutter
-  has gone, a 64 MiB table still gets 4,744 pieces. A pin could break a whole region if there is
-  one, or clear just part of a region, but each bends one of SPEC.md's rules.
 - **Should a volume refuse another volume's `File`?** It doesn't, so a caller who mixes them up
   reads or writes some other file, or even a folder's names. Refusing would need an id for each
   volume, from the caller or from a source of randomness.
@@ -34,6 +28,10 @@
    refused changes nothing.
 7. However worn the volume is, each full region's worth of a file is one large piece, unless pins
    left no region to clear. Such a part is tried again when its file is next pinned.
+8. A first pin leaves a file's remainder in one piece if a hole can hold it or any broken region is
+   movable, even with no block free. So if no other file is pinned, it gives as few pieces as the
+   file's size allows. Gathering changes no file's contents, moves no pinned file and breaks no whole
+   region.
 
 ## Other rules
 - The region and block sizes are the caller's choice, and needn't be powers of two. A volume has
@@ -42,9 +40,15 @@
 - A piece is large only if the file fills it to its last byte. Large pieces are never joined, and no
   piece crosses a region's edge.
 - Cutting a file short inside a large piece leaves the rest there, in what's now a broken region.
-- Pinning gathers a file's remainder into one piece, and clears a broken region for it if no hole is
-  big enough. If the holes are too few for that, the remainder's own blocks count as holes. It stays
-  scattered only if they still add up to less than a region, or if no region is movable.
+- A file's first pin promotes its full parts, and then gathers its remainder in the first of these
+  ways that it can. Only a region that had blocks moved out until it was empty counts in
+  `cleared_regions`.
+  1. It takes a hole that's big enough.
+  2. If the holes add up to a region, it clears one.
+  3. If they do with the remainder's own blocks, it lifts those out and then clears one.
+  4. It lifts them out, and clears just enough of the movable region that then has the fewest live
+     blocks, which may be one that the remainder was in. That moves no more blocks of other files and
+     folders than the remainder has, and may split their pieces. `moved_bytes` counts both.
 - A file can have several pins. A pinned file can be overwritten and renamed, but not replaced.
 - A folder's names take up blocks, so making or renaming something can be refused on a full volume.
   Removing never is. A removed name's bytes are reused once over half of the folder's are dead.

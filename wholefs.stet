@@ -242,7 +242,7 @@ pub fn Volume.mapping(self, file: File) -> List<Piece> fails Error {
   @store.mapping(file.id)
 }
 
-// Moves a file into large pieces and one remainder, unless no region can be cleared for them.
+// Moves a file into large pieces and one remainder, unless other pins leave no region for them.
 // Returns a mapping that stays true until each `pin` has had its `unpin`. Until then the file can
 // be overwritten, but not resized or removed.
 pub fn Volume.pin(edit self, file: File) -> List<Piece> fails Error {

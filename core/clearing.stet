@@ -1,4 +1,4 @@
-// Makes a broken region whole, by moving what's in it to holes in the others.
+// Empties a broken region, or just the start of one, by moving what's there to holes.
 
 part of store
 
@@ -40,20 +40,10 @@ fn Store.cleared_region_with_chunk(edit self, file: u32, index: Int) -> Int? {
   }
 
   region = emptied else panic("a region's worth is free")
-  spec start = region * @space.region_blocks
   prove @follows(old self)
     and @keeps_chunks_but(old self, file, index)
     and @ledger.count(file, index) == 0
-  spec cleared = self
-  @image[region * @geometry.region_size..][..saved.size].copy_from(saved)
-  @moved_bytes += saved.size
-  proof {
-    count = (old @ledger).count(file, index)
-    copies_blocks(saved, @image, @geometry.block_size, 0, start, count)
-    keeps_blocks_outside(cleared.image, @image, @geometry.block_size, start, start + count)
-    spares_held_blocks(cleared, self)
-  }
-
+  @put_back(saved, @space.blocks_of(region).start)
   region
 }
 
@@ -93,6 +83,26 @@ fn Store.lift_chunk(edit self, file: u32, index: Int) -> List<u8> {
   saved
 }
 
+// Writes what was lifted to consecutive blocks, which no file holds yet.
+fn Store.put_back(edit self, saved: [u8], start: Int) {
+  spec count = saved.size / (old @geometry).block_size
+
+  proved require @has_sound_parts() and start >= 0 and @ledger.is_unheld(start, count)
+  proved require saved.size == count * @geometry.block_size
+  claim @follows(old self) and @keeps_chunks(old self)
+  claim every i in 0..count {
+    @block(start + i) == block_in(saved, @geometry.block_size, i)
+  }
+
+  @image[start * @geometry.block_size..][..saved.size].copy_from(saved)
+  @moved_bytes += saved.size
+  proof {
+    copies_blocks(saved, @image, @geometry.block_size, 0, start, count)
+    keeps_blocks_outside(old @image, @image, @geometry.block_size, start, start + count)
+    spares_held_blocks(old self, self)
+  }
+}
+
 // Empties the cheapest region, and returns it as a large one.
 fn Store.take_cleared_region(edit self) -> Int? {
   proved require @has_sound_parts() and @is_balanced()
@@ -109,11 +119,39 @@ fn Store.take_cleared_region(edit self) -> Int? {
 
   claim if result is not none { (old @space).can_clear() }
 
-  (region, live) = try @space.take_cheapest()
-  proof space.bounds_of_region(region, @space.region_blocks)
+  (region, is_live) = try @space.take_cheapest()
+  @evict_all(region, is_live)
+  @cleared_regions += 1
+  region
+}
+
+// Empties the first `size` blocks of the cheapest region, and returns them as a small allocation. A
+// region has to be movable, and the holes have to add up to that many.
+fn Store.take_cleared_start(edit self, size: Size) -> Run {
+  proved require @has_sound_parts() and @is_balanced() and 0 < size < @space.region_blocks
+  claim (old @space).is_cheapest_to_clear(region_at(result.start, @space.region_blocks))
+  claim @follows(old self) and @keeps_chunks(old self) and @space.keeps_whole_regions(old @space)
+  claim result.size == size
+    and is_in_one_region(result.start, size, @space.region_blocks)
+    and @has_spare(:small, result.start, size)
+
+  (region, is_live) = @space.take_start_of_cheapest(size)
+    else panic("the caller has made room, and found a movable region")
+  @evict_all(region, is_live)
+  Run { start: @space.blocks_of(region).start, size }
+}
+
+// Moves what's live out of the blocks that are being cleared. Those start the region, and `live`
+// has a flag for each.
+fn Store.evict_all(edit self, region: Int, take live: List<Bool>) {
+  proved require @has_sound_parts() and @has_left(region, live)
+  claim @follows(old self) and @keeps_chunks(old self) and @space.keeps_whole_regions(old @space)
+  claim @is_clearing(region, (old live).size)
+    and @ledger.is_unheld(region * @space.region_blocks, (old live).size)
+
   first = @space.blocks_of(region).start
   var is_live = live
-  for at in 0..@space.region_blocks {
+  for at in 0..is_live.size {
     invariant @follows(old self) and @keeps_chunks(old self) and @has_left(region, is_live)
     invariant @space.keeps_whole_regions(old @space)
     invariant every earlier in 0..at { not is_live[earlier] }
@@ -122,14 +160,10 @@ fn Store.take_cleared_region(edit self) -> Int? {
     @evict_chunk(region, first + at, edit is_live)
     if is_live[at] { panic("a run's owner has that run") }
   }
-
-  prove @ledger.is_unheld(first, @space.region_blocks)
-  @cleared_regions += 1
-  region
 }
 
-// Finds the chunk that has a run at this block, and moves all of its runs out of the region. Moving
-// them one at a time would mean going through the chunk's runs again for each.
+// Finds the chunk that has a run at this block, and moves all of its blocks that are in the way.
+// Moving its runs one at a time would mean going through them all again for each.
 fn Store.evict_chunk(edit self, region: Int, start: Int, edit is_live: [Bool]) {
   proved require @has_sound_parts() and @has_left(region, is_live)
   claim @follows(old self) and @keeps_chunks(old self) and @has_left(region, is_live)
@@ -142,20 +176,23 @@ fn Store.evict_chunk(edit self, region: Int, start: Int, edit is_live: [Bool]) {
   @lengthen(file)
   index = @chunk_with_run(file, start)
   @replace_runs(file, index, region, edit is_live)
-  @promote_if_together(file, index, proof_only(region))
+  @promote_if_together(file, index, proof_only(region), proof_only(is_live.size))
 
   // A long file may be the one that this region is being cleared for, so it keeps its layout.
   if was_short { @shorten(file) }
 }
 
 // A chunk that missed its promotion may just have come together in another region.
-fn Store.promote_if_together(edit self, file: u32, index: Int, cleared: ProofOnly<Int>) {
-  proved require @has_sound_parts() and @is_ready(file) and @is_clearing(cleared)
-  proved require every block: Int {
-    if @ledger.is_in(block, file, index, 0) { region_at(block, @space.region_blocks) != cleared }
-  }
-
-  claim @follows(old self) and @keeps_chunks(old self) and @is_clearing(cleared)
+fn Store.promote_if_together(
+  edit self,
+  file: u32,
+  index: Int,
+  cleared: ProofOnly<Int>,
+  size: ProofOnly<Int>,
+) {
+  proved require @has_sound_parts() and @is_ready(file) and @is_clearing(cleared, size)
+  proved require @is_out_of(file, index, cleared, size)
+  claim @follows(old self) and @keeps_chunks(old self) and @is_clearing(cleared, size)
   claim @space.uses_holes(old @space, 0)
   claim every block: Int {
     (@ledger.place_of(block) is none) == ((old @ledger).place_of(block) is none)
@@ -168,24 +205,24 @@ fn Store.promote_if_together(edit self, file: u32, index: Int, cleared: ProofOnl
   }
 }
 
-// Replaces each of the chunk's runs in the region with a copy.
+// Replaces the chunk's blocks that are being cleared with copies. A run that goes on past those is
+// split, and the rest of it stays.
 fn Store.replace_runs(edit self, file: u32, index: Int, region: Int, edit is_live: [Bool]) {
   proved require @has_sound_parts() and @is_ready(file) and @has_left(region, is_live)
   claim @follows(old self) and @keeps_chunks(old self) and @has_left(region, is_live)
   claim @space.keeps_whole_regions(old @space)
   claim every at, flag in is_live { (old is_live)[at] or not flag }
-  claim every block: Int {
-    if @ledger.is_in(block, file, index, 0) { region_at(block, @space.region_blocks) != region }
-  }
+  claim @is_out_of(file, index, region, is_live.size)
 
   proof space.bounds_of_region(region, @space.region_blocks)
   proof ledger.finds_places(@ledger, file, index)
   first = @space.blocks_of(region).start
+  end = first + is_live.size
   runs = @take_runs(file, index, 0)
   for at, run in runs {
     spec done = blocks_before(runs, at)
 
-    invariant @has_replaced(old self, file, index, region, done)
+    invariant @has_replaced(old self, file, index, region, is_live.size, done)
     invariant @space.keeps_whole_regions(old @space) and count_of(is_live) <= @space.hole_blocks
     invariant every i, flag in is_live {
       flag
@@ -201,19 +238,23 @@ fn Store.replace_runs(edit self, file: u32, index: Int, region: Int, edit is_liv
       (old self).data(file, index, i) == @block(run.start + i - done)
     }
 
-    if @space.region_of(run.start) == region {
-      unmark(edit is_live, run.start - first, run.size)
-      @push_copy(file, index, run_of(run))
+    leaving = if first <= run.start < end { min(run.end(), end) - run.start } else { 0 }
+    if leaving > 0 {
+      unmark(edit is_live, run.start - first, leaving)
+      @push_copy(file, index, Run { start: run.start, size: leaving })
       proof spares_held_blocks(before, self)
       prove @keeps_data(before, file, index, done)
-      prove @keeps_data(old self, file, index, done + run.size)
-    } else {
-      @push_run(file, index, run_of(run))
-      prove every i in done..done + run.size {
+      prove @keeps_data(old self, file, index, done + leaving)
+    }
+
+    if leaving < run.size {
+      spec copied = self
+      @push_run(file, index, Run { start: run.start + leaving, size: run.size - leaving })
+      prove every i in done + leaving..done + run.size {
         @ledger.block(file, index, i) == run.start + i - done
       }
 
-      prove @keeps_data(before, file, index, done)
+      prove @keeps_data(copied, file, index, done + leaving)
       prove @keeps_data(old self, file, index, done + run.size)
     }
   }
@@ -222,7 +263,7 @@ fn Store.replace_runs(edit self, file: u32, index: Int, region: Int, edit is_liv
   proof looks_at_run(old self, file, index, runs.size)
   proof spares_held_blocks(old self, self)
   prove every block: Int {
-    if @ledger.is_in(block, file, index, 0) { region_at(block, @space.region_blocks) != region }
+    if @ledger.is_in(block, file, index, 0) { not first <= block < end }
   } by {
     if (old @ledger).place_of(block) is some(place) {
       ledger.finds_places(old @ledger, place.file, place.chunk)

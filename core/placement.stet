@@ -157,7 +157,7 @@ fn Store.promote_full_chunks(edit self, file: u32) {
   }
 }
 
-// Moves a file's tail into one run, if there's a hole for it or a region can be cleared. Left
+// Moves a file's tail into one run, if there's a hole for it or a region is movable. Left
 // scattered, the remainders of a few pinned files can pin every broken region.
 fn Store.gather_remainder(edit self, file: u32) {
   proved require @has_sound_parts() and @is_balanced() and @is_ready(file)
@@ -186,7 +186,22 @@ fn Store.gather_remainder(edit self, file: u32) {
     @push_run(file, index, run)
     prove every i in 0..size { @ledger.block(file, index, i) == run.start + i }
     prove @keeps_data(old self, file, index, size)
+  } else if @space.has_movable_region() {
+    @gather_in_cleared_start(file, index, size)
   }
+}
+
+// Puts a small chunk of `size` blocks at the start of the cheapest region, when the holes are too
+// few to empty one. The blocks that it leaves are always enough for the ones that it pushes out.
+fn Store.gather_in_cleared_start(edit self, file: u32, index: Int, size: Size) {
+  proved require @has_sound_parts() and @is_balanced() and @is_ready(file)
+  proved require size == @ledger.count(file, index) and 0 < size < @space.region_blocks
+  claim @extends(old self, file, index, 0) and @space.keeps_whole_regions(old @space)
+
+  saved = @lift_chunk(file, index)
+  run = @take_cleared_start(size)
+  @put_back(saved, run.start)
+  @push_run(file, index, run)
 }
 
 // Replaces a small chunk's runs from the one at `at` on with a spare run, which may be longer.

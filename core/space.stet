@@ -327,20 +327,9 @@ pub fn Space.take_cheapest(edit self) -> (Int, List<Bool>)? {
 
   // Whichever region it is, its own holes and its live blocks add up to one region.
   if @hole_blocks < @region_blocks { return none }
-  region = try @movable.lowest_from(0)
+  region = try @cheapest()
   bounds = @blocks_of(region)
   proof looks_at_region(self, region)
-
-  // Each movable region is filed under its count, and that count is right.
-  prove @is_cheapest_to_clear(region) by {
-    counts_the_live_blocks(self, region)
-    prove every other: Int {
-      if @is_movable(other) { @live_blocks(region) <= @live_blocks(other) }
-    } by {
-      counts_the_live_blocks(self, other)
-    }
-  }
-
   spec end = bounds.start + bounds.size
   var is_live = List.filled(@region_blocks, true), block = bounds.start
   while block < bounds.end() {
@@ -370,6 +359,66 @@ pub fn Space.take_cheapest(edit self) -> (Int, List<Bool>)? {
   proof changes_one_region(old self, self, region)
   proof looks_at_region(self, region)
   (region, is_live)
+}
+
+// Does the same with just that region's first `size` blocks, which become a small allocation.
+// What's live there may move to holes in the rest of the region too.
+pub fn Space.take_start_of_cheapest(edit self, size: Size) -> (Int, List<Bool>)? {
+  require 0 < size < @region_blocks
+  proved require @is_valid()
+  claim if result is some((region, is_live)) {
+    (old self).is_cheapest_to_clear(region)
+      and @differs_by(old self, :small, region * @region_blocks, size)
+      and @keeps_whole_regions(old self)
+      and could_be_region(region, @region_blocks)
+      and is_live.size == size
+      and count_of(is_live) <= @hole_blocks
+      and every at, flag in is_live {
+        (old self).use_of(region * @region_blocks + at) == if flag { :small } else { :free }
+      }
+  } else {
+    identical(self, old self)
+  }
+
+  if @hole_blocks < size { return none }
+  region = try @cheapest()
+  first = @blocks_of(region).start
+  var is_live = List.filled(size, true), at = 0
+  while at < size {
+    if @is_hole_edge(first + at) {
+      taken = @take_from_hole(@labels[first + at], size - at)
+      unmark(edit is_live, at, taken.size)
+      at += taken.size
+    } else {
+      at += 1
+    }
+  }
+
+  (region, is_live)
+}
+
+// Returns the movable region with the fewest live blocks.
+fn Space.cheapest(self) -> Int? {
+  proved require @is_valid()
+  claim if result is some(region) {
+    @is_cheapest_to_clear(region)
+  } else {
+    every region: Int { not @is_movable(region) }
+  }
+
+  region = try @movable.lowest_from(0)
+
+  // Each movable region is filed under its count, and that count is right.
+  prove @is_cheapest_to_clear(region) by {
+    counts_the_live_blocks(self, region)
+    prove every other: Int {
+      if @is_movable(other) { @live_blocks(region) <= @live_blocks(other) }
+    } by {
+      counts_the_live_blocks(self, other)
+    }
+  }
+
+  region
 }
 
 // Marks some of a region's live blocks as no longer live.

@@ -185,6 +185,24 @@ test "pinning gathers a remainder that has used up the holes" {
   expect store.read_back(file) == "abcdefgh".bytes and store.usage().whole_regions == 1
 }
 
+test "a remainder pushes out only the part of a run that's in its way" {
+  var store = tiny_store(regions: 1)
+  first = store.create()
+  store.write(first, 0, "log")
+  neighbor = store.create()
+  store.write(neighbor, 0, "uvwxyz")
+  store.remove(first)
+  file = store.create()
+  store.write(file, 0, "abcdef")
+  expect store.mapping(file).size == 2
+
+  expect store.pin(file) == [Piece { offset: 0, address: 0, size: 6, is_large: false }]
+  expect store.mapping(neighbor).map(piece => piece.address) == [9, 6]
+  expect store.read_back(file) == "abcdef".bytes and store.read_back(neighbor) == "uvwxyz".bytes
+  expect store.usage()
+    == Usage { free_bytes: 0, whole_regions: 0, cleared_regions: 0, moved_bytes: 9 }
+}
+
 test "a chunk that clearing brings together in a region is reported as large" {
   var store = tiny_store(regions: 2)
   files = List.filled_by(4, _ => store.create())

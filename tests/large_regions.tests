@@ -68,6 +68,24 @@ test "no call takes long on a file of many runs, whatever their order" {
   }
 }
 
+test "a pin doesn't take long when a file of many runs is in its way, on a full volume" {
+  var store = Store.new(blocks, block_size: 1, region_size: blocks), rng = random.new(3)
+  clutter = List.filled_by(blocks, _ => store.create())
+  for file in clutter { store.resize(file, 1) }
+
+  // One table has the even blocks, and the other has the odd ones.
+  order = each(Order.all).arrange(blocks / 2)
+  tables = List.filled_by(2, _ => (store.create(), rng.bytes(blocks / 2)))
+  for parity, (table, bytes) in tables {
+    for at in order { store.remove(clutter[2 * at + parity]) }
+    store.append(table, bytes)
+    expect store.mapping(table).size == bytes.size
+  }
+
+  expect store.pin(tables[0].0).size == 1
+  for (table, bytes) in tables { expect store.read_all(table) == bytes }
+}
+
 test "no call takes long in a folder of many names, whatever their order" {
   var volume = Volume.new(16 * 4 * blocks, block_size: 16, region_size: 16 * blocks)
   order = each(Order.all).arrange(blocks)

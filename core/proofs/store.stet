@@ -111,15 +111,28 @@ spec fn Store.has_spare(self, use: Use, start: Int, size: Int) -> Bool {
   }
 }
 
-// The same, but this region has been handed out as a large one, and small runs have yet to leave
-// it.
-spec fn Store.is_clearing(self, region: Int) -> Bool {
+// The same, but the region's first `size` blocks have been handed out, and small runs have yet to
+// leave them. They're large if that's all of it.
+spec fn Store.is_clearing(self, region: Int, size: Int) -> Bool {
   every block: Int {
-    if region_at(block, @space.region_blocks) == region {
-      @space.use_of(block) == :large and @ledger.use_of(block) != :large
+    if @is_at_start(block, region, size) {
+      @space.use_of(block) == (if size == @space.region_blocks { :large } else { :small })
+        and @ledger.use_of(block) != :large
     } else {
       @space.use_of(block) == @ledger.use_of(block)
     }
+  }
+}
+
+// Is the block among the region's first `size`?
+spec fn Store.is_at_start(self, block: Int, region: Int, size: Int) -> Bool {
+  region * @space.region_blocks <= block < region * @space.region_blocks + size
+}
+
+// Does the chunk have none of those blocks?
+spec fn Store.is_out_of(self, file: Int, index: Int, region: Int, size: Int) -> Bool {
+  every block: Int {
+    if @ledger.is_in(block, file, index, 0) { not @is_at_start(block, region, size) }
   }
 }
 
@@ -149,24 +162,26 @@ spec fn Store.has_freed(self, before: Store, file: Int, index: Int, from: Int, t
   }
 }
 
-// Is the region being cleared, with just these blocks left in it, and holes enough for them?
+// Is the region's start being cleared, with just these blocks left there, and holes enough for
+// them?
 spec fn Store.has_left(self, region: Int, is_live: [Bool]) -> Bool {
-  @is_clearing(region)
+  @is_clearing(region, is_live.size)
     and could_be_region(region, @space.region_blocks)
-    and is_live.size == @space.region_blocks
+    and is_live.size <= @space.region_blocks
     and count_of(is_live) <= @space.hole_blocks
     and every at, flag in is_live {
       flag == (@ledger.place_of(region * @space.region_blocks + at) is not none)
     }
 }
 
-// Has a small chunk got its first `done` blocks back, with copies for those in the region?
+// Has a small chunk got its first `done` blocks back, with copies for those being cleared?
 spec fn Store.has_replaced(
   self,
   before: Store,
   file: Int,
   index: Int,
   region: Int,
+  size: Int,
   done: Int,
 ) -> Bool {
   @follows(before)
@@ -179,8 +194,7 @@ spec fn Store.has_replaced(
         @space.use_of(block) == @ledger.use_of(block)
       } else {
         has_gone = before.ledger.is_in(block, file, index, 0)
-          and (before.ledger.is_in(block, file, index, done)
-            or region_at(block, @space.region_blocks) == region)
+          and (before.ledger.is_in(block, file, index, done) or @is_at_start(block, region, size))
         @space.use_of(block) == before.space.use_of(block)
           and @ledger.use_of(block) == (if has_gone { :free } else { before.ledger.use_of(block) })
           and @block(block) == before.block(block)

@@ -14,14 +14,8 @@ pub fn Store.clear_region(edit self) -> Int? {
 // memory meanwhile, since clearing may need the blocks that it had.
 fn Store.cleared_region_with_chunk(edit self, runs: [Run]) -> Int? {
   if not @space.has_movable_region() { return none }
-  block_size = @geometry.block_size
   whole = @space.whole_regions()
-  var saved = List<u8>()
-  for run in runs {
-    saved.extend(@image[run.start * block_size..run.end() * block_size])
-    @space.release_small(run)
-  }
-
+  saved = @lift_runs(runs)
   emptied = if @space.whole_regions() > whole {
     @space.take_large()
   } else {
@@ -29,43 +23,68 @@ fn Store.cleared_region_with_chunk(edit self, runs: [Run]) -> Int? {
   }
 
   region = emptied else panic("a region's worth is free")
-  @image[region * @geometry.region_size..][..saved.size].copy_from(saved)
-  @moved_bytes += saved.size
+  @put_back(saved, @space.blocks_of(region).start)
   region
+}
+
+// Releases runs, and returns what was in them.
+fn Store.lift_runs(edit self, runs: [Run]) -> List<u8> {
+  block_size = @geometry.block_size
+  var saved = List<u8>()
+  for run in runs {
+    saved.extend(@image[run.start * block_size..run.end() * block_size])
+    @space.release_small(run)
+  }
+
+  saved
+}
+
+fn Store.put_back(edit self, saved: [u8], start: Int) {
+  @image[start * @geometry.block_size..][..saved.size].copy_from(saved)
+  @moved_bytes += saved.size
 }
 
 // Empties the cheapest region, and returns it as a large one.
 fn Store.take_cleared_region(edit self) -> Int? {
   (region, stretches) = try @space.take_cheapest()
-  var moved = Set<Int>()
-  for stretch in stretches {
-    for block in stretch.start..stretch.end() {
-      if not moved.has(block) { @evict_chunk(block, edit moved) }
-    }
-  }
-
+  @evict_all(@space.blocks_of(region), stretches)
   @cleared_regions += 1
   region
 }
 
-// Finds the chunk that has a run at this block, and moves all of its runs in that region to holes.
-fn Store.evict_chunk(edit self, start: Int, edit moved: Set<Int>) {
+// Moves what's live out of `cleared`, which starts a region.
+fn Store.evict_all(edit self, cleared: Run, stretches: [Run]) {
+  var moved = Set<Int>()
+  for stretch in stretches {
+    for block in stretch.start..stretch.end() {
+      if not moved.has(block) { @evict_chunk(cleared, block, edit moved) }
+    }
+  }
+}
+
+// Finds the chunk that has a run at this block, and moves all of its blocks in `cleared` to holes.
+fn Store.evict_chunk(edit self, cleared: Run, start: Int, edit moved: Set<Int>) {
   Owner { file, chunk } = @owners[start]
   for run in @files.at(file).runs_of(chunk).take() {
-    if @space.region_of(run.start) != @space.region_of(start) {
+    if not cleared.start <= run.start < cleared.end() {
       @push_run(file, chunk, run)
       continue
     }
 
+    end = min(run.end(), cleared.end())
     var next = run.start
-    while next < run.end() {
-      part = @space.take_small(run.end() - next)
+    while next < end {
+      part = @space.take_small(end - next)
       @copy_blocks(next, part.start, part.size)
       @push_run(file, chunk, part)
       next += part.size
     }
 
-    for block in run.start..run.end() { moved.add(block) }
+    if end < run.end() {
+      @push_run(file, chunk, Run { start: end, size: run.end() - end })
+    }
+
+    for block in run.start..end { moved.add(block) }
   }
 
   // A chunk that missed its promotion may just have come together in another region.

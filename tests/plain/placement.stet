@@ -22,7 +22,7 @@ fn Store.promote_full_chunks(edit self, file: File) {
   }
 }
 
-// Moves a short last chunk into one run, if there's a hole for it or a region can be cleared. Left
+// Moves a short last chunk into one run, if there's a hole for it or a region is movable. Left
 // scattered, the remainders of a few pinned files can pin every broken region.
 fn Store.gather_remainder(edit self, file: File) {
   blocks = @files.at(file).size.ceil_div(@geometry.block_size)
@@ -36,6 +36,12 @@ fn Store.gather_remainder(edit self, file: File) {
     region = @cleared_region_with_chunk(@files.at(file).runs_of(index).take())
       else panic("a region is movable")
     @push_run(file, index, @keep_start_of(region, size))
+  } else if @space.has_movable_region() {
+    saved = @lift_runs(@files.at(file).runs_of(index).take())
+    (run, live) = @space.take_start_of_cheapest(size) else panic("a region is movable")
+    @evict_all(run, live)
+    @put_back(saved, run.start)
+    @push_run(file, index, run)
   }
 }
 

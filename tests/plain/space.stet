@@ -163,6 +163,23 @@ pub fn Space.take_cheapest(edit self) -> (Int, List<Run>)? {
   (region, live)
 }
 
+// Does the same with just that region's first `size` blocks, which become a small allocation. The
+// holes have to add up to that many.
+pub fn Space.take_start_of_cheapest(edit self, size: Size) -> (Run, List<Run>)? {
+  wanted = Run { start: @blocks_of(try @movable.lowest_from(0)).start, size }
+  var live = List<Run>(), block = wanted.start
+  while block < wanted.end() {
+    if @hole_edges[block] > 0 {
+      block += @take_from_hole(block, wanted.end() - block).size
+    } else {
+      live.push(Run { start: block, size: 1 })
+      block += 1
+    }
+  }
+
+  (wanted, live)
+}
+
 fn Space.break_whole_region(edit self, size: Size) -> Run {
   region = @whole.pop() else panic("the caller has checked that there are free blocks")
   start = @blocks_of(region).start

@@ -32,8 +32,10 @@ fn Store.push_run(edit self, file: u32, index: Int, run: Run) {
   proved require @ledger.is_unheld(run.start, run.size) and @space.use_of(run.start) != :free
   claim @follows(old self) and @space.is_like(old @space)
   claim @ledger.added(old @ledger, file, index, run.start, run.size, false)
+  claim if (old @ledger).count(file, index) == 0 { @runs_in(file, index).size == 1 }
 
   proof looks_at_chunk(self, file, index)
+  proof looks_at_run(self, file, index, 0)
   if add_run(edit @files.layout(file).runs_of(index), run, @space.region_blocks) {
     @space.set_owner(run.start, file)
     if index < @files.layout(file).full.size { @missed_chunks[run.start] = u32(index) }

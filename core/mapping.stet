@@ -14,6 +14,10 @@ pub fn Store.mapping(self, file: File) -> List<Piece> {
     large_pieces_are_aligned(result, @region_size()) and @is_mapping_of(file.number, result)
   }
 
+  claim if succeeds and @is_promoted(file.number) and @is_gathered(file.number) {
+    result.size == @fewest_pieces(file.number)
+  }
+
   var pieces = List<Piece>()
   Geometry { block_size, region_size } = @geometry
   proof looks_at_chunk(self, file.number, 0)
@@ -31,6 +35,9 @@ pub fn Store.mapping(self, file: File) -> List<Piece> {
   for index in 0..layout.full.size + 1 {
     invariant large_pieces_are_aligned(pieces, region_size) and @maps_start_of(file.number, pieces)
     invariant end_of(pieces, pieces.size) == min(index * region_size, layout.size)
+    invariant if @is_promoted(file.number) {
+      pieces.size == if index <= layout.full.size { index } else { index - 1 + layout.tail.size }
+    }
 
     var offset = index * region_size
     proof measures_chunk(self, file.number, index)
@@ -50,6 +57,7 @@ pub fn Store.mapping(self, file: File) -> List<Piece> {
     for at, run in runs {
       invariant large_pieces_are_aligned(pieces, region_size)
         and @maps_start_of(file.number, pieces)
+      invariant if @is_promoted(file.number) { pieces.size == index + at }
       invariant runs.size == 0 or offset == end_of(pieces, pieces.size)
       invariant end_of(pieces, pieces.size)
         == min(index * region_size + blocks_before(runs, at) * block_size, layout.size)
@@ -63,6 +71,7 @@ pub fn Store.mapping(self, file: File) -> List<Piece> {
   }
 
   proof measures_chunk(self, file.number, layout.full.size)
+  proof counts_chunks(self, file.number)
   pieces
 }
 
@@ -77,6 +86,9 @@ pub fn Store.pin(edit self, file: File) -> List<Piece> {
   }
 
   claim if succeeds and (old self).would_promote(file.number) { @is_promoted(file.number) }
+  claim if succeeds and (old self).would_gather(file.number) {
+    result.size == @fewest_pieces(file.number)
+  }
 
   proof looks_at_chunk(self, file.number, 0)
   if not @is_pinned(file) {
@@ -94,6 +106,7 @@ fn Store.settle(edit self, file: u32) {
   claim @is_valid() and @keeps_contents(old self)
   claim if (old self).is_promoted(file) { @keeps_whole_regions(old self) }
   claim if (old self).is_promoted(file) or not (old @space).has_pins() { @is_promoted(file) }
+  claim if (old self).would_gather(file) { @is_gathered(file) }
 
   @lengthen(file)
   @promote_full_chunks(file)
@@ -116,6 +129,7 @@ pub fn Store.unpin(edit self, file: File) {
 fn Store.count_pins(edit self, file: u32, change: Int) {
   proved require @is_valid()
   claim @is_valid() and @follows(old self) and @keeps_contents(old self)
+  claim @is_gathered(file) == (old self).is_gathered(file)
 
   proof looks_at_chunk(self, file, 0)
   @files.layout(file).pins += change

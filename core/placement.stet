@@ -164,6 +164,8 @@ fn Store.gather_remainder(edit self, file: u32) {
   proved require @has_blocks(file, @needed_blocks(file))
   claim @follows(old self) and @is_balanced() and @keeps_chunks(old self)
   claim @space.keeps_whole_regions(old @space)
+  claim @is_gathered(file)
+    or ((old @space).has_pins() and every region: Int { not (old @space).is_movable(region) })
 
   proof looks_at_chunk(self, file, @full_chunks(file))
   index = @files.layout(file).full.size
@@ -177,6 +179,7 @@ fn Store.gather_remainder(edit self, file: u32) {
   )
   size = @files.layout(file).tail.sum(run => Int(run.size))
   proof has_no_later_chunks(self, file)
+  proof space.small_blocks_are_in_broken_regions(@space, @runs_in(file, index)[0].start)
   if @take_one_run(size) is some(run) {
     @move_tail(file, index, 0, run)
   } else if @space.hole_blocks + size >= @space.region_blocks {
@@ -197,11 +200,14 @@ fn Store.gather_in_cleared_start(edit self, file: u32, index: Int, size: Size) {
   proved require @has_sound_parts() and @is_balanced() and @is_ready(file)
   proved require size == @ledger.count(file, index) and 0 < size < @space.region_blocks
   claim @extends(old self, file, index, 0) and @space.keeps_whole_regions(old @space)
+  claim @runs_in(file, index).size == 1
 
   saved = @lift_chunk(file, index)
   run = @take_cleared_start(size)
   @put_back(saved, run.start)
   @push_run(file, index, run)
+  prove every i in 0..size { @ledger.block(file, index, i) == run.start + i }
+  prove @keeps_data(old self, file, index, size)
 }
 
 // Replaces a small chunk's runs from the one at `at` on with a spare run, which may be longer.
@@ -214,6 +220,7 @@ fn Store.move_tail(edit self, file: u32, index: Int, at: Int, run: Run) {
   proved require is_in_one_region(run.start, run.size, @space.region_blocks)
   claim @extends(old self, file, index, run.size - moved) and not @is_large(file, index)
   claim @space.keeps_whole_regions(old @space)
+  claim if at == 0 { @runs_in(file, index).size == 1 }
 
   @move_runs(file, index, at, run.start)
   proof spares_held_blocks(old self, self)

@@ -383,8 +383,22 @@ pub fn Space.take_start_of_cheapest(edit self, size: Size) -> (Int, List<Bool>)?
   if @hole_blocks < size { return none }
   region = try @cheapest()
   first = @blocks_of(region).start
+  proof looks_at_region(self, region)
   var is_live = List.filled(size, true), at = 0
   while at < size {
+    invariant @is_valid() and @regions.size == old @regions.size and @whole == old @whole
+    invariant @keeps_whole_regions(old self) and ((old self).has_pins() or not @has_pins())
+    invariant 0 <= at <= size and @differs_by(old self, :small, first, at)
+
+    // Each block that's taken from a hole leaves one fewer to move, so the rest still fit.
+    invariant is_live.size == size and @hole_blocks - count_of(is_live) == old @hole_blocks - size
+    invariant every i, flag in is_live {
+      flag == (i >= at or (old self).use_of(first + i) == :small)
+    }
+
+    proof counts_the_room(self)
+    proof looks_at_region(self, region)
+    proof finds_next_hole(self, region, first + at)
     if @is_hole_edge(first + at) {
       taken = @take_from_hole(@labels[first + at], size - at)
       unmark(edit is_live, at, taken.size)
@@ -464,6 +478,7 @@ fn Space.take_from_hole(edit self, number: Int, size: Size) -> Run {
   claim @is_valid() and @took(old self, result) and result.size == min(size, hole_size)
   claim if not (old self).has_pins() { not @has_pins() }
   claim @regions.size == old @regions.size and @whole == old @whole
+  claim (old @holes).get(number) is some(hole) and result.start == hole.start
 
   hole = @remove_hole(number)
   run = Run { start: hole.start, size: min(size, hole.size) }

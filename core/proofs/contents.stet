@@ -364,3 +364,18 @@ proof fn measures_chunk(store: Store, file: u32, index: Int) {
     store.size_of(file) <= end < start + store.geometry.region_size
   }
 }
+
+// A file needs a piece for each full chunk, and one more if it has a tail.
+proof fn counts_chunks(store: Store, file: u32) {
+  spec full = store.full_chunks(file)
+
+  require store.is_valid()
+
+  claim store.fewest_pieces(file) == full + min(store.layout_of(file).tail.size, 1)
+
+  looks_at_chunk(store, file, full)
+  looks_at_run(store, file, full, 0)
+  measures_chunk(store, file, full)
+  holds_block(store, file, full, 0)
+  if full > 0 { holds_block(store, file, full - 1, 0) }
+}

@@ -414,7 +414,9 @@ pub proof fn unused_regions_are_free(space: Space) {
 
 pub proof fn small_blocks_are_in_broken_regions(space: Space, block: Int) {
   require space.is_valid()
-  claim if space.use_of(block) == :small { not space.is_all_large() }
+  claim if space.use_of(block) == :small {
+    space.is_broken(region_at(block, space.region_blocks)) and not space.is_all_large()
+  }
 }
 
 pub proof fn used_blocks_are_in_the_volume(space: Space, block: Int) {

@@ -24,6 +24,9 @@ spec fn Store.runs_in(self, file: Int, index: Int) -> [Extent] {
 
 spec fn Store.is_large(self, file: Int, index: Int) -> Bool { @ledger.held(file, index).is_large }
 
+// Is what follows the file's full chunks in one run at most?
+spec fn Store.is_gathered(self, file: Int) -> Bool { @layout_of(file).tail.size <= 1 }
+
 // Can the file's blocks be changed? `lengthen` makes it so.
 spec fn Store.is_ready(self, file: Int) -> Bool {
   @files.body_of(file) is :long(_) and @layout_of(file).room.size == 0

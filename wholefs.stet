@@ -24,6 +24,7 @@ File is Equal
 
 // A folder's number is its position in `folders`.
 pub type Volume {
+  id: u32,
   store: Store,
   folders: List<Folder>,
   vacant_folders: List<u32> = [],
@@ -60,13 +61,12 @@ const root: u32 = 0
 
 // Returns an empty volume. Its size has to be a multiple of the region size, and that has to be a
 // multiple of the block size.
-pub fn Volume.new(size: Size, block_size: Size = 4096, region_size: Size = 2 << 20) -> Volume
-    fails Error {
+pub fn Volume.new(size: Size, block_size: Size = 4096, region_size: Size = 2 << 20, id: u32 = 0) -> Volume fails Error {
   claim if succeeds { result.region_size() == region_size }
 
   var empty = Store.new(size, block_size, region_size)
   folders: List<Folder> = [Folder.new(empty.create())]
-  Volume { store: empty, folders }
+  Volume { id, store: empty, folders }
 }
 
 // Is the file still there?

@@ -11,6 +11,7 @@ pub table Error | message: Str {
   not_folder    | "that isn't a folder"
   not_empty     | "the folder isn't empty"
   inside_itself | "a folder can't be moved inside itself"
+  wrong_volume  | "the file is from a volume with a different id"
 }
 
 Error is Shown {

@@ -17,8 +17,8 @@ pub type Error = error.Error
 pub type Piece = store.Piece
 pub type Usage = store.Usage
 
-// Refers to a file until it's removed. Use it only with the volume that it came from.
-pub type File { id: files.File }
+// Refers to a file until it's removed. It carries the id of the volume that it came from.
+pub type File { id: files.File, volume: u32 }
 
 File is Equal
 
@@ -46,6 +46,7 @@ pub type Volume {
       if (old self).has_file(file) { @has(file) }
     }
   }
+  claim every pub method { @id == old @id }
   // Large pieces are always aligned to the region size that the caller chose.
   claim every pub method { @region_size() == (old self).region_size() }
   // No call breaks a whole region for a small allocation while a broken one has room. Space's own
@@ -62,15 +63,18 @@ const root: u32 = 0
 // Returns an empty volume. Its size has to be a multiple of the region size, and that has to be a
 // multiple of the block size.
 pub fn Volume.new(size: Size, block_size: Size = 4096, region_size: Size = 2 << 20, id: u32 = 0) -> Volume fails Error {
-  claim if succeeds { result.region_size() == region_size }
+  claim if succeeds { result.region_size() == region_size and result.id == id }
 
   var empty = Store.new(size, block_size, region_size)
   folders: List<Folder> = [Folder.new(empty.create())]
   Volume { id, store: empty, folders }
 }
 
-// Is the file still there?
-pub spec fn Volume.has(self, file: File) -> Bool { @store.has(file.id) }
+// Is the file from a volume that has this one's id?
+pub spec fn Volume.owns(self, file: File) -> Bool { file.volume == @id }
+
+// Is the file this volume's, and still there?
+pub spec fn Volume.has(self, file: File) -> Bool { @owns(file) and @store.has(file.id) }
 
 // The same, but not counting the files that hold folders' names, which no caller is given.
 spec fn Volume.has_file(self, file: File) -> Bool {
@@ -96,7 +100,7 @@ pub fn Volume.create(edit self, path: Str) -> File fails Error {
   claim if succeeds { @has(result) and not (old self).has(result) }
   claim if succeeds and @has_file(result) { @contents(result) == [] }
 
-  File { id: @add(path, file => Target { number: file.number, is_folder: false }) }
+  File { id: @add(path, file => Target { number: file.number, is_folder: false }), volume: @id }
 }
 
 // Makes an empty folder, in one that exists.
@@ -110,9 +114,11 @@ pub fn Volume.make_folder(edit self, path: Str) fails Error {
 
 // Finds a file. There's nothing to close.
 pub fn Volume.open(self, path: Str) -> File fails Error {
+  claim if succeeds { @owns(result) }
+
   target = @resolve(path)
   if target.is_folder { fail Error.is_folder }
-  File { id: @store.file_at(target.number) }
+  File { id: @store.file_at(target.number), volume: @id }
 }
 
 // Returns the names in a folder, oldest first.
@@ -166,6 +172,7 @@ pub fn Volume.rename(edit self, path: Str, new_path: Str) fails Error {
 }
 
 pub fn Volume.size(self, file: File) -> Size fails Error {
+  claim if not @owns(file) { fails Error.wrong_volume }
   claim if @has(file) { succeeds and result == @contents(file).size } else { fails }
 
   @store.size(file.id)
@@ -173,6 +180,7 @@ pub fn Volume.size(self, file: File) -> Size fails Error {
 
 // Fills as much of `buffer` as the file has from `offset` on, and returns how much that was.
 pub inline fn Volume.read(self, file: File, offset: Size, edit buffer: [u8]) -> Size fails Error {
+  claim if not @owns(file) { fails Error.wrong_volume }
   claim if @has(file) {
     succeeds and @store.has_read(file.id.number, offset, buffer, result)
   } else {
@@ -183,6 +191,7 @@ pub inline fn Volume.read(self, file: File, offset: Size, edit buffer: [u8]) -> 
 }
 
 pub fn Volume.read_all(self, file: File) -> List<u8> fails Error {
+  claim if not @owns(file) { fails Error.wrong_volume }
   claim if @has(file) { succeeds and result == @contents(file) } else { fails }
 
   @store.read_all(file.id)
@@ -190,7 +199,8 @@ pub fn Volume.read_all(self, file: File) -> List<u8> fails Error {
 
 // Writes all of the bytes or none. If `offset` is past the end, the gap is filled with zeros.
 pub fn Volume.write(edit self, file: File, offset: Size, bytes: [u8]) fails Error {
-  claim succeeds == (old @store).can_write(file.id, offset, bytes.size)
+  claim if not @owns(file) { fails Error.wrong_volume }
+  claim if @owns(file) { succeeds == (old @store).can_write(file.id, offset, bytes.size) }
   claim if fails {
     identical(self, old self)
   } else {
@@ -204,7 +214,8 @@ pub fn Volume.write(edit self, file: File, offset: Size, bytes: [u8]) fails Erro
 }
 
 pub fn Volume.append(edit self, file: File, bytes: [u8]) fails Error {
-  claim if (old @store).can_write(file.id, (old self).contents(file).size, bytes.size) { succeeds }
+  claim if not @owns(file) { fails Error.wrong_volume }
+  claim if @owns(file) and (old @store).can_write(file.id, (old self).contents(file).size, bytes.size) { succeeds }
   claim if fails {
     identical(self, old self)
   } else {
@@ -220,7 +231,8 @@ pub fn Volume.append(edit self, file: File, bytes: [u8]) fails Error {
 
 // Cuts a file short, or extends it with zeros.
 pub fn Volume.resize(edit self, file: File, size: Size) fails Error {
-  claim succeeds == (old @store).can_have_size(file.id, size)
+  claim if not @owns(file) { fails Error.wrong_volume }
+  claim if @owns(file) { succeeds == (old @store).can_have_size(file.id, size) }
   claim if fails {
     identical(self, old self)
   } else {
@@ -235,6 +247,7 @@ pub fn Volume.resize(edit self, file: File, size: Size) fails Error {
 // Returns pieces that cover the file, in order. Unless the file is pinned, any later change to the
 // volume may move it.
 pub fn Volume.mapping(self, file: File) -> List<Piece> fails Error {
+  claim if not @owns(file) { fails Error.wrong_volume }
   claim succeeds == @has(file)
   claim if succeeds { store.large_pieces_are_aligned(result, @region_size()) }
   claim if succeeds { @store.is_mapping_of(file.id.number, result) }
@@ -246,7 +259,9 @@ pub fn Volume.mapping(self, file: File) -> List<Piece> fails Error {
 // Returns a mapping that stays true until each `pin` has had its `unpin`. Until then the file can
 // be overwritten, but not resized or removed.
 pub fn Volume.pin(edit self, file: File) -> List<Piece> fails Error {
+  claim if not @owns(file) { fails Error.wrong_volume }
   claim succeeds == (old self).has(file)
+  claim if fails { identical(self, old self) }
   claim if (old @store).is_promoted(file.id.number) { @store.keeps_whole_regions(old @store) }
   claim if succeeds { store.large_pieces_are_aligned(result, @region_size()) }
   claim if succeeds { @store.is_mapping_of(file.id.number, result) }
@@ -261,7 +276,12 @@ pub fn Volume.pin(edit self, file: File) -> List<Piece> fails Error {
   @store.pin(file.id)
 }
 
-pub fn Volume.unpin(edit self, file: File) fails Error { @store.unpin(file.id) }
+pub fn Volume.unpin(edit self, file: File) fails Error {
+  claim if not @owns(file) { fails Error.wrong_volume }
+  claim if not (old self).has(file) { fails and identical(self, old self) }
+
+  @store.unpin(file.id)
+}
 
 // Returns what the volume now holds where the piece is, without copying it. The piece has to be
 // inside the volume.

@@ -80,6 +80,7 @@ pub fn Store.pin(edit self, file: File) -> List<Piece> {
   proved require @is_valid()
   claim @is_valid() and @keeps_contents(old self)
   claim succeeds == (old self).has(file)
+  claim if fails { identical(self, old self) }
   claim if (old self).is_promoted(file.number) { @keeps_whole_regions(old self) }
   claim if succeeds {
     large_pieces_are_aligned(result, @region_size()) and @is_mapping_of(file.number, result)
@@ -117,6 +118,7 @@ fn Store.settle(edit self, file: u32) {
 pub fn Store.unpin(edit self, file: File) {
   proved require @is_valid()
   claim @is_valid() and @keeps_contents(old self)
+  claim if not (old self).has(file) { fails and identical(self, old self) }
 
   if not @is_pinned(file) { fail Error.not_pinned }
   @count_pins(file.number, -1)

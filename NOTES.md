@@ -1,9 +1,6 @@
 # Notes
 
 ## Open questions
-- **Should a volume refuse another volume's `File`?** It doesn't, so a caller who mixes them up
-  reads or writes some other file, or even a folder's names. Refusing would need an id for each
-  volume, from the caller or from a source of randomness.
 - **Do a part's own blocks count as live when a region is cleared for it?** We leave them out when
   it's being promoted, or is a remainder whose blocks are needed as holes, since they have to move
   anyway. Counting them would follow SPEC.md's words more closely, and move more bytes.
@@ -32,10 +29,13 @@
    movable, even with no block free. So if no other file is pinned, it gives as few pieces as the
    file's size allows. Gathering changes no file's contents, moves no pinned file and breaks no whole
    region.
+9. A `File` never reads or changes anything on a volume with a different id.
 
 ## Other rules
 - The region and block sizes are the caller's choice, and needn't be powers of two. A volume has
   fewer than 2^32 blocks. One that's too big for the machine to reserve ends the program.
+- `wrong_volume` comes before any other refusal, even for a write of no bytes. Files from volumes with
+  different ids are never equal.
 - Files have no gaps: zeros take up blocks too. A write of no bytes never extends a file.
 - A piece is large only if the file fills it to its last byte. Large pieces are never joined, and no
   piece crosses a region's edge.

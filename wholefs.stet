@@ -61,8 +61,13 @@ type NewName { file: files.File, folder: u32, slot: Int }
 const root: u32 = 0
 
 // Returns an empty volume. Its size has to be a multiple of the region size, and that has to be a
-// multiple of the block size.
-pub fn Volume.new(size: Size, block_size: Size = 4096, region_size: Size = 2 << 20, id: u32 = 0) -> Volume fails Error {
+// multiple of the block size. It refuses the files of any volume that has a different id.
+pub fn Volume.new(
+  size: Size,
+  block_size: Size = 4096,
+  region_size: Size = 2 << 20,
+  id: u32 = 0,
+) -> Volume fails Error {
   claim if succeeds { result.region_size() == region_size and result.id == id }
 
   var empty = Store.new(size, block_size, region_size)
@@ -175,7 +180,7 @@ pub fn Volume.size(self, file: File) -> Size fails Error {
   claim if not @owns(file) { fails Error.wrong_volume }
   claim if @has(file) { succeeds and result == @contents(file).size } else { fails }
 
-  @store.size(file.id)
+  @store.size(@id_of(file))
 }
 
 // Fills as much of `buffer` as the file has from `offset` on, and returns how much that was.
@@ -187,20 +192,23 @@ pub inline fn Volume.read(self, file: File, offset: Size, edit buffer: [u8]) -> 
     fails
   }
 
-  @store.read(file.id, offset, edit buffer)
+  @store.read(@id_of(file), offset, edit buffer)
 }
 
 pub fn Volume.read_all(self, file: File) -> List<u8> fails Error {
   claim if not @owns(file) { fails Error.wrong_volume }
   claim if @has(file) { succeeds and result == @contents(file) } else { fails }
 
-  @store.read_all(file.id)
+  @store.read_all(@id_of(file))
 }
 
 // Writes all of the bytes or none. If `offset` is past the end, the gap is filled with zeros.
 pub fn Volume.write(edit self, file: File, offset: Size, bytes: [u8]) fails Error {
   claim if not @owns(file) { fails Error.wrong_volume }
-  claim if @owns(file) { succeeds == (old @store).can_write(file.id, offset, bytes.size) }
+  claim if @owns(file) {
+    succeeds == (old @store).can_write(file.id, offset, bytes.size)
+  }
+
   claim if fails {
     identical(self, old self)
   } else {
@@ -209,13 +217,17 @@ pub fn Volume.write(edit self, file: File, offset: Size, bytes: [u8]) fails Erro
 
   claim @store.crowds(old @store) and @store.keeps_promoted(old @store, file.id.number)
 
-  @store.write(file.id, offset, bytes)
+  @store.write(@id_of(file), offset, bytes)
   @hint_if_newest(file)
 }
 
 pub fn Volume.append(edit self, file: File, bytes: [u8]) fails Error {
   claim if not @owns(file) { fails Error.wrong_volume }
-  claim if @owns(file) and (old @store).can_write(file.id, (old self).contents(file).size, bytes.size) { succeeds }
+  claim if @owns(file)
+      and (old @store).can_write(file.id, (old self).contents(file).size, bytes.size) {
+    succeeds
+  }
+
   claim if fails {
     identical(self, old self)
   } else {
@@ -224,8 +236,9 @@ pub fn Volume.append(edit self, file: File, bytes: [u8]) fails Error {
 
   claim @store.crowds(old @store) and @store.keeps_promoted(old @store, file.id.number)
 
-  if @store.append_in_room(file.id, bytes) { return }
-  @store.append(file.id, bytes)
+  id = @id_of(file)
+  if @store.append_in_room(id, bytes) { return }
+  @store.append(id, bytes)
   @hint_if_newest(file)
 }
 
@@ -241,7 +254,7 @@ pub fn Volume.resize(edit self, file: File, size: Size) fails Error {
 
   claim @store.crowds(old @store) and @store.keeps_promoted(old @store, file.id.number)
 
-  @store.resize(file.id, size)
+  @store.resize(@id_of(file), size)
 }
 
 // Returns pieces that cover the file, in order. Unless the file is pinned, any later change to the
@@ -252,7 +265,7 @@ pub fn Volume.mapping(self, file: File) -> List<Piece> fails Error {
   claim if succeeds { store.large_pieces_are_aligned(result, @region_size()) }
   claim if succeeds { @store.is_mapping_of(file.id.number, result) }
 
-  @store.mapping(file.id)
+  @store.mapping(@id_of(file))
 }
 
 // Moves a file into large pieces and one remainder, unless other pins leave no region for them.
@@ -273,14 +286,14 @@ pub fn Volume.pin(edit self, file: File) -> List<Piece> fails Error {
     result.size == @store.fewest_pieces(file.id.number)
   }
 
-  @store.pin(file.id)
+  @store.pin(@id_of(file))
 }
 
 pub fn Volume.unpin(edit self, file: File) fails Error {
   claim if not @owns(file) { fails Error.wrong_volume }
   claim if not (old self).has(file) { fails and identical(self, old self) }
 
-  @store.unpin(file.id)
+  @store.unpin(@id_of(file))
 }
 
 // Returns what the volume now holds where the piece is, without copying it. The piece has to be
@@ -299,6 +312,12 @@ pub fn Volume.clear_region(edit self) -> Int? {
   claim @store.keeps_whole_regions(old @store)
 
   @store.clear_region()
+}
+
+// Each call that takes a file starts with this, since no other refusal comes before it.
+inline fn Volume.id_of(self, file: File) -> files.File {
+  if file.volume != @id { fail Error.wrong_volume }
+  file.id
 }
 
 // Makes a file, and gives the path to what `target_of` makes of it.

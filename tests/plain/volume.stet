@@ -9,20 +9,24 @@ pub type Error = error.Error
 pub type Piece = store.Piece
 pub type Usage = store.Usage
 
-// Refers to a file until it's removed. Use it only with the volume that it came from.
-pub type File { id: store.File }
+// Refers to a file until it's removed. It carries the id of the volume that it came from.
+pub type File { id: store.File, volume: u32 }
 
 File is Equal
 
-pub type Volume { store: Store, root: store.File, folders: Map<store.File, Folder> }
+pub type Volume { id: u32, store: Store, root: store.File, folders: Map<store.File, Folder> }
 
 // Returns an empty volume. Its size has to be a multiple of the region size, and that has to be a
 // multiple of the block size.
-pub fn Volume.new(size: Size, block_size: Size = 4096, region_size: Size = 2 << 20) -> Volume
-    fails Error {
+pub fn Volume.new(
+  size: Size,
+  block_size: Size = 4096,
+  region_size: Size = 2 << 20,
+  id: u32 = 0,
+) -> Volume fails Error {
   var empty = Store.new(size, block_size, region_size)
   root = empty.create()
-  Volume { store: empty, root, folders: Map.of_pairs([(root, Folder.new(root))]) }
+  Volume { id, store: empty, root, folders: Map.of_pairs([(root, Folder.new(root))]) }
 }
 
 pub fn Volume.region_size(self) -> Size { @store.region_size() }
@@ -30,7 +34,9 @@ pub fn Volume.region_size(self) -> Size { @store.region_size() }
 pub fn Volume.usage(self) -> Usage { @store.usage() }
 
 // Makes an empty file, in a folder that exists.
-pub fn Volume.create(edit self, path: Str) -> File fails Error { File { id: @add(path) } }
+pub fn Volume.create(edit self, path: Str) -> File fails Error {
+  File { id: @add(path), volume: @id }
+}
 
 // Makes an empty folder, in one that exists.
 pub fn Volume.make_folder(edit self, path: Str) fails Error {
@@ -42,7 +48,7 @@ pub fn Volume.make_folder(edit self, path: Str) fails Error {
 pub fn Volume.open(self, path: Str) -> File fails Error {
   id = @resolve(names_in(path))
   if @folders.has(id) { fail Error.is_folder }
-  File { id }
+  File { id, volume: @id }
 }
 
 // Returns the names in a folder, oldest first.
@@ -80,18 +86,18 @@ pub fn Volume.rename(edit self, path: Str, new_path: Str) fails Error {
   @folders[parent].remove(edit @store, name)
 }
 
-pub fn Volume.size(self, file: File) -> Size fails Error { @store.size(file.id) }
+pub fn Volume.size(self, file: File) -> Size fails Error { @store.size(@id_of(file)) }
 
 // Fills as much of `buffer` as the file has from `offset` on, and returns how much that was.
 pub fn Volume.read(self, file: File, offset: Size, edit buffer: [u8]) -> Size fails Error {
-  @store.read(file.id, offset, edit buffer)
+  @store.read(@id_of(file), offset, edit buffer)
 }
 
-pub fn Volume.read_all(self, file: File) -> List<u8> fails Error { @store.read_all(file.id) }
+pub fn Volume.read_all(self, file: File) -> List<u8> fails Error { @store.read_all(@id_of(file)) }
 
 // Writes all of the bytes or none. If `offset` is past the end, the gap is filled with zeros.
 pub fn Volume.write(edit self, file: File, offset: Size, bytes: [u8]) fails Error {
-  @store.write(file.id, offset, bytes)
+  @store.write(@id_of(file), offset, bytes)
 }
 
 pub fn Volume.append(edit self, file: File, bytes: [u8]) fails Error {
@@ -99,17 +105,19 @@ pub fn Volume.append(edit self, file: File, bytes: [u8]) fails Error {
 }
 
 // Cuts a file short, or extends it with zeros.
-pub fn Volume.resize(edit self, file: File, size: Size) fails Error { @store.resize(file.id, size) }
+pub fn Volume.resize(edit self, file: File, size: Size) fails Error {
+  @store.resize(@id_of(file), size)
+}
 
 // Returns pieces that cover the file, in order. Unless the file is pinned, any later change to the
 // volume may move it.
-pub fn Volume.mapping(self, file: File) -> List<Piece> fails Error { @store.mapping(file.id) }
+pub fn Volume.mapping(self, file: File) -> List<Piece> fails Error { @store.mapping(@id_of(file)) }
 
 // Moves a file into as few pieces as it can, and returns a mapping that stays true until each `pin`
 // has had its `unpin`. Until then the file can be overwritten, but not resized or removed.
-pub fn Volume.pin(edit self, file: File) -> List<Piece> fails Error { @store.pin(file.id) }
+pub fn Volume.pin(edit self, file: File) -> List<Piece> fails Error { @store.pin(@id_of(file)) }
 
-pub fn Volume.unpin(edit self, file: File) fails Error { @store.unpin(file.id) }
+pub fn Volume.unpin(edit self, file: File) fails Error { @store.unpin(@id_of(file)) }
 
 // Returns what the volume now holds where the piece is, without copying it.
 pub fn Volume.view(self, piece: Piece) -> [u8] { @store.image[piece.address..][..piece.size] }
@@ -118,6 +126,11 @@ pub fn Volume.view(self, piece: Piece) -> [u8] { @store.image[piece.address..][.
 // when they need to, so call it only to get the work done early. Returns none if no region is
 // movable, or if the broken regions' free blocks add up to less than a region.
 pub fn Volume.clear_region(edit self) -> Int? { @store.clear_region() }
+
+fn Volume.id_of(self, file: File) -> store.File {
+  if file.volume != @id { fail Error.wrong_volume }
+  file.id
+}
 
 fn Volume.add(edit self, path: Str) -> store.File {
   (parent, name) = @locate(path)

@@ -32,6 +32,18 @@ test "a copy of a volume takes the files that the original had" {
   expect second.open("prices") == prices and second.size(prices) == 4 and first.size(prices) == 0
 }
 
+test "a file from a volume with the same id doesn't reach a folder's names" {
+  var first = Volume.new(size), second = Volume.new(size)
+  prices = first.create("prices")
+  second.make_folder("logs")
+  today = second.create("logs/today")
+
+  expect second.write(prices, 0, "xx") fails :missing
+  expect second.read_all(prices) fails :missing
+  expect second.pin(prices) fails :missing
+  expect second.list("logs") == ["today"] and second.open("logs/today") == today
+}
+
 // Each volume has a history of its own, so one's file may have the number of anything on the other.
 
 const paths = ["a", "b", "c", "a/a", "a/b", "b/a"]

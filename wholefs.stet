@@ -31,11 +31,15 @@ pub type Volume {
   newest: NewName? = none,
 }
   claim @store.is_valid()
+  // No File stands for a folder's names, whichever volume it came from.
+  claim every file: File {
+    every folder in @folders { file.id != folder.file }
+  }
   // Whatever a call clears or promotes, it changes no file that it wasn't asked to, and breaks up
   // none of its large pieces. The calls that are left out here have claims of their own.
   claim every pub method except [write, append, resize] {
     every file: File {
-      if (old self).has_file(file) and @has(file) {
+      if (old self).has(file) and @has(file) {
         @contents(file) == (old self).contents(file)
           and @store.stays_promoted(old @store, file.id.number)
       }
@@ -43,7 +47,7 @@ pub type Volume {
   }
   claim every pub method except [remove, rename] {
     every file: File {
-      if (old self).has_file(file) { @has(file) }
+      if (old self).has(file) { @has(file) }
     }
   }
   claim every pub method { @id == old @id }
@@ -81,11 +85,6 @@ pub spec fn Volume.owns(self, file: File) -> Bool { file.volume == @id }
 // Is the file this volume's, and still there?
 pub spec fn Volume.has(self, file: File) -> Bool { @owns(file) and @store.has(file.id) }
 
-// The same, but not counting the files that hold folders' names, which no caller is given.
-spec fn Volume.has_file(self, file: File) -> Bool {
-  @has(file) and every folder in @folders { folder.file != file.id }
-}
-
 // Returns the file's bytes. Other claims are stated in terms of this, and `read_all` ties it to
 // them.
 pub spec fn Volume.contents(self, file: File) -> [u8] { @store.contents(file.id.number) }
@@ -103,7 +102,7 @@ pub fn Volume.usage(self) -> Usage { @store.usage() }
 pub fn Volume.create(edit self, path: Str) -> File fails Error {
   claim if succeeds { @store.crowds(old @store) }
   claim if succeeds { @has(result) and not (old self).has(result) }
-  claim if succeeds and @has_file(result) { @contents(result) == [] }
+  claim if succeeds { @contents(result) == [] }
 
   File { id: @add(path, file => Target { number: file.number, is_folder: false }), volume: @id }
 }
@@ -167,7 +166,7 @@ pub fn Volume.rename(edit self, path: Str, new_path: Str) fails Error {
   }
 
   prove every file: File {
-    if (old self).has_file(file) and @has(file) {
+    if (old self).has(file) and @has(file) {
       @store.stays_promoted(old @store, file.id.number)
     }
   }
@@ -223,6 +222,7 @@ pub fn Volume.write(edit self, file: File, offset: Size, bytes: [u8]) fails Erro
 
 pub fn Volume.append(edit self, file: File, bytes: [u8]) fails Error {
   claim if not @owns(file) { fails Error.wrong_volume }
+  claim if not (old self).has(file) { fails }
   claim if @owns(file)
       and (old @store).can_write(file.id, (old self).contents(file).size, bytes.size) {
     succeeds

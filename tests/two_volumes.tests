@@ -126,3 +126,25 @@ test "no call takes a file from a volume with a different id" (seed: u32, id: u3
 
   expect state_of(ours) == before
 }
+
+test "a file from a volume with the same id reaches a file or nothing" (seed: u32) {
+  var rng = random.new(seed), ours = Used.new(0)
+
+  // The other volume starts as a copy, and the two then go their own ways.
+  if rng.below(2) == 0 { ours.wear(edit rng) }
+  var theirs = copy ours
+  ours.wear(edit rng)
+  theirs.wear(edit rng)
+  before = state_of(ours)
+  files = paths.filter_map(path => some(ours.volume.open(path)) catch _ { none })
+  for file in theirs.given {
+    if files.has(file) { continue }
+    for call in Call.all {
+      for bytes in writes {
+        expect call.refusal(edit ours.volume, file, bytes) == :missing
+      }
+    }
+  }
+
+  expect state_of(ours) == before
+}

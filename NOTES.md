@@ -29,13 +29,14 @@
    movable, even with no block free. So if no other file is pinned, it gives as few pieces as the
    file's size allows. Gathering changes no file's contents, moves no pinned file and breaks no whole
    region.
-9. A `File` never reads or changes anything on a volume with a different id.
+9. A `File` never reads or changes a folder's names, or anything on a volume with a different id.
 
 ## Other rules
 - The region and block sizes are the caller's choice, and needn't be powers of two. A volume has
   fewer than 2^32 blocks. One that's too big for the machine to reserve ends the program.
 - `wrong_volume` comes before any other refusal, even for a write of no bytes. Files from volumes with
-  different ids are never equal.
+  different ids are never equal. A `File` from another volume with the same id is refused as
+  `missing` unless it happens to match a file.
 - Files have no gaps: zeros take up blocks too. A write of no bytes never extends a file.
 - A piece is large only if the file fills it to its last byte. Large pieces are never joined, and no
   piece crosses a region's edge.

@@ -18,7 +18,7 @@ pub type Piece = store.Piece
 pub type Usage = store.Usage
 
 // Refers to a file until it's removed. It carries the id of the volume that it came from.
-pub type File { id: files.File, volume: u32 }
+pub type File { id: files.File, volume: u32 } where not id.is_folder()
 
 File is Equal
 
@@ -75,7 +75,7 @@ pub fn Volume.new(
   claim if succeeds { result.region_size() == region_size and result.id == id }
 
   var empty = Store.new(size, block_size, region_size)
-  folders: List<Folder> = [Folder.new(empty.create())]
+  folders: List<Folder> = [Folder.new(empty.create(is_folder: true))]
   Volume { id, store: empty, folders }
 }
 
@@ -104,7 +104,7 @@ pub fn Volume.create(edit self, path: Str) -> File fails Error {
   claim if succeeds { @has(result) and not (old self).has(result) }
   claim if succeeds { @contents(result) == [] }
 
-  File { id: @add(path, file => Target { number: file.number, is_folder: false }), volume: @id }
+  File { id: @add(path), volume: @id }
 }
 
 // Makes an empty folder, in one that exists.
@@ -112,7 +112,7 @@ pub fn Volume.make_folder(edit self, path: Str) fails Error {
   claim if succeeds { @store.crowds(old @store) }
 
   number = @vacant_folders.last() else u32(@folders.size)
-  made = Folder.new(@add(path, _ => Target { number, is_folder: true }))
+  made = Folder.new(@add(path, as_folder: number))
   if @vacant_folders.pop() is none { @folders.push(made) } else { @folders[number] = made }
 }
 
@@ -166,9 +166,7 @@ pub fn Volume.rename(edit self, path: Str, new_path: Str) fails Error {
   }
 
   prove every file: File {
-    if (old self).has(file) and @has(file) {
-      @store.stays_promoted(old @store, file.id.number)
-    }
+    if (old self).has(file) and @has(file) { @store.stays_promoted(old @store, file.id.number) }
   }
 
   entry = @folders[parent].find(@store, name) else panic("the old name is still there")
@@ -320,12 +318,14 @@ inline fn Volume.id_of(self, file: File) -> files.File {
   file.id
 }
 
-// Makes a file, and gives the path to what `target_of` makes of it.
-inline fn Volume.add(edit self, path: Str, target_of: fn(files.File) -> Target) -> files.File {
+// Makes a file, and gives the path to it, or to the folder whose names it will hold.
+inline fn Volume.add(edit self, path: Str, as_folder: u32? = none) -> files.File {
   (parent, name) = @locate(path)
   if @folders[parent].find(@store, name) is not none { fail Error.exists }
-  id = @store.create()
-  slot = @folders[parent].add(edit @store, name, target_of(id)) catch e {
+  is_folder = as_folder is not none
+  id = @store.create(is_folder)
+  target = Target { number: as_folder else id.number, is_folder }
+  slot = @folders[parent].add(edit @store, name, target) catch e {
     @store.remove(id)
     fail e
   }

@@ -8,6 +8,10 @@ import ./error { Error }
 // A slot is used again after its file is removed, and then has another generation.
 pub data File { number: u32, generation: u32 }
 
+// A file that holds a folder's names has an odd generation, and any other has an even one. So the
+// test that a file is still there also keeps the two kinds apart, and a lookup needs no other.
+pub fn File.is_folder(self) -> Bool { @generation % 2 == 1 }
+
 // A file that isn't pinned, and whose `size` bytes are in one run from block `start` on. It doesn't
 // fill a region. If it's empty, it has no blocks.
 pub data Short { start: u32 = 0, size: u32 = 0 }
@@ -147,18 +151,20 @@ pub fn Files.new() -> Files {
 }
 
 // Adds an empty file.
-pub fn Files.add(edit self) -> File {
+pub fn Files.add(edit self, is_folder: Bool = false) -> File {
   proved require @is_valid()
   claim every block_size: Int { @differs_in(old self, result.number, block_size) }
   claim (old self).body_of(result.number) is :vacant and @body_of(result.number) == :short(Short {})
-  claim @generation_of(result.number) == result.generation
+  claim @generation_of(result.number) == result.generation and result.is_folder() == is_folder
 
   number = @vacant_slots.pop() else {
     @slots.push(Slot { generation: 0, body: :vacant })
     u32(@slots.size - 1)
   }
 
-  @slots[number].body = :short(Short {})
+  edit slot = @slots[number]
+  slot.body = :short(Short {})
+  slot.generation = slot.generation / 2 * 2 + u32(is_folder)
   @file_at(number)
 }
 
@@ -170,8 +176,7 @@ pub fn Files.remove(edit self, number: u32) {
 
   edit slot = @slots[number]
   slot.body = :vacant
-  if slot.generation == u32.max_value() { return }
-  slot.generation += 1
+  slot.generation = slot.generation.checked_add(2) else return
   @vacant_slots.push(number)
 }
 

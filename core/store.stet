@@ -66,15 +66,16 @@ pub fn Store.usage(self) -> Usage {
   }
 }
 
-pub fn Store.create(edit self) -> File {
+pub fn Store.create(edit self, is_folder: Bool = false) -> File {
   proved require @is_valid()
+  claim result.is_folder() == is_folder
   claim every other: u32 { @full_chunks(other) == (old self).full_chunks(other) }
   claim @is_valid() and @keeps_contents_but(old self, result.number)
   claim @has(result)
     and @contents(result.number) == []
     and (old @files).generation_of(result.number) == -1
 
-  file = @files.add()
+  file = @files.add(is_folder)
   proof stays_empty(old self, self, file.number)
   file
 }

@@ -129,6 +129,7 @@ pub fn Volume.clear_region(edit self) -> Int? { @store.clear_region() }
 
 fn Volume.id_of(self, file: File) -> store.File {
   if file.volume != @id { fail Error.wrong_volume }
+  if @folders.has(file.id) { fail Error.missing }
   file.id
 }
 

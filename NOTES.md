@@ -1,23 +1,18 @@
 # Notes
 
 ## Open questions
-- **Do a part's own blocks count as live when a region is cleared for it?** We leave them out when
-  it's being promoted, or is a remainder whose blocks are needed as holes, since they have to move
-  anyway. Counting them would follow SPEC.md's words more closely, and move more bytes.
-- **Does the volume have to outlive the program?** SPEC.md speaks of a simulated volume, so it's
-  held in memory. There's no format to mount, and nothing to recover after a crash.
-- **When does a broken region "have room"?** We take the strictest reading: when it has one free
-  block. So a small allocation is split across holes before it may break a whole region.
-- **What makes a region unmovable?** SPEC.md doesn't say. Here it's a block of a pinned file, which
-  is one whose mapping a program is using.
-- **When is a growing file promoted?** Each time that it fills another region's worth of blocks.
-  Promoting it sooner would spend a whole region on a small allocation.
+- **Which comes first when a pin has room for a file's full part or for its remainder, but not both?**
+  We promote first, as rule 7 asks, and then judge rule 8 by the holes and regions that are left. So
+  if promotion uses up the last movable region and the last big hole, the remainder stays scattered.
+  That takes other pinned files, and a part that missed its promotion.
 
 ## Rules that must always hold
 1. A file reads back what was written to it, and zeros elsewhere. Clearing, promotion and other
    files never change it.
-2. A small allocation never breaks a whole region while a broken one has room.
-3. Clearing picks the movable region with the fewest live blocks.
+2. A small allocation never breaks a whole region while a broken one has room, which is one free
+   block. So it's split across holes first.
+3. Clearing picks the movable region with the fewest live blocks. Only a pinned file's block makes a
+   broken region unmovable.
 4. Every piece reported as large is exactly aligned and contiguous, and a mapping shows where the
    file's bytes really are.
 5. A pinned file never moves.
@@ -32,6 +27,7 @@
 9. A `File` never reads or changes a folder's names, or anything on a volume with a different id.
 
 ## Other rules
+- The volume lives in memory only. There's no format to mount, and nothing to recover after a crash.
 - The region and block sizes are the caller's choice, and needn't be powers of two. A volume has
   fewer than 2^32 blocks. One that's too big for the machine to reserve ends the program.
 - `wrong_volume` comes before any other refusal, even for a write of no bytes. Files from volumes with
@@ -40,6 +36,9 @@
 - Files have no gaps: zeros take up blocks too. A write of no bytes never extends a file.
 - A piece is large only if the file fills it to its last byte. Large pieces are never joined, and no
   piece crosses a region's edge.
+- A growing file is promoted each time that it fills a region's worth of blocks.
+- When a region is cleared for a part of a file, that part's own blocks don't count as live if it's
+  being promoted, or is a remainder whose blocks are needed as holes. Otherwise they do.
 - Cutting a file short inside a large piece leaves the rest there, in what's now a broken region.
 - A file's first pin promotes its full parts, and then gathers its remainder in the first of these
   ways that it can. Only a region that had blocks moved out until it was empty counts in

@@ -185,6 +185,16 @@ test "pinning gathers a remainder that has used up the holes" {
   expect store.read_back(file) == "abcdefgh".bytes and store.usage().whole_regions == 1
 }
 
+test "a pin gives the last movable region to a full chunk, and not to the remainder" {
+  var store = cluttered_store([2; 5], pinned_regions: [0, 1, 2, 3, 4])
+  neighbor = store.file_at(store.space.owner_of(0))
+  file = store.create()
+  store.write(file, 0, "the quick brown foxes")
+  store.unpin(neighbor)
+  expect store.pin(file).map(piece => piece.is_large) == [true, false, false]
+  expect store.read_back(file) == "the quick brown foxes".bytes
+}
+
 test "a remainder pushes out only the part of a run that's in its way" {
   var store = tiny_store(regions: 1)
   first = store.create()

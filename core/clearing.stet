@@ -98,7 +98,6 @@ fn Store.put_back(edit self, saved: [u8], start: Int) {
   @moved_bytes += saved.size
   proof {
     copies_blocks(saved, @image, @geometry.block_size, 0, start, count)
-    keeps_blocks_outside(old @image, @image, @geometry.block_size, start, start + count)
     spares_held_blocks(old self, self)
   }
 }

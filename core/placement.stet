@@ -95,8 +95,8 @@ fn Store.grow(edit self, file: u32, held: Int, needed: Int) {
     invariant @is_resizing(old self, file) and @promotes(old self, file)
 
     // Each pass starts with the file's tail at this index.
-    invariant @has_blocks(file, min(max(held, index * region_blocks), needed))
     invariant @full_chunks(file) == if index * region_blocks <= needed { index } else { index - 1 }
+    invariant @has_blocks(file, min(max(held, index * region_blocks), needed))
     invariant @full_chunks(file) >= was_full
     invariant every c: Int { @ledger.count(file, c) >= (old @ledger).count(file, c) }
     invariant if index == was_full { identical(@space, old @space) }

@@ -386,8 +386,6 @@ pub fn Space.take_start_of_cheapest(edit self, size: Size) -> (Int, List<Bool>)?
   proof looks_at_region(self, region)
   var is_live = List.filled(size, true), at = 0
   while at < size {
-    invariant @is_valid() and @regions.size == old @regions.size and @whole == old @whole
-    invariant @keeps_whole_regions(old self) and ((old self).has_pins() or not @has_pins())
     invariant 0 <= at <= size and @differs_by(old self, :small, first, at)
 
     // Each block that's taken from a hole leaves one fewer to move, so the rest still fit.
@@ -396,7 +394,6 @@ pub fn Space.take_start_of_cheapest(edit self, size: Size) -> (Int, List<Bool>)?
       flag == (i >= at or (old self).use_of(first + i) == :small)
     }
 
-    proof counts_the_room(self)
     proof looks_at_region(self, region)
     proof finds_next_hole(self, region, first + at)
     if @is_hole_edge(first + at) {
@@ -425,6 +422,8 @@ fn Space.cheapest(self) -> Int? {
   // Each movable region is filed under its count, and that count is right.
   prove @is_cheapest_to_clear(region) by {
     counts_the_live_blocks(self, region)
+
+    // So are the counts of the others, and none of those is lower.
     prove every other: Int {
       if @is_movable(other) { @live_blocks(region) <= @live_blocks(other) }
     } by {

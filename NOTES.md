@@ -1,7 +1,7 @@
 # Notes
 
 ## Open questions
-- **Which comes first when a pin has room for a file's full part or for its remainder, but not both?**
+- **If a pin has room for a file's full part or its remainder, but not both, which comes first?**
   We promote first, as rule 7 asks, and then judge rule 8 by the holes and regions that are left. So
   if promotion uses up the last movable region and the last big hole, the remainder stays scattered.
   That takes other pinned files, and a part that missed its promotion.
@@ -22,16 +22,16 @@
    left no region to clear. Such a part is tried again when its file is next pinned.
 8. A first pin leaves a file's remainder in one piece if a hole can hold it or any broken region is
    movable, even with no block free. So if no other file is pinned, it gives as few pieces as the
-   file's size allows. Gathering changes no file's contents, moves no pinned file and breaks no whole
-   region.
+   file's size allows. Gathering changes no file's contents, moves no pinned file and breaks no
+   whole region.
 9. A `File` never reads or changes a folder's names, or anything on a volume with a different id.
 
 ## Other rules
 - The volume lives in memory only. There's no format to mount, and nothing to recover after a crash.
 - The region and block sizes are the caller's choice, and needn't be powers of two. A volume has
   fewer than 2^32 blocks. One that's too big for the machine to reserve ends the program.
-- `wrong_volume` comes before any other refusal, even for a write of no bytes. Files from volumes with
-  different ids are never equal. A `File` from another volume with the same id is refused as
+- `wrong_volume` comes before any other refusal, even for a write of no bytes. Files from volumes
+  with different ids are never equal. A `File` from another volume with the same id is refused as
   `missing` unless it happens to match a file.
 - Files have no gaps: zeros take up blocks too. A write of no bytes never extends a file.
 - A piece is large only if the file fills it to its last byte. Large pieces are never joined, and no
@@ -47,8 +47,8 @@
   2. If the holes add up to a region, it clears one.
   3. If they do with the remainder's own blocks, it lifts those out and then clears one.
   4. It lifts them out, and clears just enough of the movable region that then has the fewest live
-     blocks, which may be one that the remainder was in. That moves no more blocks of other files and
-     folders than the remainder has, and may split their pieces. `moved_bytes` counts both.
+     blocks, which may be one that the remainder was in. That moves no more blocks of other files
+     and folders than the remainder has, and may split their pieces. `moved_bytes` counts both.
 - A file can have several pins. A pinned file can be overwritten and renamed, but not replaced.
 - A folder's names take up blocks, so making or renaming something can be refused on a full volume.
   Removing never is. A removed name's bytes are reused once over half of the folder's are dead.

@@ -43,6 +43,9 @@ fn Store.cleared_region_with_chunk(edit self, file: u32, index: Int) -> Int? {
   prove @follows(old self)
     and @keeps_chunks_but(old self, file, index)
     and @ledger.count(file, index) == 0
+
+  // Either way, it isn't a region that was whole. An importer's shorter search needs this step.
+  prove @space.keeps_whole_regions(old @space)
   @put_back(saved, @space.blocks_of(region).start)
   region
 }
@@ -54,6 +57,7 @@ fn Store.lift_chunk(edit self, file: u32, index: Int) -> List<u8> {
   proved require @has_sound_parts() and @is_balanced() and @is_ready(file)
   claim @follows(old self) and @is_balanced() and @ledger.dropped(old @ledger, file, index, 0)
   claim result.size == count * @geometry.block_size and @space.stacks_on(old @space)
+  claim @space.keeps_whole_regions(old @space)
   claim every i in 0..count {
     block_in(result, @geometry.block_size, i) == (old self).data(file, index, i)
   }

@@ -1,10 +1,10 @@
 # Notes
 
 ## Open questions
-- **If a pin has room for a file's full part or its remainder, but not both, which comes first?**
-  We promote first, as rule 7 asks, and then judge rule 8 by the holes and regions that are left. So
-  if promotion uses up the last movable region and the last big hole, the remainder stays scattered.
-  That takes other pinned files, and a part that missed its promotion.
+- **What should a lasting pin do if way 2 would split the file's own pieces?** A full part that
+  missed its promotion may have blocks at the start of the stretch, and moving those can leave more
+  pieces than a plain pin gives, which rule 11 forbids. Just when it would, we go on to way 4, and
+  try no longer stretch. Rule 10 still holds, since every broken region is pinned already.
 
 ## Rules that must always hold
 1. A file reads back what was written to it, and zeros elsewhere. Clearing, promotion and other
@@ -20,11 +20,16 @@
    refused changes nothing.
 7. However worn the volume is, each full region's worth of a file is one large piece, unless pins
    left no region to clear. Such a part is tried again when its file is next pinned.
-8. A first pin leaves a file's remainder in one piece if a hole can hold it or any broken region is
-   movable, even with no block free. So if no other file is pinned, it gives as few pieces as the
-   file's size allows. Gathering changes no file's contents, moves no pinned file and breaks no
-   whole region.
+8. A first pin of either kind promotes first. It then leaves the file's remainder in one piece if a
+   hole that's left can hold it or any broken region is still movable, even with no block free. So
+   if no other file is pinned, it gives as few pieces as the file's size allows. Placing a remainder
+   changes no file's contents, moves no pinned file and leaves no fewer whole regions.
 9. A `File` never reads or changes a folder's names, or anything on a volume with a different id.
+10. A lasting pin never pins one more region for a remainder while a stretch is long enough for it.
+    A *lasting region* is a broken one that has a block of a lasting file. A *stretch* is all the
+    blocks there, free or live, from one pinned block or edge of the region to the next. The blocks
+    of the file that's being pinned don't count as pinned yet.
+11. A lasting first pin gives no more pieces than a plain one would have.
 
 ## Other rules
 - The volume lives in memory only. There's no format to mount, and nothing to recover after a crash.
@@ -40,16 +45,26 @@
 - When a region is cleared for a part of a file, that part's own blocks don't count as live if it's
   being promoted, or is a remainder whose blocks are needed as holes. Otherwise they do.
 - Cutting a file short inside a large piece leaves the rest there, in what's now a broken region.
-- A file's first pin promotes its full parts, and then gathers its remainder in the first of these
-  ways that it can. Only a region that had blocks moved out until it was empty counts in
-  `cleared_regions`.
+- A plain first pin gathers a scattered remainder in the first of these ways that it can. Only a
+  region that had blocks moved out until it was empty counts in `cleared_regions`.
   1. It takes a hole that's big enough.
   2. If the holes add up to a region, it clears one.
   3. If they do with the remainder's own blocks, it lifts those out and then clears one.
   4. It lifts them out, and clears just enough of the movable region that then has the fewest live
      blocks, which may be one that the remainder was in. That moves no more blocks of other files
      and folders than the remainder has, and may split their pieces. `moved_bytes` counts both.
-- A file can have several pins. A pinned file can be overwritten and renamed, but not replaced.
+- A lasting first pin places the remainder in the first of these ways that it can. Ways 2 and 3 move
+  the unpinned blocks that are in the way, as way 4 above does, and never count as clearing a
+  region.
+  1. If it's one piece in a lasting region, it stays.
+  2. It goes to the start of the shortest stretch that's long enough, or the lowest of several.
+  3. It goes to the start of the movable region with the fewest live blocks, not counting its own.
+     If it's exactly at the start of one that ties for that, it stays.
+  4. If no region is movable, it's treated as a plain pin would treat it.
+- A file can have several pins. The first decides whether it's lasting, until the last is undone,
+  and the others move nothing. Nor does an unpin.
+- A pinned file can be overwritten and renamed, but not replaced.
+- `pinned_regions` counts the broken regions that have a block of a pinned file, of either kind.
 - A folder's names take up blocks, so making or renaming something can be refused on a full volume.
   Removing never is. A removed name's bytes are reused once over half of the folder's are dead.
 - Paths start at the root, extra slashes are ignored, and `.` and `..` are refused. A rename

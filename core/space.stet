@@ -25,6 +25,7 @@ pub type Space {
   pub readonly hole_blocks: Int,
   // Regions are first handed out in order, so the ones from here on have never held anything.
   pub readonly regions_ever_used: Int = 0,
+  pub readonly pinned_regions: Int = 0,
   regions: List<Region>,
   whole: List<Int>,
   // Holes are numbered, so that what's known of them is in a few short lists that stay in the
@@ -292,6 +293,8 @@ pub fn Space.count_pins(edit self, region: Int, change: Int) {
 
   before = @regions[region]
   @set_region(region, Region { ..before, pins: before.pins + change })
+  if before.pins == 0 { @pinned_regions += 1 }
+  if before.pins + change == 0 { @pinned_regions -= 1 }
 }
 
 pub fn Space.has_movable_region(self) -> Bool {

@@ -36,7 +36,14 @@ pub type Store {
 }
 
 // `cleared_regions` and `moved_bytes` count the work that has been done since the volume was made.
-pub data Usage { free_bytes: Int, whole_regions: Int, cleared_regions: Int, moved_bytes: Int }
+// `pinned_regions` counts the broken regions that have a block of a pinned file.
+pub data Usage {
+  free_bytes: Int,
+  whole_regions: Int,
+  cleared_regions: Int,
+  moved_bytes: Int,
+  pinned_regions: Int,
+}
 
 pub fn Store.new(size: Size, block_size: Size, region_size: Size) -> Store {
   claim if succeeds { result.is_valid() and result.region_size() == region_size }
@@ -63,6 +70,7 @@ pub fn Store.usage(self) -> Usage {
     whole_regions: @space.whole_regions(),
     cleared_regions: @cleared_regions,
     moved_bytes: @moved_bytes,
+    pinned_regions: @space.pinned_regions,
   }
 }
 

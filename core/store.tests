@@ -137,8 +137,13 @@ test "a large file gets the region that's cheapest to clear" {
   file = store.create()
   store.write(file, 0, "abcdefghijkl")
   expect store.mapping(file) == [Piece { offset: 0, address: 12, size: 12, is_large: true }]
-  expect store.usage()
-    == Usage { free_bytes: 6, whole_regions: 0, cleared_regions: 1, moved_bytes: 3 }
+  expect store.usage() == Usage {
+    free_bytes: 6,
+    whole_regions: 0,
+    cleared_regions: 1,
+    moved_bytes: 3,
+    pinned_regions: 0,
+  }
 }
 
 test "a file is promoted even by the write that takes the last free block" {
@@ -209,8 +214,13 @@ test "a remainder pushes out only the part of a run that's in its way" {
   expect store.pin(file) == [Piece { offset: 0, address: 0, size: 6, is_large: false }]
   expect store.mapping(neighbor).map(piece => piece.address) == [9, 6]
   expect store.read_back(file) == "abcdef".bytes and store.read_back(neighbor) == "uvwxyz".bytes
-  expect store.usage()
-    == Usage { free_bytes: 0, whole_regions: 0, cleared_regions: 0, moved_bytes: 9 }
+  expect store.usage() == Usage {
+    free_bytes: 0,
+    whole_regions: 0,
+    cleared_regions: 0,
+    moved_bytes: 9,
+    pinned_regions: 1,
+  }
 }
 
 test "a chunk that clearing brings together in a region is reported as large" {
@@ -664,6 +674,8 @@ fn Trial.run(edit self, step: Step) {
   @check_folders()
   expect @store.space.free_blocks() == @free_blocks()
   expect @store.space.whole_regions() == after.count(seen => seen.live == 0)
+  expect @store.usage().pinned_regions
+    == after.count(seen => seen.is_pinned and not seen.is_one_piece)
 
   // If this step broke a region, then it had filled all of the others.
   for region, seen in after {

@@ -46,6 +46,8 @@ pub fn Space.new(region_count: Size, region_blocks: Size) -> Space {
 
 pub fn Space.whole_regions(self) -> Int { @whole.size }
 
+pub fn Space.pinned_regions(self) -> Int { @regions.count(region => region.pins > 0) }
+
 pub fn Space.free_blocks(self) -> Int { @hole_blocks + @whole.size * @region_blocks }
 
 pub fn Space.region_of(self, block: Int) -> Int { block / @region_blocks }

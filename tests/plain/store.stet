@@ -32,7 +32,14 @@ pub type Store {
 }
 
 // `cleared_regions` and `moved_bytes` count the work that has been done since the volume was made.
-pub data Usage { free_bytes: Int, whole_regions: Int, cleared_regions: Int, moved_bytes: Int }
+// `pinned_regions` counts the broken regions that have a block of a pinned file.
+pub data Usage {
+  free_bytes: Int,
+  whole_regions: Int,
+  cleared_regions: Int,
+  moved_bytes: Int,
+  pinned_regions: Int,
+}
 
 pub fn Store.new(size: Size, block_size: Size, region_size: Size) -> Store {
   if block_size == 0 or region_size == 0 { fail Error.bad_geometry }
@@ -56,6 +63,7 @@ pub fn Store.usage(self) -> Usage {
     whole_regions: @space.whole_regions(),
     cleared_regions: @cleared_regions,
     moved_bytes: @moved_bytes,
+    pinned_regions: @space.pinned_regions(),
   }
 }
 

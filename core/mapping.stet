@@ -146,7 +146,7 @@ pub inline fn Store.is_pinned(self, file: File) -> Bool {
 }
 
 // Large chunks never move, so only small ones need their regions pinned.
-fn Store.count_region_pins(edit self, file: u32, change: Int) {
+fn Store.count_region_pins(edit self, file: u32, change: Int, is_lasting: Bool = false) {
   proved require @space.is_valid()
   claim @space.is_valid()
     and @space.is_like(old @space)
@@ -155,6 +155,9 @@ fn Store.count_region_pins(edit self, file: u32, change: Int) {
   layout = @files.layout(file)
   for index in 0..layout.full.size + 1 {
     if layout.full.get(index) is some(:large(_)) { continue }
-    for run in layout.runs_of(index) { @space.count_pins(@space.region_of(run.start), change) }
+    for run in layout.runs_of(index) {
+      @space.count_pins(@space.region_of(run.start), change)
+      if change > 0 { @pins.add(run_of(run), is_lasting) } else { @pins.remove(run_of(run)) }
+    }
   }
 }

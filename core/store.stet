@@ -13,6 +13,7 @@ part terms/store
 import ./error { Error }
 import ./files { Chunk, Extent, File, Files, Layout, Room, Short }
 import ./ledger { Held, Ledger, Place }
+import ./pins { Pins }
 import ./space {
   Run, Space, Use, could_be_region, count_of, is_in_one_region, max_blocks, region_at, unmark,
 }
@@ -25,6 +26,7 @@ pub type Store {
   pub readonly image: List<u8>,
   space: Space,
   files: Files,
+  pins: Pins,
   // If a run is in a chunk that missed its promotion, that chunk's index is at its first block. The
   // rest are out of date. Few volumes ever write to this list, so it seldom takes up memory.
   missed_chunks: List<u32>,
@@ -58,6 +60,7 @@ pub fn Store.new(size: Size, block_size: Size, region_size: Size) -> Store {
     image: List.filled(size, u8(0)),
     space: Space.new(size / region_size, region_size / block_size),
     files: Files.new(),
+    pins: Pins.new(size / region_size, region_size / block_size),
     missed_chunks: List.filled(size / block_size, u32(0)),
   }
 }

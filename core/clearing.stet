@@ -1,4 +1,4 @@
-// Empties a broken region, or just the start of one, by moving what's there to holes.
+// Empties a broken region, or just part of one, by moving what's there to holes.
 
 part of store
 
@@ -123,7 +123,7 @@ fn Store.take_cleared_region(edit self) -> Int? {
   claim if result is not none { (old @space).can_clear() }
 
   (region, is_live) = try @space.take_cheapest()
-  @evict_all(region, is_live)
+  @evict_all(@space.blocks_of(region).start, is_live)
   @cleared_regions += 1
   region
 }
@@ -140,36 +140,34 @@ fn Store.take_cleared_start(edit self, size: Size) -> Run {
 
   (region, is_live) = @space.take_start_of_cheapest(size)
     else panic("the caller has made room, and found a movable region")
-  @evict_all(region, is_live)
+  @evict_all(@space.blocks_of(region).start, is_live)
   Run { start: @space.blocks_of(region).start, size }
 }
 
-// Moves what's live out of the blocks that are being cleared. Those start the region, and `live`
-// has a flag for each.
-fn Store.evict_all(edit self, region: Int, take live: List<Bool>) {
-  proved require @has_sound_parts() and @has_left(region, live)
+// Moves what's live out of the blocks that are being cleared. `live` has a flag for each, from
+// block `first` on.
+fn Store.evict_all(edit self, first: Int, take live: List<Bool>) {
+  proved require @has_sound_parts() and @has_left(first, live)
   claim @follows(old self) and @keeps_chunks(old self) and @space.keeps_whole_regions(old @space)
-  claim @is_clearing(region, (old live).size)
-    and @ledger.is_unheld(region * @space.region_blocks, (old live).size)
+  claim @is_clearing(first, (old live).size) and @ledger.is_unheld(first, (old live).size)
 
-  first = @space.blocks_of(region).start
   var is_live = live
   for at in 0..is_live.size {
-    invariant @follows(old self) and @keeps_chunks(old self) and @has_left(region, is_live)
+    invariant @follows(old self) and @keeps_chunks(old self) and @has_left(first, is_live)
     invariant @space.keeps_whole_regions(old @space)
     invariant every earlier in 0..at { not is_live[earlier] }
 
     if not is_live[at] { continue }
-    @evict_chunk(region, first + at, edit is_live)
+    @evict_chunk(first, first + at, edit is_live)
     if is_live[at] { panic("a run's owner has that run") }
   }
 }
 
 // Finds the chunk that has a run at this block, and moves all of its blocks that are in the way.
 // Moving its runs one at a time would mean going through them all again for each.
-fn Store.evict_chunk(edit self, region: Int, start: Int, edit is_live: [Bool]) {
-  proved require @has_sound_parts() and @has_left(region, is_live)
-  claim @follows(old self) and @keeps_chunks(old self) and @has_left(region, is_live)
+fn Store.evict_chunk(edit self, first: Int, start: Int, edit is_live: [Bool]) {
+  proved require @has_sound_parts() and @has_left(first, is_live)
+  claim @follows(old self) and @keeps_chunks(old self) and @has_left(first, is_live)
   claim @space.keeps_whole_regions(old @space)
   claim every at, flag in is_live { (old is_live)[at] or not flag }
 
@@ -178,8 +176,8 @@ fn Store.evict_chunk(edit self, region: Int, start: Int, edit is_live: [Bool]) {
   proof looks_at_chunk(self, file, 0)
   @lengthen(file)
   index = @chunk_with_run(file, start)
-  @replace_runs(file, index, region, edit is_live)
-  @promote_if_together(file, index, proof_only(region), proof_only(is_live.size))
+  @replace_runs(file, index, first, edit is_live)
+  @promote_if_together(file, index, proof_only(first), proof_only(is_live.size))
 
   // A long file may be the one that this region is being cleared for, so it keeps its layout.
   if was_short { @shorten(file) }
@@ -210,22 +208,20 @@ fn Store.promote_if_together(
 
 // Replaces the chunk's blocks that are being cleared with copies. A run that goes on past those is
 // split, and the rest of it stays.
-fn Store.replace_runs(edit self, file: u32, index: Int, region: Int, edit is_live: [Bool]) {
-  proved require @has_sound_parts() and @is_ready(file) and @has_left(region, is_live)
-  claim @follows(old self) and @keeps_chunks(old self) and @has_left(region, is_live)
+fn Store.replace_runs(edit self, file: u32, index: Int, first: Int, edit is_live: [Bool]) {
+  proved require @has_sound_parts() and @is_ready(file) and @has_left(first, is_live)
+  claim @follows(old self) and @keeps_chunks(old self) and @has_left(first, is_live)
   claim @space.keeps_whole_regions(old @space)
   claim every at, flag in is_live { (old is_live)[at] or not flag }
-  claim @is_out_of(file, index, region, is_live.size)
+  claim @is_out_of(file, index, first, is_live.size)
 
-  proof space.bounds_of_region(region, @space.region_blocks)
   proof ledger.finds_places(@ledger, file, index)
-  first = @space.blocks_of(region).start
   end = first + is_live.size
   runs = @take_runs(file, index, 0)
   for at, run in runs {
     spec done = blocks_before(runs, at)
 
-    invariant @has_replaced(old self, file, index, region, is_live.size, done)
+    invariant @has_replaced(old self, file, index, first, is_live.size, done)
     invariant @space.keeps_whole_regions(old @space) and count_of(is_live) <= @space.hole_blocks
     invariant every i, flag in is_live {
       flag
@@ -241,6 +237,7 @@ fn Store.replace_runs(edit self, file: u32, index: Int, region: Int, edit is_liv
       (old self).data(file, index, i) == @block(run.start + i - done)
     }
 
+    if run.start < first < run.end() { panic("clearing starts between runs") }
     leaving = if first <= run.start < end { min(run.end(), end) - run.start } else { 0 }
     if leaving > 0 {
       unmark(edit is_live, run.start - first, leaving)

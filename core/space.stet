@@ -385,7 +385,24 @@ pub fn Space.take_start_of_cheapest(edit self, size: Size) -> (Int, List<Bool>)?
 
   if @hole_blocks < size { return none }
   region = try @cheapest()
-  first = @blocks_of(region).start
+  proof looks_at_region(self, region)
+  (region, @take_blocks(@blocks_of(region).start, size))
+}
+
+// Hands out `size` blocks of a broken region as a small allocation, and says which of them are
+// still live. They mustn't start partway through a hole.
+pub fn Space.take_blocks(edit self, first: Size, size: Size) -> List<Bool> {
+  require 0 < size <= @region_blocks - first % @region_blocks
+  require @regions[first / @region_blocks].is_broken
+  proved require @is_valid() and @is_clean_start(first)
+  claim is_in_one_region(first, size, @region_blocks) and @differs_by(old self, :small, first, size)
+  claim @keeps_whole_regions(old self) and @whole == old @whole
+  claim result.size == size and @hole_blocks - count_of(result) == old @hole_blocks - size
+  claim every at, flag in result {
+    (old self).use_of(first + at) == if flag { :small } else { :free }
+  }
+
+  spec region = region_at(first, @region_blocks)
   proof looks_at_region(self, region)
   var is_live = List.filled(size, true), at = 0
   while at < size {
@@ -408,7 +425,7 @@ pub fn Space.take_start_of_cheapest(edit self, size: Size) -> (Int, List<Bool>)?
     }
   }
 
-  (region, is_live)
+  is_live
 }
 
 // Returns the movable region with the fewest live blocks.

@@ -16,6 +16,15 @@ test "holes on either side of a region's edge stay apart" {
   expect space.take_small(3).size == 2
 }
 
+test "blocks are taken from the middle of a region, whether they're free or live" {
+  var space = Space.new(1, 8)
+  runs = List.filled_by(4, _ => space.take_small(2))
+  space.release_small(runs[1])
+  space.release_small(runs[3])
+  expect space.take_blocks(2, 5) == [false, false, true, true, false]
+  expect space.hole_blocks == 1 and space.take_small(1) == Run { start: 7, size: 1 }
+}
+
 const region_count = 4
 const blocks = 6
 

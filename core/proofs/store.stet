@@ -114,11 +114,11 @@ spec fn Store.has_spare(self, use: Use, start: Int, size: Int) -> Bool {
   }
 }
 
-// The same, but the region's first `size` blocks have been handed out, and small runs have yet to
-// leave them. They're large if that's all of it.
-spec fn Store.is_clearing(self, region: Int, size: Int) -> Bool {
+// The same, but `size` blocks from `first` on have been handed out, and small runs have yet to
+// leave them. They're large if that's a whole region.
+spec fn Store.is_clearing(self, first: Int, size: Int) -> Bool {
   every block: Int {
-    if @is_at_start(block, region, size) {
+    if first <= block < first + size {
       @space.use_of(block) == (if size == @space.region_blocks { :large } else { :small })
         and @ledger.use_of(block) != :large
     } else {
@@ -127,15 +127,10 @@ spec fn Store.is_clearing(self, region: Int, size: Int) -> Bool {
   }
 }
 
-// Is the block among the region's first `size`?
-spec fn Store.is_at_start(self, block: Int, region: Int, size: Int) -> Bool {
-  region * @space.region_blocks <= block < region * @space.region_blocks + size
-}
-
 // Does the chunk have none of those blocks?
-spec fn Store.is_out_of(self, file: Int, index: Int, region: Int, size: Int) -> Bool {
+spec fn Store.is_out_of(self, file: Int, index: Int, first: Int, size: Int) -> Bool {
   every block: Int {
-    if @ledger.is_in(block, file, index, 0) { not @is_at_start(block, region, size) }
+    if @ledger.is_in(block, file, index, 0) { not first <= block < first + size }
   }
 }
 
@@ -165,16 +160,14 @@ spec fn Store.has_freed(self, before: Store, file: Int, index: Int, from: Int, t
   }
 }
 
-// Is the region's start being cleared, with just these blocks left there, and holes enough for
+// Are the blocks from `first` on being cleared, with just these left there, and holes enough for
 // them?
-spec fn Store.has_left(self, region: Int, is_live: [Bool]) -> Bool {
-  @is_clearing(region, is_live.size)
-    and could_be_region(region, @space.region_blocks)
+spec fn Store.has_left(self, first: Int, is_live: [Bool]) -> Bool {
+  @is_clearing(first, is_live.size)
+    and first >= 0
     and is_live.size <= @space.region_blocks
     and count_of(is_live) <= @space.hole_blocks
-    and every at, flag in is_live {
-      flag == (@ledger.place_of(region * @space.region_blocks + at) is not none)
-    }
+    and every at, flag in is_live { flag == (@ledger.place_of(first + at) is not none) }
 }
 
 // Has a small chunk got its first `done` blocks back, with copies for those being cleared?
@@ -183,7 +176,7 @@ spec fn Store.has_replaced(
   before: Store,
   file: Int,
   index: Int,
-  region: Int,
+  first: Int,
   size: Int,
   done: Int,
 ) -> Bool {
@@ -197,7 +190,7 @@ spec fn Store.has_replaced(
         @space.use_of(block) == @ledger.use_of(block)
       } else {
         has_gone = before.ledger.is_in(block, file, index, 0)
-          and (before.ledger.is_in(block, file, index, done) or @is_at_start(block, region, size))
+          and (before.ledger.is_in(block, file, index, done) or first <= block < first + size)
         @space.use_of(block) == before.space.use_of(block)
           and @ledger.use_of(block) == (if has_gone { :free } else { before.ledger.use_of(block) })
           and @block(block) == before.block(block)

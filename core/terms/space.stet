@@ -56,6 +56,11 @@ pub spec fn Space.is_room(self, block: Int) -> Bool {
   @is_broken(region_at(block, @region_blocks)) and @use_of(block) == :free
 }
 
+// Does the block start a region, or follow one that's live?
+pub spec fn Space.is_clean_start(self, block: Int) -> Bool {
+  block % @region_blocks == 0 or @use_of(block - 1) != :free
+}
+
 pub spec fn Space.has_room(self) -> Bool {
   any block: Int { @is_room(block) }
 }

@@ -269,7 +269,11 @@ pub fn Volume.mapping(self, file: File) -> List<Piece> fails Error {
 // Moves a file into large pieces and one remainder, unless other pins leave no region for them.
 // Returns a mapping that stays true until each `pin` has had its `unpin`. Until then the file can
 // be overwritten, but not resized or removed.
-pub fn Volume.pin(edit self, file: File) -> List<Piece> fails Error {
+//
+// A pinned remainder keeps its region from being cleared. So if a file will stay pinned for long,
+// set `is_lasting`, which moves the remainder in among other lasting files. A file's first pin
+// decides that, and further pins move nothing.
+pub fn Volume.pin(edit self, file: File, is_lasting: Bool = false) -> List<Piece> fails Error {
   claim if not @owns(file) { fails Error.wrong_volume }
   claim succeeds == (old self).has(file)
   claim if fails { identical(self, old self) }
@@ -284,7 +288,7 @@ pub fn Volume.pin(edit self, file: File) -> List<Piece> fails Error {
     result.size == @store.fewest_pieces(file.id.number)
   }
 
-  @store.pin(@id_of(file))
+  @store.pin(@id_of(file), is_lasting)
 }
 
 pub fn Volume.unpin(edit self, file: File) fails Error {

@@ -76,7 +76,7 @@ pub fn Store.mapping(self, file: File) -> List<Piece> {
 }
 
 // Returns the file's mapping, which stays true until each pin has been undone.
-pub fn Store.pin(edit self, file: File) -> List<Piece> {
+pub fn Store.pin(edit self, file: File, is_lasting: Bool = false) -> List<Piece> {
   proved require @is_valid()
   claim @is_valid() and @keeps_contents(old self)
   claim succeeds == (old self).has(file)
@@ -93,8 +93,8 @@ pub fn Store.pin(edit self, file: File) -> List<Piece> {
 
   proof looks_at_chunk(self, file.number, 0)
   if not @is_pinned(file) {
-    @settle(file.number)
-    @count_region_pins(file.number, 1)
+    @settle(file.number, is_lasting)
+    @count_region_pins(file.number, 1, is_lasting)
   }
 
   @count_pins(file.number, 1)
@@ -102,7 +102,7 @@ pub fn Store.pin(edit self, file: File) -> List<Piece> {
 }
 
 // Moves a file into large pieces and one remainder, as far as there are regions for them.
-fn Store.settle(edit self, file: u32) {
+fn Store.settle(edit self, file: u32, is_lasting: Bool) {
   proved require @is_valid()
   claim @is_valid() and @keeps_contents(old self)
   claim if (old self).is_promoted(file) { @keeps_whole_regions(old self) }
@@ -111,7 +111,7 @@ fn Store.settle(edit self, file: u32) {
 
   @lengthen(file)
   @promote_full_chunks(file)
-  @gather_remainder(file)
+  if is_lasting { @place_lasting_remainder(file) } else { @gather_remainder(file) }
   proof keeps_other_contents(old self, self, -1)
 }
 

@@ -171,13 +171,7 @@ fn Store.gather_remainder(edit self, file: u32) {
   index = @files.layout(file).full.size
   if @files.layout(file).tail.size <= 1 { return }
   proof looks_at_run(self, file, index, 0)
-  proof adds_up_runs(
-    @runs_in(file, index),
-    @ledger.held(file, index).blocks,
-    @space.region_blocks,
-    @runs_in(file, index).size,
-  )
-  size = @files.layout(file).tail.sum(run => Int(run.size))
+  size = @tail_blocks(file)
   proof has_no_later_chunks(self, file)
   proof space.small_blocks_are_in_broken_regions(@space, @runs_in(file, index)[0].start)
   if @take_one_run(size) is some(run) {
@@ -194,16 +188,41 @@ fn Store.gather_remainder(edit self, file: u32) {
   }
 }
 
-// Puts a small chunk of `size` blocks at the start of the cheapest region, when the holes are too
-// few to empty one. The blocks that it leaves are always enough for the ones that it pushes out.
+fn Store.tail_blocks(self, file: u32) -> Int {
+  spec index = @full_chunks(file)
+
+  proved require @has_sound_parts() and @is_ready(file)
+  claim result == @ledger.count(file, index)
+
+  proof looks_at_chunk(self, file, index)
+  proof adds_up_runs(
+    @runs_in(file, index),
+    @ledger.held(file, index).blocks,
+    @space.region_blocks,
+    @runs_in(file, index).size,
+  )
+  @files.layout(file).tail.sum(run => Int(run.size))
+}
+
+// Puts a small chunk of `size` blocks at the start of the cheapest region, and leaves the rest of
+// that region as it is. The blocks that it leaves are always enough for the ones that it pushes
+// out.
 fn Store.gather_in_cleared_start(edit self, file: u32, index: Int, size: Size) {
   proved require @has_sound_parts() and @is_balanced() and @is_ready(file)
   proved require size == @ledger.count(file, index) and 0 < size < @space.region_blocks
   claim @extends(old self, file, index, 0) and @space.keeps_whole_regions(old @space)
   claim @runs_in(file, index).size == 1
 
+  whole = @space.whole_regions()
   saved = @lift_chunk(file, index)
-  run = @take_cleared_start(size)
+
+  // A region that the chunk had to itself is already empty, and is the next to be handed out.
+  run = if @space.whole_regions() > whole {
+    @keep_start_of(@space.take_large() else panic("a region is whole"), size)
+  } else {
+    @take_cleared_start(size)
+  }
+
   @put_back(saved, run.start)
   @push_run(file, index, run)
   prove every i in 0..size { @ledger.block(file, index, i) == run.start + i }

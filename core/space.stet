@@ -306,6 +306,17 @@ pub fn Space.has_movable_region(self) -> Bool {
   @movable.lowest_from(0) is not none
 }
 
+// Is the run at the start of a movable region that would be among the cheapest without it?
+pub fn Space.starts_cheapest_region(self, run: Run) -> Bool {
+  proved require @is_valid()
+
+  cheapest = @cheapest() else return false
+  state = @regions[@region_of(run.start)]
+  run.start % @region_blocks == 0
+    and state.is_movable()
+    and state.live_blocks - run.size <= @regions[cheapest].live_blocks
+}
+
 // Hands out the movable region with the fewest live blocks as a large one, and says which of its
 // blocks are still live. The caller moves those to holes, and doesn't release them. Returns none
 // unless the other regions' holes can hold them.

@@ -1,16 +1,10 @@
 // Pins a file whose remainder is scattered, when that and the holes add up to less than a region.
 
-import wholefs { File, Piece, Volume }
+import wholefs { Volume }
+import ./helpers { contents_of, mapping_of, numbered_bytes, three_regions }
 
 const kib = 1 << 10
 const mib = 1 << 20
-
-// No two blocks of this are alike.
-fn numbered_bytes(size: Size) -> List<u8> {
-  var bytes = List<u8>()
-  for word in 0..size / 4 { bytes.put_le32(u32(word)) }
-  bytes
-}
 
 test "a table on a nearly empty volume pins as few pieces as its size allows" {
   var volume = Volume.new(64 * mib)
@@ -53,28 +47,6 @@ test "a file that's pinned on a full volume doesn't scatter a later table" {
   expect pieces.size == 32 and pieces.all(piece => piece.is_large)
   expect volume.read_all(index) == numbered_bytes(mib)
 }
-
-// Returns a full volume of three regions, and a file that has three blocks apart. Without it, they
-// have 7, 6 and 8 live blocks. The first holds a to g, the second h to o, and the third p to w.
-fn three_regions(pinned: [Str]) -> (Volume, File) {
-  var volume = Volume.new(1536, block_size: 64, region_size: 512)
-  file = volume.create("T")
-  for letter in "abcdefghijklmnopqrstuvw".chars {
-    volume.write(volume.create("{letter}"), 0, "{letter}".repeat(64))
-  }
-
-  for name in ["c", "j", "m"] { volume.remove(name) }
-  for name in pinned { _ = volume.pin(volume.open(name)) }
-  volume.write(file, 0, numbered_bytes(192))
-  expect volume.mapping(file).size == 3 and volume.usage().free_bytes == 0
-  (volume, file)
-}
-
-fn contents_of(volume: Volume) -> List<(Text, List<u8>)> {
-  volume.list("").map(name => (copy name, volume.read_all(volume.open(name))))
-}
-
-fn mapping_of(volume: Volume, name: Str) -> List<Piece> { volume.mapping(volume.open(name)) }
 
 test "a remainder goes in the region with the fewest live blocks, not counting its own" {
   (before, file) = three_regions(pinned: [])

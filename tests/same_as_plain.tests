@@ -92,6 +92,11 @@ fn Trial.append(edit self, file: Handle, size: Size) {
     == error_of(() => @plain.append(file.plain, bytes))
 }
 
+fn Trial.pin(edit self, file: Handle, is_lasting: Bool) {
+  expect text_of(() => @fast.pin(file.fast, is_lasting))
+    == text_of(() => @plain.pin(file.plain, is_lasting))
+}
+
 fn Trial.use_file(edit self, file: Handle) {
   offset = @any_size()
   size = @any_size()
@@ -110,7 +115,7 @@ fn Trial.use_file(edit self, file: Handle) {
         == text_of(() => @plain.read(file.plain, offset, edit expected))
       expect buffer == expected
     }
-    12 => expect text_of(() => @fast.pin(file.fast)) == text_of(() => @plain.pin(file.plain))
+    12 => @pin(file, is_lasting: @rng.below(2) == 0)
     else =>
       expect error_of(() => @fast.unpin(file.fast)) == error_of(() => @plain.unpin(file.plain))
   }

@@ -70,7 +70,7 @@ fn Used.wear(edit self, edit rng: random.Rng) {
   }
 }
 
-type Call = size | read | read_all | write | append | resize | mapping | pin | unpin
+type Call = size | read | read_all | write | append | resize | mapping | pin | lasting_pin | unpin
 
 fn Call.refusal(self, edit volume: Volume, file: File, bytes: [u8]) -> Error? {
   var buffer = copy bytes
@@ -84,6 +84,7 @@ fn Call.refusal(self, edit volume: Volume, file: File, bytes: [u8]) -> Error? {
       :resize => volume.resize(file, bytes.size)
       :mapping => _ = volume.mapping(file)
       :pin => _ = volume.pin(file)
+      :lasting_pin => _ = volume.pin(file, is_lasting: true)
       :unpin => volume.unpin(file)
     }
   } catch e {

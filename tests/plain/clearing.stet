@@ -52,7 +52,7 @@ fn Store.take_cleared_region(edit self) -> Int? {
   region
 }
 
-// Moves what's live out of `cleared`, which starts a region.
+// Moves what's live out of `cleared`, which starts between runs.
 fn Store.evict_all(edit self, cleared: Run, stretches: [Run]) {
   var moved = Set<Int>()
   for stretch in stretches {

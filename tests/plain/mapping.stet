@@ -32,10 +32,11 @@ pub fn Store.mapping(self, file: File) -> List<Piece> {
 }
 
 // Returns the file's mapping, which stays true until each pin has been undone.
-pub fn Store.pin(edit self, file: File) -> List<Piece> {
+pub fn Store.pin(edit self, file: File, is_lasting: Bool) -> List<Piece> {
   if not @is_pinned(file) {
     @promote_full_chunks(file)
-    @gather_remainder(file)
+    if is_lasting { @place_lasting_remainder(file) } else { @gather_remainder(file) }
+    @files.at(file).is_lasting = is_lasting
     @count_region_pins(file, 1)
   }
 
@@ -46,7 +47,10 @@ pub fn Store.pin(edit self, file: File) -> List<Piece> {
 pub fn Store.unpin(edit self, file: File) {
   if not @is_pinned(file) { fail Error.not_pinned }
   @files.at(file).pins -= 1
-  if not @is_pinned(file) { @count_region_pins(file, -1) }
+  if not @is_pinned(file) {
+    @files.at(file).is_lasting = false
+    @count_region_pins(file, -1)
+  }
 }
 
 pub fn Store.is_pinned(self, file: File) -> Bool {

@@ -37,12 +37,22 @@ fn Store.gather_remainder(edit self, file: File) {
       else panic("a region is movable")
     @push_run(file, index, @keep_start_of(region, size))
   } else if @space.has_movable_region() {
-    saved = @lift_runs(@files.at(file).runs_of(index).take())
-    (run, live) = @space.take_start_of_cheapest(size) else panic("a region is movable")
-    @evict_all(run, live)
-    @put_back(saved, run.start)
-    @push_run(file, index, run)
+    @gather_in_cleared_start(file, index, size)
   }
+}
+
+fn Store.gather_in_cleared_start(edit self, file: File, index: Int, size: Size) {
+  whole = @space.whole_regions()
+  saved = @lift_runs(@files.at(file).runs_of(index).take())
+  (run, live) = if @space.whole_regions() > whole {
+    (@keep_start_of(@space.take_large() else panic("a region is whole"), size), List<Run>())
+  } else {
+    @space.take_start_of_cheapest(size) else panic("a region is movable")
+  }
+
+  @evict_all(run, live)
+  @put_back(saved, run.start)
+  @push_run(file, index, run)
 }
 
 // This is a small allocation, so it clears a broken region and leaves the whole ones alone.

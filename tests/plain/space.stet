@@ -141,6 +141,16 @@ pub fn Space.count_pins(edit self, region: Int, change: Int) {
 
 pub fn Space.has_movable_region(self) -> Bool { @movable.highest() is not none }
 
+// Is the run at the start of a movable region that would be among the cheapest without it?
+pub fn Space.starts_cheapest_region(self, run: Run) -> Bool {
+  own = @regions[@region_of(run.start)]
+  run.start % @region_blocks == 0
+    and own.is_movable()
+    and @regions.all(
+      other => not other.is_movable() or own.live_blocks - run.size <= other.live_blocks
+    )
+}
+
 // Hands out the movable region with the fewest live blocks as a large one, with the stretches of it
 // that are still live. The caller moves those to holes, and doesn't release them. Returns none
 // unless the other regions' holes can hold them.
@@ -169,6 +179,11 @@ pub fn Space.take_cheapest(edit self) -> (Int, List<Run>)? {
 // holes have to add up to that many.
 pub fn Space.take_start_of_cheapest(edit self, size: Size) -> (Run, List<Run>)? {
   wanted = Run { start: @blocks_of(try @movable.lowest_from(0)).start, size }
+  (wanted, @take_blocks(wanted))
+}
+
+// Hands out blocks of a broken region, and returns those of them that are still live.
+pub fn Space.take_blocks(edit self, wanted: Run) -> List<Run> {
   var live = List<Run>(), block = wanted.start
   while block < wanted.end() {
     if @hole_edges[block] > 0 {
@@ -179,7 +194,7 @@ pub fn Space.take_start_of_cheapest(edit self, size: Size) -> (Run, List<Run>)? 
     }
   }
 
-  (wanted, live)
+  live
 }
 
 fn Space.break_whole_region(edit self, size: Size) -> Run {

@@ -1,6 +1,6 @@
 // Holds the volume's bytes, and the contents of files that have no names.
 
-part clearing, mapping, placement
+part clearing, lasting, mapping, placement
 
 import idmap { Id, IdMap }
 import /core/error { Error }
@@ -11,7 +11,12 @@ import ./space { Run, Space, max_blocks }
 type Chunk = large(Int) | small(List<Run>)
 
 // A file has exactly the blocks that its size needs. The rest of its last block is arbitrary.
-pub type Contents { size: Size = 0, chunks: List<Chunk> = [], pins: Size = 0 }
+pub type Contents {
+  size: Size = 0,
+  chunks: List<Chunk> = [],
+  pins: Size = 0,
+  is_lasting: Bool = false,
+}
 
 pub type File = Id<Contents>
 

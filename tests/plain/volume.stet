@@ -115,7 +115,9 @@ pub fn Volume.mapping(self, file: File) -> List<Piece> fails Error { @store.mapp
 
 // Moves a file into as few pieces as it can, and returns a mapping that stays true until each `pin`
 // has had its `unpin`. Until then the file can be overwritten, but not resized or removed.
-pub fn Volume.pin(edit self, file: File) -> List<Piece> fails Error { @store.pin(@id_of(file)) }
+pub fn Volume.pin(edit self, file: File, is_lasting: Bool = false) -> List<Piece> fails Error {
+  @store.pin(@id_of(file), is_lasting)
+}
 
 pub fn Volume.unpin(edit self, file: File) fails Error { @store.unpin(@id_of(file)) }
 

@@ -319,10 +319,17 @@ type Step =
   | replace(Pick)
   | clear
   | pin(Pick)
+  | lasting_pin(Pick)
   | unpin(Pick)
   | add_or_remove_name(FolderPick, NamePick)
 
-data Model { file: File, bytes: List<u8> = [], pins: Int = 0, pinned_at: List<Piece> = [] }
+data Model {
+  file: File,
+  bytes: List<u8> = [],
+  pins: Int = 0,
+  is_lasting: Bool = false,
+  pinned_at: List<Piece> = [],
+}
 
 // The models of the folders' files follow those that a Pick can choose.
 type Trial {
@@ -438,13 +445,14 @@ fn Trial.can_clear(self, leaving: Int = 0) -> Bool {
   holes + leaving >= @shape.region_blocks and regions.any(seen => seen.is_movable())
 }
 
-fn Trial.pin(edit self, pick: Int) {
-  pieces = @store.pin(@models[pick].file)
+fn Trial.pin(edit self, pick: Int, is_lasting: Bool = false) {
+  pieces = @store.pin(@models[pick].file, is_lasting)
   if @models[pick].pins == 0 {
     // A piece too many is excused only if other files have pinned every broken region.
     fewest = @models[pick].bytes.size.ceil_div(@shape.region_size())
     expect pieces.size == fewest or not @survey().any(seen => seen.is_movable())
     @models[pick].pinned_at = pieces
+    @models[pick].is_lasting = is_lasting
   }
 
   @models[pick].pins += 1
@@ -482,6 +490,7 @@ fn Trial.apply(edit self, step: Step) {
     :add_or_remove_name(which, choice) => @add_or_remove_name(which, choice)
     :clear => @clear()
     :pin(pick) => @pin(pick)
+    :lasting_pin(pick) => @pin(pick, is_lasting: true)
     :unpin(pick) => @unpin(pick)
     :replace(pick) => {
       file = @models[pick].file
@@ -494,7 +503,13 @@ fn Trial.apply(edit self, step: Step) {
 }
 
 // A region, as the mappings show it.
-data Seen { blocks: Int, live: Int = 0, is_one_piece: Bool = false, is_pinned: Bool = false }
+data Seen {
+  blocks: Int,
+  live: Int = 0,
+  is_one_piece: Bool = false,
+  is_pinned: Bool = false,
+  is_lasting: Bool = false,
+}
 
 fn Seen.has_room(self) -> Bool { 0 < @live < @blocks }
 
@@ -524,6 +539,7 @@ fn Trial.survey(self) -> List<Seen> {
       seen.live += @shape.blocks_for(piece.size)
       seen.is_one_piece = @shape.blocks_for(piece.size) == @shape.region_blocks
       if model.pins > 0 { seen.is_pinned = true }
+      if model.pins > 0 and model.is_lasting and not seen.is_one_piece { seen.is_lasting = true }
 
       mapped.extend(@store.image[piece.address..][..piece.size])
       for edit flag in is_live[piece.address / @shape.block_size..][..@shape.blocks_for(
@@ -592,6 +608,7 @@ fn Trial.check_pinning(self, earlier: Trial, pick: Int) {
     replay.check_promotion(before, pick, index * @shape.region_size())
   }
 
+  if @models[pick].is_lasting { return @check_lasting(replay, pick) }
   promoted = copy replay
   replay.store.gather_remainder(file.number)
   expect replay.mappings() == @mappings()
@@ -644,8 +661,15 @@ fn Trial.check_gathering(self, earlier: Trial, pick: Int) {
   if not earlier.can_clear(leaving: size) { @check_partial_clearing(earlier, pick, size) }
 }
 
-// The remainder's `size` blocks push out no more than that many others, and empty no region.
+// Making room for the remainder's `size` blocks empties no region.
 fn Trial.check_partial_clearing(self, earlier: Trial, pick: Int, size: Int) {
+  @check_pushing_out(earlier, pick, size)
+  expect @store.usage()
+    == Usage { ..earlier.store.usage(), moved_bytes: @store.usage().moved_bytes }
+}
+
+// The remainder's `size` blocks push out no more than that many others, and all count as moved.
+fn Trial.check_pushing_out(self, earlier: Trial, pick: Int, size: Int) {
   end = @models[..pick + 1].sum(model => @shape.blocks_for(model.bytes.size))
   was = earlier.addresses()
   var pushed_out = 0
@@ -654,9 +678,73 @@ fn Trial.check_partial_clearing(self, earlier: Trial, pick: Int, size: Int) {
   }
 
   expect pushed_out <= size
-  usage = earlier.store.usage()
-  expect @store.usage()
-    == Usage { ..usage, moved_bytes: usage.moved_bytes + (pushed_out + size) * @shape.block_size }
+  expect @store.usage().moved_bytes
+    == earlier.store.usage().moved_bytes + (pushed_out + size) * @shape.block_size
+}
+
+// Returns the stretches, in blocks, as the pinned files' mappings show them.
+fn Trial.stretches(self) -> List<Run> {
+  var is_pinned = List.filled(@shape.regions * @shape.region_blocks, false), found = List<Run>()
+  for model in @models {
+    if model.pins == 0 { continue }
+    for piece in model.pinned_at {
+      is_pinned[piece.address / @shape.block_size..][..@shape.blocks_for(piece.size)].fill(true)
+    }
+  }
+
+  regions = @survey()
+  for block, flag in is_pinned {
+    if flag or not regions[block / @shape.region_blocks].is_lasting { continue }
+    if block % @shape.region_blocks == 0 or is_pinned[block - 1] {
+      found.push(Run { start: block, size: 0 })
+    }
+
+    found[found.size - 1].size += 1
+  }
+
+  found
+}
+
+// `earlier` has promoted the file's full chunks, and has yet to place its remainder.
+fn Trial.check_lasting(self, earlier: Trial, pick: Int) {
+  var plain = copy earlier, regions = earlier.survey()
+  plain.pin(pick)
+  expect @models[pick].pinned_at.size <= plain.models[pick].pinned_at.size
+  expect @store.usage().whole_regions >= earlier.store.usage().whole_regions
+  expect @store.usage().cleared_regions == earlier.store.usage().cleared_regions
+
+  was = earlier.remainder(pick)
+  size = was.sum(piece => @shape.blocks_for(piece.size))
+  is_unmoved = @mappings() == earlier.mappings()
+    and @store.usage().moved_bytes == earlier.store.usage().moved_bytes
+  if was.all(piece => was.size == 1 and regions[piece.address / @shape.region_size()].is_lasting) {
+    expect is_unmoved
+    return
+  }
+
+  long_enough = earlier.stretches().filter(stretch => stretch.size >= size)
+  if long_enough.min_by(stretch => (stretch.size, stretch.start)) is some(shortest) {
+    expect @store.usage().pinned_regions == earlier.store.usage().pinned_regions
+    expect @remainder(pick) is [only] and only.address == shortest.start * @shape.block_size
+    @check_pushing_out(earlier, pick, size)
+  } else if regions.any(seen => seen.is_movable()) {
+    [only] = @remainder(pick) else panic("the remainder is still scattered")
+    movable = List.filled_by(regions.size, region => region).filter(at => regions[at].is_movable())
+    for piece in was {
+      regions[piece.address / @shape.region_size()].live -= @shape.blocks_for(piece.size)
+    }
+
+    least = movable.map(at => regions[at].live).min()
+    starts = movable.filter(at => regions[at].live == least).map(at => at * @shape.region_size())
+    expect starts.has(only.address)
+    if was is [one] and starts.has(one.address) {
+      expect is_unmoved
+    } else {
+      @check_pushing_out(earlier, pick, size)
+    }
+  } else {
+    expect @mappings() == plain.mappings() and @store.usage() == plain.store.usage()
+  }
 }
 
 // Counts the full regions' worth of a file's blocks that aren't in one piece.
@@ -707,7 +795,7 @@ fn Trial.random_step(edit self) -> Step {
     5 | 6 => :resize(pick, length)
     7 => :read(pick, offset, length)
     8 => :clear
-    9 | 10 => :pin(pick)
+    9 | 10 => if @rng.below(2) == 0 { :pin(pick) } else { :lasting_pin(pick) }
     11..=14 => :unpin(pick)
     15..=17 => :add_or_remove_name(@rng.below(folder_count), @rng.below(name_choices.size))
     else => :replace(pick)
@@ -772,6 +860,44 @@ test "a pin gives the fewest pieces, however few holes the file has left" (seed:
     if trial.rng.below(2) == 0 { trial.resize(1, 0) }
     trial.run(:pin(0))
   }
+}
+
+test "the rules hold as pins of both kinds come and go on a volume that's nearly full" (seed: u32) {
+  set_time_limit(120s)
+  for shape in shapes {
+    var trial = Trial.cluttered(shape, seed)
+    for pick in 0..file_count {
+      trial.append(pick, trial.rng.below(shape.region_size() + shape.block_size))
+    }
+
+    for _ in 0..40 {
+      pick = trial.rng.below(file_count)
+      trial.run(match trial.rng.below(8) {
+        0 => :pin(pick)
+        1..=3 => :lasting_pin(pick)
+        4 => :resize(pick, u8(trial.rng.below(shape.region_size())))
+        else => :unpin(pick)
+      })
+    }
+  }
+}
+
+test "what a remainder pushes out can go to the region that it had to itself" {
+  var store = tiny_store(regions: 3)
+  (anchor, neighbor, file) = (store.create(), store.create(), store.create())
+  store.write(anchor, 0, "log")
+  store.write(neighbor, 0, "rstuvwxyz")
+  store.write(file, 0, "abcdefghi")
+  _ = store.pin(neighbor)
+  _ = store.pin(file)
+  _ = store.pin(anchor, is_lasting: true)
+  for other in [neighbor, file] { store.unpin(other) }
+
+  expect store.pin(file, is_lasting: true).map(piece => piece.address) == [3]
+  expect store.mapping(neighbor).map(piece => piece.address) == [12]
+  expect store.read_back(file) == "abcdefghi".bytes
+    and store.read_back(neighbor) == "rstuvwxyz".bytes
+  expect store.usage().whole_regions == 1
 }
 
 test "a file that's pinned while it's scattered stays where it is" (seed: u32) {

@@ -18,8 +18,8 @@ fn Store.place_lasting_remainder(edit self, file: u32) {
   if tail is [only] and @pins.is_lasting(@space.region_of(only.start)) { return }
 
   size = @tail_blocks(file)
-  if @pins.shortest_stretch(size) is some(stretch) {
-    @gather_in_stretch(file, index, Run { start: stretch.start, size })
+  if @place_in_stretch(file, size) is some(place) and not @would_add_pieces(file, place) {
+    @gather_in_stretch(file, index, place)
   } else if not @space.has_movable_region() {
     @gather_remainder(file)
   } else if not (tail is [only] and @space.starts_cheapest_region(run_of(only))) {
@@ -27,16 +27,100 @@ fn Store.place_lasting_remainder(edit self, file: u32) {
   }
 }
 
+// Returns the first `size` blocks of the shortest stretch that has that many.
+fn Store.place_in_stretch(self, file: u32, size: Size) -> Run? {
+  proved require @has_sound_parts()
+  claim if result is some(place) {
+    place.size == size and @follows_another_file(place.start, file)
+  }
+
+  start = (try @pins.shortest_stretch(size)).start
+
+  // The proofs don't follow pins, so this checks that the run before the stretch is really there.
+  if start % @space.region_blocks != 0 {
+    pinned = @pins.last_run_before(start)
+    owner = @space.owner_of(pinned)
+    index = @chunk_with_run(owner, pinned)
+    found = @files.layout(owner).runs_of(index).find_where(run => run.end() == start)
+    if owner == file or found is none { panic("a stretch starts where a pinned run ends") }
+    proof looks_at_chunk(self, owner, index)
+    proof looks_at_run(self, owner, index, found else 0)
+  }
+
+  Run { start, size }
+}
+
+// Would putting its tail at `place` leave the file with more pieces than a plain pin gives it? That
+// can happen if a chunk that missed its promotion is in the way. How that chunk splits depends on
+// the holes, so this tries the steps of `gather_in_stretch` on a copy of the allocator.
+fn Store.would_add_pieces(self, file: u32, place: Run) -> Bool {
+  proved require @has_sound_parts() and @is_balanced() and @is_ready(file)
+  proved require @follows_another_file(place.start, file)
+
+  layout = @files.layout(file)
+  in_the_way = @chunks_in_the_way(file, place)
+  if in_the_way.is_empty() { return false }
+
+  var trial = copy @space, added = 0
+  for run in layout.tail { trial.release_small(run_of(run)) }
+  _ = trial.take_blocks(place.start, place.size)
+  for index in in_the_way {
+    runs = layout.runs_of(index)
+    added += count_runs_once_moved(edit trial, runs, place) - runs.size
+  }
+
+  // After a missed promotion no region is movable, so a plain pin could only use a hole.
+  plain_pieces = if place.size <= @space.largest_hole() { 1 } else { layout.tail.size }
+  1 + added > plain_pieces
+}
+
+// Returns the index of each of the file's full chunks that has blocks at `place`.
+fn Store.chunks_in_the_way(self, file: u32, place: Run) -> List<Int> {
+  var found = List<Int>()
+  for index, chunk in @files.layout(file).full {
+    if chunk is :small(runs) and runs.any(run => place.start <= run.start < place.end()) {
+      found.push(index)
+    }
+  }
+
+  found
+}
+
+// Takes the holes that `replace_runs` would, and returns how many runs the chunk would then have.
+fn count_runs_once_moved(edit trial: Space, runs: [Extent], place: Run) -> Int {
+  proved require trial.is_valid()
+  claim trial.is_valid()
+
+  var moved = List<Extent>()
+  for run in runs {
+    var next = Int(run.start)
+    while place.start <= next < min(run.end(), place.end()) {
+      part = trial.take_small(min(run.end(), place.end()) - next)
+      _ = add_run(edit moved, part, trial.region_blocks)
+      next += part.size
+    }
+
+    rest = Run { start: next, size: run.end() - next }
+    if rest.size > 0 { _ = add_run(edit moved, rest, trial.region_blocks) }
+  }
+
+  moved.size
+}
+
 // Puts a small chunk at `place`, which starts a stretch. If the chunk had a region to itself, the
 // blocks that it pushes out may need that one again, but they never need one that was whole.
 fn Store.gather_in_stretch(edit self, file: u32, index: Int, place: Run) {
   proved require @has_sound_parts() and @is_balanced() and @is_ready(file)
   proved require place.size == @ledger.count(file, index) and 0 < place.size < @space.region_blocks
+  proved require @follows_another_file(place.start, file)
   claim @extends(old self, file, index, 0) and @space.keeps_whole_regions(old @space)
   claim @runs_in(file, index).size == 1
 
   saved = @lift_chunk(file, index)
-  is_live = @space.take_blocks(place.start, place.size)
+  var is_live = @space.take_blocks(place.start, place.size)
+
+  // The file's own blocks have the first choice of holes, as `would_add_pieces` expects.
+  for own in @chunks_in_the_way(file, place) { @replace_runs(file, own, place.start, edit is_live) }
   @evict_all(place.start, is_live)
   @put_back(saved, place.start)
   @push_run(file, index, place)

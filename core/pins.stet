@@ -43,6 +43,11 @@ pub fn Pins.shortest_stretch(self, size: Size) -> Run? {
   Run { start, size: found }
 }
 
+// Returns the first block of the last pinned run before this block. There has to be one.
+pub fn Pins.last_run_before(self, block: Size) -> Int {
+  @firsts.last_in(0, block) else panic("the caller knows that there's such a run")
+}
+
 // None of the run's blocks may be pinned already.
 pub fn Pins.add(edit self, run: Run, is_lasting: Bool) {
   region = run.start / @region_blocks

@@ -705,6 +705,13 @@ fn Trial.stretches(self) -> List<Run> {
   found
 }
 
+fn Trial.pieces_with_remainder_at(self, pick: Int, place: Run) -> Int {
+  var store = copy @store
+  file = @models[pick].file
+  store.gather_in_stretch(file.number, store.files.layout(file.number).full.size, place)
+  store.mapping(file).size
+}
+
 // `earlier` has promoted the file's full chunks, and has yet to place its remainder.
 fn Trial.check_lasting(self, earlier: Trial, pick: Int) {
   var plain = copy earlier, regions = earlier.survey()
@@ -725,8 +732,13 @@ fn Trial.check_lasting(self, earlier: Trial, pick: Int) {
   long_enough = earlier.stretches().filter(stretch => stretch.size >= size)
   if long_enough.min_by(stretch => (stretch.size, stretch.start)) is some(shortest) {
     expect @store.usage().pinned_regions == earlier.store.usage().pinned_regions
-    expect @remainder(pick) is [only] and only.address == shortest.start * @shape.block_size
-    @check_pushing_out(earlier, pick, size)
+    if @remainder(pick) is [only] and only.address == shortest.start * @shape.block_size {
+      @check_pushing_out(earlier, pick, size)
+    } else {
+      expect earlier.pieces_with_remainder_at(pick, Run { start: shortest.start, size })
+        > plain.models[pick].pinned_at.size
+      expect @mappings() == plain.mappings() and @store.usage() == plain.store.usage()
+    }
   } else if regions.any(seen => seen.is_movable()) {
     [only] = @remainder(pick) else panic("the remainder is still scattered")
     movable = List.filled_by(regions.size, region => region).filter(at => regions[at].is_movable())
@@ -898,6 +910,50 @@ test "what a remainder pushes out can go to the region that it had to itself" {
   expect store.read_back(file) == "abcdefghi".bytes
     and store.read_back(neighbor) == "rstuvwxyz".bytes
   expect store.usage().whole_regions == 1
+}
+
+// Returns regions that each have this many live blocks and are pinned, and a file that missed its
+// promotion. Only the last region is lasting.
+fn missed_promotion(live: [Int], text: Str) -> (Store, File) {
+  var store = cluttered_store(live, pinned_regions: List.filled_by(live.size - 1, at => at))
+  _ = store.pin(
+    store.file_at(store.space.owner_of((live.size - 1) * region_blocks)),
+    is_lasting: true,
+  )
+  file = store.create()
+  store.write(file, 0, text)
+  (store, file)
+}
+
+test "a lasting remainder passes over a stretch where it would split its own file" {
+  (before, file) = missed_promotion([1, 1], "the quick brown")
+  expect before.mapping(file).map(piece => (piece.address, piece.size)) == [(15, 9), (3, 3), (6, 3)]
+  var store = copy before
+  expect store.pin(file, is_lasting: true) == before.mapping(file)
+  expect store.usage() == before.usage()
+}
+
+test "a lasting remainder pushes out its own file's blocks if that adds no piece" {
+  (before, file) = missed_promotion([1, 1, 1], "the quick brown foxes")
+  expect before.mapping(file) is [first, _, _] and first.address == 27
+  var store = copy before
+  expect store.pin(file, is_lasting: true) is [_, _, remainder] and remainder.address == 27
+  expect store.read_back(file) == "the quick brown foxes".bytes
+}
+
+test "a lasting pin gives no more pieces than a plain one after a missed promotion" (seed: u32) {
+  set_time_limit(120s)
+  for shape in shapes {
+    // The clutter pins every region, and only some of it is lasting.
+    var trial = Trial.cluttered(shape, seed)
+    for pick in first_clutter..trial.models.size { trial.pin(pick, trial.rng.below(6) == 0) }
+    for pick in first_clutter..trial.models.size {
+      if trial.rng.below(4) == 0 { trial.unpin(pick) }
+    }
+
+    trial.append(0, shape.region_size() + trial.rng.below(shape.region_size() + 1))
+    trial.run(:lasting_pin(0))
+  }
 }
 
 test "a file that's pinned while it's scattered stays where it is" (seed: u32) {

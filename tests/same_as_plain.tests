@@ -97,6 +97,10 @@ fn Trial.pin(edit self, file: Handle, is_lasting: Bool) {
     == text_of(() => @plain.pin(file.plain, is_lasting))
 }
 
+fn Trial.unpin(edit self, file: Handle) {
+  expect error_of(() => @fast.unpin(file.fast)) == error_of(() => @plain.unpin(file.plain))
+}
+
 fn Trial.use_file(edit self, file: Handle) {
   offset = @any_size()
   size = @any_size()
@@ -116,8 +120,7 @@ fn Trial.use_file(edit self, file: Handle) {
       expect buffer == expected
     }
     12 => @pin(file, is_lasting: @rng.below(2) == 0)
-    else =>
-      expect error_of(() => @fast.unpin(file.fast)) == error_of(() => @plain.unpin(file.plain))
+    else => @unpin(file)
   }
 
   @compare_file(file)
@@ -180,6 +183,43 @@ test "any calls give the plain version's answers" (seed: u32) {
     for _ in 0..300 { trial.step() }
     for file in trial.handles { trial.compare_file(file) }
   }
+}
+
+test "lasting pins among many others give the plain version's answers" (seed: u32) {
+  set_time_limit(120s)
+  var trial = Trial.new(Geometry { block_size: 32, region_blocks: 8, regions: 6 }, seed)
+  for n in 0..40 {
+    trial.create("{n}")
+    trial.append(trial.handles[n], 1)
+  }
+
+  // Every region is soon pinned, so that files miss their promotions.
+  for n, file in copy trial.handles {
+    if trial.rng.below(4) == 0 {
+      trial.pin(file, trial.rng.below(4) == 0)
+    } else {
+      trial.remove("{n}")
+    }
+  }
+
+  for _ in 0..20 {
+    path = "table {trial.rng.below(3)}"
+    if (some(trial.fast.open(path)) catch :missing { none }) is some(table) {
+      trial.unpin(
+        trial.handles.first_where(file => file.fast == table) else panic("it was made here")
+      )
+      trial.remove(path)
+    } else {
+      trial.create(path)
+      file = trial.handles[trial.handles.size - 1]
+      trial.append(file, trial.rng.below(2 * trial.geometry.region_size()))
+      trial.pin(file, is_lasting: true)
+    }
+
+    trial.compare_volumes()
+  }
+
+  for file in trial.handles { trial.compare_file(file) }
 }
 
 test "a folder of many names gives the plain version's answers" (seed: u32) {

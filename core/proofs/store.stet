@@ -134,6 +134,12 @@ spec fn Store.is_out_of(self, file: Int, index: Int, first: Int, size: Int) -> B
   }
 }
 
+// Does the block start a region, or come straight after one of another file's?
+spec fn Store.follows_another_file(self, block: Int, file: Int) -> Bool {
+  block % @space.region_blocks == 0
+    or (@ledger.place_of(block - 1) is some(place) and place.file != file)
+}
+
 // Has the chunk lost its blocks, and is what they held at the start of this spare region?
 spec fn Store.has_chunk_in(self, region: Int, before: Store, file: Int, index: Int) -> Bool {
   start = region * @space.region_blocks

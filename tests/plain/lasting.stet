@@ -56,7 +56,11 @@ fn Store.place_lasting_remainder(edit self, file: File) {
 
   long_enough = @stretches().filter(stretch => stretch.size >= size)
   if long_enough.min_by(stretch => (stretch.size, stretch.start)) is some(shortest) {
+    // No lasting pin gives more pieces than a plain one, so both are tried.
+    var plain = copy self
+    plain.gather_remainder(file)
     @gather_in_stretch(file, index, Run { start: shortest.start, size })
+    if @mapping(file).size > plain.mapping(file).size { self = plain }
   } else if not @space.has_movable_region() {
     @gather_remainder(file)
   } else if not (runs is [only] and @space.starts_cheapest_region(only)) {
@@ -66,7 +70,17 @@ fn Store.place_lasting_remainder(edit self, file: File) {
 
 fn Store.gather_in_stretch(edit self, file: File, index: Int, place: Run) {
   saved = @lift_runs(@files.at(file).runs_of(index).take())
-  @evict_all(place, @space.take_blocks(place))
+  live = @space.take_blocks(place)
+
+  // The file's own blocks leave first, a chunk at a time.
+  var moved = Set<Int>()
+  for run in @files.at(file).small_runs() {
+    if place.start <= run.start < place.end() and not moved.has(run.start) {
+      @evict_chunk(place, run.start, edit moved)
+    }
+  }
+
+  @evict_all(place, live.filter(block => not moved.has(block.start)))
   @put_back(saved, place.start)
   @push_run(file, index, place)
 }

@@ -218,9 +218,14 @@ fn Store.replace_runs(edit self, file: u32, index: Int, first: Int, edit is_live
 
   proof ledger.finds_places(@ledger, file, index)
   end = first + is_live.size
-  runs = @take_runs(file, index, 0)
+  spec all = @runs_in(file, index)
+
+  // Lasting pins may push a file out a block at a time, and then most of its runs have left
+  // already.
+  kept = @runs_before(file, index, first, end)
+  runs = @take_runs(file, index, kept)
   for at, run in runs {
-    spec done = blocks_before(runs, at)
+    spec done = blocks_before(all, kept + at)
 
     invariant @has_replaced(old self, file, index, first, is_live.size, done)
     invariant @space.keeps_whole_regions(old @space) and count_of(is_live) <= @space.hole_blocks
@@ -231,7 +236,7 @@ fn Store.replace_runs(edit self, file: u32, index: Int, first: Int, edit is_live
             == (old @ledger).is_in(first + i, file, index, done))
     }
 
-    proof looks_at_run(old self, file, index, at)
+    proof looks_at_run(old self, file, index, kept + at)
     proof space.bounds_of_region(region_at(run.start, @space.region_blocks), @space.region_blocks)
     spec before = self
     prove every i in done..done + run.size {
@@ -261,7 +266,7 @@ fn Store.replace_runs(edit self, file: u32, index: Int, first: Int, edit is_live
   }
 
   proof ledger.finds_places(@ledger, file, index)
-  proof looks_at_run(old self, file, index, runs.size)
+  proof looks_at_run(old self, file, index, all.size)
   proof spares_held_blocks(old self, self)
   prove every block: Int {
     if @ledger.is_in(block, file, index, 0) { not first <= block < end }
@@ -271,6 +276,32 @@ fn Store.replace_runs(edit self, file: u32, index: Int, first: Int, edit is_live
       ledger.finds_places(@ledger, place.file, place.chunk)
     }
   }
+}
+
+// Counts a small chunk's runs, up to the first that has a block in `first..end`.
+fn Store.runs_before(self, file: u32, index: Int, first: Int, end: Int) -> Int {
+  spec all = @runs_in(file, index)
+
+  proved require @has_sound_parts() and @is_ready(file)
+  claim 0 <= result <= all.size
+  claim every block in first..end {
+    @ledger.is_in(block, file, index, 0)
+      == @ledger.is_in(block, file, index, blocks_before(all, result))
+  }
+
+  proof looks_at_chunk(self, file, index)
+  runs = @files.layout(file).runs_of(index)
+  for at, run in runs {
+    invariant every block in first..end {
+      @ledger.is_in(block, file, index, 0)
+        == @ledger.is_in(block, file, index, blocks_before(all, at))
+    }
+
+    if run.start < end and run.end() > first { return at }
+    proof looks_at_run(self, file, index, at)
+  }
+
+  runs.size
 }
 
 // Copies a run to holes, and adds those to the end of a small chunk.

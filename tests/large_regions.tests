@@ -86,6 +86,22 @@ test "a pin doesn't take long when a file of many runs is in its way, on a full 
   for (table, bytes) in tables { expect store.read_all(table) == bytes }
 }
 
+test "lasting pins can push out one big file, a block at a time" {
+  var store = Store.new(2 * blocks, block_size: 1, region_size: blocks), rng = random.new(4)
+  first = store.create()
+  store.resize(first, 1)
+  _ = store.pin(first, is_lasting: true)
+  (big, bytes) = (store.create(), rng.bytes(blocks - 1))
+  store.append(big, bytes)
+  lookups = List.filled_by(20_000, _ => store.create())
+  for file in lookups { store.resize(file, 1) }
+
+  // Each leaves a hole of one block, which gives the big file another run.
+  for at in 0..lookups.size by 2 { _ = store.pin(lookups[at], is_lasting: true) }
+  expect store.mapping(big).size > lookups.size / 2
+  expect store.usage().pinned_regions == 1 and store.read_all(big) == bytes
+}
+
 test "no call takes long in a folder of many names, whatever their order" {
   var volume = Volume.new(16 * 4 * blocks, block_size: 16, region_size: 16 * blocks)
   order = each(Order.all).arrange(blocks)

@@ -147,8 +147,7 @@ test "500 lasting pins leave room for a table's large pieces, and plain ones don
   expect table_among_pins(is_lasting: false) == (250, 6, 6046)
 }
 
-// A test is stopped after a fixed number of steps, and this one would be if a pin's work grew with
-// the number of pinned files.
+// test/lasting_speed.stet times these.
 test "50,000 lasting pins hold as few regions as they fit in" {
   (is_lasting, regions) = each((true, 98), (false, 392))
   var volume = Volume.new(1024 * mib)

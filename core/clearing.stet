@@ -148,13 +148,14 @@ fn Store.take_cleared_start(edit self, size: Size) -> Run {
 // block `first` on.
 fn Store.evict_all(edit self, first: Int, take live: List<Bool>) {
   proved require @has_sound_parts() and @has_left(first, live)
-  claim @follows(old self) and @keeps_chunks(old self) and @space.keeps_whole_regions(old @space)
+  claim @follows(old self) and @keeps_chunks(old self)
+  claim @space.uses_holes(old @space, count_of(old live))
   claim @is_clearing(first, (old live).size) and @ledger.is_unheld(first, (old live).size)
 
   var is_live = live
   for at in 0..is_live.size {
     invariant @follows(old self) and @keeps_chunks(old self) and @has_left(first, is_live)
-    invariant @space.keeps_whole_regions(old @space)
+    invariant @has_pushed_out(old self, old live, is_live)
     invariant every earlier in 0..at { not is_live[earlier] }
 
     if not is_live[at] { continue }
@@ -168,7 +169,7 @@ fn Store.evict_all(edit self, first: Int, take live: List<Bool>) {
 fn Store.evict_chunk(edit self, first: Int, start: Int, edit is_live: [Bool]) {
   proved require @has_sound_parts() and @has_left(first, is_live)
   claim @follows(old self) and @keeps_chunks(old self) and @has_left(first, is_live)
-  claim @space.keeps_whole_regions(old @space)
+  claim @has_pushed_out(old self, old is_live, is_live)
   claim every at, flag in is_live { (old is_live)[at] or not flag }
 
   file = @space.owner_of(start)
@@ -212,7 +213,7 @@ fn Store.promote_if_together(
 fn Store.replace_runs(edit self, file: u32, index: Int, first: Int, edit is_live: [Bool]) {
   proved require @has_sound_parts() and @is_ready(file) and @has_left(first, is_live)
   claim @follows(old self) and @keeps_chunks(old self) and @has_left(first, is_live)
-  claim @space.keeps_whole_regions(old @space)
+  claim @has_pushed_out(old self, old is_live, is_live)
   claim every at, flag in is_live { (old is_live)[at] or not flag }
   claim @is_out_of(file, index, first, is_live.size)
 
@@ -220,15 +221,14 @@ fn Store.replace_runs(edit self, file: u32, index: Int, first: Int, edit is_live
   end = first + is_live.size
   spec all = @runs_in(file, index)
 
-  // Lasting pins may push a file out a block at a time, and then most of its runs have left
-  // already.
+  // If lasting pins push a file out a block at a time, most of its runs have left already.
   kept = @runs_before(file, index, first, end)
   runs = @take_runs(file, index, kept)
   for at, run in runs {
     spec done = blocks_before(all, kept + at)
 
     invariant @has_replaced(old self, file, index, first, is_live.size, done)
-    invariant @space.keeps_whole_regions(old @space) and count_of(is_live) <= @space.hole_blocks
+    invariant @has_pushed_out(old self, old is_live, is_live)
     invariant every i, flag in is_live {
       flag
         == ((old is_live)[i]

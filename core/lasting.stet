@@ -62,7 +62,20 @@ fn Store.would_add_pieces(self, file: u32, place: Run) -> Bool {
   if in_the_way.is_empty() { return false }
 
   var trial = copy @space, added = 0
-  for run in layout.tail { trial.release_small(run_of(run)) }
+  spec tail = @full_chunks(file)
+  proof looks_at_chunk(self, file, tail)
+  for at, run in layout.tail {
+    spec done = blocks_before(layout.tail, at)
+
+    invariant trial.is_valid() and every block: Int {
+      (@ledger.is_in(block, file, tail, 0) and not @ledger.is_in(block, file, tail, done))
+        or trial.use_of(block) == @space.use_of(block)
+    }
+
+    proof looks_at_run(self, file, tail, at)
+    trial.release_small(run_of(run))
+  }
+
   _ = trial.take_blocks(place.start, place.size)
   for index in in_the_way {
     runs = layout.runs_of(index)
@@ -116,12 +129,27 @@ fn Store.gather_in_stretch(edit self, file: u32, index: Int, place: Run) {
   claim @extends(old self, file, index, 0) and @space.keeps_whole_regions(old @space)
   claim @runs_in(file, index).size == 1
 
+  whole = @space.whole_regions()
   saved = @lift_chunk(file, index)
+  if @space.hole_blocks < place.size and @space.whole_regions() == whole {
+    panic("a chunk leaves as many free blocks as it had")
+  }
+
   var is_live = @space.take_blocks(place.start, place.size)
 
   // The file's own blocks have the first choice of holes, as `would_add_pieces` expects.
-  for own in @chunks_in_the_way(file, place) { @replace_runs(file, own, place.start, edit is_live) }
+  spec taken = self
+  spec was_live = is_live
+  for own in @chunks_in_the_way(file, place) {
+    invariant @follows(taken) and @keeps_chunks(taken) and @has_left(place.start, is_live)
+    invariant @has_pushed_out(taken, was_live, is_live)
+
+    @replace_runs(file, own, place.start, edit is_live)
+  }
+
   @evict_all(place.start, is_live)
+  prove @space.uses_holes(taken.space, count_of(was_live))
+  proof space.keeps_stacked_regions(@space, old @space)
   @put_back(saved, place.start)
   @push_run(file, index, place)
   prove every i in 0..place.size { @ledger.block(file, index, i) == place.start + i }

@@ -204,9 +204,8 @@ fn Store.tail_blocks(self, file: u32) -> Int {
   @files.layout(file).tail.sum(run => Int(run.size))
 }
 
-// Puts a small chunk of `size` blocks at the start of the cheapest region, and leaves the rest of
-// that region as it is. The blocks that it leaves are always enough for the ones that it pushes
-// out.
+// Puts a small chunk of `size` blocks at the start of the cheapest region, without emptying that.
+// The blocks that it leaves are always enough for the ones that it pushes out.
 fn Store.gather_in_cleared_start(edit self, file: u32, index: Int, size: Size) {
   proved require @has_sound_parts() and @is_balanced() and @is_ready(file)
   proved require size == @ledger.count(file, index) and 0 < size < @space.region_blocks
@@ -223,6 +222,10 @@ fn Store.gather_in_cleared_start(edit self, file: u32, index: Int, size: Size) {
     @take_cleared_start(size)
   }
 
+  prove @follows(old self)
+    and @keeps_chunks_but(old self, file, index)
+    and @ledger.count(file, index) == 0
+  prove @space.keeps_whole_regions(old @space)
   @put_back(saved, run.start)
   @push_run(file, index, run)
   prove every i in 0..size { @ledger.block(file, index, i) == run.start + i }

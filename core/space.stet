@@ -191,7 +191,7 @@ pub fn Space.take_small(edit self, size: Size, spare: Size = 0) -> Run {
   require size > 0
   proved require @is_valid()
   claim if old @hole_blocks > 0 { @whole == old @whole }
-  claim @took(old self, result) and result.size <= size
+  claim @took(old self, result) and result.size <= size and @uses_holes(old self, result.size)
   claim if spare == 0 and (old self).has_hole_of(size) { result.size == size }
 
   proof counts_the_room(self)
@@ -489,6 +489,8 @@ fn Space.break_whole_region(edit self, size: Size) -> Run {
   claim @is_valid() and @took(old self, result) and result.size == min(size, @region_blocks)
   claim if not (old self).has_pins() { not @has_pins() }
   claim @regions.size == old @regions.size
+  claim @hole_blocks == old @hole_blocks + @region_blocks - result.size
+  claim @whole.size == old @whole.size - 1 and (old self).stacks_on(self)
 
   region = @pop_whole() else panic("the caller has checked that there are free blocks")
   proof looks_at_region(old self, region)

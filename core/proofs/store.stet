@@ -166,14 +166,19 @@ spec fn Store.has_freed(self, before: Store, file: Int, index: Int, from: Int, t
   }
 }
 
-// Are the blocks from `first` on being cleared, with just these left there, and holes enough for
-// them?
+// Are the blocks from `first` on being cleared, with just these left there?
 spec fn Store.has_left(self, first: Int, is_live: [Bool]) -> Bool {
   @is_clearing(first, is_live.size)
     and first >= 0
     and is_live.size <= @space.region_blocks
-    and count_of(is_live) <= @space.hole_blocks
+    and @space.hole_blocks >= 0
     and every at, flag in is_live { flag == (@ledger.place_of(first + at) is not none) }
+}
+
+// Have the blocks that are no longer flagged as live gone to holes, as far as there were any?
+spec fn Store.has_pushed_out(self, before: Store, was_live: [Bool], is_live: [Bool]) -> Bool {
+  count_of(is_live) <= count_of(was_live)
+    and @space.uses_holes(before.space, count_of(was_live) - count_of(is_live))
 }
 
 // Has a small chunk got its first `done` blocks back, with copies for those being cleared?

@@ -138,10 +138,17 @@ pub spec fn Space.stacks_on(self, before: Space) -> Bool {
   @whole.size >= before.whole.size and every at, region in before.whole { @whole[at] == region }
 }
 
-// If the holes had this many blocks, did they alone give them?
+// If the holes had this many blocks, did they alone give them? If they had too few for up to a
+// region's worth, did just the next whole region give the rest?
 pub spec fn Space.uses_holes(self, before: Space, count: Int) -> Bool {
   if count <= before.hole_blocks {
-    @hole_blocks == before.hole_blocks - count and @keeps_whole_regions(before)
+    @hole_blocks == before.hole_blocks - count
+      and @keeps_whole_regions(before)
+      and @whole == before.whole
+  } else if 0 <= before.hole_blocks and count <= @region_blocks {
+    @hole_blocks == before.hole_blocks + @region_blocks - count
+      and @whole.size == before.whole.size - 1
+      and before.stacks_on(self)
   }
 }
 
@@ -155,6 +162,7 @@ pub spec fn Space.crowds(self, before: Space) -> Bool {
 // Does it differ from `before` in nothing but its notes of owners and pins?
 pub spec fn Space.is_like(self, before: Space) -> Bool {
   @hole_blocks == before.hole_blocks
+    and @whole == before.whole
     and (every block: Int { @use_of(block) == before.use_of(block) })
     and every region: Int {
       @is_whole(region) == before.is_whole(region)

@@ -292,6 +292,7 @@ fn Store.runs_before(self, file: u32, index: Int, first: Int, end: Int) -> Int {
   proof looks_at_chunk(self, file, index)
   runs = @files.layout(file).runs_of(index)
   for at, run in runs {
+    // None of those blocks is in a run that has been passed.
     invariant every block in first..end {
       @ledger.is_in(block, file, index, 0)
         == @ledger.is_in(block, file, index, blocks_before(all, at))

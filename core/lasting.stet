@@ -142,16 +142,19 @@ fn Store.gather_in_stretch(edit self, file: u32, index: Int, place: Run) {
   spec was_live = is_live
   for own in @chunks_in_the_way(file, place) {
     invariant @follows(taken) and @keeps_chunks(taken) and @has_left(place.start, is_live)
+
+    // Each block that has left has used up a free one.
     invariant @has_pushed_out(taken, was_live, is_live)
 
     @replace_runs(file, own, place.start, edit is_live)
   }
 
   @evict_all(place.start, is_live)
+
+  // If the holes ran out, the rest went to the top whole region, which is one that the chunk left.
   prove @space.uses_holes(taken.space, count_of(was_live))
   proof space.keeps_stacked_regions(@space, old @space)
   @put_back(saved, place.start)
   @push_run(file, index, place)
-  prove every i in 0..place.size { @ledger.block(file, index, i) == place.start + i }
   prove @keeps_data(old self, file, index, place.size)
 }

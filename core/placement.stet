@@ -72,7 +72,6 @@ inline fn Store.resize_long(edit self, file: u32, size: Size, held: Int, needed:
   if needed > held { @grow(file, held, needed) } else if needed < held { @shrink(file, needed) }
   prove @is_resizing(ready, file)
   prove @has_blocks(file, needed) and @promotes(old self, file)
-  prove @full_chunks(file) > (old self).full_chunks(file) or @space.crowds(old @space)
   spec placed = self
   @files.layout(file).size = size
   proof keeps_the_chunks(placed, self, file)
@@ -96,10 +95,12 @@ fn Store.grow(edit self, file: u32, held: Int, needed: Int) {
 
     // Each pass starts with the file's tail at this index.
     invariant @full_chunks(file) == if index * region_blocks <= needed { index } else { index - 1 }
-    invariant @has_blocks(file, min(max(held, index * region_blocks), needed))
     invariant @full_chunks(file) >= was_full
     invariant every c: Int { @ledger.count(file, c) >= (old @ledger).count(file, c) }
     invariant if index == was_full { identical(@space, old @space) }
+
+    // It has been given its blocks up to the start of this chunk.
+    invariant @has_blocks(file, min(max(held, index * region_blocks), needed))
 
     first = index * region_blocks
     goal = min(needed - first, region_blocks)

@@ -396,7 +396,6 @@ pub fn Space.take_start_of_cheapest(edit self, size: Size) -> (Int, List<Bool>)?
 
   if @hole_blocks < size { return none }
   region = try @cheapest()
-  proof looks_at_region(self, region)
   (region, @take_blocks(@blocks_of(region).start, size))
 }
 
@@ -457,8 +456,6 @@ fn Space.cheapest(self) -> Int? {
     // So are the counts of the others, and none of those is lower.
     prove every other: Int {
       if @is_movable(other) { @live_blocks(region) <= @live_blocks(other) }
-    } by {
-      counts_the_live_blocks(self, other)
     }
   }
 

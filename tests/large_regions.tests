@@ -43,7 +43,7 @@ fn scattered_table(bytes: [u8], order: Order) -> (Store, File) {
   (store, table)
 }
 
-type Call = clear | pin | grow | grow_another | overwrite | look_up | cut
+type Call = clear | pin | lasting_pin | grow | grow_another | overwrite | look_up | cut
 
 test "no call takes long on a file of many runs, whatever their order" {
   var rng = random.new(2)
@@ -54,6 +54,7 @@ test "no call takes long on a file of many runs, whatever their order" {
     match call {
       :clear => expect store.clear_region() == 0
       :pin => expect store.pin(table).size == 1
+      :lasting_pin => expect store.pin(table, is_lasting: true).size == 1
       :grow => for _ in bytes { store.append(table, "x") }
       :grow_another => store.resize(store.create(), blocks)
       :overwrite => for at, byte in bytes { store.write(table, at, [byte]) }
@@ -82,7 +83,7 @@ test "a pin doesn't take long when a file of many runs is in its way, on a full 
     expect store.mapping(table).size == bytes.size
   }
 
-  expect store.pin(tables[0].0).size == 1
+  expect store.pin(tables[0].0, is_lasting: each(false, true)).size == 1
   for (table, bytes) in tables { expect store.read_all(table) == bytes }
 }
 

@@ -1,10 +1,12 @@
 # Notes
 
 ## Open questions
-- **What should a lasting pin do if way 2 would split the file's own pieces?** A full part that
-  missed its promotion may have blocks at the start of the stretch, and moving those can leave more
-  pieces than a plain pin gives, which rule 11 forbids. Just when it would, we go on to way 4, and
-  try no longer stretch. Rule 10 still holds, since every broken region is pinned already.
+- **May a drop leave a big file in small pieces until it's next pinned?** The ticket says that the
+  kept blocks stay where they are. But if a drop isn't a whole number of regions, and keeps a
+  region's worth of blocks or more, then no full part starts a region any longer, which rule 7
+  forbids. On just those inputs we keep rule 7: the full parts are promoted at once, and count as
+  moved. So dropping 4 KiB from a 100 MiB log copies nearly all of it, where dropping 2 MiB copies
+  nothing. If rule 7 may wait for the next pin, no drop has to copy.
 
 ## Rules that must always hold
 1. A file reads back what was written to it, and zeros elsewhere. Clearing, promotion and other
@@ -30,6 +32,10 @@
     blocks there, free or live, from one pinned block or edge of the region to the next. The blocks
     of the file that's being pinned don't count as pinned yet.
 11. A lasting first pin gives no more pieces than a plain one would have.
+12. After a drop, the file reads exactly as the bytes that were kept, and no other file's contents
+    change.
+13. A drop is never refused for lack of room, and free space grows by just the blocks that the file
+    no longer needs.
 
 ## Other rules
 - The volume lives in memory only. There's no format to mount, and nothing to recover after a crash.
@@ -45,6 +51,13 @@
 - When a region is cleared for a part of a file, that part's own blocks don't count as live if it's
   being promoted, or is a remainder whose blocks are needed as holes. Otherwise they do.
 - Cutting a file short inside a large piece leaves the rest there, in what's now a broken region.
+  So does dropping part of one, unless the rest is then in a full part.
+- A drop takes the whole file if its count is the file's size or more, and otherwise the whole
+  blocks in its count. It's refused as cutting the file short would be, so one that comes to no
+  bytes changes nothing, and is allowed on a pinned file.
+- A drop of whole regions moves nothing, and nor does one that keeps less than a region's worth of
+  blocks. Any other gives the file new full parts, which are promoted as a growing file's are, even
+  if the last block is only partly used. The remainder stays, unless its region is cleared for them.
 - A plain first pin gathers a scattered remainder in the first of these ways that it can. Only a
   region that had blocks moved out until it was empty counts in `cleared_regions`.
   1. It takes a hole that's big enough.
@@ -61,6 +74,8 @@
   3. It goes to the start of the movable region with the fewest live blocks, not counting its own.
      If it's exactly at the start of one that ties for that, it stays.
   4. If no region is movable, it's treated as a plain pin would treat it.
+- A full part that missed its promotion may have blocks at the start of way 2's stretch. If moving
+  those would break rule 11, the pin goes on to way 4, and tries no longer stretch.
 - A file can have several pins. The first decides whether it's lasting, until the last is undone,
   and the others move nothing. Nor does an unpin.
 - A pinned file can be overwritten and renamed, but not replaced.

@@ -37,7 +37,7 @@ pub type Volume {
   }
   // Whatever a call clears or promotes, it changes no file that it wasn't asked to, and breaks up
   // none of its large pieces. The calls that are left out here have claims of their own.
-  claim every pub method except [write, append, resize] {
+  claim every pub method except [write, append, resize, drop_start] {
     every file: File {
       if (old self).has(file) and @has(file) {
         @contents(file) == (old self).contents(file)
@@ -253,6 +253,13 @@ pub fn Volume.resize(edit self, file: File, size: Size) fails Error {
   claim @store.crowds(old @store) and @store.keeps_promoted(old @store, file.id.number)
 
   @store.resize(@id_of(file), size)
+}
+
+// Drops bytes from the start of a file, and returns how many. That's all of them if `count` is the
+// file's size or more, and otherwise `count` rounded down to whole blocks. The rest stay where they
+// are in the volume, and start at offset 0. It's refused as cutting the file short would be.
+pub fn Volume.drop_start(edit self, file: File, count: Size) -> Size fails Error {
+  @store.drop_start(@id_of(file), count)
 }
 
 // Returns pieces that cover the file, in order. Unless the file is pinned, any later change to the

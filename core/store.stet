@@ -2,6 +2,7 @@
 
 part chunks
 part clearing
+part dropping
 part lasting
 part mapping
 part memory

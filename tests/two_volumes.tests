@@ -18,6 +18,7 @@ test "a file from a volume with a different id is refused" {
   expect second.size(prices) fails :wrong_volume
   expect second.append(prices, "lost") fails :wrong_volume
   expect second.resize(prices, 0) fails :wrong_volume
+  expect second.drop_start(prices, 0) fails :wrong_volume
   expect second.mapping(prices) fails :wrong_volume
   expect second.pin(prices) fails :wrong_volume
   expect second.unpin(prices) fails :wrong_volume
@@ -70,7 +71,18 @@ fn Used.wear(edit self, edit rng: random.Rng) {
   }
 }
 
-type Call = size | read | read_all | write | append | resize | mapping | pin | lasting_pin | unpin
+type Call =
+  | size
+  | read
+  | read_all
+  | write
+  | append
+  | resize
+  | drop_start
+  | mapping
+  | pin
+  | lasting_pin
+  | unpin
 
 fn Call.refusal(self, edit volume: Volume, file: File, bytes: [u8]) -> Error? {
   var buffer = copy bytes
@@ -82,6 +94,7 @@ fn Call.refusal(self, edit volume: Volume, file: File, bytes: [u8]) -> Error? {
       :write => volume.write(file, 0, bytes)
       :append => volume.append(file, bytes)
       :resize => volume.resize(file, bytes.size)
+      :drop_start => _ = volume.drop_start(file, bytes.size)
       :mapping => _ = volume.mapping(file)
       :pin => _ = volume.pin(file)
       :lasting_pin => _ = volume.pin(file, is_lasting: true)

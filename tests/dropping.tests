@@ -1,0 +1,124 @@
+// Drops the start of a log.
+
+import wholefs { File, Piece, Usage, Volume }
+import ./helpers { contents_of, numbered_bytes, three_regions }
+
+const kib = 1 << 10
+const mib = 1 << 20
+
+fn small(offset: Int, address: Int, size: Int) -> Piece {
+  Piece { offset, address, size, is_large: false }
+}
+
+fn large(offset: Int, address: Int) -> Piece {
+  Piece { offset, address, size: 2 * mib, is_large: true }
+}
+
+// A file, and all that was first appended to it.
+type Log { volume: Volume, file: File, bytes: List<u8> }
+
+fn Log.new(take volume: Volume, size: Size) -> Log {
+  var log = Log { file: volume.create("log"), volume, bytes: numbered_bytes(size) }
+  log.volume.append(log.file, log.bytes)
+  log
+}
+
+fn short_log() -> Log {
+  log = Log.new(Volume.new(2048, block_size: 64, region_size: 512), 300)
+  expect log.mapping() == [small(0, 64, 300)] and log.usage().free_bytes == 1664
+  log
+}
+
+fn Log.drop(edit self, count: Size) -> Size { @volume.drop_start(@file, count) }
+
+fn Log.mapping(self) -> List<Piece> { @volume.mapping(@file) }
+
+fn Log.usage(self) -> Usage { @volume.usage() }
+
+fn Log.reads_as_last(self, size: Size) -> Bool {
+  @volume.read_all(@file) == @bytes.last_items(size)
+}
+
+test "a drop frees whole blocks, and appends go on from the new end" {
+  var log = short_log()
+  expect log.drop(150) == 128
+  expect log.reads_as_last(172) and log.mapping() == [small(0, 192, 172)]
+  expect log.usage().free_bytes == 1792 and log.usage().moved_bytes == 0
+
+  log.volume.append(log.file, "x".repeat(30))
+  expect log.volume.read_all(log.file) == concat([log.bytes[128..], "x".repeat(30)])
+  expect log.volume.open("log") == log.file
+}
+
+test "a drop of less than a block changes nothing, unless that's all of the file" {
+  var log = short_log()
+  before = log.usage()
+  for count in [0, 63] {
+    expect log.drop(count) == 0
+    expect log.reads_as_last(300) and log.mapping() == [small(0, 64, 300)] and log.usage() == before
+  }
+
+  expect log.drop(299) == 256
+  expect log.reads_as_last(44) and log.mapping() == [small(0, 320, 44)]
+  expect log.drop(44) == 44
+  expect log.mapping() == [] and log.volume.list("") == ["log"] and log.usage().free_bytes == 1984
+}
+
+test "a drop of more than the file leaves it empty" {
+  var log = short_log()
+  expect log.drop(each(1000, 1 << 56)) == 300 and log.reads_as_last(0)
+
+  // There's nothing more to drop, so a pin doesn't stand in the way.
+  _ = log.volume.pin(log.file)
+  expect log.drop(1000) == 0
+}
+
+test "a drop is refused as cutting a file short is" {
+  var log = short_log()
+  pieces = log.volume.pin(log.file, is_lasting: each(false, true))
+  expect log.drop(64) fails :pinned
+  expect log.drop(300) fails :pinned
+  expect log.drop(63) == 0
+  expect log.reads_as_last(300) and log.mapping() == pieces
+  log.volume.unpin(log.file)
+  expect log.drop(64) == 64
+
+  log.volume.remove("log")
+  var other = Volume.new(2048, block_size: 64, region_size: 512, id: 1)
+  foreign = other.create("log")
+  for count in [0, 64] {
+    expect log.drop(count) fails :missing
+    expect log.volume.drop_start(foreign, count) fails :wrong_volume
+  }
+}
+
+test "a drop on a full volume frees a block for another file" {
+  (full, file) = three_regions(pinned: [])
+  var volume = copy full
+  expect volume.mapping(file).map(piece => piece.address) == [832, 640, 192]
+  expect volume.drop_start(file, 64) == 64
+  expect volume.mapping(file) == [small(0, 640, 64), small(64, 192, 64)]
+  expect volume.usage().free_bytes == 64 and contents_of(volume)[1..] == contents_of(full)[1..]
+
+  z = volume.create("z")
+  volume.write(z, 0, "z".repeat(64))
+  expect volume.mapping(z) == [small(0, 832, 64)]
+  expect volume.read_all(file) == numbered_bytes(192)[64..]
+}
+
+test "a drop frees a large piece, or leaves the rest of one in a broken region" {
+  var log = Log.new(Volume.new(64 * mib), 5 * mib)
+  expect log.mapping() == [large(0, 2 * mib), large(2 * mib, 4 * mib), small(4 * mib, 4 * kib, mib)]
+  expect log.usage().whole_regions == 29
+
+  expect log.drop(2 * mib) == 2 * mib
+  expect log.mapping() == [large(0, 4 * mib), small(2 * mib, 4 * kib, mib)]
+  expect log.usage().whole_regions == 30
+
+  expect log.drop(1536 * kib) == 1536 * kib
+  expect log.mapping() == [small(0, 5632 * kib, 512 * kib), small(512 * kib, 4 * kib, mib)]
+  expect log.usage().moved_bytes == 0
+
+  expect log.volume.clear_region() == 4 * mib
+  expect log.usage().moved_bytes == 512 * kib and log.reads_as_last(1536 * kib)
+}

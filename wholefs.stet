@@ -256,8 +256,11 @@ pub fn Volume.resize(edit self, file: File, size: Size) fails Error {
 }
 
 // Drops bytes from the start of a file, and returns how many. That's all of them if `count` is the
-// file's size or more, and otherwise `count` rounded down to whole blocks. The rest stay where they
-// are in the volume, and start at offset 0. It's refused as cutting the file short would be.
+// file's size or more, and otherwise `count` rounded down to whole blocks. The rest then start at
+// offset 0. It's refused as cutting the file short would be.
+//
+// Nothing moves if the drop is whole regions, or keeps less than a region's worth of blocks. After
+// any other, each full region's worth is copied, so that it's a large piece again.
 pub fn Volume.drop_start(edit self, file: File, count: Size) -> Size fails Error {
   @store.drop_start(@id_of(file), count)
 }

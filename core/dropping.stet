@@ -20,7 +20,13 @@ pub fn Store.drop_start(edit self, file: File, count: Size) -> Size {
   rest = blocks % @space.region_blocks
   @lengthen(file.number)
   if chunks > 0 { @drop_chunks(file.number, chunks) }
-  if rest > 0 { @drop_blocks(file.number, rest) }
+  if rest > 0 {
+    @drop_blocks(file.number, rest)
+
+    // A full chunk has to be large, and any that's kept now starts partway through a region.
+    @promote_full_chunks(file.number)
+  }
+
   @shorten(file.number)
   blocks * @geometry.block_size
 }

@@ -133,7 +133,8 @@ inline fn Store.grow_tail(edit self, file: u32, index: Int, held: Int, goal: Int
   @add_small_blocks(file, index, goal - held)
 }
 
-// Tries again to promote the chunks that filled up while every broken region was pinned.
+// Promotes the full chunks that are small, because a drop has shifted them or because they filled
+// up while every broken region was pinned.
 fn Store.promote_full_chunks(edit self, file: u32) {
   proved require @has_sound_parts() and @is_balanced() and @is_ready(file)
   proved require @has_blocks(file, @needed_blocks(file))

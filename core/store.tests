@@ -259,6 +259,21 @@ test "clearing moves the runs of any chunk that missed its promotion" {
   expect store.read_back(file) == text.bytes
 }
 
+test "clearing finds the runs of a scattered chunk after a drop has renumbered it" {
+  regions = [0, 1, 2, 3, 4, 5]
+  var store = cluttered_store([1; 6], pinned_regions: regions)
+  text = "the quick brown fox jumps over the lazy dog"
+  file = store.create()
+  store.append(file, text)
+  count = each(block_size, region_size, region_size + block_size)
+  expect store.drop_start(file, count) == count and store.usage().moved_bytes == 0
+
+  region = each(regions)
+  store.unpin(store.file_at(store.space.owner_of(region * region_blocks)))
+  expect store.clear_region() == region * region_size
+  expect store.read_back(file) == text.bytes[count..]
+}
+
 // A test is stopped if it takes too long, and this one would if its work grew with the square of
 // the runs.
 test "clearing a region that has many runs of one file doesn't take long" {
@@ -315,6 +330,7 @@ type Step =
   | write(Pick, Length, Length)
   | append(Pick, Length)
   | resize(Pick, Length)
+  | drop_start(Pick, Length)
   | read(Pick, Length, Length)
   | replace(Pick)
   | clear
@@ -395,6 +411,21 @@ fn Trial.resize(edit self, pick: Int, size: Size) {
   if @attempt(@refusal(pick, size), (edit store) => store.resize(file, size)) {
     @models[pick].bytes.truncate(size)
     @models[pick].bytes.grow_to(size, 0)
+  }
+}
+
+fn Trial.drop_start(edit self, pick: Int, count: Size) {
+  earlier = copy self
+  Model { file, bytes, .. } = earlier.models[pick]
+  dropped = if count >= bytes.size { bytes.size } else { count - count % @shape.block_size }
+  went_through = @attempt(@refusal(pick, bytes.size - dropped), (edit store) => {
+    returned = store.drop_start(file, count)
+    expect returned == dropped
+  })
+
+  if went_through {
+    @models[pick].bytes.remove_range(0, dropped)
+    @check_dropping(earlier, pick, dropped)
   }
 }
 
@@ -480,6 +511,7 @@ fn Trial.apply(edit self, step: Step) {
     :write(pick, offset, length) => @write(pick, @shape.size_of(offset), @shape.size_of(length))
     :append(pick, length) => @append(pick, @shape.size_of(length))
     :resize(pick, length) => @resize(pick, @shape.size_of(length))
+    :drop_start(pick, length) => @drop_start(pick, @shape.size_of(length))
     :read(pick, start, length) => {
       offset = @shape.size_of(start)
       Model { file, bytes, .. } = @models[pick]
@@ -632,6 +664,32 @@ fn Trial.addresses(self) -> List<Int> {
         block => piece.address + block * @shape.block_size,
       )
     )
+}
+
+// A drop moves nothing but the full chunks that it has shifted, and what's cleared for them.
+fn Trial.check_dropping(self, earlier: Trial, pick: Int, dropped: Size) {
+  first = @models[..pick].sum(model => @shape.blocks_for(model.bytes.size))
+  full_chunks = @shape.blocks_for(@models[pick].bytes.size) / @shape.region_blocks
+  shifted = if dropped % @shape.region_size() == 0 { 0 } else { full_chunks }
+
+  // A file that had all of its large pieces can always have them again, whatever is pinned.
+  if earlier.scattered_chunks(pick) == 0 {
+    expect @scattered_chunks(pick) == 0
+  } else if shifted > 0 {
+    expect @scattered_chunks(pick) == 0
+      or @survey().all(seen => seen.live > 0 and not seen.is_movable())
+    return
+  }
+
+  var was = earlier.addresses()
+  was.remove_range(first, first + @shape.blocks_for(dropped))
+  for at, address in @addresses() {
+    expect address == was[at] or first <= at < first + shifted * @shape.region_blocks
+  }
+
+  expect @store.usage().moved_bytes
+    == earlier.store.usage().moved_bytes + shifted * @shape.region_size()
+  expect @store.usage().whole_regions >= earlier.store.usage().whole_regions
 }
 
 fn Trial.check_gathering(self, earlier: Trial, pick: Int) {
@@ -801,7 +859,7 @@ fn Trial.random_step(edit self) -> Step {
   small = max(2 * @shape.block_size, @shape.region_size() / 2)
   length = u8(@rng.below(if pick < 2 { 3 * @shape.region_size() } else { small }))
   offset = u8(@rng.below(@shape.region_size()))
-  match @rng.below(20) {
+  match @rng.below(22) {
     0 => :write(pick, offset, length)
     1..=4 => :append(pick, length)
     5 | 6 => :resize(pick, length)
@@ -810,6 +868,7 @@ fn Trial.random_step(edit self) -> Step {
     9 | 10 => if @rng.below(2) == 0 { :pin(pick) } else { :lasting_pin(pick) }
     11..=14 => :unpin(pick)
     15..=17 => :add_or_remove_name(@rng.below(folder_count), @rng.below(name_choices.size))
+    18 | 19 => :drop_start(pick, offset)
     else => :replace(pick)
   }
 }
@@ -972,6 +1031,30 @@ test "a file that's pinned while it's scattered stays where it is" (seed: u32) {
 
     for _ in 0..shape.regions { trial.run(:clear) }
     trial.run(:append(1, u8(shape.region_size())))
+  }
+}
+
+test "what a drop keeps of a big file can be cleared, whether it was promoted or not" (seed: u32) {
+  set_time_limit(120s)
+  for shape in shapes {
+    // If the clutter is pinned, the file misses its later promotions.
+    var trial = Trial.cluttered(shape, seed)
+    trial.append(0, trial.rng.below(2 * shape.region_size()))
+    is_pinning = trial.rng.below(4) > 0
+    for pick in first_clutter..trial.models.size {
+      if is_pinning { trial.pin(pick) }
+    }
+
+    trial.append(0, trial.rng.below(trial.free_blocks() * shape.block_size + 1))
+    for _ in 0..2 {
+      count = trial.rng.choice([shape.region_size(), trial.rng.below(2 * shape.region_size())])
+      trial.run(:drop_start(0, u8(count else panic("there are two choices"))))
+      for pick in first_clutter..trial.models.size {
+        if trial.rng.below(2) == 0 { trial.unpin(pick) }
+      }
+
+      for _ in 0..shape.regions { trial.run(:clear) }
+    }
   }
 }
 

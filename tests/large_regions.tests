@@ -43,14 +43,14 @@ fn scattered_table(bytes: [u8], order: Order) -> (Store, File) {
   (store, table)
 }
 
-type Call = clear | pin | lasting_pin | grow | grow_another | overwrite | look_up | cut
+type Call = clear | pin | lasting_pin | grow | grow_another | overwrite | look_up | cut | drop_start
 
 test "no call takes long on a file of many runs, whatever their order" {
   var rng = random.new(2)
   bytes = rng.bytes(blocks / 2)
   (scattered, table) = scattered_table(bytes, each(Order.all))
   for call in Call.all {
-    var store = copy scattered, kept = bytes.size
+    var store = copy scattered, dropped = 0, kept = bytes.size
     match call {
       :clear => expect store.clear_region() == 0
       :pin => expect store.pin(table).size == 1
@@ -63,9 +63,10 @@ test "no call takes long on a file of many runs, whatever their order" {
         kept -= 1
         store.resize(table, kept)
       }
+      :drop_start => for count in [1, bytes.size / 2] { dropped += store.drop_start(table, count) }
     }
 
-    expect store.read_all(table).starts_with(bytes[..kept])
+    expect store.read_all(table).starts_with(bytes[dropped..kept])
   }
 }
 

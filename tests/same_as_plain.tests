@@ -92,6 +92,11 @@ fn Trial.append(edit self, file: Handle, size: Size) {
     == error_of(() => @plain.append(file.plain, bytes))
 }
 
+fn Trial.drop_start(edit self, file: Handle, count: Size) {
+  expect text_of(() => @fast.drop_start(file.fast, count))
+    == text_of(() => @plain.drop_start(file.plain, count))
+}
+
 fn Trial.pin(edit self, file: Handle, is_lasting: Bool) {
   expect text_of(() => @fast.pin(file.fast, is_lasting))
     == text_of(() => @plain.pin(file.plain, is_lasting))
@@ -104,7 +109,7 @@ fn Trial.unpin(edit self, file: Handle) {
 fn Trial.use_file(edit self, file: Handle) {
   offset = @any_size()
   size = @any_size()
-  match @rng.below(16) {
+  match @rng.below(18) {
     0..=5 => @append(file, size)
     6 | 7 => {
       bytes = @rng.bytes(size)
@@ -120,6 +125,7 @@ fn Trial.use_file(edit self, file: Handle) {
       expect buffer == expected
     }
     12 => @pin(file, is_lasting: @rng.below(2) == 0)
+    13 | 14 => @drop_start(file, size)
     else => @unpin(file)
   }
 
@@ -220,6 +226,34 @@ test "lasting pins among many others give the plain version's answers" (seed: u3
   }
 
   for file in trial.handles { trial.compare_file(file) }
+}
+
+test "logs that drop their starts among pins give the plain version's answers" (seed: u32) {
+  set_time_limit(120s)
+  var trial = Trial.new(Geometry { block_size: 32, region_blocks: 4, regions: 10 }, seed)
+  for n in 0..30 {
+    trial.create("{n}")
+    trial.append(trial.handles[n], 1)
+  }
+
+  // The first two are the logs. The pins that come and go make them miss promotions.
+  for n in 2..30 {
+    if n % 3 == 0 { trial.pin(trial.handles[n], is_lasting: false) } else { trial.remove("{n}") }
+  }
+
+  for _ in 0..100 {
+    log = trial.handles[trial.rng.below(2)]
+    neighbor = trial.handles[3 + 3 * trial.rng.below(9)]
+    match trial.rng.below(8) {
+      0..=2 => trial.append(log, trial.rng.below(3 * trial.geometry.region_size()))
+      3..=5 => trial.drop_start(log, trial.any_size())
+      6 => trial.pin(neighbor, is_lasting: false)
+      else => trial.unpin(neighbor)
+    }
+
+    trial.compare_file(log)
+    trial.compare_volumes()
+  }
 }
 
 test "a folder of many names gives the plain version's answers" (seed: u32) {

@@ -184,6 +184,38 @@ fn Store.shrink(edit self, file: File, needed: Int) {
   runs.retain(run => run.size > 0)
 }
 
+// Frees the first `count` blocks, and cuts the rest into chunks again, a block at a time.
+fn Store.drop_blocks(edit self, file: File, count: Int) {
+  region_blocks = @space.region_blocks
+  var position = -count
+  for chunk in @files.at(file).chunks.take() {
+    runs: List<Run> = match chunk {
+      :large(region) if position + region_blocks <= 0 or position % region_blocks == 0 => {
+        if position < 0 { @space.release_large(region) } else { @files.at(file).chunks.push(chunk) }
+        position += region_blocks
+        continue
+      }
+      :large(region) => [@space.make_small(region)]
+      :small(small_runs) => small_runs
+    }
+
+    for run in runs {
+      if position < 0 {
+        @space.release_small(Run { start: run.start, size: min(-position, run.size) })
+      }
+
+      for start in run.start..run.end() {
+        if position >= 0 {
+          if position % region_blocks == 0 { @files.at(file).chunks.push(:small([])) }
+          @push_run(file, position / region_blocks, Run { start, size: 1 })
+        }
+
+        position += 1
+      }
+    }
+  }
+}
+
 fn Contents.runs_of(self, index: Int) -> edit List<Run> {
   match edit @chunks[index] {
     :small(runs) => runs

@@ -126,6 +126,23 @@ pub fn Store.resize(edit self, file: File, size: Size) {
   @fill_with_zeros(file, old_size, size)
 }
 
+// Returns how many bytes were dropped.
+pub fn Store.drop_start(edit self, file: File, count: Size) -> Size {
+  size = @size(file)
+  if count >= size {
+    @resize(file, 0)
+    return size
+  }
+
+  dropped = count - count % @geometry.block_size
+  if dropped == 0 { return 0 }
+  if @is_pinned(file) { fail Error.pinned }
+  @drop_blocks(file, dropped / @geometry.block_size)
+  @files.at(file).size -= dropped
+  if dropped % @geometry.region_size != 0 { @promote_full_chunks(file) }
+  dropped
+}
+
 // Gives a file the blocks for a new size, and leaves any new bytes for the caller to set.
 fn Store.set_size(edit self, file: File, size: Int) {
   if @is_pinned(file) { fail Error.pinned }

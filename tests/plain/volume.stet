@@ -109,6 +109,11 @@ pub fn Volume.resize(edit self, file: File, size: Size) fails Error {
   @store.resize(@id_of(file), size)
 }
 
+// Drops all of a file, or else whole blocks from its start, and returns how many bytes that was.
+pub fn Volume.drop_start(edit self, file: File, count: Size) -> Size fails Error {
+  @store.drop_start(@id_of(file), count)
+}
+
 // Returns pieces that cover the file, in order. Unless the file is pinned, any later change to the
 // volume may move it.
 pub fn Volume.mapping(self, file: File) -> List<Piece> fails Error { @store.mapping(@id_of(file)) }

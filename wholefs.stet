@@ -262,6 +262,16 @@ pub fn Volume.resize(edit self, file: File, size: Size) fails Error {
 // Nothing moves if the drop is whole regions, or keeps less than a region's worth of blocks. After
 // any other, each full region's worth is copied, so that it's a large piece again.
 pub fn Volume.drop_start(edit self, file: File, count: Size) -> Size fails Error {
+  claim if not @owns(file) { fails Error.wrong_volume }
+  claim if @owns(file) { succeeds == (old @store).can_drop(file.id, count) }
+  claim if fails or result == 0 { identical(self, old self) }
+  claim if succeeds {
+    result == (old @store).bytes_to_drop(file.id.number, count)
+      and @keeps_others(old self, file)
+      and @store.has_dropped(old @store, file.id.number, result)
+      and @store.has_placed_the_rest(old @store, file.id.number, result)
+  }
+
   @store.drop_start(@id_of(file), count)
 }
 

@@ -8,6 +8,7 @@ part mapping
 part memory
 part placement
 part proofs/contents
+part proofs/dropping
 part proofs/image
 part proofs/store
 part terms/store

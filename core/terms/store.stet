@@ -111,6 +111,38 @@ pub spec fn Store.has_written(self, before: Store, file: File, offset: Int, byte
     }
 }
 
+// A drop takes all of a file, or else the whole blocks in its count.
+pub spec fn Store.bytes_to_drop(self, file: Int, count: Int) -> Int {
+  if count >= @size_of(file) { @size_of(file) } else { count - count % @geometry.block_size }
+}
+
+// Is the file there, and either not pinned or to lose nothing? Free space doesn't come into it.
+pub spec fn Store.can_drop(self, file: File, count: Int) -> Bool {
+  @has(file) and (@bytes_to_drop(file.number, count) == 0 or @layout_of(file.number).pins == 0)
+}
+
+// Does the file have just the bytes that it had, without the first `count`?
+pub spec fn Store.has_dropped(self, before: Store, file: Int, count: Int) -> Bool {
+  0 <= count <= before.contents(file).size and @contents(file) == before.contents(file)[count..]
+}
+
+// Is each byte that a drop of `count` has kept where it was in the volume?
+spec fn Store.keeps_addresses(self, before: Store, file: Int, count: Int) -> Bool {
+  every offset in 0..@size_of(file) {
+    @address_of(file, offset) == before.address_of(file, offset + count)
+  }
+}
+
+// If a drop of `count` was whole regions or has kept no full chunk, has the rest stayed as it was?
+// If not, is the file promoted, unless regions were pinned?
+pub spec fn Store.has_placed_the_rest(self, before: Store, file: Int, count: Int) -> Bool {
+  if count % @geometry.region_size == 0 or @full_chunks(file) == 0 {
+    @keeps_addresses(before, file, count) and @stays_promoted(before, file)
+  } else {
+    @is_promoted(file) or before.space.has_pins()
+  }
+}
+
 // Does the buffer start with as much of the file from `offset` on as it has room for?
 pub spec fn Store.has_read(self, file: Int, offset: Int, buffer: [u8], count: Int) -> Bool {
   count == min(buffer.size, max(@contents(file).size - offset, 0))

@@ -16,14 +16,12 @@ pub fn Store.drop_start(edit self, file: File, count: Size) -> Size {
 
   size = @size(file)
   if count >= size {
-    proof space.counts_the_room(@space)
     @resize(file, 0)
     return size
   }
 
   blocks = count / @geometry.block_size
   if blocks == 0 { return 0 }
-  proof looks_at_chunk(self, file.number, 0)
   if @is_pinned(file) { fail Error.pinned }
 
   chunks = blocks / @space.region_blocks

@@ -100,9 +100,10 @@ proof fn counts_kept_blocks(store: Store, file: u32, chunks: Int, blocks: Int) {
   claim kept > 0 and kept / region_blocks == if rest < 0 { full - 1 } else { full }
   claim kept % region_blocks == if rest < 0 { rest + region_blocks } else { rest }
 
-  prove store.has_blocks(file, store.needed_blocks(file))
   prove dropped == (chunks * region_blocks + blocks) * store.geometry.block_size
   prove kept == store.needed_blocks(file) - (chunks * region_blocks + blocks)
+
+  // If the tail is too short, `rest` is negative, and the last full chunk makes up for it.
   prove kept == full * region_blocks + rest
 }
 
@@ -125,7 +126,6 @@ proof fn shifts_bytes(before: Store, after: Store, file: u32, chunks: Int, block
   claim after.is_valid() and after.keeps_contents_but(before, file)
   claim after.has_dropped(before, file, dropped) and after.keeps_addresses(before, file, dropped)
 
-  stays_valid(before, after, file)
   keeps_other_contents(before, after, file)
   has_no_later_chunks(after, file)
   prove every offset in 0..after.size_of(file) {
@@ -158,6 +158,7 @@ proof fn shifts_position(
     was.index == at.index + chunks + 1 and was.block == at.block + blocks - region_blocks
   }
 
+  // Each offset is a chunk, a block and a byte, and their blocks' numbers differ by those dropped.
   splits_offset(geometry, region_blocks, offset)
   splits_offset(geometry, region_blocks, offset + dropped)
   prove was.index * region_blocks + was.block

@@ -159,3 +159,75 @@ test "a drop keeps large pieces on a full volume whose broken region is pinned" 
   expect log.volume.mapping(neighbor) == pinned
   expect log.volume.read_all(neighbor) == "n".repeat(64).bytes
 }
+
+// Returns the address of each of the log's blocks.
+fn Log.addresses(self) -> List<Int> {
+  @mapping().flat_map(
+    piece => List.filled_by(piece.size.ceil_div(4 * kib), n => piece.address + n * 4 * kib)
+  )
+}
+
+// Returns the size of each piece, and whether it's large.
+fn shape_of(pieces: [Piece]) -> List<(Int, Bool)> {
+  pieces.map(piece => (piece.size, piece.is_large))
+}
+
+const region = (2 * mib, true)
+
+test "a small drop from a big log leaves the rest where it is, until the next pin" {
+  var log = Log.new(Volume.new(64 * mib), 5 * mib)
+  expect log.mapping() == [large(0, 2 * mib), large(2 * mib, 4 * mib), small(4 * mib, 4 * kib, mib)]
+  before = log.addresses()
+  expect log.drop(4 * kib) == 4 * kib and log.reads_as_last(5 * mib - 4 * kib)
+  expect log.usage().moved_bytes == 0 and log.usage().whole_regions == 29
+  expect log.mapping()[0].address == 2 * mib + 4 * kib and log.addresses() == before[1..]
+  expect log.mapping().all(piece => not piece.is_large)
+
+  expect shape_of(log.volume.pin(log.file)) == [region, region, (1_044_480, false)]
+  log.volume.unpin(log.file)
+  more = numbered_bytes(mib + 4 * kib)
+  log.volume.append(log.file, more)
+  expect shape_of(log.mapping()) == [region, region, region]
+  expect log.volume.read_all(log.file) == concat([log.bytes[4 * kib..], more])
+}
+
+test "a pin after a small drop gives the fewest pieces, even with no byte free" {
+  var log = Log.new(Volume.new(6 * mib), 5 * mib)
+  expect log.drop(4 * kib) == 4 * kib
+  other = log.volume.create("other")
+  log.volume.append(other, numbered_bytes(mib).reversed())
+  expect log.usage().free_bytes == 0 and log.usage().moved_bytes == 0
+
+  pieces = log.volume.pin(log.file, is_lasting: each(false, true))
+  expect shape_of(pieces) == [region, region, (1_044_480, false)]
+  expect log.reads_as_last(5 * mib - 4 * kib)
+  expect log.volume.read_all(other) == numbered_bytes(mib).reversed()
+}
+
+test "a drop from a table that missed its promotions moves no other file" {
+  set_time_limit(120s)
+  var volume = Volume.new(512 * mib)
+  clutter = List.filled_by(16_000, n => {
+    file = volume.create("s{n}")
+    volume.append(file, n.zero_pad(8).repeat(4 * kib))
+    file
+  })
+
+  for n in 1..clutter.size by 2 { volume.remove("s{n}") }
+  for n in 0..clutter.size by 32 { _ = volume.pin(clutter[n]) }
+  var table = Log.new(volume, 201 * mib)
+  for n in 0..clutter.size by 32 { table.volume.unpin(clutter[n]) }
+
+  before = table.usage()
+  mappings = List.filled_by(8000, n => table.volume.mapping(clutter[2 * n]))
+  expect table.drop(4 * kib) == 4 * kib
+  expect table.usage().moved_bytes == before.moved_bytes
+  expect table.usage().cleared_regions == before.cleared_regions
+  for n, pieces in mappings { expect table.volume.mapping(clutter[2 * n]) == pieces }
+
+  expect shape_of(table.volume.pin(table.file)) == List.filled(100, region) + [(1_044_480, false)]
+  expect table.reads_as_last(201 * mib - 4 * kib)
+  for n in 0..clutter.size by 2 {
+    expect table.volume.read_all(clutter[n]) == n.zero_pad(8).repeat(4 * kib).bytes
+  }
+}

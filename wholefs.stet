@@ -269,7 +269,11 @@ pub fn Volume.drop_start(edit self, file: File, count: Size) -> Size fails Error
     result == (old @store).bytes_to_drop(file.id.number, count)
       and @keeps_others(old self, file)
       and @store.has_dropped(old @store, file.id.number, result)
-      and @store.has_placed_the_rest(old @store, file.id.number, result)
+      and @store.has_moved_nothing(old @store, file.id.number, result)
+  }
+
+  claim if succeeds and (result % @region_size() == 0 or @contents(file).size == 0) {
+    @store.stays_promoted(old @store, file.id.number)
   }
 
   @store.drop_start(@id_of(file), count)

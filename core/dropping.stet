@@ -11,7 +11,11 @@ pub fn Store.drop_start(edit self, file: File, count: Size) -> Size {
     result == (old self).bytes_to_drop(file.number, count)
       and @edits(old self, file)
       and @has_dropped(old self, file.number, result)
-      and @has_placed_the_rest(old self, file.number, result)
+      and @has_moved_nothing(old self, file.number, result)
+  }
+
+  claim if succeeds and (result % @region_size() == 0 or @size_of(file.number) == 0) {
+    @stays_promoted(old self, file.number)
   }
 
   size = @size(file)

@@ -345,6 +345,8 @@ data Model {
   pins: Int = 0,
   is_lasting: Bool = false,
   pinned_at: List<Piece> = [],
+  // It has had a drop that wasn't whole regions, since it was last empty or had a first pin.
+  is_shifted: Bool = false,
 }
 
 // The models of the folders' files follow those that a Pick can choose.
@@ -411,6 +413,7 @@ fn Trial.resize(edit self, pick: Int, size: Size) {
   if @attempt(@refusal(pick, size), (edit store) => store.resize(file, size)) {
     @models[pick].bytes.truncate(size)
     @models[pick].bytes.grow_to(size, 0)
+    if size == 0 { @models[pick].is_shifted = false }
   }
 }
 
@@ -425,6 +428,8 @@ fn Trial.drop_start(edit self, pick: Int, count: Size) {
 
   if went_through {
     @models[pick].bytes.remove_range(0, dropped)
+    if dropped % @shape.region_size() != 0 { @models[pick].is_shifted = true }
+    if dropped == bytes.size { @models[pick].is_shifted = false }
     @check_dropping(earlier, pick, dropped)
   }
 }
@@ -484,6 +489,7 @@ fn Trial.pin(edit self, pick: Int, is_lasting: Bool = false) {
     expect pieces.size == fewest or not @survey().any(seen => seen.is_movable())
     @models[pick].pinned_at = pieces
     @models[pick].is_lasting = is_lasting
+    @models[pick].is_shifted = false
   }
 
   @models[pick].pins += 1
@@ -666,29 +672,14 @@ fn Trial.addresses(self) -> List<Int> {
     )
 }
 
-// A drop moves nothing but the full chunks that it has shifted, and what's cleared for them.
+// A drop moves no block of any file, and clears no region.
 fn Trial.check_dropping(self, earlier: Trial, pick: Int, dropped: Size) {
   first = @models[..pick].sum(model => @shape.blocks_for(model.bytes.size))
-  full_chunks = @shape.blocks_for(@models[pick].bytes.size) / @shape.region_blocks
-  shifted = if dropped % @shape.region_size() == 0 { 0 } else { full_chunks }
-
-  // A file that had all of its large pieces can always have them again, whatever is pinned.
-  if earlier.scattered_chunks(pick) == 0 {
-    expect @scattered_chunks(pick) == 0
-  } else if shifted > 0 {
-    expect @scattered_chunks(pick) == 0
-      or @survey().all(seen => seen.live > 0 and not seen.is_movable())
-    return
-  }
-
-  var was = earlier.addresses()
-  was.remove_range(first, first + @shape.blocks_for(dropped))
-  for at, address in @addresses() {
-    expect address == was[at] or first <= at < first + shifted * @shape.region_blocks
-  }
-
-  expect @store.usage().moved_bytes
-    == earlier.store.usage().moved_bytes + shifted * @shape.region_size()
+  var kept = earlier.addresses()
+  kept.remove_range(first, first + @shape.blocks_for(dropped))
+  expect @addresses() == kept
+  expect @store.usage().moved_bytes == earlier.store.usage().moved_bytes
+  expect @store.usage().cleared_regions == earlier.store.usage().cleared_regions
   expect @store.usage().whole_regions >= earlier.store.usage().whole_regions
 }
 
@@ -847,7 +838,10 @@ fn Trial.run(edit self, step: Step) {
     @check_growth(earlier, pick)
     @check_pinning(earlier, pick)
     if model.pins > 0 { expect @store.mapping(model.file) == model.pinned_at }
-    if @scattered_chunks(pick) > earlier.scattered_chunks(pick) {
+
+    // Rule 7 waits only while a file is shifted.
+    missed = if earlier.models[pick].is_shifted { 0 } else { earlier.scattered_chunks(pick) }
+    if @scattered_chunks(pick) > missed and not model.is_shifted {
       expect after.all(seen => seen.live > 0 and not seen.is_movable())
     }
   }

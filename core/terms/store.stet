@@ -133,14 +133,13 @@ spec fn Store.keeps_addresses(self, before: Store, file: Int, count: Int) -> Boo
   }
 }
 
-// If a drop of `count` was whole regions or has kept no full chunk, has the rest stayed as it was?
-// If not, is the file promoted, unless regions were pinned?
-pub spec fn Store.has_placed_the_rest(self, before: Store, file: Int, count: Int) -> Bool {
-  if count % @geometry.region_size == 0 or @full_chunks(file) == 0 {
-    @keeps_addresses(before, file, count) and @stays_promoted(before, file)
-  } else {
-    @is_promoted(file) or before.space.has_pins()
-  }
+// Is every byte of every file where it was, now that this one has dropped `count`, with no work
+// counted?
+pub spec fn Store.has_moved_nothing(self, before: Store, file: Int, count: Int) -> Bool {
+  @moved_bytes == before.moved_bytes
+    and @cleared_regions == before.cleared_regions
+    and @keeps_addresses(before, file, count)
+    and every other: u32 { other == file or @keeps_addresses(before, other, 0) }
 }
 
 // Does the buffer start with as much of the file from `offset` on as it has room for?

@@ -1,12 +1,7 @@
 # Notes
 
 ## Open questions
-- **May a drop leave a big file in small pieces until it's next pinned?** The ticket says that the
-  kept blocks stay where they are. But if a drop isn't a whole number of regions, and keeps a
-  region's worth of blocks or more, then no full part starts a region any longer, which rule 7
-  forbids. On just those inputs we keep rule 7: the full parts are promoted at once, and count as
-  moved. So dropping 4 KiB from a 100 MiB log copies nearly all of it, where dropping 2 MiB copies
-  nothing. If rule 7 may wait for the next pin, no drop has to copy.
+None.
 
 ## Rules that must always hold
 1. A file reads back what was written to it, and zeros elsewhere. Clearing, promotion and other
@@ -21,7 +16,9 @@
 6. No space is lost: a write lacks room only if it needs more blocks than are free. A call that's
    refused changes nothing.
 7. However worn the volume is, each full region's worth of a file is one large piece, unless pins
-   left no region to clear. Such a part is tried again when its file is next pinned.
+   left no region to clear. Such a part is tried again when its file is next pinned. This rule may
+   wait for a *shifted* file, which is one that has had a drop that wasn't whole regions, until its
+   next first pin or until it's emptied.
 8. A first pin of either kind promotes first. It then leaves the file's remainder in one piece if a
    hole that's left can hold it or any broken region is still movable, even with no block free. So
    if no other file is pinned, it gives as few pieces as the file's size allows. Placing a remainder
@@ -36,6 +33,7 @@
     change.
 13. A drop is never refused for lack of room, and free space grows by just the blocks that the file
     no longer needs.
+14. A drop moves no block of any file, and clears no region.
 
 ## Other rules
 - The volume lives in memory only. There's no format to mount, and nothing to recover after a crash.
@@ -51,13 +49,10 @@
 - When a region is cleared for a part of a file, that part's own blocks don't count as live if it's
   being promoted, or is a remainder whose blocks are needed as holes. Otherwise they do.
 - Cutting a file short inside a large piece leaves the rest there, in what's now a broken region.
-  So does dropping part of one, unless the rest is then in a full part.
+  So does dropping part of one.
 - A drop takes the whole file if its count is the file's size or more, and otherwise the whole
   blocks in its count. It's refused as cutting the file short would be, so one that comes to no
   bytes changes nothing, and is allowed on a pinned file.
-- A drop of whole regions moves nothing, and nor does one that keeps less than a region's worth of
-  blocks. Any other gives the file new full parts, which are promoted as a growing file's are, even
-  if the last block is only partly used. The remainder stays, unless its region is cleared for them.
 - A plain first pin gathers a scattered remainder in the first of these ways that it can. Only a
   region that had blocks moved out until it was empty counts in `cleared_regions`.
   1. It takes a hole that's big enough.

@@ -259,8 +259,8 @@ pub fn Volume.resize(edit self, file: File, size: Size) fails Error {
 // file's size or more, and otherwise `count` rounded down to whole blocks. The rest then start at
 // offset 0. It's refused as cutting the file short would be.
 //
-// Nothing moves if the drop is whole regions, or keeps less than a region's worth of blocks. After
-// any other, each full region's worth is copied, so that it's a large piece again.
+// Nothing moves. But unless the drop is whole regions, the file may have no large pieces until its
+// next first pin, which then copies each full region's worth.
 pub fn Volume.drop_start(edit self, file: File, count: Size) -> Size fails Error {
   claim if not @owns(file) { fails Error.wrong_volume }
   claim if @owns(file) { succeeds == (old @store).can_drop(file.id, count) }

@@ -34,15 +34,7 @@ pub fn Store.drop_start(edit self, file: File, count: Size) -> Size {
   @lengthen(file.number)
   proof keeps_other_contents(old self, self, -1)
   if chunks > 0 { @drop_chunks(file.number, chunks) }
-  if rest > 0 {
-    @drop_blocks(file.number, rest)
-    spec shifted = self
-
-    // A full chunk has to be large, and any that's kept now starts partway through a region.
-    @promote_full_chunks(file.number)
-    proof keeps_other_contents(shifted, self, -1)
-  }
-
+  if rest > 0 { @drop_blocks(file.number, rest) }
   spec placed = self
   @shorten(file.number)
   proof keeps_other_contents(placed, self, -1)

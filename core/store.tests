@@ -557,6 +557,10 @@ fn Seen.is_cheapest_of(self, regions: [Seen]) -> Bool {
   @is_movable() and regions.all(other => @live <= other.live or not other.is_movable())
 }
 
+fn Store.has_large_chunk_at(self, file: File, offset: Int) -> Bool {
+  @files.layout(file.number).full.get(offset / @region_size()) is some(:large(_))
+}
+
 // Checks the mappings against the model, and returns what they show of each region.
 fn Trial.survey(self) -> List<Seen> {
   var is_live = List.filled(@shape.regions * @shape.region_blocks, false)
@@ -567,7 +571,11 @@ fn Trial.survey(self) -> List<Seen> {
       expect piece.offset == mapped.size
         and piece.size > 0
         and piece.address % @shape.block_size == 0
-      expect piece.is_large == (piece.size == @shape.region_size())
+
+      // A shifted file may fill a region that's still broken.
+      is_one_piece = @shape.blocks_for(piece.size) == @shape.region_blocks
+        and (not model.is_shifted or @store.has_large_chunk_at(model.file, piece.offset))
+      expect piece.is_large == (is_one_piece and piece.size == @shape.region_size())
       if piece.is_large {
         expect piece.address % @shape.region_size() == 0
           and piece.offset % @shape.region_size() == 0
@@ -575,7 +583,7 @@ fn Trial.survey(self) -> List<Seen> {
 
       edit seen = regions[piece.address / @shape.region_size()]
       seen.live += @shape.blocks_for(piece.size)
-      seen.is_one_piece = @shape.blocks_for(piece.size) == @shape.region_blocks
+      seen.is_one_piece = is_one_piece
       if model.pins > 0 { seen.is_pinned = true }
       if model.pins > 0 and model.is_lasting and not seen.is_one_piece { seen.is_lasting = true }
 

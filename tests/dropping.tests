@@ -123,14 +123,6 @@ test "a drop frees a large piece, or leaves the rest of one in a broken region" 
   expect log.usage().moved_bytes == 512 * kib and log.reads_as_last(1536 * kib)
 }
 
-test "a drop that isn't whole regions promotes the full parts, and leaves the remainder" {
-  var log = Log.new(Volume.new(64 * mib), 5 * mib)
-  expect log.drop(4 * kib) == 4 * kib and log.reads_as_last(5 * mib - 4 * kib)
-  expect log.mapping().map(piece => piece.is_large) == [true, true, false]
-  expect log.mapping()[2] == small(4 * mib, 8 * kib, mib - 4 * kib)
-  expect log.usage().moved_bytes == 4 * mib and log.usage().whole_regions == 29
-}
-
 test "a drop moves nothing if it keeps a block less than a region's worth" {
   var log = Log.new(Volume.new(64 * mib), 2 * mib)
   expect log.drop(4 * kib) == 4 * kib
@@ -138,14 +130,16 @@ test "a drop moves nothing if it keeps a block less than a region's worth" {
   expect log.usage().moved_bytes == 0
 }
 
-test "what a drop keeps is large once an append has filled its last block" {
+test "what a drop keeps is large once it's been pinned, and an append has filled its last block" {
   var log = Log.new(Volume.new(64 * mib), 2 * mib + 4)
   expect log.drop(4 * kib) == 4 * kib
+  _ = log.volume.pin(log.file)
+  log.volume.unpin(log.file)
   log.volume.append(log.file, "x".repeat(4 * kib - 4))
   expect log.mapping() is [only] and only.is_large
 }
 
-test "a drop keeps large pieces on a full volume whose broken region is pinned" {
+test "a pin after a drop gives large pieces on a full volume whose broken region is pinned" {
   var log = Log.new(Volume.new(2048, block_size: 64, region_size: 512), 1536 + 384)
   neighbor = log.volume.create("neighbor")
   log.volume.append(neighbor, "n".repeat(64))
@@ -154,8 +148,9 @@ test "a drop keeps large pieces on a full volume whose broken region is pinned" 
 
   count = 64 * each(1..30)
   expect log.drop(count) == count and log.reads_as_last(1920 - count)
-  expect log.mapping().count(piece => piece.is_large) == (1920 - count) / 512
   expect log.usage().free_bytes == count and log.usage().cleared_regions == 0
+  expect log.volume.pin(log.file).count(piece => piece.is_large) == (1920 - count) / 512
+  expect log.reads_as_last(1920 - count)
   expect log.volume.mapping(neighbor) == pinned
   expect log.volume.read_all(neighbor) == "n".repeat(64).bytes
 }

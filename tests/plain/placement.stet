@@ -14,7 +14,7 @@ fn Store.grow(edit self, file: File, held: Int, needed: Int) {
   }
 }
 
-// Tries again to promote the chunks that filled up while every broken region was pinned.
+// Promotes the chunks that a drop shifted, or that filled up while every broken region was pinned.
 fn Store.promote_full_chunks(edit self, file: File) {
   blocks = @files.at(file).size.ceil_div(@geometry.block_size)
   for index in 0..blocks / @space.region_blocks {

@@ -139,7 +139,6 @@ pub fn Store.drop_start(edit self, file: File, count: Size) -> Size {
   if @is_pinned(file) { fail Error.pinned }
   @drop_blocks(file, dropped / @geometry.block_size)
   @files.at(file).size -= dropped
-  if dropped % @geometry.region_size != 0 { @promote_full_chunks(file) }
   dropped
 }
 

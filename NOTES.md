@@ -34,6 +34,8 @@ None.
 13. A drop is never refused for lack of room, and free space grows by just the blocks that the file
     no longer needs.
 14. A drop moves no block of any file, and clears no region.
+15. Keeping a log at any limit, by appends and drops, moves only a few bytes for each one written.
+    All but its newest region's worth or two stays in long pieces, unless pins left no region for it.
 
 ## Other rules
 - The volume lives in memory only. There's no format to mount, and nothing to recover after a crash.
@@ -53,6 +55,10 @@ None.
 - A drop takes the whole file if its count is the file's size or more, and otherwise the whole
   blocks in its count. It's refused as cutting the file short would be, so one that comes to no
   bytes changes nothing, and is allowed on a pinned file.
+- A shifted file's newest blocks are copied to a region each time that they come to a region's
+  worth, as if they were promoted. That isn't a small allocation, so it takes a whole region if
+  there is one. The region counts as broken, and its piece isn't large. Clearing may choose any of
+  the file's regions, most likely the one that its start is in, and then splits that piece.
 - A plain first pin gathers a scattered remainder in the first of these ways that it can. Only a
   region that had blocks moved out until it was empty counts in `cleared_regions`.
   1. It takes a hole that's big enough.

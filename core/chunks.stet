@@ -38,7 +38,7 @@ fn Store.push_run(edit self, file: u32, index: Int, run: Run) {
   proof looks_at_run(self, file, index, 0)
   if add_run(edit @files.layout(file).runs_of(index), run, @space.region_blocks) {
     @space.set_owner(run.start, file)
-    if index < @files.layout(file).full.size { @missed_chunks[run.start] = u32(index) }
+    if 0 <= index < @files.layout(file).full.size { @missed_chunks[run.start] = u32(index) }
   }
 
   @ledger = proof_only(@ledger.with_run(file, index, run.start, run.size, false))

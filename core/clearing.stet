@@ -179,7 +179,9 @@ fn Store.evict_chunk(edit self, first: Int, start: Int, edit is_live: [Bool]) {
   if @files.layout(file).pins > 0 { panic("a pinned file is never in the way") }
   index = @chunk_with_run(file, start)
   @replace_runs(file, index, first, edit is_live)
-  @promote_if_together(file, index, proof_only(first), proof_only(is_live.size))
+  if index != head_index {
+    @promote_if_together(file, index, proof_only(first), proof_only(is_live.size))
+  }
 
   // A long file may be the one that this region is being cleared for, so it keeps its layout.
   if was_short { @shorten(file) }
@@ -347,11 +349,12 @@ fn Store.push_copy(edit self, file: u32, index: Int, source: Run) {
 
 // Returns the index of the file's chunk that has a run at this block.
 fn Store.chunk_with_run(self, file: u32, start: Int) -> Int {
-  full = @files.layout(file).full
+  layout = @files.layout(file)
   missed = @missed_chunks[start]
-  if full.get(missed) is some(:small(runs)) and runs.any(run => run.start == start) {
+  if layout.full.get(missed) is some(:small(runs)) and runs.any(run => run.start == start) {
     return missed
   }
 
-  full.size
+  is_in_tail = layout.head.is_empty() or layout.tail.any(run => run.start == start)
+  if is_in_tail { layout.full.size } else { head_index }
 }

@@ -1,4 +1,4 @@
-// Drops the start of a file, by handing the blocks that are kept to earlier chunks.
+// Drops the start of a file, and leaves the blocks that are kept where they are.
 
 part of store
 
@@ -19,26 +19,20 @@ pub fn Store.drop_start(edit self, file: File, count: Size) -> Size {
   }
 
   size = @size(file)
-  if count >= size {
-    @resize(file, 0)
-    return size
-  }
-
-  blocks = count / @geometry.block_size
-  if blocks == 0 { return 0 }
+  dropped = if count >= size { size } else { count - count % @geometry.block_size }
+  if dropped == 0 { return 0 }
   if @is_pinned(file) { fail Error.pinned }
 
-  chunks = blocks / @space.region_blocks
-  rest = blocks % @space.region_blocks
-  proof splits_blocks(@geometry, @space.region_blocks, blocks)
   @lengthen(file.number)
-  proof keeps_other_contents(old self, self, -1)
-  if chunks > 0 { @drop_chunks(file.number, chunks) }
-  if rest > 0 { @drop_blocks(file.number, rest) }
-  spec placed = self
+  has_head = @files.layout(file.number).head_blocks() > 0
+  if dropped % @geometry.region_size == 0 and dropped < size and not has_head {
+    @drop_chunks(file.number, dropped / @geometry.region_size)
+  } else {
+    @drop_from_head(file.number, dropped)
+  }
+
   @shorten(file.number)
-  proof keeps_other_contents(placed, self, -1)
-  blocks * @geometry.block_size
+  dropped
 }
 
 // Frees the file's first `count` chunks. The others stay as they are, under lower indexes.
@@ -71,7 +65,11 @@ fn Store.drop_chunks(edit self, file: u32, count: Int) {
       } else {
         @put_region(file, to, region)
       }
-      none => @hand_back(file, index, to, @space.region_blocks)
+      none => if to < 0 {
+        @trim_chunk(file, index, 0)
+      } else {
+        @hand_back(file, index, to, @space.region_blocks)
+      }
     }
   }
 
@@ -80,41 +78,17 @@ fn Store.drop_chunks(edit self, file: u32, count: Int) {
   proof shifts_bytes(old self, self, file, count, 0)
 }
 
-// Frees the file's first `count` blocks, which are fewer than a chunk's. Each later chunk hands as
-// many to the one before, so none is left large.
-fn Store.drop_blocks(edit self, file: u32, count: Int) {
-  spec dropped = count * (old @geometry).block_size
-
-  proved require @is_valid() and @is_ready(file)
-  proved require 0 < count < @space.region_blocks and dropped < @size_of(file)
-  claim @has_dropped_in_place(old self, file, dropped)
-
-  proof looks_at_chunk(self, file, 0)
-  proof has_no_later_chunks(self, file)
-  for index in 0..@files.layout(file).full.size + 1 {
-    invariant @has_passed(old self, file, index)
-    invariant every c in 0..index {
-      gained = if c + 1 < index { min((old @ledger).count(file, c + 1), count) } else { 0 }
-      @ledger.count(file, c) == max((old @ledger).count(file, c) - count, 0) + gained
-        and every i in 0..@ledger.count(file, c) {
-          @ledger.block(file, c, i) == (old self).block_from(file, c, i + count)
-        }
-    }
-
-    if @take_region(file, index) is some(region) {
-      @push_run(file, index, @space.make_small(region))
-    }
-
-    @hand_back(file, index, index - 1, count)
-  }
-
-  proof counts_kept_blocks(old self, file, 0, count)
-  @reduce_size(file, dropped: count * @geometry.block_size)
-  proof shifts_bytes(old self, self, file, 0, count)
+// Frees the blocks of the file's first `dropped` bytes, by way of its head.
+fn Store.drop_from_head(edit self, file: u32, dropped: Int) {
+  count = @blocks_for(dropped)
+  @add_full_chunks_to_head(file)
+  lacking = count - @files.layout(file).head_blocks()
+  if lacking > 0 { @hand_back(file, 0, head_index, lacking) }
+  @shift_head(file, count, to: none)
+  @files.layout(file).size -= dropped
 }
 
-// Puts up to `count` of a small chunk's first blocks on the end of the earlier chunk `to`. If that
-// would be before the file's start, they're freed.
+// Puts up to `count` of a small chunk's first blocks on the end of the earlier chunk `to`.
 fn Store.hand_back(edit self, file: u32, index: Int, to: Int, count: Int) {
   spec held = (old @ledger).count(file, index)
 
@@ -139,10 +113,7 @@ fn Store.hand_back(edit self, file: u32, index: Int, to: Int, count: Int) {
     proof looks_at_run(old self, file, index, at)
     proof space.bounds_of_region(region_at(run.start, @space.region_blocks), @space.region_blocks)
     leaving = Run { start: run.start, size: (count - run.first).clamp(0, run.size) }
-    if leaving.size > 0 {
-      if to < 0 { @space.release_small(leaving) } else { @push_run(file, to, leaving) }
-    }
-
+    if leaving.size > 0 { @push_run(file, to, leaving) }
     if leaving.size < run.size {
       @push_run(file, index, Run { start: leaving.end(), size: run.size - leaving.size })
     }

@@ -36,13 +36,24 @@ pub data Layout {
   size: Size = 0,
   pins: Size = 0,
   room: Room = Room {},
+  // A drop that isn't whole regions leaves the file's oldest blocks here, however many there are.
+  // Chunks are counted from the end of it, so further drops don't shift them.
+  head: List<Extent> = [],
   full: List<Chunk> = [],
   // The blocks that follow the full chunks, and are too few to make another.
   tail: List<Extent> = [],
 }
 
+// The head counts as a small chunk before the first.
+pub const head_index = -1
+
+pub fn Layout.head_blocks(self) -> Int {
+  if @head.last() is some(last) { Int(last.first) + last.size } else { 0 }
+}
+
 // Returns the runs of a small chunk. The tail counts as the chunk after the full ones.
 pub fn Layout.runs_of(self, index: Int) -> edit List<Extent> {
+  if index == head_index { return @head }
   if index == @full.size { return @tail }
   match edit @full[index] {
     :small(runs) => runs
@@ -260,6 +271,7 @@ pub fn Files.shorten(edit self, number: u32) {
   :long(at) = @slots[number].body else return
   layout = @layouts[at]
   if layout.pins > 0 or not layout.full.is_empty() or layout.tail.size > 1 { return }
+  if not layout.head.is_empty() { return }
   size = u32.of(layout.size) else return
   @slots[number].body = :short(Short { start: layout.tail.first()?.start else 0, size })
   @layouts[at] = Layout {}

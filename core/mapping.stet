@@ -32,14 +32,15 @@ pub fn Store.mapping(self, file: File) -> List<Piece> {
     :long(at) => @files.layouts[at]
   }
 
-  for index in 0..layout.full.size + 1 {
+  head_size = layout.head_blocks() * block_size
+  for index in head_index..layout.full.size + 1 {
     invariant large_pieces_are_aligned(pieces, region_size) and @maps_start_of(file.number, pieces)
     invariant end_of(pieces, pieces.size) == min(index * region_size, layout.size)
     invariant if @is_promoted(file.number) {
       pieces.size == if index <= layout.full.size { index } else { index - 1 + layout.tail.size }
     }
 
-    var offset = index * region_size
+    var offset = if index == head_index { 0 } else { head_size + index * region_size }
     proof measures_chunk(self, file.number, index)
     if layout.full.get(index) is some(:large(region)) {
       // The file may end inside the region's last block, and then it doesn't fill the region.
@@ -110,6 +111,7 @@ fn Store.settle(edit self, file: u32, is_lasting: Bool) {
   claim if (old self).would_gather(file) { @is_gathered(file) }
 
   @lengthen(file)
+  @cut_head_into_chunks(file)
   @promote_full_chunks(file)
   if is_lasting { @place_lasting_remainder(file) } else { @gather_remainder(file) }
   proof keeps_other_contents(old self, self, -1)

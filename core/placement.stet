@@ -69,12 +69,22 @@ inline fn Store.resize_long(edit self, file: u32, size: Size, held: Int, needed:
 
   @lengthen(file)
   spec ready = self
-  if needed > held { @grow(file, held, needed) } else if needed < held { @shrink(file, needed) }
+  head = @files.layout(file).head_blocks()
+  if needed > held {
+    @grow(file, held - head, needed - head)
+  } else if needed < head {
+    @trim_chunk(file, 0, 0)
+    @trim_chunk(file, head_index, needed)
+  } else if needed < held {
+    @shrink(file, needed - head)
+  }
+
   prove @is_resizing(ready, file)
   prove @has_blocks(file, needed) and @promotes(old self, file)
   spec placed = self
   @files.layout(file).size = size
   proof keeps_the_chunks(placed, self, file)
+  if head > 0 { @add_full_chunks_to_head(file) }
   @shorten(file)
   prove @resizes(old self, file) and @has_blocks(file, @needed_blocks(file))
   proof stays_valid(old self, self, file)
@@ -413,7 +423,7 @@ fn Store.add_small_blocks(edit self, file: u32, index: Int, count: Int) {
     // A big file that's growing will probably be promoted soon, so merging its runs would be wasted
     // work. It gets the most room to grow into instead.
     if left == 0 or (index == 0 and @merge_last_runs(file, left)) { return }
-    if index > 0 { spare = @space.region_blocks }
+    if index > 0 or @files.layout(file).head_blocks() > 0 { spare = @space.region_blocks }
   }
 
   while left > 0 {

@@ -3,6 +3,7 @@
 part chunks
 part clearing
 part dropping
+part heads
 part lasting
 part mapping
 part memory
@@ -14,7 +15,7 @@ part proofs/store
 part terms/store
 
 import ./error { Error }
-import ./files { Chunk, Extent, File, Files, Layout, Room, Short }
+import ./files { Chunk, Extent, File, Files, Layout, Room, Short, head_index }
 import ./ledger { Held, Ledger, Place }
 import ./pins { Pins }
 import ./space {
@@ -291,7 +292,7 @@ inline fn Store.note_room(edit self, file: File) {
   if layout.pins > 0 { return }
   block_size = @geometry.block_size
   size = layout.full.size * @geometry.region_size
-    + (Int(last.first) + last.size) * block_size
+    + (layout.head_blocks() + last.first + last.size) * block_size
     - layout.size
   layout.room = Room { address: last.end() * block_size - size, size }
   proof finds_room(old self, self, file.number)
@@ -440,8 +441,9 @@ inline fn Store.span_at(self, file: File, offset: Size, limit: Int) -> Span {
     :long(at) => @files.layouts[at]
   }
 
-  index = offset / region_size
-  skip = offset % region_size
+  in_chunks = offset - layout.head_blocks() * block_size
+  index = if in_chunks < 0 { head_index } else { in_chunks / region_size }
+  skip = if in_chunks < 0 { offset } else { in_chunks % region_size }
   most = min(layout.size - offset, limit)
   proof looks_at_chunk(self, file.number, index)
   if layout.full.get(index) is some(:large(region)) {

@@ -557,8 +557,14 @@ fn Seen.is_cheapest_of(self, regions: [Seen]) -> Bool {
   @is_movable() and regions.all(other => @live <= other.live or not other.is_movable())
 }
 
+fn Store.head_size(self, file: File) -> Int {
+  if @files.is_short(file.number) { return 0 }
+  @files.layout(file.number).head_blocks() * @geometry.block_size
+}
+
 fn Store.has_large_chunk_at(self, file: File, offset: Int) -> Bool {
-  @files.layout(file.number).full.get(offset / @region_size()) is some(:large(_))
+  index = (offset - @head_size(file)).floor_div(@region_size())
+  @files.layout(file.number).full.get(index) is some(:large(_))
 }
 
 // Checks the mappings against the model, and returns what they show of each region.
@@ -576,10 +582,7 @@ fn Trial.survey(self) -> List<Seen> {
       is_one_piece = @shape.blocks_for(piece.size) == @shape.region_blocks
         and (not model.is_shifted or @store.has_large_chunk_at(model.file, piece.offset))
       expect piece.is_large == (is_one_piece and piece.size == @shape.region_size())
-      if piece.is_large {
-        expect piece.address % @shape.region_size() == 0
-          and piece.offset % @shape.region_size() == 0
-      }
+      if piece.is_large { expect piece.address % @shape.region_size() == 0 }
 
       edit seen = regions[piece.address / @shape.region_size()]
       seen.live += @shape.blocks_for(piece.size)
@@ -631,15 +634,31 @@ fn Trial.check_growth(self, earlier: Trial, pick: Int) {
   if @models[pick].file != file or size <= bytes.size { return }
 
   var replay = copy earlier
-  first = @shape.blocks_for(bytes.size) / @shape.region_blocks * @shape.region_size()
+  head = replay.store.head_size(file)
+  chunks = @shape.blocks_for(bytes.size - head) / @shape.region_blocks
+  first = head + chunks * @shape.region_size()
   for offset in first..size by @shape.region_size() {
     before = copy replay
-    replay.resize(pick, min(offset + @shape.region_size(), size))
+    replay.grow_chunks(pick, min(offset + @shape.region_size(), size))
     replay.check_promotion(before, pick, offset)
   }
 
-  if first >= size { replay.resize(pick, size) }
+  if first >= size { replay.grow_chunks(pick, size) }
+  if head > 0 { replay.store.add_full_chunks_to_head(file.number) }
   expect replay.mappings() == @mappings()
+}
+
+// Extends a file, but keeps its full chunks out of its head, as they are partway through a call.
+fn Trial.grow_chunks(edit self, pick: Int, size: Size) {
+  Model { file, bytes, .. } = copy @models[pick]
+  head = @store.head_size(file)
+  if head == 0 { return @resize(pick, size) }
+
+  (held, needed) = (@shape.blocks_for(bytes.size - head), @shape.blocks_for(size - head))
+  if needed > held { @store.grow(file.number, held, needed) }
+  @store.files.layout(file.number).size = size
+  @store.fill_with_zeros(file, bytes.size, size)
+  @models[pick].bytes.grow_to(size, 0)
 }
 
 fn Trial.check_pinning(self, earlier: Trial, pick: Int) {
@@ -647,6 +666,7 @@ fn Trial.check_pinning(self, earlier: Trial, pick: Int) {
   file = @models[pick].file
   var replay = copy earlier
   replay.store.files.lengthen(file.number, @shape.block_size)
+  replay.store.cut_head_into_chunks(file.number)
   for index in 0..replay.store.files.layout(file.number).full.size {
     if replay.store.files.layout(file.number).full[index] is :large(_) { continue }
     before = copy replay
@@ -843,6 +863,10 @@ fn Trial.run(edit self, step: Step) {
 
   for pick, model in @models {
     expect @store.read_back(model.file) == model.bytes
+    for piece in @store.mapping(model.file) {
+      if piece.is_large { expect piece.offset % @shape.region_size() == 0 }
+    }
+
     @check_growth(earlier, pick)
     @check_pinning(earlier, pick)
     if model.pins > 0 { expect @store.mapping(model.file) == model.pinned_at }

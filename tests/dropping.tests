@@ -226,3 +226,35 @@ test "a drop from a table that missed its promotions moves no other file" {
     expect table.volume.read_all(clutter[n]) == n.zero_pad(8).repeat(4 * kib).bytes
   }
 }
+
+test "a shifted log can be cut short anywhere, and grown again" {
+  var log = Log.new(Volume.new(4096, block_size: 64, region_size: 512), 1300)
+  expect log.drop(128) == 128
+  size = each(0, 1, 384, 400, 896, 897, 1100)
+  log.volume.resize(log.file, size)
+  expect log.usage().free_bytes == 4096 - 64 - size.round_up(64)
+
+  more = numbered_bytes(1024).reversed()
+  log.volume.append(log.file, more)
+  expect log.volume.read_all(log.file) == concat([log.bytes[128..][..size], more])
+  if size == 0 { expect shape_of(log.mapping()) == [(512, true), (512, true)] }
+  expect log.volume.pin(log.file).size == (size + 1024).ceil_div(512)
+}
+
+test "a region that a shifted log fills is broken, so another file can have it" {
+  var log = Log.new(Volume.new(2048, block_size: 64, region_size: 512), 1024)
+  expect log.drop(448) == 448 and log.mapping() == [small(0, 960, 64), small(64, 1024, 512)]
+
+  // These pin each region but the one that the log still fills.
+  for name in "abcdefghijklmn".chars { log.volume.append(log.volume.create("{name}"), "x") }
+  for name in ["a", "h"] { _ = log.volume.pin(log.volume.open(name)) }
+  for name in "bcdefgijklmn".chars { log.volume.remove("{name}") }
+  log.volume.resize(log.volume.create("large"), 512)
+  expect log.usage().whole_regions == 0 and log.usage().pinned_regions == 2
+
+  table = log.volume.create("table")
+  log.volume.append(table, numbered_bytes(512))
+  expect log.volume.mapping(table)
+    == [Piece { offset: 0, address: 1024, size: 512, is_large: true }]
+  expect log.reads_as_last(576)
+}

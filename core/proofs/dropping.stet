@@ -74,18 +74,6 @@ spec fn Store.has_dropped_in_place(self, before: Store, file: Int, count: Int) -
     and @keeps_addresses(before, file, count)
 }
 
-// Blocks are whole regions' worth just when their bytes are.
-proof fn splits_blocks(geometry: Geometry, region_blocks: Int, blocks: Int) {
-  spec rest = blocks % region_blocks
-
-  require region_blocks > 0 and geometry.region_size == region_blocks * geometry.block_size
-  require blocks >= 0
-
-  claim blocks * geometry.block_size
-    == blocks / region_blocks * geometry.region_size + rest * geometry.block_size
-  claim (blocks * geometry.block_size) % geometry.region_size == rest * geometry.block_size
-}
-
 // What's left of a file without its first `chunks` chunks and `blocks` more blocks.
 proof fn counts_kept_blocks(store: Store, file: u32, chunks: Int, blocks: Int) {
   spec region_blocks = store.space.region_blocks

@@ -88,6 +88,7 @@ fn Store.evict_chunk(edit self, cleared: Run, start: Int, edit moved: Set<Int>) 
   }
 
   // A chunk that missed its promotion may just have come together in another region.
+  if chunk == head_index { return }
   if @files.at(file).runs_of(chunk) is [only] and only.size == @space.region_blocks {
     region = @space.grow_to_large(only) else panic("the run fills its region")
     @files.at(file).chunks[chunk] = :large(region)

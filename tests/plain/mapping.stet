@@ -10,15 +10,15 @@ pub data Piece { offset: Int, address: Int, size: Int, is_large: Bool }
 pub fn Store.mapping(self, file: File) -> List<Piece> {
   contents = @files.get(file) else fail Error.missing
   Geometry { block_size, region_size } = @geometry
-  var pieces = List<Piece>()
-  for index, chunk in contents.chunks {
-    var offset = index * region_size
+  var pieces = List<Piece>(), offset = 0
+  for chunk in [Chunk.small(contents.head)] + contents.chunks {
     match chunk {
       // The file may end inside the region's last block, and then it doesn't fill the region.
       :large(region) => {
         size = min(region_size, contents.size - offset)
         address = region * region_size
         pieces.push(Piece { offset, address, size, is_large: size == region_size })
+        offset += size
       }
       :small(runs) => for run in runs {
         size = min(run.size * block_size, contents.size - offset)
@@ -34,6 +34,7 @@ pub fn Store.mapping(self, file: File) -> List<Piece> {
 // Returns the file's mapping, which stays true until each pin has been undone.
 pub fn Store.pin(edit self, file: File, is_lasting: Bool) -> List<Piece> {
   if not @is_pinned(file) {
+    @cut_head_into_chunks(file)
     @promote_full_chunks(file)
     if is_lasting { @place_lasting_remainder(file) } else { @gather_remainder(file) }
     @files.at(file).is_lasting = is_lasting

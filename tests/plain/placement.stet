@@ -109,7 +109,7 @@ fn Store.add_small_blocks(edit self, file: File, index: Int, count: Int) {
     // A big file that's growing will probably be promoted soon, so merging its runs would be wasted
     // work. It gets the most room to grow into instead.
     if left == 0 or (index == 0 and @merge_last_runs(file, left)) { return }
-    if index > 0 { spare = @space.region_blocks }
+    if index > 0 or not @files.at(file).head.is_empty() { spare = @space.region_blocks }
   }
 
   while left > 0 {
@@ -147,7 +147,7 @@ fn Store.push_run(edit self, file: File, index: Int, run: Run) {
     last.size += run.size
   } else {
     runs.push(run)
-    @owners[run.start] = Owner { file, chunk: u32(index) }
+    @owners[run.start] = Owner { file, chunk: index }
   }
 }
 
@@ -162,15 +162,21 @@ fn Store.shrink(edit self, file: File, needed: Int) {
     }
   }
 
-  var left = needed % @space.region_blocks
-  if left == 0 { return }
+  kept = needed % @space.region_blocks
+  if kept == 0 { return }
   last = kept_chunks - 1
   if contents.chunks[last] is :large(region) {
     contents.chunks[last] = :small([])
     @push_run(file, last, @space.make_small(region))
   }
 
-  edit runs = @files.at(file).runs_of(last)
+  @trim_chunk(file, last, kept)
+}
+
+// Frees all but the first `count` blocks of a small chunk.
+fn Store.trim_chunk(edit self, file: File, index: Int, count: Int) {
+  var left = count
+  edit runs = @files.at(file).runs_of(index)
   for edit run in runs {
     kept = min(run.size, left)
     if kept < run.size {
@@ -184,39 +190,65 @@ fn Store.shrink(edit self, file: File, needed: Int) {
   runs.retain(run => run.size > 0)
 }
 
-// Frees the first `count` blocks, and cuts the rest into chunks again, a block at a time.
-fn Store.drop_blocks(edit self, file: File, count: Int) {
-  region_blocks = @space.region_blocks
-  var position = -count
-  for chunk in @files.at(file).chunks.take() {
-    runs: List<Run> = match chunk {
-      :large(region) if position + region_blocks <= 0 or position % region_blocks == 0 => {
-        if position < 0 { @space.release_large(region) } else { @files.at(file).chunks.push(chunk) }
-        position += region_blocks
-        continue
-      }
-      :large(region) => [@space.make_small(region)]
-      :small(small_runs) => small_runs
-    }
-
-    for run in runs {
-      if position < 0 {
-        @space.release_small(Run { start: run.start, size: min(-position, run.size) })
-      }
-
-      for start in run.start..run.end() {
-        if position >= 0 {
-          if position % region_blocks == 0 { @files.at(file).chunks.push(:small([])) }
-          @push_run(file, position / region_blocks, Run { start, size: 1 })
-        }
-
-        position += 1
+// Frees the first `count` chunks.
+fn Store.drop_chunks(edit self, file: File, count: Int) {
+  for index, chunk in @files.at(file).chunks.take() {
+    if index >= count { @files.at(file).chunks.push(chunk) }
+    match chunk {
+      :large(region) => if index < count { @space.release_large(region) }
+      :small(runs) => for run in runs {
+        if index < count { @space.release_small(run) }
+        @owners[run.start] = Owner { file, chunk: index - count }
       }
     }
   }
 }
 
+// Frees the first `count` blocks. The full chunks that are left join the head.
+fn Store.drop_blocks(edit self, file: File, count: Int) {
+  @add_full_chunks_to_head(file)
+  head = blocks_in(@files.at(file).head)
+  blocks = @take_small_blocks(file)
+  for block in blocks[..count] { @space.release_small(Run { start: block, size: 1 }) }
+  @lay_out(file, blocks[count..], max(head - count, 0))
+}
+
+fn Store.add_full_chunks_to_head(edit self, file: File) {
+  for edit chunk in @files.at(file).chunks {
+    if chunk is :large(region) { chunk = :small([@space.make_small(region)]) }
+  }
+
+  head = blocks_in(@files.at(file).head)
+  blocks = @take_small_blocks(file)
+  @lay_out(file, blocks, blocks.size - (blocks.size - head) % @space.region_blocks)
+}
+
+fn Store.cut_head_into_chunks(edit self, file: File) {
+  if not @files.at(file).head.is_empty() { @lay_out(file, @take_small_blocks(file), 0) }
+}
+
+// Takes all the blocks of a file that has no large chunk, in order.
+fn Store.take_small_blocks(edit self, file: File) -> List<Int> {
+  edit contents = @files.at(file)
+  var runs = contents.head.take()
+  for index in 0..contents.chunks.size { runs.extend(contents.runs_of(index)) }
+  contents.chunks.clear()
+  runs.flat_map(run => List.filled_by(run.size, at => run.start + at))
+}
+
+// Gives the first `head` blocks to the file's head, and cuts the rest into chunks.
+fn Store.lay_out(edit self, file: File, blocks: [Int], head: Int) {
+  for at, start in blocks {
+    index = if at < head { head_index } else { (at - head) / @space.region_blocks }
+    if index == @files.at(file).chunks.size { @files.at(file).chunks.push(:small([])) }
+    @push_run(file, index, Run { start, size: 1 })
+  }
+}
+
+fn blocks_in(runs: [Run]) -> Int { runs.sum(run => run.size) }
+
 fn Contents.runs_of(self, index: Int) -> edit List<Run> {
+  if index == head_index { return @head }
   match edit @chunks[index] {
     :small(runs) => runs
     :large(_) => panic("the caller knows that this chunk is small")

@@ -11,8 +11,10 @@ import ./space { Run, Space, max_blocks }
 type Chunk = large(Int) | small(List<Run>)
 
 // A file has exactly the blocks that its size needs. The rest of its last block is arbitrary.
+// The head has the blocks that come before the chunks, after a drop that wasn't whole regions.
 pub type Contents {
   size: Size = 0,
+  head: List<Run> = [],
   chunks: List<Chunk> = [],
   pins: Size = 0,
   is_lasting: Bool = false,
@@ -20,7 +22,10 @@ pub type Contents {
 
 pub type File = Id<Contents>
 
-type Owner { file: File, chunk: u32 }
+// The head counts as a small chunk before the first.
+const head_index = -1
+
+type Owner { file: File, chunk: Int }
 
 // These are in bytes.
 type Geometry { block_size: Size, region_size: Size } where block_size > 0 and region_size > 0
@@ -129,15 +134,15 @@ pub fn Store.resize(edit self, file: File, size: Size) {
 // Returns how many bytes were dropped.
 pub fn Store.drop_start(edit self, file: File, count: Size) -> Size {
   size = @size(file)
-  if count >= size {
-    @resize(file, 0)
-    return size
-  }
-
-  dropped = count - count % @geometry.block_size
+  dropped = if count >= size { size } else { count - count % @geometry.block_size }
   if dropped == 0 { return 0 }
   if @is_pinned(file) { fail Error.pinned }
-  @drop_blocks(file, dropped / @geometry.block_size)
+  if dropped % @geometry.region_size == 0 and dropped < size and @files.at(file).head.is_empty() {
+    @drop_chunks(file, dropped / @geometry.region_size)
+  } else {
+    @drop_blocks(file, dropped.ceil_div(@geometry.block_size))
+  }
+
   @files.at(file).size -= dropped
   dropped
 }
@@ -148,9 +153,12 @@ fn Store.set_size(edit self, file: File, size: Int) {
   held = @files.at(file).size.ceil_div(@geometry.block_size)
   needed = size.ceil_div(@geometry.block_size)
   if needed - held > @space.free_blocks() { fail Error.no_space }
-  if needed > held { @grow(file, held, needed) }
-  if needed < held { @shrink(file, needed) }
+  head = blocks_in(@files.at(file).head)
+  if needed > held { @grow(file, held - head, needed - head) }
+  if needed < held { @shrink(file, max(needed - head, 0)) }
+  if needed < head { @trim_chunk(file, head_index, needed) }
   @files.at(file).size = size
+  if head > 0 { @add_full_chunks_to_head(file) }
 }
 
 fn Store.fill_with_zeros(edit self, file: File, from: Int, to: Int) {
@@ -164,8 +172,9 @@ fn Contents.each_span(self, geometry: Geometry, from: Int, to: Int, visit: fn(In
   Geometry { block_size, region_size } = geometry
   var at = from
   while at < to {
-    var skip = at % region_size
-    match @chunks[at / region_size] {
+    in_chunks = at - blocks_in(@head) * block_size
+    var skip = if in_chunks < 0 { at } else { in_chunks % region_size }
+    match if in_chunks < 0 { Chunk.small(@head) } else { @chunks[in_chunks / region_size] } {
       :large(region) => {
         size = min(region_size - skip, to - at)
         visit(at, region * region_size + skip, size)

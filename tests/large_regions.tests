@@ -113,3 +113,38 @@ test "no call takes long in a folder of many names, whatever their order" {
   for n in order { volume.remove("old {n}") }
   expect volume.list("").is_empty()
 }
+
+type Use = drain | keep_at_limit | cut_both_ends
+
+// Drops a block at a time from a file that holds these bytes, until they're all gone.
+fn use_as_log(edit store: Store, log: File, bytes: [u8], use: Use) {
+  moved = store.usage().moved_bytes
+  count = if use is :cut_both_ends { bytes.size / 2 } else { bytes.size }
+  for byte in bytes[..count] {
+    expect store.bytes_from(log, 0)[0] == byte
+    expect store.drop_start(log, 1) == 1
+    match use {
+      :drain => {}
+      :keep_at_limit => store.append(log, [byte])
+      :cut_both_ends => store.resize(log, store.size(log) - 1)
+    }
+  }
+
+  expect store.read_all(log) == if use is :keep_at_limit { bytes } else { [] }
+  expect store.usage().moved_bytes - moved <= 4 * store.size(log)
+}
+
+test "small drops don't take long on a file of many runs, whatever comes between them" {
+  var rng = random.new(5)
+  bytes = rng.bytes(blocks / 2)
+  (scattered, log) = scattered_table(bytes, each(Order.all))
+  var store = copy scattered
+  use_as_log(edit store, log, bytes, each(Use.all))
+}
+
+test "small drops don't take long on a file of many regions, whatever comes between them" {
+  var store = Store.new(blocks, block_size: 1, region_size: 4), rng = random.new(6)
+  (log, bytes) = (store.create(), rng.bytes(blocks / 2))
+  store.append(log, bytes)
+  use_as_log(edit store, log, bytes, each(Use.all))
+}

@@ -36,7 +36,13 @@ fn Store.push_run(edit self, file: u32, index: Int, run: Run) {
 
   proof looks_at_chunk(self, file, index)
   proof looks_at_run(self, file, index, 0)
-  if add_run(edit @files.layout(file).runs_of(index), run, @space.region_blocks) {
+  is_new = if index == head_index {
+    @files.layout(file).head.add(u32(run.start), u32(run.size), @space.region_blocks)
+  } else {
+    add_run(edit @files.layout(file).runs_of(index), run, @space.region_blocks)
+  }
+
+  if is_new {
     @space.set_owner(run.start, file)
     if 0 <= index < @files.layout(file).full.size { @missed_chunks[run.start] = u32(index) }
   }
@@ -85,7 +91,13 @@ fn Store.take_runs(edit self, file: u32, index: Int, at: Int) -> List<Extent> {
   claim @ledger.dropped(old @ledger, file, index, blocks_before(runs, at))
 
   proof looks_at_chunk(self, file, index)
-  taken = @files.layout(file).runs_of(index).split_off(at)
+  edit layout = @files.layout(file)
+  taken = if index == head_index {
+    layout.head.split_off(at)
+  } else {
+    layout.runs_of(index).split_off(at)
+  }
+
   proof looks_at_run(old self, file, index, at)
   @ledger = proof_only(@ledger.cut_to(file, index, blocks_before(runs, at)))
   proof {

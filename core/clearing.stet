@@ -224,7 +224,7 @@ fn Store.replace_runs(edit self, file: u32, index: Int, first: Int, edit is_live
   spec all = @runs_in(file, index)
 
   // If lasting pins push a file out a block at a time, most of its runs have left already.
-  kept = @runs_before(file, index, first, end)
+  kept = if index == head_index { 0 } else { @runs_before(file, index, first, end) }
   runs = @take_runs(file, index, kept)
   for at, run in runs {
     spec done = blocks_before(all, kept + at)
@@ -355,6 +355,6 @@ fn Store.chunk_with_run(self, file: u32, start: Int) -> Int {
     return missed
   }
 
-  is_in_tail = layout.head.is_empty() or layout.tail.any(run => run.start == start)
+  is_in_tail = layout.head.blocks() == 0 or layout.tail.any(run => run.start == start)
   if is_in_tail { layout.full.size } else { head_index }
 }

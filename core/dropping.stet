@@ -24,8 +24,7 @@ pub fn Store.drop_start(edit self, file: File, count: Size) -> Size {
   if @is_pinned(file) { fail Error.pinned }
 
   @lengthen(file.number)
-  has_head = @files.layout(file.number).head_blocks() > 0
-  if dropped % @geometry.region_size == 0 and dropped < size and not has_head {
+  if dropped % @geometry.region_size == 0 and dropped < size and not @has_head(file.number) {
     @drop_chunks(file.number, dropped / @geometry.region_size)
   } else {
     @drop_from_head(file.number, dropped)
@@ -82,8 +81,15 @@ fn Store.drop_chunks(edit self, file: u32, count: Int) {
 fn Store.drop_from_head(edit self, file: u32, dropped: Int) {
   count = @blocks_for(dropped)
   @add_full_chunks_to_head(file)
-  lacking = count - @files.layout(file).head_blocks()
-  if lacking > 0 { @hand_back(file, 0, head_index, lacking) }
+  lacking = count - @files.layout(file).head.blocks()
+  if lacking > 0 {
+    // This goes through the tail's runs, so it takes them all now, apart from the one that's
+    // growing.
+    last = @files.layout(file).tail.last() else panic("the file has the blocks that it drops")
+    @hand_back(file, 0, head_index, max(lacking, last.first))
+    @files.layout(file).is_head_new = true
+  }
+
   @shift_head(file, count, to: none)
   @files.layout(file).size -= dropped
 }

@@ -4,6 +4,7 @@
 // alone, so that using it misses the cache once. Any other file is long, and has a layout as well.
 
 import ./error { Error }
+import ./head { Head }
 
 // A slot is used again after its file is removed, and then has another generation.
 pub data File { number: u32, generation: u32 }
@@ -38,7 +39,9 @@ pub data Layout {
   room: Room = Room {},
   // A drop that isn't whole regions leaves the file's oldest blocks here, however many there are.
   // Chunks are counted from the end of it, so further drops don't shift them.
-  head: List<Extent> = [],
+  head: Head = Head.new(),
+  // The head's blocks came straight from the tail, and have yet to be promoted.
+  is_head_new: Bool = false,
   full: List<Chunk> = [],
   // The blocks that follow the full chunks, and are too few to make another.
   tail: List<Extent> = [],
@@ -47,13 +50,8 @@ pub data Layout {
 // The head counts as a small chunk before the first.
 pub const head_index = -1
 
-pub fn Layout.head_blocks(self) -> Int {
-  if @head.last() is some(last) { Int(last.first) + last.size } else { 0 }
-}
-
-// Returns the runs of a small chunk. The tail counts as the chunk after the full ones.
+// Returns the runs of any other small chunk. The tail counts as the chunk after the full ones.
 pub fn Layout.runs_of(self, index: Int) -> edit List<Extent> {
-  if index == head_index { return @head }
   if index == @full.size { return @tail }
   match edit @full[index] {
     :small(runs) => runs
@@ -271,7 +269,7 @@ pub fn Files.shorten(edit self, number: u32) {
   :long(at) = @slots[number].body else return
   layout = @layouts[at]
   if layout.pins > 0 or not layout.full.is_empty() or layout.tail.size > 1 { return }
-  if not layout.head.is_empty() { return }
+  if layout.head.blocks() > 0 { return }
   size = u32.of(layout.size) else return
   @slots[number].body = :short(Short { start: layout.tail.first()?.start else 0, size })
   @layouts[at] = Layout {}

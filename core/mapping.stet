@@ -32,7 +32,8 @@ pub fn Store.mapping(self, file: File) -> List<Piece> {
     :long(at) => @files.layouts[at]
   }
 
-  head_size = layout.head_blocks() * block_size
+  head_runs = layout.head.runs_from(0)
+  head_size = layout.head.blocks() * block_size
   for index in head_index..layout.full.size + 1 {
     invariant large_pieces_are_aligned(pieces, region_size) and @maps_start_of(file.number, pieces)
     invariant end_of(pieces, pieces.size) == min(index * region_size, layout.size)
@@ -53,7 +54,7 @@ pub fn Store.mapping(self, file: File) -> List<Piece> {
     }
 
     proof looks_at_chunk(self, file.number, index)
-    runs = layout.runs_of(index)
+    runs = if index == head_index { head_runs[..] } else { layout.runs_of(index)[..] }
     proof if runs.size > 0 { finds_run_span(self, file.number, index, 0) }
     for at, run in runs {
       invariant large_pieces_are_aligned(pieces, region_size)

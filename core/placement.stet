@@ -69,7 +69,7 @@ inline fn Store.resize_long(edit self, file: u32, size: Size, held: Int, needed:
 
   @lengthen(file)
   spec ready = self
-  head = @files.layout(file).head_blocks()
+  head = @files.layout(file).head.blocks()
   if needed > held {
     @grow(file, held - head, needed - head)
   } else if needed < head {
@@ -84,7 +84,6 @@ inline fn Store.resize_long(edit self, file: u32, size: Size, held: Int, needed:
   spec placed = self
   @files.layout(file).size = size
   proof keeps_the_chunks(placed, self, file)
-  if head > 0 { @add_full_chunks_to_head(file) }
   @shorten(file)
   prove @resizes(old self, file) and @has_blocks(file, @needed_blocks(file))
   proof stays_valid(old self, self, file)
@@ -423,7 +422,7 @@ fn Store.add_small_blocks(edit self, file: u32, index: Int, count: Int) {
     // A big file that's growing will probably be promoted soon, so merging its runs would be wasted
     // work. It gets the most room to grow into instead.
     if left == 0 or (index == 0 and @merge_last_runs(file, left)) { return }
-    if index > 0 or @files.layout(file).head_blocks() > 0 { spare = @space.region_blocks }
+    if index > 0 or @files.layout(file).head.blocks() > 0 { spare = @space.region_blocks }
   }
 
   while left > 0 {
@@ -551,8 +550,13 @@ fn Store.trim_chunk(edit self, file: u32, index: Int, kept: Int) {
 
   proof looks_at_chunk(self, file, index)
   proof ledger.finds_places(@ledger, file, index)
-  at = @files.layout(file).runs_of(index).partition_point(run => Int(run.first) + run.size <= kept)
-  if at == @files.layout(file).runs_of(index).size { return }
+  layout = @files.layout(file)
+  at = if index == head_index {
+    layout.head.find(kept)
+  } else {
+    layout.runs_of(index).partition_point(run => Int(run.first) + run.size <= kept)
+  }
+
   runs = @take_runs(file, index, at)
   for freed, run in runs {
     spec done = blocks_before(all, at + freed)

@@ -559,7 +559,7 @@ fn Seen.is_cheapest_of(self, regions: [Seen]) -> Bool {
 
 fn Store.head_size(self, file: File) -> Int {
   if @files.is_short(file.number) { return 0 }
-  @files.layout(file.number).head_blocks() * @geometry.block_size
+  @files.layout(file.number).head.blocks() * @geometry.block_size
 }
 
 fn Store.has_large_chunk_at(self, file: File, offset: Int) -> Bool {
@@ -634,6 +634,11 @@ fn Trial.check_growth(self, earlier: Trial, pick: Int) {
   if @models[pick].file != file or size <= bytes.size { return }
 
   var replay = copy earlier
+  if replay.store.has_new_head(file.number) and @shape.blocks_for(size) >= @shape.region_blocks {
+    replay.store.lengthen(file.number)
+    replay.store.cut_head_into_chunks(file.number)
+  }
+
   head = replay.store.head_size(file)
   chunks = @shape.blocks_for(bytes.size - head) / @shape.region_blocks
   first = head + chunks * @shape.region_size()
@@ -655,6 +660,7 @@ fn Trial.grow_chunks(edit self, pick: Int, size: Size) {
   if head == 0 { return @resize(pick, size) }
 
   (held, needed) = (@shape.blocks_for(bytes.size - head), @shape.blocks_for(size - head))
+  @store.lengthen(file.number)
   if needed > held { @store.grow(file.number, held, needed) }
   @store.files.layout(file.number).size = size
   @store.fill_with_zeros(file, bytes.size, size)

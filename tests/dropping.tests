@@ -258,3 +258,13 @@ test "a region that a shifted log fills is broken, so another file can have it" 
     == [Piece { offset: 0, address: 1024, size: 512, is_large: true }]
   expect log.reads_as_last(576)
 }
+
+test "a scattered log that has dropped its start is gathered once it grows to a region" {
+  (full, file) = three_regions(pinned: [])
+  var volume = copy full
+  expect volume.drop_start(file, 64) == 64
+  for name in "abdefghikl".chars { volume.remove("{name}") }
+  volume.append(file, numbered_bytes(384))
+  expect shape_of(volume.mapping(file)).map(((size, _)) => size) == [512]
+  expect volume.read_all(file) == concat([numbered_bytes(192)[64..], numbered_bytes(384)])
+}

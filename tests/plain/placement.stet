@@ -204,10 +204,17 @@ fn Store.drop_chunks(edit self, file: File, count: Int) {
   }
 }
 
-// Frees the first `count` blocks. The full chunks that are left join the head.
+// Frees the first `count` blocks. The full chunks join the head, and so do the remainder's runs
+// but the last, if the drop reaches them.
 fn Store.drop_blocks(edit self, file: File, count: Int) {
   @add_full_chunks_to_head(file)
-  head = blocks_in(@files.at(file).head)
+  var head = blocks_in(@files.at(file).head)
+  if head < count {
+    runs = @files.at(file).runs_of(0)
+    head += blocks_in(runs[..runs.size - 1])
+    @files.at(file).is_head_new = true
+  }
+
   blocks = @take_small_blocks(file)
   for block in blocks[..count] { @space.release_small(Run { start: block, size: 1 }) }
   @lay_out(file, blocks[count..], max(head - count, 0))
@@ -220,6 +227,7 @@ fn Store.add_full_chunks_to_head(edit self, file: File) {
 
   head = blocks_in(@files.at(file).head)
   blocks = @take_small_blocks(file)
+  if blocks.size - head >= @space.region_blocks { @files.at(file).is_head_new = false }
   @lay_out(file, blocks, blocks.size - (blocks.size - head) % @space.region_blocks)
 }
 

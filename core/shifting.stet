@@ -6,6 +6,14 @@
 
 part of store
 
+inline fn Store.has_head(self, file: u32) -> Bool {
+  not @files.is_short(file) and @files.layout(file).head.blocks() > 0
+}
+
+inline fn Store.has_new_head(self, file: u32) -> Bool {
+  @has_head(file) and @files.layout(file).is_head_new
+}
+
 // The regions of the large ones are then broken, so they can be cleared.
 fn Store.add_full_chunks_to_head(edit self, file: u32) {
   full = @files.layout(file).full.size
@@ -19,14 +27,15 @@ fn Store.add_full_chunks_to_head(edit self, file: u32) {
 
   @hand_back(file, full, 0, @space.region_blocks)
   @reopen_as_tail(file, 0)
+  @files.layout(file).is_head_new = false
 }
 
 // Leaves the file with no head, so that its chunks are counted from its start again.
 fn Store.cut_head_into_chunks(edit self, file: u32) {
-  if @files.layout(file).head_blocks() == 0 { return }
+  if @files.layout(file).head.blocks() == 0 { return }
   region_blocks = @space.region_blocks
   @hand_back(file, 0, head_index, region_blocks)
-  blocks = @files.layout(file).head_blocks()
+  blocks = @files.layout(file).head.blocks()
   for index in 0..blocks / region_blocks {
     @close_tail(file)
     @shift_head(file, region_blocks, to: index)
@@ -37,18 +46,20 @@ fn Store.cut_head_into_chunks(edit self, file: u32) {
 
 // Puts the head's first `count` blocks on the end of the small chunk `to`, or else frees them.
 fn Store.shift_head(edit self, file: u32, count: Int, to: Int?) {
-  for run in @take_runs(file, head_index, 0) {
-    leaving = Run { start: run.start, size: (count - run.first).clamp(0, run.size) }
-    if leaving.size > 0 {
-      if to is some(index) {
-        @push_run(file, index, leaving)
-      } else {
-        @space.release_small(leaving)
-      }
-    }
-
-    if leaving.size < run.size {
-      @push_run(file, head_index, Run { start: leaving.end(), size: run.size - leaving.size })
-    }
+  var left = count
+  while left > 0 {
+    run = @take_from_head(file, left)
+    if to is some(index) { @push_run(file, index, run) } else { @space.release_small(run) }
+    left -= run.size
   }
+}
+
+// Takes up to `limit` blocks from the head's first run.
+fn Store.take_from_head(edit self, file: u32, limit: Int) -> Run {
+  edit head = @files.layout(file).head
+  first = head.run(0)
+  run = Run { start: first.start, size: min(first.size, limit) }
+  head.drop_blocks(u32(run.size))
+  if run.size < first.size { @space.set_owner(run.end(), file) }
+  run
 }

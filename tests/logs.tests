@@ -97,3 +97,33 @@ test "logs that are kept at any limits move few bytes, and stay in long pieces" 
     load.check_bytes()
   }
 }
+
+test "a remainder is in about as few pieces past a region as below one" (seed: u32) {
+  set_time_limit(120s)
+  region_blocks = 512
+  var load = Load.new(seed, region_blocks)
+  region = load.volume.region_size()
+  moved = load.volume.usage().moved_bytes
+  most = 1 + load.rng.below(2 * block)
+  takes_turns = load.rng.below(3) > 0
+
+  var below = 0, past = 0, turn = 0
+  while load.logs.any(log => load.volume.size(log.file) < 3 * region) {
+    n = if takes_turns { turn % load.logs.size } else { load.rng.below(load.logs.size) }
+    turn += 1
+    file = load.logs[n].file
+    if load.volume.size(file) >= 3 * region { continue }
+    load.append(n, if takes_turns { most } else { load.rng.below(2 * most) })
+    pieces = load.volume.mapping(file).count(piece => not piece.is_large)
+    if load.volume.size(file) < region {
+      below = max(below, pieces)
+    } else {
+      past = max(past, pieces)
+    }
+  }
+
+  // A log that began at the edge of a hole may have been lucky in its first region.
+  expect past <= 2 * below + region_blocks / 16
+  expect load.volume.usage().moved_bytes - moved <= 4 * load.written
+  load.check_bytes()
+}

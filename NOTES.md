@@ -48,6 +48,8 @@ None.
 - A piece is large only if the file fills it to its last byte. Large pieces are never joined, and no
   piece crosses a region's edge.
 - A growing file is promoted each time that it fills a region's worth of blocks.
+- A growing remainder's last runs may be copied into one, wherever a hole has room and that doubles
+  each of them. `moved_bytes` counts that.
 - When a region is cleared for a part of a file, that part's own blocks don't count as live if it's
   being promoted, or is a remainder whose blocks are needed as holes. Otherwise they do.
 - Cutting a file short inside a large piece leaves the rest there, in what's now a broken region.

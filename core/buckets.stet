@@ -116,6 +116,9 @@ pub fn Buckets.lowest_from(self, key: Size) -> Int? {
 // Returns an item with the highest key. Of several, it's the newest.
 pub fn Buckets.highest(self) -> Int? {
   claim if result is some(item) { @key_of(item) >= 0 }
+  claim every other: Int {
+    if @key_of(other) >= 0 { result is some(item) and @key_of(item) >= @key_of(other) }
+  }
 
   Int(@heads[try @used_keys.last()])
 }

@@ -419,10 +419,9 @@ fn Store.add_small_blocks(edit self, file: u32, index: Int, count: Int) {
       left -= run.size
     }
 
-    // A big file that's growing will probably be promoted soon, so merging its runs would be wasted
-    // work. It gets the most room to grow into instead.
-    if left == 0 or (index == 0 and @merge_last_runs(file, left)) { return }
-    if index > 0 or @files.layout(file).head.blocks() > 0 { spare = @space.region_blocks }
+    // A big file that's growing gets the most room to grow into, so that it seldom has to merge.
+    if index > 0 or @has_head(file) { spare = @space.region_blocks }
+    if left == 0 or @merge_last_runs(file, index, left, spare) { return }
   }
 
   while left > 0 {
@@ -438,34 +437,34 @@ fn Store.add_small_blocks(edit self, file: u32, index: Int, count: Int) {
   }
 }
 
-// Adds `count` blocks to a small file by moving its last runs to a hole that has room for both, or
+// Adds `count` blocks to a small chunk by moving its last runs to a hole that has room for both, or
 // returns false. Logs that grow side by side would otherwise have a run for each block. A run moves
 // only if that doubles its size, so this moves no block more than log2(region_blocks) times.
-fn Store.merge_last_runs(edit self, file: u32, count: Int) -> Bool {
+fn Store.merge_last_runs(edit self, file: u32, index: Int, count: Int, spare: Size) -> Bool {
   proved require @has_sound_parts() and @is_balanced() and @is_ready(file) and count > 0
   claim if result {
-    @extends(old self, file, 0, count)
+    @extends(old self, file, index, count)
       and @space.keeps_whole_regions(old @space)
       and not (old @space).is_all_large()
   } else {
     identical(self, old self)
   }
 
-  proof looks_at_chunk(self, file, 0)
-  runs = @files.layout(file).runs_of(0)
+  proof looks_at_chunk(self, file, index)
+  runs = @files.layout(file).runs_of(index)
   room = @space.largest_hole()
   var first = runs.size, size = count
   while first > 0 and runs[first - 1].size <= size and size + runs[first - 1].size <= room {
     invariant 0 <= first <= runs.size and (first == runs.size or size <= room) and size > 0
-    invariant size == count + @ledger.count(file, 0) - blocks_before(runs, first)
+    invariant size == count + @ledger.count(file, index) - blocks_before(runs, first)
 
     first -= 1
-    proof looks_at_run(self, file, 0, first)
+    proof looks_at_run(self, file, index, first)
     size += runs[first].size
   }
 
   if first == runs.size { return false }
-  @move_tail(file, 0, first, @space.take_small(size))
+  @move_tail(file, index, first, @space.take_small(size, spare))
   true
 }
 

@@ -192,7 +192,7 @@ pub fn Space.take_small(edit self, size: Size, spare: Size = 0) -> Run {
   proved require @is_valid()
   claim if old @hole_blocks > 0 { @whole == old @whole }
   claim @took(old self, result) and result.size <= size and @uses_holes(old self, result.size)
-  claim if spare == 0 and (old self).has_hole_of(size) { result.size == size }
+  claim if (old self).has_hole_of(size) { result.size == size }
 
   proof counts_the_room(self)
   if @hole_blocks == 0 { return @break_whole_region(size) }

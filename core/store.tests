@@ -112,10 +112,12 @@ test "a big file that's growing goes to the largest hole, and a small one to the
   big = store.create()
   store.resize(big, region_size + block_size)
   store.resize(big, region_size + 2 * block_size)
-  expect store.mapping(big).last()?.address == region_size + block_size
+  expect store.mapping(big) is [_, remainder] and remainder.address == region_size + block_size
+
+  // Two holes have one block, and the newer is the one that the remainder has left.
   small = store.create()
   store.resize(small, 1)
-  expect store.mapping(small).last()?.address == 3 * block_size
+  expect store.mapping(small).last()?.address == 11 * block_size
 }
 
 // Fills the volume with files of one block, and then leaves each region this many of them.

@@ -5,8 +5,8 @@
 set -eu
 
 stet build bench/bidding/main.stet -o tmp/bidding-test
-expected="1300301 small files made, 1212193 removed, 12164 MiB moved, 171 regions cleared"
-expected="$expected, digest 17517263586711842755"
+expected="1300301 small files made, 1212193 removed, 12563 MiB moved, 171 regions cleared"
+expected="$expected, digest 11133853395265311329"
 actual=$(tmp/bidding-test)
 if [ "$actual" != "$expected" ]; then
   echo "expected: $expected"

@@ -122,8 +122,9 @@ test "a remainder is in about as few pieces past a region as below one" (seed: u
     }
   }
 
-  // A log that began at the edge of a hole may have been lucky in its first region.
-  expect past <= 2 * below + region_blocks / 16
+  // Merging leaves tiny holes, which rule 2 has to fill. In an unlucky region, whether it's the
+  // first or not, that gives a piece for about every five blocks.
+  expect past <= max(2 * below, region_blocks / 4)
   expect load.volume.usage().moved_bytes - moved <= 4 * load.written
   load.check_bytes()
 }

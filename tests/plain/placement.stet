@@ -106,10 +106,9 @@ fn Store.add_small_blocks(edit self, file: File, index: Int, count: Int) {
       left -= run.size
     }
 
-    // A big file that's growing will probably be promoted soon, so merging its runs would be wasted
-    // work. It gets the most room to grow into instead.
-    if left == 0 or (index == 0 and @merge_last_runs(file, left)) { return }
+    // A big file that's growing gets the most room to grow into, so that it seldom has to merge.
     if index > 0 or not @files.at(file).head.is_empty() { spare = @space.region_blocks }
+    if left == 0 or @merge_last_runs(file, index, left, spare) { return }
   }
 
   while left > 0 {
@@ -119,11 +118,11 @@ fn Store.add_small_blocks(edit self, file: File, index: Int, count: Int) {
   }
 }
 
-// Adds `count` blocks to a small file by moving its last runs to a hole that has room for both, or
+// Adds `count` blocks to a small chunk by moving its last runs to a hole that has room for both, or
 // returns false. Logs that grow side by side would otherwise have a run for each block. A run moves
 // only if that doubles its size, so this moves no block more than log2(region_blocks) times.
-fn Store.merge_last_runs(edit self, file: File, count: Int) -> Bool {
-  edit runs = @files.at(file).runs_of(0)
+fn Store.merge_last_runs(edit self, file: File, index: Int, count: Int, spare: Size) -> Bool {
+  edit runs = @files.at(file).runs_of(index)
   room = @space.largest_hole()
   var first = runs.size, size = count
   while first > 0 and runs[first - 1].size <= size and size + runs[first - 1].size <= room {
@@ -133,9 +132,9 @@ fn Store.merge_last_runs(edit self, file: File, count: Int) -> Bool {
 
   if first == runs.size { return false }
   merged = runs.split_off(first)
-  run = @space.take_small(size)
+  run = @space.take_small(size, spare)
   @move_runs(merged, run.start)
-  @push_run(file, 0, run)
+  @push_run(file, index, run)
   true
 }
 

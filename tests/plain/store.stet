@@ -172,11 +172,12 @@ fn Store.fill_with_zeros(edit self, file: File, from: Int, to: Int) {
 // address in the volume and its size.
 fn Contents.each_span(self, geometry: Geometry, from: Int, to: Int, visit: fn(Int, Int, Int)) {
   Geometry { block_size, region_size } = geometry
+  head = Chunk.small(@head)
   var at = from
   while at < to {
     in_chunks = at - blocks_in(@head) * block_size
     var skip = if in_chunks < 0 { at } else { in_chunks % region_size }
-    match if in_chunks < 0 { Chunk.small(@head) } else { @chunks[in_chunks / region_size] } {
+    match if in_chunks < 0 { head } else { @chunks[in_chunks / region_size] } {
       :large(region) => {
         size = min(region_size - skip, to - at)
         visit(at, region * region_size + skip, size)

@@ -301,7 +301,7 @@ pub fn Volume.pin(edit self, file: File, is_lasting: Bool = false) -> List<Piece
   claim if not @owns(file) { fails Error.wrong_volume }
   claim succeeds == (old self).has(file)
   claim if fails { identical(self, old self) }
-  claim if (old @store).is_promoted(file.id.number) { @store.keeps_whole_regions(old @store) }
+  claim if (old @store).needs_no_region(file.id.number) { @store.keeps_whole_regions(old @store) }
   claim if succeeds { store.large_pieces_are_aligned(result, @region_size()) }
   claim if succeeds { @store.is_mapping_of(file.id.number, result) }
   claim if succeeds and (old @store).would_promote(file.id.number) {

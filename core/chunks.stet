@@ -14,12 +14,14 @@ inline fn Store.shorten(edit self, file: u32) {
   proved require @has_sound_parts()
   proved require @full_chunks(file) > 0 or @ledger.count(file, 0) == @needed_blocks(file)
   claim @keeps_outlines(old self)
+  claim if @head_blocks(file) > 0 { identical(self, old self) }
   claim every other: Int {
     other == file or @is_ready(other) == (old self).is_ready(other)
   }
 
   @files.shorten(file)
   proof {
+    looks_at_chunk(old self, file, head_index)
     looks_at_chunk(old self, file, 0)
     files.finds_layout(@files, file, @geometry.block_size)
   }

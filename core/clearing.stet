@@ -22,6 +22,7 @@ pub fn Store.clear_region(edit self) -> Int? {
 fn Store.cleared_region_with_chunk(edit self, file: u32, index: Int) -> Int? {
   proved require @has_sound_parts() and @is_balanced() and @is_ready(file)
   proved require @ledger.count(file, index) <= @space.region_blocks
+  claim before Space.break_whole_region(allocator, _) { not allocator.has_room() }
   claim if result is some(region) {
     @has_chunk_in(region, old self, file, index) and @space.keeps_whole_regions(old @space)
   } else {
@@ -109,6 +110,7 @@ fn Store.put_back(edit self, saved: [u8], start: Int) {
 // Empties the cheapest region, and returns it as a large one.
 fn Store.take_cleared_region(edit self) -> Int? {
   proved require @has_sound_parts() and @is_balanced()
+  claim before Space.break_whole_region(allocator, _) { not allocator.has_room() }
   claim if result is some(region) {
     (old @space).is_cheapest_to_clear(region)
       and could_be_region(region, @space.region_blocks)
@@ -148,6 +150,7 @@ fn Store.take_cleared_start(edit self, size: Size) -> Run {
 // block `first` on.
 fn Store.evict_all(edit self, first: Int, take live: List<Bool>) {
   proved require @has_sound_parts() and @has_left(first, live)
+  claim before Space.break_whole_region(allocator, _) { not allocator.has_room() }
   claim @follows(old self) and @keeps_chunks(old self)
   claim @space.uses_holes(old @space, count_of(old live))
   claim @is_clearing(first, (old live).size) and @ledger.is_unheld(first, (old live).size)
@@ -174,6 +177,7 @@ fn Store.evict_chunk(edit self, first: Int, start: Int, edit is_live: [Bool]) {
 
   file = @space.owner_of(start)
   was_short = @files.is_short(file)
+  proof looks_at_chunk(self, file, head_index)
   proof looks_at_chunk(self, file, 0)
   @lengthen(file)
   if @files.layout(file).pins > 0 { panic("a pinned file is never in the way") }
@@ -214,6 +218,7 @@ fn Store.promote_if_together(
 // split, and the rest of it stays.
 fn Store.replace_runs(edit self, file: u32, index: Int, first: Int, edit is_live: [Bool]) {
   proved require @has_sound_parts() and @is_ready(file) and @has_left(first, is_live)
+  claim before Space.break_whole_region(allocator, _) { not allocator.has_room() }
   claim @follows(old self) and @keeps_chunks(old self) and @has_left(first, is_live)
   claim @has_pushed_out(old self, old is_live, is_live)
   claim every at, flag in is_live { (old is_live)[at] or not flag }
@@ -319,6 +324,7 @@ fn Store.push_copy(edit self, file: u32, index: Int, source: Run) {
     }
   }
 
+  claim before Space.break_whole_region(allocator, _) { not allocator.has_room() }
   claim @has_copied(old self, file, index, source.start, source.size)
   claim @space.uses_holes(old @space, source.size)
 

@@ -24,13 +24,17 @@ pub fn Store.drop_start(edit self, file: File, count: Size) -> Size {
   if @is_pinned(file) { fail Error.pinned }
 
   @lengthen(file.number)
+  proof keeps_other_contents(old self, self, -1)
   if dropped % @geometry.region_size == 0 and dropped < size and not @has_head(file.number) {
     @drop_chunks(file.number, dropped / @geometry.region_size)
   } else {
     @drop_from_head(file.number, dropped)
   }
 
+  spec placed = self
+  prove @has_blocks(file.number, @needed_blocks(file.number))
   @shorten(file.number)
+  proof keeps_other_contents(placed, self, -1)
   dropped
 }
 
@@ -39,12 +43,13 @@ fn Store.drop_chunks(edit self, file: u32, count: Int) {
   spec dropped = count * (old @geometry).region_size
 
   proved require @is_valid() and @is_ready(file) and count > 0 and dropped < @size_of(file)
+  proved require @head_blocks(file) == 0
   claim @has_dropped_in_place(old self, file, dropped) and @stays_promoted(old self, file)
 
   proof looks_at_chunk(self, file, 0)
   proof has_no_later_chunks(self, file)
   for index in 0..@files.layout(file).full.size + 1 {
-    invariant @has_passed(old self, file, index)
+    invariant @has_passed(old self, file, index) and @head_blocks(file) == 0
     invariant every c in 0..index {
       if c < index - count {
         @ledger.count(file, c) == (old @ledger).count(file, c + count)
@@ -72,26 +77,76 @@ fn Store.drop_chunks(edit self, file: u32, count: Int) {
     }
   }
 
-  proof counts_kept_blocks(old self, file, count, 0)
+  proof counts_kept_blocks(old self, file, count)
   @reduce_size(file, dropped: count * @geometry.region_size)
-  proof shifts_bytes(old self, self, file, count, 0)
+  spec blocks = count * @space.region_blocks
+  prove every n in 0..@all_blocks(file) {
+    @block_at(file, n) == (old self).block_at(file, n + blocks)
+  } by {
+    finds_block(self, file, n)
+    numbers_blocks(old self, file, n / @space.region_blocks + count)
+  }
+
+  proof shifts_bytes(old self, self, file, blocks)
 }
 
 // Frees the blocks of the file's first `dropped` bytes, by way of its head.
 fn Store.drop_from_head(edit self, file: u32, dropped: Int) {
+  proved require @is_valid() and @is_ready(file) and 0 < dropped <= @size_of(file)
+  proved require dropped == @size_of(file) or dropped % @geometry.block_size == 0
+  claim @has_dropped_in_place(old self, file, dropped) and @full_chunks(file) == 0
+
   count = @blocks_for(dropped)
   @add_full_chunks_to_head(file)
+  @extend_head(file, count)
+  @free_from_head(file, dropped, count)
+}
+
+// Gives the head at least `count` blocks, from a file that has no full chunks. That goes through
+// the tail's runs, so it takes them all at once, apart from the one that's growing.
+fn Store.extend_head(edit self, file: u32, count: Int) {
+  proved require @is_valid() and @is_ready(file)
+  proved require @full_chunks(file) == 0 and count <= @all_blocks(file)
+  claim @has_dropped_in_place(old self, file, 0) and @full_chunks(file) == 0
+  claim @head_blocks(file) >= count
+
+  proof looks_at_chunk(self, file, head_index)
   lacking = count - @files.layout(file).head.blocks()
-  if lacking > 0 {
-    // This goes through the tail's runs, so it takes them all now, apart from the one that's
-    // growing.
-    last = @files.layout(file).tail.last() else panic("the file has the blocks that it drops")
-    @hand_back(file, 0, head_index, max(lacking, last.first))
-    @files.layout(file).is_head_new = true
+  if lacking <= 0 { return }
+  prove @has_blocks(file, @needed_blocks(file))
+  last = @files.layout(file).tail.last() else panic("the file has that many blocks")
+  @hand_back(file, 0, head_index, max(lacking, last.first))
+  @note_head(file, is_new: true)
+  proof shifts_flat_bytes(old self, self, file, 0)
+}
+
+// Frees the head's first `count` blocks, which hold the file's first `dropped` bytes.
+fn Store.free_from_head(edit self, file: u32, dropped: Int, count: Int) {
+  proved require @is_valid() and @is_ready(file) and @full_chunks(file) == 0
+  proved require 0 < count <= @head_blocks(file)
+  proved require dropped == min(count * @geometry.block_size, @size_of(file))
+  claim @has_dropped_in_place(old self, file, dropped) and @full_chunks(file) == 0
+
+  var freed = 0
+  while freed < count {
+    invariant 0 <= freed <= count and @has_passed(old self, file, 0)
+    invariant @head_blocks(file) == (old self).head_blocks(file) - freed
+    invariant every i in 0..@head_blocks(file) {
+      @ledger.block(file, head_index, i) == (old @ledger).block(file, head_index, i + freed)
+    }
+
+    run = @take_from_head(file, count - freed)
+    @space.release_small(run)
+    freed += run.size
   }
 
-  @shift_head(file, count, to: none)
+  spec placed = self
   @files.layout(file).size -= dropped
+  proof keeps_the_chunks(placed, self, file)
+  prove (old self).has_blocks(file, (old self).needed_blocks(file))
+  proof counts_later_blocks((old self).size_of(file), @geometry.block_size, count)
+  prove @all_blocks(file) == (old self).all_blocks(file) - count
+  proof shifts_flat_bytes(old self, self, file, count)
 }
 
 // Puts up to `count` of a small chunk's first blocks on the end of the earlier chunk `to`.
@@ -99,8 +154,9 @@ fn Store.hand_back(edit self, file: u32, index: Int, to: Int, count: Int) {
   spec held = (old @ledger).count(file, index)
 
   proved require @has_sound_parts() and @is_balanced() and @is_ready(file)
-  proved require to < index and count > 0
+  proved require head_index <= to < index and count > 0
   claim @has_handed_back(old self, file, index, to, count, held) and @is_balanced()
+  claim @space.is_like(old @space)
 
   proof ledger.finds_places(@ledger, file, index)
   runs = @take_runs(file, index, 0)
@@ -108,6 +164,7 @@ fn Store.hand_back(edit self, file: u32, index: Int, to: Int, count: Int) {
     spec done = blocks_before(runs, at)
 
     invariant done >= 0 and @has_handed_back(old self, file, index, to, count, done)
+    invariant @space.is_like(old @space)
     invariant every block: Int {
       if (old @ledger).is_in(block, file, index, done) {
         @space.use_of(block) == :small and @ledger.place_of(block) is none

@@ -261,6 +261,7 @@ pub fn Files.shorten(edit self, number: u32) {
     or ((old self).body_of(number) is :long(at)
       and (old @layouts).get(at) is some(was)
       and was.full.is_empty()
+      and was.head.blocks() == 0
       and was.tail.size <= 1
       and @body_of(number) is :short(short)
       and short.size == was.size

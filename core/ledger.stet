@@ -127,6 +127,23 @@ pub spec fn Ledger.dropped(self, before: Ledger, file: Int, chunk: Int, kept: In
     })
 }
 
+// Is it like `before`, but without a small chunk's first `count` blocks?
+pub spec fn Ledger.shifted(self, before: Ledger, file: Int, chunk: Int, count: Int) -> Bool {
+  @differs_in(before, file, chunk)
+    and not @held(file, chunk).is_large
+    and @count(file, chunk) == before.count(file, chunk) - count
+    and (every i in 0..@count(file, chunk) {
+      @block(file, chunk, i) == before.block(file, chunk, i + count)
+    })
+    and (every block: Int {
+      if before.is_in(block, file, chunk, 0) and not before.is_in(block, file, chunk, count) {
+        @place_of(block) is none
+      } else {
+        @use_of(block) == before.use_of(block)
+      }
+    })
+}
+
 // Numbers in a proof have no limit, but those in a map's key do.
 pub spec fn could_be_chunk(file: Int, chunk: Int) -> Bool {
   0 <= file <= u32.max_value() and Int.min_value() <= chunk <= Int.max_value()
@@ -176,6 +193,26 @@ pub spec fn Ledger.cut_to(self, file: Int, chunk: Int, kept: Int) -> Ledger {
     chunks: @chunks.with_entry((file, chunk), Held { blocks: @held(file, chunk).blocks[..kept] }),
     places: range_list(0, @places.size)
       .map(block => if @is_in(block, file, chunk, kept) { none } else { @place_of(block) }),
+  }
+}
+
+pub spec fn Ledger.without_first(self, file: Int, chunk: Int, count: Int) -> Ledger {
+  opaque
+
+  require could_be_chunk(file, chunk)
+  require @is_valid() and 0 <= count <= @count(file, chunk) and not @held(file, chunk).is_large
+  claim result.is_valid() and result.shifted(self, file, chunk, count)
+
+  Ledger {
+    chunks: @chunks.with_entry((file, chunk), Held { blocks: @held(file, chunk).blocks[count..] }),
+    places: range_list(0, @places.size).map(block => match @place_of(block) {
+      some(place) if place.file == file and place.chunk == chunk => if place.position < count {
+        none
+      } else {
+        some(Place { ..place, position: place.position - count })
+      }
+      else => @place_of(block)
+    }),
   }
 }
 

@@ -18,7 +18,6 @@ pub fn Store.mapping(self, file: File) -> List<Piece> {
     result.size == @fewest_pieces(file.number)
   }
 
-  var pieces = List<Piece>()
   Geometry { block_size, region_size } = @geometry
   proof looks_at_chunk(self, file.number, 0)
   layout = match @files.find(file) {
@@ -32,16 +31,17 @@ pub fn Store.mapping(self, file: File) -> List<Piece> {
     :long(at) => @files.layouts[at]
   }
 
-  head_runs = layout.head.runs_from(0)
+  var pieces = @head_pieces(file.number)
+  proof looks_at_chunk(self, file.number, head_index)
   head_size = layout.head.blocks() * block_size
-  for index in head_index..layout.full.size + 1 {
+  for index in 0..layout.full.size + 1 {
     invariant large_pieces_are_aligned(pieces, region_size) and @maps_start_of(file.number, pieces)
-    invariant end_of(pieces, pieces.size) == min(index * region_size, layout.size)
+    invariant end_of(pieces, pieces.size) == min(head_size + index * region_size, layout.size)
     invariant if @is_promoted(file.number) {
       pieces.size == if index <= layout.full.size { index } else { index - 1 + layout.tail.size }
     }
 
-    var offset = if index == head_index { 0 } else { head_size + index * region_size }
+    var offset = head_size + index * region_size
     proof measures_chunk(self, file.number, index)
     if layout.full.get(index) is some(:large(region)) {
       // The file may end inside the region's last block, and then it doesn't fill the region.
@@ -54,7 +54,7 @@ pub fn Store.mapping(self, file: File) -> List<Piece> {
     }
 
     proof looks_at_chunk(self, file.number, index)
-    runs = if index == head_index { head_runs[..] } else { layout.runs_of(index)[..] }
+    runs = layout.runs_of(index)
     proof if runs.size > 0 { finds_run_span(self, file.number, index, 0) }
     for at, run in runs {
       invariant large_pieces_are_aligned(pieces, region_size)
@@ -62,7 +62,7 @@ pub fn Store.mapping(self, file: File) -> List<Piece> {
       invariant if @is_promoted(file.number) { pieces.size == index + at }
       invariant runs.size == 0 or offset == end_of(pieces, pieces.size)
       invariant end_of(pieces, pieces.size)
-        == min(index * region_size + blocks_before(runs, at) * block_size, layout.size)
+        == min(head_size + index * region_size + blocks_before(runs, at) * block_size, layout.size)
 
       proof finds_run_span(self, file.number, index, at)
       size = min(run.size * block_size, layout.size - offset)
@@ -73,7 +73,36 @@ pub fn Store.mapping(self, file: File) -> List<Piece> {
   }
 
   proof measures_chunk(self, file.number, layout.full.size)
-  proof counts_chunks(self, file.number)
+  proof if head_size == 0 { counts_chunks(self, file.number) }
+  pieces
+}
+
+// Returns the pieces of a long file's head. None is large, even if it fills a region.
+fn Store.head_pieces(self, file: u32) -> List<Piece> {
+  proved require @is_valid()
+  claim @maps_start_of(file, result) and every piece in result { not piece.is_large }
+  claim end_of(result, result.size) == min(@start_of(file, 0), @size_of(file))
+  claim @head_blocks(file) > 0 or result.size == 0
+
+  block_size = @geometry.block_size
+  layout = @files.layout(file)
+  proof looks_at_chunk(self, file, head_index)
+  var pieces = List<Piece>()
+  runs = layout.head.runs_from(0)
+  prove runs == @runs_in(file, head_index)
+  for at, run in runs {
+    invariant @maps_start_of(file, pieces) and every piece in pieces { not piece.is_large }
+    invariant end_of(pieces, pieces.size) == min(blocks_before(runs, at) * block_size, layout.size)
+    invariant @head_blocks(file) > 0 or pieces.size == 0
+
+    proof looks_at_run(self, file, head_index, at)
+    proof finds_run_span(self, file, head_index, at)
+    offset = run.first * block_size
+    size = min(run.size * block_size, layout.size - offset)
+    proof reads_span(self, file, offset, run.start * block_size, size)
+    pieces.push(Piece { offset, address: run.start * block_size, size, is_large: false })
+  }
+
   pieces
 }
 
@@ -83,7 +112,7 @@ pub fn Store.pin(edit self, file: File, is_lasting: Bool = false) -> List<Piece>
   claim @is_valid() and @keeps_contents(old self)
   claim succeeds == (old self).has(file)
   claim if fails { identical(self, old self) }
-  claim if (old self).is_promoted(file.number) { @keeps_whole_regions(old self) }
+  claim if (old self).needs_no_region(file.number) { @keeps_whole_regions(old self) }
   claim if succeeds {
     large_pieces_are_aligned(result, @region_size()) and @is_mapping_of(file.number, result)
   }
@@ -107,15 +136,19 @@ pub fn Store.pin(edit self, file: File, is_lasting: Bool = false) -> List<Piece>
 fn Store.settle(edit self, file: u32, is_lasting: Bool) {
   proved require @is_valid()
   claim @is_valid() and @keeps_contents(old self)
-  claim if (old self).is_promoted(file) { @keeps_whole_regions(old self) }
-  claim if (old self).is_promoted(file) or not (old @space).has_pins() { @is_promoted(file) }
+  claim if (old self).needs_no_region(file) { @keeps_whole_regions(old self) }
+  claim if (old self).needs_no_region(file) or not (old @space).has_pins() { @is_promoted(file) }
   claim if (old self).would_gather(file) { @is_gathered(file) }
 
   @lengthen(file)
+  proof keeps_other_contents(old self, self, -1)
   @cut_head_into_chunks(file)
+  spec cut = self
+  prove @keeps_contents(old self) and @has_blocks(file, @needed_blocks(file))
+  prove if (old self).needs_no_region(file) { @is_promoted(file) }
   @promote_full_chunks(file)
   if is_lasting { @place_lasting_remainder(file) } else { @gather_remainder(file) }
-  proof keeps_other_contents(old self, self, -1)
+  proof keeps_other_contents(cut, self, -1)
 }
 
 pub fn Store.unpin(edit self, file: File) {

@@ -5,8 +5,7 @@ part of store
 // Takes a file from `held` blocks to `needed`, and gives it its new size.
 inline fn Store.place_blocks(edit self, file: File, size: Int, held: Int, needed: Int) {
   proved require @is_valid() and size >= 0
-  proved require held == @needed_blocks(file.number)
-    and needed == size.ceil_div(@geometry.block_size)
+  proved require held == @all_blocks(file.number) and needed == size.ceil_div(@geometry.block_size)
   claim @has_resized(old self, file.number, size)
 
   @touch_ahead()
@@ -28,10 +27,11 @@ inline fn Store.resize_short(
   needed: Int,
 ) -> Bool {
   proved require @is_valid() and @files.body_of(file) is :short(short) and short.start == old_start
-  proved require held == @needed_blocks(file) and needed == Int(size).ceil_div(@geometry.block_size)
+  proved require held == @all_blocks(file) and needed == Int(size).ceil_div(@geometry.block_size)
   claim if result { @has_resized(old self, file, size) } else { identical(self, old self) }
 
   proof {
+    looks_at_chunk(self, file, head_index)
     looks_at_chunk(self, file, 0)
     looks_at_run(self, file, 0, 0)
     ledger.finds_places(@ledger, file, 0)
@@ -64,11 +64,13 @@ inline fn Store.resize_short(
 
 inline fn Store.resize_long(edit self, file: u32, size: Size, held: Int, needed: Int) {
   proved require @is_valid()
-  proved require held == @needed_blocks(file) and needed == size.ceil_div(@geometry.block_size)
+  proved require held == @all_blocks(file) and needed == size.ceil_div(@geometry.block_size)
+  claim before Space.break_whole_region(allocator, _) { not allocator.has_room() }
   claim @has_resized(old self, file, size)
 
   @lengthen(file)
   spec ready = self
+  proof looks_at_chunk(self, file, head_index)
   head = @files.layout(file).head.blocks()
   if needed > held {
     @grow(file, held - head, needed - head)
@@ -79,12 +81,13 @@ inline fn Store.resize_long(edit self, file: u32, size: Size, held: Int, needed:
     @shrink(file, needed - head)
   }
 
-  prove @is_resizing(ready, file)
-  prove @has_blocks(file, needed) and @promotes(old self, file)
+  prove @resizes(ready, file) and @is_ready(file) and @head_blocks(file) == min(head, needed)
+  prove @has_blocks(file, max(needed - head, 0)) and @promotes(old self, file)
   spec placed = self
   @files.layout(file).size = size
   proof keeps_the_chunks(placed, self, file)
   @shorten(file)
+  prove @all_blocks(file) == needed and @head_blocks(file) == min(head, needed)
   prove @resizes(old self, file) and @has_blocks(file, @needed_blocks(file))
   proof stays_valid(old self, self, file)
 }
@@ -95,6 +98,7 @@ fn Store.grow(edit self, file: u32, held: Int, needed: Int) {
 
   proved require @has_sound_parts() and @is_balanced() and @is_ready(file)
   proved require @has_blocks(file, held) and held < needed
+  claim before Space.break_whole_region(allocator, _) { not allocator.has_room() }
   claim @is_resizing(old self, file) and @has_blocks(file, needed) and @promotes(old self, file)
   claim if @full_chunks(file) == was_full { @space.crowds(old @space) }
 
@@ -147,6 +151,7 @@ inline fn Store.grow_tail(edit self, file: u32, index: Int, held: Int, goal: Int
 fn Store.promote_full_chunks(edit self, file: u32) {
   proved require @has_sound_parts() and @is_balanced() and @is_ready(file)
   proved require @has_blocks(file, @needed_blocks(file))
+  claim before Space.break_whole_region(allocator, _) { not allocator.has_room() }
   claim @follows(old self) and @is_balanced() and @keeps_chunks(old self)
   claim if (old self).is_promoted(file) { identical(self, old self) }
   claim (old @space).has_pins() or every index in 0..@full_chunks(file) { @is_large(file, index) }
@@ -173,6 +178,7 @@ fn Store.promote_full_chunks(edit self, file: u32) {
 fn Store.gather_remainder(edit self, file: u32) {
   proved require @has_sound_parts() and @is_balanced() and @is_ready(file)
   proved require @has_blocks(file, @needed_blocks(file))
+  claim before Space.break_whole_region(allocator, _) { not allocator.has_room() }
   claim @follows(old self) and @is_balanced() and @keeps_chunks(old self)
   claim @space.keeps_whole_regions(old @space)
   claim @is_gathered(file)
@@ -186,6 +192,7 @@ fn Store.gather_remainder(edit self, file: u32) {
   proof has_no_later_chunks(self, file)
   proof space.small_blocks_are_in_broken_regions(@space, @runs_in(file, index)[0].start)
   if @take_one_run(size) is some(run) {
+    proof has_no_later_chunks(self, file)
     @move_tail(file, index, 0, run)
   } else if @space.hole_blocks + size >= @space.region_blocks {
     // The holes are too few to clear a region only because the tail is in them.
@@ -220,6 +227,7 @@ fn Store.tail_blocks(self, file: u32) -> Int {
 fn Store.gather_in_cleared_start(edit self, file: u32, index: Int, size: Size) {
   proved require @has_sound_parts() and @is_balanced() and @is_ready(file)
   proved require size == @ledger.count(file, index) and 0 < size < @space.region_blocks
+  claim before Space.break_whole_region(allocator, _) { not allocator.has_room() }
   claim @extends(old self, file, index, 0) and @space.keeps_whole_regions(old @space)
   claim @runs_in(file, index).size == 1
 
@@ -266,6 +274,7 @@ fn Store.move_tail(edit self, file: u32, index: Int, at: Int, run: Run) {
 // This is a small allocation, so it clears a broken region and leaves the whole ones alone.
 fn Store.take_one_run(edit self, size: Size) -> Run? {
   proved require @has_sound_parts() and @is_balanced() and 0 < size < @space.region_blocks
+  claim before Space.break_whole_region(allocator, _) { not allocator.has_room() }
   claim if result is some(run) {
     @follows(old self)
       and @keeps_chunks(old self)
@@ -303,6 +312,7 @@ fn Store.promote(edit self, file: u32, index: Int) -> Bool {
 
   proved require @has_sound_parts() and @is_balanced() and @is_ready(file)
   proved require not @is_large(file, index) and count <= @space.region_blocks
+  claim before Space.break_whole_region(allocator, _) { not allocator.has_room() }
   claim if result {
     @extends(old self, file, index, @space.region_blocks - count) and @is_large(file, index)
   } else {
@@ -409,6 +419,7 @@ fn Store.copy_blocks(edit self, from: Int, to: Int, count: Int) {
 
 fn Store.add_small_blocks(edit self, file: u32, index: Int, count: Int) {
   proved require @has_sound_parts() and @is_balanced() and @is_ready(file) and count > 0
+  claim before Space.break_whole_region(allocator, _) { not allocator.has_room() }
   claim @extends(old self, file, index, count) and @space.crowds(old @space)
   claim not (old @space).is_all_large()
 
@@ -488,7 +499,7 @@ fn Store.shrink(edit self, file: u32, needed: Int) {
 
 // Frees the file's chunks from this one on.
 fn Store.free_chunks(edit self, file: u32, first: Int) {
-  proved require @has_sound_parts() and @is_balanced() and @is_ready(file)
+  proved require @has_sound_parts() and @is_balanced() and @is_ready(file) and first >= 0
   claim @follows(old self) and @is_balanced() and @space.keeps_whole_regions(old @space)
   claim every f: Int {
     every c: Int {
@@ -545,6 +556,7 @@ fn Store.trim_chunk(edit self, file: u32, index: Int, kept: Int) {
 
   proved require @has_sound_parts() and @is_balanced() and @is_ready(file)
   proved require 0 <= kept <= @ledger.count(file, index)
+  proved require index != head_index or kept < @head_blocks(file)
   claim @trims(old self, file, index, kept)
 
   proof looks_at_chunk(self, file, index)
@@ -554,6 +566,13 @@ fn Store.trim_chunk(edit self, file: u32, index: Int, kept: Int) {
     layout.head.find(kept)
   } else {
     layout.runs_of(index).partition_point(run => Int(run.first) + run.size <= kept)
+  }
+
+  proof looks_at_run(self, file, index, at)
+  prove if @runs_in(file, index).get(at) is some(run) {
+    run.first <= kept < run.first + run.size
+  } by {
+    looks_at_run(self, file, index, at + 1)
   }
 
   runs = @take_runs(file, index, at)

@@ -190,6 +190,7 @@ pub fn Space.make_small(edit self, region: Int) -> Run {
 pub fn Space.take_small(edit self, size: Size, spare: Size = 0) -> Run {
   require size > 0
   proved require @is_valid()
+  claim before Space.break_whole_region(allocator, _) { not allocator.has_room() }
   claim if old @hole_blocks > 0 { @whole == old @whole }
   claim @took(old self, result) and result.size <= size and @uses_holes(old self, result.size)
   claim if (old self).has_hole_of(size) { result.size == size }

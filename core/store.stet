@@ -16,6 +16,7 @@ part terms/store
 
 import ./error { Error }
 import ./files { Chunk, Extent, File, Files, Layout, Room, Short, head_index }
+import ./head { lacks_first_blocks }
 import ./ledger { Held, Ledger, Place }
 import ./pins { Pins }
 import ./space {
@@ -290,6 +291,7 @@ inline fn Store.note_room(edit self, file: File) {
   edit layout = @files.layouts[at]
   last = layout.tail.last() else return
   if layout.pins > 0 { return }
+  proof looks_at_chunk(old self, file.number, head_index)
   block_size = @geometry.block_size
   size = layout.full.size * @geometry.region_size
     + (layout.head.blocks() + last.first + last.size) * block_size
@@ -370,19 +372,10 @@ pub fn Store.resize(edit self, file: File, size: Size) {
 // Gives a file the blocks for a new size, and leaves any new bytes for the caller to set.
 fn Store.set_size(edit self, file: File, size: Int) {
   proved require @is_valid() and size >= 0
+  claim before Space.break_whole_region(allocator, _) { not allocator.has_room() }
   claim succeeds
     == ((old self).can_have_size(file, size) and (old self).layout_of(file.number).pins == 0)
-  claim if fails {
-    identical(self, old self)
-  } else {
-    @edits(old self, file)
-      and @crowds(old self)
-      and @keeps_promoted(old self, file.number)
-      and @size_of(file.number) == size
-      and every at in 0..min(size, (old self).size_of(file.number)) {
-        @contents(file.number)[at] == (old self).contents(file.number)[at]
-      }
-  }
+  claim if fails { identical(self, old self) } else { @has_set_size(old self, file, size) }
 
   proof looks_at_chunk(self, file.number, 0)
   proof space.counts_the_room(@space)
@@ -391,16 +384,10 @@ fn Store.set_size(edit self, file: File, size: Int) {
   needed = @blocks_for(size)
   if needed - held > @space.free_blocks() { fail Error.no_space }
 
-  // Blocks that have yet to be promoted are, along with the new ones, once they fill a chunk.
-  if needed >= @space.region_blocks and @has_new_head(file.number) {
-    @lengthen(file.number)
-    @cut_head_into_chunks(file.number)
-  }
-
+  if @has_head(file.number) { return @resize_with_head(file, size, held, needed) }
   @place_blocks(file, size, held, needed)
   proof keeps_other_contents(old self, self, file.number)
   proof keeps_bytes(old self, self, file.number)
-  if @has_head(file.number) { @add_full_chunks_to_head(file.number) }
 }
 
 fn Store.blocks_for(self, size: Int) -> Int { size.ceil_div(@geometry.block_size) }
@@ -450,8 +437,11 @@ inline fn Store.span_at(self, file: File, offset: Size, limit: Int) -> Span {
 
   most = min(layout.size - offset, limit)
   in_chunks = offset - layout.head.blocks() * block_size
+  proof looks_at_chunk(self, file.number, head_index)
   if in_chunks < 0 {
-    return span_in(layout.head.run(layout.head.find(offset / block_size)), offset, most, block_size)
+    found = layout.head.find(offset / block_size)
+    proof finds_run_of_byte(self, file.number, offset, found)
+    return span_in(layout.head.run(found), offset, most, block_size)
   }
 
   index = in_chunks / region_size

@@ -636,7 +636,9 @@ fn Trial.check_growth(self, earlier: Trial, pick: Int) {
   if @models[pick].file != file or size <= bytes.size { return }
 
   var replay = copy earlier
-  if replay.store.has_new_head(file.number) and @shape.blocks_for(size) >= @shape.region_blocks {
+  if replay.store.has_head(file.number)
+      and replay.store.files.layout(file.number).is_head_new
+      and @shape.blocks_for(size) >= @shape.region_blocks {
     replay.store.lengthen(file.number)
     replay.store.cut_head_into_chunks(file.number)
   }

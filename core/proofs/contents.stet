@@ -5,9 +5,8 @@ part of store
 spec fn address_in(ledger: Ledger, geometry: Geometry, file: Int, offset: Int) -> Int {
   opaque
 
-  skip = offset % geometry.region_size
-  block = ledger.block(file, offset / geometry.region_size, skip / geometry.block_size)
-  block * geometry.block_size + skip % geometry.block_size
+  at = position_of(geometry, ledger.count(file, head_index), offset)
+  ledger.block(file, at.index, at.block) * geometry.block_size + at.byte
 }
 
 spec fn Store.address_of(self, file: Int, offset: Int) -> Int {
@@ -29,56 +28,80 @@ spec fn Store.is_span(self, file: Int, offset: Int, address: Int, size: Int) -> 
 // Where an offset is in its file's chunks.
 spec data Position { index: Int, block: Int, byte: Int }
 
-spec fn position_of(geometry: Geometry, offset: Int) -> Position {
+spec fn position_of(geometry: Geometry, head_blocks: Int, offset: Int) -> Position {
   opaque
 
-  skip = offset % geometry.region_size
+  in_chunks = offset - head_blocks * geometry.block_size
+  skip = if in_chunks < 0 { offset } else { in_chunks % geometry.region_size }
   Position {
-    index: offset / geometry.region_size,
+    index: if in_chunks < 0 { head_index } else { in_chunks / geometry.region_size },
     block: skip / geometry.block_size,
     byte: skip % geometry.block_size,
   }
 }
 
-proof fn splits_offset(geometry: Geometry, region_blocks: Int, offset: Int) {
-  spec at = position_of(geometry, offset)
-
-  require geometry.region_size == region_blocks * geometry.block_size and offset >= 0
-
-  claim 0 <= at.index <= offset
-    and 0 <= at.block < region_blocks
-    and 0 <= at.byte < geometry.block_size
-  claim offset == at.index * geometry.region_size + at.block * geometry.block_size + at.byte
-  claim at.index == offset / geometry.region_size
+spec fn Store.position_in(self, file: Int, offset: Int) -> Position {
+  position_of(@geometry, @head_blocks(file), offset)
 }
 
-proof fn finds_address(ledger: Ledger, geometry: Geometry, file: Int, offset: Int) {
-  spec at = position_of(geometry, offset)
+// Returns the offset of a chunk's first byte.
+spec fn Store.start_of(self, file: Int, index: Int) -> Int {
+  if index == head_index { return 0 }
+  @head_blocks(file) * @geometry.block_size + index * @geometry.region_size
+}
 
-  claim address_in(ledger, geometry, file, offset)
-    == ledger.block(file, at.index, at.block) * geometry.block_size + at.byte
+proof fn splits_offset(store: Store, file: Int, offset: Int) {
+  spec geometry = store.geometry
+  spec at = store.position_in(file, offset)
+  spec in_chunks = offset - store.head_blocks(file) * geometry.block_size
+
+  require geometry.region_size == store.space.region_blocks * geometry.block_size and offset >= 0
+
+  claim at.block >= 0 and 0 <= at.byte < geometry.block_size
+  claim if in_chunks < 0 {
+    at.index == head_index and at.block < store.head_blocks(file)
+  } else {
+    0 <= at.index <= offset
+      and at.index == in_chunks / geometry.region_size
+      and at.block < store.space.region_blocks
+  }
+
+  claim offset == store.start_of(file, at.index) + at.block * geometry.block_size + at.byte
+}
+
+proof fn finds_address(store: Store, file: Int, offset: Int) {
+  spec at = store.position_in(file, offset)
+
+  claim store.address_of(file, offset)
+    == store.ledger.block(file, at.index, at.block) * store.geometry.block_size + at.byte
 }
 
 // A file holds each block that its size reaches into.
 proof fn holds_block(store: Store, file: u32, index: Int, block: Int) {
   spec region_blocks = store.space.region_blocks
+  spec start = store.start_of(file, index)
 
-  require store.is_valid() and index >= 0 and 0 <= block < region_blocks
+  require store.is_laid_out() and index >= head_index
+  require 0 <= block < if index == head_index { store.head_blocks(file) } else { region_blocks }
 
   claim (block < store.ledger.count(file, index))
-      == (index * store.geometry.region_size + block * store.geometry.block_size
-        < store.size_of(file))
+      == (start + block * store.geometry.block_size < store.size_of(file))
     or index > store.full_chunks(file)
-  claim if index > store.full_chunks(file) {
-    index * store.geometry.region_size >= store.size_of(file)
+  claim if index > store.full_chunks(file) { start >= store.size_of(file) }
+
+  prove store.has_blocks(file, store.needed_blocks(file))
+  number = if index == head_index {
+    block
+  } else {
+    store.head_blocks(file) + index * region_blocks + block
   }
 
-  number = index * region_blocks + block
-  prove (number < store.needed_blocks(file))
+  prove number * store.geometry.block_size == start + block * store.geometry.block_size
+  prove (number < store.all_blocks(file))
     == (number * store.geometry.block_size < store.size_of(file))
 }
 
-proof fn held_block_is_in_image(store: Store, file: u32, index: Size, position: Int) {
+proof fn held_block_is_in_image(store: Store, file: u32, index: Int, position: Int) {
   spec block = store.ledger.block(file, index, position)
 
   require store.has_sound_parts()
@@ -94,29 +117,30 @@ proof fn held_block_is_in_image(store: Store, file: u32, index: Size, position: 
 
 // Each of a file's bytes is in one of its blocks.
 proof fn finds_byte(store: Store, file: u32, offset: Int) {
-  spec at = position_of(store.geometry, offset)
+  spec at = store.position_in(file, offset)
   spec block = store.ledger.block(file, at.index, at.block)
   spec address = store.address_of(file, offset)
 
-  require store.is_valid() and 0 <= offset < store.size_of(file)
+  require store.is_laid_out() and 0 <= offset < store.size_of(file)
 
-  claim 0 <= at.index <= offset
+  claim head_index <= at.index <= offset
     and 0 <= at.block < store.ledger.count(file, at.index)
     and 0 <= at.byte < store.geometry.block_size
-  claim offset
-    == at.index * store.geometry.region_size + at.block * store.geometry.block_size + at.byte
+  claim offset == store.start_of(file, at.index) + at.block * store.geometry.block_size + at.byte
   claim 0 <= address < store.image.size and address == block * store.geometry.block_size + at.byte
   claim store.ledger.place_of(block) == Place { file, chunk: at.index, position: at.block }
   claim store.data(file, at.index, at.block).get(at.byte) == store.byte_at(file, offset)
 
+  splits_offset(store, file, offset)
+  finds_address(store, file, offset)
   holds_block(store, file, at.index, at.block)
   held_block_is_in_image(store, file, at.index, at.block)
 }
 
 // Consecutive blocks of a chunk are a span, as far as the file goes.
-proof fn finds_span(store: Store, file: u32, index: Size, first: Int, start: Int, count: Int) {
+proof fn finds_span(store: Store, file: u32, index: Int, first: Int, start: Int, count: Int) {
   spec block_size = store.geometry.block_size
-  spec offset = index * store.geometry.region_size + first * block_size
+  spec offset = store.start_of(file, index) + first * block_size
 
   require store.is_valid()
     and first >= 0
@@ -133,7 +157,7 @@ proof fn finds_span(store: Store, file: u32, index: Size, first: Int, start: Int
     min(count * block_size, store.size_of(file) - offset),
   )
   claim offset + (count - 1) * block_size < store.size_of(file)
-  claim (first + count) * block_size <= store.geometry.region_size
+  claim index == head_index or (first + count) * block_size <= store.geometry.region_size
 
   has_no_later_chunks(store, file)
   holds_block(store, file, index, first + count - 1)
@@ -142,21 +166,22 @@ proof fn finds_span(store: Store, file: u32, index: Size, first: Int, start: Int
   prove every at in offset..offset + count * block_size {
     store.address_of(file, at) == start * block_size + at - offset
   } by {
-    splits_offset(store.geometry, store.space.region_blocks, at)
-    finds_address(store.ledger, store.geometry, file, at)
-    position = position_of(store.geometry, at)
+    splits_offset(store, file, at)
+    finds_address(store, file, at)
+    position = store.position_in(file, at)
+    prove position.index == index
     prove first <= position.block < first + count
   }
 }
 
-proof fn finds_run_span(store: Store, file: u32, index: Size, at: Int) {
+proof fn finds_run_span(store: Store, file: u32, index: Int, at: Int) {
   spec runs = store.runs_in(file, index)
   spec block_size = store.geometry.block_size
 
   require store.is_valid() and 0 <= at < runs.size
 
   claim runs.get(at) is some(run) and {
-    offset = index * store.geometry.region_size + run.first * block_size
+    offset = store.start_of(file, index) + run.first * block_size
     store.is_span(
       file,
       offset,
@@ -164,7 +189,7 @@ proof fn finds_run_span(store: Store, file: u32, index: Size, at: Int) {
       min(run.size * block_size, store.size_of(file) - offset),
     )
       and run.first == blocks_before(runs, at)
-      and (run.first + run.size) * block_size <= store.geometry.region_size
+      and (index == head_index or (run.first + run.size) * block_size <= store.geometry.region_size)
   }
 
   looks_at_run(store, file, index, at)
@@ -184,7 +209,7 @@ proof fn finds_large_span(store: Store, file: u32, index: Size, region: u32) {
     region * region_size,
     min(region_size, store.size_of(file) - index * region_size),
   )
-  claim store.is_large(file, index)
+  claim store.is_large(file, index) and store.head_blocks(file) == 0
 
   looks_at_chunk(store, file, index)
   finds_span(store, file, index, 0, region * store.space.region_blocks, store.space.region_blocks)
@@ -193,10 +218,12 @@ proof fn finds_large_span(store: Store, file: u32, index: Size, region: u32) {
 proof fn finds_short_span(store: Store, file: u32, short: Short) {
   require store.is_valid() and store.files.body_of(file) == :short(short)
   claim store.size_of(file) == short.size and store.full_chunks(file) == 0
+  claim store.head_blocks(file) == 0
   claim short.size == 0
     or store.is_span(file, 0, short.start * store.geometry.block_size, short.size)
   claim short.size < store.geometry.region_size
 
+  looks_at_chunk(store, file, head_index)
   looks_at_chunk(store, file, 0)
   if short.size > 0 { finds_run_span(store, file, 0, 0) }
 }
@@ -210,8 +237,9 @@ proof fn reads_span(store: Store, file: Int, offset: Int, address: Int, size: In
 // The last run that starts at or before a byte is the one that holds it.
 proof fn finds_run_of_byte(store: Store, file: u32, offset: Size, at: Int) {
   spec block_size = store.geometry.block_size
-  spec index = offset / store.geometry.region_size
-  spec skip = offset % store.geometry.region_size
+  spec in_chunks = offset - store.head_blocks(file) * block_size
+  spec index = if in_chunks < 0 { head_index } else { in_chunks / store.geometry.region_size }
+  spec skip = if in_chunks < 0 { offset } else { in_chunks % store.geometry.region_size }
   spec runs = store.runs_in(file, index)
 
   require store.is_valid() and runs.get(at) is some(run) and run.first * block_size <= skip
@@ -228,6 +256,8 @@ proof fn finds_run_of_byte(store: Store, file: u32, offset: Size, at: Int) {
   }
 
   if offset < store.size_of(file) {
+    splits_offset(store, file, offset)
+    prove offset == store.start_of(file, index) + skip
     finds_byte(store, file, offset)
     finds_run_span(store, file, index, at)
     looks_at_run(store, file, index, at)
@@ -239,7 +269,8 @@ proof fn finds_run_of_byte(store: Store, file: u32, offset: Size, at: Int) {
 proof fn keeps_bytes(before: Store, after: Store, file: u32) {
   spec size = min(before.size_of(file), after.size_of(file))
 
-  require before.is_valid() and after.is_valid() and after.geometry == before.geometry
+  require before.is_laid_out() and after.is_laid_out() and after.geometry == before.geometry
+  require after.head_blocks(file) == min(before.head_blocks(file), after.all_blocks(file))
   require every index: Int {
     after.keeps_data(
       before,
@@ -254,13 +285,14 @@ proof fn keeps_bytes(before: Store, after: Store, file: u32) {
   }
 
   prove every offset in 0..size { after.byte_at(file, offset) == before.byte_at(file, offset) } by {
+    prove after.position_in(file, offset) == before.position_in(file, offset)
     finds_byte(before, file, offset)
     finds_byte(after, file, offset)
   }
 }
 
 proof fn keeps_other_contents(before: Store, after: Store, file: Int) {
-  require before.is_valid() and after.is_valid() and after.geometry == before.geometry
+  require before.is_laid_out() and after.is_laid_out() and after.geometry == before.geometry
   require every other: u32 {
     other == file
       or (after.size_of(other) == before.size_of(other)
@@ -274,7 +306,11 @@ proof fn keeps_other_contents(before: Store, after: Store, file: Int) {
   prove every other: u32 {
     other == file or after.contents(other) == before.contents(other)
   } by {
-    if other != file { keeps_bytes(before, after, other) }
+    if other != file {
+      prove before.has_blocks(other, before.needed_blocks(other))
+      prove after.keeps_chunk(before, other, head_index)
+      keeps_bytes(before, after, other)
+    }
   }
 }
 
@@ -338,6 +374,7 @@ proof fn finds_room_span(before: Store, after: Store, file: u32, size: Int) {
     and 0 < size <= was.room.size
   require after.size_of(file) == was.size + size and after.layout_of(file).tail == was.tail
   require after.full_chunks(file) == was.full.size
+  require after.head_blocks(file) == before.head_blocks(file)
 
   claim after.is_span(file, was.size, was.room.address, size)
 
@@ -347,13 +384,13 @@ proof fn finds_room_span(before: Store, after: Store, file: u32, size: Int) {
   last = was.tail[was.tail.size - 1]
   block_size = before.geometry.block_size
   prove was.size + was.room.size
-    == was.full.size * before.geometry.region_size + (last.first + last.size) * block_size
+    == before.start_of(file, was.full.size) + (last.first + last.size) * block_size
   prove last.size * block_size >= block_size
 }
 
 // A full chunk's blocks make a region's worth of bytes, and the file ends in the tail's.
 proof fn measures_chunk(store: Store, file: u32, index: Int) {
-  spec start = index * store.geometry.region_size
+  spec start = store.start_of(file, index)
   spec end = start + store.ledger.count(file, index) * store.geometry.block_size
 
   require store.is_valid() and 0 <= index <= store.full_chunks(file)
@@ -369,7 +406,7 @@ proof fn measures_chunk(store: Store, file: u32, index: Int) {
 proof fn counts_chunks(store: Store, file: u32) {
   spec full = store.full_chunks(file)
 
-  require store.is_valid()
+  require store.is_valid() and store.head_blocks(file) == 0
 
   claim store.fewest_pieces(file) == full + min(store.layout_of(file).tail.size, 1)
 

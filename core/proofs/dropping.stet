@@ -2,13 +2,42 @@
 
 part of store
 
-// Returns one of a chunk's blocks, or one of the next chunk's if the position is past its end.
-spec fn Store.block_from(self, file: Int, index: Int, position: Int) -> Int {
-  if position < @space.region_blocks {
-    @ledger.block(file, index, position)
-  } else {
-    @ledger.block(file, index + 1, position - @space.region_blocks)
+// Returns the file's `n`th block, counting from its start.
+spec fn Store.block_at(self, file: Int, n: Int) -> Int {
+  nth_block(@ledger, @space.region_blocks, file, n)
+}
+
+spec fn nth_block(ledger: Ledger, region_blocks: Int, file: Int, n: Int) -> Int {
+  opaque
+
+  in_chunks = n - ledger.count(file, head_index)
+  if in_chunks < 0 or region_blocks <= 0 { return ledger.block(file, head_index, n) }
+  ledger.block(file, in_chunks / region_blocks, in_chunks % region_blocks)
+}
+
+proof fn numbers_blocks(store: Store, file: Int, index: Int) {
+  spec head = store.head_blocks(file)
+  spec first = if index == head_index { 0 } else { head + index * store.space.region_blocks }
+  spec end = if index == head_index { head } else { first + store.space.region_blocks }
+
+  require index >= head_index
+
+  claim every n in first..end {
+    store.block_at(file, n) == store.ledger.block(file, index, n - first)
   }
+}
+
+// Where a block is, in a file that has no head.
+proof fn finds_block(store: Store, file: Int, n: Int) {
+  spec index = n / store.space.region_blocks
+  spec position = n % store.space.region_blocks
+
+  require store.head_blocks(file) == 0
+    and any count: Int { store.has_blocks(file, count) and 0 <= n < count }
+
+  claim 0 <= index <= store.full_chunks(file) and 0 <= position < store.ledger.count(file, index)
+  claim n == index * store.space.region_blocks + position
+  claim store.block_at(file, n) == store.ledger.block(file, index, position)
 }
 
 // Do the file's blocks make this many full chunks, with `rest` left over?
@@ -22,13 +51,13 @@ spec fn Store.fills_chunks(self, file: Int, full: Int, rest: Int) -> Bool {
 spec fn Store.has_passed(self, before: Store, file: Int, index: Int) -> Bool {
   @follows(before) and @is_balanced() and every f: Int {
     every c: Int {
-      (f == file and 0 <= c < index) or @ledger.held(f, c) == before.ledger.held(f, c)
+      (f == file and head_index <= c < index) or @ledger.held(f, c) == before.ledger.held(f, c)
     }
   }
 }
 
-// Of a chunk's first `done` blocks, have up to `count` gone to the chunk `to` if there is one, and
-// does it have just the others?
+// Of a chunk's first `done` blocks, have up to `count` gone to the chunk `to`, and does it have
+// just the others?
 spec fn Store.has_handed_back(
   self,
   before: Store,
@@ -43,24 +72,69 @@ spec fn Store.has_handed_back(
   @follows(before)
     and (every f: Int {
       every c: Int {
-        (f == file and (c == index or (c == to and to >= 0)))
-          or @ledger.held(f, c) == before.ledger.held(f, c)
+        (f == file and (c == index or c == to)) or @ledger.held(f, c) == before.ledger.held(f, c)
       }
     })
     and @ledger.count(file, index) == done - gone
     and (every i in 0..done - gone {
       @ledger.block(file, index, i) == before.ledger.block(file, index, i + count)
     })
-    and if to >= 0 {
-      @ledger.count(file, to) == had + gone and every i in 0..had + gone {
-        @ledger.block(file, to, i)
-          == if i < had {
-            before.ledger.block(file, to, i)
-          } else {
-            before.ledger.block(file, index, i - had)
-          }
-      }
+    and @ledger.count(file, to) == had + gone
+    and every i in 0..had + gone {
+      @ledger.block(file, to, i)
+        == if i < had {
+          before.ledger.block(file, to, i)
+        } else {
+          before.ledger.block(file, index, i - had)
+        }
     }
+}
+
+// Does this chunk have just the head's first `count` blocks, and the head just the others?
+spec fn Store.has_left_head(self, before: Store, file: Int, index: Int, count: Int) -> Bool {
+  @follows(before)
+    and @is_balanced()
+    and (every f: Int {
+      every c: Int {
+        (f == file and (c == index or c == head_index))
+          or @ledger.held(f, c) == before.ledger.held(f, c)
+      }
+    })
+    and @ledger.count(file, index) == count
+    and (every i in 0..count {
+      @ledger.block(file, index, i) == before.ledger.block(file, head_index, i)
+    })
+    and @head_blocks(file) == before.head_blocks(file) - count
+    and every i in 0..@head_blocks(file) {
+      @ledger.block(file, head_index, i) == before.ledger.block(file, head_index, i + count)
+    }
+}
+
+// Have this many full chunks been cut from a head that had all of the file's blocks?
+spec fn Store.has_cut(self, flat: Store, file: Int, full: Int) -> Bool {
+  cut = full * @space.region_blocks
+  @recounts(flat, file, full)
+    and @is_balanced()
+    and @keeps_other_blocks(flat, file)
+    and @fills_chunks(file, full, 0)
+    and (every c in 0..full {
+      every i in 0..@space.region_blocks {
+        @ledger.block(file, c, i)
+          == flat.ledger.block(file, head_index, c * @space.region_blocks + i)
+      }
+    })
+    and @head_blocks(file) == flat.head_blocks(file) - cut
+    and every i in 0..@head_blocks(file) {
+      @ledger.block(file, head_index, i) == flat.ledger.block(file, head_index, i + cut)
+    }
+}
+
+spec fn Store.keeps_other_blocks(self, before: Store, file: Int) -> Bool {
+  every other: Int {
+    every c: Int {
+      other == file or @ledger.held(other, c) == before.ledger.held(other, c)
+    }
+  }
 }
 
 // Has the file lost this many bytes from its start, with nothing moved or otherwise changed?
@@ -72,83 +146,132 @@ spec fn Store.has_dropped_in_place(self, before: Store, file: Int, count: Int) -
     and @keeps_contents_but(before, file)
     and @has_dropped(before, file, count)
     and @keeps_addresses(before, file, count)
+    and @keeps_other_addresses(before, file)
 }
 
-// What's left of a file without its first `chunks` chunks and `blocks` more blocks.
-proof fn counts_kept_blocks(store: Store, file: u32, chunks: Int, blocks: Int) {
+// What's left of a file that has no head, without its first `chunks` chunks.
+proof fn counts_kept_blocks(store: Store, file: u32, chunks: Int) {
   spec region_blocks = store.space.region_blocks
-  spec dropped = chunks * store.geometry.region_size + blocks * store.geometry.block_size
+  spec dropped = chunks * store.geometry.region_size
   spec kept = (store.size_of(file) - dropped).ceil_div(store.geometry.block_size)
   spec full = store.full_chunks(file) - chunks
-  spec rest = store.ledger.count(file, store.full_chunks(file)) - blocks
+  spec rest = store.ledger.count(file, store.full_chunks(file))
 
-  require store.is_valid() and chunks >= 0 and 0 <= blocks < region_blocks
-  require dropped < store.size_of(file)
+  require store.is_valid() and store.head_blocks(file) == 0
+  require chunks >= 0 and dropped < store.size_of(file)
 
-  claim kept > 0 and kept / region_blocks == if rest < 0 { full - 1 } else { full }
-  claim kept % region_blocks == if rest < 0 { rest + region_blocks } else { rest }
+  claim kept > 0 and kept / region_blocks == full and kept % region_blocks == rest
+  claim kept == store.all_blocks(file) - chunks * region_blocks
 
-  prove dropped == (chunks * region_blocks + blocks) * store.geometry.block_size
-  prove kept == store.needed_blocks(file) - (chunks * region_blocks + blocks)
-
-  // If the tail is too short, `rest` is negative, and the last full chunk makes up for it.
+  prove dropped == (chunks * region_blocks) * store.geometry.block_size
+  prove kept == store.all_blocks(file) - chunks * region_blocks
   prove kept == full * region_blocks + rest
 }
 
-// A file whose blocks are its later ones has its later bytes, at the same addresses.
-proof fn shifts_bytes(before: Store, after: Store, file: u32, chunks: Int, blocks: Int) {
-  spec dropped = chunks * before.geometry.region_size + blocks * before.geometry.block_size
+proof fn counts_later_blocks(size: Int, block_size: Int, count: Int) {
+  require block_size > 0 and 0 <= count <= size.ceil_div(block_size)
+  claim max(size - count * block_size, 0).ceil_div(block_size) == size.ceil_div(block_size) - count
+}
 
-  require before.is_valid() and after.has_sound_parts() and after.is_balanced()
-  require after.has_shape_of(before) and after.image == before.image
-  require after.keeps_other_files(before, file)
-    and after.has_blocks(file, after.needed_blocks(file))
-  require chunks >= 0 and 0 <= blocks < before.space.region_blocks
-  require after.size_of(file) == before.size_of(file) - dropped
-  require every c in 0..=after.full_chunks(file) {
-    every i in 0..after.ledger.count(file, c) {
-      after.ledger.block(file, c, i) == before.block_from(file, c + chunks, i + blocks)
-    }
+// Has only this file changed, and does it lack just the bytes of its first `count` blocks?
+spec fn Store.has_lost_blocks(self, before: Store, file: Int, count: Int) -> Bool {
+  before.is_valid_but(file)
+    and @has_sound_parts()
+    and @is_balanced()
+    and @has_shape_of(before)
+    and @image == before.image
+    and @keeps_other_files(before, file)
+    and @keeps_other_blocks(before, file)
+    and @has_blocks(file, @needed_blocks(file))
+    and not @has_head_and_full_chunks(file)
+    and count >= 0
+    and @size_of(file) == max(before.size_of(file) - count * @geometry.block_size, 0)
+}
+
+spec fn Store.has_later_bytes(self, before: Store, file: Int) -> Bool {
+  dropped = before.size_of(file) - @size_of(file)
+  @is_valid()
+    and @keeps_contents_but(before, file)
+    and @keeps_other_addresses(before, file)
+    and @has_dropped(before, file, dropped)
+    and @keeps_addresses(before, file, dropped)
+}
+
+// A file whose blocks are its later ones has its later bytes, at the same addresses.
+proof fn shifts_bytes(before: Store, after: Store, file: u32, count: Int) {
+  spec block_size = before.geometry.block_size
+
+  require after.has_lost_blocks(before, file, count)
+  require every n in 0..after.all_blocks(file) {
+    after.block_at(file, n) == before.block_at(file, n + count)
   }
 
-  claim after.is_valid() and after.keeps_contents_but(before, file)
-  claim after.has_dropped(before, file, dropped) and after.keeps_addresses(before, file, dropped)
+  claim after.has_later_bytes(before, file)
 
+  stays_valid(before, after, file)
   keeps_other_contents(before, after, file)
-  has_no_later_chunks(after, file)
-  prove every offset in 0..after.size_of(file) {
-    after.address_of(file, offset) == before.address_of(file, offset + dropped)
+  prove every other: u32 {
+    every offset: Int {
+      other == file or after.address_of(other, offset) == before.address_of(other, offset)
+    }
   } by {
-    finds_byte(after, file, offset)
-    finds_address(before.ledger, before.geometry, file, offset + dropped)
-    shifts_position(before.geometry, before.space.region_blocks, offset, chunks, blocks)
+    finds_address(before, other, offset)
+    finds_address(after, other, offset)
+  }
+
+  prove every offset in 0..after.size_of(file) {
+    after.address_of(file, offset) == before.address_of(file, offset + count * block_size)
+  } by {
+    finds_block_of_byte(after, file, offset)
+    finds_block_of_byte(before, file, offset + count * block_size)
+    prove (offset + count * block_size) / block_size == offset / block_size + count
+    prove offset / block_size < after.all_blocks(file)
   }
 }
 
-proof fn shifts_position(
-  geometry: Geometry,
-  region_blocks: Int,
-  offset: Int,
-  chunks: Int,
-  blocks: Int,
-) {
-  spec at = position_of(geometry, offset)
-  spec dropped = chunks * geometry.region_size + blocks * geometry.block_size
-  spec was = position_of(geometry, offset + dropped)
-
-  require geometry.region_size == region_blocks * geometry.block_size
-  require offset >= 0 and chunks >= 0 and 0 <= blocks < region_blocks
-
-  claim was.byte == at.byte
-  claim if at.block + blocks < region_blocks {
-    was.index == at.index + chunks and was.block == at.block + blocks
-  } else {
-    was.index == at.index + chunks + 1 and was.block == at.block + blocks - region_blocks
+// The same, for a file that has only a head and a tail, both before and after.
+proof fn shifts_flat_bytes(before: Store, after: Store, file: u32, count: Int) {
+  require after.has_lost_blocks(before, file, count)
+  require before.full_chunks(file) == 0 and after.full_chunks(file) == 0
+  require after.all_blocks(file) == before.all_blocks(file) - count
+  require every n in 0..after.all_blocks(file) {
+    after.flat_block(file, n) == before.flat_block(file, n + count)
   }
 
-  // Each offset is a chunk, a block and a byte, and their blocks' numbers differ by those dropped.
-  splits_offset(geometry, region_blocks, offset)
-  splits_offset(geometry, region_blocks, offset + dropped)
-  prove was.index * region_blocks + was.block
-    == (at.index + chunks) * region_blocks + at.block + blocks
+  claim after.has_later_bytes(before, file)
+
+  prove before.has_blocks(file, before.needed_blocks(file))
+
+  numbers_blocks(before, file, head_index)
+  numbers_blocks(before, file, 0)
+  numbers_blocks(after, file, head_index)
+  numbers_blocks(after, file, 0)
+  shifts_bytes(before, after, file, count)
+}
+
+spec fn Store.flat_block(self, file: Int, n: Int) -> Int {
+  head = @head_blocks(file)
+  if n < head { @ledger.block(file, head_index, n) } else { @ledger.block(file, 0, n - head) }
+}
+
+proof fn finds_block_of_byte(store: Store, file: u32, offset: Int) {
+  spec block_size = store.geometry.block_size
+
+  require store.has_sound_parts() and offset >= 0
+
+  claim store.address_of(file, offset)
+    == store.block_at(file, offset / block_size) * block_size + offset % block_size
+
+  at = store.position_in(file, offset)
+  splits_offset(store, file, offset)
+  finds_address(store, file, offset)
+  numbers_blocks(store, file, at.index)
+  first = if at.index == head_index {
+    0
+  } else {
+    store.head_blocks(file) + at.index * store.space.region_blocks
+  }
+
+  prove offset == (first + at.block) * block_size + at.byte
+  prove offset / block_size == first + at.block and offset % block_size == at.byte
 }

@@ -8,8 +8,11 @@ spec fn Store.size_of(self, file: Int) -> Int { @layout_of(file).size }
 
 spec fn Store.full_chunks(self, file: Int) -> Int { @layout_of(file).full.size }
 
+spec fn Store.head_blocks(self, file: Int) -> Int { @ledger.count(file, head_index) }
+
 // The chunks after the tail have no blocks.
 spec fn chunk_in(layout: Layout, index: Int) -> Chunk {
+  if index == head_index { return :small(layout.head.runs()) }
   if 0 <= index < layout.full.size { return layout.full[index] }
   if index == layout.full.size { :small(layout.tail) } else { :small([]) }
 }
@@ -246,8 +249,14 @@ spec fn Store.has_small_blocks(self, file: Int, index: Int) -> Bool {
   }
 }
 
-spec fn Store.needed_blocks(self, file: Int) -> Int {
-  @size_of(file).ceil_div(@geometry.block_size)
+spec fn Store.all_blocks(self, file: Int) -> Int { @size_of(file).ceil_div(@geometry.block_size) }
+
+// Counts the blocks that the file needs after its head.
+spec fn Store.needed_blocks(self, file: Int) -> Int { @all_blocks(file) - @head_blocks(file) }
+
+// Is it valid, except that this file may have both a head and full chunks?
+spec fn Store.is_valid_but(self, file: Int) -> Bool {
+  @is_laid_out() and every other: Int { other == file or not @has_head_and_full_chunks(other) }
 }
 
 // What stays true as blocks are moved about.
@@ -339,15 +348,31 @@ spec fn Store.resizes(self, before: Store, file: Int) -> Bool {
 
 // The same, and the file's size is still to be set.
 spec fn Store.is_resizing(self, before: Store, file: Int) -> Bool {
-  @resizes(before, file) and @is_ready(file) and @size_of(file) == before.size_of(file)
+  @resizes(before, file)
+    and @is_ready(file)
+    and @size_of(file) == before.size_of(file)
+    and @head_blocks(file) == before.head_blocks(file)
 }
 
 spec fn Store.has_resized(self, before: Store, file: Int, size: Int) -> Bool {
-  @is_valid()
+  @is_valid_but(file)
     and @size_of(file) == size
+    and @head_blocks(file) == min(before.head_blocks(file), @all_blocks(file))
+    and (@head_blocks(file) == 0 or @is_ready(file))
     and @resizes(before, file)
     and @promotes(before, file)
     and (@full_chunks(file) > before.full_chunks(file) or @space.crowds(before.space))
+}
+
+// Has the file got this size, and kept the bytes that it had up to there?
+spec fn Store.has_set_size(self, before: Store, file: File, size: Int) -> Bool {
+  @edits(before, file)
+    and @crowds(before)
+    and @keeps_promoted(before, file.number)
+    and @size_of(file.number) == size
+    and every at in 0..min(size, before.size_of(file.number)) {
+      @contents(file.number)[at] == before.contents(file.number)[at]
+    }
 }
 
 // Each chunk that the file has filled is large unless there were pins, and the first is unless
@@ -363,7 +388,7 @@ spec fn Store.promotes(self, before: Store, file: Int) -> Bool {
 proof fn has_no_later_chunks(store: Store, file: Int) {
   require store.has_sound_parts()
   claim every index: Int {
-    0 <= index <= store.full_chunks(file) or store.ledger.count(file, index) == 0
+    head_index <= index <= store.full_chunks(file) or store.ledger.count(file, index) == 0
   }
 
   claim every index: Int {
@@ -434,6 +459,7 @@ proof fn edits_one_chunk(before: Store, after: Store, file: Int, index: Int) {
   require after.ledger.is_valid() and after.ledger.differs_in(before.ledger, file, index)
   require now.size == was.size and now.room == was.room and now.full.size == was.full.size
   require index == now.full.size or now.tail == was.tail
+  require index == head_index or now.head == was.head
   require every other in 0..now.full.size { other == index or now.full[other] == was.full[other] }
   require describes(
     chunk_in(now, index),
@@ -467,6 +493,31 @@ proof fn keeps_the_chunks(before: Store, after: Store, file: Int) {
   claim records_agree(
     after.files, after.ledger, before.geometry.block_size, before.space.region_blocks,
   )
+}
+
+// `fewer` is `runs` without the first run's first `count` blocks.
+proof fn lists_later(
+  runs: [Extent],
+  blocks: [Int],
+  fewer: [Extent],
+  later: [Int],
+  count: Int,
+  region_blocks: Int,
+) {
+  require lists(runs, blocks, region_blocks) and lacks_first_blocks(fewer, runs, count)
+  require runs.first() is some(front) and 0 < count <= front.size
+  require later.size == blocks.size - count
+  require every i in 0..later.size { blocks.get(i + count) == later[i] }
+  claim lists(fewer, later, region_blocks)
+
+  space.bounds_of_region(region_at(runs[0].start, region_blocks), region_blocks)
+}
+
+// A run comes after all of the first one's blocks.
+proof fn follows_first_run(runs: [Extent], blocks: [Int], region_blocks: Int) {
+  require lists(runs, blocks, region_blocks)
+  claim every at in 1..runs.size { runs[at].first >= runs[0].size }
+  claim if runs.get(1) is some(next) { next.first == runs[0].size }
 }
 
 // `longer` is `runs` with a run on the end, which may have been joined to the last one.
@@ -552,12 +603,12 @@ proof fn looks_at_run(store: Store, file: Int, index: Int, at: Int) {
 }
 
 proof fn stays_valid(before: Store, after: Store, file: Int) {
-  require before.is_valid() and after.has_sound_parts() and after.is_balanced()
+  require before.is_valid_but(file) and after.has_sound_parts() and after.is_balanced()
   require after.geometry == before.geometry
     and after.space.region_blocks == before.space.region_blocks
   require after.keeps_other_files(before, file)
     and after.has_blocks(file, after.needed_blocks(file))
-  claim after.is_valid()
+  claim after.is_valid_but(file)
 }
 
 // Do they differ only in their file tables, their ledgers, their allocators and what their images
@@ -583,6 +634,7 @@ proof fn stays_empty(before: Store, after: Store, file: Int) {
   claim after.is_valid() and after.keeps_other_files(before, file)
   claim after.size_of(file) == 0 and before.size_of(file) == 0
 
+  looks_at_chunk(before, file, head_index)
   prove before.has_blocks(file, 0) and before.full_chunks(file) == 0
 
   edits_one_file(before, after, file)
@@ -593,6 +645,7 @@ proof fn describes_short(before: Store, after: Store, file: u32, short: Short) {
   spec count = Int(short.size).ceil_div(before.geometry.block_size)
 
   require before.is_valid() and before.full_chunks(file) == 0 and after.has_shape_of(before)
+  require before.head_blocks(file) == 0
   require after.is_balanced() and (before.space.has_pins() or not after.space.has_pins())
   require after.image == before.image
   require after.files.differs_in(before.files, file, before.geometry.block_size)
@@ -625,11 +678,14 @@ proof fn finds_room(before: Store, after: Store, file: u32) {
   require identical(after.space, before.space)
     and identical(after.ledger, before.ledger)
     and after.image == before.image
-  require now.size == was.size and now.full == was.full and now.tail == was.tail
+  require now.size == was.size
+    and now.full == was.full
+    and now.tail == was.tail
+    and now.head == was.head
   require was.tail.last() is some(last)
     and now.room.size
       == was.full.size * before.geometry.region_size
-        + (last.first + last.size) * block_size
+        + (before.head_blocks(file) + last.first + last.size) * block_size
         - was.size
     and now.room.address + now.room.size == (last.start + last.size) * block_size
 
@@ -637,7 +693,7 @@ proof fn finds_room(before: Store, after: Store, file: u32) {
 
   looks_at_chunk(before, file, was.full.size)
   prove before.has_blocks(file, before.needed_blocks(file))
-  prove now.size + now.room.size == before.needed_blocks(file) * block_size
+  prove now.size + now.room.size == before.all_blocks(file) * block_size
   keeps_the_chunks(before, after, file)
 }
 
@@ -654,6 +710,7 @@ proof fn uses_room(before: Store, after: Store, file: u32, size: Int) {
     and now.size == was.size + size
     and now.full == was.full
     and now.tail == was.tail
+    and now.head == was.head
   require now.room.size == was.room.size - size and now.room.address == was.room.address + size
 
   claim after.is_valid() and after.size_of(file) == before.size_of(file) + size

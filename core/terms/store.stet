@@ -5,9 +5,18 @@ part of store
 // Each file has just the blocks that its size needs, no block is in two files, and the allocator's
 // records agree with the files'.
 pub spec fn Store.is_valid(self) -> Bool {
+  @is_laid_out() and every file: Int { not @has_head_and_full_chunks(file) }
+}
+
+spec fn Store.is_laid_out(self) -> Bool {
   @has_sound_parts()
     and @is_balanced()
     and every file: Int { @has_blocks(file, @needed_blocks(file)) }
+}
+
+// A file has both only partway through a call that grows it.
+spec fn Store.has_head_and_full_chunks(self, file: Int) -> Bool {
+  @head_blocks(file) > 0 and @full_chunks(file) > 0
 }
 
 pub spec fn Store.has(self, file: File) -> Bool {
@@ -56,15 +65,23 @@ pub spec fn Store.keeps_whole_regions(self, before: Store) -> Bool {
   @space.keeps_whole_regions(before.space)
 }
 
-// Unless a file has filled a chunk, is each region that was whole still so, or else has every block
-// that was free in a broken region been used?
+// Unless a file has filled a chunk, which may since have joined its head, is each region that was
+// whole still so, or else has every block that was free in a broken region been used?
 pub spec fn Store.crowds(self, before: Store) -> Bool {
-  @space.crowds(before.space) or any file: u32 { @full_chunks(file) > before.full_chunks(file) }
+  @space.crowds(before.space) or any file: u32 {
+    @full_chunks(file) > before.full_chunks(file)
+      or @head_blocks(file) >= before.head_blocks(file) + @space.region_blocks
+  }
 }
 
-// Does each of the file's full chunks have a region to itself?
+// Are the file's chunks counted from its start, and does each full one have a region to itself?
 pub spec fn Store.is_promoted(self, file: Int) -> Bool {
-  every index in 0..@full_chunks(file) { @is_large(file, index) }
+  @head_blocks(file) == 0 and every index in 0..@full_chunks(file) { @is_large(file, index) }
+}
+
+// Is it promoted, or else too small to have a full part?
+pub spec fn Store.needs_no_region(self, file: Int) -> Bool {
+  @is_promoted(file) or @all_blocks(file) < @space.region_blocks
 }
 
 pub spec fn Store.stays_promoted(self, before: Store, file: Int) -> Bool {
@@ -82,7 +99,7 @@ pub spec fn Store.keeps_promoted(self, before: Store, file: Int) -> Bool {
 
 // Is the file there, and does it either have this size, or have no pins and room to reach it?
 pub spec fn Store.can_have_size(self, file: File, size: Int) -> Bool {
-  more_blocks = size.ceil_div(@geometry.block_size) - @needed_blocks(file.number)
+  more_blocks = size.ceil_div(@geometry.block_size) - @all_blocks(file.number)
   @has(file)
     and (size == @size_of(file.number)
       or (@layout_of(file.number).pins == 0 and more_blocks <= @space.free_count()))
@@ -139,7 +156,15 @@ pub spec fn Store.has_moved_nothing(self, before: Store, file: Int, count: Int) 
   @moved_bytes == before.moved_bytes
     and @cleared_regions == before.cleared_regions
     and @keeps_addresses(before, file, count)
-    and every other: u32 { other == file or @keeps_addresses(before, other, 0) }
+    and @keeps_other_addresses(before, file)
+}
+
+spec fn Store.keeps_other_addresses(self, before: Store, file: Int) -> Bool {
+  every other: u32 {
+    every offset: Int {
+      other == file or @address_of(other, offset) == before.address_of(other, offset)
+    }
+  }
 }
 
 // Does the buffer start with as much of the file from `offset` on as it has room for?
@@ -204,7 +229,8 @@ pub spec fn Store.is_mapping_of(self, file: Int, pieces: [Piece]) -> Bool {
 
 // Is a pin sure to leave the file promoted? Pinned regions may leave it nowhere to go.
 pub spec fn Store.would_promote(self, file: Int) -> Bool {
-  @is_promoted(file) or (@layout_of(file).pins == 0 and not @space.has_pins())
+  @is_promoted(file)
+    or (@layout_of(file).pins == 0 and (@needs_no_region(file) or not @space.has_pins()))
 }
 
 // Is a pin sure to give the file as few pieces as its size allows? It has to be the file's first,
@@ -212,7 +238,7 @@ pub spec fn Store.would_promote(self, file: Int) -> Bool {
 pub spec fn Store.would_gather(self, file: Int) -> Bool {
   @layout_of(file).pins == 0
     and (not @space.has_pins()
-      or (@is_promoted(file) and any region: Int { @space.is_movable(region) }))
+      or (@needs_no_region(file) and any region: Int { @space.is_movable(region) }))
 }
 
 pub spec fn Store.fewest_pieces(self, file: Int) -> Int {

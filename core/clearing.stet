@@ -272,7 +272,6 @@ fn Store.replace_runs(edit self, file: u32, index: Int, first: Int, edit is_live
     }
   }
 
-  proof ledger.finds_places(@ledger, file, index)
   proof looks_at_run(old self, file, index, all.size)
   proof spares_held_blocks(old self, self)
   prove every block: Int {

@@ -32,7 +32,6 @@ pub fn Store.drop_start(edit self, file: File, count: Size) -> Size {
   }
 
   spec placed = self
-  prove @has_blocks(file.number, @needed_blocks(file.number))
   @shorten(file.number)
   proof keeps_other_contents(placed, self, -1)
   dropped
@@ -164,7 +163,6 @@ fn Store.hand_back(edit self, file: u32, index: Int, to: Int, count: Int) {
     spec done = blocks_before(runs, at)
 
     invariant done >= 0 and @has_handed_back(old self, file, index, to, count, done)
-    invariant @space.is_like(old @space)
     invariant every block: Int {
       if (old @ledger).is_in(block, file, index, done) {
         @space.use_of(block) == :small and @ledger.place_of(block) is none

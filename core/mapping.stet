@@ -89,17 +89,13 @@ fn Store.head_pieces(self, file: u32) -> List<Piece> {
   proof looks_at_chunk(self, file, head_index)
   var pieces = List<Piece>()
   runs = layout.head.runs_from(0)
-  prove runs == @runs_in(file, head_index)
   for at, run in runs {
     invariant @maps_start_of(file, pieces) and every piece in pieces { not piece.is_large }
     invariant end_of(pieces, pieces.size) == min(blocks_before(runs, at) * block_size, layout.size)
-    invariant @head_blocks(file) > 0 or pieces.size == 0
 
-    proof looks_at_run(self, file, head_index, at)
     proof finds_run_span(self, file, head_index, at)
     offset = run.first * block_size
     size = min(run.size * block_size, layout.size - offset)
-    proof reads_span(self, file, offset, run.start * block_size, size)
     pieces.push(Piece { offset, address: run.start * block_size, size, is_large: false })
   }
 

@@ -189,7 +189,6 @@ fn Store.gather_remainder(edit self, file: u32) {
   if @files.layout(file).tail.size <= 1 { return }
   proof looks_at_run(self, file, index, 0)
   size = @tail_blocks(file)
-  proof has_no_later_chunks(self, file)
   proof space.small_blocks_are_in_broken_regions(@space, @runs_in(file, index)[0].start)
   if @take_one_run(size) is some(run) {
     proof has_no_later_chunks(self, file)
@@ -199,7 +198,6 @@ fn Store.gather_remainder(edit self, file: u32) {
     region = @cleared_region_with_chunk(file, index) else return
     run = @keep_start_of(region, size)
     @push_run(file, index, run)
-    prove every i in 0..size { @ledger.block(file, index, i) == run.start + i }
     prove @keeps_data(old self, file, index, size)
   } else if @space.has_movable_region() {
     @gather_in_cleared_start(file, index, size)
@@ -212,7 +210,6 @@ fn Store.tail_blocks(self, file: u32) -> Int {
   proved require @has_sound_parts() and @is_ready(file)
   claim result == @ledger.count(file, index)
 
-  proof looks_at_chunk(self, file, index)
   proof adds_up_runs(
     @runs_in(file, index),
     @ledger.held(file, index).blocks,
@@ -246,7 +243,9 @@ fn Store.gather_in_cleared_start(edit self, file: u32, index: Int, size: Size) {
     and @ledger.count(file, index) == 0
   prove @space.keeps_whole_regions(old @space)
   @put_back(saved, run.start)
+  prove @keeps_chunks_but(old self, file, index)
   @push_run(file, index, run)
+  prove @keeps_chunks_but(old self, file, index)
   prove every i in 0..size { @ledger.block(file, index, i) == run.start + i }
   prove @keeps_data(old self, file, index, size)
 }
@@ -569,11 +568,7 @@ fn Store.trim_chunk(edit self, file: u32, index: Int, kept: Int) {
   }
 
   proof looks_at_run(self, file, index, at)
-  prove if @runs_in(file, index).get(at) is some(run) {
-    run.first <= kept < run.first + run.size
-  } by {
-    looks_at_run(self, file, index, at + 1)
-  }
+  prove if @runs_in(file, index).get(at) is some(run) { run.first <= kept < run.first + run.size }
 
   runs = @take_runs(file, index, at)
   for freed, run in runs {
@@ -582,7 +577,6 @@ fn Store.trim_chunk(edit self, file: u32, index: Int, kept: Int) {
 
     invariant @follows(old self) and @has_freed(old self, file, index, kept, done)
     invariant (freed == 0 and done <= kept) or (freed > 0 and done > kept)
-    invariant @ledger.differs_in(old @ledger, file, index) and not @is_large(file, index)
     invariant @ledger.count(file, index) == count
     invariant every i in 0..count {
       @ledger.block(file, index, i) == (old @ledger).block(file, index, i)

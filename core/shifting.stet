@@ -51,7 +51,6 @@ fn Store.add_full_chunks_to_head(edit self, file: u32) {
   if full == 0 { return }
   proof has_no_later_chunks(self, file)
   prove @has_blocks(file, @needed_blocks(file))
-  proof numbers_blocks(self, file, head_index)
   for index in 0..full {
     invariant @has_passed(old self, file, index)
     invariant every c in 0..index { @ledger.count(file, c) == 0 }
@@ -134,7 +133,6 @@ fn Store.move_from_head(edit self, file: u32, index: Int, count: Int) {
   var moved = 0
   while moved < count {
     invariant 0 <= moved <= count and @has_left_head(old self, file, index, moved)
-    invariant @space.is_like(old @space)
 
     run = @take_from_head(file, count - moved)
     @push_run(file, index, run)

@@ -97,6 +97,8 @@ proof fn holds_block(store: Store, file: u32, index: Int, block: Int) {
   }
 
   prove number * store.geometry.block_size == start + block * store.geometry.block_size
+
+  // The file needs a block just when that block's first byte is inside it.
   prove (number < store.all_blocks(file))
     == (number * store.geometry.block_size < store.size_of(file))
 }
@@ -131,8 +133,6 @@ proof fn finds_byte(store: Store, file: u32, offset: Int) {
   claim store.ledger.place_of(block) == Place { file, chunk: at.index, position: at.block }
   claim store.data(file, at.index, at.block).get(at.byte) == store.byte_at(file, offset)
 
-  splits_offset(store, file, offset)
-  finds_address(store, file, offset)
   holds_block(store, file, at.index, at.block)
   held_block_is_in_image(store, file, at.index, at.block)
 }
@@ -170,7 +170,6 @@ proof fn finds_span(store: Store, file: u32, index: Int, first: Int, start: Int,
     finds_address(store, file, at)
     position = store.position_in(file, at)
     prove position.index == index
-    prove first <= position.block < first + count
   }
 }
 
@@ -224,7 +223,6 @@ proof fn finds_short_span(store: Store, file: u32, short: Short) {
   claim short.size < store.geometry.region_size
 
   looks_at_chunk(store, file, head_index)
-  looks_at_chunk(store, file, 0)
   if short.size > 0 { finds_run_span(store, file, 0, 0) }
 }
 
@@ -257,7 +255,6 @@ proof fn finds_run_of_byte(store: Store, file: u32, offset: Size, at: Int) {
 
   if offset < store.size_of(file) {
     splits_offset(store, file, offset)
-    prove offset == store.start_of(file, index) + skip
     finds_byte(store, file, offset)
     finds_run_span(store, file, index, at)
     looks_at_run(store, file, index, at)
@@ -306,11 +303,7 @@ proof fn keeps_other_contents(before: Store, after: Store, file: Int) {
   prove every other: u32 {
     other == file or after.contents(other) == before.contents(other)
   } by {
-    if other != file {
-      prove before.has_blocks(other, before.needed_blocks(other))
-      prove after.keeps_chunk(before, other, head_index)
-      keeps_bytes(before, after, other)
-    }
+    if other != file { keeps_bytes(before, after, other) }
   }
 }
 
@@ -385,7 +378,6 @@ proof fn finds_room_span(before: Store, after: Store, file: u32, size: Int) {
   block_size = before.geometry.block_size
   prove was.size + was.room.size
     == before.start_of(file, was.full.size) + (last.first + last.size) * block_size
-  prove last.size * block_size >= block_size
 }
 
 // A full chunk's blocks make a region's worth of bytes, and the file ends in the tail's.

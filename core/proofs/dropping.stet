@@ -165,7 +165,6 @@ proof fn counts_kept_blocks(store: Store, file: u32, chunks: Int) {
 
   prove dropped == (chunks * region_blocks) * store.geometry.block_size
   prove kept == store.all_blocks(file) - chunks * region_blocks
-  prove kept == full * region_blocks + rest
 }
 
 proof fn counts_later_blocks(size: Int, block_size: Int, count: Int) {
@@ -216,16 +215,15 @@ proof fn shifts_bytes(before: Store, after: Store, file: u32, count: Int) {
     }
   } by {
     finds_address(before, other, offset)
-    finds_address(after, other, offset)
   }
 
   prove every offset in 0..after.size_of(file) {
     after.address_of(file, offset) == before.address_of(file, offset + count * block_size)
   } by {
+    // The byte is as far into its block as it was, and that block's number is `count` lower.
     finds_block_of_byte(after, file, offset)
     finds_block_of_byte(before, file, offset + count * block_size)
     prove (offset + count * block_size) / block_size == offset / block_size + count
-    prove offset / block_size < after.all_blocks(file)
   }
 }
 
@@ -242,10 +240,7 @@ proof fn shifts_flat_bytes(before: Store, after: Store, file: u32, count: Int) {
 
   prove before.has_blocks(file, before.needed_blocks(file))
 
-  numbers_blocks(before, file, head_index)
   numbers_blocks(before, file, 0)
-  numbers_blocks(after, file, head_index)
-  numbers_blocks(after, file, 0)
   shifts_bytes(before, after, file, count)
 }
 
@@ -266,12 +261,4 @@ proof fn finds_block_of_byte(store: Store, file: u32, offset: Int) {
   splits_offset(store, file, offset)
   finds_address(store, file, offset)
   numbers_blocks(store, file, at.index)
-  first = if at.index == head_index {
-    0
-  } else {
-    store.head_blocks(file) + at.index * store.space.region_blocks
-  }
-
-  prove offset == (first + at.block) * block_size + at.byte
-  prove offset / block_size == first + at.block and offset % block_size == at.byte
 }

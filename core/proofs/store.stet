@@ -509,8 +509,6 @@ proof fn lists_later(
   require later.size == blocks.size - count
   require every i in 0..later.size { blocks.get(i + count) == later[i] }
   claim lists(fewer, later, region_blocks)
-
-  space.bounds_of_region(region_at(runs[0].start, region_blocks), region_blocks)
 }
 
 // A run comes after all of the first one's blocks.

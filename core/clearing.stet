@@ -229,7 +229,7 @@ fn Store.replace_runs(edit self, file: u32, index: Int, first: Int, edit is_live
   spec all = @runs_in(file, index)
 
   // If lasting pins push a file out a block at a time, most of its runs have left already.
-  kept = if index == head_index { 0 } else { @runs_before(file, index, first, end) }
+  kept = @runs_before(file, index, first, end)
   runs = @take_runs(file, index, kept)
   for at, run in runs {
     spec done = blocks_before(all, kept + at)
@@ -296,19 +296,22 @@ fn Store.runs_before(self, file: u32, index: Int, first: Int, end: Int) -> Int {
   }
 
   proof looks_at_chunk(self, file, index)
-  runs = @files.layout(file).runs_of(index)
-  for at, run in runs {
+  layout = @files.layout(file)
+  is_head = index == head_index
+  count = if is_head { layout.head.run_count() } else { layout.runs_of(index).size }
+  for at in 0..count {
     // None of those blocks is in a run that has been passed.
     invariant every block in first..end {
       @ledger.is_in(block, file, index, 0)
         == @ledger.is_in(block, file, index, blocks_before(all, at))
     }
 
+    run = if is_head { layout.head.run(at) } else { layout.runs_of(index)[at] }
     if run.start < end and run.end() > first { return at }
     proof looks_at_run(self, file, index, at)
   }
 
-  runs.size
+  count
 }
 
 // Copies a run to holes, and adds those to the end of a small chunk.

@@ -21,7 +21,7 @@ fn counted_from(front: Extent, entry: Extent) -> Extent {
 
 pub fn Head.new() -> Head { Head {} }
 
-fn Head.run_count(self) -> Int { @entries.size - @passed }
+pub fn Head.run_count(self) -> Int { @entries.size - @passed }
 
 pub fn Head.run(self, at: Size) -> Extent {
   claim @runs().get(at) == result

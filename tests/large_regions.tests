@@ -148,3 +148,21 @@ test "small drops don't take long on a file of many regions, whatever comes betw
   store.append(log, bytes)
   use_as_log(edit store, log, bytes, each(Use.all))
 }
+
+test "lasting pins can push out a log that has dropped its start, a block at a time" {
+  var store = Store.new(2 * blocks, block_size: 1, region_size: blocks), rng = random.new(7)
+  first = store.create()
+  store.resize(first, 1)
+  _ = store.pin(first, is_lasting: true)
+  (log, bytes) = (store.create(), rng.bytes(blocks - 2))
+  store.append(log, bytes[..blocks - 3])
+  lookups = List.filled_by(40_000, _ => store.create())
+  for file in lookups { store.resize(file, 1) }
+
+  // The log's last byte is in a run of its own, so the drop leaves the others in its head.
+  store.append(log, bytes[blocks - 3..])
+  expect store.drop_start(log, 1) == 1
+  for at in 0..lookups.size by 2 { _ = store.pin(lookups[at], is_lasting: true) }
+  expect store.mapping(log).size > lookups.size / 4
+  expect store.usage().pinned_regions == 1 and store.read_all(log) == bytes[1..]
+}

@@ -47,7 +47,7 @@ None.
 - Files have no gaps: zeros take up blocks too. A write of no bytes never extends a file.
 - A piece is large only if the file fills it to its last byte. Large pieces are never joined, and no
   piece crosses a region's edge.
-- A growing file is promoted each time that it fills a region's worth of blocks.
+- A growing file that isn't shifted is promoted each time that it fills a region's worth of blocks.
 - A growing remainder's last runs may be copied into one, wherever a hole has room and that doubles
   each of them. `moved_bytes` counts that.
 - When a region is cleared for a part of a file, that part's own blocks don't count as live if it's
@@ -60,7 +60,9 @@ None.
 - A shifted file's newest blocks are copied to a region each time that they come to a region's
   worth, as if they were promoted. That isn't a small allocation, so it takes a whole region if
   there is one. The region counts as broken, and its piece isn't large. Clearing may choose any of
-  the file's regions, most likely the one that its start is in, and then splits that piece.
+  the file's regions, most likely the one that its start is in, and may then split that piece.
+- Rule 7 may hold again for a shifted file before it has to. A log that was smaller than a region
+  at its last drop, for one, may grow into large pieces.
 - A plain first pin gathers a scattered remainder in the first of these ways that it can. Only a
   region that had blocks moved out until it was empty counts in `cleared_regions`.
   1. It takes a hole that's big enough.

@@ -35,7 +35,8 @@ None.
     no longer needs.
 14. A drop moves no block of any file, and clears no region.
 15. Keeping a log at any limit, by appends and drops, moves only a few bytes for each one written.
-    All but its newest region's worth or two stays in long pieces, unless pins left no region for it.
+    All but its newest region's worth or two stays in long pieces, unless pins left no region for
+    it.
 
 ## Other rules
 - The volume lives in memory only. There's no format to mount, and nothing to recover after a crash.

@@ -4,8 +4,8 @@
 None.
 
 ## Rules that must always hold
-1. A file reads back what was written to it, and zeros elsewhere. Clearing, promotion and other
-   files never change it.
+1. A file reads back what was written to it, and zeros elsewhere. After a drop, it reads exactly as
+   the bytes that were kept. Clearing, promotion, pins and calls on other files never change it.
 2. A small allocation never breaks a whole region while a broken one has room, which is one free
    block. So it's split across holes first.
 3. Clearing picks the movable region with the fewest live blocks. Only a pinned file's block makes a
@@ -13,8 +13,9 @@ None.
 4. Every piece reported as large is exactly aligned and contiguous, and a mapping shows where the
    file's bytes really are.
 5. A pinned file never moves.
-6. No space is lost: a write lacks room only if it needs more blocks than are free. A call that's
-   refused changes nothing.
+6. No space is lost. A write lacks room only if it needs more blocks than are free, and a drop never
+   does. A drop frees just the blocks that the file no longer needs. A call that's refused changes
+   nothing.
 7. However worn the volume is, each full region's worth of a file is one large piece, unless pins
    left no region to clear. Such a part is tried again when its file is next pinned. This rule may
    wait for a *shifted* file, which is one that has had a drop that wasn't whole regions, until its
@@ -22,21 +23,18 @@ None.
 8. A first pin of either kind promotes first. It then leaves the file's remainder in one piece if a
    hole that's left can hold it or any broken region is still movable, even with no block free. So
    if no other file is pinned, it gives as few pieces as the file's size allows. Placing a remainder
-   changes no file's contents, moves no pinned file and leaves no fewer whole regions.
+   leaves no fewer whole regions.
 9. A `File` never reads or changes a folder's names, or anything on a volume with a different id.
 10. A lasting pin never pins one more region for a remainder while a stretch is long enough for it.
     A *lasting region* is a broken one that has a block of a lasting file. A *stretch* is all the
     blocks there, free or live, from one pinned block or edge of the region to the next. The blocks
     of the file that's being pinned don't count as pinned yet.
 11. A lasting first pin gives no more pieces than a plain one would have.
-12. After a drop, the file reads exactly as the bytes that were kept, and no other file's contents
-    change.
-13. A drop is never refused for lack of room, and free space grows by just the blocks that the file
-    no longer needs.
-14. A drop moves no block of any file, and clears no region.
-15. Keeping a log at any limit, by appends and drops, moves only a few bytes for each one written.
+12. A drop moves no block of any file, and clears no region.
+13. Keeping a log at any limit, by appends and drops, moves only a few bytes for each one written.
     All but its newest region's worth or two stays in long pieces, unless pins left no region for
-    it.
+    it. But rule 3 comes first. A shifted log's regions count as broken, so clearing may choose any
+    of them, most likely the one with its oldest piece, and may then split the piece that's there.
 
 ## Other rules
 - The volume lives in memory only. There's no format to mount, and nothing to recover after a crash.
@@ -60,8 +58,7 @@ None.
   bytes changes nothing, and is allowed on a pinned file.
 - A shifted file's newest blocks are copied to a region each time that they come to a region's
   worth, as if they were promoted. That isn't a small allocation, so it takes a whole region if
-  there is one. The region counts as broken, and its piece isn't large. Clearing may choose any of
-  the file's regions, most likely the one that its start is in, and may then split that piece.
+  there is one. Its piece there isn't large.
 - Rule 7 may hold again for a shifted file before it has to. A log that was smaller than a region
   at its last drop, for one, may grow into large pieces.
 - A plain first pin gathers a scattered remainder in the first of these ways that it can. Only a

@@ -38,15 +38,10 @@ fn Store.push_run(edit self, file: u32, index: Int, run: Run) {
 
   proof looks_at_chunk(self, file, index)
   proof looks_at_run(self, file, index, 0)
-  is_new = if index == head_index {
-    @files.layout(file).head.add(u32(run.start), u32(run.size), @space.region_blocks)
-  } else {
-    add_run(edit @files.layout(file).runs_of(index), run, @space.region_blocks)
-  }
-
-  if is_new {
+  edit layout = @files.layout(file)
+  if layout.runs_of(index).add(u32(run.start), u32(run.size), @space.region_blocks) {
     @space.set_owner(run.start, file)
-    if 0 <= index < @files.layout(file).full.size { @missed_chunks[run.start] = u32(index) }
+    if 0 <= index < layout.full.size { @missed_chunks[run.start] = u32(index) }
   }
 
   @ledger = proof_only(@ledger.with_run(file, index, run.start, run.size, false))
@@ -67,22 +62,6 @@ fn Store.push_run(edit self, file: u32, index: Int, run: Run) {
   }
 }
 
-// Returns false if the run carries on from the last one, and so has become part of it.
-inline fn add_run(edit runs: List<Extent>, run: Run, region_blocks: Int) -> Bool {
-  var first: u32 = 0
-  if edit runs.last() is some(last) {
-    if last.end() == run.start and run.start % region_blocks != 0 {
-      last.size += u32(run.size)
-      return false
-    }
-
-    first = last.first + last.size
-  }
-
-  runs.push(Extent { first, start: u32(run.start), size: u32(run.size) })
-  true
-}
-
 // Takes a small chunk's runs, from the one at `at` on.
 fn Store.take_runs(edit self, file: u32, index: Int, at: Int) -> List<Extent> {
   spec runs = (old self).runs_in(file, index)
@@ -93,13 +72,7 @@ fn Store.take_runs(edit self, file: u32, index: Int, at: Int) -> List<Extent> {
   claim @ledger.dropped(old @ledger, file, index, blocks_before(runs, at))
 
   proof looks_at_chunk(self, file, index)
-  edit layout = @files.layout(file)
-  taken = if index == head_index {
-    layout.head.split_off(at)
-  } else {
-    layout.runs_of(index).split_off(at)
-  }
-
+  taken = @files.layout(file).runs_of(index).split_off(at)
   proof looks_at_run(old self, file, index, at)
   @ledger = proof_only(@ledger.cut_to(file, index, blocks_before(runs, at)))
   proof {
@@ -157,7 +130,7 @@ fn Store.take_region(edit self, file: u32, index: Int) -> Int? {
     prove @ledger.block(file, index, block - start) == block
   }
 
-  @files.layout(file).full[index] = :small([])
+  @files.layout(file).full[index] = :small(RunList.new())
   @ledger = proof_only(@ledger.cut_to(file, index, 0))
   proof edits_one_chunk(old self, self, file, index)
   region
@@ -169,7 +142,7 @@ fn Store.close_tail(edit self, file: u32) {
   claim @recounts(old self, file, (old self).full_chunks(file) + 1)
 
   edit layout = @files.layout(file)
-  layout.full.push(:small(layout.tail.take()))
+  layout.full.push(:small(replace(edit layout.tail, RunList.new())))
   proof keeps_the_chunks(old self, self, file)
 }
 
@@ -177,12 +150,13 @@ fn Store.close_tail(edit self, file: u32) {
 fn Store.reopen_as_tail(edit self, file: u32, index: Int) {
   proved require @has_sound_parts() and @is_ready(file)
   proved require every later: Int { later <= index or @ledger.count(file, later) == 0 }
+  proved require index >= 0
   claim @recounts(old self, file, index)
 
   proof looks_at_chunk(self, file, index)
   edit layout = @files.layout(file)
   if index == layout.full.size { return }
-  layout.tail = layout.runs_of(index).take()
+  layout.tail = replace(edit layout.runs_of(index), RunList.new())
   layout.full.truncate(index)
   prove every other: Int {
     chunk_in(@stored_layout(file), other) == chunk_in((old self).stored_layout(file), other)

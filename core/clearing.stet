@@ -183,15 +183,13 @@ fn Store.evict_chunk(edit self, first: Int, start: Int, edit is_live: [Bool]) {
   if @files.layout(file).pins > 0 { panic("a pinned file is never in the way") }
   index = @chunk_with_run(file, start)
   @replace_runs(file, index, first, edit is_live)
-  if index != head_index {
-    @promote_if_together(file, index, proof_only(first), proof_only(is_live.size))
-  }
+  @promote_if_together(file, index, proof_only(first), proof_only(is_live.size))
 
   // A long file may be the one that this region is being cleared for, so it keeps its layout.
   if was_short { @shorten(file) }
 }
 
-// A chunk that missed its promotion may just have come together in another region.
+// A full chunk that missed its promotion may just have come together in another region.
 fn Store.promote_if_together(
   edit self,
   file: u32,
@@ -208,7 +206,8 @@ fn Store.promote_if_together(
   }
 
   proof looks_at_chunk(self, file, index)
-  if @files.layout(file).runs_of(index) is [only] and only.size == @space.region_blocks {
+  if @files.layout(file).full.get(index) is some(:small(runs))
+      and runs.only()?.size == @space.region_blocks {
     region = @grow_in_place(file, index) else panic("the run fills its region")
     @put_region(file, index, region)
   }
@@ -296,21 +295,9 @@ fn Store.runs_before(self, file: u32, index: Int, first: Int, end: Int) -> Int {
   }
 
   proof looks_at_chunk(self, file, index)
-  layout = @files.layout(file)
-  is_head = index == head_index
-  count = if is_head { layout.head.run_count() } else { layout.runs_of(index).size }
-  for at in 0..count {
-    // None of those blocks is in a run that has been passed.
-    invariant every block in first..end {
-      @ledger.is_in(block, file, index, 0)
-        == @ledger.is_in(block, file, index, blocks_before(all, at))
-    }
-
-    run = if is_head { layout.head.run(at) } else { layout.runs_of(index)[at] }
-    if run.start < end and run.end() > first { return at }
-    proof looks_at_run(self, file, index, at)
-  }
-
+  runs = @files.layout(file).runs_of(index)
+  count = runs.find_overlap(first, end) else runs.count()
+  proof passes_runs(self, file, index, count, first, end)
   count
 }
 
@@ -359,10 +346,10 @@ fn Store.push_copy(edit self, file: u32, index: Int, source: Run) {
 fn Store.chunk_with_run(self, file: u32, start: Int) -> Int {
   layout = @files.layout(file)
   missed = @missed_chunks[start]
-  if layout.full.get(missed) is some(:small(runs)) and runs.any(run => run.start == start) {
+  if layout.full.get(missed) is some(:small(runs)) and runs.has_start_in(start, start + 1) {
     return missed
   }
 
-  is_in_tail = layout.head.blocks() == 0 or layout.tail.any(run => run.start == start)
+  is_in_tail = layout.head.blocks() == 0 or layout.tail.has_start_in(start, start + 1)
   if is_in_tail { layout.full.size } else { head_index }
 }

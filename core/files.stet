@@ -4,7 +4,7 @@
 // alone, so that using it misses the cache once. Any other file is long, and has a layout as well.
 
 import ./error { Error }
-import ./head { Head }
+import ./run_list { RunList }
 
 // A slot is used again after its file is removed, and then has another generation.
 pub data File { number: u32, generation: u32 }
@@ -20,14 +20,9 @@ pub data Short { start: u32 = 0, size: u32 = 0 }
 // A long file has its layout's position.
 pub type Body = vacant | short(Short) | long(u32)
 
-// A run that holds a chunk's blocks from the `first` on.
-pub data Extent { first: u32, start: u32, size: u32 }
-
-pub fn Extent.end(self) -> Int { Int(@start) + @size }
-
 // A file is cut into chunks of a region's size. A full one is large and has a region to itself,
 // unless it missed its promotion.
-pub type Chunk = large(u32) | small(List<Extent>)
+pub type Chunk = large(u32) | small(RunList)
 
 // Bytes at the end of a file's last block, which an append can use without asking.
 pub data Room { address: Int = 0, size: Int = 0 }
@@ -39,20 +34,22 @@ pub data Layout {
   room: Room = Room {},
   // A drop that isn't whole regions leaves the file's oldest blocks here, however many there are.
   // Chunks are counted from the end of it, so further drops don't shift them.
-  head: Head = Head.new(),
+  head: RunList = RunList.new(),
   // The head's blocks came straight from the tail, and have yet to be promoted.
   is_head_new: Bool = false,
   full: List<Chunk> = [],
   // The blocks that follow the full chunks, and are too few to make another.
-  tail: List<Extent> = [],
+  tail: RunList = RunList.new(),
 }
 
-// The head counts as a small chunk before the first.
+// Chunks are numbered in the file's order. The full ones count from 0, with the head just before
+// them and the tail just after. Those two count as small chunks.
 pub const head_index = -1
 
-// Returns the runs of any other small chunk. The tail counts as the chunk after the full ones.
-pub fn Layout.runs_of(self, index: Int) -> edit List<Extent> {
+// Returns the runs of a small chunk.
+pub fn Layout.runs_of(self, index: Int) -> edit RunList {
   if index == @full.size { return @tail }
+  if index == head_index { return @head }
   match edit @full[index] {
     :small(runs) => runs
     :large(_) => panic("the caller knows that this chunk is small")
@@ -113,10 +110,7 @@ pub spec fn Files.layout_of(self, number: Int, block_size: Int) -> Layout {
 
 pub spec fn Short.layout(self, block_size: Int) -> Layout {
   if @size == 0 or block_size <= 0 { return Layout {} }
-  Layout {
-    size: @size,
-    tail: [Extent { first: 0, start: @start, size: u32(Int(@size).ceil_div(block_size)) }],
-  }
+  Layout { size: @size, tail: RunList.of(@start, u32(Int(@size).ceil_div(block_size))) }
 }
 
 pub spec fn Files.differs_in(self, before: Files, number: Int, block_size: Int) -> Bool {
@@ -225,7 +219,7 @@ pub fn Files.layout(self, number: u32) -> edit Layout {
 
 // Readies a file to be resized, moved or pinned. It gets a layout if it hasn't got one, and it
 // loses its room, which would be out of date.
-pub fn Files.lengthen(edit self, number: u32, block_size: Int) {
+pub inline fn Files.lengthen(edit self, number: u32, block_size: Int) {
   proved require @is_valid() and block_size > 0
   claim @differs_in(old self, number, block_size) and @body_of(number) is :long(_)
   claim @generation_of(number) == (old self).generation_of(number)
@@ -245,15 +239,12 @@ pub fn Files.lengthen(edit self, number: u32, block_size: Int) {
   edit layout = @layouts[at]
   layout.size = short.size
   blocks = Int(short.size).ceil_div(block_size)
-  if blocks > 0 {
-    layout.tail.push(Extent { first: 0, start: short.start, size: u32(blocks) })
-  }
-
+  if blocks > 0 { layout.tail = RunList.of(short.start, u32(blocks)) }
   @slots[number].body = :long(at)
 }
 
 // Drops a file's layout, if the file can do without it.
-pub fn Files.shorten(edit self, number: u32) {
+pub inline fn Files.shorten(edit self, number: u32) {
   proved require @is_valid()
   claim every block_size: Int { @differs_in(old self, number, block_size) }
   claim @generation_of(number) == (old self).generation_of(number)
@@ -262,17 +253,17 @@ pub fn Files.shorten(edit self, number: u32) {
       and (old @layouts).get(at) is some(was)
       and was.full.is_empty()
       and was.head.blocks() == 0
-      and was.tail.size <= 1
+      and was.tail.runs().size <= 1
       and @body_of(number) is :short(short)
       and short.size == was.size
-      and every run in was.tail { short.start == run.start })
+      and every run in was.tail.runs() { short.start == run.start })
 
   :long(at) = @slots[number].body else return
   layout = @layouts[at]
-  if layout.pins > 0 or not layout.full.is_empty() or layout.tail.size > 1 { return }
+  if layout.pins > 0 or not layout.full.is_empty() or layout.tail.count() > 1 { return }
   if layout.head.blocks() > 0 { return }
   size = u32.of(layout.size) else return
-  @slots[number].body = :short(Short { start: layout.tail.first()?.start else 0, size })
+  @slots[number].body = :short(Short { start: layout.tail.only()?.start else 0, size })
   @layouts[at] = Layout {}
   @vacant_layouts.push(at)
 }

@@ -29,7 +29,7 @@ test "a file in one run stays long if its size doesn't fit in a slot" {
   files.lengthen(file.number, block_size: 1 << 32)
   size = each((1 << 32) - 1, 1 << 32)
   files.layout(file.number).size = size
-  files.layout(file.number).tail.push(Extent { first: 0, start: 5, size: 1 })
+  files.layout(file.number).tail = RunList.of(start: 5, size: 1)
   files.shorten(file.number)
   expect files.size(file) == size and files.is_short(file.number) == (size < 1 << 32)
 }

@@ -14,15 +14,15 @@ fn Store.place_lasting_remainder(edit self, file: u32) {
   proof looks_at_chunk(self, file, @full_chunks(file))
   index = @files.layout(file).full.size
   tail = @files.layout(file).tail
-  if tail.is_empty() { return }
-  if tail is [only] and @pins.is_lasting(@space.region_of(only.start)) { return }
+  if tail.count() == 0 { return }
+  if tail.only() is some(only) and @pins.is_lasting(@space.region_of(only.start)) { return }
 
-  size = @tail_blocks(file)
+  size = tail.blocks()
   if @place_in_stretch(file, size) is some(place) and not @would_add_pieces(file, place) {
     @gather_in_stretch(file, index, place)
   } else if not @space.has_movable_region() {
     @gather_remainder(file)
-  } else if not (tail is [only] and @space.starts_cheapest_region(run_of(only))) {
+  } else if not (tail.only() is some(only) and @space.starts_cheapest_region(run_of(only))) {
     @gather_in_cleared_start(file, index, size)
   }
 }
@@ -41,8 +41,12 @@ fn Store.place_in_stretch(self, file: u32, size: Size) -> Run? {
     pinned = @pins.last_run_before(start)
     owner = @space.owner_of(pinned)
     index = @chunk_with_run(owner, pinned)
-    found = @files.layout(owner).runs_of(index).find_where(run => run.end() == start)
-    if owner == file or found is none { panic("a stretch starts where a pinned run ends") }
+    runs = @files.layout(owner).runs_of(index)
+    found = runs.find_overlap(start - 1, start)
+    if owner == file or found.map(at => runs.run(at).end()) != start {
+      panic("a stretch starts where a pinned run ends")
+    }
+
     proof looks_at_chunk(self, owner, index)
     proof looks_at_run(self, owner, index, found else 0)
   }
@@ -64,8 +68,9 @@ fn Store.would_add_pieces(self, file: u32, place: Run) -> Bool {
   var trial = copy @space, added = 0
   spec tail = @full_chunks(file)
   proof looks_at_chunk(self, file, tail)
-  for at, run in layout.tail {
-    spec done = blocks_before(layout.tail, at)
+  remainder = layout.tail.runs_from(0)
+  for at, run in remainder {
+    spec done = blocks_before(remainder, at)
 
     invariant trial.is_valid() and every block: Int {
       (@ledger.is_in(block, file, tail, 0) and not @ledger.is_in(block, file, tail, done))
@@ -78,12 +83,12 @@ fn Store.would_add_pieces(self, file: u32, place: Run) -> Bool {
 
   _ = trial.take_blocks(place.start, place.size)
   for index in in_the_way {
-    runs = layout.runs_of(index)
+    runs = layout.runs_of(index).runs_from(0)
     added += count_runs_once_moved(edit trial, runs, place) - runs.size
   }
 
   // After a missed promotion no region is movable, so a plain pin could only use a hole.
-  plain_pieces = if place.size <= @space.largest_hole() { 1 } else { layout.tail.size }
+  plain_pieces = if place.size <= @space.largest_hole() { 1 } else { remainder.size }
   1 + added > plain_pieces
 }
 
@@ -91,9 +96,7 @@ fn Store.would_add_pieces(self, file: u32, place: Run) -> Bool {
 fn Store.chunks_in_the_way(self, file: u32, place: Run) -> List<Int> {
   var found = List<Int>()
   for index, chunk in @files.layout(file).full {
-    if chunk is :small(runs) and runs.any(run => place.start <= run.start < place.end()) {
-      found.push(index)
-    }
+    if chunk is :small(runs) and runs.has_start_in(place.start, place.end()) { found.push(index) }
   }
 
   found
@@ -104,20 +107,22 @@ fn count_runs_once_moved(edit trial: Space, runs: [Extent], place: Run) -> Int {
   proved require trial.is_valid()
   claim trial.is_valid()
 
-  var moved = List<Extent>()
+  var moved = RunList.new()
   for run in runs {
     var next = Int(run.start)
     while place.start <= next < min(run.end(), place.end()) {
       part = trial.take_small(min(run.end(), place.end()) - next)
-      _ = add_run(edit moved, part, trial.region_blocks)
+      _ = moved.add(u32(part.start), u32(part.size), trial.region_blocks)
       next += part.size
     }
 
     rest = Run { start: next, size: run.end() - next }
-    if rest.size > 0 { _ = add_run(edit moved, rest, trial.region_blocks) }
+    if rest.size > 0 {
+      _ = moved.add(u32(rest.start), u32(rest.size), trial.region_blocks)
+    }
   }
 
-  moved.size
+  moved.count()
 }
 
 // Puts a small chunk at `place`, which starts a stretch. If the chunk had a region to itself, the

@@ -31,18 +31,19 @@ pub fn Store.mapping(self, file: File) -> List<Piece> {
     :long(at) => @files.layouts[at]
   }
 
-  var pieces = @head_pieces(file.number)
+  var pieces = List<Piece>(), offset = 0
   proof looks_at_chunk(self, file.number, head_index)
-  head_size = layout.head.blocks() * block_size
-  for index in 0..layout.full.size + 1 {
+  for index in head_index..layout.full.size + 1 {
+    spec start = @start_of(file.number, index)
+
     invariant large_pieces_are_aligned(pieces, region_size) and @maps_start_of(file.number, pieces)
-    invariant end_of(pieces, pieces.size) == min(head_size + index * region_size, layout.size)
+    invariant offset == end_of(pieces, pieces.size) and offset == min(start, layout.size)
     invariant if @is_promoted(file.number) {
-      pieces.size == if index <= layout.full.size { index } else { index - 1 + layout.tail.size }
+      pieces.size
+        == if index <= layout.full.size { max(index, 0) } else { index - 1 + layout.tail.count() }
     }
 
-    var offset = head_size + index * region_size
-    proof measures_chunk(self, file.number, index)
+    proof if index >= 0 { measures_chunk(self, file.number, index) }
     if layout.full.get(index) is some(:large(region)) {
       // The file may end inside the region's last block, and then it doesn't fill the region.
       size = min(region_size, layout.size - offset)
@@ -50,21 +51,21 @@ pub fn Store.mapping(self, file: File) -> List<Piece> {
       proof finds_large_span(self, file.number, index, region)
       proof reads_span(self, file.number, offset, address, size)
       pieces.push(Piece { offset, address, size, is_large: size == region_size })
+      offset += size
       continue
     }
 
     proof looks_at_chunk(self, file.number, index)
     runs = layout.runs_of(index)
-    proof if runs.size > 0 { finds_run_span(self, file.number, index, 0) }
-    for at, run in runs {
+    for at in 0..runs.count() {
       invariant large_pieces_are_aligned(pieces, region_size)
         and @maps_start_of(file.number, pieces)
-      invariant if @is_promoted(file.number) { pieces.size == index + at }
-      invariant runs.size == 0 or offset == end_of(pieces, pieces.size)
-      invariant end_of(pieces, pieces.size)
-        == min(head_size + index * region_size + blocks_before(runs, at) * block_size, layout.size)
+      invariant if @is_promoted(file.number) { pieces.size == max(index, 0) + at }
+      invariant offset == end_of(pieces, pieces.size)
+      invariant offset == min(start + blocks_before(runs.runs(), at) * block_size, layout.size)
 
       proof finds_run_span(self, file.number, index, at)
+      run = runs.run(at)
       size = min(run.size * block_size, layout.size - offset)
       proof reads_span(self, file.number, offset, run.start * block_size, size)
       pieces.push(Piece { offset, address: run.start * block_size, size, is_large: false })
@@ -73,32 +74,7 @@ pub fn Store.mapping(self, file: File) -> List<Piece> {
   }
 
   proof measures_chunk(self, file.number, layout.full.size)
-  proof if head_size == 0 { counts_chunks(self, file.number) }
-  pieces
-}
-
-// Returns the pieces of a long file's head. None is large, even if it fills a region.
-fn Store.head_pieces(self, file: u32) -> List<Piece> {
-  proved require @is_valid()
-  claim @maps_start_of(file, result) and every piece in result { not piece.is_large }
-  claim end_of(result, result.size) == min(@start_of(file, 0), @size_of(file))
-  claim @head_blocks(file) > 0 or result.size == 0
-
-  block_size = @geometry.block_size
-  layout = @files.layout(file)
-  proof looks_at_chunk(self, file, head_index)
-  var pieces = List<Piece>()
-  runs = layout.head.runs_from(0)
-  for at, run in runs {
-    invariant @maps_start_of(file, pieces) and every piece in pieces { not piece.is_large }
-    invariant end_of(pieces, pieces.size) == min(blocks_before(runs, at) * block_size, layout.size)
-
-    proof finds_run_span(self, file, head_index, at)
-    offset = run.first * block_size
-    size = min(run.size * block_size, layout.size - offset)
-    pieces.push(Piece { offset, address: run.start * block_size, size, is_large: false })
-  }
-
+  proof if @head_blocks(file.number) == 0 { counts_chunks(self, file.number) }
   pieces
 }
 
@@ -187,9 +163,11 @@ fn Store.count_region_pins(edit self, file: u32, change: Int, is_lasting: Bool =
   layout = @files.layout(file)
   for index in 0..layout.full.size + 1 {
     if layout.full.get(index) is some(:large(_)) { continue }
-    for run in layout.runs_of(index) {
+    runs = layout.runs_of(index)
+    for at in 0..runs.count() {
+      run = run_of(runs.run(at))
       @space.count_pins(@space.region_of(run.start), change)
-      if change > 0 { @pins.add(run_of(run), is_lasting) } else { @pins.remove(run_of(run)) }
+      if change > 0 { @pins.add(run, is_lasting) } else { @pins.remove(run) }
     }
   }
 }

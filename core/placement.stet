@@ -140,7 +140,9 @@ inline fn Store.grow_tail(edit self, file: u32, index: Int, held: Int, goal: Int
   if goal == @space.region_blocks {
     @close_tail(file)
     if @promote(file, index) { return }
-    for run in @files.layout(file).runs_of(index) { @missed_chunks[run.start] = u32(index) }
+    for run in @files.layout(file).runs_of(index).runs_from(0) {
+      @missed_chunks[run.start] = u32(index)
+    }
   }
 
   @add_small_blocks(file, index, goal - held)
@@ -186,9 +188,9 @@ fn Store.gather_remainder(edit self, file: u32) {
 
   proof looks_at_chunk(self, file, @full_chunks(file))
   index = @files.layout(file).full.size
-  if @files.layout(file).tail.size <= 1 { return }
+  if @files.layout(file).tail.count() <= 1 { return }
   proof looks_at_run(self, file, index, 0)
-  size = @tail_blocks(file)
+  size = @files.layout(file).tail.blocks()
   proof space.small_blocks_are_in_broken_regions(@space, @runs_in(file, index)[0].start)
   if @take_one_run(size) is some(run) {
     proof has_no_later_chunks(self, file)
@@ -202,21 +204,6 @@ fn Store.gather_remainder(edit self, file: u32) {
   } else if @space.has_movable_region() {
     @gather_in_cleared_start(file, index, size)
   }
-}
-
-fn Store.tail_blocks(self, file: u32) -> Int {
-  spec index = @full_chunks(file)
-
-  proved require @has_sound_parts() and @is_ready(file)
-  claim result == @ledger.count(file, index)
-
-  proof adds_up_runs(
-    @runs_in(file, index),
-    @ledger.held(file, index).blocks,
-    @space.region_blocks,
-    @runs_in(file, index).size,
-  )
-  @files.layout(file).tail.sum(run => Int(run.size))
 }
 
 // Puts a small chunk of `size` blocks at the start of the cheapest region, without emptying that.
@@ -362,7 +349,7 @@ fn Store.grow_in_place(edit self, file: u32, index: Int) -> Int? {
   }
 
   proof looks_at_chunk(self, file, index)
-  [only] = @files.layout(file).runs_of(index) else return none
+  only = @files.layout(file).runs_of(index).only() else return none
   proof looks_at_run(self, file, index, 0)
   proof ledger.finds_places(@ledger, file, index)
   region = try @space.grow_to_large(run_of(only))
@@ -463,17 +450,17 @@ fn Store.merge_last_runs(edit self, file: u32, index: Int, count: Int, spare: Si
   proof looks_at_chunk(self, file, index)
   runs = @files.layout(file).runs_of(index)
   room = @space.largest_hole()
-  var first = runs.size, size = count
-  while first > 0 and runs[first - 1].size <= size and size + runs[first - 1].size <= room {
-    invariant 0 <= first <= runs.size and (first == runs.size or size <= room) and size > 0
-    invariant size == count + @ledger.count(file, index) - blocks_before(runs, first)
+  var first = runs.count(), size = count
+  while first > 0 and runs.run(first - 1).size <= min(size, room - size) {
+    invariant 0 <= first <= runs.count() and (first == runs.count() or size <= room) and size > 0
+    invariant size == count + @ledger.count(file, index) - blocks_before(runs.runs(), first)
 
     first -= 1
     proof looks_at_run(self, file, index, first)
-    size += runs[first].size
+    size += runs.run(first).size
   }
 
-  if first == runs.size { return false }
+  if first == runs.count() { return false }
   @move_tail(file, index, first, @space.take_small(size, spare))
   true
 }
@@ -555,18 +542,11 @@ fn Store.trim_chunk(edit self, file: u32, index: Int, kept: Int) {
 
   proved require @has_sound_parts() and @is_balanced() and @is_ready(file)
   proved require 0 <= kept <= @ledger.count(file, index)
-  proved require index != head_index or kept < @head_blocks(file)
   claim @trims(old self, file, index, kept)
 
   proof looks_at_chunk(self, file, index)
   proof ledger.finds_places(@ledger, file, index)
-  layout = @files.layout(file)
-  at = if index == head_index {
-    layout.head.find(kept)
-  } else {
-    layout.runs_of(index).partition_point(run => Int(run.first) + run.size <= kept)
-  }
-
+  at = @files.layout(file).runs_of(index).count_within(kept)
   proof looks_at_run(self, file, index, at)
   prove if @runs_in(file, index).get(at) is some(run) { run.first <= kept < run.first + run.size }
 

@@ -15,10 +15,10 @@ part shifting
 part terms/store
 
 import ./error { Error }
-import ./files { Chunk, Extent, File, Files, Layout, Room, Short, head_index }
-import ./head { lacks_first_blocks }
+import ./files { File, Files, Layout, Room, Short, head_index }
 import ./ledger { Held, Ledger, Place }
 import ./pins { Pins }
+import ./run_list { Extent, RunList, is_last_to_start, lacks_first_blocks }
 import ./space {
   Run, Space, Use, could_be_region, count_of, is_in_one_region, max_blocks, region_at, unmark,
 }
@@ -438,41 +438,20 @@ inline fn Store.span_at(self, file: File, offset: Size, limit: Int) -> Span {
   most = min(layout.size - offset, limit)
   in_chunks = offset - layout.head.blocks() * block_size
   proof looks_at_chunk(self, file.number, head_index)
-  if in_chunks < 0 {
-    found = layout.head.find(offset / block_size)
-    proof finds_run_of_byte(self, file.number, offset, found)
-    return span_in(layout.head.run(found), offset, most, block_size)
+  (index, skip) = if in_chunks < 0 {
+    (head_index, Int(offset))
+  } else {
+    (in_chunks / region_size, in_chunks % region_size)
   }
 
-  index = in_chunks / region_size
-  skip = in_chunks % region_size
   proof looks_at_chunk(self, file.number, index)
   if layout.full.get(index) is some(:large(region)) {
     proof finds_large_span(self, file.number, index, region)
     return Span { address: region * region_size + skip, size: min(region_size - skip, most) }
   }
 
-  runs = layout.runs_of(index)
-  at = find_run(runs, skip, block_size)
-  proof finds_run_of_byte(self, file.number, offset, at)
-  span_in(runs[at], skip, most, block_size)
-}
-
-// Returns up to `most` of a run's bytes, from the one that's `skip` into its chunk.
-inline fn span_in(run: Extent, skip: Int, most: Int, block_size: Int) -> Span {
+  run = layout.runs_of(index).run_at_byte(skip, block_size)
+  proof finds_run_of_byte(self, file.number, offset, run)
   in_run = skip - run.first * block_size
   Span { address: run.start * block_size + in_run, size: min(run.size * block_size - in_run, most) }
-}
-
-// Returns the position of the run that holds a chunk's byte. Most writes are to the last one.
-fn find_run(runs: [Extent], offset: Int, block_size: Int) -> Int {
-  claim if runs.get(result) is some(run) {
-    run.first * block_size <= offset
-      and if runs.get(result + 1) is some(next) { offset < next.first * block_size }
-  }
-
-  if runs[runs.size - 1].first * block_size <= offset { return runs.size - 1 }
-  later = runs.partition_point(run => run.first * block_size <= offset)
-  prove later == runs.size or offset < runs[later].first * block_size
-  later - 1
 }

@@ -233,17 +233,16 @@ proof fn reads_span(store: Store, file: Int, offset: Int, address: Int, size: In
 }
 
 // The last run that starts at or before a byte is the one that holds it.
-proof fn finds_run_of_byte(store: Store, file: u32, offset: Size, at: Int) {
+proof fn finds_run_of_byte(store: Store, file: u32, offset: Size, run: Extent) {
   spec block_size = store.geometry.block_size
   spec in_chunks = offset - store.head_blocks(file) * block_size
   spec index = if in_chunks < 0 { head_index } else { in_chunks / store.geometry.region_size }
   spec skip = if in_chunks < 0 { offset } else { in_chunks % store.geometry.region_size }
   spec runs = store.runs_in(file, index)
 
-  require store.is_valid() and runs.get(at) is some(run) and run.first * block_size <= skip
-  require if runs.get(at + 1) is some(next) { skip < next.first * block_size }
+  require store.is_valid() and is_last_to_start(runs, run, skip, block_size)
 
-  claim if offset < store.size_of(file) and runs.get(at) is some(run) {
+  claim if offset < store.size_of(file) {
     in_run = skip - run.first * block_size
     store.is_span(
       file,
@@ -256,6 +255,9 @@ proof fn finds_run_of_byte(store: Store, file: u32, offset: Size, at: Int) {
   if offset < store.size_of(file) {
     splits_offset(store, file, offset)
     finds_byte(store, file, offset)
+    at = range_list(0, runs.size).find_where(
+      at => runs[at] == run and if runs.get(at + 1) is some(next) { skip < next.first * block_size }
+    ) else 0
     finds_run_span(store, file, index, at)
     looks_at_run(store, file, index, at)
     looks_at_run(store, file, index, at + 1)
@@ -373,8 +375,8 @@ proof fn finds_room_span(before: Store, after: Store, file: u32, size: Int) {
 
   looks_at_chunk(before, file, was.full.size)
   prove before.has_blocks(file, before.needed_blocks(file))
-  finds_run_span(after, file, was.full.size, was.tail.size - 1)
-  last = was.tail[was.tail.size - 1]
+  finds_run_span(after, file, was.full.size, was.tail.runs().size - 1)
+  last = was.tail.runs()[was.tail.runs().size - 1]
   block_size = before.geometry.block_size
   prove was.size + was.room.size
     == before.start_of(file, was.full.size) + (last.first + last.size) * block_size
@@ -400,7 +402,7 @@ proof fn counts_chunks(store: Store, file: u32) {
 
   require store.is_valid() and store.head_blocks(file) == 0
 
-  claim store.fewest_pieces(file) == full + min(store.layout_of(file).tail.size, 1)
+  claim store.fewest_pieces(file) == full + min(store.layout_of(file).tail.runs().size, 1)
 
   looks_at_chunk(store, file, full)
   looks_at_run(store, file, full, 0)

@@ -10,14 +10,21 @@ spec fn Store.full_chunks(self, file: Int) -> Int { @layout_of(file).full.size }
 
 spec fn Store.head_blocks(self, file: Int) -> Int { @ledger.count(file, head_index) }
 
+// A chunk, with its runs as a plain list.
+spec type Listing = large(u32) | small(List<Extent>)
+
 // The chunks after the tail have no blocks.
-spec fn chunk_in(layout: Layout, index: Int) -> Chunk {
+spec fn chunk_in(layout: Layout, index: Int) -> Listing {
   if index == head_index { return :small(layout.head.runs()) }
-  if 0 <= index < layout.full.size { return layout.full[index] }
-  if index == layout.full.size { :small(layout.tail) } else { :small([]) }
+  if index == layout.full.size { return :small(layout.tail.runs()) }
+  match layout.full.get(index) {
+    some(:large(region)) => :large(region)
+    some(:small(list)) => :small(list.runs())
+    none => :small([])
+  }
 }
 
-spec fn runs_of_chunk(chunk: Chunk) -> [Extent] {
+spec fn runs_of_chunk(chunk: Listing) -> [Extent] {
   if chunk is :small(runs) { runs } else { [] }
 }
 
@@ -28,7 +35,7 @@ spec fn Store.runs_in(self, file: Int, index: Int) -> [Extent] {
 spec fn Store.is_large(self, file: Int, index: Int) -> Bool { @ledger.held(file, index).is_large }
 
 // Is what follows the file's full chunks in one run at most?
-spec fn Store.is_gathered(self, file: Int) -> Bool { @layout_of(file).tail.size <= 1 }
+spec fn Store.is_gathered(self, file: Int) -> Bool { @layout_of(file).tail.runs().size <= 1 }
 
 // Can the file's blocks be changed? `lengthen` makes it so.
 spec fn Store.is_ready(self, file: Int) -> Bool {
@@ -55,7 +62,7 @@ spec fn lists(runs: [Extent], blocks: [Int], region_blocks: Int) -> Bool {
     }
 }
 
-spec fn describes(chunk: Chunk, held: Held, region_blocks: Int) -> Bool {
+spec fn describes(chunk: Listing, held: Held, region_blocks: Int) -> Bool {
   match chunk {
     :small(runs) => not held.is_large and lists(runs, held.blocks, region_blocks)
     :large(region) => held.is_large
@@ -70,7 +77,7 @@ spec fn has_true_room(layout: Layout, block_size: Int) -> Bool {
   layout.room.size == 0
     or (0 < layout.room.size < block_size
       and layout.size + layout.room.size == layout.size.ceil_div(block_size) * block_size
-      and layout.tail.last() is some(last)
+      and layout.tail.runs().last() is some(last)
       and layout.room.address + layout.room.size == (last.start + last.size) * block_size)
 }
 
@@ -396,13 +403,6 @@ proof fn has_no_later_chunks(store: Store, file: Int) {
   }
 }
 
-proof fn adds_up_runs(runs: [Extent], blocks: [Int], region_blocks: Int, count: Int) {
-  require lists(runs, blocks, region_blocks) and 0 <= count <= runs.size
-  claim runs[..count].sum(run => Int(run.size)) == blocks_before(runs, count)
-
-  if count > 0 { adds_up_runs(runs, blocks, region_blocks, count - 1) }
-}
-
 proof fn looks_at_chunk(store: Store, file: Int, index: Int) {
   require store.has_sound_parts()
   claim describes(
@@ -515,7 +515,6 @@ proof fn lists_later(
 proof fn follows_first_run(runs: [Extent], blocks: [Int], region_blocks: Int) {
   require lists(runs, blocks, region_blocks)
   claim every at in 1..runs.size { runs[at].first >= runs[0].size }
-  claim if runs.get(1) is some(next) { next.first == runs[0].size }
 }
 
 // `longer` is `runs` with a run on the end, which may have been joined to the last one.
@@ -600,6 +599,26 @@ proof fn looks_at_run(store: Store, file: Int, index: Int, at: Int) {
   }
 }
 
+// If a small chunk's first `count` runs avoid `first..end`, its blocks there are in the others.
+proof fn passes_runs(store: Store, file: Int, index: Int, count: Int, first: Int, end: Int) {
+  spec runs = store.runs_in(file, index)
+
+  require store.has_sound_parts() and 0 <= count <= runs.size
+  require every at in 0..count {
+    runs[at].start >= end or runs[at].start + runs[at].size <= first
+  }
+
+  claim every block in first..end {
+    store.ledger.is_in(block, file, index, 0)
+      == store.ledger.is_in(block, file, index, blocks_before(runs, count))
+  }
+
+  if count > 0 {
+    passes_runs(store, file, index, count - 1, first, end)
+    looks_at_run(store, file, index, count - 1)
+  }
+}
+
 proof fn stays_valid(before: Store, after: Store, file: Int) {
   require before.is_valid_but(file) and after.has_sound_parts() and after.is_balanced()
   require after.geometry == before.geometry
@@ -680,7 +699,7 @@ proof fn finds_room(before: Store, after: Store, file: u32) {
     and now.full == was.full
     and now.tail == was.tail
     and now.head == was.head
-  require was.tail.last() is some(last)
+  require was.tail.runs().last() is some(last)
     and now.room.size
       == was.full.size * before.geometry.region_size
         + (before.head_blocks(file) + last.first + last.size) * block_size

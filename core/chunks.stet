@@ -12,7 +12,7 @@ inline fn Store.lengthen(edit self, file: u32) {
 
 inline fn Store.shorten(edit self, file: u32) {
   proved require @has_sound_parts()
-  proved require @full_chunks(file) > 0 or @ledger.count(file, 0) == @needed_blocks(file)
+  proved require @full_chunks(file) > 0 or @ledger.count(file, 0) == @blocks_after_head(file)
   claim @keeps_outlines(old self)
   claim if @head_blocks(file) > 0 { identical(self, old self) }
   claim every other: Int {
@@ -83,6 +83,41 @@ fn Store.take_runs(edit self, file: u32, index: Int, at: Int) -> List<Extent> {
   }
 
   taken
+}
+
+// Puts up to `count` of a small chunk's first blocks on the end of the earlier chunk `to`.
+fn Store.hand_back(edit self, file: u32, index: Int, to: Int, count: Int) {
+  spec held = (old @ledger).count(file, index)
+
+  proved require @has_sound_parts() and @is_balanced() and @is_ready(file)
+  proved require head_index <= to < index and count > 0
+  claim @has_handed_back(old self, file, index, to, count, held) and @is_balanced()
+  claim @space.is_like(old @space)
+
+  proof ledger.finds_places(@ledger, file, index)
+  runs = @take_runs(file, index, 0)
+  for at, run in runs {
+    spec done = blocks_before(runs, at)
+
+    invariant done >= 0 and @has_handed_back(old self, file, index, to, count, done)
+    invariant every block: Int {
+      if (old @ledger).is_in(block, file, index, done) {
+        @space.use_of(block) == :small and @ledger.place_of(block) is none
+      } else {
+        @space.use_of(block) == @ledger.use_of(block)
+      }
+    }
+
+    proof looks_at_run(old self, file, index, at)
+    proof space.bounds_of_region(region_at(run.start, @space.region_blocks), @space.region_blocks)
+    leaving = Run { start: run.start, size: (count - run.first).clamp(0, run.size) }
+    if leaving.size > 0 { @push_run(file, to, leaving) }
+    if leaving.size < run.size {
+      @push_run(file, index, Run { start: leaving.end(), size: run.size - leaving.size })
+    }
+  }
+
+  proof looks_at_run(old self, file, index, runs.size)
 }
 
 // Gives a region to a full chunk that has no blocks.

@@ -86,7 +86,7 @@ fn Store.drop_chunks(edit self, file: u32, count: Int) {
     numbers_blocks(old self, file, n / @space.region_blocks + count)
   }
 
-  proof shifts_bytes(old self, self, file, blocks)
+  proof keeps_later_bytes(old self, self, file, blocks)
 }
 
 // Frees the blocks of the file's first `dropped` bytes, by way of its head.
@@ -99,88 +99,6 @@ fn Store.drop_from_head(edit self, file: u32, dropped: Int) {
   @add_full_chunks_to_head(file)
   @extend_head(file, count)
   @free_from_head(file, dropped, count)
-}
-
-// Gives the head at least `count` blocks, from a file that has no full chunks. That goes through
-// the tail's runs, so it takes them all at once, apart from the one that's growing.
-fn Store.extend_head(edit self, file: u32, count: Int) {
-  proved require @is_valid() and @is_ready(file)
-  proved require @full_chunks(file) == 0 and count <= @all_blocks(file)
-  claim @has_dropped_in_place(old self, file, 0) and @full_chunks(file) == 0
-  claim @head_blocks(file) >= count
-
-  proof looks_at_chunk(self, file, head_index)
-  lacking = count - @files.layout(file).head.blocks()
-  if lacking <= 0 { return }
-  prove @has_blocks(file, @needed_blocks(file))
-  last = @files.layout(file).tail.last() else panic("the file has that many blocks")
-  @hand_back(file, 0, head_index, max(lacking, last.first))
-  @note_head(file, is_new: true)
-  proof shifts_flat_bytes(old self, self, file, 0)
-}
-
-// Frees the head's first `count` blocks, which hold the file's first `dropped` bytes.
-fn Store.free_from_head(edit self, file: u32, dropped: Int, count: Int) {
-  proved require @is_valid() and @is_ready(file) and @full_chunks(file) == 0
-  proved require 0 < count <= @head_blocks(file)
-  proved require dropped == min(count * @geometry.block_size, @size_of(file))
-  claim @has_dropped_in_place(old self, file, dropped) and @full_chunks(file) == 0
-
-  var freed = 0
-  while freed < count {
-    invariant 0 <= freed <= count and @has_passed(old self, file, 0)
-    invariant @head_blocks(file) == (old self).head_blocks(file) - freed
-    invariant every i in 0..@head_blocks(file) {
-      @ledger.block(file, head_index, i) == (old @ledger).block(file, head_index, i + freed)
-    }
-
-    run = @take_from_head(file, count - freed)
-    @space.release_small(run)
-    freed += run.size
-  }
-
-  spec placed = self
-  @files.layout(file).size -= dropped
-  proof keeps_the_chunks(placed, self, file)
-  prove (old self).has_blocks(file, (old self).needed_blocks(file))
-  proof counts_later_blocks((old self).size_of(file), @geometry.block_size, count)
-  prove @all_blocks(file) == (old self).all_blocks(file) - count
-  proof shifts_flat_bytes(old self, self, file, count)
-}
-
-// Puts up to `count` of a small chunk's first blocks on the end of the earlier chunk `to`.
-fn Store.hand_back(edit self, file: u32, index: Int, to: Int, count: Int) {
-  spec held = (old @ledger).count(file, index)
-
-  proved require @has_sound_parts() and @is_balanced() and @is_ready(file)
-  proved require head_index <= to < index and count > 0
-  claim @has_handed_back(old self, file, index, to, count, held) and @is_balanced()
-  claim @space.is_like(old @space)
-
-  proof ledger.finds_places(@ledger, file, index)
-  runs = @take_runs(file, index, 0)
-  for at, run in runs {
-    spec done = blocks_before(runs, at)
-
-    invariant done >= 0 and @has_handed_back(old self, file, index, to, count, done)
-    invariant every block: Int {
-      if (old @ledger).is_in(block, file, index, done) {
-        @space.use_of(block) == :small and @ledger.place_of(block) is none
-      } else {
-        @space.use_of(block) == @ledger.use_of(block)
-      }
-    }
-
-    proof looks_at_run(old self, file, index, at)
-    proof space.bounds_of_region(region_at(run.start, @space.region_blocks), @space.region_blocks)
-    leaving = Run { start: run.start, size: (count - run.first).clamp(0, run.size) }
-    if leaving.size > 0 { @push_run(file, to, leaving) }
-    if leaving.size < run.size {
-      @push_run(file, index, Run { start: leaving.end(), size: run.size - leaving.size })
-    }
-  }
-
-  proof looks_at_run(old self, file, index, runs.size)
 }
 
 // Takes the dropped bytes off a file's size, and forgets the chunks that it no longer reaches.

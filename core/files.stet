@@ -32,11 +32,10 @@ pub data Layout {
   size: Size = 0,
   pins: Size = 0,
   room: Room = Room {},
-  // A drop that isn't whole regions leaves the file's oldest blocks here, however many there are.
-  // Chunks are counted from the end of it, so further drops don't shift them.
+  // A shifted file's oldest blocks, however many there are. core/head.stet says why they're here.
   head: RunList = RunList.new(),
-  // The head's blocks came straight from the tail, and have yet to be promoted.
-  is_head_new: Bool = false,
+  // Whether the head's blocks came straight from the tail, and so were never in a full chunk.
+  head_awaits_promotion: Bool = false,
   full: List<Chunk> = [],
   // The blocks that follow the full chunks, and are too few to make another.
   tail: RunList = RunList.new(),

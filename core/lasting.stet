@@ -5,7 +5,7 @@ part of store
 // Moves a file's tail in among other lasting files, or else to the start of the cheapest region.
 fn Store.place_lasting_remainder(edit self, file: u32) {
   proved require @has_sound_parts() and @is_balanced() and @is_ready(file)
-  proved require @has_blocks(file, @needed_blocks(file))
+  proved require @has_blocks(file, @blocks_after_head(file))
   claim @follows(old self) and @is_balanced() and @keeps_chunks(old self)
   claim @space.keeps_whole_regions(old @space)
   claim @is_gathered(file)

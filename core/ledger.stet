@@ -128,7 +128,7 @@ pub spec fn Ledger.dropped(self, before: Ledger, file: Int, chunk: Int, kept: In
 }
 
 // Is it like `before`, but without a small chunk's first `count` blocks?
-pub spec fn Ledger.shifted(self, before: Ledger, file: Int, chunk: Int, count: Int) -> Bool {
+pub spec fn Ledger.lost_first(self, before: Ledger, file: Int, chunk: Int, count: Int) -> Bool {
   @differs_in(before, file, chunk)
     and not @held(file, chunk).is_large
     and @count(file, chunk) == before.count(file, chunk) - count
@@ -201,7 +201,7 @@ pub spec fn Ledger.without_first(self, file: Int, chunk: Int, count: Int) -> Led
 
   require could_be_chunk(file, chunk)
   require @is_valid() and 0 <= count <= @count(file, chunk) and not @held(file, chunk).is_large
-  claim result.is_valid() and result.shifted(self, file, chunk, count)
+  claim result.is_valid() and result.lost_first(self, file, chunk, count)
 
   Ledger {
     chunks: @chunks.with_entry((file, chunk), Held { blocks: @held(file, chunk).blocks[count..] }),

@@ -116,7 +116,7 @@ fn Store.settle(edit self, file: u32, is_lasting: Bool) {
   proof keeps_other_contents(old self, self, -1)
   @cut_head_into_chunks(file)
   spec cut = self
-  prove @keeps_contents(old self) and @has_blocks(file, @needed_blocks(file))
+  prove @keeps_contents(old self) and @has_blocks(file, @blocks_after_head(file))
   prove if (old self).needs_no_region(file) { @is_promoted(file) }
   @promote_full_chunks(file)
   if is_lasting { @place_lasting_remainder(file) } else { @gather_remainder(file) }

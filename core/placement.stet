@@ -2,7 +2,7 @@
 
 part of store
 
-// Takes a file from `held` blocks to `needed`, and gives it its new size.
+// Takes a file from `held` blocks to `needed`, and gives it its new size. Both count its head.
 inline fn Store.place_blocks(edit self, file: File, size: Int, held: Int, needed: Int) {
   proved require @is_valid() and size >= 0
   proved require held == @all_blocks(file.number) and needed == size.ceil_div(@geometry.block_size)
@@ -88,36 +88,36 @@ inline fn Store.resize_long(edit self, file: u32, size: Size, held: Int, needed:
   proof keeps_the_chunks(placed, self, file)
   @shorten(file)
   prove @all_blocks(file) == needed and @head_blocks(file) == min(head, needed)
-  prove @resizes(old self, file) and @has_blocks(file, @needed_blocks(file))
+  prove @resizes(old self, file) and @has_blocks(file, @blocks_after_head(file))
   proof stays_valid(old self, self, file)
 }
 
-// The volume must have `needed - held` free blocks.
-fn Store.grow(edit self, file: u32, held: Int, needed: Int) {
+// Takes the blocks after a file's head from `had` to `wanted`. The volume must have that many more.
+fn Store.grow(edit self, file: u32, had: Int, wanted: Int) {
   spec was_full = (old self).full_chunks(file)
 
   proved require @has_sound_parts() and @is_balanced() and @is_ready(file)
-  proved require @has_blocks(file, held) and held < needed
+  proved require @has_blocks(file, had) and had < wanted
   claim before Space.break_whole_region(allocator, _) { not allocator.has_room() }
-  claim @is_resizing(old self, file) and @has_blocks(file, needed) and @promotes(old self, file)
+  claim @is_resizing(old self, file) and @has_blocks(file, wanted) and @promotes(old self, file)
   claim if @full_chunks(file) == was_full { @space.crowds(old @space) }
 
   region_blocks = @space.region_blocks
-  for index in held / region_blocks..needed.ceil_div(region_blocks) {
+  for index in had / region_blocks..wanted.ceil_div(region_blocks) {
     invariant @is_resizing(old self, file) and @promotes(old self, file)
 
     // Each pass starts with the file's tail at this index.
-    invariant @full_chunks(file) == if index * region_blocks <= needed { index } else { index - 1 }
+    invariant @full_chunks(file) == if index * region_blocks <= wanted { index } else { index - 1 }
     invariant @full_chunks(file) >= was_full
     invariant every c: Int { @ledger.count(file, c) >= (old @ledger).count(file, c) }
     invariant if index == was_full { identical(@space, old @space) }
 
     // It has been given its blocks up to the start of this chunk.
-    invariant @has_blocks(file, min(max(held, index * region_blocks), needed))
+    invariant @has_blocks(file, min(max(had, index * region_blocks), wanted))
 
     first = index * region_blocks
-    goal = min(needed - first, region_blocks)
-    @grow_tail(file, index, max(held - first, 0), goal)
+    goal = min(wanted - first, region_blocks)
+    @grow_tail(file, index, max(had - first, 0), goal)
   }
 }
 
@@ -148,11 +148,11 @@ inline fn Store.grow_tail(edit self, file: u32, index: Int, held: Int, goal: Int
   @add_small_blocks(file, index, goal - held)
 }
 
-// Promotes the full chunks that are small, because a drop has shifted them or because they filled
+// Promotes the full chunks that are small, because they were cut from a head or because they filled
 // up while every broken region was pinned.
 fn Store.promote_full_chunks(edit self, file: u32) {
   proved require @has_sound_parts() and @is_balanced() and @is_ready(file)
-  proved require @has_blocks(file, @needed_blocks(file))
+  proved require @has_blocks(file, @blocks_after_head(file))
   claim before Space.break_whole_region(allocator, _) { not allocator.has_room() }
   claim @follows(old self) and @is_balanced() and @keeps_chunks(old self)
   claim if (old self).is_promoted(file) { identical(self, old self) }
@@ -179,7 +179,7 @@ fn Store.promote_full_chunks(edit self, file: u32) {
 // scattered, the remainders of a few pinned files can pin every broken region.
 fn Store.gather_remainder(edit self, file: u32) {
   proved require @has_sound_parts() and @is_balanced() and @is_ready(file)
-  proved require @has_blocks(file, @needed_blocks(file))
+  proved require @has_blocks(file, @blocks_after_head(file))
   claim before Space.break_whole_region(allocator, _) { not allocator.has_room() }
   claim @follows(old self) and @is_balanced() and @keeps_chunks(old self)
   claim @space.keeps_whole_regions(old @space)
@@ -465,18 +465,18 @@ fn Store.merge_last_runs(edit self, file: u32, index: Int, count: Int, spare: Si
   true
 }
 
-// Frees all but the first `needed` blocks.
-fn Store.shrink(edit self, file: u32, needed: Int) {
-  spec held = (old self).needed_blocks(file)
+// Frees all but the first `wanted` of the blocks after a file's head.
+fn Store.shrink(edit self, file: u32, wanted: Int) {
+  spec had = (old self).blocks_after_head(file)
 
   proved require @has_sound_parts() and @is_balanced() and @is_ready(file)
-  proved require @has_blocks(file, held) and 0 <= needed < held
-  claim @is_resizing(old self, file) and @has_blocks(file, needed)
+  proved require @has_blocks(file, had) and 0 <= wanted < had
+  claim @is_resizing(old self, file) and @has_blocks(file, wanted)
   claim @full_chunks(file) <= (old self).full_chunks(file)
     and @space.keeps_whole_regions(old @space)
 
-  index = needed / @space.region_blocks
-  kept = needed % @space.region_blocks
+  index = wanted / @space.region_blocks
+  kept = wanted % @space.region_blocks
   prove index <= @full_chunks(file) and kept < @ledger.count(file, index)
   @free_chunks(file, if kept == 0 { index } else { index + 1 })
   @make_tail(file, index)

@@ -3,6 +3,7 @@
 part chunks
 part clearing
 part dropping
+part head
 part lasting
 part mapping
 part memory
@@ -11,7 +12,6 @@ part proofs/contents
 part proofs/dropping
 part proofs/image
 part proofs/store
-part shifting
 part terms/store
 
 import ./error { Error }

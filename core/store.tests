@@ -637,7 +637,7 @@ fn Trial.check_growth(self, earlier: Trial, pick: Int) {
 
   var replay = copy earlier
   if replay.store.has_head(file.number)
-      and replay.store.files.layout(file.number).is_head_new
+      and replay.store.files.layout(file.number).head_awaits_promotion
       and @shape.blocks_for(size) >= @shape.region_blocks {
     replay.store.lengthen(file.number)
     replay.store.cut_head_into_chunks(file.number)

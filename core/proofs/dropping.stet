@@ -1,4 +1,4 @@
-// How a file's blocks and bytes shift when its start is dropped.
+// How a file's blocks and bytes are numbered again when its start is dropped.
 
 part of store
 
@@ -181,7 +181,7 @@ spec fn Store.has_lost_blocks(self, before: Store, file: Int, count: Int) -> Boo
     and @image == before.image
     and @keeps_other_files(before, file)
     and @keeps_other_blocks(before, file)
-    and @has_blocks(file, @needed_blocks(file))
+    and @has_blocks(file, @blocks_after_head(file))
     and not @has_head_and_full_chunks(file)
     and count >= 0
     and @size_of(file) == max(before.size_of(file) - count * @geometry.block_size, 0)
@@ -197,7 +197,7 @@ spec fn Store.has_later_bytes(self, before: Store, file: Int) -> Bool {
 }
 
 // A file whose blocks are its later ones has its later bytes, at the same addresses.
-proof fn shifts_bytes(before: Store, after: Store, file: u32, count: Int) {
+proof fn keeps_later_bytes(before: Store, after: Store, file: u32, count: Int) {
   spec block_size = before.geometry.block_size
 
   require after.has_lost_blocks(before, file, count)
@@ -228,7 +228,7 @@ proof fn shifts_bytes(before: Store, after: Store, file: u32, count: Int) {
 }
 
 // The same, for a file that has only a head and a tail, both before and after.
-proof fn shifts_flat_bytes(before: Store, after: Store, file: u32, count: Int) {
+proof fn keeps_later_flat_bytes(before: Store, after: Store, file: u32, count: Int) {
   require after.has_lost_blocks(before, file, count)
   require before.full_chunks(file) == 0 and after.full_chunks(file) == 0
   require after.all_blocks(file) == before.all_blocks(file) - count
@@ -238,10 +238,10 @@ proof fn shifts_flat_bytes(before: Store, after: Store, file: u32, count: Int) {
 
   claim after.has_later_bytes(before, file)
 
-  prove before.has_blocks(file, before.needed_blocks(file))
+  prove before.has_blocks(file, before.blocks_after_head(file))
 
   numbers_blocks(before, file, 0)
-  shifts_bytes(before, after, file, count)
+  keeps_later_bytes(before, after, file, count)
 }
 
 spec fn Store.flat_block(self, file: Int, n: Int) -> Int {

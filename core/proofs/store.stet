@@ -258,8 +258,7 @@ spec fn Store.has_small_blocks(self, file: Int, index: Int) -> Bool {
 
 spec fn Store.all_blocks(self, file: Int) -> Int { @size_of(file).ceil_div(@geometry.block_size) }
 
-// Counts the blocks that the file needs after its head.
-spec fn Store.needed_blocks(self, file: Int) -> Int { @all_blocks(file) - @head_blocks(file) }
+spec fn Store.blocks_after_head(self, file: Int) -> Int { @all_blocks(file) - @head_blocks(file) }
 
 // Is it valid, except that this file may have both a head and full chunks?
 spec fn Store.is_valid_but(self, file: Int) -> Bool {
@@ -624,7 +623,7 @@ proof fn stays_valid(before: Store, after: Store, file: Int) {
   require after.geometry == before.geometry
     and after.space.region_blocks == before.space.region_blocks
   require after.keeps_other_files(before, file)
-    and after.has_blocks(file, after.needed_blocks(file))
+    and after.has_blocks(file, after.blocks_after_head(file))
   claim after.is_valid_but(file)
 }
 
@@ -709,7 +708,7 @@ proof fn finds_room(before: Store, after: Store, file: u32) {
   claim after.is_valid() and after.keeps_outlines(before)
 
   looks_at_chunk(before, file, was.full.size)
-  prove before.has_blocks(file, before.needed_blocks(file))
+  prove before.has_blocks(file, before.blocks_after_head(file))
   prove now.size + now.room.size == before.all_blocks(file) * block_size
   keeps_the_chunks(before, after, file)
 }

@@ -11,7 +11,7 @@ pub spec fn Store.is_valid(self) -> Bool {
 spec fn Store.is_laid_out(self) -> Bool {
   @has_sound_parts()
     and @is_balanced()
-    and every file: Int { @has_blocks(file, @needed_blocks(file)) }
+    and every file: Int { @has_blocks(file, @blocks_after_head(file)) }
 }
 
 // A file has both only partway through a call that grows it.

@@ -211,7 +211,7 @@ fn Store.drop_blocks(edit self, file: File, count: Int) {
   if head < count {
     runs = @files.at(file).runs_of(0)
     head += blocks_in(runs[..runs.size - 1])
-    @files.at(file).is_head_new = true
+    @files.at(file).head_awaits_promotion = true
   }
 
   blocks = @take_small_blocks(file)
@@ -226,7 +226,7 @@ fn Store.add_full_chunks_to_head(edit self, file: File) {
 
   head = blocks_in(@files.at(file).head)
   blocks = @take_small_blocks(file)
-  if blocks.size - head >= @space.region_blocks { @files.at(file).is_head_new = false }
+  if blocks.size - head >= @space.region_blocks { @files.at(file).head_awaits_promotion = false }
   @lay_out(file, blocks, blocks.size - (blocks.size - head) % @space.region_blocks)
 }
 

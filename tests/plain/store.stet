@@ -15,7 +15,7 @@ type Chunk = large(Int) | small(List<Run>)
 pub type Contents {
   size: Size = 0,
   head: List<Run> = [],
-  is_head_new: Bool = false,
+  head_awaits_promotion: Bool = false,
   chunks: List<Chunk> = [],
   pins: Size = 0,
   is_lasting: Bool = false,
@@ -154,7 +154,10 @@ fn Store.set_size(edit self, file: File, size: Int) {
   held = @files.at(file).size.ceil_div(@geometry.block_size)
   needed = size.ceil_div(@geometry.block_size)
   if needed - held > @space.free_blocks() { fail Error.no_space }
-  if needed >= @space.region_blocks and @files.at(file).is_head_new { @cut_head_into_chunks(file) }
+  if needed >= @space.region_blocks and @files.at(file).head_awaits_promotion {
+    @cut_head_into_chunks(file)
+  }
+
   head = blocks_in(@files.at(file).head)
   if needed > held { @grow(file, held - head, needed - head) }
   if needed < held { @shrink(file, max(needed - head, 0)) }

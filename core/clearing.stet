@@ -51,62 +51,6 @@ fn Store.cleared_region_with_chunk(edit self, file: u32, index: Int) -> Int? {
   region
 }
 
-// Frees a small chunk's blocks, and returns what was in them.
-fn Store.lift_chunk(edit self, file: u32, index: Int) -> List<u8> {
-  spec count = (old @ledger).count(file, index)
-
-  proved require @has_sound_parts() and @is_balanced() and @is_ready(file)
-  claim @follows(old self) and @is_balanced() and @ledger.dropped(old @ledger, file, index, 0)
-  claim result.size == count * @geometry.block_size and @space.stacks_on(old @space)
-  claim @space.keeps_whole_regions(old @space)
-  claim every i in 0..count {
-    block_in(result, @geometry.block_size, i) == (old self).data(file, index, i)
-  }
-
-  block_size = @geometry.block_size
-  var saved = List<u8>()
-  runs = @take_runs(file, index, 0)
-  proof ledger.finds_places(old @ledger, file, index)
-  for at, run in runs {
-    spec done = blocks_before(runs, at)
-
-    invariant @follows(old self) and @has_freed(old self, file, index, 0, done)
-    invariant done >= 0 and saved.size == done * block_size and @space.stacks_on(old @space)
-    invariant every i in 0..done {
-      block_in(saved, block_size, i) == (old self).data(file, index, i)
-    }
-
-    proof looks_at_run(old self, file, index, at)
-    spec earlier = saved
-    saved.extend(@image[run.start * block_size..run.end() * block_size])
-    proof copies_blocks(earlier, saved, block_size, 0, 0, run.first)
-    proof copies_blocks(@image, saved, block_size, run.start, run.first, run.size)
-    @space.release_small(run_of(run))
-  }
-
-  proof looks_at_run(old self, file, index, runs.size)
-  saved
-}
-
-// Writes what was lifted to consecutive blocks, which no file holds yet.
-fn Store.put_back(edit self, saved: [u8], start: Int) {
-  spec count = saved.size / (old @geometry).block_size
-
-  proved require @has_sound_parts() and start >= 0 and @ledger.is_unheld(start, count)
-  proved require saved.size == count * @geometry.block_size
-  claim @follows(old self) and @keeps_chunks(old self)
-  claim every i in 0..count {
-    @block(start + i) == block_in(saved, @geometry.block_size, i)
-  }
-
-  @image[start * @geometry.block_size..][..saved.size].copy_from(saved)
-  @moved_bytes += saved.size
-  proof {
-    copies_blocks(saved, @image, @geometry.block_size, 0, start, count)
-    spares_held_blocks(old self, self)
-  }
-}
-
 // Empties the cheapest region, and returns it as a large one.
 fn Store.take_cleared_region(edit self) -> Int? {
   proved require @has_sound_parts() and @is_balanced()
@@ -187,30 +131,6 @@ fn Store.evict_chunk(edit self, first: Int, start: Int, edit is_live: [Bool]) {
 
   // A long file may be the one that this region is being cleared for, so it keeps its layout.
   if was_short { @shorten(file) }
-}
-
-// A full chunk that missed its promotion may just have come together in another region.
-fn Store.promote_if_together(
-  edit self,
-  file: u32,
-  index: Int,
-  cleared: ProofOnly<Int>,
-  size: ProofOnly<Int>,
-) {
-  proved require @has_sound_parts() and @is_ready(file) and @is_clearing(cleared, size)
-  proved require @is_out_of(file, index, cleared, size)
-  claim @follows(old self) and @keeps_chunks(old self) and @is_clearing(cleared, size)
-  claim @space.uses_holes(old @space, 0)
-  claim every block: Int {
-    (@ledger.place_of(block) is none) == ((old @ledger).place_of(block) is none)
-  }
-
-  proof looks_at_chunk(self, file, index)
-  if @files.layout(file).full.get(index) is some(:small(runs))
-      and runs.only()?.size == @space.region_blocks {
-    region = @grow_in_place(file, index) else panic("the run fills its region")
-    @put_region(file, index, region)
-  }
 }
 
 // Replaces the chunk's blocks that are being cleared with copies. A run that goes on past those is

@@ -3,15 +3,20 @@
 part chunks
 part clearing
 part dropping
+part gathering
+part growing
 part head
 part lasting
 part mapping
 part memory
-part placement
+part moving
+part promotion
 part proofs/contents
 part proofs/dropping
 part proofs/image
 part proofs/store
+part resizing
+part shrinking
 part terms/store
 
 import ./error { Error }

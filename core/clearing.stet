@@ -30,16 +30,8 @@ fn Store.cleared_region_with_chunk(edit self, file: u32, index: Int) -> Int? {
   }
 
   if not @space.has_movable_region() { return none }
-  whole = @space.whole_regions()
-  saved = @lift_chunk(file, index)
-
-  // A region that the chunk had to itself is already empty, and is the next to be handed out.
-  emptied = if @space.whole_regions() > whole {
-    @space.take_large()
-  } else {
-    @take_cleared_region()
-  }
-
+  lifted = @lift_chunk(file, index)
+  emptied = if lifted.has_emptied_region { @space.take_large() } else { @take_cleared_region() }
   region = emptied else panic("a region's worth is free")
   prove @follows(old self)
     and @keeps_chunks_but(old self, file, index)
@@ -47,7 +39,7 @@ fn Store.cleared_region_with_chunk(edit self, file: u32, index: Int) -> Int? {
 
   // Either way, it isn't a region that was whole. An importer's shorter search needs this step.
   prove @space.keeps_whole_regions(old @space)
-  @put_back(saved, @space.blocks_of(region).start)
+  @put_back(lifted.bytes, @space.blocks_of(region).start)
   region
 }
 
@@ -135,6 +127,9 @@ fn Store.evict_chunk(edit self, first: Int, start: Int, edit is_live: [Bool]) {
 
 // Replaces the chunk's blocks that are being cleared with copies. A run that goes on past those is
 // split, and the rest of it stays.
+//
+// `count_runs_once_moved` predicts the result, by taking the same holes in the same order. If this
+// and it come to differ, a lasting pin may give more pieces than a plain one.
 fn Store.replace_runs(edit self, file: u32, index: Int, first: Int, edit is_live: [Bool]) {
   proved require @has_sound_parts() and @is_ready(file) and @has_left(first, is_live)
   claim before Space.break_whole_region(allocator, _) { not allocator.has_room() }
@@ -170,7 +165,7 @@ fn Store.replace_runs(edit self, file: u32, index: Int, first: Int, edit is_live
     }
 
     if run.start < first < run.end() { panic("clearing starts between runs") }
-    leaving = if first <= run.start < end { min(run.end(), end) - run.start } else { 0 }
+    leaving = blocks_in_the_way(run, first, end)
     if leaving > 0 {
       unmark(edit is_live, run.start - first, leaving)
       @push_copy(file, index, Run { start: run.start, size: leaving })
@@ -203,6 +198,11 @@ fn Store.replace_runs(edit self, file: u32, index: Int, first: Int, edit is_live
   }
 }
 
+// Counts the blocks at a run's start that are in `first..end`, which never starts inside a run.
+fn blocks_in_the_way(run: Extent, first: Int, end: Int) -> Int {
+  if first <= run.start < end { min(run.end(), end) - run.start } else { 0 }
+}
+
 // Counts a small chunk's runs, up to the first that has a block in `first..end`.
 fn Store.runs_before(self, file: u32, index: Int, first: Int, end: Int) -> Int {
   spec all = @runs_in(file, index)
@@ -221,7 +221,8 @@ fn Store.runs_before(self, file: u32, index: Int, first: Int, end: Int) -> Int {
   count
 }
 
-// Copies a run to holes, and adds those to the end of a small chunk.
+// Copies a run to holes, and adds those to the end of a small chunk. `count_runs_once_moved` has to
+// choose its holes as this does.
 fn Store.push_copy(edit self, file: u32, index: Int, source: Run) {
   proved require @has_sound_parts()
     and @is_ready(file)

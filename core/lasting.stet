@@ -23,7 +23,7 @@ fn Store.place_lasting_remainder(edit self, file: u32) {
   } else if not @space.has_movable_region() {
     @gather_remainder(file)
   } else if not (tail.only() is some(only) and @space.starts_cheapest_region(run_of(only))) {
-    @gather_in_cleared_start(file, index, size)
+    @lift_and_gather_in_cleared_start(file, index, size)
   }
 }
 
@@ -102,16 +102,18 @@ fn Store.chunks_in_the_way(self, file: u32, place: Run) -> List<Int> {
   found
 }
 
-// Takes the holes that `replace_runs` would, and returns how many runs the chunk would then have.
+// Takes the holes that `replace_runs` and `push_copy` would, and returns how many runs the chunk
+// would then have.
 fn count_runs_once_moved(edit trial: Space, runs: [Extent], place: Run) -> Int {
   proved require trial.is_valid()
   claim trial.is_valid()
 
   var moved = RunList.new()
   for run in runs {
+    kept_from = run.start + blocks_in_the_way(run, place.start, place.end())
     var next = Int(run.start)
-    while place.start <= next < min(run.end(), place.end()) {
-      part = trial.take_small(min(run.end(), place.end()) - next)
+    while next < kept_from {
+      part = trial.take_small(kept_from - next)
       _ = moved.add(u32(part.start), u32(part.size), trial.region_blocks)
       next += part.size
     }
@@ -134,9 +136,8 @@ fn Store.gather_in_stretch(edit self, file: u32, index: Int, place: Run) {
   claim @extends(old self, file, index, 0) and @space.keeps_whole_regions(old @space)
   claim @runs_in(file, index).size == 1
 
-  whole = @space.whole_regions()
-  saved = @lift_chunk(file, index)
-  if @space.hole_blocks < place.size and @space.whole_regions() == whole {
+  lifted = @lift_chunk(file, index)
+  if @space.hole_blocks < place.size and not lifted.has_emptied_region {
     panic("a chunk leaves as many free blocks as it had")
   }
 
@@ -159,7 +160,7 @@ fn Store.gather_in_stretch(edit self, file: u32, index: Int, place: Run) {
   // If the holes ran out, the rest went to the top whole region, which is one that the chunk left.
   prove @space.uses_holes(taken.space, count_of(was_live))
   proof space.keeps_stacked_regions(@space, old @space)
-  @put_back(saved, place.start)
+  @put_back(lifted.bytes, place.start)
   @push_run(file, index, place)
   prove @keeps_data(old self, file, index, place.size)
 }

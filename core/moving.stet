@@ -68,19 +68,25 @@ fn Store.copy_blocks(edit self, from: Int, to: Int, count: Int) {
   @moved_bytes += count * block_size
 }
 
-// Frees a small chunk's blocks, and returns what was in them.
-fn Store.lift_chunk(edit self, file: u32, index: Int) -> List<u8> {
+// What a chunk's blocks held. If the chunk had a region to itself, that's now whole, and is the
+// next to be handed out.
+data Lifted { bytes: List<u8>, has_emptied_region: Bool }
+
+// Frees a small chunk's blocks, so that they can be used to make room for it.
+fn Store.lift_chunk(edit self, file: u32, index: Int) -> Lifted {
   spec count = (old @ledger).count(file, index)
 
   proved require @has_sound_parts() and @is_balanced() and @is_ready(file)
   claim @follows(old self) and @is_balanced() and @ledger.dropped(old @ledger, file, index, 0)
-  claim result.size == count * @geometry.block_size and @space.stacks_on(old @space)
+  claim result.bytes.size == count * @geometry.block_size and @space.stacks_on(old @space)
   claim @space.keeps_whole_regions(old @space)
+  claim result.has_emptied_region == (@space.whole_regions() > (old @space).whole_regions())
   claim every i in 0..count {
-    block_in(result, @geometry.block_size, i) == (old self).data(file, index, i)
+    block_in(result.bytes, @geometry.block_size, i) == (old self).data(file, index, i)
   }
 
   block_size = @geometry.block_size
+  whole = @space.whole_regions()
   var saved = List<u8>()
   runs = @take_runs(file, index, 0)
   proof ledger.finds_places(old @ledger, file, index)
@@ -102,7 +108,7 @@ fn Store.lift_chunk(edit self, file: u32, index: Int) -> List<u8> {
   }
 
   proof looks_at_run(old self, file, index, runs.size)
-  saved
+  Lifted { bytes: saved, has_emptied_region: @space.whole_regions() > whole }
 }
 
 // Writes what was lifted to consecutive blocks, which no file holds yet.

@@ -116,7 +116,7 @@ fn Store.evict_chunk(edit self, first: Int, start: Int, edit is_live: [Bool]) {
   proof looks_at_chunk(self, file, head_index)
   proof looks_at_chunk(self, file, 0)
   @lengthen(file)
-  if @files.layout(file).pins > 0 { panic("a pinned file is never in the way") }
+  if @files.layout(file).pin_count > 0 { panic("a pinned file is never in the way") }
   index = @chunk_with_run(file, start)
   @replace_runs(file, index, first, edit is_live)
   @promote_if_together(file, index, proof_only(first), proof_only(is_live.size))

@@ -30,7 +30,8 @@ pub data Room { address: Int = 0, size: Int = 0 }
 // A file has exactly the blocks that its size needs. The rest of its last block is arbitrary.
 pub data Layout {
   size: Size = 0,
-  pins: Size = 0,
+  // The pins that have yet to be undone.
+  pin_count: Size = 0,
   room: Room = Room {},
   // A shifted file's oldest blocks, however many there are. core/head.stet says why they're here.
   head: RunList = RunList.new(),
@@ -259,7 +260,7 @@ pub inline fn Files.shorten(edit self, number: u32) {
 
   :long(at) = @slots[number].body else return
   layout = @layouts[at]
-  if layout.pins > 0 or not layout.full.is_empty() or layout.tail.count() > 1 { return }
+  if layout.pin_count > 0 or not layout.full.is_empty() or layout.tail.count() > 1 { return }
   if layout.head.blocks() > 0 { return }
   size = u32.of(layout.size) else return
   @slots[number].body = :short(Short { start: layout.tail.only()?.start else 0, size })

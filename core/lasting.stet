@@ -15,7 +15,7 @@ fn Store.place_lasting_remainder(edit self, file: u32) {
   index = @files.layout(file).full.size
   tail = @files.layout(file).tail
   if tail.count() == 0 { return }
-  if tail.only() is some(only) and @pins.is_lasting(@space.region_of(only.start)) { return }
+  if tail.only() is some(only) and @stretches.is_lasting(@space.region_of(only.start)) { return }
 
   size = tail.blocks()
   if @place_in_stretch(file, size) is some(place) and not @would_add_pieces(file, place) {
@@ -34,11 +34,11 @@ fn Store.place_in_stretch(self, file: u32, size: Size) -> Run? {
     place.size == size and @follows_another_file(place.start, file)
   }
 
-  start = (try @pins.shortest_stretch(size)).start
+  start = (try @stretches.shortest(size)).start
 
   // The proofs don't follow pins, so this checks that the run before the stretch is really there.
   if start % @space.region_blocks != 0 {
-    pinned = @pins.last_run_before(start)
+    pinned = @stretches.last_pinned_before(start)
     owner = @space.owner_of(pinned)
     index = @chunk_with_run(owner, pinned)
     runs = @files.layout(owner).runs_of(index)

@@ -16,9 +16,9 @@ pub fn Run.end(self) -> Int { @start + @size }
 
 data Hole { start: u32, size: u32 }
 
-type Region { live_blocks: Int = 0, is_broken: Bool = false, pins: Size = 0 }
+type Region { live_blocks: Int = 0, is_broken: Bool = false, pinned_runs: Size = 0 }
 
-fn Region.is_movable(self) -> Bool { @is_broken and @pins == 0 }
+fn Region.is_movable(self) -> Bool { @is_broken and @pinned_runs == 0 }
 
 pub type Space {
   pub readonly region_blocks: Int,
@@ -50,7 +50,7 @@ pub type Space {
       if (old self).is_whole(region) and @is_broken(region) { not (old self).has_room() }
     }
   }
-  claim every pub method except [count_pins] {
+  claim every pub method except [change_pinned_runs] {
     if not (old self).has_pins() { not @has_pins() }
   }
 
@@ -287,15 +287,15 @@ pub fn Space.release_small(edit self, run: Run) {
   proof looks_at_region(self, region)
 }
 
-// A region isn't cleared while it has pins.
-pub fn Space.count_pins(edit self, region: Int, change: Int) {
+// A region isn't cleared while it has a pinned run.
+pub fn Space.change_pinned_runs(edit self, region: Int, change: Int) {
   proved require @is_valid()
   claim @is_like(old self)
 
   before = @regions[region]
-  @set_region(region, Region { ..before, pins: before.pins + change })
-  if before.pins == 0 { @pinned_regions += 1 }
-  if before.pins + change == 0 { @pinned_regions -= 1 }
+  @set_region(region, Region { ..before, pinned_runs: before.pinned_runs + change })
+  if before.pinned_runs == 0 { @pinned_regions += 1 }
+  if before.pinned_runs + change == 0 { @pinned_regions -= 1 }
 }
 
 pub fn Space.has_movable_region(self) -> Bool {

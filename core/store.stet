@@ -10,6 +10,7 @@ part lasting
 part mapping
 part memory
 part moving
+part pinning
 part promotion
 part proofs/contents
 part proofs/dropping
@@ -22,11 +23,11 @@ part terms/store
 import ./error { Error }
 import ./files { File, Files, Layout, Room, Short, head_index }
 import ./ledger { Held, Ledger, Place }
-import ./pins { Pins }
 import ./run_list { Extent, RunList, is_last_to_start, lacks_first_blocks }
 import ./space {
   Run, Space, Use, could_be_region, count_of, is_in_one_region, max_blocks, region_at, unmark,
 }
+import ./stretches { Stretches }
 
 // These are in bytes.
 type Geometry { block_size: Size, region_size: Size } where block_size > 0 and region_size > 0
@@ -36,7 +37,7 @@ pub type Store {
   pub readonly image: List<u8>,
   space: Space,
   files: Files,
-  pins: Pins,
+  stretches: Stretches,
   // If a run is in a chunk that missed its promotion, that chunk's index is at its first block. The
   // rest are out of date. Few volumes ever write to this list, so it seldom takes up memory.
   missed_chunks: List<u32>,
@@ -70,7 +71,7 @@ pub fn Store.new(size: Size, block_size: Size, region_size: Size) -> Store {
     image: List.filled(size, u8(0)),
     space: Space.new(size / region_size, region_size / block_size),
     files: Files.new(),
-    pins: Pins.new(size / region_size, region_size / block_size),
+    stretches: Stretches.new(size / region_size, region_size / block_size),
     missed_chunks: List.filled(size / block_size, u32(0)),
   }
 }
@@ -295,7 +296,7 @@ inline fn Store.note_room(edit self, file: File) {
   :long(at) = @files.find(file) else return
   edit layout = @files.layouts[at]
   last = layout.tail.last() else return
-  if layout.pins > 0 { return }
+  if layout.pin_count > 0 { return }
   proof looks_at_chunk(old self, file.number, head_index)
   block_size = @geometry.block_size
   size = layout.full.size * @geometry.region_size
@@ -379,7 +380,7 @@ fn Store.set_size(edit self, file: File, size: Int) {
   proved require @is_valid() and size >= 0
   claim before Space.break_whole_region(allocator, _) { not allocator.has_room() }
   claim succeeds
-    == ((old self).can_have_size(file, size) and (old self).layout_of(file.number).pins == 0)
+    == ((old self).can_have_size(file, size) and (old self).layout_of(file.number).pin_count == 0)
   claim if fails { identical(self, old self) } else { @has_set_size(old self, file, size) }
 
   proof looks_at_chunk(self, file.number, 0)

@@ -44,11 +44,11 @@ pub spec fn Space.is_broken(self, region: Int) -> Bool {
 }
 
 pub spec fn Space.is_movable(self, region: Int) -> Bool {
-  @regions.get(region) is some(state) and state.is_broken and state.pins == 0
+  @regions.get(region) is some(state) and state.is_broken and state.pinned_runs == 0
 }
 
 pub spec fn Space.has_pins(self) -> Bool {
-  any state in @regions { state.pins > 0 }
+  any state in @regions { state.pinned_runs > 0 }
 }
 
 // Is this a free block in a broken region?
@@ -159,7 +159,7 @@ pub spec fn Space.crowds(self, before: Space) -> Bool {
   }
 }
 
-// Does it differ from `before` in nothing but its notes of owners and pins?
+// Does it differ from `before` in nothing but its notes of owners and pinned runs?
 pub spec fn Space.is_like(self, before: Space) -> Bool {
   @hole_blocks == before.hole_blocks
     and @whole == before.whole

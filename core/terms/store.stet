@@ -102,7 +102,7 @@ pub spec fn Store.can_have_size(self, file: File, size: Int) -> Bool {
   more_blocks = size.ceil_div(@geometry.block_size) - @all_blocks(file.number)
   @has(file)
     and (size == @size_of(file.number)
-      or (@layout_of(file.number).pins == 0 and more_blocks <= @space.free_count()))
+      or (@layout_of(file.number).pin_count == 0 and more_blocks <= @space.free_count()))
 }
 
 // The same, for the size that writing `count` bytes at `offset` would give it.
@@ -135,7 +135,7 @@ pub spec fn Store.bytes_to_drop(self, file: Int, count: Int) -> Int {
 
 // Is the file there, and either not pinned or to lose nothing? Free space doesn't come into it.
 pub spec fn Store.can_drop(self, file: File, count: Int) -> Bool {
-  @has(file) and (@bytes_to_drop(file.number, count) == 0 or @layout_of(file.number).pins == 0)
+  @has(file) and (@bytes_to_drop(file.number, count) == 0 or @layout_of(file.number).pin_count == 0)
 }
 
 // Does the file have just the bytes that it had, without the first `count`?
@@ -230,13 +230,13 @@ pub spec fn Store.is_mapping_of(self, file: Int, pieces: [Piece]) -> Bool {
 // Is a pin sure to leave the file promoted? Pinned regions may leave it nowhere to go.
 pub spec fn Store.would_promote(self, file: Int) -> Bool {
   @is_promoted(file)
-    or (@layout_of(file).pins == 0 and (@needs_no_region(file) or not @space.has_pins()))
+    or (@layout_of(file).pin_count == 0 and (@needs_no_region(file) or not @space.has_pins()))
 }
 
 // Is a pin sure to give the file as few pieces as its size allows? It has to be the file's first,
 // and either no region is pinned, or only the remainder needs one and some region is movable.
 pub spec fn Store.would_gather(self, file: Int) -> Bool {
-  @layout_of(file).pins == 0
+  @layout_of(file).pin_count == 0
     and (not @space.has_pins()
       or (@needs_no_region(file) and any region: Int { @space.is_movable(region) }))
 }

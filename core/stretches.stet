@@ -1,5 +1,5 @@
-// Records which runs are pinned, and finds room between them for a lasting file. It never touches
-// data, and doesn't know which blocks are free.
+// Finds room for a lasting file between the runs that it's told are pinned. It never touches data,
+// and doesn't know which blocks are free.
 //
 // A region is lasting while it has a run of a lasting file. A stretch is all the blocks of such a
 // region from one pinned run, or the region's edge, to the next.
@@ -8,7 +8,7 @@ import sorted { SortedSet }
 import ./marks { Marks }
 import ./space { Run }
 
-pub type Pins {
+pub type Stretches {
   region_blocks: Int,
   // The first and last blocks of the pinned runs. Outside lasting regions, a plain pin only has
   // these to keep up.
@@ -18,38 +18,38 @@ pub type Pins {
   lasting: Marks,
   lasting_runs: List<u32>,
   // Each stretch's size and first block, so that they're in the order that they're chosen in.
-  stretches: SortedSet<(Int, Int)>,
+  by_size: SortedSet<(Int, Int)>,
 } where region_blocks > 0
 
-pub fn Pins.new(region_count: Size, region_blocks: Size) -> Pins {
+pub fn Stretches.new(region_count: Size, region_blocks: Size) -> Stretches {
   require region_blocks > 0
 
   block_count = region_count * region_blocks
-  Pins {
+  Stretches {
     region_blocks,
     firsts: Marks.new(block_count),
     lasts: Marks.new(block_count),
     lasting: Marks.new(block_count),
     lasting_runs: List.filled(region_count, u32(0)),
-    stretches: SortedSet.new(),
+    by_size: SortedSet.new(),
   }
 }
 
-pub fn Pins.is_lasting(self, region: Int) -> Bool { @lasting_runs[region] > 0 }
+pub fn Stretches.is_lasting(self, region: Int) -> Bool { @lasting_runs[region] > 0 }
 
 // Returns the shortest stretch that has at least `size` blocks. Of several, it's the lowest.
-pub fn Pins.shortest_stretch(self, size: Size) -> Run? {
-  (found, start) = try @stretches.iter().at_least((size, 0)).first()
+pub fn Stretches.shortest(self, size: Size) -> Run? {
+  (found, start) = try @by_size.iter().at_least((size, 0)).first()
   Run { start, size: found }
 }
 
 // Returns the first block of the last pinned run before this block. There has to be one.
-pub fn Pins.last_run_before(self, block: Size) -> Int {
+pub fn Stretches.last_pinned_before(self, block: Size) -> Int {
   @firsts.last_in(0, block) else panic("the caller knows that there's such a run")
 }
 
 // None of the run's blocks may be pinned already.
-pub fn Pins.add(edit self, run: Run, is_lasting: Bool) {
+pub fn Stretches.add_pinned(edit self, run: Run, is_lasting: Bool) {
   region = run.start / @region_blocks
   if is_lasting {
     if not @is_lasting(region) { @add_stretches(@gaps_in(region)) }
@@ -68,7 +68,7 @@ pub fn Pins.add(edit self, run: Run, is_lasting: Bool) {
 }
 
 // The run has to be one that was added.
-pub fn Pins.remove(edit self, run: Run) {
+pub fn Stretches.remove_pinned(edit self, run: Run) {
   region = run.start / @region_blocks
   @firsts.remove(run.start)
   @lasts.remove(run.end() - 1)
@@ -86,7 +86,7 @@ pub fn Pins.remove(edit self, run: Run) {
 
 // A gap is like a stretch, but it may be in any region, and it may be empty.
 
-fn Pins.gap_around(self, run: Run) -> Run {
+fn Stretches.gap_around(self, run: Run) -> Run {
   start = run.start / @region_blocks * @region_blocks
   end = start + @region_blocks
   between(
@@ -95,7 +95,7 @@ fn Pins.gap_around(self, run: Run) -> Run {
   )
 }
 
-fn Pins.gaps_in(self, region: Int) -> List<Run> {
+fn Stretches.gaps_in(self, region: Int) -> List<Run> {
   end = (region + 1) * @region_blocks
   var gaps = List<Run>(), start = region * @region_blocks
   while @firsts.first_in(start, end) is some(first) {
@@ -114,12 +114,12 @@ fn sides_of(run: Run, gap: Run) -> [Run; 2] {
 
 fn between(start: Int, end: Int) -> Run { Run { start, size: end - start } }
 
-fn Pins.add_stretches(edit self, gaps: [Run]) {
+fn Stretches.add_stretches(edit self, gaps: [Run]) {
   for gap in gaps {
-    if gap.size > 0 { _ = @stretches.add((gap.size, gap.start)) }
+    if gap.size > 0 { _ = @by_size.add((gap.size, gap.start)) }
   }
 }
 
-fn Pins.remove_stretches(edit self, gaps: [Run]) {
-  for gap in gaps { _ = @stretches.remove((gap.size, gap.start)) }
+fn Stretches.remove_stretches(edit self, gaps: [Run]) {
+  for gap in gaps { _ = @by_size.remove((gap.size, gap.start)) }
 }

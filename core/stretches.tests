@@ -4,15 +4,15 @@ const region_count = 3
 const blocks = 8
 
 test "a region has stretches only while it has a lasting run" {
-  var pins = Pins.new(region_count, blocks)
-  pins.add(Run { start: 13, size: 1 }, is_lasting: false)
-  expect pins.shortest_stretch(1) is none
-  pins.add(Run { start: 8, size: 2 }, is_lasting: true)
-  expect pins.shortest_stretch(1) == Run { start: 14, size: 2 }
-  expect pins.shortest_stretch(3) == Run { start: 10, size: 3 }
-  expect pins.shortest_stretch(4) is none
-  pins.remove(Run { start: 8, size: 2 })
-  expect pins.shortest_stretch(1) is none
+  var stretches = Stretches.new(region_count, blocks)
+  stretches.add_pinned(Run { start: 13, size: 1 }, is_lasting: false)
+  expect stretches.shortest(1) is none
+  stretches.add_pinned(Run { start: 8, size: 2 }, is_lasting: true)
+  expect stretches.shortest(1) == Run { start: 14, size: 2 }
+  expect stretches.shortest(3) == Run { start: 10, size: 3 }
+  expect stretches.shortest(4) is none
+  stretches.remove_pinned(Run { start: 8, size: 2 })
+  expect stretches.shortest(1) is none
 }
 
 // The plain version has a cell for each block, and finds the stretches by looking at them all.
@@ -36,30 +36,30 @@ fn stretches_in(cells: [Cell]) -> List<Run> {
 }
 
 test "it chooses as a search of every block would" (seed: u32) {
-  var pins = Pins.new(region_count, blocks), rng = random.new(seed)
+  var stretches = Stretches.new(region_count, blocks), rng = random.new(seed)
   var cells = List.filled(region_count * blocks, Cell.unpinned), pinned = List<Run>()
   for _ in 0..100 {
     start = rng.below(cells.size)
     run = Run { start, size: 1 + rng.below(blocks - start % blocks) }
     if cells[start..run.end()].all(cell => cell == :unpinned) {
       is_lasting = rng.below(3) == 0
-      pins.add(run, is_lasting)
+      stretches.add_pinned(run, is_lasting)
       pinned.push(run)
       cells[start..run.end()].fill(if is_lasting { :lasting } else { :plain })
     } else if rng.below(2) == 0 {
       gone = pinned.swap_remove(rng.below(pinned.size))
-      pins.remove(gone)
+      stretches.remove_pinned(gone)
       cells[gone.start..gone.end()].fill(:unpinned)
     }
 
-    stretches = stretches_in(cells)
+    expected = stretches_in(cells)
     for size in 1..=blocks {
-      expect pins.shortest_stretch(size)
-        == stretches.filter(one => one.size >= size).sorted_by(one => (one.size, one.start)).first()
+      expect stretches.shortest(size)
+        == expected.filter(one => one.size >= size).sorted_by(one => (one.size, one.start)).first()
     }
 
     for region in 0..region_count {
-      expect pins.is_lasting(region) == cells[region * blocks..][..blocks].has(:lasting)
+      expect stretches.is_lasting(region) == cells[region * blocks..][..blocks].has(:lasting)
     }
   }
 }

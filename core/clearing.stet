@@ -167,7 +167,7 @@ fn Store.replace_runs(edit self, file: u32, index: Int, first: Int, edit is_live
     if run.start < first < run.end() { panic("clearing starts between runs") }
     leaving = blocks_in_the_way(run, first, end)
     if leaving > 0 {
-      unmark(edit is_live, run.start - first, leaving)
+      clear_live_flags(edit is_live, run.start - first, leaving)
       @push_copy(file, index, Run { start: run.start, size: leaving })
       proof spares_held_blocks(before, self)
       prove @keeps_data(before, file, index, done)

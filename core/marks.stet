@@ -3,15 +3,39 @@
 
 pub type Marks { words: List<u64> }
 
+pub spec fn Marks.is_marked(self, block: Int) -> Bool {
+  opaque
+
+  @words.get(block / 64) is some(word) and block >= 0 and (word & (u64(1) << (block % 64))) != 0
+}
+
 pub fn Marks.new(block_count: Size) -> Marks {
+  claim every block: Int { not result.is_marked(block) }
+
   Marks { words: List.filled(block_count.ceil_div(64), u64(0)) }
 }
 
-pub fn Marks.has(self, block: Size) -> Bool { (@words[block / 64] & bit_for(block)) != 0 }
+pub fn Marks.has(self, block: Int) -> Bool {
+  claim result == @is_marked(block)
 
-pub fn Marks.add(edit self, block: Size) { @words[block / 64] |= bit_for(block) }
+  (@words[block >> 6] & bit_for(block)) != 0
+}
 
-pub fn Marks.remove(edit self, block: Size) { @words[block / 64] &= ~bit_for(block) }
+pub inline fn Marks.add(edit self, block: Int) {
+  claim every other: Int {
+    @is_marked(other) == (other == block or (old self).is_marked(other))
+  }
+
+  @words[block >> 6] |= bit_for(block)
+}
+
+pub inline fn Marks.remove(edit self, block: Int) {
+  claim every other: Int {
+    @is_marked(other) == (other != block and (old self).is_marked(other))
+  }
+
+  @words[block >> 6] &= ~bit_for(block)
+}
 
 // Returns the first marked block in `from..to`.
 pub fn Marks.first_in(self, from: Size, to: Size) -> Int? {
@@ -45,4 +69,4 @@ pub fn Marks.last_in(self, from: Size, to: Size) -> Int? {
   none
 }
 
-fn bit_for(block: Size) -> u64 { u64(1) << (block % 64) }
+fn bit_for(block: Int) -> u64 { u64(1) << (block & 63) }

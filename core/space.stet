@@ -6,6 +6,7 @@
 part proofs/space, terms/space
 
 import ./buckets { Buckets, max_items }
+import ./marks { Marks }
 
 pub const max_blocks = max_items
 
@@ -33,8 +34,8 @@ pub type Space {
   holes: List<Hole> = [],
   vacant_holes: List<u32> = [],
   holes_by_size: Buckets,
-  // A bit for each block, which is set if the block is a hole's first or last.
-  hole_edges: List<u64>,
+  // Each hole's first and last blocks.
+  hole_edges: Marks,
   // A hole's number is at its first and last blocks, and a small allocation's owner is at its
   // first. The rest are out of date.
   labels: List<u32>,
@@ -79,7 +80,7 @@ pub fn Space.new(region_count: Size, region_blocks: Size) -> Space {
     regions: List.filled(region_count, Region {}),
     whole: List.filled_by(region_count, i => region_count - 1 - i),
     holes_by_size: Buckets.new(region_blocks),
-    hole_edges: List.filled(block_count.ceil_div(64), u64(0)),
+    hole_edges: Marks.new(block_count),
     labels: List.filled(block_count, u32(0)),
     movable: Buckets.new(region_blocks),
     hole_at: proof_only(hole_at),
@@ -229,7 +230,7 @@ pub fn Space.take_after(edit self, run: Run, size: Size) -> Run? {
     identical(self, old self)
   }
 
-  if run.end() % @region_blocks == 0 or not @is_hole_edge(run.end()) { return none }
+  if run.end() % @region_blocks == 0 or not @hole_edges.has(run.end()) { return none }
   @take_from_hole(@labels[run.end()], size)
 }
 
@@ -256,11 +257,11 @@ pub fn Space.release_small(edit self, run: Run) {
   var start = run.start, end = run.end()
   proof finds_hole_beside(self, region, run.start - 1, run.start)
   proof finds_hole_beside(self, region, run.start + run.size, run.start + run.size - 1)
-  if start > bounds.start and @is_hole_edge(start - 1) {
+  if start > bounds.start and @hole_edges.has(start - 1) {
     start -= @remove_hole(@labels[start - 1]).size
   }
 
-  if end < bounds.end() and @is_hole_edge(end) { end += @remove_hole(@labels[end]).size }
+  if end < bounds.end() and @hole_edges.has(end) { end += @remove_hole(@labels[end]).size }
 
   prove bounds.start <= start <= run.start
     and run.start + run.size <= end <= bounds.start + bounds.size
@@ -360,9 +361,9 @@ pub fn Space.take_cheapest(edit self) -> (Int, List<Bool>)? {
     }
 
     proof finds_next_hole(self, region, block)
-    if @is_hole_edge(block) {
+    if @hole_edges.has(block) {
       hole = @remove_hole(@labels[block])
-      unmark(edit is_live, block - bounds.start, hole.size)
+      clear_live_flags(edit is_live, block - bounds.start, hole.size)
       block += hole.size
     } else {
       block += 1
@@ -427,9 +428,9 @@ pub fn Space.take_blocks(edit self, first: Size, size: Size) -> List<Bool> {
 
     proof looks_at_region(self, region)
     proof finds_next_hole(self, region, first + at)
-    if @is_hole_edge(first + at) {
+    if @hole_edges.has(first + at) {
       taken = @take_from_hole(@labels[first + at], size - at)
-      unmark(edit is_live, at, taken.size)
+      clear_live_flags(edit is_live, at, taken.size)
       at += taken.size
     } else {
       at += 1
@@ -463,8 +464,8 @@ fn Space.cheapest(self) -> Int? {
   region
 }
 
-// Marks some of a region's live blocks as no longer live.
-pub fn unmark(edit is_live: [Bool], from: Int, count: Int) {
+// Notes that some of the blocks that are being cleared are no longer live.
+pub fn clear_live_flags(edit is_live: [Bool], from: Int, count: Int) {
   proved require from >= 0 and count >= 0 and from + count <= is_live.size
   proved require every at in from..from + count { is_live[at] }
   claim every at, flag in is_live {
@@ -543,7 +544,7 @@ inline fn Space.add_hole(edit self, start: Int, size: Int) {
   number = @vacant_holes.pop() else u32(@holes.size)
   if number == @holes.size { @holes.push(hole) } else { @holes[number] = hole }
   for edge in [start, start + size - 1] {
-    set_bit(edit @hole_edges, edge)
+    @hole_edges.add(edge)
     @labels[edge] = number
   }
 
@@ -597,7 +598,7 @@ inline fn Space.remove_hole(edit self, number: Int) -> Run {
   }
 
   hole = Run { start: @holes[number].start, size: @holes[number].size }
-  for edge in [hole.start, hole.end() - 1] { clear_bit(edit @hole_edges, edge) }
+  for edge in [hole.start, hole.end() - 1] { @hole_edges.remove(edge) }
   @holes_by_size.remove(number, hole.size)
   @vacant_holes.push(u32(number))
   @hole_blocks -= hole.size
@@ -614,30 +615,6 @@ inline fn Space.remove_hole(edit self, number: Int) -> Run {
 
   hole
 }
-
-fn Space.is_hole_edge(self, block: Int) -> Bool {
-  claim result == has_bit(@hole_edges, block)
-
-  (@hole_edges[block >> 6] & bit_for(block)) != 0
-}
-
-inline fn set_bit(edit words: [u64], block: Int) {
-  claim every other: Int {
-    has_bit(words, other) == (other == block or has_bit(old words, other))
-  }
-
-  words[block >> 6] |= bit_for(block)
-}
-
-inline fn clear_bit(edit words: [u64], block: Int) {
-  claim every other: Int {
-    has_bit(words, other) == (other != block and has_bit(old words, other))
-  }
-
-  words[block >> 6] &= ~bit_for(block)
-}
-
-fn bit_for(block: Int) -> u64 { u64(1) << (block & 63) }
 
 inline fn Space.count_live(edit self, region: Int, change: Int) {
   before = @regions[region]

@@ -9,7 +9,7 @@ pub fn Extent.end(self) -> Int { Int(@start) + @size }
 // The first `passed` entries have been dropped. An entry's `first` still counts the `dropped`
 // blocks, so that none has to change when the front does. Both of those may have wrapped.
 pub type RunList { entries: List<Extent> = [], passed: u32 = 0, dropped: u32 = 0 }
-  where passed <= entries.size
+  where passed == 0 or passed < entries.size
 
 // Returns the runs, with each `first` counted from the list's front.
 pub spec fn RunList.runs(self) -> [Extent] {
@@ -50,7 +50,7 @@ pub fn RunList.first(self) -> Extent? {
 pub fn RunList.last(self) -> Extent? {
   claim result == @runs().last()
 
-  if @count() == 0 { none } else { @counted_from_front(@entries[@entries.size - 1]) }
+  @counted_from_front(try @entries.last())
 }
 
 // Returns none unless there's exactly one run.
@@ -86,6 +86,8 @@ pub inline fn RunList.run_at_byte(self, offset: Size, block_size: Size) -> Exten
   if last.first * block_size <= offset { return last }
   live = @entries[@passed..]
   later = live.partition_point(entry => @counted_from_front(entry).first * block_size <= offset)
+  prove if later > 0 { @runs()[later - 1] == @counted_from_front(live[later - 1]) }
+  prove if @runs().get(later) is some(next) { offset < next.first * block_size }
   @counted_from_front(live[later - 1])
 }
 
@@ -143,8 +145,7 @@ pub inline fn RunList.add(edit self, start: u32, size: u32, region_blocks: Int) 
         and last.size == joined.size + size
     }
 
-  if @count() > 0 {
-    edit last = @entries[@entries.size - 1]
+  if edit @entries.last() is some(last) {
     if last.end() == start and start % region_blocks != 0 {
       last.size += size
       return false
@@ -160,8 +161,9 @@ pub fn RunList.split_off(edit self, at: Size) -> List<Extent> {
   claim at <= (old self).runs().size
   claim result == (old self).runs()[at..] and @runs() == (old self).runs()[..at]
 
-  var taken = @entries.split_off(@passed + at)
-  if @dropped != 0 { taken = taken.map(entry => @counted_from_front(entry)) }
+  if @passed == 0 and @dropped == 0 { return @entries.split_off(at) }
+  taken = @runs_from(at)
+  if at == 0 { self = RunList.new() } else { @entries.truncate(@passed + at) }
   taken
 }
 

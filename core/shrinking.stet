@@ -58,6 +58,7 @@ fn Store.free_chunks(edit self, file: u32, first: Int) {
 // Makes a chunk the tail, and breaks its region if it has one. The ones after it have no blocks.
 fn Store.make_tail(edit self, file: u32, index: Int) {
   proved require @has_sound_parts() and @is_balanced() and @is_ready(file)
+  proved require index >= 0
   proved require every later: Int { later <= index or @ledger.count(file, later) == 0 }
   claim @recounts(old self, file, index)
     and @is_balanced()
@@ -94,7 +95,7 @@ fn Store.trim_chunk(edit self, file: u32, index: Int, kept: Int) {
 
     invariant @follows(old self) and @has_freed(old self, file, index, kept, done)
     invariant (freed == 0 and done <= kept) or (freed > 0 and done > kept)
-    invariant @ledger.count(file, index) == count
+    invariant @ledger.differs_in(old @ledger, file, index) and @ledger.count(file, index) == count
     invariant every i in 0..count {
       @ledger.block(file, index, i) == (old @ledger).block(file, index, i)
     }

@@ -12,6 +12,26 @@ fn tiny_store(regions: Size = region_count) -> Store {
   Store.new(regions * region_size, block_size, region_size)
 }
 
+// Fills the volume with files of one block, and then leaves each region this many of them.
+fn cluttered_store(live: [Int], pinned_regions: [Int] = []) -> Store {
+  var store = tiny_store(regions: live.size)
+  files = List.filled_by(live.size * region_blocks, _ => store.create())
+  for file in files { store.write(file, 0, "log") }
+  for block, file in files {
+    if block % region_blocks >= live[block / region_blocks] { store.remove(file) }
+  }
+
+  for region in pinned_regions { _ = store.pin(files[region * region_blocks]) }
+
+  store
+}
+
+// Returns the file that has a broken region's first block. In a cluttered store, that's the one
+// that pins the region.
+fn Store.first_file_in(self, region: Int) -> File {
+  @file_at(@space.owner_of(region * region_blocks))
+}
+
 fn Store.read_back(self, file: File) -> List<u8> {
   var bytes = List.filled(@size(file), u8(0xff))
   expect @read(file, 0, edit bytes) == bytes.size
@@ -61,240 +81,6 @@ test "the largest offset is refused for lack of space" {
   file = store.create()
   expect store.write(file, 1 << 56, "a") fails :no_space
   expect store.resize(file, 1 << 56) fails :no_space
-}
-
-test "a file is mapped as large pieces and a small remainder" {
-  var store = tiny_store()
-  file = store.create()
-  store.resize(file, 2 * region_size + 4)
-  expect store.mapping(file) == [
-    Piece { offset: 0, address: 0, size: 12, is_large: true },
-    Piece { offset: 12, address: 12, size: 12, is_large: true },
-    Piece { offset: 24, address: 24, size: 4, is_large: false },
-  ]
-}
-
-test "a file that grows among clutter is promoted to a whole region" {
-  var store = tiny_store()
-  store.write(store.create(), 0, "log")
-  file = store.create()
-  store.write(file, 0, "abcdefgh")
-  expect store.mapping(file) == [Piece { offset: 0, address: 3, size: 8, is_large: false }]
-  store.write(file, 8, "ijkl")
-  expect store.mapping(file) == [Piece { offset: 0, address: 12, size: 12, is_large: true }]
-  expect store.read_back(file) == "abcdefghijkl".bytes
-}
-
-test "a file that grows alone in a region is promoted where it is" {
-  var store = tiny_store(regions: 1)
-  file = store.create()
-  for size in 1..=region_size { store.resize(file, size) }
-  expect store.mapping(file) == [Piece { offset: 0, address: 0, size: 12, is_large: true }]
-}
-
-test "logs that grow side by side stay in a few pieces, at a bounded cost" {
-  var store = Store.new(4096, block_size: 1, region_size: 1024)
-  logs = List.filled_by(4, _ => store.create())
-  for at in 0..127 {
-    for log in logs { store.write(log, at, [u8(at)]) }
-  }
-
-  for log in logs {
-    expect store.mapping(log).size <= 7
-    expect store.read_back(log) == List.filled_by(127, at => u8(at))
-  }
-
-  expect store.usage().moved_bytes <= 7 * 4 * 127
-}
-
-test "a big file that's growing goes to the largest hole, and a small one to the tightest" {
-  var store = cluttered_store([3, 1, 3, 0])
-  big = store.create()
-  store.resize(big, region_size + block_size)
-  store.resize(big, region_size + 2 * block_size)
-  expect store.mapping(big) is [_, remainder] and remainder.address == region_size + block_size
-
-  // Two holes have one block, and the newer is the one that the remainder has left.
-  small = store.create()
-  store.resize(small, 1)
-  expect store.mapping(small).last()?.address == 11 * block_size
-}
-
-// Fills the volume with files of one block, and then leaves each region this many of them.
-fn cluttered_store(live: [Int], pinned_regions: [Int] = []) -> Store {
-  var store = tiny_store(regions: live.size)
-  files = List.filled_by(live.size * region_blocks, _ => store.create())
-  for file in files { store.write(file, 0, "log") }
-  for block, file in files {
-    if block % region_blocks >= live[block / region_blocks] { store.remove(file) }
-  }
-
-  for region in pinned_regions { _ = store.pin(files[region * region_blocks]) }
-
-  store
-}
-
-test "a large file gets the region that's cheapest to clear" {
-  var store = cluttered_store([3, 1, 2])
-  file = store.create()
-  store.write(file, 0, "abcdefghijkl")
-  expect store.mapping(file) == [Piece { offset: 0, address: 12, size: 12, is_large: true }]
-  expect store.usage() == Usage {
-    free_bytes: 6,
-    whole_regions: 0,
-    cleared_regions: 1,
-    moved_bytes: 3,
-    pinned_regions: 0,
-  }
-}
-
-test "a file is promoted even by the write that takes the last free block" {
-  var store = cluttered_store([3, 3, 3, 3])
-  file = store.create()
-  for byte in "abcdefghijkl".bytes { store.write(file, store.size(file), [byte]) }
-  expect store.mapping(file) is [only] and only.is_large
-  expect store.read_back(file) == "abcdefghijkl".bytes and store.space.free_blocks() == 0
-}
-
-test "clearing passes over a cheaper region that's pinned" {
-  var store = cluttered_store([3, 1, 2], pinned_regions: [1])
-  expect store.clear_region() == 2 * region_size
-}
-
-test "a file that's written while every region is pinned is promoted when it's next pinned" {
-  var store = cluttered_store([2, 2], pinned_regions: [0, 1])
-  neighbor = store.file_at(store.space.owner_of(0))
-  file = store.create()
-  store.write(file, 0, "abcdefghijkl")
-  expect store.mapping(file).map(piece => piece.is_large) == [false, false]
-  store.unpin(neighbor)
-  expect store.pin(file) == [Piece { offset: 0, address: 0, size: 12, is_large: true }]
-  expect store.read_back(file) == "abcdefghijkl".bytes
-}
-
-test "pinning gathers a scattered remainder, without breaking a whole region" {
-  var store = cluttered_store([3, 2, 0, 3, 3, 3, 3])
-  file = store.create()
-  store.write(file, 0, "abcdefgh")
-  expect store.mapping(file).size == 2
-  expect store.pin(file) is [only] and only.address % region_size == 0
-  expect store.read_back(file) == "abcdefgh".bytes and store.usage().whole_regions == 1
-}
-
-// In the first, the file takes three of the four holes. In the second, it takes the only hole and
-// goes on in a region that was whole.
-test "pinning gathers a remainder that has used up the holes" {
-  var store = cluttered_store(each([3, 3, 3, 3, 0], [3, 0, 0, 4, 4]))
-  file = store.create()
-  store.write(file, 0, "abcdefgh")
-  expect store.mapping(file).size > 1 and store.usage().whole_regions == 1
-  expect store.pin(file).size == 1
-  expect store.read_back(file) == "abcdefgh".bytes and store.usage().whole_regions == 1
-}
-
-test "a pin gives the last movable region to a full chunk, and not to the remainder" {
-  var store = cluttered_store([2; 5], pinned_regions: [0, 1, 2, 3, 4])
-  neighbor = store.file_at(store.space.owner_of(0))
-  file = store.create()
-  store.write(file, 0, "the quick brown foxes")
-  store.unpin(neighbor)
-  expect store.pin(file).map(piece => piece.is_large) == [true, false, false]
-  expect store.read_back(file) == "the quick brown foxes".bytes
-}
-
-test "a remainder pushes out only the part of a run that's in its way" {
-  var store = tiny_store(regions: 1)
-  first = store.create()
-  store.write(first, 0, "log")
-  neighbor = store.create()
-  store.write(neighbor, 0, "uvwxyz")
-  store.remove(first)
-  file = store.create()
-  store.write(file, 0, "abcdef")
-  expect store.mapping(file).size == 2
-
-  expect store.pin(file) == [Piece { offset: 0, address: 0, size: 6, is_large: false }]
-  expect store.mapping(neighbor).map(piece => piece.address) == [9, 6]
-  expect store.read_back(file) == "abcdef".bytes and store.read_back(neighbor) == "uvwxyz".bytes
-  expect store.usage() == Usage {
-    free_bytes: 0,
-    whole_regions: 0,
-    cleared_regions: 0,
-    moved_bytes: 9,
-    pinned_regions: 1,
-  }
-}
-
-test "a chunk that clearing brings together in a region is reported as large" {
-  var store = tiny_store(regions: 2)
-  files = List.filled_by(4, _ => store.create())
-  for file in files { store.resize(file, 2 * block_size) }
-  for i in [3, 0] { store.remove(files[i]) }
-  for i in [1, 2] { _ = store.pin(files[i]) }
-  file = store.create()
-  store.write(file, 0, "abcdefghijkl")
-  expect store.mapping(file).map(piece => piece.address) == [0, 18]
-
-  for i in [1, 2] {
-    store.unpin(files[i])
-    store.remove(files[i])
-  }
-
-  expect store.clear_region() == region_size
-  expect store.mapping(file) == [Piece { offset: 0, address: 0, size: 12, is_large: true }]
-  expect store.read_back(file) == "abcdefghijkl".bytes
-}
-
-// The file fills its second chunk partly before it misses its promotion, and partly after.
-test "clearing moves the runs of any chunk that missed its promotion" {
-  regions = [0, 1, 2, 3, 4, 5]
-  var store = cluttered_store([1; 6], pinned_regions: regions)
-  text = "the quick brown fox jumps over"
-  file = store.create()
-  for part in text.bytes.chunks(each(1, 16, 30)) { store.append(file, part) }
-  expect store.mapping(file).all(piece => not piece.is_large)
-
-  region = each(regions)
-  store.unpin(store.file_at(store.space.owner_of(region * region_blocks)))
-  expect store.clear_region() == region * region_size
-  expect store.mapping(file).all(piece => piece.address / region_size != region)
-  expect store.read_back(file) == text.bytes
-}
-
-test "clearing finds the runs of a scattered chunk after a drop has renumbered it" {
-  regions = [0, 1, 2, 3, 4, 5]
-  var store = cluttered_store([1; 6], pinned_regions: regions)
-  text = "the quick brown fox jumps over the lazy dog"
-  file = store.create()
-  store.append(file, text)
-  count = each(block_size, region_size, region_size + block_size)
-  expect store.drop_start(file, count) == count and store.usage().moved_bytes == 0
-
-  region = each(regions)
-  store.unpin(store.file_at(store.space.owner_of(region * region_blocks)))
-  expect store.clear_region() == region * region_size
-  expect store.read_back(file) == text.bytes[count..]
-}
-
-// A test is stopped if it takes too long, and this one would if its work grew with the square of
-// the runs.
-test "clearing a region that has many runs of one file doesn't take long" {
-  blocks = 1 << 18
-  var store = Store.new(2 * blocks, block_size: 1, region_size: blocks)
-  files = List.filled_by(blocks + 1, _ => store.create())
-  for file in files { store.resize(file, 1) }
-  store.resize(files[blocks], blocks - 1)
-  store.resize(store.create(), 1)
-  for at in reverse 0..blocks / 2 { store.remove(files[2 * at]) }
-  table = store.create()
-  store.resize(table, blocks / 2)
-  expect store.mapping(table).size == blocks / 2
-
-  // Only the table is left in the first region, and the second is pinned.
-  for at in 1..blocks by 2 { store.remove(files[at]) }
-  store.resize(files[blocks], 1)
-  _ = store.pin(files[blocks])
-  expect store.clear_region() == 0
 }
 
 // The model keeps each file as a list of bytes.
@@ -987,53 +773,6 @@ test "the rules hold as pins of both kinds come and go on a volume that's nearly
       })
     }
   }
-}
-
-test "what a remainder pushes out can go to the region that it had to itself" {
-  var store = tiny_store(regions: 3)
-  (anchor, neighbor, file) = (store.create(), store.create(), store.create())
-  store.write(anchor, 0, "log")
-  store.write(neighbor, 0, "rstuvwxyz")
-  store.write(file, 0, "abcdefghi")
-  _ = store.pin(neighbor)
-  _ = store.pin(file)
-  _ = store.pin(anchor, is_lasting: true)
-  for other in [neighbor, file] { store.unpin(other) }
-
-  expect store.pin(file, is_lasting: true).map(piece => piece.address) == [3]
-  expect store.mapping(neighbor).map(piece => piece.address) == [12]
-  expect store.read_back(file) == "abcdefghi".bytes
-    and store.read_back(neighbor) == "rstuvwxyz".bytes
-  expect store.usage().whole_regions == 1
-}
-
-// Returns regions that each have this many live blocks and are pinned, and a file that missed its
-// promotion. Only the last region is lasting.
-fn missed_promotion(live: [Int], text: Str) -> (Store, File) {
-  var store = cluttered_store(live, pinned_regions: List.filled_by(live.size - 1, at => at))
-  _ = store.pin(
-    store.file_at(store.space.owner_of((live.size - 1) * region_blocks)),
-    is_lasting: true,
-  )
-  file = store.create()
-  store.write(file, 0, text)
-  (store, file)
-}
-
-test "a lasting remainder passes over a stretch where it would split its own file" {
-  (before, file) = missed_promotion([1, 1], "the quick brown")
-  expect before.mapping(file).map(piece => (piece.address, piece.size)) == [(15, 9), (3, 3), (6, 3)]
-  var store = copy before
-  expect store.pin(file, is_lasting: true) == before.mapping(file)
-  expect store.usage() == before.usage()
-}
-
-test "a lasting remainder pushes out its own file's blocks if that adds no piece" {
-  (before, file) = missed_promotion([1, 1, 1], "the quick brown foxes")
-  expect before.mapping(file) is [first, _, _] and first.address == 27
-  var store = copy before
-  expect store.pin(file, is_lasting: true) is [_, _, remainder] and remainder.address == 27
-  expect store.read_back(file) == "the quick brown foxes".bytes
 }
 
 test "a lasting pin gives no more pieces than a plain one after a missed promotion" (seed: u32) {

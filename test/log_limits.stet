@@ -1,17 +1,29 @@
-// Keeps logs at their limits with real blocks and regions. Each load may take five seconds and move
-// four bytes for each one written, and needs far less.
+// Keeps logs at their limits with real blocks and regions. Each load may take a few seconds and
+// move four bytes for each one written, and needs far less.
 
 import random
-import wholefs { Volume }
+import wholefs { Usage, Volume }
+import /tests/units { mib }
 
 const block = 4096
-const mib = 1 << 20
 
 // Logs are cut from a cycle of noise. Its length is a prime, so a misplaced block won't match.
 const noise_period = 100_003
 
-// Returns the most pieces that any log ends with.
-fn keep_logs(size: Size, count: Size, limit: Size, appends: Size, least: Size, most: Size) -> Int {
+// Each append is from `least` to `most` bytes, and goes to one of `count` logs.
+data Load {
+  size: Size,
+  limit: Size,
+  count: Size = 1,
+  appends: Size = 100_000,
+  least: Size = block,
+  most: Size = block,
+  time_allowed: Duration = 5s,
+}
+
+// Returns the volume's usage at the end, and the most pieces that any log then has.
+fn keep_logs(load: Load) -> (Usage, Int) {
+  Load { size, limit, count, appends, least, most, time_allowed } = load
   var volume = Volume.new(size), rng = random.new(1), ends = List.filled(count, 0)
   noise = rng.bytes(noise_period).repeat(2)
   logs = List.filled_by(count, n => volume.create("log {n}"))
@@ -27,7 +39,7 @@ fn keep_logs(size: Size, count: Size, limit: Size, appends: Size, least: Size, m
 
   taken = Clock.monotonic() - start
   moved = volume.usage().moved_bytes
-  if taken >= 5s or moved > 4 * ends.sum() {
+  if taken >= time_allowed or moved > 4 * ends.sum() {
     panic("with a limit of {limit}, writing {ends.sum()} bytes moved {moved} and took {taken}")
   }
 
@@ -41,14 +53,28 @@ fn keep_logs(size: Size, count: Size, limit: Size, appends: Size, least: Size, m
     }
   }
 
-  logs.map(log => volume.mapping(log).size).max() else panic("there's a log")
+  (volume.usage(), logs.map(log => volume.mapping(log).size).max() else panic("there's a log"))
 }
 
 fn main() {
-  for limit in [2 * mib - block, 2 * mib, 16 * mib - block, 16 * mib, 100 * mib] {
-    _ = keep_logs(256 * mib, count: 1, limit: limit, appends: 100_000, least: block, most: block)
+  (usage, _) = keep_logs(Load { size: 64 * mib, limit: mib, time_allowed: 2s })
+  if usage.whole_regions != 31 or usage.free_bytes != 63 * mib - block {
+    panic("a log of 1 MiB has left {usage}")
   }
 
-  pieces = keep_logs(512 * mib, count: 16, limit: 16 * mib, appends: 160_000, least: 0, most: 8999)
+  for limit in [2 * mib - block, 2 * mib, 16 * mib - block, 16 * mib, 100 * mib] {
+    _ = keep_logs(Load { size: 256 * mib, limit })
+  }
+
+  side_by_side = Load {
+    size: 512 * mib,
+    limit: 16 * mib,
+    count: 16,
+    appends: 160_000,
+    least: 0,
+    most: 8999,
+  }
+
+  (_, pieces) = keep_logs(side_by_side)
   if pieces >= 600 { panic("a log has {pieces} pieces") }
 }

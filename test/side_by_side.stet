@@ -1,9 +1,9 @@
 // Grows logs side by side past two regions, with real blocks and regions.
 
 import wholefs { Volume }
+import /tests/units { mib }
 
 const block = 4096
-const mib = 1 << 20
 const log_size = 1500 * block
 
 fn grow_logs(size: Size, count: Size, append_size: Size) {

@@ -1,10 +1,8 @@
 // Drops the start of a log.
 
 import wholefs { File, Piece, Usage, Volume }
-import ./helpers { contents_of, numbered_bytes, three_regions }
-
-const kib = 1 << 10
-const mib = 1 << 20
+import ./helpers { clutter_text, contents_of, numbered_bytes, pinned_clutter, three_regions }
+import ./units { kib, mib }
 
 fn small(offset: Int, address: Int, size: Int) -> Piece {
   Piece { offset, address, size, is_large: false }
@@ -163,7 +161,7 @@ fn Log.addresses(self) -> List<Int> {
 }
 
 // Returns the size of each piece, and whether it's large.
-fn shape_of(pieces: [Piece]) -> List<(Int, Bool)> {
+fn sizes_of(pieces: [Piece]) -> List<(Int, Bool)> {
   pieces.map(piece => (piece.size, piece.is_large))
 }
 
@@ -178,11 +176,11 @@ test "a small drop from a big log leaves the rest where it is, until the next pi
   expect log.mapping()[0].address == 2 * mib + 4 * kib and log.addresses() == before[1..]
   expect log.mapping().all(piece => not piece.is_large)
 
-  expect shape_of(log.volume.pin(log.file)) == [region, region, (1_044_480, false)]
+  expect sizes_of(log.volume.pin(log.file)) == [region, region, (1_044_480, false)]
   log.volume.unpin(log.file)
   more = numbered_bytes(mib + 4 * kib)
   log.volume.append(log.file, more)
-  expect shape_of(log.mapping()) == [region, region, region]
+  expect sizes_of(log.mapping()) == [region, region, region]
   expect log.volume.read_all(log.file) == concat([log.bytes[4 * kib..], more])
 }
 
@@ -194,22 +192,14 @@ test "a pin after a small drop gives the fewest pieces, even with no byte free" 
   expect log.usage().free_bytes == 0 and log.usage().moved_bytes == 0
 
   pieces = log.volume.pin(log.file, is_lasting: each(false, true))
-  expect shape_of(pieces) == [region, region, (1_044_480, false)]
+  expect sizes_of(pieces) == [region, region, (1_044_480, false)]
   expect log.reads_as_last(5 * mib - 4 * kib)
   expect log.volume.read_all(other) == numbered_bytes(mib).reversed()
 }
 
 test "a drop from a table that missed its promotions moves no other file" {
   set_time_limit(120s)
-  var volume = Volume.new(512 * mib)
-  clutter = List.filled_by(16_000, n => {
-    file = volume.create("s{n}")
-    volume.append(file, n.zero_pad(8).repeat(4 * kib))
-    file
-  })
-
-  for n in 1..clutter.size by 2 { volume.remove("s{n}") }
-  for n in 0..clutter.size by 32 { _ = volume.pin(clutter[n]) }
+  (volume, clutter) = pinned_clutter(is_lasting: false)
   var table = Log.new(volume, 201 * mib)
   for n in 0..clutter.size by 32 { table.volume.unpin(clutter[n]) }
 
@@ -220,10 +210,10 @@ test "a drop from a table that missed its promotions moves no other file" {
   expect table.usage().cleared_regions == before.cleared_regions
   for n, pieces in mappings { expect table.volume.mapping(clutter[2 * n]) == pieces }
 
-  expect shape_of(table.volume.pin(table.file)) == List.filled(100, region) + [(1_044_480, false)]
+  expect sizes_of(table.volume.pin(table.file)) == List.filled(100, region) + [(1_044_480, false)]
   expect table.reads_as_last(201 * mib - 4 * kib)
   for n in 0..clutter.size by 2 {
-    expect table.volume.read_all(clutter[n]) == n.zero_pad(8).repeat(4 * kib).bytes
+    expect table.volume.read_all(clutter[n]) == clutter_text(n).bytes
   }
 }
 
@@ -237,7 +227,7 @@ test "a shifted log can be cut short anywhere, and grown again" {
   more = numbered_bytes(1024).reversed()
   log.volume.append(log.file, more)
   expect log.volume.read_all(log.file) == concat([log.bytes[128..][..size], more])
-  if size == 0 { expect shape_of(log.mapping()) == [(512, true), (512, true)] }
+  if size == 0 { expect sizes_of(log.mapping()) == [(512, true), (512, true)] }
   expect log.volume.pin(log.file).size == (size + 1024).ceil_div(512)
 }
 
@@ -265,6 +255,6 @@ test "a scattered log that has dropped its start is gathered once it grows to a 
   expect volume.drop_start(file, 64) == 64
   for name in "abdefghikl".chars { volume.remove("{name}") }
   volume.append(file, numbered_bytes(384))
-  expect shape_of(volume.mapping(file)).map(((size, _)) => size) == [512]
+  expect sizes_of(volume.mapping(file)).map(((size, _)) => size) == [512]
   expect volume.read_all(file) == concat([numbered_bytes(192)[64..], numbered_bytes(384)])
 }

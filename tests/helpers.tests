@@ -1,4 +1,5 @@
 import wholefs { File, Piece, Volume }
+import ./units { kib, mib }
 
 // No two blocks of this are alike.
 pub fn numbered_bytes(size: Size) -> List<u8> {
@@ -22,6 +23,23 @@ pub fn three_regions(pinned: [Str]) -> (Volume, File) {
   expect volume.mapping(file).size == 3 and volume.usage().free_bytes == 0
   (volume, file)
 }
+
+// Returns a volume of 512 MiB, and the 16,000 files of 32 KiB that were made on it. The odd ones
+// have been removed, and every 32nd is pinned.
+pub fn pinned_clutter(is_lasting: Bool) -> (Volume, List<File>) {
+  var volume = Volume.new(512 * mib)
+  files = List.filled_by(16_000, n => {
+    file = volume.create("s{n}")
+    volume.append(file, clutter_text(n))
+    file
+  })
+
+  for n in 1..files.size by 2 { volume.remove("s{n}") }
+  for n in 0..files.size by 32 { _ = volume.pin(files[n], is_lasting) }
+  (volume, files)
+}
+
+pub fn clutter_text(number: Int) -> Text { number.zero_pad(8).repeat(4 * kib) }
 
 pub fn contents_of(volume: Volume) -> List<(Text, List<u8>)> {
   volume.list("").map(name => (copy name, volume.read_all(volume.open(name))))

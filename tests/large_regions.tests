@@ -43,15 +43,15 @@ fn scattered_table(bytes: [u8], order: Order) -> (Store, File) {
   (store, table)
 }
 
-type Call = clear | pin | lasting_pin | grow | grow_another | overwrite | look_up | cut | drop_start
+type Work = clear | pin | lasting_pin | grow | grow_another | overwrite | look_up | cut | drop_start
 
 test "no call takes long on a file of many runs, whatever their order" {
   var rng = random.new(2)
   bytes = rng.bytes(blocks / 2)
   (scattered, table) = scattered_table(bytes, each(Order.all))
-  for call in Call.all {
+  for work in Work.all {
     var store = copy scattered, dropped = 0, kept = bytes.size
-    match call {
+    match work {
       :clear => expect store.clear_region() == 0
       :pin => expect store.pin(table).size == 1
       :lasting_pin => expect store.pin(table, is_lasting: true).size == 1
@@ -114,10 +114,10 @@ test "no call takes long in a folder of many names, whatever their order" {
   expect volume.list("").is_empty()
 }
 
-type Use = drain | keep_at_limit | cut_both_ends
+type LogUse = drain | keep_at_limit | cut_both_ends
 
 // Drops a block at a time from a file that holds these bytes, until they're all gone.
-fn use_as_log(edit store: Store, log: File, bytes: [u8], use: Use) {
+fn use_as_log(edit store: Store, log: File, bytes: [u8], use: LogUse) {
   moved = store.usage().moved_bytes
   count = if use is :cut_both_ends { bytes.size / 2 } else { bytes.size }
   for byte in bytes[..count] {
@@ -139,14 +139,14 @@ test "small drops don't take long on a file of many runs, whatever comes between
   bytes = rng.bytes(blocks / 2)
   (scattered, log) = scattered_table(bytes, each(Order.all))
   var store = copy scattered
-  use_as_log(edit store, log, bytes, each(Use.all))
+  use_as_log(edit store, log, bytes, each(LogUse.all))
 }
 
 test "small drops don't take long on a file of many regions, whatever comes between them" {
   var store = Store.new(blocks, block_size: 1, region_size: 4), rng = random.new(6)
   (log, bytes) = (store.create(), rng.bytes(blocks / 2))
   store.append(log, bytes)
-  use_as_log(edit store, log, bytes, each(Use.all))
+  use_as_log(edit store, log, bytes, each(LogUse.all))
 }
 
 test "lasting pins can push out a log that has dropped its start, a block at a time" {

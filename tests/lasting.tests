@@ -1,10 +1,8 @@
 // Crowds files with lasting pins into few regions.
 
-import wholefs { File, Piece, Volume }
-import ./helpers { contents_of, mapping_of, numbered_bytes, three_regions }
-
-const kib = 1 << 10
-const mib = 1 << 20
+import wholefs { Piece, Volume }
+import ./helpers { contents_of, mapping_of, numbered_bytes, pinned_clutter, three_regions }
+import ./units { kib, mib }
 
 // The full volume of three regions. From address 0 on, its blocks hold:
 //
@@ -120,20 +118,9 @@ test "a lasting pin of large pieces or of nothing pins no region, and protects t
   expect volume.pin(other.create("x"), is_lasting: true) fails :wrong_volume
 }
 
-fn make_files(edit volume: Volume, count: Size, size: Size) -> List<File> {
-  List.filled_by(count, n => {
-    file = volume.create("s{n}")
-    volume.resize(file, size)
-    file
-  })
-}
-
 // Returns how many regions 500 pinned files hold, and the large and small pieces of a later table.
 fn table_among_pins(is_lasting: Bool) -> (Int, Int, Int) {
-  var volume = Volume.new(512 * mib)
-  files = make_files(edit volume, 16_000, 32 * kib)
-  for n in 1..files.size by 2 { volume.remove("s{n}") }
-  for n in 0..files.size by 32 { _ = volume.pin(files[n], is_lasting) }
+  var volume = pinned_clutter(is_lasting).0
   regions = volume.usage().pinned_regions
 
   table = volume.create("table")
@@ -151,7 +138,12 @@ test "500 lasting pins leave room for a table's large pieces, and plain ones don
 test "50,000 lasting pins hold as few regions as they fit in" {
   (is_lasting, regions) = each((true, 98), (false, 392))
   var volume = Volume.new(1024 * mib)
-  files = make_files(edit volume, 200_000, 4 * kib)
+  files = List.filled_by(200_000, n => {
+    file = volume.create("s{n}")
+    volume.resize(file, 4 * kib)
+    file
+  })
+
   for n in 0..files.size by 4 { _ = volume.pin(files[n], is_lasting) }
   expect volume.usage().pinned_regions == regions
   for n in 0..files.size by 4 { volume.unpin(files[n]) }

@@ -6,11 +6,11 @@ import wholefs { File, Volume }
 const block = 4
 
 // Each byte says which log it's from and where it was appended, so a misplaced block won't match.
-data Log { file: File, end: Int }
+data GrowingLog { file: File, end: Int }
 
 fn entries(from: Int, size: Size) -> List<u8> { List.filled_by(size, at => u8((from + at) % 251)) }
 
-type Load { volume: Volume, rng: random.Rng, logs: List<Log> = [], written: Int = 0 }
+type Load { volume: Volume, rng: random.Rng, logs: List<GrowingLog> = [], written: Int = 0 }
 
 // Returns logs that have room for five regions each. Half of the volumes are worn.
 fn Load.new(seed: u32, region_blocks: Size) -> Load {
@@ -20,7 +20,7 @@ fn Load.new(seed: u32, region_blocks: Size) -> Load {
   room = (5 * count + 1) * region
   var volume = Volume.new(room + (1 + rng.below(4 * count)) * region, block, region)
   volume.make_folder("logs")
-  logs = List.filled_by(count, n => Log { file: volume.create("logs/{n}"), end: 7 * n })
+  logs = List.filled_by(count, n => GrowingLog { file: volume.create("logs/{n}"), end: 7 * n })
   if rng.below(2) == 0 { wear(edit volume, edit rng, room) }
   Load { volume, rng, logs }
 }

@@ -2,9 +2,7 @@
 
 import wholefs { Volume }
 import ./helpers { contents_of, mapping_of, numbered_bytes, three_regions }
-
-const kib = 1 << 10
-const mib = 1 << 20
+import ./units { kib, mib }
 
 test "a table on a nearly empty volume pins as few pieces as its size allows" {
   var volume = Volume.new(64 * mib)

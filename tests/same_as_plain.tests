@@ -6,15 +6,14 @@ import wholefs { Error, File, Piece, Volume }
 import /core/names { tag_of }
 import ./plain/store as plain_store
 import ./plain/volume as plain
+import ./shape { Shape }
 
-data Geometry { block_size: Size, region_blocks: Size, regions: Size }
-
-const geometries = [
-  Geometry { block_size: 3, region_blocks: 4, regions: 12 },
-  Geometry { block_size: 1, region_blocks: 70, regions: 5 },
-  Geometry { block_size: 5, region_blocks: 1, regions: 40 },
-  Geometry { block_size: 16, region_blocks: 8, regions: 16 },
-  Geometry { block_size: 64, region_blocks: 3, regions: 6 },
+const shapes = [
+  Shape { block_size: 3, region_blocks: 4, regions: 12 },
+  Shape { block_size: 1, region_blocks: 70, regions: 5 },
+  Shape { block_size: 5, region_blocks: 1, regions: 40 },
+  Shape { block_size: 16, region_blocks: 8, regions: 16 },
+  Shape { block_size: 64, region_blocks: 3, regions: 6 },
 ]
 
 // A handle is kept after its file has gone, so that stale ones are tried too.
@@ -23,20 +22,16 @@ data Handle { fast: File, plain: plain.File }
 type Trial {
   fast: Volume,
   plain: plain.Volume,
-  geometry: Geometry,
+  shape: Shape,
   rng: random.Rng,
   handles: List<Handle> = [],
 }
 
-fn Geometry.region_size(self) -> Size { @block_size * @region_blocks }
-
-fn Geometry.size(self) -> Size { @regions * @region_size() }
-
-fn Trial.new(geometry: Geometry, seed: u32) -> Trial {
+fn Trial.new(shape: Shape, seed: u32) -> Trial {
   Trial {
-    fast: Volume.new(geometry.size(), geometry.block_size, geometry.region_size()),
-    plain: plain.Volume.new(geometry.size(), geometry.block_size, geometry.region_size()),
-    geometry,
+    fast: Volume.new(shape.size(), shape.block_size, shape.region_size()),
+    plain: plain.Volume.new(shape.size(), shape.block_size, shape.region_size()),
+    shape,
     rng: random.new(seed),
   }
 }
@@ -141,16 +136,16 @@ fn Trial.compare_file(self, file: Handle) {
 
 fn Trial.compare_volumes(self) {
   expect "{@fast.usage()}" == "{@plain.usage()}"
-  size = @geometry.size()
+  size = @shape.size()
   expect @fast.view(Piece { offset: 0, address: 0, size, is_large: false })
     == @plain.view(plain_store.Piece { offset: 0, address: 0, size, is_large: false })
 }
 
 fn Trial.any_size(edit self) -> Size {
   match @rng.below(8) {
-    0 => @rng.below(3 * @geometry.region_size())
-    1 => @rng.below(2 * @geometry.region_blocks + 1) * @geometry.block_size
-    else => @rng.below(2 * @geometry.block_size + 1)
+    0 => @rng.below(3 * @shape.region_size())
+    1 => @rng.below(2 * @shape.region_blocks + 1) * @shape.block_size
+    else => @rng.below(2 * @shape.block_size + 1)
   }
 }
 
@@ -184,8 +179,8 @@ fn Trial.step(edit self) {
 
 test "any calls give the plain version's answers" (seed: u32) {
   set_time_limit(120s)
-  for geometry in geometries {
-    var trial = Trial.new(geometry, seed)
+  for shape in shapes {
+    var trial = Trial.new(shape, seed)
     for _ in 0..300 { trial.step() }
     for file in trial.handles { trial.compare_file(file) }
   }
@@ -193,7 +188,7 @@ test "any calls give the plain version's answers" (seed: u32) {
 
 test "lasting pins among many others give the plain version's answers" (seed: u32) {
   set_time_limit(120s)
-  var trial = Trial.new(Geometry { block_size: 32, region_blocks: 8, regions: 6 }, seed)
+  var trial = Trial.new(Shape { block_size: 32, region_blocks: 8, regions: 6 }, seed)
   for n in 0..40 {
     trial.create("{n}")
     trial.append(trial.handles[n], 1)
@@ -218,7 +213,7 @@ test "lasting pins among many others give the plain version's answers" (seed: u3
     } else {
       trial.create(path)
       file = trial.handles[trial.handles.size - 1]
-      trial.append(file, trial.rng.below(2 * trial.geometry.region_size()))
+      trial.append(file, trial.rng.below(2 * trial.shape.region_size()))
       trial.pin(file, is_lasting: true)
     }
 
@@ -230,7 +225,7 @@ test "lasting pins among many others give the plain version's answers" (seed: u3
 
 test "logs that drop their starts among pins give the plain version's answers" (seed: u32) {
   set_time_limit(120s)
-  var trial = Trial.new(Geometry { block_size: 32, region_blocks: 4, regions: 10 }, seed)
+  var trial = Trial.new(Shape { block_size: 32, region_blocks: 4, regions: 10 }, seed)
   for n in 0..30 {
     trial.create("{n}")
     trial.append(trial.handles[n], 1)
@@ -245,7 +240,7 @@ test "logs that drop their starts among pins give the plain version's answers" (
     log = trial.handles[trial.rng.below(2)]
     neighbor = trial.handles[3 + 3 * trial.rng.below(9)]
     match trial.rng.below(8) {
-      0..=2 => trial.append(log, trial.rng.below(3 * trial.geometry.region_size()))
+      0..=2 => trial.append(log, trial.rng.below(3 * trial.shape.region_size()))
       3..=5 => trial.drop_start(log, trial.any_size())
       6 => trial.pin(neighbor, is_lasting: false)
       else => trial.unpin(neighbor)
@@ -258,7 +253,7 @@ test "logs that drop their starts among pins give the plain version's answers" (
 
 test "a folder of many names gives the plain version's answers" (seed: u32) {
   set_time_limit(120s)
-  var trial = Trial.new(Geometry { block_size: 8, region_blocks: 16, regions: 48 }, seed)
+  var trial = Trial.new(Shape { block_size: 8, region_blocks: 16, regions: 48 }, seed)
   for round in 0..900 {
     // The folder fills, mostly empties, and fills again.
     path = "file {trial.rng.below(200)}"
@@ -279,7 +274,7 @@ test "a folder of many names gives the plain version's answers" (seed: u32) {
 
 test "names that were chosen to collide give the plain version's answers" {
   set_time_limit(120s)
-  var trial = Trial.new(Geometry { block_size: 8, region_blocks: 64, regions: 64 }, 0)
+  var trial = Trial.new(Shape { block_size: 8, region_blocks: 64, regions: 64 }, 0)
   colliding = List.filled_by(4000, n => "c{n}").filter(name => tag_of(name) >> 26 == 0)
   expect colliding.size > 64
 

@@ -241,6 +241,8 @@ fn Store.push_copy(edit self, file: u32, index: Int, source: Run) {
   var moved = 0
   while moved < source.size {
     invariant 0 <= moved <= source.size and @has_copied(old self, file, index, source.start, moved)
+
+    // Each block that has been copied has used up a free one.
     invariant @space.uses_holes(old @space, moved)
 
     spec before = self

@@ -85,12 +85,13 @@ fn Store.lift_and_gather_in_cleared_start(edit self, file: u32, index: Int, size
   prove @follows(old self)
     and @keeps_chunks_but(old self, file, index)
     and @ledger.count(file, index) == 0
+
+  // Either way, the run isn't in a region that was whole before the chunk was lifted.
   prove @space.keeps_whole_regions(old @space)
   @put_back(lifted.bytes, run.start)
   prove @keeps_chunks_but(old self, file, index)
   @push_run(file, index, run)
   prove @keeps_chunks_but(old self, file, index)
-  prove every i in 0..size { @ledger.block(file, index, i) == run.start + i }
   prove @keeps_data(old self, file, index, size)
 }
 

@@ -86,8 +86,10 @@ pub inline fn RunList.run_at_byte(self, offset: Size, block_size: Size) -> Exten
   if last.first * block_size <= offset { return last }
   live = @entries[@passed..]
   later = live.partition_point(entry => @counted_from_front(entry).first * block_size <= offset)
-  prove if later > 0 { @runs()[later - 1] == @counted_from_front(live[later - 1]) }
+
+  // The run before `later` is the one, since any run at `later` starts after the byte.
   prove if @runs().get(later) is some(next) { offset < next.first * block_size }
+  prove if later > 0 { @runs()[later - 1] == @counted_from_front(live[later - 1]) }
   @counted_from_front(live[later - 1])
 }
 

@@ -451,7 +451,6 @@ inline fn Store.span_at(self, file: File, offset: Size, limit: Int) -> Span {
     (in_chunks / region_size, in_chunks % region_size)
   }
 
-  proof looks_at_chunk(self, file.number, index)
   if layout.full.get(index) is some(:large(region)) {
     proof finds_large_span(self, file.number, index, region)
     return Span { address: region * region_size + skip, size: min(region_size - skip, most) }

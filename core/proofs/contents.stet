@@ -89,7 +89,6 @@ proof fn holds_block(store: Store, file: u32, index: Int, block: Int) {
     or index > store.full_chunks(file)
   claim if index > store.full_chunks(file) { start >= store.size_of(file) }
 
-  prove store.has_blocks(file, store.blocks_after_head(file))
   number = if index == head_index {
     block
   } else {

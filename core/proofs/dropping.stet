@@ -240,7 +240,6 @@ proof fn keeps_later_flat_bytes(before: Store, after: Store, file: u32, count: I
 
   prove before.has_blocks(file, before.blocks_after_head(file))
 
-  numbers_blocks(before, file, 0)
   keeps_later_bytes(before, after, file, count)
 }
 

@@ -709,7 +709,6 @@ proof fn finds_room(before: Store, after: Store, file: u32) {
 
   looks_at_chunk(before, file, was.full.size)
   prove before.has_blocks(file, before.blocks_after_head(file))
-  prove now.size + now.room.size == before.all_blocks(file) * block_size
   keeps_the_chunks(before, after, file)
 }
 

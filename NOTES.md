@@ -4,6 +4,9 @@
 None.
 
 ## Rules that must always hold
+README.md explains the terms. A *live* block is one that's in use, and a *first pin* is a pin of a
+file that has none.
+
 1. A file reads back what was written to it, and zeros elsewhere. After a drop, it reads exactly as
    the bytes that were kept. Clearing, promotion, pins and calls on other files never change it.
 2. A small allocation never breaks a whole region while a broken one has room, which is one free
@@ -18,8 +21,7 @@ None.
    nothing.
 7. However worn the volume is, each full region's worth of a file is one large piece, unless pins
    left no region to clear. Such a part is tried again when its file is next pinned. This rule may
-   wait for a *shifted* file, which is one that has had a drop that wasn't whole regions, until its
-   next first pin or until it's emptied.
+   wait for a shifted file, until its next first pin or until it's emptied.
 8. A first pin of either kind promotes first. It then leaves the file's remainder in one piece if a
    hole that's left can hold it or any broken region is still movable, even with no block free. So
    if no other file is pinned, it gives as few pieces as the file's size allows. Placing a remainder
@@ -37,16 +39,17 @@ None.
     of them, most likely the one with its oldest piece, and may then split the piece that's there.
 
 ## Other rules
-- The volume lives in memory only. There's no format to mount, and nothing to recover after a crash.
-- The region and block sizes are the caller's choice, and needn't be powers of two. A volume has
-  fewer than 2^32 blocks. One that's too big for the machine to reserve ends the program.
+- The region and block sizes needn't be powers of two. A volume has fewer than 2^32 blocks. One
+  that's too big for the machine to reserve ends the program, and so does `view` of a piece that's
+  outside the volume.
+- A volume takes memory an eighth ahead of what it has used, up to 64 MiB, and does that on all
+  cores. So a program starts threads once a volume holds about 16 MiB.
 - `wrong_volume` comes before any other refusal, even for a write of no bytes. Files from volumes
   with different ids are never equal. A `File` from another volume with the same id is refused as
   `missing` unless it happens to match a file.
 - Files have no gaps: zeros take up blocks too. A write of no bytes never extends a file.
 - A piece is large only if the file fills it to its last byte. Large pieces are never joined, and no
   piece crosses a region's edge.
-- A growing file that isn't shifted is promoted each time that it fills a region's worth of blocks.
 - A growing remainder's last runs may be copied into one, wherever a hole has room and that doubles
   each of them. `moved_bytes` counts that.
 - When a region is cleared for a part of a file, that part's own blocks don't count as live if it's
@@ -54,15 +57,14 @@ None.
 - Cutting a file short inside a large piece leaves the rest there, in what's now a broken region.
   So does dropping part of one.
 - A drop takes the whole file if its count is the file's size or more, and otherwise the whole
-  blocks in its count. It's refused as cutting the file short would be, so one that comes to no
-  bytes changes nothing, and is allowed on a pinned file.
+  blocks in its count. One that comes to no bytes changes nothing, and is allowed on a pinned file.
 - A shifted file's newest blocks are copied to a region each time that they come to a region's
-  worth, as if they were promoted. That isn't a small allocation, so it takes a whole region if
-  there is one. Its piece there isn't large.
-- Rule 7 may hold again for a shifted file before it has to. A log that was smaller than a region
-  at its last drop, for one, may grow into large pieces.
-- A plain first pin gathers a scattered remainder in the first of these ways that it can. Only a
-  region that had blocks moved out until it was empty counts in `cleared_regions`.
+  worth. As in a promotion, that takes a whole region if there is one, but its piece there isn't
+  large. A log that was smaller than a region at its last drop may instead grow into large pieces,
+  before rule 7 says that it has to.
+- A plain first pin gathers a scattered remainder in the first of these ways that it can, and
+  otherwise leaves it as it is. Only a region that had blocks moved out until it was empty counts in
+  `cleared_regions`.
   1. It takes a hole that's big enough.
   2. If the holes add up to a region, it clears one.
   3. If they do with the remainder's own blocks, it lifts those out and then clears one.
@@ -78,11 +80,12 @@ None.
      If it's exactly at the start of one that ties for that, it stays.
   4. If no region is movable, it's treated as a plain pin would treat it.
 - A full part that missed its promotion may have blocks at the start of way 2's stretch. If moving
-  those would break rule 11, the pin goes on to way 4, and tries no longer stretch.
+  those would break rule 11, the pin goes on to way 4, and tries no longer stretch. It finds that
+  out on a copy of the allocator, which is about 1 MiB for each GiB of 4 KiB blocks.
 - A file can have several pins. The first decides whether it's lasting, until the last is undone,
-  and the others move nothing. Nor does an unpin.
+  and the others move nothing. Nor does an unpin, so to pack lasting files again, unpin them all and
+  pin them again.
 - A pinned file can be overwritten and renamed, but not replaced.
-- `pinned_regions` counts the broken regions that have a block of a pinned file, of either kind.
 - A folder's names take up blocks, so making or renaming something can be refused on a full volume.
   Removing never is. A removed name's bytes are reused once over half of the folder's are dead.
 - Paths start at the root, extra slashes are ignored, and `.` and `..` are refused. A rename

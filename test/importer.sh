@@ -13,4 +13,7 @@ stet add "$package" local/wholefs
 rm -f src/*.tests
 sed -n '/^```stet$/,/^```$/p' "$package/README.md" | grep -v '^```' > src/main.stet
 stet prove --time-limit none
-[ "$(stet run | grep -c 'large: true')" = 2 ]
+sed -n '/^```text$/,/^```$/p' "$package/README.md" | grep -v '^```' > expected.txt
+stet run > actual.txt
+diff expected.txt actual.txt
+[ "$(grep -c 'large: true' actual.txt)" = 2 ]

@@ -18,6 +18,11 @@ pub fn Store.mapping(self, file: File) -> List<Piece> {
     result.size == @fewest_pieces(file.number)
   }
 
+  // A head has no large piece, even if it fills a region.
+  claim if succeeds and @head_blocks(file.number) > 0 {
+    every piece in result { not piece.is_large }
+  }
+
   Geometry { block_size, region_size } = @geometry
   proof looks_at_chunk(self, file.number, 0)
   layout = match @files.find(file) {

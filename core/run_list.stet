@@ -7,7 +7,7 @@ pub data Extent { first: u32, start: u32, size: u32 }
 pub fn Extent.end(self) -> Int { Int(@start) + @size }
 
 // The first `passed` entries have been dropped. An entry's `first` still counts the `dropped`
-// blocks, so that none has to change when the front does. Both of those may have wrapped.
+// blocks, so that none has to change when the front does. Those two counts may wrap.
 pub type RunList { entries: List<Extent> = [], passed: u32 = 0, dropped: u32 = 0 }
   where passed == 0 or passed < entries.size
 

@@ -25,8 +25,8 @@ import ./files { File, Files, Layout, Room, Short, head_index }
 import ./ledger { Held, Ledger, Place }
 import ./run_list { Extent, RunList, is_last_to_start, lacks_first_blocks }
 import ./space {
-  Run, Space, Use, could_be_region, count_of, is_in_one_region, max_blocks, region_at,
-  clear_live_flags,
+  Run, Space, Use, clear_live_flags, could_be_region, count_of, is_in_one_region, max_blocks,
+  region_at,
 }
 import ./stretches { Stretches }
 

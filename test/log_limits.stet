@@ -11,7 +11,7 @@ const block = 4096
 const noise_period = 100_003
 
 // Each append is from `least` to `most` bytes, and goes to one of `count` logs.
-data Load {
+data Plan {
   size: Size,
   limit: Size,
   count: Size = 1,
@@ -22,8 +22,8 @@ data Load {
 }
 
 // Returns the volume's usage at the end, and the most pieces that any log then has.
-fn keep_logs(load: Load) -> (Usage, Int) {
-  Load { size, limit, count, appends, least, most, time_allowed } = load
+fn keep_logs(plan: Plan) -> (Usage, Int) {
+  Plan { size, limit, count, appends, least, most, time_allowed } = plan
   var volume = Volume.new(size), rng = random.new(1), ends = List.filled(count, 0)
   noise = rng.bytes(noise_period).repeat(2)
   logs = List.filled_by(count, n => volume.create("log {n}"))
@@ -57,16 +57,16 @@ fn keep_logs(load: Load) -> (Usage, Int) {
 }
 
 fn main() {
-  (usage, _) = keep_logs(Load { size: 64 * mib, limit: mib, time_allowed: 2s })
+  (usage, _) = keep_logs(Plan { size: 64 * mib, limit: mib, time_allowed: 2s })
   if usage.whole_regions != 31 or usage.free_bytes != 63 * mib - block {
     panic("a log of 1 MiB has left {usage}")
   }
 
   for limit in [2 * mib - block, 2 * mib, 16 * mib - block, 16 * mib, 100 * mib] {
-    _ = keep_logs(Load { size: 256 * mib, limit })
+    _ = keep_logs(Plan { size: 256 * mib, limit })
   }
 
-  side_by_side = Load {
+  side_by_side = Plan {
     size: 512 * mib,
     limit: 16 * mib,
     count: 16,

@@ -1,5 +1,7 @@
 // Takes generated steps on small volumes, and checks the rules after each.
 
+import sim
+import wholefs { Piece }
 import ../shape { Shape }
 import ./checks
 import ./model { Model, Trial, file_count, folder_count, name_choices }
@@ -250,5 +252,26 @@ test "the rules hold after each step as a volume wears" (seed: u32) {
   for shape in shapes {
     var trial = Trial.new(shape, seed)
     for _ in 0..200 { trial.run(trial.random_step()) }
+  }
+}
+
+// A list that grew as it was filled would cost a small mapping more than all its other work. It may
+// still grow for a chunk that missed its promotion, so nothing is pinned here.
+test "a mapping asks for no more memory than its pieces need" (seed: u32) {
+  set_time_limit(120s)
+  for shape in shapes {
+    var trial = Trial.new(shape, seed)
+    for _ in 0..100 {
+      step = trial.random_step()
+      if step is :pin(_) | :lasting_pin(_) { continue }
+      trial.apply(step)
+      for model in trial.models {
+        var pieces = List<Piece>(), exact = List<Piece>()
+        asked = sim.bytes_allocated(() => { pieces = trial.store.mapping(model.file) })
+
+        // A short file's mapping is a list literal, and those have room for at least two items.
+        expect asked <= sim.bytes_allocated(() => exact.reserve_exact(max(pieces.size, 2)))
+      }
+    }
   }
 }

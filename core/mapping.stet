@@ -37,6 +37,9 @@ pub fn Store.mapping(self, file: File) -> List<Piece> {
   }
 
   var pieces = List<Piece>(), offset = 0
+
+  // This is exact unless a chunk missed its promotion. Looking for those would slow a big table.
+  pieces.reserve_exact(layout.head.count() + layout.full.size + layout.tail.count())
   proof looks_at_chunk(self, file.number, head_index)
   for index in head_index..layout.full.size + 1 {
     spec start = @start_of(file.number, index)

@@ -38,6 +38,8 @@ pub fn RunList.of(start: u32, size: u32) -> RunList {
 pub fn RunList.count(self) -> Int { @entries.size - @passed }
 
 pub fn RunList.run(self, at: Size) -> Extent {
+  // This lets a loop over `0..count()` do without a guard on each index.
+  require at < @count()
   claim @runs().get(at) == result
 
   @counted_from_front(@entries[@passed + at])

@@ -81,18 +81,35 @@ spec fn blocks_in(runs: [Extent]) -> Int {
 
 // Returns the run that holds the list's byte at `offset`. There has to be a run.
 pub inline fn RunList.run_at_byte(self, offset: Size, block_size: Size) -> Extent {
+  proved require are_in_order(@runs())
   claim is_last_to_start(@runs(), result, offset, block_size)
 
   // Most writes are to the last one.
   last = @counted_from_front(@entries[@entries.size - 1])
   if last.first * block_size <= offset { return last }
-  live = @entries[@passed..]
-  later = live.partition_point(entry => @counted_from_front(entry).first * block_size <= offset)
 
-  // The run before `later` is the one, since any run at `later` starts after the byte.
-  prove if @runs().get(later) is some(next) { offset < next.first * block_size }
-  prove if later > 0 { @runs()[later - 1] == @counted_from_front(live[later - 1]) }
-  @counted_from_front(live[later - 1])
+  // The run is among the `count` entries from `at` on. `partition_point` would take one more
+  // step, since it doesn't know that some run has the byte.
+  block = offset / block_size
+  var at = Int(@passed), count = @count() - 1
+  while count > 1 {
+    invariant at >= @passed and at + count < @entries.size and count >= 0
+    invariant @runs()[at - @passed].first <= block
+    invariant block < @runs()[at + count - @passed].first
+
+    half = count / 2
+    if @counted_from_front(@entries[at + half]).first <= block { at += half }
+    count -= half
+  }
+
+  @counted_from_front(@entries[at])
+}
+
+// Does the first run start at the list's front, and each other where the one before it ends?
+pub spec fn are_in_order(runs: [Extent]) -> Bool {
+  every at, run in runs {
+    run.first == if at == 0 { 0 } else { runs[at - 1].first + runs[at - 1].size }
+  }
 }
 
 // Is this the last of the runs to start at or before the byte?

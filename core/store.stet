@@ -23,7 +23,7 @@ part terms/store
 import ./error { Error }
 import ./files { File, Files, Layout, Room, Short, head_index }
 import ./ledger { Held, Ledger, Place }
-import ./run_list { Extent, RunList, is_last_to_start, lacks_first_blocks }
+import ./run_list { Extent, RunList, are_in_order, is_last_to_start, lacks_first_blocks }
 import ./space {
   Run, Space, Use, clear_live_flags, could_be_region, count_of, is_in_one_region, max_blocks,
   region_at,
@@ -445,18 +445,24 @@ inline fn Store.span_at(self, file: File, offset: Size, limit: Int) -> Span {
   most = min(layout.size - offset, limit)
   in_chunks = offset - layout.head.blocks() * block_size
   proof looks_at_chunk(self, file.number, head_index)
-  (index, skip) = if in_chunks < 0 {
-    (head_index, Int(offset))
+  proof orders_runs(self, file.number)
+
+  // Searching in each branch takes fewer instructions than one search of what `runs_of` returns.
+  skip = if in_chunks < 0 { Int(offset) } else { in_chunks % region_size }
+  run = if in_chunks < 0 {
+    layout.head.run_at_byte(skip, block_size)
   } else {
-    (in_chunks / region_size, in_chunks % region_size)
+    index = in_chunks / region_size
+    match layout.full.get(index) {
+      some(:large(region)) => {
+        proof finds_large_span(self, file.number, index, region)
+        return Span { address: region * region_size + skip, size: min(region_size - skip, most) }
+      }
+      some(:small(runs)) => runs.run_at_byte(skip, block_size)
+      none => layout.tail.run_at_byte(skip, block_size)
+    }
   }
 
-  if layout.full.get(index) is some(:large(region)) {
-    proof finds_large_span(self, file.number, index, region)
-    return Span { address: region * region_size + skip, size: min(region_size - skip, most) }
-  }
-
-  run = layout.runs_of(index).run_at_byte(skip, block_size)
   proof finds_run_of_byte(self, file.number, offset, run)
   in_run = skip - run.first * block_size
   Span { address: run.start * block_size + in_run, size: min(run.size * block_size - in_run, most) }

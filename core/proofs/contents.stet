@@ -235,7 +235,8 @@ proof fn reads_span(store: Store, file: Int, offset: Int, address: Int, size: In
 proof fn finds_run_of_byte(store: Store, file: u32, offset: Size, run: Extent) {
   spec block_size = store.geometry.block_size
   spec in_chunks = offset - store.head_blocks(file) * block_size
-  spec index = if in_chunks < 0 { head_index } else { in_chunks / store.geometry.region_size }
+  spec chunks_before = min(in_chunks / store.geometry.region_size, store.full_chunks(file))
+  spec index = if in_chunks < 0 { head_index } else { chunks_before }
   spec skip = if in_chunks < 0 { offset } else { in_chunks % store.geometry.region_size }
   spec runs = store.runs_in(file, index)
 
@@ -254,6 +255,7 @@ proof fn finds_run_of_byte(store: Store, file: u32, offset: Size, run: Extent) {
   if offset < store.size_of(file) {
     splits_offset(store, file, offset)
     finds_byte(store, file, offset)
+    prove index == store.position_in(file, offset).index
     at = range_list(0, runs.size).find_where(
       at => runs[at] == run and if runs.get(at + 1) is some(next) { skip < next.first * block_size }
     ) else 0

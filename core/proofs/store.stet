@@ -510,6 +510,26 @@ proof fn lists_later(
   claim lists(fewer, later, region_blocks)
 }
 
+// Each of a file's lists of runs can be searched.
+proof fn orders_runs(store: Store, file: Int) {
+  spec layout = store.layout_of(file)
+
+  require store.has_sound_parts()
+
+  claim are_in_order(layout.head.runs()) and are_in_order(layout.tail.runs())
+  claim every chunk in layout.full {
+    if chunk is :small(runs) { are_in_order(runs.runs()) }
+  }
+
+  looks_at_chunk(store, file, head_index)
+  looks_at_chunk(store, file, layout.full.size)
+  prove every index, chunk in layout.full {
+    if chunk is :small(runs) { are_in_order(runs.runs()) }
+  } by {
+    looks_at_chunk(store, file, index)
+  }
+}
+
 // A run comes after all of the first one's blocks.
 proof fn follows_first_run(runs: [Extent], blocks: [Int], region_blocks: Int) {
   require lists(runs, blocks, region_blocks)

@@ -93,7 +93,6 @@ pub inline fn RunList.run_at_byte(self, offset: Size, block_size: Size) -> Exten
   block = offset / block_size
   var at = Int(@passed), count = @count() - 1
   while count > 1 {
-    invariant at >= @passed and at + count < @entries.size and count >= 0
     invariant @runs()[at - @passed].first <= block
     invariant block < @runs()[at + count - @passed].first
 

@@ -20,7 +20,9 @@ stet build bench/calls/main.stet -o "$work/now" >&2
 measure() {
   answers=$(valgrind -q --tool=callgrind --toggle-collect='*main.repeat*' \
     --callgrind-out-file="$work/counts" "$work/$1" "$shape" "$call")
-  echo "$answers $(sed -n 's/^totals: //p' "$work/counts")"
+  instructions=$(sed -n 's/^totals: //p' "$work/counts")
+  [ "$instructions" -gt 0 ] || { echo "nothing was counted: was repeat inlined?" >&2; exit 1; }
+  echo "$answers $instructions"
 }
 
 status=0

@@ -1,7 +1,6 @@
 // Makes one kind of call many times, on files of one shape, and prints a checksum of the answers.
 // compare.sh counts the instructions in `repeat`, so making the files isn't counted.
 
-import hint
 import io
 import random
 import wholefs { File, Volume }
@@ -65,7 +64,6 @@ fn pinned_clutter() -> Volume {
 
 // Makes the call on each file in turn, `count` times in all.
 fn repeat(edit volume: Volume, files: [File], call: Call, count: Size) -> Int {
-  hint.no_inline()
   var rng = random.new(1), row = [u8(0); 64], checksum = 0
   sizes = files.map(file => volume.size(file))
   for turn in 0..count {
